@@ -1,0 +1,56 @@
+import ./graph { Graph }
+
+fn leaf(n: Int) -> Graph { Graph.leaf(:integer, :integer(n)) }
+fn sum(take a: Graph, take b: Graph) -> Graph { Graph.apply(:integer, :add, [a, b]) }
+
+fn plan_for(graph: Graph) -> Plan {
+  Plan(graph.nodes, graph.nodes.map(node => node.operands.is_empty()))
+}
+
+test "a leaf that's ready needs nothing" {
+  expect plan_for(leaf(1)) == Plan { steps: [], buffer_count: 0 }
+}
+
+test "a long chain takes three buffers, whichever way it leans" {
+  leans_left = each(true, false)
+  var chain = leaf(0)
+  for n in 1..=500 {
+    term = sum(leaf(n), leaf(-n))
+    chain = if leans_left { sum(chain, term) } else { sum(term, chain) }
+  }
+
+  expect plan_for(chain).steps.size == 1000
+  expect plan_for(chain).buffer_count == 3
+}
+
+test "a balanced tree takes a buffer for each level" {
+  var level = List.filled_by(256, leaf)
+  while level.size > 1 { level = level.chunks(2).map(pair => sum(pair[0], pair[1])) }
+  expect plan_for(level[0]).buffer_count == 9
+}
+
+type Picks = List<(u8, u8)> where it.size <= 20
+
+test "each node is computed once, and is intact whenever it's read" (
+  picks: Picks,
+  ready: [Bool; 3],
+) {
+  var made = List.filled_by(3, leaf)
+  for (a, b) in picks {
+    made.push(sum(made[Int(a) % made.size], made[Int(b) % made.size]))
+  }
+
+  nodes = made[made.size - 1].nodes
+  is_ready = nodes.map(node => node.action is :integer(n) and ready[n])
+  plan = Plan(nodes, is_ready)
+
+  var holds = List<Size?>.filled(plan.buffer_count, none)
+  for step in plan.steps {
+    holds[step.buffer] = step.node
+    expect nodes[step.node].operands.all(operand => is_ready[operand] or holds.has(operand))
+  }
+
+  for node in 0..nodes.size {
+    expect plan.steps.count(step => step.node == node) == Int(not is_ready[node])
+  }
+}

@@ -1,0 +1,95 @@
+// Integer arithmetic on a block. Faults are rare, so `compute` only notices that there may be one,
+// and `find_faults` then says which lanes have them.
+
+import cpu/simd512
+import ./faults { no_fault }
+import ./graph { Operation }
+import ./integers
+import ./lanes { Lanes, combine, transform }
+
+// Writes the answer in each lane that has one, and returns false only if all of them do. An
+// operation with one operand ignores `b`.
+pub simd fn compute(operation: Operation, a: Lanes<Int>, b: Lanes<Int>, edit out: [Int]) -> Bool {
+  simd512.enable()
+
+  // The flags are negative if a lane may have a fault.
+  flags = match operation {
+    :add => combine(a, b, edit out, (x, y) => (x +% y, integers.sum_overflow(x, y)))
+    :subtract => combine(a, b, edit out, (x, y) => (x -% y, integers.difference_overflow(x, y)))
+    :multiply => multiply(a, b, edit out)
+    :divide => divide(a, b, edit out, integers.narrow_quotient, integers.quotient)
+    :remainder => divide(a, b, edit out, integers.narrow_remainder, integers.remainder)
+    :minimum => combine(a, b, edit out, (x, y) => (min(x, y), 0))
+    :maximum => combine(a, b, edit out, (x, y) => (max(x, y), 0))
+    // Only the lowest Int is negative both before and after it's negated.
+    :negate => transform(a, edit out, x => (0 -% x, x & (0 -% x)))
+    :absolute => transform(a, edit out, x => (max(x, 0 -% x), x & (0 -% x)))
+  }
+
+  flags < 0
+}
+
+// Writes each lane's fault, and returns whether there are any.
+pub simd fn find_faults(
+  operation: Operation,
+  a: Lanes<Int>,
+  b: Lanes<Int>,
+  edit out: [Int],
+) -> Bool {
+  simd512.enable()
+
+  overflow = faults.encode(operation, :overflow)
+  by_zero = faults.encode(operation, :division_by_zero)
+  found = match operation {
+    :add => combine(a, b, edit out, (x, y) => mark(integers.sum_overflow(x, y) < 0, overflow))
+    :subtract =>
+      combine(a, b, edit out, (x, y) => mark(integers.difference_overflow(x, y) < 0, overflow))
+    :multiply => combine(a, b, edit out, (x, y) => mark(integers.product_overflows(x, y), overflow))
+    :divide => combine(a, b, edit out, (x, y) => {
+      mark((y == 0) | integers.quotient_overflows(x, y), if y == 0 { by_zero } else { overflow })
+    })
+    :remainder => transform(b, edit out, y => mark(y == 0, by_zero))
+    :negate | :absolute => transform(a, edit out, x => mark(x == Int.min_value(), overflow))
+    :minimum | :maximum => panic("{operation} has no faults")
+  }
+
+  found != no_fault
+}
+
+inline fn mark(is_faulty: Bool, fault: Int) -> (Int, Int) {
+  if is_faulty { (fault, fault) } else { (no_fault, no_fault) }
+}
+
+// A block is first tried with vectors, and is done again a lane at a time if an operand was too
+// large for them.
+inline fn multiply(a: Lanes<Int>, b: Lanes<Int>, edit out: [Int]) -> Int {
+  spread =
+    combine(a, b, edit out, (x, y) => (integers.narrow_product(x, y), offsets(x, y, 1 << 31)))
+  if 0 <= spread < 1 << 32 { return 0 }
+  combine(a, b, edit out, (x, y) => (x *% y, -Int(integers.product_overflows(x, y))))
+}
+
+inline fn divide(
+  a: Lanes<Int>,
+  b: Lanes<Int>,
+  edit out: [Int],
+  narrow: fn(Int, Int) -> Int,
+  wide: fn(Int, Int) -> Int,
+) -> Int {
+  // A large operand gives -1 and a zero divisor 1, so that a guarded division still gets vectors.
+  flags = combine(a, b, edit out, (x, y) => {
+    is_narrow = (offsets(x, y, 1 << 50) & -(1 << 51)) == 0
+    (narrow(x, y), if not is_narrow { -1 } else if y == 0 { 1 } else { 0 })
+  })
+
+  if flags >= 0 { return -flags }
+  combine(
+    a,
+    b,
+    edit out,
+    (x, y) => (wide(x, y), -Int((y == 0) | integers.quotient_overflows(x, y))),
+  )
+}
+
+// This is in 0..2 * limit exactly if both numbers are in -limit..limit, for a power of two.
+inline fn offsets(x: Int, y: Int, limit: Int) -> Int { (x +% limit) | (y +% limit) }

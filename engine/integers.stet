@@ -1,0 +1,77 @@
+// The rules for one integer cell. Kernels compute every cell, even on the unchosen side of a
+// condition, so nothing here may panic. Each operation has a value for any operands, and a rule
+// that says whether that value is the true answer.
+
+must not panic
+
+const lowest = Int.min_value()
+const highest = Int.max_value()
+
+spec fn fits(n: Int) -> Bool { lowest <= n <= highest }
+
+// The sign bit of this says whether the sum overflowed, so a loop can collect many with `|`.
+pub inline fn sum_overflow(a: Int, b: Int) -> Int {
+  claim (result < 0) == not fits(a + b)
+  claim if result >= 0 { a +% b == a + b }
+
+  (a ^ (a +% b)) & (b ^ (a +% b))
+}
+
+// As `sum_overflow`, for a - b.
+pub inline fn difference_overflow(a: Int, b: Int) -> Int {
+  claim (result < 0) == not fits(a - b)
+  claim if result >= 0 { a -% b == a - b }
+
+  (a ^ b) & (a ^ (a -% b))
+}
+
+pub inline fn product_overflows(a: Int, b: Int) -> Bool {
+  claim result == not fits(a * b)
+
+  a.checked_mul(b) is none
+}
+
+// Vectors have a quick multiply for 32-bit numbers, and their product always fits.
+pub inline fn narrow_product(a: Int, b: Int) -> Int {
+  claim if -(1 << 31) <= a < 1 << 31 and -(1 << 31) <= b < 1 << 31 { result == a * b }
+
+  Int(i32.wrap(a)) * Int(i32.wrap(b))
+}
+
+pub inline fn quotient_overflows(a: Int, b: Int) -> Bool {
+  claim if b != 0 { result == not fits(a / b) }
+
+  (a == lowest) & (b == -1)
+}
+
+// The result is a placeholder if there's no quotient.
+pub inline fn quotient(a: Int, b: Int) -> Int {
+  claim if b != 0 and fits(a / b) { result == a / b }
+
+  if b == 0 or (a == lowest and b == -1) { 0 } else { a / b }
+}
+
+// The result is a placeholder if b is 0.
+pub inline fn remainder(a: Int, b: Int) -> Int {
+  claim if b != 0 { result == a % b }
+
+  if b == 0 or b == -1 { 0 } else { a % b }
+}
+
+// Vectors can't divide integers, but they can divide floats. If both operands are within 2^50 of
+// zero, rounding can't carry their quotient to the next whole number, so this is exact.
+pub inline fn narrow_quotient(a: Int, b: Int) -> Int {
+  narrow_integer((narrow_float(a) / narrow_float(b)).trunc())
+}
+
+pub inline fn narrow_remainder(a: Int, b: Int) -> Int {
+  (x, y) = (narrow_float(a), narrow_float(b))
+  narrow_integer(x - (x / y).trunc() * y)
+}
+
+// Near 1.5 * 2^52, a float's low bits count whole numbers. AVX2 has no instruction that converts.
+const shift = 6_755_399_441_055_744.0
+const shift_bits: u64 = 0x4338_0000_0000_0000
+
+inline fn narrow_float(n: Int) -> F64 { F64.from_bits(u64.wrap(n) +% shift_bits) - shift }
+inline fn narrow_integer(x: F64) -> Int { Int.wrap((x + shift).bits() -% shift_bits) }

@@ -1,0 +1,57 @@
+// The loop that every kernel is made from. A lane is one cell of a block.
+
+// An operand is a value for each lane, or one value that they all share.
+pub type Lanes<T: Plain> = many([T]) | one(T)
+
+// `f` returns a lane's value and some flags. The result is all of the lanes' flags, joined by `|`,
+// so that a kernel can learn of a rare case without a branch in its loop.
+pub inline fn combine<A: Plain, R: Plain>(
+  left: Lanes<A>,
+  right: Lanes<A>,
+  edit out: [R],
+  f: fn(A, A) -> (R, Int),
+) -> Int {
+  size = out.size
+  match (left, right) {
+    (:many(lefts), :many(rights)) => {
+      a = lefts[..size]
+      b = rights[..size]
+      fill(edit out, i => f(a[i], b[i]))
+    }
+    (:many(lefts), :one(b)) => {
+      a = lefts[..size]
+      fill(edit out, i => f(a[i], b))
+    }
+    (:one(a), :many(rights)) => {
+      b = rights[..size]
+      fill(edit out, i => f(a, b[i]))
+    }
+    (:one(a), :one(b)) => fill(edit out, _ => f(a, b))
+  }
+}
+
+// As `combine`, for one operand.
+pub inline fn transform<A: Plain, R: Plain>(
+  operand: Lanes<A>,
+  edit out: [R],
+  f: fn(A) -> (R, Int),
+) -> Int {
+  match operand {
+    :many(values) => {
+      a = values[..out.size]
+      fill(edit out, i => f(a[i]))
+    }
+    :one(a) => fill(edit out, _ => f(a))
+  }
+}
+
+inline fn fill<R: Plain>(edit out: [R], f: fn(Size) -> (R, Int)) -> Int {
+  var all_flags = 0
+  for i in 0..out.size {
+    (value, flags) = f(i)
+    out[i] = value
+    all_flags |= flags
+  }
+
+  all_flags
+}

@@ -15,7 +15,9 @@ pub type Operation =
   | absolute
 
 // A float is kept as its bits, so that 0.0 and -0.0 stay apart and a NaN equals itself.
-pub type Action = input(Text) | integer(Int) | float_bits(u64) | apply(Operation)
+pub type Scalar = integer(Int) | float_bits(u64)
+
+pub type Action = input(Text) | constant(Scalar) | apply(Operation)
 
 // Each operand is the index of an earlier node.
 pub data Node { kind: Kind, action: Action, operands: List<Size> = [] }

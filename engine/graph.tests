@@ -21,6 +21,7 @@ test "a formula that doubles at each step doesn't grow exponentially" {
 }
 
 test "the two zeros aren't shared" {
-  zeros: List<Graph> = [0.0, -0.0].map(zero => Graph.leaf(:float, :float_bits(zero.bits())))
+  zeros: List<Graph> =
+    [0.0, -0.0].map(zero => Graph.leaf(:float, :constant(:float_bits(zero.bits()))))
   expect Graph.apply(:float, :add, zeros).nodes.size == 3
 }

@@ -1,6 +1,6 @@
 import ./graph { Graph }
 
-fn leaf(n: Int) -> Graph { Graph.leaf(:integer, :integer(n)) }
+fn leaf(n: Int) -> Graph { Graph.leaf(:integer, :constant(:integer(n))) }
 fn sum(take a: Graph, take b: Graph) -> Graph { Graph.apply(:integer, :add, [a, b]) }
 
 fn plan_for(graph: Graph) -> Plan {
@@ -41,7 +41,7 @@ test "each node is computed once, and is intact whenever it's read" (
   }
 
   nodes = made[made.size - 1].nodes
-  is_ready = nodes.map(node => node.action is :integer(n) and ready[n])
+  is_ready = nodes.map(node => node.action is :constant(:integer(n)) and ready[n])
   plan = Plan(nodes, is_ready)
 
   var holds = List<Size?>.filled(plan.buffer_count, none)

@@ -1,0 +1,89 @@
+// The named arrays that a formula reads, and the check that they fit it and each other.
+
+import ./graph { Kind, Node, Scalar }
+import ./shapes
+
+// A call that fails with one of these hasn't written any output.
+pub type InputError =
+  | bad_shape(shape: List<Int>)
+  | wrong_size(shape: List<Int>, cell_count: Int)
+  | missing(name: Text)
+  | wrong_type(name: Text, expected: Kind, found: Kind)
+  | clash(name: Text, shape: List<Int>, others: List<Int>)
+  | wrong_output(shape: List<Int>, output: List<Int>)
+
+InputError is Shown {
+  fn text(self) -> Text {
+    match self {
+      :bad_shape(shape) => "the shape {shape} has a negative extent, or too many cells"
+      :wrong_size(shape, count) =>
+        "an array of {count.with_noun("cell")} can't have the shape {shape}"
+      :missing(name) => "no input is named {name}"
+      :wrong_type(name, expected, found) =>
+        "{name} has {found.name} cells, but is used as {expected.name}"
+      :clash(name, shape, others) => "{name} has the shape {shape}, which doesn't fit {others}"
+      :wrong_output(shape, output) => "a result of shape {shape} doesn't fit an output of {output}"
+    }
+  }
+}
+
+// An array's cells are borrowed, in row-major order.
+internal type Cells = one(Scalar) | integers([Int])
+
+internal data Input { kind: Kind, shape: List<Int>, cells: Cells }
+
+// A type that an input's cells can have.
+pub trait Element: Plain {
+  const kind: Kind
+  scalar(self) -> Scalar
+  many(cells: [Self]) -> Cells
+}
+
+Int is Element {
+  kind = :integer
+  fn scalar(self) -> Scalar { :integer(self) }
+  fn many(cells: [Int]) -> Cells { :integers(cells) }
+}
+
+// Arrays by name. They're borrowed and never copied.
+pub type Inputs { arrays: Map<Text, Input> }
+
+pub fn Inputs.new() -> Inputs { Inputs { arrays: Map() } }
+
+// Gives a name to an array whose cells are in row-major order, replacing any that had that name.
+pub fn Inputs.set<T: Element>(edit self, name: Str, shape: [Int], cells: [T]) fails InputError {
+  from cells
+
+  check_size(shape, cells.size)
+  held: Cells = if cells is [only] { :one(only.scalar()) } else { T.many(cells) }
+  @arrays[name] = Input { kind: T.kind, shape, cells: held }
+}
+
+// Gives a name to a single value, which fits any shape.
+pub fn Inputs.set_scalar<T: Element>(edit self, name: Str, value: T) {
+  @arrays[name] = Input { kind: T.kind, shape: [], cells: :one(value.scalar()) }
+}
+
+internal fn Inputs.get(self, name: Str) -> read Input? { @arrays.get(name) }
+
+// Returns the shape that all of a formula's inputs stretch to. Arrays that it doesn't use are
+// ignored.
+internal fn Inputs.common_shape(self, nodes: [Node]) -> List<Int> fails InputError {
+  var shape = List<Int>()
+  for node in nodes {
+    :input(name) = node.action else continue
+    input = @get(name) else fail :missing(name)
+    if input.kind != node.kind { fail :wrong_type(name, node.kind, input.kind) }
+    shape = shapes.combine(shape, input.shape) else fail :clash(name, input.shape, shape)
+  }
+
+  shape
+}
+
+internal fn count_cells(shape: [Int]) -> Size fails InputError {
+  shapes.cell_count(shape) else fail :bad_shape(shape)
+}
+
+internal fn check_size(shape: [Int], cell_count: Size) fails InputError {
+  if count_cells(shape) != cell_count { fail :wrong_size(shape, cell_count) }
+}

@@ -1,1 +1,148 @@
+// Evaluates arithmetic and conditional formulas over arrays of different shapes. It works in small
+// blocks, so it never builds a full-size temporary array.
+
 pub module
+
+import ./engine/faults
+import ./engine/graph { Graph }
+import ./engine/inputs as named { Element }
+import ./engine/program { Output, Program }
+import ./engine/shapes
+
+pub type Kind = graph.Kind
+
+pub type Inputs = named.Inputs
+pub type InputError = named.InputError
+pub type Operation = graph.Operation
+pub type Problem = faults.Problem
+
+// The first cell, in row-major order, that has no answer. `position` has an index for each axis.
+pub data CellError { position: List<Int>, operation: Operation, problem: Problem }
+
+CellError is Shown {
+  fn text(self) -> Text {
+    "{@problem.name.replace("_", " ")} in {@operation.name}, at the cell {@position}"
+  }
+}
+
+// A result. Its cells are in row-major order.
+pub data Array<T: Plain> { shape: List<Int>, cells: List<T> }
+
+// A formula whose cells are of type T. It's an ordinary value, which can be kept, used in other
+// formulas and evaluated on any inputs.
+pub type Formula<T: Cell> { graph: Graph }
+
+// A type that formulas compute with.
+pub trait Cell: Element + Output {}
+
+// A type of cell that has arithmetic.
+pub trait Numeric: Cell {}
+
+Int is Cell, Numeric
+
+// A formula, or a plain value that stands for a constant.
+pub trait Operand {
+  type Cell: Cell
+  formula(take self) -> Formula<Self.Cell>
+}
+
+pub Formula<T: Cell> is Operand {
+  Cell = T
+  fn formula(take self) -> Formula<T> { self }
+}
+
+Int is Operand {
+  Cell = Int
+  fn formula(take self) -> Formula<Int> { constant(self) }
+}
+
+// Stands for the array that's given this name in `Inputs`.
+pub fn input<T: Cell>(name: Str) -> Formula<T> {
+  Formula { graph: Graph.leaf(T.kind, :input(name)) }
+}
+
+pub fn constant<T: Cell>(value: T) -> Formula<T> {
+  Formula { graph: Graph.leaf(T.kind, :constant(value.scalar())) }
+}
+
+pub fn Formula.plus<T: Numeric>(take self, take other: any Operand of T) -> Formula<T> {
+  @binary(:add, other)
+}
+
+pub fn Formula.minus<T: Numeric>(take self, take other: any Operand of T) -> Formula<T> {
+  @binary(:subtract, other)
+}
+
+pub fn Formula.times<T: Numeric>(take self, take other: any Operand of T) -> Formula<T> {
+  @binary(:multiply, other)
+}
+
+// Integers round toward 0, as with `/`.
+pub fn Formula.divided_by<T: Numeric>(take self, take other: any Operand of T) -> Formula<T> {
+  @binary(:divide, other)
+}
+
+// The result has the sign of `self`, as with `%`.
+pub fn Formula.remainder<T: Numeric>(take self, take other: any Operand of T) -> Formula<T> {
+  @binary(:remainder, other)
+}
+
+pub fn Formula.min<T: Numeric>(take self, take other: any Operand of T) -> Formula<T> {
+  @binary(:minimum, other)
+}
+
+pub fn Formula.max<T: Numeric>(take self, take other: any Operand of T) -> Formula<T> {
+  @binary(:maximum, other)
+}
+
+// The same as `max(low).min(high)`, so the result is `high` wherever that's below `low`.
+pub fn Formula.clamp<T: Numeric>(
+  take self,
+  take low: any Operand of T,
+  take high: any Operand of T,
+) -> Formula<T> {
+  @max(low).min(high)
+}
+
+pub fn Formula.negated<T: Numeric>(take self) -> Formula<T> { build(:negate, [@graph]) }
+
+pub fn Formula.abs<T: Numeric>(take self) -> Formula<T> { build(:absolute, [@graph]) }
+
+fn Formula.binary<T: Cell, R: Cell>(
+  take self,
+  operation: Operation,
+  take other: any Operand of T,
+) -> Formula<R> {
+  build(operation, [@graph, other.formula().graph])
+}
+
+fn build<T: Cell>(operation: Operation, take operands: List<Graph>) -> Formula<T> {
+  Formula { graph: Graph.apply(T.kind, operation, operands) }
+}
+
+// Returns the shape that the result would have, without computing it.
+pub fn Formula.shape(self, inputs: Inputs) -> List<Int> fails InputError {
+  named.common_shape(inputs, @graph.nodes)
+}
+
+pub fn Formula.evaluate(self, inputs: Inputs) -> Array<T> fails InputError | CellError {
+  shape = @shape(inputs)
+  var cells = List.filled(named.count_cells(shape), T.blank)
+  @evaluate_into(inputs, shape, edit cells)
+  Array { shape, cells }
+}
+
+// Writes the result into `cells`, stretching it to `shape` if it's smaller. An InputError leaves
+// `cells` untouched, while a CellError may leave them partly written.
+pub fn Formula.evaluate_into(self, inputs: Inputs, shape: [Int], edit cells: [T])
+    fails InputError | CellError {
+  named.check_size(shape, cells.size)
+  own_shape = @shape(inputs)
+  if not shapes.stretches_to(own_shape, shape) { fail InputError.wrong_output(own_shape, shape) }
+  if cells.is_empty() { return }
+
+  Program(@graph.nodes, inputs, shape).run(edit cells) catch failure {
+    (operation, problem) = faults.decode(failure.fault)
+    fail CellError { position: shapes.position(shape, failure.cell), operation, problem }
+  }
+}

@@ -68,11 +68,11 @@ internal fn Inputs.get(self, name: Str) -> read Input? { @arrays.get(name) }
 
 // Returns the shape that all of a formula's inputs stretch to. Arrays that it doesn't use are
 // ignored.
-internal fn Inputs.common_shape(self, nodes: [Node]) -> List<Int> fails InputError {
+pub fn common_shape(inputs: Inputs, nodes: [Node]) -> List<Int> fails InputError {
   var shape = List<Int>()
   for node in nodes {
     :input(name) = node.action else continue
-    input = @get(name) else fail :missing(name)
+    input = inputs.get(name) else fail :missing(name)
     if input.kind != node.kind { fail :wrong_type(name, node.kind, input.kind) }
     shape = shapes.combine(shape, input.shape) else fail :clash(name, input.shape, shape)
   }
@@ -80,10 +80,10 @@ internal fn Inputs.common_shape(self, nodes: [Node]) -> List<Int> fails InputErr
   shape
 }
 
-internal fn count_cells(shape: [Int]) -> Size fails InputError {
+pub fn count_cells(shape: [Int]) -> Size fails InputError {
   shapes.cell_count(shape) else fail :bad_shape(shape)
 }
 
-internal fn check_size(shape: [Int], cell_count: Size) fails InputError {
+pub fn check_size(shape: [Int], cell_count: Size) fails InputError {
   if count_cells(shape) != cell_count { fail :wrong_size(shape, cell_count) }
 }

@@ -15,14 +15,14 @@ test "only the arrays that a formula uses have to fit" {
   inputs.set("column", [2, 1], [1, 2])
   inputs.set("pair", [2], [1, 2])
   inputs.set_scalar("gain", 7)
-  expect inputs.common_shape(reads(["gain", "row", "column"])) == [2, 3]
-  expect inputs.common_shape(reads(["row", "column", "pair"])) fails :clash("pair", [2], [2, 3])
-  expect inputs.common_shape(reads(["row", "other"])) fails :missing("other")
+  expect common_shape(inputs, reads(["gain", "row", "column"])) == [2, 3]
+  expect common_shape(inputs, reads(["row", "column", "pair"])) fails :clash("pair", [2], [2, 3])
+  expect common_shape(inputs, reads(["row", "other"])) fails :missing("other")
 }
 
 test "setting a name again replaces its array" {
   var inputs = Inputs()
   inputs.set("a", [3], [1, 2, 3])
   inputs.set("a", [1, 1], [4])
-  expect inputs.common_shape(reads(["a"])) == [1, 1]
+  expect common_shape(inputs, reads(["a"])) == [1, 1]
 }

@@ -1,0 +1,177 @@
+// Runs a planned formula over its inputs, one block of cells at a time.
+
+import ./faults { no_fault }
+import ./graph { Node, Operation, Scalar }
+import ./inputs { Cells, Inputs }
+import ./integer_kernels
+import ./lanes { Lanes }
+import ./plan { Plan, Step }
+import ./shapes
+import ./stretch { Stretch }
+
+// A few buffers of this many cells fit in the first-level cache, beside the inputs' own blocks.
+pub const block_size = 512
+
+// Where a node's values are found.
+type Place = scalar(Scalar) | integers([Int]) | buffer(Size)
+
+// An input that has to be copied into a buffer for each block.
+type Load { cells: Cells, stretch: Stretch }
+
+pub type Program {
+  nodes: [Node],
+  pub readonly plan: Plan,
+  // These have an item for each node.
+  places: List<Place>,
+  loads: List<Load?>,
+}
+
+// The first cell whose result is a fault.
+pub data Failure { cell: Size, fault: Int }
+
+// The lists are only allocated when they're first needed. `faults` is stale unless `has_faults`.
+type Buffer { integers: List<Int> = [], faults: List<Int> = [], has_faults: Bool = false }
+
+// The output's cells from `start` on, and the buffers that hold their values.
+type Block { start: Size, size: Size, buffers: List<Buffer> }
+
+// The inputs have to have been checked against the nodes and the shape.
+pub fn Program.new(nodes: [Node], inputs: Inputs, shape: [Int]) -> Program {
+  var ready = List<Place?>(), loads = List<Load?>.filled(nodes.size, none)
+  for index, node in nodes {
+    match node.action {
+      :constant(value) => ready.push(:scalar(value))
+      :apply(_) => ready.push(none)
+      :input(name) => {
+        input = inputs.get(name) else panic("the inputs weren't checked")
+        is_whole = shapes.cell_count(input.shape) == shapes.cell_count(shape)
+        ready.push(match input.cells {
+          :one(value) => :scalar(value)
+          :integers(cells) if is_whole => :integers(cells)
+          else => none
+        })
+
+        if ready[index] is none {
+          loads[index] = Load { cells: input.cells, stretch: Stretch(input.shape, shape) }
+        }
+      }
+    }
+  }
+
+  plan = Plan(nodes, ready.map(place => place is not none))
+  for step in plan.steps { ready[step.node] = :buffer(step.buffer) }
+  places = ready.map(place => place else panic("each node is ready or has a step"))
+  Program { nodes, plan, places, loads }
+}
+
+// A type that a formula's result can have.
+pub trait Output: Plain {
+  const blank: Self
+  store(program: Program, block: Block, edit out: [Self])
+}
+
+Int is Output {
+  blank = 0
+  fn store(program: Program, block: Block, edit out: [Int]) {
+    copy_lanes(block.integers(program.result()), edit out)
+  }
+}
+
+inline fn copy_lanes<T: Plain>(values: Lanes<T>, edit out: [T]) {
+  match values {
+    :many(cells) => out.copy_from(cells)
+    :one(value) => out.fill(value)
+  }
+}
+
+pub fn Program.run<T: Output>(self, edit out: [T]) fails Failure {
+  var block = Block { start: 0, size: 0, buffers: List.filled(@plan.buffer_count, Buffer {}) }
+  for at in 0..out.size by block_size {
+    block.start = at
+    block.size = min(block_size, out.size - at)
+    for step in @plan.steps { @run_step(step, edit block) }
+
+    if block.faults(@result()) is :many(found) {
+      lane = found.find_where(fault => fault != no_fault) else panic("has_faults was set")
+      fail Failure { cell: block.start + lane, fault: found[lane] }
+    }
+
+    T.store(self, block, edit out[at..at + block.size])
+  }
+}
+
+fn Program.result(self) -> Place { @places[@places.size - 1] }
+
+fn Program.run_step(self, step: Step, edit block: Block) {
+  // The target is taken out, so that it can be written while the other buffers are read.
+  var target = replace(edit block.buffers[step.buffer], Buffer {})
+  target.has_faults = false
+  node = @nodes[step.node]
+  if @loads[step.node] is some(load) {
+    target.load(load, block)
+  } else if node.action is :apply(operation) {
+    // An operation with one operand is given it twice.
+    target.apply(
+      operation,
+      @places[node.operands[0]],
+      @places[node.operands[node.operands.size - 1]],
+      block,
+    )
+    for operand in reverse node.operands { target.inherit(block.faults(@places[operand])) }
+  }
+
+  block.buffers[step.buffer] = target
+}
+
+fn Buffer.load(edit self, load: Load, block: Block) {
+  match load.cells {
+    :integers(cells) =>
+      load.stretch.gather(cells, block.start, edit room(edit @integers, block), n => n)
+    :one(_) => panic("a scalar is never loaded")
+  }
+}
+
+fn Buffer.apply(edit self, operation: Operation, left: Place, right: Place, block: Block) {
+  (a, b) = (block.integers(left), block.integers(right))
+  @has_faults = integer_kernels.compute(operation, a, b, edit room(edit @integers, block))
+    and integer_kernels.find_faults(operation, a, b, edit room(edit @faults, block))
+}
+
+// An operand's faults replace the buffer's own, as a plain evaluation would have met them first.
+simd fn Buffer.inherit(edit self, earlier: Lanes<Int>) {
+  :many(found) = earlier else return
+  @faults.grow_to(found.size, no_fault)
+  edit own = @faults[..found.size]
+  if @has_faults {
+    for i in 0..found.size {
+      own[i] = if found[i] != no_fault { found[i] } else { own[i] }
+    }
+  } else {
+    own.copy_from(found)
+  }
+
+  @has_faults = true
+}
+
+// Returns the part of a buffer's list that this block uses.
+fn room<T: Addable>(edit list: List<T>, block: Block) -> edit [T] {
+  list.grow_to(block.size, 0)
+  list[..block.size]
+}
+
+fn Block.integers(self, place: Place) -> Lanes<Int> {
+  match place {
+    :scalar(:integer(n)) => :one(n)
+    :integers(cells) => :many(cells[@start..@start + @size])
+    :buffer(index) => :many(@buffers[index].integers[..@size])
+    else => panic("a float was used as an integer")
+  }
+}
+
+fn Block.faults(self, place: Place) -> Lanes<Int> {
+  if place is :buffer(index) and @buffers[index].has_faults {
+    :many(@buffers[index].faults[..@size])
+  } else {
+    :one(no_fault)
+  }
+}

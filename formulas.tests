@@ -1,0 +1,59 @@
+test "a row stretches over a grid" {
+  var inputs = Inputs()
+  inputs.set("grid", [2, 3], [1, 2, 3, 4, 5, 6])
+  inputs.set("row", [3], [10, 20, 30])
+  sum = input<Int>("grid").plus(input<Int>("row")).plus(100)
+  expect sum.evaluate(inputs) == Array { shape: [2, 3], cells: [111, 122, 133, 114, 125, 136] }
+}
+
+test "a clamped difference times a gain" {
+  var inputs = Inputs()
+  inputs.set("before", [2, 2], [5, 5, 5, 5])
+  inputs.set("after", [2, 2], [1, 6, 8, 99])
+  inputs.set("gain", [2, 1], [2, 3])
+  signal = input<Int>("after").minus(input<Int>("before")).clamp(0, 10).times(input<Int>("gain"))
+  expect signal.evaluate(inputs).cells == [0, 2, 9, 30]
+}
+
+test "a formula with no inputs is one cell" {
+  expect constant(7).evaluate(Inputs()) == Array { shape: [], cells: [7] }
+  expect constant(-7).remainder(4).abs().negated().evaluate(Inputs()).cells == [-3]
+}
+
+test "an error names the first cell that has no answer" {
+  var cells = List.filled(3000, 1), inputs = Inputs()
+  cells[1700] = 0
+  cells[2900] = 0
+  inputs.set("a", [3, 1000], cells)
+  _ = constant(1).divided_by(input<Int>("a")).plus(1).evaluate(inputs) catch CellError(e) {
+    expect "{e}" == "division by zero in divide, at the cell [1, 700]"
+    return
+  }
+
+  expect false
+}
+
+test "shapes that don't fit leave the output untouched" {
+  var inputs = Inputs(), out = [9; 6]
+  inputs.set("grid", [2, 3], [1, 2, 3, 4, 5, 6])
+  inputs.set("pair", [2], [1, 2])
+  grid = input<Int>("grid")
+  expect grid.plus(input<Int>("pair"))
+    .evaluate_into(inputs, [2, 3], edit out) fails InputError.clash("pair", [2], [2, 3])
+  expect grid.evaluate_into(inputs, [3, 2], edit out) fails InputError.wrong_output([2, 3], [3, 2])
+  expect grid.evaluate_into(inputs, [2, 3], edit out[..5]) fails InputError.wrong_size([2, 3], 5)
+  expect out == [9; 6]
+}
+
+test "a result stretches to fit a larger output" {
+  var inputs = Inputs(), out = [0; 4]
+  inputs.set("pair", [2], [1, 2])
+  input<Int>("pair").evaluate_into(inputs, [2, 2], edit out)
+  expect out == [1, 2, 1, 2]
+}
+
+test "an empty result has no cell to fail" {
+  var inputs = Inputs()
+  inputs.set("none", [0, 3], List<Int>())
+  expect input<Int>("none").divided_by(0).evaluate(inputs) == Array { shape: [0, 3], cells: [] }
+}

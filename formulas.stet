@@ -39,6 +39,7 @@ pub trait Cell: Element + Output {}
 pub trait Numeric: Cell {}
 
 Int is Cell, Numeric
+Bool is Cell
 
 // A formula, or a plain value that stands for a constant.
 pub trait Operand {
@@ -54,6 +55,11 @@ pub Formula<T: Cell> is Operand {
 Int is Operand {
   Cell = Int
   fn formula(take self) -> Formula<Int> { constant(self) }
+}
+
+Bool is Operand {
+  Cell = Bool
+  fn formula(take self) -> Formula<Bool> { constant(self) }
 }
 
 // Stands for the array that's given this name in `Inputs`.
@@ -107,6 +113,52 @@ pub fn Formula.clamp<T: Numeric>(
 pub fn Formula.negated<T: Numeric>(take self) -> Formula<T> { build(:negate, [@graph]) }
 
 pub fn Formula.abs<T: Numeric>(take self) -> Formula<T> { build(:absolute, [@graph]) }
+
+pub fn Formula.less_than<T: Numeric>(take self, take other: any Operand of T) -> Formula<Bool> {
+  @binary(:less, other)
+}
+
+pub fn Formula.at_most<T: Numeric>(take self, take other: any Operand of T) -> Formula<Bool> {
+  @binary(:at_most, other)
+}
+
+pub fn Formula.greater_than<T: Numeric>(take self, take other: any Operand of T) -> Formula<Bool> {
+  @binary(:greater, other)
+}
+
+pub fn Formula.at_least<T: Numeric>(take self, take other: any Operand of T) -> Formula<Bool> {
+  @binary(:at_least, other)
+}
+
+pub fn Formula.equal_to<T: Cell>(take self, take other: any Operand of T) -> Formula<Bool> {
+  @binary(:equal, other)
+}
+
+pub fn Formula.not_equal_to<T: Cell>(take self, take other: any Operand of T) -> Formula<Bool> {
+  @binary(:not_equal, other)
+}
+
+// Takes each cell from `yes` where the condition holds, and from `no` elsewhere. An error on the
+// side that isn't chosen is never reported.
+pub fn choose<T: Cell>(
+  take condition: Formula<Bool>,
+  take yes: any Operand of T,
+  take no: any Operand of T,
+) -> Formula<T> {
+  build(:choose, [condition.graph, yes.formula().graph, no.formula().graph])
+}
+
+// As with `and`, an error in `second` only counts where `first` is true.
+pub fn both(take first: Formula<Bool>, take second: Formula<Bool>) -> Formula<Bool> {
+  choose(first, second, false)
+}
+
+// As with `or`, an error in `second` only counts where `first` is false.
+pub fn either(take first: Formula<Bool>, take second: Formula<Bool>) -> Formula<Bool> {
+  choose(first, true, second)
+}
+
+pub fn opposite(take condition: Formula<Bool>) -> Formula<Bool> { condition.equal_to(false) }
 
 fn Formula.binary<T: Cell, R: Cell>(
   take self,

@@ -57,3 +57,49 @@ test "an empty result has no cell to fail" {
   inputs.set("none", [0, 3], List<Int>())
   expect input<Int>("none").divided_by(0).evaluate(inputs) == Array { shape: [0, 3], cells: [] }
 }
+
+test "an error on the unchosen side isn't reported, and one on the chosen side is" {
+  var inputs = Inputs()
+  inputs.set("a", [3], [4, 0, -2])
+  a = input<Int>("a")
+  ratio = constant(8).divided_by(a)
+  huge = a.times(Int.max_value())
+  expect choose(a.not_equal_to(0), ratio, huge).evaluate(inputs).cells == [2, 0, -4]
+  expect choose(a.at_least(0), ratio, 0).evaluate(inputs) fails CellError {
+    position: [1],
+    operation: :divide,
+    problem: :division_by_zero,
+  }
+}
+
+test "a shared subformula's error counts wherever it's chosen" {
+  var inputs = Inputs()
+  inputs.set("a", [2], [1, 0])
+  ratio = constant(8).divided_by(input<Int>("a"))
+  guarded = choose(input<Int>("a").equal_to(0), 0, ratio)
+  expect guarded.evaluate(inputs).cells == [8, 0]
+  expect guarded.plus(ratio).evaluate(inputs) fails CellError { position: [1], .. }
+}
+
+test "an error in the condition itself is reported" {
+  broken = constant(1).divided_by(0).greater_than(0)
+  expect choose(broken, 1, 1).evaluate(Inputs()) fails CellError { problem: :division_by_zero, .. }
+}
+
+test "both and either guard their right sides" {
+  var inputs = Inputs()
+  inputs.set("a", [3], [0, 2, 9])
+  a = input<Int>("a")
+  divides_ten = constant(10).remainder(a).equal_to(0)
+  expect both(a.greater_than(0), divides_ten).evaluate(inputs).cells == [false, true, false]
+  expect opposite(either(a.less_than(1), divides_ten)).evaluate(inputs).cells
+    == [false, false, true]
+}
+
+test "a mask stretches like any other input, and has its own type" {
+  var inputs = Inputs()
+  inputs.set("mask", [2, 1], [true, false])
+  inputs.set("a", [2], [1, 2])
+  expect choose(input<Bool>("mask"), input<Int>("a"), 0).evaluate(inputs).cells == [1, 2, 0, 0]
+  expect input<Int>("mask").evaluate(inputs) fails InputError.wrong_type("mask", :integer, :boolean)
+}

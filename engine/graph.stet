@@ -1,6 +1,7 @@
 // A formula as a list of its distinct subformulas. Equal subformulas become one node as the formula
 // is built, so one that doubles at each step still takes a node for each step.
 
+// A boolean is computed as the integer 0 or 1.
 pub type Kind = integer | float | boolean
 
 pub type Operation =
@@ -13,6 +14,13 @@ pub type Operation =
   | maximum
   | negate
   | absolute
+  | less
+  | at_most
+  | greater
+  | at_least
+  | equal
+  | not_equal
+  | choose
 
 // A float is kept as its bits, so that 0.0 and -0.0 stay apart and a NaN equals itself.
 pub type Scalar = integer(Int) | float_bits(u64)

@@ -28,7 +28,7 @@ InputError is Shown {
 }
 
 // An array's cells are borrowed, in row-major order.
-internal type Cells = one(Scalar) | integers([Int])
+internal type Cells = one(Scalar) | integers([Int]) | booleans([Bool])
 
 internal data Input { kind: Kind, shape: List<Int>, cells: Cells }
 
@@ -43,6 +43,12 @@ Int is Element {
   kind = :integer
   fn scalar(self) -> Scalar { :integer(self) }
   fn many(cells: [Int]) -> Cells { :integers(cells) }
+}
+
+Bool is Element {
+  kind = :boolean
+  fn scalar(self) -> Scalar { :integer(Int(self)) }
+  fn many(cells: [Bool]) -> Cells { :booleans(cells) }
 }
 
 // Arrays by name. They're borrowed and never copied.

@@ -24,6 +24,7 @@ pub simd fn compute(operation: Operation, a: Lanes<Int>, b: Lanes<Int>, edit out
     // Only the lowest Int is negative both before and after it's negated.
     :negate => transform(a, edit out, x => (0 -% x, x & (0 -% x)))
     :absolute => transform(a, edit out, x => (max(x, 0 -% x), x & (0 -% x)))
+    else => panic("{operation} isn't integer arithmetic")
   }
 
   flags < 0
@@ -50,7 +51,7 @@ pub simd fn find_faults(
     })
     :remainder => transform(b, edit out, y => mark(y == 0, by_zero))
     :negate | :absolute => transform(a, edit out, x => mark(x == Int.min_value(), overflow))
-    :minimum | :maximum => panic("{operation} has no faults")
+    else => panic("{operation} has no faults")
   }
 
   found != no_fault

@@ -28,6 +28,7 @@ fn exact(operation: Operation, a: Int, b: Int) -> Answer {
     :maximum => max(x, y)
     :negate => -x
     :absolute => max(x, -x)
+    else => panic("not in `operations`")
   }
 
   if Int.of(answer) is some(n) { :value(n) } else { :fault(:overflow) }

@@ -11,22 +11,26 @@ pub inline fn combine<A: Plain, R: Plain>(
   edit out: [R],
   f: fn(A, A) -> (R, Int),
 ) -> Int {
-  size = out.size
-  match (left, right) {
-    (:many(lefts), :many(rights)) => {
-      a = lefts[..size]
-      b = rights[..size]
-      fill(edit out, i => f(a[i], b[i]))
+  combine_at(left, right, edit out, (_, a, b) => f(a, b))
+}
+
+// Takes each lane from `yes` where the condition isn't 0, and from `no` elsewhere.
+pub inline fn select<T: Plain>(
+  condition: Lanes<Int>,
+  yes: Lanes<T>,
+  no: Lanes<T>,
+  edit out: [T],
+  flags_of: fn(T) -> Int,
+) -> Int {
+  match condition {
+    :many(values) => {
+      tests = values[..out.size]
+      combine_at(yes, no, edit out, (i, a, b) => {
+        chosen = if tests[i] != 0 { a } else { b }
+        (chosen, flags_of(chosen))
+      })
     }
-    (:many(lefts), :one(b)) => {
-      a = lefts[..size]
-      fill(edit out, i => f(a[i], b))
-    }
-    (:one(a), :many(rights)) => {
-      b = rights[..size]
-      fill(edit out, i => f(a, b[i]))
-    }
-    (:one(a), :one(b)) => fill(edit out, _ => f(a, b))
+    :one(test) => transform(if test != 0 { yes } else { no }, edit out, x => (x, flags_of(x)))
   }
 }
 
@@ -42,6 +46,31 @@ pub inline fn transform<A: Plain, R: Plain>(
       fill(edit out, i => f(a[i]))
     }
     :one(a) => fill(edit out, _ => f(a))
+  }
+}
+
+inline fn combine_at<A: Plain, R: Plain>(
+  left: Lanes<A>,
+  right: Lanes<A>,
+  edit out: [R],
+  f: fn(Size, A, A) -> (R, Int),
+) -> Int {
+  size = out.size
+  match (left, right) {
+    (:many(lefts), :many(rights)) => {
+      a = lefts[..size]
+      b = rights[..size]
+      fill(edit out, i => f(i, a[i], b[i]))
+    }
+    (:many(lefts), :one(b)) => {
+      a = lefts[..size]
+      fill(edit out, i => f(i, a[i], b))
+    }
+    (:one(a), :many(rights)) => {
+      b = rights[..size]
+      fill(edit out, i => f(i, a, b[i]))
+    }
+    (:one(a), :one(b)) => fill(edit out, i => f(i, a, b))
   }
 }
 

@@ -1,10 +1,11 @@
 // Runs a planned formula over its inputs, one block of cells at a time.
 
+import ./condition_kernels
 import ./faults { no_fault }
 import ./graph { Node, Operation, Scalar }
 import ./inputs { Cells, Inputs }
 import ./integer_kernels
-import ./lanes { Lanes }
+import ./lanes { Lanes, transform }
 import ./plan { Plan, Step }
 import ./shapes
 import ./stretch { Stretch }
@@ -77,6 +78,17 @@ Int is Output {
   }
 }
 
+Bool is Output {
+  blank = false
+  fn store(program: Program, block: Block, edit out: [Bool]) {
+    narrow_lanes(block.integers(program.result()), edit out)
+  }
+}
+
+simd fn narrow_lanes(values: Lanes<Int>, edit out: [Bool]) {
+  _ = transform(values, edit out, n => (n != 0, 0))
+}
+
 inline fn copy_lanes<T: Plain>(values: Lanes<T>, edit out: [T]) {
   match values {
     :many(cells) => out.copy_from(cells)
@@ -102,6 +114,8 @@ pub fn Program.run<T: Output>(self, edit out: [T]) fails Failure {
 
 fn Program.result(self) -> Place { @places[@places.size - 1] }
 
+fn Program.operand(self, node: Node, at: Size) -> Place { @places[node.operands[at]] }
+
 fn Program.run_step(self, step: Step, edit block: Block) {
   // The target is taken out, so that it can be written while the other buffers are read.
   var target = replace(edit block.buffers[step.buffer], Buffer {})
@@ -109,32 +123,53 @@ fn Program.run_step(self, step: Step, edit block: Block) {
   node = @nodes[step.node]
   if @loads[step.node] is some(load) {
     target.load(load, block)
+  } else if node.action is :apply(:choose) {
+    target.choose(@operand(node, 0), @operand(node, 1), @operand(node, 2), block)
   } else if node.action is :apply(operation) {
     // An operation with one operand is given it twice.
-    target.apply(
-      operation,
-      @places[node.operands[0]],
-      @places[node.operands[node.operands.size - 1]],
-      block,
-    )
+    target.apply(operation, @operand(node, 0), @operand(node, node.operands.size - 1), block)
     for operand in reverse node.operands { target.inherit(block.faults(@places[operand])) }
   }
 
   block.buffers[step.buffer] = target
 }
 
-fn Buffer.load(edit self, load: Load, block: Block) {
+simd fn Buffer.load(edit self, load: Load, block: Block) {
   match load.cells {
     :integers(cells) =>
       load.stretch.gather(cells, block.start, edit room(edit @integers, block), n => n)
+    :booleans(cells) =>
+      load.stretch.gather(cells, block.start, edit room(edit @integers, block), Int)
     :one(_) => panic("a scalar is never loaded")
   }
 }
 
 fn Buffer.apply(edit self, operation: Operation, left: Place, right: Place, block: Block) {
   (a, b) = (block.integers(left), block.integers(right))
-  @has_faults = integer_kernels.compute(operation, a, b, edit room(edit @integers, block))
-    and integer_kernels.find_faults(operation, a, b, edit room(edit @faults, block))
+  edit out = room(edit @integers, block)
+  if condition_kernels.is_comparison(operation) {
+    condition_kernels.compare(operation, a, b, edit out)
+  } else if integer_kernels.compute(operation, a, b, edit out) {
+    @has_faults = integer_kernels.find_faults(operation, a, b, edit room(edit @faults, block))
+  }
+}
+
+fn Buffer.choose(edit self, condition: Place, yes: Place, no: Place, block: Block) {
+  tests = block.integers(condition)
+  condition_kernels.choose(
+    tests,
+    block.integers(yes),
+    block.integers(no),
+    edit room(edit @integers, block),
+  )
+
+  (yes_faults, no_faults) = (block.faults(yes), block.faults(no))
+  if yes_faults is :many(_) or no_faults is :many(_) {
+    @has_faults =
+      condition_kernels.choose_faults(tests, yes_faults, no_faults, edit room(edit @faults, block))
+  }
+
+  @inherit(block.faults(condition))
 }
 
 // An operand's faults replace the buffer's own, as a plain evaluation would have met them first.

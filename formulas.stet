@@ -38,7 +38,11 @@ pub trait Cell: Element + Output {}
 // A type of cell that has arithmetic.
 pub trait Numeric: Cell {}
 
+// A type of cell that has fractions.
+pub trait Real: Numeric {}
+
 Int is Cell, Numeric
+F64 is Cell, Numeric, Real
 Bool is Cell
 
 // A formula, or a plain value that stands for a constant.
@@ -55,6 +59,11 @@ pub Formula<T: Cell> is Operand {
 Int is Operand {
   Cell = Int
   fn formula(take self) -> Formula<Int> { constant(self) }
+}
+
+F64 is Operand {
+  Cell = F64
+  fn formula(take self) -> Formula<F64> { constant(self) }
 }
 
 Bool is Operand {
@@ -113,6 +122,20 @@ pub fn Formula.clamp<T: Numeric>(
 pub fn Formula.negated<T: Numeric>(take self) -> Formula<T> { build(:negate, [@graph]) }
 
 pub fn Formula.abs<T: Numeric>(take self) -> Formula<T> { build(:absolute, [@graph]) }
+
+pub fn Formula.sqrt<T: Real>(take self) -> Formula<T> { build(:square_root, [@graph]) }
+
+// Gives the nearest float.
+pub fn Formula.to_float<T: Numeric>(take self) -> Formula<F64> {
+  if T.kind is :float { Formula { graph: @graph } } else { build(:to_float, [@graph]) }
+}
+
+// Rounds toward 0. A NaN is an invalid value, and a number outside Int's range is an overflow.
+pub fn Formula.to_int<T: Numeric>(take self) -> Formula<Int> {
+  if T.kind is :integer { Formula { graph: @graph } } else { build(:to_integer, [@graph]) }
+}
+
+pub fn Formula.is_nan<T: Real>(self) -> Formula<Bool> { @not_equal_to(self) }
 
 pub fn Formula.less_than<T: Numeric>(take self, take other: any Operand of T) -> Formula<Bool> {
   @binary(:less, other)

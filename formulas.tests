@@ -103,3 +103,37 @@ test "a mask stretches like any other input, and has its own type" {
   expect choose(input<Bool>("mask"), input<Int>("a"), 0).evaluate(inputs).cells == [1, 2, 0, 0]
   expect input<Int>("mask").evaluate(inputs) fails InputError.wrong_type("mask", :integer, :boolean)
 }
+
+fn problem_of<T: Cell>(formula: Formula<T>) -> Problem? {
+  _ = formula.evaluate(Inputs()) catch CellError(e) { return e.problem }
+  none
+}
+
+test "making a NaN or an infinity is an error" {
+  expect problem_of(constant(1e308).times(10.0)) == :overflow
+  expect problem_of(constant(1e308).divided_by(0.1)) == :overflow
+  expect problem_of(constant(1.0).divided_by(-0.0)) == :division_by_zero
+  expect problem_of(constant(0.0).divided_by(0.0)) == :invalid_value
+  expect problem_of(constant(-1.0).sqrt()) == :invalid_value
+  expect problem_of(constant(F64.infinity()).minus(F64.infinity())) == :invalid_value
+}
+
+test "a NaN or an infinity in an input passes through" {
+  var inputs = Inputs()
+  inputs.set("x", [4], [F64.nan(), F64.infinity(), 4.0, -4.0])
+  x = input<F64>("x")
+  root = choose(x.less_than(0.0), 0.0, x.sqrt()).times(2.0)
+  expect root.evaluate(inputs).cells.map(F64.bits)
+    == [F64.nan(), F64.infinity(), 4.0, 0.0].map(F64.bits)
+  expect root.is_nan().evaluate(inputs).cells == [true, false, false, false]
+}
+
+test "a float becomes an integer only if it fits" {
+  limit = F64(Int.max_value())
+  expect constant(-2.9).to_int().evaluate(Inputs()).cells == [-2]
+  expect constant(-limit).to_int().evaluate(Inputs()).cells == [Int.min_value()]
+  expect problem_of(constant(limit).to_int()) == :overflow
+  expect problem_of(constant(F64.nan()).to_int()) == :invalid_value
+  expect constant(7).to_int().to_float().to_float().divided_by(2.0).evaluate(Inputs()).cells
+    == [3.5]
+}

@@ -14,6 +14,9 @@ pub type Operation =
   | maximum
   | negate
   | absolute
+  | square_root
+  | to_float
+  | to_integer
   | less
   | at_most
   | greater

@@ -28,7 +28,7 @@ InputError is Shown {
 }
 
 // An array's cells are borrowed, in row-major order.
-internal type Cells = one(Scalar) | integers([Int]) | booleans([Bool])
+internal type Cells = one(Scalar) | integers([Int]) | floats([F64]) | booleans([Bool])
 
 internal data Input { kind: Kind, shape: List<Int>, cells: Cells }
 
@@ -43,6 +43,12 @@ Int is Element {
   kind = :integer
   fn scalar(self) -> Scalar { :integer(self) }
   fn many(cells: [Int]) -> Cells { :integers(cells) }
+}
+
+F64 is Element {
+  kind = :float
+  fn scalar(self) -> Scalar { :float_bits(@bits()) }
+  fn many(cells: [F64]) -> Cells { :floats(cells) }
 }
 
 Bool is Element {

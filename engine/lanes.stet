@@ -49,7 +49,8 @@ pub inline fn transform<A: Plain, R: Plain>(
   }
 }
 
-inline fn combine_at<A: Plain, R: Plain>(
+// As `combine`, but `f` is also told the lane's index.
+pub inline fn combine_at<A: Plain, R: Plain>(
   left: Lanes<A>,
   right: Lanes<A>,
   edit out: [R],

@@ -2,7 +2,8 @@
 
 import ./condition_kernels
 import ./faults { no_fault }
-import ./graph { Node, Operation, Scalar }
+import ./float_kernels
+import ./graph { Kind, Node, Operation, Scalar }
 import ./inputs { Cells, Inputs }
 import ./integer_kernels
 import ./lanes { Lanes, transform }
@@ -14,7 +15,7 @@ import ./stretch { Stretch }
 pub const block_size = 512
 
 // Where a node's values are found.
-type Place = scalar(Scalar) | integers([Int]) | buffer(Size)
+type Place = scalar(Scalar) | integers([Int]) | floats([F64]) | buffer(Size)
 
 // An input that has to be copied into a buffer for each block.
 type Load { cells: Cells, stretch: Stretch }
@@ -31,7 +32,12 @@ pub type Program {
 pub data Failure { cell: Size, fault: Int }
 
 // The lists are only allocated when they're first needed. `faults` is stale unless `has_faults`.
-type Buffer { integers: List<Int> = [], faults: List<Int> = [], has_faults: Bool = false }
+type Buffer {
+  integers: List<Int> = [],
+  floats: List<F64> = [],
+  faults: List<Int> = [],
+  has_faults: Bool = false,
+}
 
 // The output's cells from `start` on, and the buffers that hold their values.
 type Block { start: Size, size: Size, buffers: List<Buffer> }
@@ -49,6 +55,7 @@ pub fn Program.new(nodes: [Node], inputs: Inputs, shape: [Int]) -> Program {
         ready.push(match input.cells {
           :one(value) => :scalar(value)
           :integers(cells) if is_whole => :integers(cells)
+          :floats(cells) if is_whole => :floats(cells)
           else => none
         })
 
@@ -75,6 +82,13 @@ Int is Output {
   blank = 0
   fn store(program: Program, block: Block, edit out: [Int]) {
     copy_lanes(block.integers(program.result()), edit out)
+  }
+}
+
+F64 is Output {
+  blank = 0.0
+  fn store(program: Program, block: Block, edit out: [F64]) {
+    copy_lanes(block.floats(program.result()), edit out)
   }
 }
 
@@ -124,10 +138,16 @@ fn Program.run_step(self, step: Step, edit block: Block) {
   if @loads[step.node] is some(load) {
     target.load(load, block)
   } else if node.action is :apply(:choose) {
-    target.choose(@operand(node, 0), @operand(node, 1), @operand(node, 2), block)
+    target.choose(node.kind, @operand(node, 0), @operand(node, 1), @operand(node, 2), block)
   } else if node.action is :apply(operation) {
     // An operation with one operand is given it twice.
-    target.apply(operation, @operand(node, 0), @operand(node, node.operands.size - 1), block)
+    (a, b) = (@operand(node, 0), @operand(node, node.operands.size - 1))
+    if @nodes[node.operands[0]].kind is :float {
+      target.apply_to_floats(operation, block.floats(a), block.floats(b), block)
+    } else {
+      target.apply_to_integers(operation, block.integers(a), block.integers(b), block)
+    }
+
     for operand in reverse node.operands { target.inherit(block.faults(@places[operand])) }
   }
 
@@ -138,30 +158,60 @@ simd fn Buffer.load(edit self, load: Load, block: Block) {
   match load.cells {
     :integers(cells) =>
       load.stretch.gather(cells, block.start, edit room(edit @integers, block), n => n)
+    :floats(cells) =>
+      load.stretch.gather(cells, block.start, edit room(edit @floats, block), x => x)
     :booleans(cells) =>
       load.stretch.gather(cells, block.start, edit room(edit @integers, block), Int)
     :one(_) => panic("a scalar is never loaded")
   }
 }
 
-fn Buffer.apply(edit self, operation: Operation, left: Place, right: Place, block: Block) {
-  (a, b) = (block.integers(left), block.integers(right))
-  edit out = room(edit @integers, block)
+fn Buffer.apply_to_integers(
+  edit self,
+  operation: Operation,
+  a: Lanes<Int>,
+  b: Lanes<Int>,
+  block: Block,
+) {
   if condition_kernels.is_comparison(operation) {
-    condition_kernels.compare(operation, a, b, edit out)
-  } else if integer_kernels.compute(operation, a, b, edit out) {
+    condition_kernels.compare(operation, a, b, edit room(edit @integers, block))
+  } else if operation is :to_float {
+    float_kernels.to_float(a, edit room(edit @floats, block))
+  } else if integer_kernels.compute(operation, a, b, edit room(edit @integers, block)) {
     @has_faults = integer_kernels.find_faults(operation, a, b, edit room(edit @faults, block))
   }
 }
 
-fn Buffer.choose(edit self, condition: Place, yes: Place, no: Place, block: Block) {
+fn Buffer.apply_to_floats(
+  edit self,
+  operation: Operation,
+  a: Lanes<F64>,
+  b: Lanes<F64>,
+  block: Block,
+) {
+  if condition_kernels.is_comparison(operation) {
+    condition_kernels.compare(operation, a, b, edit room(edit @integers, block))
+  } else if operation is :to_integer {
+    @has_faults = float_kernels.to_integer(a, edit room(edit @integers, block))
+    if @has_faults {
+      float_kernels.find_conversion_faults(a, edit room(edit @faults, block))
+    }
+  } else if float_kernels.compute(operation, a, b, edit room(edit @floats, block)) {
+    answers = @floats[..block.size]
+    @has_faults =
+      float_kernels.find_faults(operation, a, b, answers, edit room(edit @faults, block))
+  }
+}
+
+fn Buffer.choose(edit self, kind: Kind, condition: Place, yes: Place, no: Place, block: Block) {
   tests = block.integers(condition)
-  condition_kernels.choose(
-    tests,
-    block.integers(yes),
-    block.integers(no),
-    edit room(edit @integers, block),
-  )
+  if kind is :float {
+    edit out = room(edit @floats, block)
+    condition_kernels.choose(tests, block.floats(yes), block.floats(no), edit out)
+  } else {
+    edit out = room(edit @integers, block)
+    condition_kernels.choose(tests, block.integers(yes), block.integers(no), edit out)
+  }
 
   (yes_faults, no_faults) = (block.faults(yes), block.faults(no))
   if yes_faults is :many(_) or no_faults is :many(_) {
@@ -200,6 +250,15 @@ fn Block.integers(self, place: Place) -> Lanes<Int> {
     :integers(cells) => :many(cells[@start..@start + @size])
     :buffer(index) => :many(@buffers[index].integers[..@size])
     else => panic("a float was used as an integer")
+  }
+}
+
+fn Block.floats(self, place: Place) -> Lanes<F64> {
+  match place {
+    :scalar(:float_bits(bits)) => :one(F64.from_bits(bits))
+    :floats(cells) => :many(cells[@start..@start + @size])
+    :buffer(index) => :many(@buffers[index].floats[..@size])
+    else => panic("an integer was used as a float")
   }
 }
 

@@ -1,0 +1,275 @@
+// Compares the package with the plain model, on generated formulas, shapes and cells.
+
+import formulas {
+  Cell, CellError, Formula, Inputs, Kind, Numeric, Operation, choose, constant, input,
+}
+import random
+import ./model { Fault, Grid, Term, Value }
+
+const integer_edges = [
+  Int.min_value(),
+  Int.max_value(),
+  1 << 31,
+  -(1 << 31),
+  1 << 50,
+  -(1 << 53) - 1,
+]
+
+const float_edges = [F64.nan(), F64.infinity(), -F64.infinity(), -0.0, 1e308, -1e19, 5e-324]
+const comparisons: List<Operation> = [:equal, :not_equal, :less, :at_most, :greater, :at_least]
+
+const arithmetic: List<Operation> = [
+  :add,
+  :subtract,
+  :multiply,
+  :divide,
+  :remainder,
+  :minimum,
+  :maximum,
+]
+
+// One value in `rarity` is an extreme one. When they're rare, some blocks have none.
+fn any_value(kind: Kind, rarity: Int, edit rng: random.Rng) -> Value {
+  is_edge = rng.below(rarity) == 0
+  match kind {
+    :integer => :integer(
+      if is_edge { integer_edges[rng.below(integer_edges.size)] } else { rng.below(19) - 9 }
+    )
+    :float => :float(
+      if is_edge { float_edges[rng.below(float_edges.size)] } else { F64(rng.below(19) - 6) / 4.0 }
+    )
+    :boolean => :boolean(rng.below(2) == 0)
+  }
+}
+
+// `made` has the terms so far, which are sometimes repeated.
+fn any_term(kind: Kind, depth: Int, edit made: List<(Kind, Term)>, edit rng: random.Rng) -> Term {
+  if rng.below(4) == 0 and rng.choice(made) is some((its_kind, term)) and its_kind == kind {
+    return term
+  }
+
+  if depth == 0 or rng.below(8) == 0 {
+    return if rng.below(4) == 0 {
+      :constant(any_value(kind, 6, edit rng))
+    } else {
+      :input("{kind.name}{rng.below(2)}")
+    }
+  }
+
+  other = Kind.all[rng.below(3)]
+  (operation, kinds): (Operation, List<Kind>) = match (kind, rng.below(10)) {
+    (_, 0 | 1) => (:choose, [:boolean, kind, kind])
+    (:boolean, _) => (comparisons[rng.below(if other is :boolean { 2 } else { 6 })], [other, other])
+    (_, 2) => (if rng.below(2) == 0 { :negate } else { :absolute }, [kind])
+    (:integer, 3) => (:to_integer, [:float])
+    (:float, 3) => (:to_float, [:integer])
+    (:float, 4) => (:square_root, [:float])
+    else => (arithmetic[rng.below(arithmetic.size)], [kind, kind])
+  }
+
+  operands = kinds.map(each_kind => any_term(each_kind, depth - 1, edit made, edit rng))
+  term = Term.apply(operation, kinds[kinds.size - 1], operands)
+  made.push((kind, term))
+  term
+}
+
+// Turns the model's terms and values into the package's, and back.
+trait Tried: Cell {
+  from_value(value: Value) -> Self
+  value(self) -> Value
+  applied(operation: Operation, kind: Kind, operands: [Term]) -> Formula<Self>
+}
+
+Int is Tried {
+  fn from_value(value: Value) -> Int {
+    if value is :integer(n) { n } else { panic("not an integer") }
+  }
+
+  fn value(self) -> Value { :integer(self) }
+  fn applied(operation: Operation, _kind: Kind, operands: [Term]) -> Formula<Int> {
+    if operation is :to_integer {
+      built<F64>(operands[0]).to_int()
+    } else {
+      calculated<Int>(operation, operands)
+    }
+  }
+}
+
+F64 is Tried {
+  fn from_value(value: Value) -> F64 {
+    if value is :float(x) { x } else { panic("not a float") }
+  }
+
+  fn value(self) -> Value { :float(self) }
+  fn applied(operation: Operation, _kind: Kind, operands: [Term]) -> Formula<F64> {
+    match operation {
+      :to_float => built<Int>(operands[0]).to_float()
+      :square_root => built<F64>(operands[0]).sqrt()
+      else => calculated<F64>(operation, operands)
+    }
+  }
+}
+
+Bool is Tried {
+  fn from_value(value: Value) -> Bool { value == :boolean(true) }
+  fn value(self) -> Value { :boolean(self) }
+  fn applied(operation: Operation, kind: Kind, operands: [Term]) -> Formula<Bool> {
+    match kind {
+      :integer => compared<Int>(operation, operands)
+      :float => compared<F64>(operation, operands)
+      :boolean if operation is :equal => built<Bool>(operands[0]).equal_to(built<Bool>(operands[1]))
+      :boolean => built<Bool>(operands[0]).not_equal_to(built<Bool>(operands[1]))
+    }
+  }
+}
+
+fn built<T: Tried>(term: Term) -> Formula<T> {
+  match term {
+    :input(name) => input<T>(name)
+    :constant(value) => constant(T.from_value(value))
+    :apply(:choose, _, parts) =>
+      choose(built<Bool>(parts[0]), built<T>(parts[1]), built<T>(parts[2]))
+    :apply(operation, kind, operands) => T.applied(operation, kind, operands)
+  }
+}
+
+fn calculated<T: Tried + Numeric>(operation: Operation, operands: [Term]) -> Formula<T> {
+  a = built<T>(operands[0])
+  if operands.size == 1 {
+    return if operation is :negate { a.negated() } else { a.abs() }
+  }
+
+  b = built<T>(operands[1])
+  match operation {
+    :add => a.plus(b)
+    :subtract => a.minus(b)
+    :multiply => a.times(b)
+    :divide => a.divided_by(b)
+    :remainder => a.remainder(b)
+    :minimum => a.min(b)
+    else => a.max(b)
+  }
+}
+
+fn compared<T: Tried + Numeric>(operation: Operation, operands: [Term]) -> Formula<Bool> {
+  (a, b) = (built<T>(operands[0]), built<T>(operands[1]))
+  match operation {
+    :less => a.less_than(b)
+    :at_most => a.at_most(b)
+    :greater => a.greater_than(b)
+    :at_least => a.at_least(b)
+    :equal => a.equal_to(b)
+    else => a.not_equal_to(b)
+  }
+}
+
+fn any_grid(kind: Kind, target: [Int], edit rng: random.Rng) -> Grid {
+  is_whole = rng.below(3) == 0
+  dropped = if is_whole { 0 } else { rng.below(target.size + 1) / 2 }
+  shape = target[dropped..].map(extent => if is_whole or rng.below(3) > 0 { extent } else { 1 })
+  rarity = [4, 500][rng.below(2)]
+  Grid { shape, cells: model.positions(shape).map(_ => any_value(kind, rarity, edit rng)) }
+}
+
+fn is_same(a: Value, b: Value) -> Bool {
+  if a is :float(x) and b is :float(y) { x.bits() == y.bits() } else { a == b }
+}
+
+fn check<T: Tried>(kind: Kind, shape: [Int], edit rng: random.Rng) {
+  var grids = Map<Text, Grid>(), made = List<(Kind, Term)>(), inputs = Inputs()
+  for each_kind in Kind.all {
+    for n in 0..2 {
+      grids["{each_kind.name}{n}"] = any_grid(each_kind, shape, edit rng)
+    }
+  }
+
+  integers = grids.filter_map((name, grid) => if name.starts_with("i") {
+    (name, grid.shape, grid.cells.map(Int.from_value))
+  } else {
+    none
+  })
+
+  floats = grids.filter_map((name, grid) => if name.starts_with("f") {
+    (name, grid.shape, grid.cells.map(F64.from_value))
+  } else {
+    none
+  })
+
+  booleans = grids.filter_map((name, grid) => if name.starts_with("b") {
+    (name, grid.shape, grid.cells.map(Bool.from_value))
+  } else {
+    none
+  })
+
+  for (name, own, cells) in integers { inputs.set(name, own, cells) }
+  for (name, own, cells) in floats { inputs.set(name, own, cells) }
+  for (name, own, cells) in booleans { inputs.set(name, own, cells) }
+
+  term = any_term(kind, 1 + rng.below(4), edit made, edit rng)
+  trace(term)
+  var values = List<Value?>(), errors = List<(Int, CellError)>()
+  for cell, position in model.positions(shape) {
+    value = model.value_at(term, grids, position) catch fault {
+      values.push(none)
+      errors.push(
+        (cell, CellError { position, operation: fault.operation, problem: fault.problem })
+      )
+      continue
+    }
+
+    values.push(value)
+  }
+
+  formula = built<T>(term)
+  blank = T.from_value(any_value(kind, 9, edit rng))
+  var out = List.filled(values.size, blank)
+  expect error_of(formula, inputs, shape, edit out) == errors.first()?.1
+
+  // One bad cell would hide all of the others, so the bad ones are then left unchosen.
+  guarded = choose(input<Bool>("chosen"), formula, constant(blank))
+  good = values.map(value => value is not none)
+  if not errors.is_empty() {
+    inputs.set("chosen", shape, good)
+    expect error_of(guarded, inputs, shape, edit out) is none
+  }
+
+  for cell, value in values { expect is_same(out[cell].value(), value else blank.value()) }
+
+  // Choosing any one of them again has to bring back its own error.
+  (bad, error) = rng.choice(errors) else return
+  one_more = List.filled_by(good.size, cell => good[cell] or cell == bad)
+  inputs.set("chosen", shape, one_more)
+  expect error_of(guarded, inputs, shape, edit out) == error
+}
+
+fn error_of<T: Cell>(
+  formula: Formula<T>,
+  inputs: Inputs,
+  shape: [Int],
+  edit out: [T],
+) -> CellError? {
+  formula.evaluate_into(inputs, shape, edit out) catch CellError(error) { return error }
+  none
+}
+
+fn check_any_formula(shape: [Int], edit rng: random.Rng) {
+  match rng.below(5) {
+    0 | 1 => check<Int>(:integer, shape, edit rng)
+    2 | 3 => check<F64>(:float, shape, edit rng)
+    else => check<Bool>(:boolean, shape, edit rng)
+  }
+}
+
+test "formulas on small arrays match the model" (seed: Int) {
+  var rng = random.new(seed)
+  for _ in 0..5 {
+    check_any_formula(List.filled_by(rng.below(5), _ => 1 + rng.below(3)), edit rng)
+  }
+}
+
+const large_shapes: List<List<Int>> = [[513], [1024], [3, 400], [400, 3], [2, 600], [7, 9, 2, 9]]
+
+test "formulas on several blocks match the model" (seed: Int) {
+  var rng = random.new(seed)
+  check_any_formula(large_shapes[rng.below(large_shapes.size)], edit rng)
+}

@@ -137,3 +137,27 @@ test "a float becomes an integer only if it fits" {
   expect constant(7).to_int().to_float().to_float().divided_by(2.0).evaluate(Inputs()).cells
     == [3.5]
 }
+
+// Reads the cells as an array, and the last of them as a scalar.
+fn widened<T: Element, Wide: Cell>(cells: [T]) -> List<Wide> {
+  var inputs = Inputs()
+  inputs.set("all", [cells.size], cells)
+  inputs.set_scalar("last", cells[cells.size - 1])
+  input<Wide>("all").evaluate(inputs).cells + input<Wide>("last").evaluate(inputs).cells
+}
+
+test "narrow numbers are widened" {
+  expect widened<u8, Int>([0, 255]) == [0, 255, 255]
+  expect widened<i8, Int>([127, -128]) == [127, -128, -128]
+  expect widened<u16, Int>([0, 65_535]) == [0, 65_535, 65_535]
+  expect widened<i16, Int>([1, -32_768]) == [1, -32_768, -32_768]
+  expect widened<u32, Int>([0, 0xffff_ffff]) == [0, 0xffff_ffff, 0xffff_ffff]
+  expect widened<i32, Int>([1, -(1 << 31)]) == [1, -(1 << 31), -(1 << 31)]
+  expect widened<F32, F64>([0.5, -1.25]) == [0.5, -1.25, -1.25]
+}
+
+test "arithmetic on bytes isn't limited to a byte's range" {
+  var inputs = Inputs()
+  inputs.set("pixel", [2], [u8(3), 200])
+  expect input<Int>("pixel").minus(5).times(2).evaluate(inputs).cells == [-4, 390]
+}

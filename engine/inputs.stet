@@ -28,11 +28,23 @@ InputError is Shown {
 }
 
 // An array's cells are borrowed, in row-major order.
-internal type Cells = one(Scalar) | integers([Int]) | floats([F64]) | booleans([Bool])
+internal type Cells =
+  | one(Scalar)
+  | integers([Int])
+  | floats([F64])
+  | booleans([Bool])
+  | u8s([u8])
+  | i8s([i8])
+  | u16s([u16])
+  | i16s([i16])
+  | u32s([u32])
+  | i32s([i32])
+  | f32s([F32])
 
 internal data Input { kind: Kind, shape: List<Int>, cells: Cells }
 
-// A type that an input's cells can have.
+// A type that an input's cells can have. Narrow numbers are widened to Int or F64 a block at a
+// time, so that the caller needn't make a wide copy.
 pub trait Element: Plain {
   const kind: Kind
   scalar(self) -> Scalar
@@ -55,6 +67,48 @@ Bool is Element {
   kind = :boolean
   fn scalar(self) -> Scalar { :integer(Int(self)) }
   fn many(cells: [Bool]) -> Cells { :booleans(cells) }
+}
+
+u8 is Element {
+  kind = :integer
+  fn scalar(self) -> Scalar { :integer(self) }
+  fn many(cells: [u8]) -> Cells { :u8s(cells) }
+}
+
+i8 is Element {
+  kind = :integer
+  fn scalar(self) -> Scalar { :integer(self) }
+  fn many(cells: [i8]) -> Cells { :i8s(cells) }
+}
+
+u16 is Element {
+  kind = :integer
+  fn scalar(self) -> Scalar { :integer(self) }
+  fn many(cells: [u16]) -> Cells { :u16s(cells) }
+}
+
+i16 is Element {
+  kind = :integer
+  fn scalar(self) -> Scalar { :integer(self) }
+  fn many(cells: [i16]) -> Cells { :i16s(cells) }
+}
+
+u32 is Element {
+  kind = :integer
+  fn scalar(self) -> Scalar { :integer(self) }
+  fn many(cells: [u32]) -> Cells { :u32s(cells) }
+}
+
+i32 is Element {
+  kind = :integer
+  fn scalar(self) -> Scalar { :integer(self) }
+  fn many(cells: [i32]) -> Cells { :i32s(cells) }
+}
+
+F32 is Element {
+  kind = :float
+  fn scalar(self) -> Scalar { :float_bits(F64(self).bits()) }
+  fn many(cells: [F32]) -> Cells { :f32s(cells) }
 }
 
 // Arrays by name. They're borrowed and never copied.

@@ -156,14 +156,38 @@ fn Program.run_step(self, step: Step, edit block: Block) {
 
 simd fn Buffer.load(edit self, load: Load, block: Block) {
   match load.cells {
-    :integers(cells) =>
-      load.stretch.gather(cells, block.start, edit room(edit @integers, block), n => n)
-    :floats(cells) =>
-      load.stretch.gather(cells, block.start, edit room(edit @floats, block), x => x)
-    :booleans(cells) =>
-      load.stretch.gather(cells, block.start, edit room(edit @integers, block), Int)
+    :integers(cells) => @gather_integers(load.stretch, cells, block, Int)
+    :booleans(cells) => @gather_integers(load.stretch, cells, block, Int)
+    :u8s(cells) => @gather_integers(load.stretch, cells, block, Int)
+    :i8s(cells) => @gather_integers(load.stretch, cells, block, Int)
+    :u16s(cells) => @gather_integers(load.stretch, cells, block, Int)
+    :i16s(cells) => @gather_integers(load.stretch, cells, block, Int)
+    :u32s(cells) => @gather_integers(load.stretch, cells, block, Int)
+    :i32s(cells) => @gather_integers(load.stretch, cells, block, Int)
+    :floats(cells) => @gather_floats(load.stretch, cells, block, F64)
+    :f32s(cells) => @gather_floats(load.stretch, cells, block, F64)
     :one(_) => panic("a scalar is never loaded")
   }
+}
+
+inline fn Buffer.gather_integers<T: Plain>(
+  edit self,
+  stretch: Stretch,
+  cells: [T],
+  block: Block,
+  widen: fn(T) -> Int,
+) {
+  stretch.gather(cells, block.start, edit room(edit @integers, block), widen)
+}
+
+inline fn Buffer.gather_floats<T: Plain>(
+  edit self,
+  stretch: Stretch,
+  cells: [T],
+  block: Block,
+  widen: fn(T) -> F64,
+) {
+  stretch.gather(cells, block.start, edit room(edit @floats, block), widen)
 }
 
 fn Buffer.apply_to_integers(

@@ -12,7 +12,10 @@ import ./shapes
 import ./stretch { Stretch }
 
 // A few buffers of this many cells fit in the first-level cache, beside the inputs' own blocks.
-pub const block_size = 512
+pub const block_size = 256
+
+// The number of Ints or F64s in a cache line.
+const line_size = 8
 
 // Where a node's values are found.
 type Place = scalar(Scalar) | integers([Int]) | floats([F64]) | buffer(Size)
@@ -26,6 +29,8 @@ pub type Program {
   // These have an item for each node.
   places: List<Place>,
   loads: List<Load?>,
+  // The full-size inputs that are read where they lie.
+  streams: List<Place>,
 }
 
 // The first cell whose result is a fault.
@@ -69,7 +74,8 @@ pub fn Program.new(nodes: [Node], inputs: Inputs, shape: [Int]) -> Program {
   plan = Plan(nodes, ready.map(place => place is not none))
   for step in plan.steps { ready[step.node] = :buffer(step.buffer) }
   places = ready.map(place => place else panic("each node is ready or has a step"))
-  Program { nodes, plan, places, loads }
+  streams = places.filter(place => place is :integers(_) | :floats(_))
+  Program { nodes, plan, places, loads, streams }
 }
 
 // A type that a formula's result can have.
@@ -112,10 +118,18 @@ inline fn copy_lanes<T: Plain>(values: Lanes<T>, edit out: [T]) {
 
 pub fn Program.run<T: Output>(self, edit out: [T]) fails Failure {
   var block = Block { start: 0, size: 0, buffers: List.filled(@plan.buffer_count, Buffer {}) }
+  share = block_size.ceil_div(max(@plan.steps.size, 1)).round_up(line_size)
   for at in 0..out.size by block_size {
     block.start = at
     block.size = min(block_size, out.size - at)
-    for step in @plan.steps { @run_step(step, edit block) }
+    for index, step in @plan.steps {
+      // The next block is fetched a share at a time, so that memory is busy while the steps run.
+      ahead = at + block_size + index * share
+      count = min(share, block_size - index * share)
+      @prefetch_inputs(ahead, count)
+      prefetch(out, ahead, count)
+      @run_step(step, edit block)
+    }
 
     if block.faults(@result()) is :many(found) {
       lane = found.find_where(fault => fault != no_fault) else panic("has_faults was set")
@@ -124,6 +138,17 @@ pub fn Program.run<T: Output>(self, edit out: [T]) fails Failure {
 
     T.store(self, block, edit out[at..at + block.size])
   }
+}
+
+inline fn Program.prefetch_inputs(self, start: Int, count: Int) {
+  for place in @streams {
+    if place is :integers(cells) { prefetch(cells, start, count) }
+    if place is :floats(cells) { prefetch(cells, start, count) }
+  }
+}
+
+inline fn prefetch<T: Plain>(cells: [T], start: Int, count: Int) {
+  for offset in 0..count by line_size { cells.prefetch(start + offset) }
 }
 
 fn Program.result(self) -> Place { @places[@places.size - 1] }

@@ -267,7 +267,7 @@ test "formulas on small arrays match the model" (seed: Int) {
   }
 }
 
-const large_shapes: List<List<Int>> = [[513], [1024], [3, 400], [400, 3], [2, 600], [7, 9, 2, 9]]
+const large_shapes: List<List<Int>> = [[257], [1024], [3, 400], [400, 3], [2, 600], [7, 9, 2, 9]]
 
 test "formulas on several blocks match the model" (seed: Int) {
   var rng = random.new(seed)

@@ -161,3 +161,15 @@ test "arithmetic on bytes isn't limited to a byte's range" {
   inputs.set("pixel", [2], [u8(3), 200])
   expect input<Int>("pixel").minus(5).times(2).evaluate(inputs).cells == [-4, 390]
 }
+
+test "the chunks that cores take line up, and the earliest one's error wins" {
+  columns = program.chunk_size - 3
+  row = List.filled_by(columns, i => i)
+  var inputs = Inputs()
+  inputs.set("row", [columns], row)
+  inputs.set("column", [3, 1], [-1, 10, 20])
+  gap = input<Int>("row").minus(input<Int>("column"))
+  expect gap.evaluate(inputs).cells
+    == row.map(n => n + 1) + row.map(n => n - 10) + row.map(n => n - 20)
+  expect constant(1).divided_by(gap).evaluate(inputs) fails CellError { position: [1, 10], .. }
+}

@@ -14,6 +14,10 @@ import ./stretch { Stretch }
 // A few buffers of this many cells fit in the first-level cache, beside the inputs' own blocks.
 pub const block_size = 256
 
+// A core takes this many cells at a time, with buffers of its own. It's enough work that making
+// them, or waking a thread, doesn't show.
+pub const chunk_size = 256 * block_size
+
 // The number of Ints or F64s in a cache line.
 const line_size = 8
 
@@ -81,7 +85,7 @@ pub fn Program.new(nodes: [Node], inputs: Inputs, shape: [Int]) -> Program {
 // A type that a formula's result can have.
 pub trait Output: Plain {
   const blank: Self
-  store(program: Program, block: Block, edit out: [Self])
+  store(program: Program, block: Block, edit out: [Self]) uses nothing
 }
 
 Int is Output {
@@ -117,16 +121,21 @@ inline fn copy_lanes<T: Plain>(values: Lanes<T>, edit out: [T]) {
 }
 
 pub fn Program.run<T: Output>(self, edit out: [T]) fails Failure {
+  out.parallel_chunks(chunk_size, (start, edit chunk) => @run_chunk(start, edit chunk))
+}
+
+// `out` is the part of the output from the cell `start` on.
+fn Program.run_chunk<T: Output>(self, start: Size, edit out: [T]) fails Failure {
   var block = Block { start: 0, size: 0, buffers: List.filled(@plan.buffer_count, Buffer {}) }
   share = block_size.ceil_div(max(@plan.steps.size, 1)).round_up(line_size)
   for at in 0..out.size by block_size {
-    block.start = at
+    block.start = start + at
     block.size = min(block_size, out.size - at)
     for index, step in @plan.steps {
       // The next block is fetched a share at a time, so that memory is busy while the steps run.
       ahead = at + block_size + index * share
       count = min(share, block_size - index * share)
-      @prefetch_inputs(ahead, count)
+      @prefetch_inputs(start + ahead, count)
       prefetch(out, ahead, count)
       @run_step(step, edit block)
     }

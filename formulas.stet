@@ -28,6 +28,10 @@ CellError is Shown {
 // A result. Its cells are in row-major order.
 pub data Array<T: Plain> { shape: List<Int>, cells: List<T> }
 
+// The result's shape, the steps that each block of cells takes, and the buffers that each core
+// keeps for them. A step is an operation, or the copying of an input that's stretched or widened.
+pub data Plan { shape: List<Int>, cell_count: Size, step_count: Size, buffer_count: Size }
+
 // A formula whose cells are of type T. It's an ordinary value, which can be kept, used in other
 // formulas and evaluated on any inputs.
 pub type Formula<T: Cell> { graph: Graph }
@@ -195,13 +199,20 @@ fn build<T: Cell>(operation: Operation, take operands: List<Graph>) -> Formula<T
   Formula { graph: Graph.apply(T.kind, operation, operands) }
 }
 
-// Returns the shape that the result would have, without computing it.
-pub fn Formula.shape(self, inputs: Inputs) -> List<Int> fails InputError {
-  named.common_shape(inputs, @graph.nodes)
+// Checks the inputs and says what `evaluate` would do with them, without computing any cells.
+pub fn Formula.plan(self, inputs: Inputs) -> Plan fails InputError {
+  shape = named.common_shape(inputs, @graph.nodes)
+  cell_count = named.count_cells(shape)
+  if cell_count == 0 {
+    return Plan { shape, cell_count, step_count: 0, buffer_count: 0 }
+  }
+
+  planned = Program(@graph.nodes, inputs, shape).plan
+  Plan { shape, cell_count, step_count: planned.steps.size, buffer_count: planned.buffer_count }
 }
 
 pub fn Formula.evaluate(self, inputs: Inputs) -> Array<T> fails InputError | CellError {
-  shape = @shape(inputs)
+  shape = named.common_shape(inputs, @graph.nodes)
   var cells = List.filled(named.count_cells(shape), T.blank)
   @evaluate_into(inputs, shape, edit cells)
   Array { shape, cells }
@@ -212,7 +223,7 @@ pub fn Formula.evaluate(self, inputs: Inputs) -> Array<T> fails InputError | Cel
 pub fn Formula.evaluate_into(self, inputs: Inputs, shape: [Int], edit cells: [T])
     fails InputError | CellError {
   named.check_size(shape, cells.size)
-  own_shape = @shape(inputs)
+  own_shape = named.common_shape(inputs, @graph.nodes)
   if not shapes.stretches_to(own_shape, shape) { fail InputError.wrong_output(own_shape, shape) }
   if cells.is_empty() { return }
 

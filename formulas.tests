@@ -173,3 +173,47 @@ test "the chunks that cores take line up, and the earliest one's error wins" {
     == row.map(n => n + 1) + row.map(n => n - 10) + row.map(n => n - 20)
   expect constant(1).divided_by(gap).evaluate(inputs) fails CellError { position: [1, 10], .. }
 }
+
+test "a repeated subformula takes one step" {
+  var inputs = Inputs()
+  inputs.set("a", [2], [5, 7])
+  inputs.set("b", [2], [1, 2])
+  square = input<Int>("a").minus(input<Int>("b")).times(input<Int>("a").minus(input<Int>("b")))
+  expect square.plan(inputs) == Plan { shape: [2], cell_count: 2, step_count: 2, buffer_count: 2 }
+  expect square.evaluate(inputs).cells == [16, 25]
+}
+
+test "a plan for a trillion cells takes as few buffers as one for four" {
+  side = each(2, 1 << 20)
+  cells = List.filled(side, u8(1))
+  var inputs = Inputs()
+  inputs.set("row", [side], cells)
+  inputs.set("column", [side, 1], cells)
+  plan = input<Int>("row").minus(input<Int>("column")).clamp(0, 9).times(3).plan(inputs)
+  expect plan
+    == Plan { shape: [side, side], cell_count: side * side, step_count: 6, buffer_count: 3 }
+}
+
+test "a result with too many cells to count is refused" {
+  cells = List.filled(1 << 16, u8(1))
+  var inputs = Inputs(), sum = constant(0), shape: List<Int> = [1 << 16]
+  for axis in 0..4 {
+    inputs.set("{axis}", shape, cells)
+    sum = sum.plus(input<Int>("{axis}"))
+    shape.push(1)
+  }
+
+  expect sum.evaluate(inputs) fails InputError.bad_shape([65_536, 65_536, 65_536, 65_536])
+}
+
+test "each InputError says what to mend" {
+  expect "{InputError.bad_shape([-1])}" == "the shape [-1] has a negative extent, or too many cells"
+  expect "{InputError.wrong_size([2, 2], 3)}" == "an array of 3 cells can't have the shape [2, 2]"
+  expect "{InputError.missing("gain")}" == "no input is named gain"
+  expect "{InputError.wrong_type("gain", :float, :integer)}"
+    == "gain has integer cells, but is used as float"
+  expect "{InputError.clash("gain", [2], [2, 3])}"
+    == "gain has the shape [2], which doesn't fit [2, 3]"
+  expect "{InputError.wrong_output([2], [3])}"
+    == "a result of shape [2] doesn't fit an output of [3]"
+}

@@ -27,7 +27,7 @@ fn compare<T: Cell + Addable>(
   inputs: Inputs,
   by_hand: fn(Int, Int, Int) -> T,
 ) {
-  shape = formula.shape(inputs)
+  shape = formula.plan(inputs).shape
   var out = List<T>.filled(cell_count, 0), expected = List<T>.filled(cell_count, 0)
   packaged = time(() => formula.evaluate_into(inputs, shape, edit out))
   plain = time(() => {

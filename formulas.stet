@@ -222,6 +222,9 @@ pub fn Formula.evaluate(self, inputs: Inputs) -> Array<T> fails InputError | Cel
 // `cells` untouched, while a CellError may leave them partly written.
 pub fn Formula.evaluate_into(self, inputs: Inputs, shape: [Int], edit cells: [T])
     fails InputError | CellError {
+  claim if fails InputError(_) { identical(cells, old cells) }
+  claim if not named.all_fit(inputs, @graph.nodes, shape) { fails InputError(_) }
+
   named.check_size(shape, cells.size)
   own_shape = named.common_shape(inputs, @graph.nodes)
   if not shapes.stretches_to(own_shape, shape) { fail InputError.wrong_output(own_shape, shape) }

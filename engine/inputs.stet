@@ -135,8 +135,12 @@ internal fn Inputs.get(self, name: Str) -> read Input? { @arrays.get(name) }
 // Returns the shape that all of a formula's inputs stretch to. Arrays that it doesn't use are
 // ignored.
 pub fn common_shape(inputs: Inputs, nodes: [Node]) -> List<Int> fails InputError {
+  claim if succeeds { all_fit(inputs, nodes, result) }
+
   var shape = List<Int>()
-  for node in nodes {
+  for at, node in nodes {
+    invariant all_fit(inputs, nodes[..at], shape)
+
     :input(name) = node.action else continue
     input = inputs.get(name) else fail :missing(name)
     if input.kind != node.kind { fail :wrong_type(name, node.kind, input.kind) }
@@ -152,4 +156,15 @@ pub fn count_cells(shape: [Int]) -> Size fails InputError {
 
 pub fn check_size(shape: [Int], cell_count: Size) fails InputError {
   if count_cells(shape) != cell_count { fail :wrong_size(shape, cell_count) }
+}
+
+// Whether each input that the nodes name is there, has the right kind and stretches to the shape.
+pub spec fn all_fit(inputs: Inputs, nodes: [Node], shape: [Int]) -> Bool {
+  every node in nodes {
+    if node.action is :input(name) {
+      inputs.arrays.get(name) is some(input)
+        and input.kind == node.kind
+        and shapes.can_stretch(input.shape, shape)
+    }
+  }
 }

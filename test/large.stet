@@ -1,0 +1,86 @@
+// Runs the package at full size, on real vectors and threads, which the other tests don't use.
+
+import formulas { CellError, Formula, Inputs, choose, constant, input }
+import random
+
+const rows = 2001
+const columns = 2003
+
+fn check(holds: Bool, what: Str) {
+  if not holds { panic("wrong: {what}") }
+}
+
+// Each row's numbers have their own width, so some blocks take the narrow paths and some don't.
+fn mixed_grid(seed: Int) -> List<Int> {
+  var rng = random.new(seed)
+  List.filled_by(rows * columns, at => {
+    limit = 1 << (1 + (at / columns * seed) % 61)
+    rng.below(2 * limit) - limit
+  })
+}
+
+fn check_cells(what: Str, formula: Formula<Int>, inputs: Inputs, plain: fn(Int) -> Int) {
+  result = formula.evaluate(inputs)
+  check(result.shape == [rows, columns], "the shape of {what}")
+  check(result.cells.size.all_below(at => result.cells[at] == plain(at)), what)
+}
+
+fn check_grids() {
+  (xs, ys) = (mixed_grid(1), mixed_grid(7))
+  gains = List.filled_by(columns, column => i16(column - 1000))
+  var inputs = Inputs()
+  inputs.set("x", [rows, columns], xs)
+  inputs.set("y", [rows, columns], ys)
+  inputs.set("gain", [columns], gains)
+  (x, y) = (input<Int>("x"), input<Int>("y"))
+
+  signal = x.minus(y).clamp(-999, 999).times(input<Int>("gain"))
+  check_cells(
+    "the signal",
+    signal,
+    inputs,
+    at => (xs[at] - ys[at]).clamp(-999, 999) * gains[at % columns],
+  )
+
+  parts = choose(y.equal_to(0), x.negated(), x.divided_by(y).minus(x.remainder(y).abs()))
+  check_cells("division", parts, inputs, at => if ys[at] == 0 {
+    -xs[at]
+  } else {
+    xs[at] / ys[at] - (xs[at] % ys[at]).abs()
+  })
+
+  is_safe = x.to_float().times(y.to_float()).abs().less_than(9e18)
+  check_cells("products", choose(is_safe, x.times(y), 0), inputs, at => {
+    if (F64(xs[at]) * F64(ys[at])).abs() < 9e18 { xs[at] * ys[at] } else { 0 }
+  })
+
+  root = choose(x.at_least(0), x.to_float().sqrt().to_int(), -1)
+  check_cells("roots", root, inputs, at => if xs[at] >= 0 { Int(F64(xs[at]).sqrt()) } else { -1 })
+
+  // Many cores find overflows, and the first in the grid is the one that's reported.
+  var first = 0
+  while xs[first].checked_mul(ys[first]) is not none { first += 1 }
+  _ = x.times(y).evaluate(inputs) catch CellError(error) {
+    check(error.position == [first / columns, first % columns], "the first overflow")
+    return
+  }
+
+  check(false, "an overflow was missed")
+}
+
+// Building or planning this would never finish if it were quadratic, and it's too deep to recurse.
+fn check_deep_formula() {
+  var inputs = Inputs(), total = input<Int>("start")
+  inputs.set("start", [2], [0, 1])
+  for n in 1..=200_000 {
+    total = if n % 2 == 0 { total.plus(n) } else { constant(n).plus(total) }
+  }
+
+  check(total.plan(inputs).buffer_count == 2, "a chain's buffers")
+  check(total.evaluate(inputs).cells == [20_000_100_000, 20_000_100_001], "a chain's sum")
+}
+
+fn main() {
+  check_grids()
+  check_deep_formula()
+}

@@ -55,6 +55,7 @@ test "a result stretches to fit a larger output" {
 test "an empty result has no cell to fail" {
   var inputs = Inputs()
   inputs.set("none", [0, 3], List<Int>())
+  expect input<Int>("none").plus(1).plan(inputs).step_count == 0
   expect input<Int>("none").divided_by(0).evaluate(inputs) == Array { shape: [0, 3], cells: [] }
 }
 

@@ -11,3 +11,12 @@
 4. A row, a column or a number that stretches lines up with the right cells.
 5. The memory that's used beside my inputs and output doesn't grow with the grid.
 6. A subformula that I repeat is computed once, and reusing a buffer never changes an answer.
+
+## Other rules
+- Setting a name again replaces its array, and arrays that a formula doesn't use needn't fit.
+- Every input that a formula names has to fit, even on a side that's never chosen.
+- `evaluate_into` stretches a smaller result to the output's shape, and a `CellError`'s position is then in the output.
+- A shape with an extent of 0 gives an empty result, and no `CellError`.
+- A shape with a negative extent, or more than 2^56 cells, is an `InputError`. Below that there's no limit, so `evaluate` runs out of memory on a result that's too large. `plan` gives the count first.
+- The output can't be one of the inputs.
+- Subformulas are shared only if they're built the same way, so `a.plus(b)` and `b.plus(a)` are computed separately.

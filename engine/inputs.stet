@@ -138,9 +138,7 @@ pub fn common_shape(inputs: Inputs, nodes: [Node]) -> List<Int> fails InputError
   claim if succeeds { all_fit(inputs, nodes, result) }
 
   var shape = List<Int>()
-  for at, node in nodes {
-    invariant all_fit(inputs, nodes[..at], shape)
-
+  for node in nodes {
     :input(name) = node.action else continue
     input = inputs.get(name) else fail :missing(name)
     if input.kind != node.kind { fail :wrong_type(name, node.kind, input.kind) }

@@ -4,7 +4,7 @@ import ./condition_kernels
 import ./faults { no_fault }
 import ./float_kernels
 import ./graph { Kind, Node, Operation, Scalar }
-import ./inputs { Cells, Inputs }
+import ./inputs as named { Cells, Inputs }
 import ./integer_kernels
 import ./lanes { Lanes, transform }
 import ./plan { Plan, Step }
@@ -14,12 +14,16 @@ import ./stretch { Stretch }
 // A few buffers of this many cells fit in the first-level cache, beside the inputs' own blocks.
 pub const block_size = 256
 
-// A core takes this many cells at a time, with buffers of its own. It's enough work that making
-// them, or waking a thread, doesn't show.
-pub const chunk_size = 256 * block_size
+// A core takes at least this many cells at a time, with buffers of its own. It's enough work that
+// making them, or waking a thread, doesn't show.
+pub const chunk_size = 1 << 16
 
-// The number of Ints or F64s in a cache line.
-const line_size = 8
+// This many Ints fill a huge page. When several cores touch a new page at once, each of them clears
+// it, so a large output is shared out in whole pages.
+const page_size = 1 << 18
+
+// How many cells ahead of the current block the inputs and the output are fetched.
+const lead = 512
 
 // Where a node's values are found.
 type Place = scalar(Scalar) | integers([Int]) | floats([F64]) | buffer(Size)
@@ -33,8 +37,8 @@ pub type Program {
   // These have an item for each node.
   places: List<Place>,
   loads: List<Load?>,
-  // The full-size inputs that are read where they lie.
-  streams: List<Place>,
+  // The full-size inputs.
+  streams: List<Cells>,
 }
 
 // The first cell whose result is a fault.
@@ -54,6 +58,7 @@ type Block { start: Size, size: Size, buffers: List<Buffer> }
 // The inputs have to have been checked against the nodes and the shape.
 pub fn Program.new(nodes: [Node], inputs: Inputs, shape: [Int]) -> Program {
   var ready = List<Place?>(), loads = List<Load?>.filled(nodes.size, none)
+  var streams = List<Cells>()
   for index, node in nodes {
     match node.action {
       :constant(value) => ready.push(:scalar(value))
@@ -61,6 +66,7 @@ pub fn Program.new(nodes: [Node], inputs: Inputs, shape: [Int]) -> Program {
       :input(name) => {
         input = inputs.get(name) else panic("the inputs weren't checked")
         is_whole = shapes.cell_count(input.shape) == shapes.cell_count(shape)
+        if is_whole { streams.push(input.cells) }
         ready.push(match input.cells {
           :one(value) => :scalar(value)
           :integers(cells) if is_whole => :integers(cells)
@@ -78,18 +84,19 @@ pub fn Program.new(nodes: [Node], inputs: Inputs, shape: [Int]) -> Program {
   plan = Plan(nodes, ready.map(place => place is not none))
   for step in plan.steps { ready[step.node] = :buffer(step.buffer) }
   places = ready.map(place => place else panic("each node is ready or has a step"))
-  streams = places.filter(place => place is :integers(_) | :floats(_))
   Program { nodes, plan, places, loads, streams }
 }
 
 // A type that a formula's result can have.
 pub trait Output: Plain {
   const blank: Self
+  const bytes: Size
   store(program: Program, block: Block, edit out: [Self]) uses nothing
 }
 
 Int is Output {
   blank = 0
+  bytes = 8
   fn store(program: Program, block: Block, edit out: [Int]) {
     copy_lanes(block.integers(program.result()), edit out)
   }
@@ -97,6 +104,7 @@ Int is Output {
 
 F64 is Output {
   blank = 0.0
+  bytes = 8
   fn store(program: Program, block: Block, edit out: [F64]) {
     copy_lanes(block.floats(program.result()), edit out)
   }
@@ -104,6 +112,7 @@ F64 is Output {
 
 Bool is Output {
   blank = false
+  bytes = 1
   fn store(program: Program, block: Block, edit out: [Bool]) {
     narrow_lanes(block.integers(program.result()), edit out)
   }
@@ -121,22 +130,23 @@ inline fn copy_lanes<T: Plain>(values: Lanes<T>, edit out: [T]) {
 }
 
 pub fn Program.run<T: Output>(self, edit out: [T]) fails Failure {
-  out.parallel_chunks(chunk_size, (start, edit chunk) => @run_chunk(start, edit chunk))
+  size = if out.size >= 16 * page_size { page_size } else { chunk_size }
+  out.parallel_chunks(size, (start, edit chunk) => @run_chunk(start, edit chunk))
 }
 
 // `out` is the part of the output from the cell `start` on.
 fn Program.run_chunk<T: Output>(self, start: Size, edit out: [T]) fails Failure {
   var block = Block { start: 0, size: 0, buffers: List.filled(@plan.buffer_count, Buffer {}) }
-  share = block_size.ceil_div(max(@plan.steps.size, 1)).round_up(line_size)
+  share = block_size.ceil_div(max(@plan.steps.size, 1))
   for at in 0..out.size by block_size {
     block.start = start + at
     block.size = min(block_size, out.size - at)
     for index, step in @plan.steps {
-      // The next block is fetched a share at a time, so that memory is busy while the steps run.
-      ahead = at + block_size + index * share
-      count = min(share, block_size - index * share)
-      @prefetch_inputs(start + ahead, count)
-      prefetch(out, ahead, count)
+      // A later block is fetched a share at a time, so that memory is busy while the steps run.
+      from = at + lead + min(index * share, block_size)
+      to = at + lead + min((index + 1) * share, block_size)
+      for cells in @streams { cells.prefetch(start + from, start + to) }
+      named.prefetch(out, T.bytes, from, to)
       @run_step(step, edit block)
     }
 
@@ -147,17 +157,6 @@ fn Program.run_chunk<T: Output>(self, start: Size, edit out: [T]) fails Failure 
 
     T.store(self, block, edit out[at..at + block.size])
   }
-}
-
-inline fn Program.prefetch_inputs(self, start: Int, count: Int) {
-  for place in @streams {
-    if place is :integers(cells) { prefetch(cells, start, count) }
-    if place is :floats(cells) { prefetch(cells, start, count) }
-  }
-}
-
-inline fn prefetch<T: Plain>(cells: [T], start: Int, count: Int) {
-  for offset in 0..count by line_size { cells.prefetch(start + offset) }
 }
 
 fn Program.result(self) -> Place { @places[@places.size - 1] }

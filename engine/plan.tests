@@ -1,14 +1,25 @@
-import ./graph { Graph }
+import ./graph { Graph, Node }
 
 fn leaf(n: Int) -> Graph { Graph.leaf(:integer, :constant(:integer(n))) }
 fn sum(take a: Graph, take b: Graph) -> Graph { Graph.apply(:integer, :add, [a, b]) }
 
+fn plan_with(nodes: [Node], is_ready: [Bool]) -> Plan {
+  Plan(nodes.size, node => if is_ready[node] { none } else { Operands(nodes[node].operands) })
+}
+
 fn plan_for(graph: Graph) -> Plan {
-  Plan(graph.nodes, graph.nodes.map(node => node.operands.is_empty()))
+  plan_with(graph.nodes, graph.nodes.map(node => node.operands.is_empty()))
 }
 
 test "a leaf that's ready needs nothing" {
   expect plan_for(leaf(1)) == Plan { steps: [], buffer_count: 0 }
+}
+
+test "a node that the result doesn't depend on gets no step, and holds no buffer" {
+  operands: List<List<Size>> = [[], [0], [0], [2]]
+  plan = Plan(4, node => Operands(operands[node]))
+  expect plan.steps.map(step => step.node) == [0, 2, 3]
+  expect plan.buffer_count == 2
 }
 
 test "a long chain takes three buffers, whichever way it leans" {
@@ -42,7 +53,7 @@ test "each node is computed once, and is intact whenever it's read" (
 
   nodes = made[made.size - 1].nodes
   is_ready = nodes.map(node => node.action is :constant(:integer(n)) and ready[n])
-  plan = Plan(nodes, is_ready)
+  plan = plan_with(nodes, is_ready)
 
   var holds = List<Size?>.filled(plan.buffer_count, none)
   for step in plan.steps {

@@ -7,7 +7,7 @@ import ./graph { Kind, Node, Operation, Scalar }
 import ./inputs as named { Cells, Inputs }
 import ./integer_kernels
 import ./lanes { Lanes, transform }
-import ./plan { Plan, Step }
+import ./plan { Operands, Plan, Step }
 import ./shapes
 import ./stretch { Stretch }
 
@@ -81,7 +81,12 @@ pub fn Program.new(nodes: [Node], inputs: Inputs, shape: [Int]) -> Program {
     }
   }
 
-  plan = Plan(nodes, ready.map(place => place is not none))
+  plan = Plan(nodes.size, node => if ready[node] is none {
+    Operands(nodes[node].operands)
+  } else {
+    none
+  })
+
   for step in plan.steps { ready[step.node] = :buffer(step.buffer) }
   places = ready.map(place => place else panic("each node is ready or has a step"))
   Program { nodes, plan, places, loads, streams }

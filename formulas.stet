@@ -6,8 +6,10 @@ pub module
 import ./engine/faults
 import ./engine/graph { Graph }
 import ./engine/inputs as named { Element }
-import ./engine/program { Output, Program }
+import ./engine/program { Program }
+import ./engine/running { Output }
 import ./engine/shapes
+import ./engine/terms
 
 pub type Kind = graph.Kind
 
@@ -28,8 +30,9 @@ CellError is Shown {
 // A result. Its cells are in row-major order.
 pub data Array<T: Plain> { shape: List<Int>, cells: List<T> }
 
-// The result's shape, the steps that each block of cells takes, and the buffers that each core
-// keeps for them. A step is an operation, or the copying of an input that's stretched or widened.
+// The result's shape, and the steps and buffers that a block of cells takes in the formula as it's
+// written. A step is an operation, or the copying of an input that isn't a full-size grid of Ints
+// or F64s. An evaluation may skip or merge some of them.
 pub data Plan { shape: List<Int>, cell_count: Size, step_count: Size, buffer_count: Size }
 
 // A formula whose cells are of type T. It's an ordinary value, which can be kept, used in other
@@ -199,7 +202,7 @@ fn build<T: Cell>(operation: Operation, take operands: List<Graph>) -> Formula<T
   Formula { graph: Graph.apply(T.kind, operation, operands) }
 }
 
-// Checks the inputs and says what `evaluate` would do with them, without computing any cells.
+// Checks the inputs and says how much work they make, without computing any cells.
 pub fn Formula.plan(self, inputs: Inputs) -> Plan fails InputError {
   shape = named.common_shape(inputs, @graph.nodes)
   cell_count = named.count_cells(shape)
@@ -207,7 +210,7 @@ pub fn Formula.plan(self, inputs: Inputs) -> Plan fails InputError {
     return Plan { shape, cell_count, step_count: 0, buffer_count: 0 }
   }
 
-  planned = Program(@graph.nodes, inputs, shape).plan
+  planned = terms.plain_plan(terms.bind(@graph.nodes, inputs), cell_count)
   Plan { shape, cell_count, step_count: planned.steps.size, buffer_count: planned.buffer_count }
 }
 
@@ -230,7 +233,8 @@ pub fn Formula.evaluate_into(self, inputs: Inputs, shape: [Int], edit cells: [T]
   if not shapes.stretches_to(own_shape, shape) { fail InputError.wrong_output(own_shape, shape) }
   if cells.is_empty() { return }
 
-  Program(@graph.nodes, inputs, shape).run(edit cells) catch failure {
+  bound = terms.bind(@graph.nodes, inputs)
+  running.run(Program(bound, shape), edit cells) catch failure {
     (operation, problem) = faults.decode(failure.fault)
     fail CellError { position: shapes.position(shape, failure.cell), operation, problem }
   }

@@ -164,7 +164,7 @@ test "arithmetic on bytes isn't limited to a byte's range" {
 }
 
 test "the chunks that cores take line up, and the earliest one's error wins" {
-  columns = program.chunk_size - 3
+  columns = running.chunk_size - 3
   row = List.filled_by(columns, i => i)
   var inputs = Inputs()
   inputs.set("row", [columns], row)

@@ -1,20 +1,49 @@
 // A fault is an error that hasn't been reported yet. It travels in its lane, beside the value, and
 // only becomes an error if it reaches the formula's result.
 
+import cpu/simd512
 import ./graph { Operation }
+import ./lanes { Lanes }
 
 pub type Problem = overflow | division_by_zero | invalid_value
 
-// A lane's fault is an Int, which is as wide as its value, so one vector covers the same lanes of
-// each.
-pub const no_fault = 0
+pub type Fault = u8
+pub const no_fault: Fault = 0
 
-pub inline fn encode(operation: Operation, problem: Problem) -> Int {
+pub inline fn encode(operation: Operation, problem: Problem) -> Fault {
   claim result != no_fault and decode(result) == (operation, problem)
 
-  1 + Int(operation) * Problem.all.size + Int(problem)
+  u8(1 + Int(operation) * Problem.all.size + Int(problem))
 }
 
-pub fn decode(fault: Int) -> (Operation, Problem) {
-  (Operation.all[(fault - 1) / Problem.all.size], Problem.all[(fault - 1) % Problem.all.size])
+pub fn decode(fault: Fault) -> (Operation, Problem) {
+  code = Int(fault) - 1
+  (Operation.all[code / Problem.all.size], Problem.all[code % Problem.all.size])
+}
+
+pub inline fn mark(is_faulty: Bool, fault: Fault) -> Fault {
+  if is_faulty { fault } else { no_fault }
+}
+
+pub inline fn as_lanes(found: [Fault]?) -> Lanes<Fault> {
+  if found is some(all) { :many(all) } else { :one(no_fault) }
+}
+
+pub simd fn has_any(found: [Fault]) -> Bool {
+  simd512.enable()
+
+  var all = no_fault
+  for fault in found { all |= fault }
+  all != no_fault
+}
+
+// Copies the lanes of `earlier` that have a fault.
+pub simd fn overlay(earlier: [Fault], edit own: [Fault]) {
+  require earlier.size == own.size
+
+  simd512.enable()
+
+  for i in 0..own.size {
+    own[i] = if earlier[i] != no_fault { earlier[i] } else { own[i] }
+  }
 }

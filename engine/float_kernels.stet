@@ -2,9 +2,9 @@
 // exceptions, so a NaN or an infinity that an operation was given isn't one.
 
 import cpu/simd512
-import ./faults { no_fault }
+import ./faults { Fault, mark }
 import ./graph { Operation }
-import ./lanes { Lanes, combine, combine_at, transform }
+import ./lanes { Lanes, combine, combine_at, map, transform }
 
 // Writes each lane's answer, and returns false only if none has a fault. An operation with one
 // operand ignores `b`.
@@ -39,7 +39,7 @@ pub simd fn find_faults(
   a: Lanes<F64>,
   b: Lanes<F64>,
   answers: [F64],
-  edit out: [Int],
+  edit out: [Fault],
 ) -> Bool {
   require answers.size == out.size
 
@@ -48,24 +48,22 @@ pub simd fn find_faults(
   invalid = faults.encode(operation, :invalid_value)
   overflow = faults.encode(operation, :overflow)
   by_zero = faults.encode(operation, :division_by_zero)
-  found = combine_at(a, b, edit out, (i, x, y) => {
+  _ = combine_at(a, b, edit out, (i, x, y) => {
     made_nan = answers[i].is_nan() & (x == x) & (y == y)
     made_infinity = (answers[i].abs() == F64.infinity()) & x.is_finite() & y.is_finite()
 
     // Division is the only operation that can make an infinity from a zero.
     cause = if y == 0.0 { by_zero } else { overflow }
-    fault =
-      (if made_nan { invalid } else { no_fault }) | (if made_infinity { cause } else { no_fault })
-    (fault, fault)
+    (mark(made_nan, invalid) | mark(made_infinity, cause), 0)
   })
 
-  found != no_fault
+  faults.has_any(out)
 }
 
 pub simd fn to_float(a: Lanes<Int>, edit out: [F64]) {
   simd512.enable()
 
-  _ = transform(a, edit out, n => (F64(n), 0))
+  map(a, edit out, F64)
 }
 
 // Rounds toward 0, and returns whether any lane has a fault. Such a lane gets a placeholder.
@@ -75,15 +73,12 @@ pub simd fn to_integer(a: Lanes<F64>, edit out: [Int]) -> Bool {
   transform(a, edit out, x => (x.trunc().to_int_clamped(), Int(not fits_integer(x)))) != 0
 }
 
-pub simd fn find_conversion_faults(a: Lanes<F64>, edit out: [Int]) {
+pub simd fn find_conversion_faults(a: Lanes<F64>, edit out: [Fault]) {
   simd512.enable()
 
   invalid = faults.encode(:to_integer, :invalid_value)
   overflow = faults.encode(:to_integer, :overflow)
-  _ = transform(a, edit out, x => {
-    cause = if x.is_nan() { invalid } else { overflow }
-    (if fits_integer(x) { no_fault } else { cause }, 0)
-  })
+  map(a, edit out, x => mark(not fits_integer(x), if x.is_nan() { invalid } else { overflow }))
 }
 
 inline fn fits_integer(x: F64) -> Bool {

@@ -1,7 +1,6 @@
 // A formula as a list of its distinct subformulas. Equal subformulas become one node as the formula
 // is built, so one that doubles at each step still takes a node for each step.
 
-// A boolean is computed as the integer 0 or 1.
 pub type Kind = integer | float | boolean
 
 pub type Operation =
@@ -25,7 +24,8 @@ pub type Operation =
   | not_equal
   | choose
 
-// A float is kept as its bits, so that 0.0 and -0.0 stay apart and a NaN equals itself.
+// A boolean is the integer 0 or 1. A float is kept as its bits, so that 0.0 and -0.0 stay apart and
+// a NaN equals itself.
 pub type Scalar = integer(Int) | float_bits(u64)
 
 pub type Action = input(Text) | constant(Scalar) | apply(Operation)

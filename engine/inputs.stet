@@ -41,6 +41,22 @@ internal type Cells =
   | i32s([i32])
   | f32s([F32])
 
+internal fn Cells.size(self) -> Size {
+  match self {
+    :one(_) => 1
+    :integers(cells) => cells.size
+    :floats(cells) => cells.size
+    :booleans(cells) => cells.size
+    :u8s(cells) => cells.size
+    :i8s(cells) => cells.size
+    :u16s(cells) => cells.size
+    :i16s(cells) => cells.size
+    :u32s(cells) => cells.size
+    :i32s(cells) => cells.size
+    :f32s(cells) => cells.size
+  }
+}
+
 // Asks for the cells in `from..to` to be brought into the cache.
 internal inline fn Cells.prefetch(self, from: Size, to: Size) {
   match self {

@@ -2,10 +2,10 @@
 // and `find_faults` then says which lanes have them.
 
 import cpu/simd512
-import ./faults { no_fault }
+import ./faults { Fault, mark }
 import ./graph { Operation }
 import ./integers
-import ./lanes { Lanes, combine, transform }
+import ./lanes { Lanes, combine, map, transform, zip }
 
 // Writes the answer in each lane that has one, and returns false only if all of them do. An
 // operation with one operand ignores `b`.
@@ -35,30 +35,26 @@ pub simd fn find_faults(
   operation: Operation,
   a: Lanes<Int>,
   b: Lanes<Int>,
-  edit out: [Int],
+  edit out: [Fault],
 ) -> Bool {
   simd512.enable()
 
   overflow = faults.encode(operation, :overflow)
   by_zero = faults.encode(operation, :division_by_zero)
-  found = match operation {
-    :add => combine(a, b, edit out, (x, y) => mark(integers.sum_overflow(x, y) < 0, overflow))
+  match operation {
+    :add => zip(a, b, edit out, (x, y) => mark(integers.sum_overflow(x, y) < 0, overflow))
     :subtract =>
-      combine(a, b, edit out, (x, y) => mark(integers.difference_overflow(x, y) < 0, overflow))
-    :multiply => combine(a, b, edit out, (x, y) => mark(integers.product_overflows(x, y), overflow))
-    :divide => combine(a, b, edit out, (x, y) => {
-      mark((y == 0) | integers.quotient_overflows(x, y), if y == 0 { by_zero } else { overflow })
+      zip(a, b, edit out, (x, y) => mark(integers.difference_overflow(x, y) < 0, overflow))
+    :multiply => zip(a, b, edit out, (x, y) => mark(integers.product_overflows(x, y), overflow))
+    :divide => zip(a, b, edit out, (x, y) => {
+      mark(y == 0, by_zero) | mark(integers.quotient_overflows(x, y), overflow)
     })
-    :remainder => transform(b, edit out, y => mark(y == 0, by_zero))
-    :negate | :absolute => transform(a, edit out, x => mark(x == Int.min_value(), overflow))
+    :remainder => map(b, edit out, y => mark(y == 0, by_zero))
+    :negate | :absolute => map(a, edit out, x => mark(x == Int.min_value(), overflow))
     else => panic("{operation} has no faults")
   }
 
-  found != no_fault
-}
-
-inline fn mark(is_faulty: Bool, fault: Int) -> (Int, Int) {
-  if is_faulty { (fault, fault) } else { (no_fault, no_fault) }
+  faults.has_any(out)
 }
 
 // A block is first tried with vectors, and is done again a lane at a time if an operand was too

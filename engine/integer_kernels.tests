@@ -1,4 +1,4 @@
-import ./faults { Problem }
+import ./faults { Problem, no_fault }
 
 type Answer = value(Int) | fault(Problem)
 

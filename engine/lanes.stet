@@ -14,24 +14,19 @@ pub inline fn combine<A: Plain, R: Plain>(
   combine_at(left, right, edit out, (_, a, b) => f(a, b))
 }
 
-// Takes each lane from `yes` where the condition isn't 0, and from `no` elsewhere.
-pub inline fn select<T: Plain>(
-  condition: Lanes<Int>,
-  yes: Lanes<T>,
-  no: Lanes<T>,
-  edit out: [T],
-  flags_of: fn(T) -> Int,
-) -> Int {
-  match condition {
-    :many(values) => {
-      tests = values[..out.size]
-      combine_at(yes, no, edit out, (i, a, b) => {
-        chosen = if tests[i] != 0 { a } else { b }
-        (chosen, flags_of(chosen))
-      })
-    }
-    :one(test) => transform(if test != 0 { yes } else { no }, edit out, x => (x, flags_of(x)))
-  }
+// As `combine`, with no flags.
+pub inline fn zip<A: Plain, R: Plain>(
+  left: Lanes<A>,
+  right: Lanes<A>,
+  edit out: [R],
+  f: fn(A, A) -> R,
+) {
+  _ = combine_at(left, right, edit out, (_, a, b) => (f(a, b), 0))
+}
+
+// As `zip`, for one operand.
+pub inline fn map<A: Plain, R: Plain>(operand: Lanes<A>, edit out: [R], f: fn(A) -> R) {
+  _ = transform(operand, edit out, a => (f(a), 0))
 }
 
 // As `combine`, for one operand.

@@ -1,0 +1,54 @@
+// Copies a block of cells into a buffer or out of one.
+
+import cpu/simd512
+import ./buffers { Block, Buffer, Form }
+import ./inputs { Cells }
+import ./lanes { Lanes, map }
+import ./stretch { Stretch }
+
+// Reads a block of an input, in the given form. There's no stretch if the input is full-size.
+pub simd fn load(
+  cells: Cells,
+  stretch: read Stretch?,
+  _form: Form,
+  block: Block,
+  edit target: Buffer,
+) {
+  simd512.enable()
+
+  (start, size) = (block.start, block.size)
+  match cells {
+    :booleans(all) => convert(all, stretch, start, edit target.boolean_room(size), cell => cell)
+    :integers(all) => convert(all, stretch, start, edit target.wide_room(size), Int)
+    :u8s(all) => convert(all, stretch, start, edit target.wide_room(size), Int)
+    :i8s(all) => convert(all, stretch, start, edit target.wide_room(size), Int)
+    :u16s(all) => convert(all, stretch, start, edit target.wide_room(size), Int)
+    :i16s(all) => convert(all, stretch, start, edit target.wide_room(size), Int)
+    :u32s(all) => convert(all, stretch, start, edit target.wide_room(size), Int)
+    :i32s(all) => convert(all, stretch, start, edit target.wide_room(size), Int)
+    :floats(all) => convert(all, stretch, start, edit target.float_room(size), F64)
+    :f32s(all) => convert(all, stretch, start, edit target.float_room(size), F64)
+    :one(_) => panic("a scalar is never loaded")
+  }
+}
+
+inline fn convert<From: Plain, To: Plain>(
+  cells: [From],
+  stretch: read Stretch?,
+  start: Size,
+  edit out: [To],
+  f: fn(From) -> To,
+) {
+  if stretch is some(stretched) {
+    stretched.gather(cells, start, edit out, f)
+  } else {
+    map(:many(cells[start..]), edit out, f)
+  }
+}
+
+// This is a loop, since `copy_from` is slower on an output that has been prefetched.
+pub simd fn copy_lanes<T: Plain>(values: Lanes<T>, edit out: [T]) {
+  simd512.enable()
+
+  map(values, edit out, value => value)
+}

@@ -1,0 +1,73 @@
+// Runs a program, one block of cells at a time.
+
+import ./buffers { Block, Buffer, Lane }
+import ./faults { Fault, no_fault }
+import ./inputs
+import ./load_kernels
+import ./program { Program }
+import ./steps
+
+// A few buffers of this many cells fit in the first-level cache, beside the inputs' own blocks.
+pub const block_size = 256
+
+// A core takes at least this many cells at a time, with buffers of its own. It's enough work that
+// making them, or waking a thread, doesn't show.
+pub const chunk_size = 1 << 16
+
+// This many Ints fill a huge page. When several cores touch a new page at once, each of them clears
+// it, so a large output is shared out in whole pages.
+const page_size = 1 << 18
+
+// How many cells ahead of the current block the inputs and the output are fetched.
+const lead = 512
+
+// The first cell whose result is a fault.
+pub data Failure { cell: Size, fault: Fault }
+
+// A type that a formula's result can have.
+pub trait Output: Lane { const bytes: Size }
+
+Int is Output { bytes = 8 }
+F64 is Output { bytes = 8 }
+Bool is Output { bytes = 1 }
+
+pub fn run<T: Output>(program: Program, edit out: [T]) fails Failure {
+  size = if out.size >= 16 * page_size { page_size } else { chunk_size }
+  out.parallel_chunks(size, (start, edit chunk) => run_chunk(program, start, edit chunk))
+}
+
+// `out` is the part of the output from the cell `start` on.
+fn run_chunk<T: Output>(program: Program, start: Size, edit out: [T]) fails Failure {
+  var buffers = List.filled_by(program.plan.buffer_count, _ => Buffer {})
+  share = block_size.ceil_div(program.plan.steps.size + 1)
+  for at in 0..out.size by block_size {
+    size = min(block_size, out.size - at)
+
+    // A later block is fetched a share at a time, so that memory is busy while the steps run.
+    var fetched = at + lead
+    for step in program.plan.steps {
+      next = min(fetched + share, at + lead + block_size)
+      prefetch(program, start, out, fetched, next)
+      fetched = next
+      buffers.edit_item(step.buffer, (edit before, edit target, edit after) => {
+        block = Block { start: start + at, size, before, after }
+        steps.compute(program.values[step.node], program.values, block, edit target)
+      })
+    }
+
+    prefetch(program, start, out, fetched, at + lead + block_size)
+    block = Block { start: start + at, size, before: buffers, after: [] }
+    result = program.result().place
+    if block.faults(result) is some(found) {
+      lane = found.find_where(fault => fault != no_fault) else panic("has_faults was set")
+      fail Failure { cell: block.start + lane, fault: found[lane] }
+    }
+
+    load_kernels.copy_lanes(block.lanes<T>(result), edit out[at..at + size])
+  }
+}
+
+inline fn prefetch<T: Output>(program: Program, start: Size, out: [T], from: Size, to: Size) {
+  for cells in program.streams { cells.prefetch(start + from, start + to) }
+  inputs.prefetch(out, T.bytes, from, to)
+}

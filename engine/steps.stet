@@ -1,0 +1,142 @@
+// Computes one value for one block, by calling the kernel for its work and keeping track of faults.
+
+import ./buffers { Block, Buffer, Form, Lane, Place }
+import ./condition_kernels
+import ./faults { Fault }
+import ./float_kernels
+import ./graph { Operation }
+import ./integer_kernels
+import ./load_kernels
+import ./program { Value }
+
+pub fn compute(value: Value, values: [Value], block: Block, edit target: Buffer) {
+  target.has_faults = false
+  operands = value.operands.all()
+  match (value.work else panic("only a value with work has a step")) {
+    :load(cells) => load_kernels.load(cells, none, value.form, block, edit target)
+    :gather(cells, stretch) => load_kernels.load(cells, stretch, value.form, block, edit target)
+    :apply(:choose) => {
+      (condition, yes, no) = (values[operands[0]], values[operands[1]], values[operands[2]])
+      choose(value.form, condition.place, yes.place, no.place, block, edit target)
+    }
+    :apply(operation) => {
+      // An operation with one operand is given it twice.
+      (a, b) = (values[operands[0]].place, values[operands[operands.size - 1]].place)
+      match values[operands[0]].form {
+        :boolean => compare<Bool>(operation, a, b, block, edit target)
+        :wide => apply_to_integers(operation, a, b, block, edit target)
+        :float => apply_to_floats(operation, a, b, block, edit target)
+      }
+
+      for operand in reverse operands { inherit(block.faults(values[operand].place), edit target) }
+    }
+  }
+}
+
+inline fn compare<T: Lane + Ordered>(
+  operation: Operation,
+  a: Place,
+  b: Place,
+  block: Block,
+  edit target: Buffer,
+) {
+  (x, y) = (block.lanes<T>(a), block.lanes<T>(b))
+  condition_kernels.compare(operation, x, y, edit target.boolean_room(block.size))
+}
+
+inline fn apply_to_integers(
+  operation: Operation,
+  a: Place,
+  b: Place,
+  block: Block,
+  edit target: Buffer,
+) {
+  (x, y, size) = (block.lanes<Int>(a), block.lanes<Int>(b), block.size)
+  if condition_kernels.is_comparison(operation) {
+    compare<Int>(operation, a, b, block, edit target)
+  } else if operation is :to_float {
+    float_kernels.to_float(x, edit target.float_room(size))
+  } else if integer_kernels.compute(operation, x, y, edit target.wide_room(size)) {
+    target.has_faults = integer_kernels.find_faults(operation, x, y, edit target.fault_room(size))
+  }
+}
+
+inline fn apply_to_floats(
+  operation: Operation,
+  a: Place,
+  b: Place,
+  block: Block,
+  edit target: Buffer,
+) {
+  (x, y, size) = (block.lanes<F64>(a), block.lanes<F64>(b), block.size)
+  if condition_kernels.is_comparison(operation) {
+    compare<F64>(operation, a, b, block, edit target)
+  } else if operation is :to_integer {
+    target.has_faults = float_kernels.to_integer(x, edit target.wide_room(size))
+    if target.has_faults {
+      float_kernels.find_conversion_faults(x, edit target.fault_room(size))
+    }
+  } else if float_kernels.compute(operation, x, y, edit target.float_room(size)) {
+    target.faults.grow_to(size, faults.no_fault)
+    target.has_faults =
+      float_kernels.find_faults(operation, x, y, target.floats[..size], edit target.faults[..size])
+  }
+}
+
+inline fn choose(
+  form: Form,
+  condition: Place,
+  yes: Place,
+  no: Place,
+  block: Block,
+  edit target: Buffer,
+) {
+  (tests, size) = (block.lanes<Bool>(condition), block.size)
+  match form {
+    :boolean => condition_kernels.choose(
+      tests,
+      block.lanes(yes),
+      block.lanes(no),
+      edit target.boolean_room(size),
+    )
+    :wide => condition_kernels.choose(
+      tests,
+      block.lanes(yes),
+      block.lanes(no),
+      edit target.wide_room(size),
+    )
+    :float => condition_kernels.choose(
+      tests,
+      block.lanes(yes),
+      block.lanes(no),
+      edit target.float_room(size),
+    )
+  }
+
+  // Only the chosen side's faults are kept.
+  (yes_faults, no_faults) = (block.faults(yes), block.faults(no))
+  if yes_faults is not none or no_faults is not none {
+    edit out = target.fault_room(size)
+    condition_kernels.choose(
+      tests,
+      faults.as_lanes(yes_faults),
+      faults.as_lanes(no_faults),
+      edit out,
+    )
+    target.has_faults = faults.has_any(out)
+  }
+
+  inherit(block.faults(condition), edit target)
+}
+
+// An operand's faults replace the buffer's own, as a plain evaluation would have met them first.
+inline fn inherit(earlier: [Fault]?, edit target: Buffer) {
+  found = earlier else return
+  if target.has_faults {
+    faults.overlay(found, edit target.faults[..found.size])
+  } else {
+    target.fault_room(found.size).copy_from(found)
+  }
+
+  target.has_faults = true
+}

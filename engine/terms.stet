@@ -1,0 +1,41 @@
+// A formula whose names have been replaced by the arrays that they stand for.
+
+import ./graph { Kind, Node, Operation }
+import ./inputs { Cells, Inputs }
+import ./plan { Operands, Plan }
+
+// A constant is an array of one cell.
+pub data Grid { cells: Cells, shape: [Int] }
+
+pub type Action = read(Grid) | apply(Operation)
+
+// As with nodes, the last term is the whole formula.
+pub data Term { kind: Kind, action: Action, operands: Operands }
+
+const no_axes: List<Int> = []
+
+// The inputs have to have been checked against the nodes.
+pub fn bind(nodes: [Node], inputs: Inputs) -> List<Term> {
+  nodes.map(node => {
+    action: Action = match node.action {
+      :constant(value) => :read(Grid { cells: :one(value), shape: no_axes })
+      :apply(operation) => :apply(operation)
+      :input(name) => {
+        input = inputs.get(name) else panic("the inputs weren't checked")
+        :read(Grid { cells: input.cells, shape: input.shape })
+      }
+    }
+
+    Term { kind: node.kind, action, operands: Operands(node.operands) }
+  })
+}
+
+// The plan with a step for each operation, and for each input that's stretched or isn't 64 bits
+// wide. Callers are shown this one, since it doesn't depend on the grids' sizes or contents.
+pub fn plain_plan(terms: [Term], cell_count: Size) -> Plan {
+  Plan(terms.size, at => {
+    :read(grid) = terms[at].action else return terms[at].operands
+    is_whole = grid.cells is :integers(_) | :floats(_) and grid.cells.size() == cell_count
+    if is_whole or grid.cells is :one(_) { none } else { terms[at].operands }
+  })
+}

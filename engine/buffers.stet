@@ -5,8 +5,8 @@ import ./graph { Scalar }
 import ./inputs { Cells }
 import ./lanes { Lanes }
 
-// The type that a value's lanes have: Bool, Int or F64.
-pub type Form = boolean | wide | float
+// The type that a value's lanes have: Bool, i32, Int or F64.
+pub type Form = boolean | narrow | wide | float
 
 // `whole` is a full-size input that's read where it lies.
 pub type Place = scalar(Scalar) | whole(Cells) | buffer(Size)
@@ -14,6 +14,7 @@ pub type Place = scalar(Scalar) | whole(Cells) | buffer(Size)
 // The lists are only allocated when they're first needed. `faults` is stale unless `has_faults`.
 pub data Buffer {
   booleans: List<Bool> = [],
+  narrows: List<i32> = [],
   wides: List<Int> = [],
   floats: List<F64> = [],
   faults: List<Fault> = [],
@@ -36,6 +37,13 @@ Bool is Lane {
   }
 
   fn held_in(buffer: Buffer) -> [Bool] { buffer.booleans }
+}
+
+i32 is Lane {
+  blank = 0
+  fn from_scalar(value: Scalar) -> i32 { i32(Int.from_scalar(value)) }
+  fn from_cells(_cells: Cells) -> [i32] { wrong_form() }
+  fn held_in(buffer: Buffer) -> [i32] { buffer.narrows }
 }
 
 Int is Lane {
@@ -73,6 +81,10 @@ pub inline fn Buffer.boolean_room(edit self, size: Size) -> edit [Bool] {
   room(edit @booleans, size, false)
 }
 
+pub inline fn Buffer.narrow_room(edit self, size: Size) -> edit [i32] {
+  room(edit @narrows, size, 0)
+}
+
 pub inline fn Buffer.wide_room(edit self, size: Size) -> edit [Int] { room(edit @wides, size, 0) }
 
 pub inline fn Buffer.float_room(edit self, size: Size) -> edit [F64] {
@@ -108,5 +120,6 @@ pub inline fn Block.faults(self, place: Place) -> [Fault]? {
 }
 
 inline fn Block.buffer(self, index: Size) -> read Buffer {
-  if index < @before.size { @before[index] } else { @after[index - @before.size - 1] }
+  if index < @before.size { return @before[index] }
+  @after.get(index - @before.size - 1) else panic("a step never reads its own buffer")
 }

@@ -60,10 +60,10 @@ pub simd fn find_faults(
   faults.has_any(out)
 }
 
-pub simd fn to_float(a: Lanes<Int>, edit out: [F64]) {
+pub simd fn to_float<T: Number>(a: Lanes<T>, edit out: [F64]) {
   simd512.enable()
 
-  map(a, edit out, F64)
+  map(a, edit out, n => F64(n))
 }
 
 // Rounds toward 0, and returns whether any lane has a fault. Such a lane gets a placeholder.

@@ -10,7 +10,7 @@ import ./stretch { Stretch }
 pub simd fn load(
   cells: Cells,
   stretch: read Stretch?,
-  _form: Form,
+  form: Form,
   block: Block,
   edit target: Buffer,
 ) {
@@ -19,16 +19,38 @@ pub simd fn load(
   (start, size) = (block.start, block.size)
   match cells {
     :booleans(all) => convert(all, stretch, start, edit target.boolean_room(size), cell => cell)
-    :integers(all) => convert(all, stretch, start, edit target.wide_room(size), Int)
-    :u8s(all) => convert(all, stretch, start, edit target.wide_room(size), Int)
-    :i8s(all) => convert(all, stretch, start, edit target.wide_room(size), Int)
-    :u16s(all) => convert(all, stretch, start, edit target.wide_room(size), Int)
-    :i16s(all) => convert(all, stretch, start, edit target.wide_room(size), Int)
-    :u32s(all) => convert(all, stretch, start, edit target.wide_room(size), Int)
-    :i32s(all) => convert(all, stretch, start, edit target.wide_room(size), Int)
+    :integers(all) => load_integers(all, stretch, form, block, edit target, Int)
+    :u8s(all) => load_integers(all, stretch, form, block, edit target, Int)
+    :i8s(all) => load_integers(all, stretch, form, block, edit target, Int)
+    :u16s(all) => load_integers(all, stretch, form, block, edit target, Int)
+    :i16s(all) => load_integers(all, stretch, form, block, edit target, Int)
+    :u32s(all) => load_integers(all, stretch, form, block, edit target, Int)
+    :i32s(all) => load_integers(all, stretch, form, block, edit target, Int)
     :floats(all) => convert(all, stretch, start, edit target.float_room(size), F64)
     :f32s(all) => convert(all, stretch, start, edit target.float_room(size), F64)
     :one(_) => panic("a scalar is never loaded")
+  }
+}
+
+// A narrow form is only asked for if every cell fits it.
+inline fn load_integers<T: Plain>(
+  cells: [T],
+  stretch: read Stretch?,
+  form: Form,
+  block: Block,
+  edit target: Buffer,
+  to_int: fn(T) -> Int,
+) {
+  if form is :narrow {
+    convert(
+      cells,
+      stretch,
+      block.start,
+      edit target.narrow_room(block.size),
+      n => i32.wrap(to_int(n)),
+    )
+  } else {
+    convert(cells, stretch, block.start, edit target.wide_room(block.size), to_int)
   }
 }
 
@@ -51,4 +73,10 @@ pub simd fn copy_lanes<T: Plain>(values: Lanes<T>, edit out: [T]) {
   simd512.enable()
 
   map(values, edit out, value => value)
+}
+
+pub simd fn widen(values: Lanes<i32>, edit out: [Int]) {
+  simd512.enable()
+
+  map(values, edit out, Int)
 }

@@ -1,15 +1,20 @@
-// Turns a formula's terms into the steps that each block of cells takes.
+// Turns a formula's terms into the steps that each block of cells takes. An integer is kept in
+// 32 bits, and isn't checked for overflow, wherever its range allows.
 
 import ./buffers { Form, Place }
 import ./graph { Kind, Operation }
 import ./inputs { Cells }
 import ./plan { Operands, Plan }
+import ./ranges { Range }
 import ./shapes
 import ./stretch { Stretch }
 import ./terms { Grid, Term }
 
-// How a value gets into its buffer.
-pub type Work = load(Cells) | gather(Cells, Stretch) | apply(Operation)
+// A stretched input of up to this many cells is read once in advance, to find its range.
+const most_scanned = 1 << 16
+
+// How a value gets into its buffer. `bounded` is integer arithmetic that can't fail.
+pub type Work = load(Cells) | gather(Cells, Stretch) | widen | apply(Operation) | bounded(Operation)
 
 // A value with no work is read where it lies. Its operands are earlier values.
 pub data Value { form: Form, place: Place, work: Work?, operands: Operands }
@@ -22,58 +27,130 @@ pub type Program {
   pub readonly streams: List<Cells>,
 }
 
+// What's known of a term. `value` has it in `form`, and `widened` has a narrow one as Ints. A grid
+// only gets a value once it's known which form it's wanted in.
+type Known { form: Form, range: Range, value: Size? = none, widened: Size? = none }
+
+type Builder {
+  terms: [Term],
+  shape: [Int],
+  cell_count: Size,
+  known: List<Known> = [],
+  values: List<Value> = [],
+  streams: List<Cells> = [],
+}
+
 // The shape has to have a cell, and each term's grid has to stretch to it.
 pub fn Program.new(terms: [Term], shape: [Int]) -> Program {
   cell_count = shapes.cell_count(shape) else panic("the shape wasn't checked")
-  var values = List<Value>(), streams = List<Cells>()
-  values.reserve(terms.size)
+  var builder = Builder { terms, shape, cell_count }
+  builder.known.reserve(terms.size)
+  builder.values.reserve(terms.size)
   for term in terms {
-    form = form_of(term.kind)
-    values.push(match term.action {
-      :apply(operation) => computed(form, :apply(operation), term.operands.all())
-      :read(grid) => {
-        if grid.cells is not :one(_) and grid.cells.size() == cell_count {
-          streams.push(grid.cells)
-        }
+    known = match term.action {
+      :read(grid) => builder.note_grid(term.kind, grid)
+      :apply(:choose) => builder.add_choice(term.operands.all())
+      :apply(operation) => builder.add_operation(term.kind, operation, term.operands.all())
+    }
 
-        leaf(grid, form, shape, cell_count)
-      }
-    })
+    builder.known.push(known)
   }
 
+  _ = builder.value_of(terms.size - 1, builder.known[terms.size - 1].form)
+  var values = take builder.values
   plan = Plan(values.size, at => if values[at].work is none { none } else { values[at].operands })
   for step in plan.steps { values[step.node].place = :buffer(step.buffer) }
-  Program { values, plan, streams }
+  Program { values, plan, streams: take builder.streams }
 }
 
 pub fn Program.result(self) -> read Value { @values[@values.size - 1] }
 
-table form_of(kind: Kind) -> Form {
-  :integer => :wide
-  :float   => :float
-  :boolean => :boolean
+fn form_of(kind: Kind, is_narrow: Bool) -> Form {
+  match kind {
+    :integer => if is_narrow { :narrow } else { :wide }
+    :float => :float
+    :boolean => :boolean
+  }
 }
 
-fn leaf(grid: Grid, form: Form, shape: [Int], cell_count: Size) -> Value {
-  if grid.cells is :one(scalar) { return ready(form, :scalar(scalar)) }
-  if grid.cells.size() < cell_count {
-    return computed(form, :gather(grid.cells, Stretch(grid.shape, shape)))
+fn Builder.note_grid(edit self, kind: Kind, grid: Grid) -> Known {
+  from grid
+
+  size = grid.cells.size()
+  if size == @cell_count { @streams.push(grid.cells) }
+  is_small = 1 < size <= min(most_scanned, @cell_count / 4)
+  range = if is_small { ranges.of_contents(grid.cells) } else { ranges.of_type(grid.cells) }
+  Known { form: form_of(kind, range.is_narrow()), range }
+}
+
+fn Builder.add_choice(edit self, operands: [Size]) -> Known {
+  (yes, no) = (@known[operands[1]], @known[operands[2]])
+  form: Form = if yes.form == no.form { yes.form } else { :wide }
+  values = [
+    @value_of(operands[0], :boolean),
+    @value_of(operands[1], form),
+    @value_of(operands[2], form),
+  ]
+  Known { form, range: yes.range.union(no.range), value: @add(form, :apply(:choose), values) }
+}
+
+fn Builder.add_operation(edit self, kind: Kind, operation: Operation, operands: [Size]) -> Known {
+  // An operation with one operand is given it twice.
+  (left, right) = (operands[0], operands[operands.size - 1])
+  (a, b) = (@known[left], @known[right])
+  var operand_form: Form = if a.form == b.form { a.form } else { :wide }
+  var known = Known { form: form_of(kind, false), range: ranges.any_integer }
+  var work = Work.apply(operation)
+  if kind is :integer and operation is not :to_integer {
+    outcome = ranges.outcome(operation, a.range, b.range)
+    if not outcome.range.is_narrow() { operand_form = :wide }
+    if not outcome.may_fail { work = :bounded(operation) }
+    known = Known { form: operand_form, range: outcome.range }
   }
 
-  if grid.cells is :integers(_) | :floats(_) | :booleans(_) {
-    ready(form, :whole(grid.cells))
+  values = [@value_of(left, operand_form), @value_of(right, operand_form)]
+  Known { ..known, value: @add(known.form, work, values) }
+}
+
+// Returns the value that has a term in this form, which is its own or else wide.
+fn Builder.value_of(edit self, term: Size, form: Form) -> Size {
+  known = @known[term]
+  if (if form == known.form { known.value } else { known.widened }) is some(value) { return value }
+
+  value = match @terms[term].action {
+    :read(grid) => @add_grid(grid, form)
+    :apply(_) => @add(form, :widen, [known.value else panic("an operation has a value")])
+  }
+
+  if form == known.form { @known[term].value = value } else { @known[term].widened = value }
+  value
+}
+
+fn Builder.add_grid(edit self, grid: Grid, form: Form) -> Size {
+  from grid
+
+  if grid.cells is :one(scalar) {
+    @add_ready(form, :scalar(scalar))
+  } else if grid.cells.size() < @cell_count {
+    @add(form, :gather(grid.cells, Stretch(grid.shape, @shape)), [])
+  } else if grid.cells is :integers(_) | :floats(_) | :booleans(_) {
+    @add_ready(form, :whole(grid.cells))
   } else {
-    computed(form, :load(grid.cells))
+    @add(form, :load(grid.cells), [])
   }
 }
 
-fn ready(form: Form, place: Place) -> Value {
-  Value { form, place, work: none, operands: Operands([]) }
+fn Builder.add_ready(edit self, form: Form, place: Place) -> Size {
+  from place
+
+  @values.push(Value { form, place, work: none, operands: Operands([]) })
+  @values.size - 1
 }
 
-// Its buffer is chosen once all of the values are known.
-fn computed(form: Form, take work: Work, operands: [Size] = []) -> Value {
+// The value's buffer is chosen once all of the values are known.
+fn Builder.add(edit self, form: Form, take work: Work, operands: [Size]) -> Size {
   from work
 
-  Value { form, place: :buffer(0), work, operands: Operands(operands) }
+  @values.push(Value { form, place: :buffer(0), work, operands: Operands(operands) })
+  @values.size - 1
 }

@@ -4,7 +4,7 @@ import ./buffers { Block, Buffer, Lane }
 import ./faults { Fault, no_fault }
 import ./inputs
 import ./load_kernels
-import ./program { Program }
+import ./program { Program, Value }
 import ./steps
 
 // A few buffers of this many cells fit in the first-level cache, beside the inputs' own blocks.
@@ -25,11 +25,26 @@ const lead = 512
 pub data Failure { cell: Size, fault: Fault }
 
 // A type that a formula's result can have.
-pub trait Output: Lane { const bytes: Size }
+pub trait Output: Lane {
+  const bytes: Size
+  store(result: Value, block: Block, edit out: [Self]) uses nothing {
+    load_kernels.copy_lanes(block.lanes<Self>(result.place), edit out)
+  }
+}
 
-Int is Output { bytes = 8 }
 F64 is Output { bytes = 8 }
 Bool is Output { bytes = 1 }
+
+Int is Output {
+  bytes = 8
+  fn store(result: Value, block: Block, edit out: [Int]) {
+    if result.form is :narrow {
+      load_kernels.widen(block.lanes(result.place), edit out)
+    } else {
+      load_kernels.copy_lanes(block.lanes(result.place), edit out)
+    }
+  }
+}
 
 pub fn run<T: Output>(program: Program, edit out: [T]) fails Failure {
   size = if out.size >= 16 * page_size { page_size } else { chunk_size }
@@ -57,13 +72,13 @@ fn run_chunk<T: Output>(program: Program, start: Size, edit out: [T]) fails Fail
 
     prefetch(program, start, out, fetched, at + lead + block_size)
     block = Block { start: start + at, size, before: buffers, after: [] }
-    result = program.result().place
-    if block.faults(result) is some(found) {
+    result = program.result()
+    if block.faults(result.place) is some(found) {
       lane = found.find_where(fault => fault != no_fault) else panic("has_faults was set")
       fail Failure { cell: block.start + lane, fault: found[lane] }
     }
 
-    load_kernels.copy_lanes(block.lanes<T>(result), edit out[at..at + size])
+    T.store(result, block, edit out[at..at + size])
   }
 }
 

@@ -1,5 +1,6 @@
 // Computes one value for one block, by calling the kernel for its work and keeping track of faults.
 
+import ./bounded_kernels
 import ./buffers { Block, Buffer, Form, Lane, Place }
 import ./condition_kernels
 import ./faults { Fault }
@@ -19,16 +20,23 @@ pub fn compute(value: Value, values: [Value], block: Block, edit target: Buffer)
       (condition, yes, no) = (values[operands[0]], values[operands[1]], values[operands[2]])
       choose(value.form, condition.place, yes.place, no.place, block, edit target)
     }
-    :apply(operation) => {
-      // An operation with one operand is given it twice.
-      (a, b) = (values[operands[0]].place, values[operands[operands.size - 1]].place)
+    :widen => {
+      narrow = values[operands[0]].place
+      load_kernels.widen(block.lanes(narrow), edit target.wide_room(block.size))
+      inherit(block.faults(narrow), edit target)
+    }
+    :apply(operation) | :bounded(operation) => {
+      (a, b) = (values[operands[0]].place, values[operands[1]].place)
+      may_fail = value.work is :apply(_)
       match values[operands[0]].form {
         :boolean => compare<Bool>(operation, a, b, block, edit target)
-        :wide => apply_to_integers(operation, a, b, block, edit target)
+        :narrow => apply_to_narrows(operation, may_fail, a, b, block, edit target)
+        :wide => apply_to_wides(operation, may_fail, a, b, block, edit target)
         :float => apply_to_floats(operation, a, b, block, edit target)
       }
 
-      for operand in reverse operands { inherit(block.faults(values[operand].place), edit target) }
+      inherit(block.faults(b), edit target)
+      inherit(block.faults(a), edit target)
     }
   }
 }
@@ -44,8 +52,32 @@ inline fn compare<T: Lane + Ordered>(
   condition_kernels.compare(operation, x, y, edit target.boolean_room(block.size))
 }
 
-inline fn apply_to_integers(
+// A narrow result never overflows, so only a division can fail.
+inline fn apply_to_narrows(
   operation: Operation,
+  may_fail: Bool,
+  a: Place,
+  b: Place,
+  block: Block,
+  edit target: Buffer,
+) {
+  (x, y, size) = (block.lanes<i32>(a), block.lanes<i32>(b), block.size)
+  if condition_kernels.is_comparison(operation) {
+    compare<i32>(operation, a, b, block, edit target)
+  } else if operation is :to_float {
+    float_kernels.to_float(x, edit target.float_room(size))
+  } else if operation is :divide | :remainder {
+    bounded_kernels.divide(operation, x, y, edit target.narrow_room(size))
+    target.has_faults =
+      may_fail and bounded_kernels.find_zeros(operation, y, edit target.fault_room(size))
+  } else {
+    bounded_kernels.compute(operation, x, y, edit target.narrow_room(size))
+  }
+}
+
+inline fn apply_to_wides(
+  operation: Operation,
+  may_fail: Bool,
   a: Place,
   b: Place,
   block: Block,
@@ -56,6 +88,8 @@ inline fn apply_to_integers(
     compare<Int>(operation, a, b, block, edit target)
   } else if operation is :to_float {
     float_kernels.to_float(x, edit target.float_room(size))
+  } else if not may_fail and operation is not :divide | :remainder {
+    bounded_kernels.compute(operation, x, y, edit target.wide_room(size))
   } else if integer_kernels.compute(operation, x, y, edit target.wide_room(size)) {
     target.has_faults = integer_kernels.find_faults(operation, x, y, edit target.fault_room(size))
   }
@@ -98,6 +132,12 @@ inline fn choose(
       block.lanes(yes),
       block.lanes(no),
       edit target.boolean_room(size),
+    )
+    :narrow => condition_kernels.choose(
+      tests,
+      block.lanes(yes),
+      block.lanes(no),
+      edit target.narrow_room(size),
     )
     :wide => condition_kernels.choose(
       tests,

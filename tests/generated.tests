@@ -11,6 +11,10 @@ const integer_edges = [
   Int.max_value(),
   1 << 31,
   -(1 << 31),
+  (1 << 31) - 1,
+  1 - (1 << 31),
+  32_768,
+  256,
   1 << 50,
   -(1 << 53) - 1,
 ]
@@ -171,6 +175,35 @@ fn any_grid(kind: Kind, target: [Int], edit rng: random.Rng) -> Grid {
   Grid { shape, cells: model.positions(shape).map(_ => any_value(kind, rarity, edit rng)) }
 }
 
+// An integer grid's cells, in one of the types that a caller can supply.
+type Stored =
+  | wide(List<Int>)
+  | u8s(List<u8>)
+  | i8s(List<i8>)
+  | u16s(List<u16>)
+  | i16s(List<i16>)
+  | u32s(List<u32>)
+  | i32s(List<i32>)
+
+// Picks a type for the grid, and limits its cells to that type's range.
+fn any_storage(edit grid: Grid, edit rng: random.Rng) -> Stored {
+  match rng.below(9) {
+    0 => :u8s(limited(edit grid, 0, 255).map(u8))
+    1 => :i8s(limited(edit grid, -128, 127).map(i8))
+    2 => :u16s(limited(edit grid, 0, 65_535).map(u16))
+    3 => :i16s(limited(edit grid, -32_768, 32_767).map(i16))
+    4 => :u32s(limited(edit grid, 0, (1 << 32) - 1).map(u32))
+    5 => :i32s(limited(edit grid, -(1 << 31), (1 << 31) - 1).map(i32))
+    else => :wide(grid.cells.map(Int.from_value))
+  }
+}
+
+fn limited(edit grid: Grid, low: Int, high: Int) -> List<Int> {
+  numbers = grid.cells.map(cell => Int.from_value(cell).clamp(low, high))
+  grid.cells = numbers.map(n => n.value())
+  numbers
+}
+
 fn is_same(a: Value, b: Value) -> Bool {
   if a is :float(x) and b is :float(y) { x.bits() == y.bits() } else { a == b }
 }
@@ -183,11 +216,12 @@ fn check<T: Tried>(kind: Kind, shape: [Int], edit rng: random.Rng) {
     }
   }
 
-  integers = grids.filter_map((name, grid) => if name.starts_with("i") {
-    (name, grid.shape, grid.cells.map(Int.from_value))
-  } else {
-    none
-  })
+  var integers = List<(Text, List<Int>, Stored)>()
+  for name in ["integer0", "integer1"] {
+    edit grid = grids.get(name) else panic("it was just made")
+    stored = any_storage(edit grid, edit rng)
+    integers.push((name, grid.shape, stored))
+  }
 
   floats = grids.filter_map((name, grid) => if name.starts_with("f") {
     (name, grid.shape, grid.cells.map(F64.from_value))
@@ -201,7 +235,18 @@ fn check<T: Tried>(kind: Kind, shape: [Int], edit rng: random.Rng) {
     none
   })
 
-  for (name, own, cells) in integers { inputs.set(name, own, cells) }
+  for (name, own, stored) in integers {
+    match stored {
+      :wide(cells) => inputs.set(name, own, cells)
+      :u8s(cells) => inputs.set(name, own, cells)
+      :i8s(cells) => inputs.set(name, own, cells)
+      :u16s(cells) => inputs.set(name, own, cells)
+      :i16s(cells) => inputs.set(name, own, cells)
+      :u32s(cells) => inputs.set(name, own, cells)
+      :i32s(cells) => inputs.set(name, own, cells)
+    }
+  }
+
   for (name, own, cells) in floats { inputs.set(name, own, cells) }
   for (name, own, cells) in booleans { inputs.set(name, own, cells) }
 

@@ -46,10 +46,33 @@ pub simd fn compute<T: Integer>(operation: Operation, a: Lanes<T>, b: Lanes<T>, 
 pub simd fn divide(operation: Operation, a: Lanes<i32>, b: Lanes<i32>, edit out: [i32]) {
   simd512.enable()
 
-  if operation is :divide {
+  if b is :one(divisor) and divisor > 0 and Int(divisor).is_power_of_two() {
+    // A shift rounds down, so a negative number is raised first.
+    (bits, raise) = (divisor.trailing_zeros() & 31, divisor - 1)
+    divide_with(operation, a, divisor, edit out, x => (x +% ((x >> 31) & raise)) >> bits)
+  } else if b is :one(divisor) {
+    // It's a little too large, so that a multiple of the divisor is never rounded below its
+    // quotient. The excess is far too small to carry any other number to the next one.
+    reciprocal = (1.0 + 16.0 * F64.epsilon()) / F64(divisor)
+    divide_with(operation, a, divisor, edit out, x => whole_part(F64(x) * reciprocal))
+  } else if operation is :divide {
     zip(a, b, edit out, (x, y) => whole_part(F64(x) / F64(y)))
   } else {
     zip(a, b, edit out, (x, y) => x -% whole_part(F64(x) / F64(y)) *% y)
+  }
+}
+
+inline fn divide_with(
+  operation: Operation,
+  a: Lanes<i32>,
+  divisor: i32,
+  edit out: [i32],
+  quotient: fn(i32) -> i32,
+) {
+  if operation is :divide {
+    map(a, edit out, quotient)
+  } else {
+    map(a, edit out, x => x -% quotient(x) *% divisor)
   }
 }
 

@@ -12,6 +12,10 @@ import ./lanes { Lanes, combine, map, transform, zip }
 pub simd fn compute(operation: Operation, a: Lanes<Int>, b: Lanes<Int>, edit out: [Int]) -> Bool {
   simd512.enable()
 
+  if operation is :divide | :remainder and b is :one(divisor) and divisor > 0 {
+    if divide_by_one(operation, a, divisor, edit out) { return false }
+  }
+
   // The flags are negative if a lane may have a fault.
   flags = match operation {
     :add => combine(a, b, edit out, (x, y) => (x +% y, integers.sum_overflow(x, y)))
@@ -57,15 +61,57 @@ pub simd fn find_faults(
   faults.has_any(out)
 }
 
-// A block is first tried with vectors, and is done again a lane at a time if an operand was too
-// large for them.
+// A product can only overflow if its operands have more than 62 bits between them.
 inline fn multiply(a: Lanes<Int>, b: Lanes<Int>, edit out: [Int]) -> Int {
-  spread =
-    combine(a, b, edit out, (x, y) => (integers.narrow_product(x, y), offsets(x, y, 1 << 31)))
-  if 0 <= spread < 1 << 32 { return 0 }
-  combine(a, b, edit out, (x, y) => (x *% y, -Int(integers.product_overflows(x, y))))
+  (left_bits, right_bits) = (most_bits(a), most_bits(b))
+  if left_bits <= 31 and right_bits <= 31 {
+    zip(a, b, edit out, integers.narrow_product)
+  } else {
+    zip(a, b, edit out, (x, y) => x *% y)
+  }
+
+  -Int(left_bits + right_bits > 62)
 }
 
+// The least n for which every lane is in -2^n..2^n.
+inline fn most_bits(lanes: Lanes<Int>) -> Int {
+  var all = 0
+  match lanes {
+    :many(values) => for n in values { all |= n ^ (n >> 63) }
+    :one(n) => all = n ^ (n >> 63)
+  }
+
+  u64.wrap(all).bit_width()
+}
+
+// Divides every lane by the same number, with no division. Returns false if a quotient was too
+// large for that.
+inline fn divide_by_one(
+  operation: Operation,
+  a: Lanes<Int>,
+  divisor: Int,
+  edit out: [Int],
+) -> Bool {
+  require divisor > 0
+
+  reciprocal = 1.0 / F64(divisor)
+  spread = if operation is :divide {
+    transform(a, edit out, x => {
+      (quotient, _) = integers.divide_by_reciprocal(x, divisor, reciprocal)
+      (quotient, quotient +% integers.reciprocal_limit)
+    })
+  } else {
+    transform(a, edit out, x => {
+      (quotient, remainder) = integers.divide_by_reciprocal(x, divisor, reciprocal)
+      (remainder, quotient +% integers.reciprocal_limit)
+    })
+  }
+
+  0 <= spread < 2 * integers.reciprocal_limit
+}
+
+// A block is first tried with vectors, and is done again a lane at a time if an operand was too
+// large for them.
 inline fn divide(
   a: Lanes<Int>,
   b: Lanes<Int>,

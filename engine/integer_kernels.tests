@@ -56,7 +56,7 @@ fn edges() -> List<Int> {
     Int.min_value() + 1,
     Int.max_value(),
   ]
-  for bits in [0, 31, 32, 50, 51, 53, 62] {
+  for bits in [0, 31, 32, 48, 50, 51, 53, 62] {
     for n in (1 << bits) - 1..=(1 << bits) + 1 { numbers.extend([n, -n]) }
   }
 
@@ -97,6 +97,21 @@ test "dividing by floats is exact on each side of a multiple" (
   for a in multiple - 1..=multiple + 1 {
     for operation in [Operation.divide, :remainder] {
       expect answers(operation, :many([a]), :many([b]), 1) == [exact(operation, a, b)]
+    }
+  }
+}
+
+test "dividing by one number is exact on each side of a multiple, at any size" (
+  near: Int,
+  divisor: Int,
+  shifts: (u8, u8),
+) {
+  b = divisor >> (shifts.0 % 64)
+  start = near >> (shifts.1 % 64)
+  multiple = if b == 0 or b == -1 { start } else { start - start % b }
+  for a in [multiple.saturating_sub(1), multiple, multiple.saturating_add(1), start] {
+    for operation in [Operation.divide, :remainder] {
+      expect answers(operation, :many([a]), :one(b), 1) == [exact(operation, a, b)]
     }
   }
 }

@@ -69,6 +69,23 @@ pub inline fn narrow_remainder(a: Int, b: Int) -> Int {
   narrow_integer(x - (x / y).trunc() * y)
 }
 
+pub const reciprocal_limit = 1 << 48
+
+// Returns the quotient and remainder for a positive b, given 1 / b. They're exact if that quotient
+// is within `reciprocal_limit` of zero. There the estimate is off by far less than a half, so the
+// nearest whole number is the quotient, or is one further from zero.
+pub inline fn divide_by_reciprocal(a: Int, b: Int, reciprocal: F64) -> (Int, Int) {
+  nearest = narrow_integer(F64(a) * reciprocal)
+  rest = a -% nearest *% b
+  if (a >= 0) & (rest < 0) {
+    (nearest -% 1, rest +% b)
+  } else if (a < 0) & (rest > 0) {
+    (nearest +% 1, rest -% b)
+  } else {
+    (nearest, rest)
+  }
+}
+
 // Near 1.5 * 2^52, a float's low bits count whole numbers. AVX2 has no instruction that converts.
 const shift = 6_755_399_441_055_744.0
 const shift_bits: u64 = 0x4338_0000_0000_0000

@@ -175,6 +175,20 @@ test "the chunks that cores take line up, and the earliest one's error wins" {
   expect constant(1).divided_by(gap).evaluate(inputs) fails CellError { position: [1, 10], .. }
 }
 
+test "rows line up in every block, whether or not there's room to write them out" {
+  (rows, columns) = each((900, 3), (40, 64), (5, 777), (3, 12_000))
+  cells = List.filled_by(columns, i => i)
+  var inputs = Inputs(), sum = constant(0)
+  for name in ["a", "b", "c"] {
+    inputs.set(name, [columns], cells)
+    sum = sum.plus(input<Int>(name))
+  }
+
+  var out = List.filled(rows * columns, -1)
+  sum.evaluate_into(inputs, [rows, columns], edit out)
+  expect out == cells.map(n => 3 * n).repeat(rows)
+}
+
 test "a repeated subformula takes one step" {
   var inputs = Inputs()
   inputs.set("a", [2], [5, 7])

@@ -5,11 +5,14 @@ import ./graph { Scalar }
 import ./inputs { Cells }
 import ./lanes { Lanes }
 
+// A few buffers of this many cells fit in the first-level cache, beside the inputs' own blocks.
+pub const block_size = 256
+
 // The type that a value's lanes have: Bool, i32, Int or F64.
 pub type Form = boolean | narrow | wide | float
 
 // `whole` is a full-size input that's read where it lies.
-pub type Place = scalar(Scalar) | whole(Cells) | buffer(Size)
+pub type Place = scalar(Scalar) | whole(Cells) | cycle(Size) | buffer(Size)
 
 // The lists are only allocated when they're first needed. `faults` is stale unless `has_faults`.
 pub data Buffer {
@@ -20,6 +23,10 @@ pub data Buffer {
   faults: List<Fault> = [],
   has_faults: Bool = false,
 }
+
+// A stretched input that repeats after `period` cells, as a row does. It's written out for a block
+// more than that, so that any block can be read from it without a copy.
+pub data Cycle { period: Size, cells: Buffer }
 
 pub trait Lane: Plain {
   const blank: Self
@@ -102,12 +109,16 @@ inline fn room<T: Plain>(edit list: List<T>, size: Size, blank: T) -> edit [T] {
 
 // The output's cells from `start` on. A step can read the buffers `before` and `after` the one that
 // it writes.
-pub data Block { start: Size, size: Size, before: [Buffer], after: [Buffer] }
+pub data Block { start: Size, size: Size, cycles: [Cycle], before: [Buffer], after: [Buffer] }
 
 pub inline fn Block.lanes<T: Lane>(self, place: Place) -> Lanes<T> {
   match place {
     :scalar(value) => :one(T.from_scalar(value))
     :whole(cells) => :many(T.from_cells(cells)[@start..@start + @size])
+    :cycle(index) => {
+      offset = @start % @cycles[index].period
+      :many(T.held_in(@cycles[index].cells)[offset..offset + @size])
+    }
     :buffer(index) => :many(T.held_in(@buffer(index))[..@size])
   }
 }

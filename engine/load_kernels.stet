@@ -1,31 +1,32 @@
 // Copies a block of cells into a buffer or out of one.
 
 import cpu/simd512
-import ./buffers { Block, Buffer, Form }
+import ./buffers { Buffer, Form }
 import ./inputs { Cells }
 import ./lanes { Lanes, map }
 import ./stretch { Stretch }
 
-// Reads a block of an input, in the given form. There's no stretch if the input is full-size.
+// Reads `size` cells of an input from `start` on, in the given form. There's no stretch if the
+// input is full-size.
 pub simd fn load(
   cells: Cells,
   stretch: read Stretch?,
   form: Form,
-  block: Block,
+  start: Size,
+  size: Size,
   edit target: Buffer,
 ) {
   simd512.enable()
 
-  (start, size) = (block.start, block.size)
   match cells {
     :booleans(all) => convert(all, stretch, start, edit target.boolean_room(size), cell => cell)
-    :integers(all) => load_integers(all, stretch, form, block, edit target, Int)
-    :u8s(all) => load_integers(all, stretch, form, block, edit target, Int)
-    :i8s(all) => load_integers(all, stretch, form, block, edit target, Int)
-    :u16s(all) => load_integers(all, stretch, form, block, edit target, Int)
-    :i16s(all) => load_integers(all, stretch, form, block, edit target, Int)
-    :u32s(all) => load_integers(all, stretch, form, block, edit target, Int)
-    :i32s(all) => load_integers(all, stretch, form, block, edit target, Int)
+    :integers(all) => load_integers(all, stretch, form, start, size, edit target, Int)
+    :u8s(all) => load_integers(all, stretch, form, start, size, edit target, Int)
+    :i8s(all) => load_integers(all, stretch, form, start, size, edit target, Int)
+    :u16s(all) => load_integers(all, stretch, form, start, size, edit target, Int)
+    :i16s(all) => load_integers(all, stretch, form, start, size, edit target, Int)
+    :u32s(all) => load_integers(all, stretch, form, start, size, edit target, Int)
+    :i32s(all) => load_integers(all, stretch, form, start, size, edit target, Int)
     :floats(all) => convert(all, stretch, start, edit target.float_room(size), F64)
     :f32s(all) => convert(all, stretch, start, edit target.float_room(size), F64)
     :one(_) => panic("a scalar is never loaded")
@@ -37,20 +38,15 @@ inline fn load_integers<T: Plain>(
   cells: [T],
   stretch: read Stretch?,
   form: Form,
-  block: Block,
+  start: Size,
+  size: Size,
   edit target: Buffer,
   to_int: fn(T) -> Int,
 ) {
   if form is :narrow {
-    convert(
-      cells,
-      stretch,
-      block.start,
-      edit target.narrow_room(block.size),
-      n => i32.wrap(to_int(n)),
-    )
+    convert(cells, stretch, start, edit target.narrow_room(size), n => i32.wrap(to_int(n)))
   } else {
-    convert(cells, stretch, block.start, edit target.wide_room(block.size), to_int)
+    convert(cells, stretch, start, edit target.wide_room(size), to_int)
   }
 }
 

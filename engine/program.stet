@@ -1,9 +1,10 @@
 // Turns a formula's terms into the steps that each block of cells takes. An integer is kept in
 // 32 bits, and isn't checked for overflow, wherever its range allows.
 
-import ./buffers { Form, Place }
+import ./buffers { Buffer, Cycle, Form, Place, block_size }
 import ./graph { Kind, Operation }
 import ./inputs { Cells }
+import ./load_kernels
 import ./plan { Operands, Plan }
 import ./ranges { Range }
 import ./shapes
@@ -12,6 +13,9 @@ import ./terms { Grid, Term }
 
 // A stretched input of up to this many cells is read once in advance, to find its range.
 const most_scanned = 1 << 16
+
+// The cells that all of a program's cycles may have together. They stay in the second-level cache.
+const cycle_budget = 1 << 15
 
 // How a value gets into its buffer. `bounded` is integer arithmetic that can't fail.
 pub type Work = load(Cells) | gather(Cells, Stretch) | widen | apply(Operation) | bounded(Operation)
@@ -23,6 +27,7 @@ pub type Program {
   // The last one is the result.
   pub readonly values: List<Value>,
   pub readonly plan: Plan,
+  pub readonly cycles: List<Cycle>,
   // The full-size inputs.
   pub readonly streams: List<Cells>,
 }
@@ -38,6 +43,8 @@ type Builder {
   known: List<Known> = [],
   values: List<Value> = [],
   streams: List<Cells> = [],
+  cycles: List<Cycle> = [],
+  cycle_room: Size = cycle_budget,
 }
 
 // The shape has to have a cell, and each term's grid has to stretch to it.
@@ -60,7 +67,7 @@ pub fn Program.new(terms: [Term], shape: [Int]) -> Program {
   var values = take builder.values
   plan = Plan(values.size, at => if values[at].work is none { none } else { values[at].operands })
   for step in plan.steps { values[step.node].place = :buffer(step.buffer) }
-  Program { values, plan, streams: take builder.streams }
+  Program { values, plan, cycles: take builder.cycles, streams: take builder.streams }
 }
 
 pub fn Program.result(self) -> read Value { @values[@values.size - 1] }
@@ -132,12 +139,28 @@ fn Builder.add_grid(edit self, grid: Grid, form: Form) -> Size {
   if grid.cells is :one(scalar) {
     @add_ready(form, :scalar(scalar))
   } else if grid.cells.size() < @cell_count {
-    @add(form, :gather(grid.cells, Stretch(grid.shape, @shape)), [])
+    @add_stretched(grid, form)
   } else if grid.cells is :integers(_) | :floats(_) | :booleans(_) {
     @add_ready(form, :whole(grid.cells))
   } else {
     @add(form, :load(grid.cells), [])
   }
+}
+
+fn Builder.add_stretched(edit self, grid: Grid, form: Form) -> Size {
+  from grid
+
+  stretch = Stretch(grid.shape, @shape)
+  size = stretch.period + block_size
+  if size > min(@cycle_room, @cell_count / 2) {
+    return @add(form, :gather(grid.cells, stretch), [])
+  }
+
+  var cycle = Cycle { period: stretch.period, cells: Buffer {} }
+  load_kernels.load(grid.cells, stretch, form, 0, size, edit cycle.cells)
+  @cycles.push(cycle)
+  @cycle_room -= size
+  @add_ready(form, :cycle(@cycles.size - 1))
 }
 
 fn Builder.add_ready(edit self, form: Form, place: Place) -> Size {

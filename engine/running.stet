@@ -1,14 +1,11 @@
 // Runs a program, one block of cells at a time.
 
-import ./buffers { Block, Buffer, Lane }
+import ./buffers { Block, Buffer, Lane, block_size }
 import ./faults { Fault, no_fault }
 import ./inputs
 import ./load_kernels
 import ./program { Program, Value }
 import ./steps
-
-// A few buffers of this many cells fit in the first-level cache, beside the inputs' own blocks.
-pub const block_size = 256
 
 // A core takes at least this many cells at a time, with buffers of its own. It's enough work that
 // making them, or waking a thread, doesn't show.
@@ -65,13 +62,13 @@ fn run_chunk<T: Output>(program: Program, start: Size, edit out: [T]) fails Fail
       prefetch(program, start, out, fetched, next)
       fetched = next
       buffers.edit_item(step.buffer, (edit before, edit target, edit after) => {
-        block = Block { start: start + at, size, before, after }
+        block = Block { start: start + at, size, cycles: program.cycles, before, after }
         steps.compute(program.values[step.node], program.values, block, edit target)
       })
     }
 
     prefetch(program, start, out, fetched, at + lead + block_size)
-    block = Block { start: start + at, size, before: buffers, after: [] }
+    block = Block { start: start + at, size, cycles: program.cycles, before: buffers, after: [] }
     result = program.result()
     if block.faults(result.place) is some(found) {
       lane = found.find_where(fault => fault != no_fault) else panic("has_faults was set")

@@ -14,8 +14,9 @@ pub fn compute(value: Value, values: [Value], block: Block, edit target: Buffer)
   target.has_faults = false
   operands = value.operands.all()
   match (value.work else panic("only a value with work has a step")) {
-    :load(cells) => load_kernels.load(cells, none, value.form, block, edit target)
-    :gather(cells, stretch) => load_kernels.load(cells, stretch, value.form, block, edit target)
+    :load(cells) => load_kernels.load(cells, none, value.form, block.start, block.size, edit target)
+    :gather(cells, stretch) =>
+      load_kernels.load(cells, stretch, value.form, block.start, block.size, edit target)
     :apply(:choose) => {
       (condition, yes, no) = (values[operands[0]], values[operands[1]], values[operands[2]])
       choose(value.form, condition.place, yes.place, no.place, block, edit target)

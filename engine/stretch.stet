@@ -10,7 +10,7 @@ pub type Stretch {
   // into one, so that each copy is as long as it can be. The first stride is therefore 0 or 1.
   axes: List<Axis>,
   // The stretched cells repeat after this many, as they do after each row for a single row.
-  period: Size,
+  pub readonly period: Size,
 }
 
 // The target has to have at least one cell.

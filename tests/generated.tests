@@ -312,7 +312,15 @@ test "formulas on small arrays match the model" (seed: Int) {
   }
 }
 
-const large_shapes: List<List<Int>> = [[257], [1024], [3, 400], [400, 3], [2, 600], [7, 9, 2, 9]]
+const large_shapes: List<List<Int>> = [
+  [257],
+  [1024],
+  [3, 400],
+  [400, 3],
+  [2, 600],
+  [7, 9, 2, 9],
+  [30, 50],
+]
 
 test "formulas on several blocks match the model" (seed: Int) {
   var rng = random.new(seed)

@@ -6,9 +6,9 @@ pub module
 import ./engine/faults
 import ./engine/graph { Graph }
 import ./engine/inputs as named { Element }
-import ./engine/program { Program }
 import ./engine/running { Output }
 import ./engine/shapes
+import ./engine/shortcuts
 import ./engine/terms
 
 pub type Kind = graph.Kind
@@ -234,7 +234,7 @@ pub fn Formula.evaluate_into(self, inputs: Inputs, shape: [Int], edit cells: [T]
   if cells.is_empty() { return }
 
   bound = terms.bind(@graph.nodes, inputs)
-  running.run(Program(bound, shape), edit cells) catch failure {
+  shortcuts.run(bound, shape, edit cells) catch failure {
     (operation, problem) = faults.decode(failure.fault)
     fail CellError { position: shapes.position(shape, failure.cell), operation, problem }
   }

@@ -150,6 +150,10 @@ F32 is Element {
   fn many(cells: [F32]) -> Cells { :f32s(cells) }
 }
 
+internal fn as_cells<T: Element>(cells: [T]) -> Cells {
+  if cells is [only] { :one(only.scalar()) } else { T.many(cells) }
+}
+
 // Arrays by name. They're borrowed and never copied.
 pub type Inputs { arrays: Map<Text, Input> }
 
@@ -160,8 +164,7 @@ pub fn Inputs.set<T: Element>(edit self, name: Str, shape: [Int], cells: [T]) fa
   from cells
 
   check_size(shape, cells.size)
-  held: Cells = if cells is [only] { :one(only.scalar()) } else { T.many(cells) }
-  @arrays[name] = Input { kind: T.kind, shape, cells: held }
+  @arrays[name] = Input { kind: T.kind, shape, cells: as_cells(cells) }
 }
 
 // Gives a name to a single value, which fits any shape.

@@ -12,6 +12,12 @@ pub inline fn Operands.new(indexes: [Size]) -> Operands {
 
 pub inline fn Operands.all(self) -> [Size] { @indexes[..@count] }
 
+pub inline fn Operands.map(self, f: fn(Size) -> Size) -> Operands {
+  var mapped = self
+  for at in 0..@count { mapped.indexes[at] = f(@indexes[at]) }
+  mapped
+}
+
 // A step's buffer is never one of its operands', so a kernel can read them again after it writes.
 pub data Step { node: Size, buffer: Size }
 pub data Plan { steps: List<Step>, buffer_count: Size }

@@ -21,7 +21,7 @@ const lead = 512
 // The first cell whose result is a fault.
 pub data Failure { cell: Size, fault: Fault }
 
-// A type that a formula's result can have.
+// A type that a program's result can have.
 pub trait Output: Lane {
   const bytes: Size
   store(result: Value, block: Block, edit out: [Self]) uses nothing {
@@ -29,6 +29,7 @@ pub trait Output: Lane {
   }
 }
 
+i32 is Output { bytes = 4 }
 F64 is Output { bytes = 8 }
 Bool is Output { bytes = 1 }
 

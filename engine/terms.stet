@@ -30,6 +30,25 @@ pub fn bind(nodes: [Node], inputs: Inputs) -> List<Term> {
   })
 }
 
+// Returns the term at `root`, after just the terms that it depends on.
+pub fn subformula(terms: [Term], root: Size) -> List<Term> {
+  var is_needed = List.filled_by(root + 1, at => at == root)
+  for at in reverse 0..=root {
+    if not is_needed[at] { continue }
+    for operand in terms[at].operands.all() { is_needed[operand] = true }
+  }
+
+  var kept = List<Term>(), moved = List<Size>()
+  for at, term in terms[..=root] {
+    moved.push(kept.size)
+    if is_needed[at] {
+      kept.push(Term { ..term, operands: term.operands.map(operand => moved[operand]) })
+    }
+  }
+
+  kept
+}
+
 // The plan with a step for each operation, and for each input that's stretched or isn't 64 bits
 // wide. Callers are shown this one, since it doesn't depend on the grids' sizes or contents.
 pub fn plain_plan(terms: [Term], cell_count: Size) -> Plan {

@@ -326,3 +326,11 @@ test "formulas on several blocks match the model" (seed: Int) {
   var rng = random.new(seed)
   check_any_formula(large_shapes[rng.below(large_shapes.size)], edit rng)
 }
+
+// These are large enough for subformulas of rows and columns to be computed in advance.
+const shortcut_shapes: List<List<Int>> = [[90, 92], [21, 1, 20, 20], [2800, 3]]
+
+test "formulas on grids with shortcuts match the model" {
+  var rng = random.new(each(0..40))
+  check_any_formula(shortcut_shapes[rng.below(shortcut_shapes.size)], edit rng)
+}

@@ -18,7 +18,13 @@ const most_scanned = 1 << 16
 const cycle_budget = 1 << 15
 
 // How a value gets into its buffer. `bounded` is integer arithmetic that can't fail.
-pub type Work = load(Cells) | gather(Cells, Stretch) | widen | apply(Operation) | bounded(Operation)
+pub type Work =
+  | load(Cells)
+  | gather(Cells, Stretch)
+  | look_up(keys: Cells, answers: Cells)
+  | widen
+  | apply(Operation)
+  | bounded(Operation)
 
 // A value with no work is read where it lies. Its operands are earlier values.
 pub data Value { form: Form, place: Place, work: Work?, operands: Operands }
@@ -56,6 +62,7 @@ pub fn Program.new(terms: [Term], shape: [Int]) -> Program {
   for term in terms {
     known = match term.action {
       :read(grid) => builder.note_grid(term.kind, grid)
+      :look_up(keys, answers) => builder.add_look_up(term.kind, keys, answers)
       :apply(:choose) => builder.add_choice(term.operands.all())
       :apply(operation) => builder.add_operation(term.kind, operation, term.operands.all())
     }
@@ -88,6 +95,14 @@ fn Builder.note_grid(edit self, kind: Kind, grid: Grid) -> Known {
   is_small = 1 < size <= min(most_scanned, @cell_count / 4)
   range = if is_small { ranges.of_contents(grid.cells) } else { ranges.of_type(grid.cells) }
   Known { form: form_of(kind, range.is_narrow()), range }
+}
+
+fn Builder.add_look_up(edit self, kind: Kind, keys: Cells, answers: Cells) -> Known {
+  from keys, answers
+
+  @streams.push(keys)
+  form = form_of(kind, answers is :i32s(_))
+  Known { form, range: ranges.of_contents(answers), value: @add(form, :look_up(keys, answers), []) }
 }
 
 fn Builder.add_choice(edit self, operands: [Size]) -> Known {
@@ -126,7 +141,8 @@ fn Builder.value_of(edit self, term: Size, form: Form) -> Size {
 
   value = match @terms[term].action {
     :read(grid) => @add_grid(grid, form)
-    :apply(_) => @add(form, :widen, [known.value else panic("an operation has a value")])
+    :apply(_) | :look_up(_, _) =>
+      @add(form, :widen, [known.value else panic("an operation has a value")])
   }
 
   if form == known.form { @known[term].value = value } else { @known[term].widened = value }

@@ -1,11 +1,14 @@
 // Computes some subformulas once, before a large grid is run. A subformula of rows, columns or
-// numbers has far fewer cells than the grid.
+// numbers has far fewer cells than the grid. And a long one that only reads one grid of 8 or 16
+// bits has few possible answers, so they can be looked up in a table.
 
+import ./graph
 import ./inputs { Cells }
 import ./plan { Operands }
 import ./program { Program }
 import ./running { Failure, Output }
 import ./shapes
+import ./tables
 import ./terms as bound { Grid, Term }
 
 // On a smaller output, looking for shortcuts costs about as much as they save.
@@ -19,10 +22,28 @@ const least_saving = 8
 const cell_budget = 1 << 17
 const most_attempts = 32
 
+// A subformula has to cost more than this for a table to be quicker.
+const look_up_cost = 14
+
 type Answers = booleans(List<Bool>) | narrows(List<i32>) | wides(List<Int>) | floats(List<F64>)
 
-// The answers for a term, in the smallest shape that holds them.
-type Shortcut { term: Size, shape: List<Int>, answers: Answers }
+// A term's answers are either in the smallest shape that holds them, or in a table by a grid's
+// cells.
+type Layout = shaped(List<Int>) | keyed_by(Size)
+type Shortcut { term: Size, layout: Layout, answers: Answers }
+
+// The grids that a term reads, apart from single numbers. `one` has the index of a term.
+type Sources = no_grid | one(Size) | several
+
+type Survey {
+  // This has a bit for each axis that the term varies along, counting from the last axis and
+  // skipping those with an extent of 1. At most 56 are left, since the output's cells can be
+  // counted.
+  axes: Int,
+  sources: Sources,
+  // It's only counted until a table would be quicker.
+  cost: Int,
+}
 
 // `out` has the given shape, and at least one cell.
 pub fn run<T: Output>(terms: [Term], shape: [Int], edit out: [T]) fails Failure {
@@ -31,7 +52,12 @@ pub fn run<T: Output>(terms: [Term], shape: [Int], edit out: [T]) fails Failure 
   shortcuts = find(terms, shape, out.size)
   var shortened = copy terms
   for shortcut in shortcuts {
-    action = bound.Action.read(Grid { cells: shortcut.answers.cells(), shape: shortcut.shape })
+    answers = shortcut.answers.cells()
+    action: bound.Action = match shortcut.layout {
+      :shaped(own_shape) => :read(Grid { cells: answers, shape: own_shape })
+      :keyed_by(source) => :look_up(keys: cells_of(terms[source]), answers: answers)
+    }
+
     shortened[shortcut.term] = Term {
       kind: terms[shortcut.term].kind,
       action,
@@ -43,7 +69,7 @@ pub fn run<T: Output>(terms: [Term], shape: [Int], edit out: [T]) fails Failure 
 }
 
 fn find(terms: [Term], shape: [Int], cell_count: Size) -> List<Shortcut> {
-  varying = varying_axes(terms, shape)
+  surveys = survey(terms, shape)
   var shortcuts = List<Shortcut>(), room = cell_budget, attempts = 0
 
   // Going backward finds the largest subformulas first, and skips the terms that only they need.
@@ -51,12 +77,11 @@ fn find(terms: [Term], shape: [Int], cell_count: Size) -> List<Shortcut> {
   for at, term in reverse terms {
     if not is_needed[at] or term.action is not :apply(_) { continue }
 
-    own_shape = shape_of(varying[at], shape)
-    size = shapes.cell_count(own_shape) else panic("it's no larger than the output")
+    (layout, size) = smallest_layout(surveys[at], terms, shape, cell_count)
     if attempts < most_attempts and size <= min(room, cell_count / least_saving) {
       attempts += 1
-      if compute(bound.subformula(terms, at), own_shape, size) is some(answers) {
-        shortcuts.push(Shortcut { term: at, shape: own_shape, answers })
+      if compute_in(layout, bound.subformula(terms, at), size) is some(answers) {
+        shortcuts.push(Shortcut { term: at, layout, answers })
         room -= size
         continue
       }
@@ -68,24 +93,62 @@ fn find(terms: [Term], shape: [Int], cell_count: Size) -> List<Shortcut> {
   shortcuts
 }
 
-// Each term gets a bit for each axis that it varies along, counting from the last axis and skipping
-// those with an extent of 1. At most 56 are left, since the output's cells can be counted.
-fn varying_axes(terms: [Term], shape: [Int]) -> List<Int> {
-  var varying = List<Int>()
-  for term in terms {
-    var axes = 0, bit = 1
-    for operand in term.operands.all() { axes |= varying[operand] }
-    if term.action is :read(grid) {
-      for back in 0..grid.shape.size {
-        if shapes.extent(grid.shape, back) > 1 { axes |= bit }
-        if shapes.extent(shape, back) > 1 { bit *= 2 }
+fn survey(terms: [Term], shape: [Int]) -> List<Survey> {
+  var surveys = List<Survey>()
+  for at, term in terms {
+    var own = Survey { axes: 0, sources: :no_grid, cost: 0 }
+    if term.action is :read(grid) and grid.cells is not :one(_) {
+      own = Survey { axes: varying_axes(grid.shape, shape), sources: :one(at), cost: 0 }
+    } else if term.action is :apply(operation) {
+      own.cost = graph.cost(operation, term.kind)
+    }
+
+    for operand in term.operands.all() {
+      Survey { axes, sources, cost } = surveys[operand]
+      own.axes |= axes
+      own.cost = min(own.cost + cost, look_up_cost + 1)
+      if sources is not :no_grid and sources != own.sources {
+        own.sources = if own.sources is :no_grid { sources } else { :several }
       }
     }
 
-    varying.push(axes)
+    surveys.push(own)
   }
 
-  varying
+  surveys
+}
+
+fn varying_axes(own_shape: [Int], shape: [Int]) -> Int {
+  var axes = 0, bit = 1
+  for back in 0..own_shape.size {
+    if shapes.extent(own_shape, back) > 1 { axes |= bit }
+    if shapes.extent(shape, back) > 1 { bit *= 2 }
+  }
+
+  axes
+}
+
+// Also returns how many answers that layout takes.
+fn smallest_layout(
+  surveyed: Survey,
+  terms: [Term],
+  shape: [Int],
+  cell_count: Size,
+) -> (Layout, Size) {
+  if surveyed.cost > look_up_cost and surveyed.sources is :one(source) {
+    keys = cells_of(terms[source])
+    if keys.size() == cell_count and tables.size_for(keys) is some(size) {
+      return (:keyed_by(source), size)
+    }
+  }
+
+  own_shape = shape_of(surveyed.axes, shape)
+  size = shapes.cell_count(own_shape) else panic("it's no larger than the output")
+  (:shaped(own_shape), size)
+}
+
+fn cells_of(source: Term) -> Cells {
+  if source.action is :read(grid) { grid.cells } else { panic("a source is a grid") }
 }
 
 fn shape_of(axes: Int, shape: [Int]) -> List<Int> {
@@ -100,6 +163,18 @@ fn shape_of(axes: Int, shape: [Int]) -> List<Int> {
 }
 
 // Returns none if any cell has a fault, since only the whole formula can say whether it counts.
+fn compute_in(layout: Layout, terms: [Term], size: Size) -> Answers? {
+  if layout is :shaped(shape) { return compute(terms, shape, size) }
+
+  // The one grid is replaced by every key that it could hold.
+  source = terms.find_where(term => term.action is :read(grid) and grid.cells is not :one(_))
+    else panic("a table has a source")
+  (keys, shape) = (tables.Keys(cells_of(terms[source])), [Int(size)])
+  var over_keys = copy terms
+  over_keys[source].action = :read(Grid { cells: keys.cells(), shape })
+  compute(over_keys, shape, size)
+}
+
 fn compute(terms: [Term], shape: [Int], size: Size) -> Answers? {
   program = Program(terms, shape)
   match program.result().form {

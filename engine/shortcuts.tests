@@ -8,32 +8,50 @@ fn apply(operation: Operation, take a: Graph, take b: Graph) -> Graph {
   Graph.apply(:integer, operation, [a, b])
 }
 
-// The shapes of the shortcuts that are found, on a grid of 100 by 200 cells.
-fn found(formula: Graph) -> List<List<Int>> {
+// The layouts of the shortcuts that are found, on a grid of 100 by 200 cells.
+fn found(formula: Graph) -> List<Layout> {
   cells = List.filled_by(100 * 200, i => i)
+  (bytes, words) = (cells.map(u8.wrap), cells.map(u16.wrap))
   var inputs = Inputs()
+  inputs.set("bytes", [100, 200], bytes)
+  inputs.set("words", [100, 200], words)
   inputs.set("grid", [100, 200], cells)
   inputs.set("row", [200], cells[..200])
   inputs.set("column", [100, 1], cells[..100])
-  find(bound.bind(formula.nodes, inputs), [100, 200], cells.size).map(shortcut => shortcut.shape)
+  find(bound.bind(formula.nodes, inputs), [100, 200], cells.size).map(shortcut => shortcut.layout)
 }
 
 test "the largest subformulas of a row, a column and numbers are each computed once" {
   factor = apply(:add, apply(:multiply, input("row"), number(3)), number(1))
   term = apply(:subtract, input("column"), number(5))
   sum = apply(:add, apply(:multiply, input("grid"), factor), term)
-  expect found(apply(:minimum, sum, apply(:add, number(7), number(8)))).sorted()
-    == [[1, 1], [1, 200], [100, 1]]
+  expect found(apply(:minimum, sum, apply(:add, number(7), number(8))))
+    == [:shaped([1, 1]), :shaped([100, 1]), :shaped([1, 200])]
 }
 
 test "a subformula with a fault is left for each cell, but its operands aren't" {
   expect found(apply(:add, input("grid"), apply(:divide, number(1), input("row")))).is_empty()
   gap = apply(:subtract, input("row"), number(5))
-  expect found(apply(:add, input("grid"), apply(:divide, number(1), gap))) == [[1, 200]]
+  expect found(apply(:add, input("grid"), apply(:divide, number(1), gap))) == [:shaped([1, 200])]
 }
 
 test "a formula can have more small subformulas than get shortcuts" {
   var sum = input("grid")
   for n in 0..50 { sum = apply(:add, sum, apply(:add, input("row"), number(n))) }
   expect found(sum).size == most_attempts
+}
+
+fn digit_of(name: Str) -> Graph {
+  apply(:remainder, apply(:divide, input(name), number(10)), number(10))
+}
+
+test "a long subformula of one narrow grid gets a table, if that's much smaller than the grid" {
+  expect found(apply(:add, digit_of("bytes"), input("grid"))) == [:keyed_by(0)]
+  expect found(digit_of("words")).is_empty()
+  expect found(digit_of("grid")).is_empty()
+  expect found(apply(:add, input("bytes"), number(1))).is_empty()
+}
+
+test "a subformula that fails for any possible key gets no table" {
+  expect found(apply(:divide, apply(:divide, number(900), input("bytes")), number(3))).is_empty()
 }

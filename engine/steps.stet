@@ -9,6 +9,7 @@ import ./graph { Operation }
 import ./integer_kernels
 import ./load_kernels
 import ./program { Value }
+import ./tables
 
 pub fn compute(value: Value, values: [Value], block: Block, edit target: Buffer) {
   target.has_faults = false
@@ -17,6 +18,7 @@ pub fn compute(value: Value, values: [Value], block: Block, edit target: Buffer)
     :load(cells) => load_kernels.load(cells, none, value.form, block.start, block.size, edit target)
     :gather(cells, stretch) =>
       load_kernels.load(cells, stretch, value.form, block.start, block.size, edit target)
+    :look_up(keys, answers) => tables.look_up(keys, answers, block.start, block.size, edit target)
     :apply(:choose) => {
       (condition, yes, no) = (values[operands[0]], values[operands[1]], values[operands[2]])
       choose(value.form, condition.place, yes.place, no.place, block, edit target)

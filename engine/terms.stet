@@ -7,7 +7,8 @@ import ./plan { Operands, Plan }
 // A constant is an array of one cell.
 pub data Grid { cells: Cells, shape: [Int] }
 
-pub type Action = read(Grid) | apply(Operation)
+// `look_up` has a full-size grid of keys, and a table with an answer for each possible one.
+pub type Action = read(Grid) | apply(Operation) | look_up(keys: Cells, answers: Cells)
 
 // As with nodes, the last term is the whole formula.
 pub data Term { kind: Kind, action: Action, operands: Operands }

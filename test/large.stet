@@ -68,6 +68,30 @@ fn check_grids() {
   check(false, "an overflow was missed")
 }
 
+// These are long enough to be looked up in tables, for all 65,536 keys of each type.
+fn check_tables() {
+  words = List.filled_by(rows * columns, at => u16.wrap(at * 40_503))
+  signed = words.map(i16.wrap)
+  var inputs = Inputs()
+  inputs.set("words", [rows, columns], words)
+  inputs.set("signed", [rows, columns], signed)
+  for name in ["words", "signed"] {
+    x = input<Int>(name)
+    key = if name == "words" { words.map(Int) } else { signed.map(Int) }
+    small = x.times(7).divided_by(3).remainder(1000)
+    check_cells("a table of small numbers", small, inputs, at => key[at] * 7 / 3 % 1000)
+    large = x.times(x).times(x).divided_by(7).plus(1)
+    check_cells("a table of large numbers", large, inputs, at => key[at].pow(3) / 7 + 1)
+
+    roots = x.abs().to_float().sqrt().evaluate(inputs).cells
+    check(roots == key.map(n => F64(n.abs()).sqrt()), "a table of floats")
+    check(
+      small.less_than(9).evaluate(inputs).cells == key.map(n => n * 7 / 3 % 1000 < 9),
+      "a table of tests",
+    )
+  }
+}
+
 // Building or planning this would never finish if it were quadratic, and it's too deep to recurse.
 fn check_deep_formula() {
   var inputs = Inputs(), total = input<Int>("start")
@@ -82,5 +106,6 @@ fn check_deep_formula() {
 
 fn main() {
   check_grids()
+  check_tables()
   check_deep_formula()
 }

@@ -185,9 +185,9 @@ type Stored =
   | u32s(List<u32>)
   | i32s(List<i32>)
 
-// Picks a type for the grid, and limits its cells to that type's range.
-fn any_storage(edit grid: Grid, edit rng: random.Rng) -> Stored {
-  match rng.below(9) {
+// Picks one of the first few types for the grid, and limits its cells to that type's range.
+fn any_storage(edit grid: Grid, choices: Int, edit rng: random.Rng) -> Stored {
+  match rng.below(choices) {
     0 => :u8s(limited(edit grid, 0, 255).map(u8))
     1 => :i8s(limited(edit grid, -128, 127).map(i8))
     2 => :u16s(limited(edit grid, 0, 65_535).map(u16))
@@ -208,7 +208,22 @@ fn is_same(a: Value, b: Value) -> Bool {
   if a is :float(x) and b is :float(y) { x.bits() == y.bits() } else { a == b }
 }
 
-fn check<T: Tried>(kind: Kind, shape: [Int], edit rng: random.Rng) {
+// Makes every input in a term come from the first grid of integers.
+fn on_one_grid(term: Term) -> Term {
+  only = Term.input("integer0")
+  match term {
+    :input(name) if name.starts_with("f") => :apply(:to_float, :integer, [only])
+    :input(name) if name.starts_with("b") => :apply(:less, :integer, [only, :constant(:integer(2))])
+    :input(_) => only
+    :constant(_) => term
+    :apply(operation, kind, operands) => :apply(operation, kind, operands.map(on_one_grid))
+  }
+}
+
+// A formula that reads nothing but one grid of bytes can be looked up in a table.
+type Reads = any_grids | one_grid_of_bytes
+
+fn check<T: Tried>(kind: Kind, shape: [Int], reads: Reads, edit rng: random.Rng) {
   var grids = Map<Text, Grid>(), made = List<(Kind, Term)>(), inputs = Inputs()
   for each_kind in Kind.all {
     for n in 0..2 {
@@ -216,10 +231,15 @@ fn check<T: Tried>(kind: Kind, shape: [Int], edit rng: random.Rng) {
     }
   }
 
+  if reads is :one_grid_of_bytes {
+    cells = model.positions(shape).map(_ => Value.integer(rng.below(400) - 130))
+    grids["integer0"] = Grid { shape, cells }
+  }
+
   var integers = List<(Text, List<Int>, Stored)>()
   for name in ["integer0", "integer1"] {
     edit grid = grids.get(name) else panic("it was just made")
-    stored = any_storage(edit grid, edit rng)
+    stored = any_storage(edit grid, if reads is :any_grids { 9 } else { 2 }, edit rng)
     integers.push((name, grid.shape, stored))
   }
 
@@ -250,7 +270,8 @@ fn check<T: Tried>(kind: Kind, shape: [Int], edit rng: random.Rng) {
   for (name, own, cells) in floats { inputs.set(name, own, cells) }
   for (name, own, cells) in booleans { inputs.set(name, own, cells) }
 
-  term = any_term(kind, 1 + rng.below(4), edit made, edit rng)
+  var term = any_term(kind, 1 + rng.below(4), edit made, edit rng)
+  if reads is :one_grid_of_bytes { term = on_one_grid(term) }
   trace(term)
   var values = List<Value?>(), errors = List<(Int, CellError)>()
   for cell, position in model.positions(shape) {
@@ -297,11 +318,11 @@ fn error_of<T: Cell>(
   none
 }
 
-fn check_any_formula(shape: [Int], edit rng: random.Rng) {
+fn check_any_formula(shape: [Int], edit rng: random.Rng, reads: Reads = :any_grids) {
   match rng.below(5) {
-    0 | 1 => check<Int>(:integer, shape, edit rng)
-    2 | 3 => check<F64>(:float, shape, edit rng)
-    else => check<Bool>(:boolean, shape, edit rng)
+    0 | 1 => check<Int>(:integer, shape, reads, edit rng)
+    2 | 3 => check<F64>(:float, shape, reads, edit rng)
+    else => check<Bool>(:boolean, shape, reads, edit rng)
   }
 }
 
@@ -333,4 +354,9 @@ const shortcut_shapes: List<List<Int>> = [[90, 92], [21, 1, 20, 20], [2800, 3]]
 test "formulas on grids with shortcuts match the model" {
   var rng = random.new(each(0..40))
   check_any_formula(shortcut_shapes[rng.below(shortcut_shapes.size)], edit rng)
+}
+
+test "formulas on one grid of bytes match the model" {
+  var rng = random.new(each(0..60))
+  check_any_formula([8200], edit rng, :one_grid_of_bytes)
 }

@@ -1,0 +1,155 @@
+// What each block of cells is put through. An instruction works on the accumulator, which holds one
+// value for each cell of the block. Any other operand is in a slot, which is a buffer of that size.
+
+import ./graph { Operation, Scalar }
+import ./inputs { Cells }
+import ./plan { Operands, Plan }
+import ./stretch { Stretch }
+
+// The type that a value's lanes have: Bool, i32, Int or F64.
+pub type Form = boolean | narrow | wide | float
+
+pub type Op =
+  // These replace the accumulator. `load` reads a full-size input, and `get` reads a slot.
+  | load(Cells)
+  | fill(Form, Scalar)
+  | get(Form)
+  | save(Form)
+  // The accumulator is the only operand. A Form is the operand's.
+  | unary(Form, Operation)
+  | widen
+  | square
+  | look_up(answers: Cells)
+  | divide_by(Form, Operation, divisor: Int, reciprocal: F64)
+  | check_finite
+  // The other operand is in the slot. `bounded_multiply` is for Ints whose product is known to fit.
+  | on_narrows(Operation)
+  | on_wides(Operation)
+  | on_floats(Operation)
+  | bounded_multiply
+  | compare(Form, Operation)
+  // The accumulator is the condition, and the sides are in two slots.
+  | choose(Form)
+
+// If `is_reversed`, the slot has the left operand and the accumulator has the right one.
+pub data Instruction { op: Op, slot: Size = 0, second_slot: Size = 0, is_reversed: Bool = false }
+
+// A constant or a stretched input is always in its slot, so it takes no instruction.
+pub type Source = constant(Scalar) | stretched(Cells, Stretch) | computed(Op)
+
+// Its operands are earlier values. `needs_check` marks a float that's tested as it's computed.
+pub data Value { form: Form, source: Source, operands: Operands, needs_check: Bool = false }
+
+// `holds` is the index of the constant or stretched value that stays in it, if there is one.
+pub data Slot { form: Form, holds: Size? }
+
+// The instructions leave the result in the accumulator.
+pub data Code { instructions: List<Instruction>, slots: List<Slot> }
+
+type Assembler {
+  values: [Value],
+  code: Code,
+  uses: List<Use>,
+  // The slots that a planned buffer has needed, by form.
+  buffers: List<[Size?; 4]>,
+}
+
+type Use { reads: Int = 0, slot: Size? = none }
+
+// The last value is the result.
+pub fn assemble(values: [Value]) -> Code {
+  plan = Plan(values.size, at => if values[at].source is :computed(_) {
+    values[at].operands
+  } else {
+    none
+  })
+
+  var assembler = Assembler {
+    values,
+    code: Code { instructions: [], slots: [] },
+    uses: List.filled(values.size, Use {}),
+    buffers: List.filled(plan.buffer_count, [none; 4]),
+  }
+
+  assembler.code.instructions.reserve(2 * plan.steps.size + 1)
+  assembler.code.slots.reserve(values.size)
+  for step in plan.steps {
+    for operand in values[step.node].operands.all() { assembler.uses[operand].reads += 1 }
+  }
+
+  if plan.steps.is_empty() { assembler.get(values.size - 1) }
+  var held: Size? = none
+  for at, step in plan.steps {
+    assembler.compute(step.node, held)
+    held = step.node
+
+    // A value that only the next step reads can stay in the accumulator.
+    next = plan.steps.get(at + 1) else break
+    is_passed_on = place_in_accumulator(values[next.node], step.node) is not none
+    if assembler.uses[step.node].reads > Int(is_passed_on) {
+      assembler.save(step.node, step.buffer)
+    }
+  }
+
+  take assembler.code
+}
+
+// Which of a value's operands it can take from the accumulator, when that has `held`.
+fn place_in_accumulator(value: Value, held: Size) -> Size? {
+  operands = value.operands.all()
+  if operands.first() == held { return 0 }
+  :computed(op) = value.source else return none
+  if operands.get(1) == held and can_reverse(op) { 1 } else { none }
+}
+
+fn can_reverse(op: Op) -> Bool {
+  match op {
+    :on_narrows(operation) | :on_wides(operation) | :on_floats(operation) =>
+      operation is not :divide | :remainder
+    :bounded_multiply | :compare(_, _) => true
+    else => false
+  }
+}
+
+fn Assembler.compute(edit self, index: Size, held: Size?) {
+  value = @values[index]
+  :computed(op) = value.source else panic("only a computed value has a step")
+  operands = value.operands.all()
+  place = if held is some(last) { place_in_accumulator(value, last) } else { none }
+  if place is none and operands.first() is some(first) { @get(first) }
+
+  var instruction = Instruction { op, is_reversed: place == 1 }
+  if operands.size > 1 {
+    instruction.slot = @slot_of(operands[if place == 1 { 0 } else { 1 }])
+  }
+
+  if operands.size > 2 { instruction.second_slot = @slot_of(operands[2]) }
+  @code.instructions.push(instruction)
+  if value.needs_check { @code.instructions.push(Instruction { op: :check_finite }) }
+}
+
+fn Assembler.get(edit self, index: Size) {
+  slot = @slot_of(index)
+  @code.instructions.push(Instruction { op: :get(@values[index].form), slot })
+}
+
+fn Assembler.save(edit self, index: Size, buffer: Size) {
+  form = @values[index].form
+  slot = @buffers[buffer][Int(form)] else @add_slot(Slot { form, holds: none })
+  @buffers[buffer][Int(form)] = slot
+  @uses[index].slot = slot
+  @code.instructions.push(Instruction { op: :save(form), slot })
+}
+
+// A computed value has been saved by now. Any other gets its slot when it's first read.
+fn Assembler.slot_of(edit self, index: Size) -> Size {
+  if @uses[index].slot is some(slot) { return slot }
+  slot = @add_slot(Slot { form: @values[index].form, holds: index })
+  @uses[index].slot = slot
+  slot
+}
+
+fn Assembler.add_slot(edit self, slot: Slot) -> Size {
+  @code.slots.push(slot)
+  @code.slots.size - 1
+}

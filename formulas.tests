@@ -119,6 +119,16 @@ test "making a NaN or an infinity is an error" {
   expect problem_of(constant(F64.infinity()).minus(F64.infinity())) == :invalid_value
 }
 
+test "a float's error is reported even if a later operation would lose the infinity" {
+  huge = constant(1e308).times(10.0).negated().abs()
+  expect problem_of(huge.min(1.0)) == :overflow
+  expect problem_of(constant(1.0).max(huge.negated())) == :overflow
+  expect problem_of(constant(1.0).divided_by(huge)) == :overflow
+  expect problem_of(constant(1.0).remainder(huge)) == :overflow
+  expect problem_of(choose(constant(true), huge, 0.0).less_than(1.0)) == :overflow
+  expect problem_of(choose(constant(false), huge, 0.0).less_than(1.0)) is none
+}
+
 test "a NaN or an infinity in an input passes through" {
   var inputs = Inputs()
   inputs.set("x", [4], [F64.nan(), F64.infinity(), 4.0, -4.0])
@@ -187,6 +197,24 @@ test "rows line up in every block, whether or not there's room to write them out
   var out = List.filled(rows * columns, -1)
   sum.evaluate_into(inputs, [rows, columns], edit out)
   expect out == cells.map(n => 3 * n).repeat(rows)
+}
+
+test "a formula can have any number of constants, of each type" {
+  var inputs = Inputs(), sum = input<Int>("a")
+  inputs.set("a", [2], [u8(0), 1])
+  for n in 1..=100 { sum = sum.plus(n) }
+  large = sum.plus(1 << 40).to_float().plus(0.5)
+  expect choose(both(sum.less_than(5051), large.at_least(2.0)), large, -1.0).evaluate(inputs).cells
+    == [F64((1 << 40) + 5050) + 0.5, -1.0]
+}
+
+test "the spare lanes of a short last block never cause an error" {
+  size = each(2, 63, 65, 1100)
+  ones = List.filled(size, 1)
+  var inputs = Inputs(), out = List.filled(3 * size, 0)
+  inputs.set("column", [size, 1], ones)
+  constant(6).divided_by(input<Int>("column")).evaluate_into(inputs, [size, 3], edit out)
+  expect out.all(n => n == 6)
 }
 
 test "a repeated subformula takes one step" {

@@ -1,39 +1,41 @@
 // Comparisons and choices on a block.
 
-import cpu/simd512
 import ./graph { Operation }
-import ./lanes { Lanes, combine_at, map, zip }
+import ./lanes { Row, block_size, fill }
 
-pub fn is_comparison(operation: Operation) -> Bool {
-  operation is :less | :at_most | :greater | :at_least | :equal | :not_equal
+// The comparison that gives the same answer when its operands change places.
+pub table mirrored(operation: Operation) -> Operation {
+  :less     => :greater
+  :at_most  => :at_least
+  :greater  => :less
+  :at_least => :at_most
+  else      => operation
 }
 
-pub simd fn compare<T: Plain + Ordered>(
+pub inline fn compare<T: Plain + Ordered>(
   operation: Operation,
-  a: Lanes<T>,
-  b: Lanes<T>,
-  edit out: [Bool],
+  a: Row<T>,
+  b: [T],
+  edit out: Row<Bool>,
 ) {
-  simd512.enable()
+  require b.size == block_size
 
-  (x, y) = if operation is :greater | :at_least { (b, a) } else { (a, b) }
   match operation {
-    :less | :greater => zip(x, y, edit out, (p, q) => p < q)
-    :at_most | :at_least => zip(x, y, edit out, (p, q) => p <= q)
-    :equal => zip(x, y, edit out, (p, q) => p == q)
-    :not_equal => zip(x, y, edit out, (p, q) => p != q)
+    :less => fill(edit out, i => a[i] < b[i])
+    :at_most => fill(edit out, i => a[i] <= b[i])
+    :greater => fill(edit out, i => a[i] > b[i])
+    :at_least => fill(edit out, i => a[i] >= b[i])
+    :equal => fill(edit out, i => a[i] == b[i])
+    :not_equal => fill(edit out, i => a[i] != b[i])
     else => panic("{operation} isn't a comparison")
   }
 }
 
-pub simd fn choose<T: Plain>(condition: Lanes<Bool>, yes: Lanes<T>, no: Lanes<T>, edit out: [T]) {
-  simd512.enable()
+pub inline fn choose<T: Plain>(condition: Row<Bool>, yes: [T], no: [T], edit out: Row<T>) {
+  require yes.size == block_size, no.size == block_size
 
-  match condition {
-    :many(values) => {
-      tests = values[..out.size]
-      _ = combine_at(yes, no, edit out, (i, a, b) => (if tests[i] { a } else { b }, 0))
-    }
-    :one(test) => map(if test { yes } else { no }, edit out, x => x)
-  }
+  fill(edit out, i => {
+    (a, b) = (yes[i], no[i])
+    if condition[i] { a } else { b }
+  })
 }

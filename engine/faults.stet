@@ -1,9 +1,8 @@
 // A fault is an error that hasn't been reported yet. It travels in its lane, beside the value, and
 // only becomes an error if it reaches the formula's result.
 
-import cpu/simd512
 import ./graph { Operation }
-import ./lanes { Lanes }
+import ./lanes { Row }
 
 pub type Problem = overflow | division_by_zero | invalid_value
 
@@ -25,25 +24,8 @@ pub inline fn mark(is_faulty: Bool, fault: Fault) -> Fault {
   if is_faulty { fault } else { no_fault }
 }
 
-pub inline fn as_lanes(found: [Fault]?) -> Lanes<Fault> {
-  if found is some(all) { :many(all) } else { :one(no_fault) }
-}
-
-pub simd fn has_any(found: [Fault]) -> Bool {
-  simd512.enable()
-
+pub inline fn has_any(found: Row<Fault>) -> Bool {
   var all = no_fault
   for fault in found { all |= fault }
   all != no_fault
-}
-
-// Copies the lanes of `earlier` that have a fault.
-pub simd fn overlay(earlier: [Fault], edit own: [Fault]) {
-  require earlier.size == own.size
-
-  simd512.enable()
-
-  for i in 0..own.size {
-    own[i] = if earlier[i] != no_fault { earlier[i] } else { own[i] }
-  }
 }

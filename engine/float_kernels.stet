@@ -4,81 +4,78 @@
 import cpu/simd512
 import ./faults { Fault, mark }
 import ./graph { Operation }
-import ./lanes { Lanes, combine, combine_at, map, transform }
+import ./lanes { Row, block_size, combine, fill, flags, update }
 
-// Writes each lane's answer, and returns false only if none has a fault. An operation with one
-// operand ignores `b`.
-pub simd fn compute(operation: Operation, a: Lanes<F64>, b: Lanes<F64>, edit out: [F64]) -> Bool {
-  simd512.enable()
-
-  flags = match operation {
-    :add => combine(a, b, edit out, (x, y) => watch(x + y))
-    :subtract => combine(a, b, edit out, (x, y) => watch(x - y))
-    :multiply => combine(a, b, edit out, (x, y) => watch(x * y))
-    :divide => combine(a, b, edit out, (x, y) => watch(x / y))
-    :remainder => combine(a, b, edit out, (x, y) => watch(x % y))
-    :minimum => combine(a, b, edit out, (x, y) => (min(x, y), 0))
-    :maximum => combine(a, b, edit out, (x, y) => (max(x, y), 0))
-    :negate => transform(a, edit out, x => (-x, 0))
-    :absolute => transform(a, edit out, x => (x.abs(), 0))
-    :square_root => transform(a, edit out, x => watch(x.sqrt()))
-    else => panic("{operation} isn't float arithmetic")
+// A lane that has a fault is left with a NaN or an infinity.
+pub inline fn apply(operation: Operation, edit row: Row<F64>, other: [F64], is_reversed: Bool) {
+  match operation {
+    :add => combine(edit row, other, (x, y) => x + y)
+    :subtract if is_reversed => combine(edit row, other, (x, y) => y - x)
+    :subtract => combine(edit row, other, (x, y) => x - y)
+    :multiply => combine(edit row, other, (x, y) => x * y)
+    :divide => combine(edit row, other, (x, y) => x / y)
+    :remainder => combine(edit row, other, (x, y) => x % y)
+    :minimum => combine(edit row, other, (x, y) => min(x, y))
+    :maximum => combine(edit row, other, (x, y) => max(x, y))
+    else => panic("{operation} doesn't combine two floats")
   }
-
-  flags != 0
 }
 
-inline fn watch(answer: F64) -> (F64, Int) {
-  (answer, if answer.is_finite() { 0 } else { -1 })
+pub inline fn apply_unary(operation: Operation, edit row: Row<F64>) {
+  match operation {
+    :negate => update(edit row, x => -x)
+    :absolute => update(edit row, x => x.abs())
+    :square_root => update(edit row, x => x.sqrt())
+    else => panic("{operation} doesn't change one float")
+  }
 }
 
-// Writes each lane's fault, given the answers from `compute`, and returns whether there are any.
-// An operation with one operand has to be given it as both `a` and `b`.
+pub inline fn is_all_finite(row: Row<F64>) -> Bool {
+  flags(lane => if row[lane].is_finite() { 0 } else { -1 }) == 0
+}
+
+// Writes each lane's fault, given an operation's answers. One with one operand has to be given it
+// as both `a` and `b`.
 pub simd fn find_faults(
   operation: Operation,
-  a: Lanes<F64>,
-  b: Lanes<F64>,
-  answers: [F64],
-  edit out: [Fault],
-) -> Bool {
-  require answers.size == out.size
+  a: [F64],
+  b: [F64],
+  answers: Row<F64>,
+  edit out: Row<Fault>,
+) {
+  require a.size == block_size, b.size == block_size
 
   simd512.enable()
 
   invalid = faults.encode(operation, :invalid_value)
   overflow = faults.encode(operation, :overflow)
   by_zero = faults.encode(operation, :division_by_zero)
-  _ = combine_at(a, b, edit out, (i, x, y) => {
+  fill(edit out, i => {
+    (x, y) = (a[i], b[i])
     made_nan = answers[i].is_nan() & (x == x) & (y == y)
     made_infinity = (answers[i].abs() == F64.infinity()) & x.is_finite() & y.is_finite()
 
     // Division is the only operation that can make an infinity from a zero.
     cause = if y == 0.0 { by_zero } else { overflow }
-    (mark(made_nan, invalid) | mark(made_infinity, cause), 0)
+    mark(made_nan, invalid) | mark(made_infinity, cause)
   })
-
-  faults.has_any(out)
-}
-
-pub simd fn to_float<T: Number>(a: Lanes<T>, edit out: [F64]) {
-  simd512.enable()
-
-  map(a, edit out, n => F64(n))
 }
 
 // Rounds toward 0, and returns whether any lane has a fault. Such a lane gets a placeholder.
-pub simd fn to_integer(a: Lanes<F64>, edit out: [Int]) -> Bool {
-  simd512.enable()
-
-  transform(a, edit out, x => (x.trunc().to_int_clamped(), Int(not fits_integer(x)))) != 0
+pub inline fn to_integer(row: Row<F64>, edit out: Row<Int>) -> Bool {
+  fill(edit out, lane => row[lane].trunc().to_int_clamped())
+  flags(lane => if fits_integer(row[lane]) { 0 } else { -1 }) != 0
 }
 
-pub simd fn find_conversion_faults(a: Lanes<F64>, edit out: [Fault]) {
+pub simd fn find_conversion_faults(row: Row<F64>, edit out: Row<Fault>) {
   simd512.enable()
 
   invalid = faults.encode(:to_integer, :invalid_value)
   overflow = faults.encode(:to_integer, :overflow)
-  map(a, edit out, x => mark(not fits_integer(x), if x.is_nan() { invalid } else { overflow }))
+  fill(
+    edit out,
+    i => mark(not fits_integer(row[i]), if row[i].is_nan() { invalid } else { overflow }),
+  )
 }
 
 inline fn fits_integer(x: F64) -> Bool {

@@ -37,6 +37,18 @@ internal fn cost(operation: Operation, kind: Kind) -> Int {
 // a NaN equals itself.
 pub type Scalar = integer(Int) | float_bits(u64)
 
+internal fn Scalar.as_integer(self) -> Int {
+  if self is :integer(n) { n } else { panic("a float was used as an integer") }
+}
+
+internal fn Scalar.as_float(self) -> F64 {
+  if self is :float_bits(bits) {
+    F64.from_bits(bits)
+  } else {
+    panic("an integer was used as a float")
+  }
+}
+
 pub type Action = input(Text) | constant(Scalar) | apply(Operation)
 
 // Each operand is the index of an earlier node.

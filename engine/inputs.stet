@@ -57,29 +57,6 @@ internal fn Cells.size(self) -> Size {
   }
 }
 
-// Asks for the cells in `from..to` to be brought into the cache.
-internal inline fn Cells.prefetch(self, from: Size, to: Size) {
-  match self {
-    :one(_) => {}
-    :integers(cells) => prefetch(cells, 8, from, to)
-    :floats(cells) => prefetch(cells, 8, from, to)
-    :booleans(cells) => prefetch(cells, 1, from, to)
-    :u8s(cells) => prefetch(cells, 1, from, to)
-    :i8s(cells) => prefetch(cells, 1, from, to)
-    :u16s(cells) => prefetch(cells, 2, from, to)
-    :i16s(cells) => prefetch(cells, 2, from, to)
-    :u32s(cells) => prefetch(cells, 4, from, to)
-    :i32s(cells) => prefetch(cells, 4, from, to)
-    :f32s(cells) => prefetch(cells, 4, from, to)
-  }
-}
-
-// Ranges that follow each other ask for each cache line once. `bytes` is the size of a cell.
-internal inline fn prefetch<T: Plain>(cells: [T], bytes: Size, from: Size, to: Size) {
-  line_size = 64 / bytes
-  for line in from / line_size..to / line_size { cells.prefetch(line * line_size) }
-}
-
 internal data Input { kind: Kind, shape: List<Int>, cells: Cells }
 
 // A type that an input's cells can have. Narrow numbers are widened to Int or F64 a block at a

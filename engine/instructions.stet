@@ -4,7 +4,7 @@
 import ./graph { Operation, Scalar }
 import ./inputs { Cells }
 import ./plan { Operands, Plan }
-import ./stretch { Stretch }
+import ./terms { Grid }
 
 // The type that a value's lanes have: Bool, i32, Int or F64.
 pub type Form = boolean | narrow | wide | float
@@ -35,20 +35,20 @@ pub type Op =
 pub data Instruction { op: Op, slot: Size = 0, second_slot: Size = 0, is_reversed: Bool = false }
 
 // A constant or a stretched input is always in its slot, so it takes no instruction.
-pub type Source = constant(Scalar) | stretched(Cells, Stretch) | computed(Op)
+pub type Source = constant(Scalar) | stretched(Grid) | computed(Op)
 
 // Its operands are earlier values. `needs_check` marks a float that's tested as it's computed.
 pub data Value { form: Form, source: Source, operands: Operands, needs_check: Bool = false }
 
-// `holds` is the index of the constant or stretched value that stays in it, if there is one.
-pub data Slot { form: Form, holds: Size? }
+// `holds` is the constant or stretched input that stays in it. Values are saved in the others.
+pub data Slot { form: Form, holds: Source? }
 
 // The instructions leave the result in the accumulator.
 pub data Code { instructions: List<Instruction>, slots: List<Slot> }
 
 type Assembler {
-  values: [Value],
-  code: Code,
+  values: List<Value>,
+  code: Code = Code { instructions: [], slots: [] },
   uses: List<Use>,
   // The slots that a planned buffer has needed, by form.
   buffers: List<[Size?; 4]>,
@@ -57,41 +57,37 @@ type Assembler {
 type Use { reads: Int = 0, slot: Size? = none }
 
 // The last value is the result.
-pub fn assemble(values: [Value]) -> Code {
+pub fn assemble(take values: List<Value>) -> Code {
   plan = Plan(values.size, at => if values[at].source is :computed(_) {
     values[at].operands
   } else {
     none
   })
 
-  var assembler = Assembler {
-    values,
-    code: Code { instructions: [], slots: [] },
-    uses: List.filled(values.size, Use {}),
-    buffers: List.filled(plan.buffer_count, [none; 4]),
-  }
+  uses = List.filled(values.size, Use {})
+  var assembler = Assembler { values, uses, buffers: List.filled(plan.buffer_count, [none; 4]) }
+  assembler.follow(plan)
+  take assembler.code
+}
 
-  assembler.code.instructions.reserve(2 * plan.steps.size + 1)
-  assembler.code.slots.reserve(values.size)
+fn Assembler.follow(edit self, plan: Plan) {
+  @code.instructions.reserve(2 * plan.steps.size + 1)
+  @code.slots.reserve(@values.size)
   for step in plan.steps {
-    for operand in values[step.node].operands.all() { assembler.uses[operand].reads += 1 }
+    for operand in @values[step.node].operands.all() { @uses[operand].reads += 1 }
   }
 
-  if plan.steps.is_empty() { assembler.get(values.size - 1) }
+  if plan.steps.is_empty() { @get(@values.size - 1) }
   var held: Size? = none
   for at, step in plan.steps {
-    assembler.compute(step.node, held)
+    @compute(step.node, held)
     held = step.node
 
     // A value that only the next step reads can stay in the accumulator.
     next = plan.steps.get(at + 1) else break
-    is_passed_on = place_in_accumulator(values[next.node], step.node) is not none
-    if assembler.uses[step.node].reads > Int(is_passed_on) {
-      assembler.save(step.node, step.buffer)
-    }
+    is_passed_on = place_in_accumulator(@values[next.node], step.node) is not none
+    if @uses[step.node].reads > Int(is_passed_on) { @save(step.node, step.buffer) }
   }
-
-  take assembler.code
 }
 
 // Which of a value's operands it can take from the accumulator, when that has `held`.
@@ -144,12 +140,14 @@ fn Assembler.save(edit self, index: Size, buffer: Size) {
 // A computed value has been saved by now. Any other gets its slot when it's first read.
 fn Assembler.slot_of(edit self, index: Size) -> Size {
   if @uses[index].slot is some(slot) { return slot }
-  slot = @add_slot(Slot { form: @values[index].form, holds: index })
+  slot = @add_slot(Slot { form: @values[index].form, holds: @values[index].source })
   @uses[index].slot = slot
   slot
 }
 
 fn Assembler.add_slot(edit self, slot: Slot) -> Size {
+  from slot
+
   @code.slots.push(slot)
   @code.slots.size - 1
 }

@@ -1,138 +1,142 @@
-// Integer arithmetic on a block. Faults are rare, so `compute` only notices that there may be one,
+// Arithmetic on a block of Ints. Faults are rare, so a kernel only notices that there may be one,
 // and `find_faults` then says which lanes have them.
 
 import cpu/simd512
 import ./faults { Fault, mark }
 import ./graph { Operation }
 import ./integers
-import ./lanes { Lanes, combine, map, transform, zip }
+import ./lanes { Row, block_size, combine, fill, flags, update }
 
-// Writes the answer in each lane that has one, and returns false only if all of them do. An
-// operation with one operand ignores `b`.
-pub simd fn compute(operation: Operation, a: Lanes<Int>, b: Lanes<Int>, edit out: [Int]) -> Bool {
-  simd512.enable()
-
-  if operation is :divide | :remainder and b is :one(divisor) and divisor > 0 {
-    if divide_by_one(operation, a, divisor, edit out) { return false }
+// Writes the answer in each lane that has one, and returns false only if all of them do.
+pub inline fn apply(
+  operation: Operation,
+  edit row: Row<Int>,
+  other: [Int],
+  is_reversed: Bool,
+) -> Bool {
+  match operation {
+    :add => checked(edit row, other, (x, y) => (x +% y, integers.sum_overflow(x, y)))
+    :subtract if is_reversed =>
+      checked(edit row, other, (x, y) => (y -% x, integers.difference_overflow(y, x)))
+    :subtract => checked(edit row, other, (x, y) => (x -% y, integers.difference_overflow(x, y)))
+    :minimum => checked(edit row, other, (x, y) => (min(x, y), 0))
+    :maximum => checked(edit row, other, (x, y) => (max(x, y), 0))
+    :multiply => multiply(edit row, other)
+    :divide => divide(edit row, other, integers.narrow_quotient, integers.quotient)
+    :remainder => divide(edit row, other, integers.narrow_remainder, integers.remainder)
+    else => panic("{operation} doesn't combine two integers")
   }
-
-  // The flags are negative if a lane may have a fault.
-  flags = match operation {
-    :add => combine(a, b, edit out, (x, y) => (x +% y, integers.sum_overflow(x, y)))
-    :subtract => combine(a, b, edit out, (x, y) => (x -% y, integers.difference_overflow(x, y)))
-    :multiply => multiply(a, b, edit out)
-    :divide => divide(a, b, edit out, integers.narrow_quotient, integers.quotient)
-    :remainder => divide(a, b, edit out, integers.narrow_remainder, integers.remainder)
-    :minimum => combine(a, b, edit out, (x, y) => (min(x, y), 0))
-    :maximum => combine(a, b, edit out, (x, y) => (max(x, y), 0))
-    // Only the lowest Int is negative both before and after it's negated.
-    :negate => transform(a, edit out, x => (0 -% x, x & (0 -% x)))
-    :absolute => transform(a, edit out, x => (max(x, 0 -% x), x & (0 -% x)))
-    else => panic("{operation} isn't integer arithmetic")
-  }
-
-  flags < 0
 }
 
-// Writes each lane's fault, and returns whether there are any.
-pub simd fn find_faults(
-  operation: Operation,
-  a: Lanes<Int>,
-  b: Lanes<Int>,
-  edit out: [Fault],
-) -> Bool {
+// As `apply`, to negate a block or take its absolute value.
+pub inline fn apply_unary(operation: Operation, edit row: Row<Int>) -> Bool {
+  // Only the lowest Int is negative both before and after it's negated.
+  has_fault = flags(lane => row[lane] & (0 -% row[lane])) < 0
+  if operation is :negate {
+    update(edit row, x => 0 -% x)
+  } else {
+    update(edit row, x => max(x, 0 -% x))
+  }
+
+  has_fault
+}
+
+// The ranges rule out an overflow, except in a lane that already has a fault.
+pub inline fn bounded_multiply(edit row: Row<Int>, other: [Int]) {
+  combine(edit row, other, (x, y) => x *% y)
+}
+
+// Divides every lane by the same positive number. It takes no division, unless a quotient is huge.
+pub inline fn divide_by(operation: Operation, edit row: Row<Int>, divisor: Int, reciprocal: F64) {
+  require divisor > 0
+
+  var answers = [0; block_size]
+  spread = if operation is :divide {
+    flags(lane => {
+      (quotient, _) = integers.divide_by_reciprocal(row[lane], divisor, reciprocal)
+      answers[lane] = quotient
+      quotient +% integers.reciprocal_limit
+    })
+  } else {
+    flags(lane => {
+      (quotient, remainder) = integers.divide_by_reciprocal(row[lane], divisor, reciprocal)
+      answers[lane] = remainder
+      quotient +% integers.reciprocal_limit
+    })
+  }
+
+  if 0 <= spread < 2 * integers.reciprocal_limit {
+    fill(edit row, lane => answers[lane])
+  } else {
+    update(edit row, x => if operation is :divide { x / divisor } else { x % divisor })
+  }
+}
+
+// Writes each lane's fault. An operation with one operand ignores `b`.
+pub simd fn find_faults(operation: Operation, a: [Int], b: [Int], edit out: Row<Fault>) {
+  require a.size == block_size, b.size == block_size
+
   simd512.enable()
 
   overflow = faults.encode(operation, :overflow)
   by_zero = faults.encode(operation, :division_by_zero)
   match operation {
-    :add => zip(a, b, edit out, (x, y) => mark(integers.sum_overflow(x, y) < 0, overflow))
-    :subtract =>
-      zip(a, b, edit out, (x, y) => mark(integers.difference_overflow(x, y) < 0, overflow))
-    :multiply => zip(a, b, edit out, (x, y) => mark(integers.product_overflows(x, y), overflow))
-    :divide => zip(a, b, edit out, (x, y) => {
-      mark(y == 0, by_zero) | mark(integers.quotient_overflows(x, y), overflow)
+    :add => fill(edit out, i => mark(integers.sum_overflow(a[i], b[i]) < 0, overflow))
+    :subtract => fill(edit out, i => mark(integers.difference_overflow(a[i], b[i]) < 0, overflow))
+    :multiply => fill(edit out, i => mark(integers.product_overflows(a[i], b[i]), overflow))
+    :divide => fill(edit out, i => {
+      mark(b[i] == 0, by_zero) | mark(integers.quotient_overflows(a[i], b[i]), overflow)
     })
-    :remainder => map(b, edit out, y => mark(y == 0, by_zero))
-    :negate | :absolute => map(a, edit out, x => mark(x == Int.min_value(), overflow))
+    :remainder => fill(edit out, i => mark(b[i] == 0, by_zero))
+    :negate | :absolute => fill(edit out, i => mark(a[i] == Int.min_value(), overflow))
     else => panic("{operation} has no faults")
   }
+}
 
-  faults.has_any(out)
+// `f` returns a lane's answer, and a flag that's negative if it overflowed.
+inline fn checked(edit row: Row<Int>, other: [Int], f: fn(Int, Int) -> (Int, Int)) -> Bool {
+  var all_flags = 0
+  combine(edit row, other, (x, y) => {
+    (answer, flag) = f(x, y)
+    all_flags |= flag
+    answer
+  })
+
+  all_flags < 0
 }
 
 // A product can only overflow if its operands have more than 62 bits between them.
-inline fn multiply(a: Lanes<Int>, b: Lanes<Int>, edit out: [Int]) -> Int {
-  (left_bits, right_bits) = (most_bits(a), most_bits(b))
+inline fn multiply(edit row: Row<Int>, other: [Int]) -> Bool {
+  (left_bits, right_bits) = (most_bits(lane => row[lane]), most_bits(lane => other[lane]))
   if left_bits <= 31 and right_bits <= 31 {
-    zip(a, b, edit out, integers.narrow_product)
+    combine(edit row, other, integers.narrow_product)
   } else {
-    zip(a, b, edit out, (x, y) => x *% y)
+    combine(edit row, other, (x, y) => x *% y)
   }
 
-  -Int(left_bits + right_bits > 62)
+  left_bits + right_bits > 62
 }
 
 // The least n for which every lane is in -2^n..2^n.
-inline fn most_bits(lanes: Lanes<Int>) -> Int {
-  var all = 0
-  match lanes {
-    :many(values) => for n in values { all |= n ^ (n >> 63) }
-    :one(n) => all = n ^ (n >> 63)
-  }
-
-  u64.wrap(all).bit_width()
+inline fn most_bits(value: fn(lanes.Lane) -> Int) -> Int {
+  u64.wrap(flags(lane => value(lane) ^ (value(lane) >> 63))).bit_width()
 }
 
-// Divides every lane by the same number, with no division. Returns false if a quotient was too
-// large for that.
-inline fn divide_by_one(
-  operation: Operation,
-  a: Lanes<Int>,
-  divisor: Int,
-  edit out: [Int],
-) -> Bool {
-  require divisor > 0
-
-  reciprocal = 1.0 / F64(divisor)
-  spread = if operation is :divide {
-    transform(a, edit out, x => {
-      (quotient, _) = integers.divide_by_reciprocal(x, divisor, reciprocal)
-      (quotient, quotient +% integers.reciprocal_limit)
-    })
-  } else {
-    transform(a, edit out, x => {
-      (quotient, remainder) = integers.divide_by_reciprocal(x, divisor, reciprocal)
-      (remainder, quotient +% integers.reciprocal_limit)
-    })
-  }
-
-  0 <= spread < 2 * integers.reciprocal_limit
-}
-
-// A block is first tried with vectors, and is done again a lane at a time if an operand was too
-// large for them.
+// A block is done a lane at a time if an operand is too large for vectors.
 inline fn divide(
-  a: Lanes<Int>,
-  b: Lanes<Int>,
-  edit out: [Int],
+  edit row: Row<Int>,
+  other: [Int],
   narrow: fn(Int, Int) -> Int,
   wide: fn(Int, Int) -> Int,
-) -> Int {
-  // A large operand gives -1 and a zero divisor 1, so that a guarded division still gets vectors.
-  flags = combine(a, b, edit out, (x, y) => {
-    is_narrow = (offsets(x, y, 1 << 50) & -(1 << 51)) == 0
-    (narrow(x, y), if not is_narrow { -1 } else if y == 0 { 1 } else { 0 })
-  })
-
-  if flags >= 0 { return -flags }
-  combine(
-    a,
-    b,
-    edit out,
-    (x, y) => (wide(x, y), -Int((y == 0) | integers.quotient_overflows(x, y))),
-  )
+) -> Bool {
+  limit = 1 << 50
+  if 0 <= flags(lane => (row[lane] +% limit) | (other[lane] +% limit)) < 2 * limit {
+    checked(edit row, other, (x, y) => (narrow(x, y), if y == 0 { -1 } else { 0 }))
+  } else {
+    checked(
+      edit row,
+      other,
+      (x, y) => (wide(x, y), -Int((y == 0) | integers.quotient_overflows(x, y))),
+    )
+  }
 }
-
-// This is in 0..2 * limit exactly if both numbers are in -limit..limit, for a power of two.
-inline fn offsets(x: Int, y: Int, limit: Int) -> Int { (x +% limit) | (y +% limit) }

@@ -34,10 +34,34 @@ fn exact(operation: Operation, a: Int, b: Int) -> Answer {
   if Int.of(answer) is some(n) { :value(n) } else { :fault(:overflow) }
 }
 
-fn answers(operation: Operation, a: Lanes<Int>, b: Lanes<Int>, size: Size) -> List<Answer> {
-  var values = List.filled(size, 0), found = List.filled(size, no_fault)
-  if compute(operation, a, b, edit values) { _ = find_faults(operation, a, b, edit found) }
-  List.filled_by(size, i => if found[i] == no_fault {
+// Runs each kernel that could be given these lanes, and checks that they agree. The other lanes
+// repeat the first.
+fn answers(operation: Operation, a: [Int], b: [Int]) -> List<Answer> {
+  var lefts = [a[0]; block_size], rights = [b[0]; block_size], found = [no_fault; block_size]
+  lefts[..a.size].copy_from(a)
+  rights[..b.size].copy_from(b)
+  is_unary = operation is :negate | :absolute
+  var values = copy lefts
+  is_flagged = if is_unary {
+    apply_unary(operation, edit values)
+  } else {
+    apply(operation, edit values, rights, false)
+  }
+
+  if is_flagged { find_faults(operation, lefts, rights, edit found) }
+
+  if operation is :divide | :remainder {
+    if b.size == 1 and b[0] > 0 {
+      var by_one = copy lefts
+      divide_by(operation, edit by_one, b[0], 1.0 / F64(b[0]))
+      expect by_one == values
+    }
+  } else if not is_unary {
+    var reversed = copy rights
+    expect apply(operation, edit reversed, lefts, true) == is_flagged and reversed == values
+  }
+
+  List.filled_by(max(a.size, b.size), i => if found[i] == no_fault {
     :value(values[i])
   } else {
     :fault(faults.decode(found[i]).1)
@@ -68,8 +92,7 @@ test "every pair of edge values gives the exact answer, or its fault" {
   numbers = edges()
   for a in numbers {
     for b in numbers {
-      expect answers(operation, :many([a]), :many([b]), 1) == [exact(operation, a, b)]
-      expect answers(operation, :one(a), :one(b), 1) == [exact(operation, a, b)]
+      expect answers(operation, [a], [b]) == [exact(operation, a, b)]
     }
   }
 }
@@ -78,10 +101,8 @@ test "a lane's answer doesn't depend on its neighbors" {
   operation = each(operations)
   numbers = edges()
   for n in numbers {
-    expect answers(operation, :many(numbers), :one(n), numbers.size)
-      == numbers.map(a => exact(operation, a, n))
-    expect answers(operation, :one(n), :many(numbers), numbers.size)
-      == numbers.map(b => exact(operation, n, b))
+    expect answers(operation, numbers, [n]) == numbers.map(a => exact(operation, a, n))
+    expect answers(operation, [n], numbers) == numbers.map(b => exact(operation, n, b))
   }
 }
 
@@ -96,7 +117,7 @@ test "dividing by floats is exact on each side of a multiple" (
   multiple = if b == 0 { 0 } else { near - near % b }
   for a in multiple - 1..=multiple + 1 {
     for operation in [Operation.divide, :remainder] {
-      expect answers(operation, :many([a]), :many([b]), 1) == [exact(operation, a, b)]
+      expect answers(operation, [a], [b]) == [exact(operation, a, b)]
     }
   }
 }
@@ -111,7 +132,7 @@ test "dividing by one number is exact on each side of a multiple, at any size" (
   multiple = if b == 0 or b == -1 { start } else { start - start % b }
   for a in [multiple.saturating_sub(1), multiple, multiple.saturating_add(1), start] {
     for operation in [Operation.divide, :remainder] {
-      expect answers(operation, :many([a]), :one(b), 1) == [exact(operation, a, b)]
+      expect answers(operation, [a], [b]) == [exact(operation, a, b)]
     }
   }
 }

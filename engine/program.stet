@@ -1,83 +1,71 @@
-// Turns a formula's terms into the steps that each block of cells takes. An integer is kept in
-// 32 bits, and isn't checked for overflow, wherever its range allows.
+// Chooses the form and the instruction for each of a formula's terms. An integer is kept in 32
+// bits, and isn't checked for overflow, wherever its range allows.
 
-import ./buffers { Buffer, Cycle, Form, Place, block_size }
 import ./graph { Kind, Operation }
 import ./inputs { Cells }
-import ./load_kernels
-import ./plan { Operands, Plan }
+import ./instructions { Code, Form, Op, Source, Value }
+import ./plan { Operands }
 import ./ranges { Range }
 import ./shapes
-import ./stretch { Stretch }
 import ./terms { Grid, Term }
 
 // A stretched input of up to this many cells is read once in advance, to find its range.
 const most_scanned = 1 << 16
 
-// The cells that all of a program's cycles may have together. They stay in the second-level cache.
-const cycle_budget = 1 << 15
+// Only this many constants keep a slot. Any others are filled in for each block.
+const most_constants = 64
 
-// How a value gets into its buffer. `bounded` is integer arithmetic that can't fail.
-pub type Work =
-  | load(Cells)
-  | gather(Cells, Stretch)
-  | look_up(keys: Cells, answers: Cells)
-  | widen
-  | apply(Operation)
-  | bounded(Operation)
+// `shape` and `form` are the result's.
+pub data Program { code: Code, shape: [Int], form: Form }
 
-// A value with no work is read where it lies. Its operands are earlier values.
-pub data Value { form: Form, place: Place, work: Work?, operands: Operands }
-
-pub type Program {
-  // The last one is the result.
-  pub readonly values: List<Value>,
-  pub readonly plan: Plan,
-  pub readonly cycles: List<Cycle>,
-  // The full-size inputs.
-  pub readonly streams: List<Cells>,
+// What's known of a term. `value` has it in `form`, and `widened` has a narrow one as Ints. A
+// constant or a stretched input only gets a value once it's known which form it's wanted in.
+type Known {
+  form: Form,
+  range: Range = ranges.any_integer,
+  value: Size? = none,
+  widened: Size? = none,
+  // A float's fault leaves a NaN or an infinity, which most operations pass on. So it's only looked
+  // for in the result, and before an operation that could lose it.
+  may_hide_fault: Bool = false,
 }
-
-// What's known of a term. `value` has it in `form`, and `widened` has a narrow one as Ints. A grid
-// only gets a value once it's known which form it's wanted in.
-type Known { form: Form, range: Range, value: Size? = none, widened: Size? = none }
 
 type Builder {
   terms: [Term],
-  shape: [Int],
   cell_count: Size,
   known: List<Known> = [],
   values: List<Value> = [],
-  streams: List<Cells> = [],
-  cycles: List<Cycle> = [],
-  cycle_room: Size = cycle_budget,
+  constant_count: Int = 0,
 }
 
 // The shape has to have a cell, and each term's grid has to stretch to it.
 pub fn Program.new(terms: [Term], shape: [Int]) -> Program {
   cell_count = shapes.cell_count(shape) else panic("the shape wasn't checked")
-  var builder = Builder { terms, shape, cell_count }
+  var builder = Builder { terms, cell_count }
   builder.known.reserve(terms.size)
   builder.values.reserve(terms.size)
   for term in terms {
+    operands = term.operands.all()
     known = match term.action {
-      :read(grid) => builder.note_grid(term.kind, grid)
-      :look_up(keys, answers) => builder.add_look_up(term.kind, keys, answers)
-      :apply(:choose) => builder.add_choice(term.operands.all())
-      :apply(operation) => builder.add_operation(term.kind, operation, term.operands.all())
+      :read(grid) => builder.add_grid(term.kind, grid)
+      :look_up(answers) => builder.add_look_up(term.kind, operands[0], answers)
+      :apply(:choose) => builder.add_choice(operands)
+      :apply(operation) if term.kind is :boolean => builder.add_comparison(operation, operands)
+      :apply(operation) if operation is :to_float | :to_integer =>
+        builder.add_conversion(operation, operands[0])
+      :apply(operation) if term.kind is :float => builder.add_float_arithmetic(operation, operands)
+      :apply(operation) => builder.add_integer_arithmetic(operation, operands)
     }
 
     builder.known.push(known)
   }
 
-  _ = builder.value_of(terms.size - 1, builder.known[terms.size - 1].form)
-  var values = take builder.values
-  plan = Plan(values.size, at => if values[at].work is none { none } else { values[at].operands })
-  for step in plan.steps { values[step.node].place = :buffer(step.buffer) }
-  Program { values, plan, cycles: take builder.cycles, streams: take builder.streams }
+  root = terms.size - 1
+  form = builder.known[root].form
+  _ = builder.value_of(root, form)
+  builder.check(root)
+  Program { code: instructions.assemble(take builder.values), shape, form }
 }
-
-pub fn Program.result(self) -> read Value { @values[@values.size - 1] }
 
 fn form_of(kind: Kind, is_narrow: Bool) -> Form {
   match kind {
@@ -87,51 +75,110 @@ fn form_of(kind: Kind, is_narrow: Bool) -> Form {
   }
 }
 
-fn Builder.note_grid(edit self, kind: Kind, grid: Grid) -> Known {
+fn Builder.add_grid(edit self, kind: Kind, grid: Grid) -> Known {
   from grid
 
   size = grid.cells.size()
-  if size == @cell_count { @streams.push(grid.cells) }
   is_small = 1 < size <= min(most_scanned, @cell_count / 4)
   range = if is_small { ranges.of_contents(grid.cells) } else { ranges.of_type(grid.cells) }
-  Known { form: form_of(kind, range.is_narrow()), range }
+  form = form_of(kind, range.is_narrow())
+  is_full_size = size > 1 and size == @cell_count
+  Known { form, range, value: if is_full_size { @add(form, :load(grid.cells), []) } else { none } }
 }
 
-fn Builder.add_look_up(edit self, kind: Kind, keys: Cells, answers: Cells) -> Known {
-  from keys, answers
+fn Builder.add_look_up(edit self, kind: Kind, keys: Size, answers: Cells) -> Known {
+  from answers
 
-  @streams.push(keys)
   form = form_of(kind, answers is :i32s(_))
-  Known { form, range: ranges.of_contents(answers), value: @add(form, :look_up(keys, answers), []) }
+  operand = @value_of(keys, :narrow)
+  Known {
+    form,
+    range: ranges.of_contents(answers),
+    value: @add(form, :look_up(answers), [operand]),
+  }
 }
 
 fn Builder.add_choice(edit self, operands: [Size]) -> Known {
   (yes, no) = (@known[operands[1]], @known[operands[2]])
-  form: Form = if yes.form == no.form { yes.form } else { :wide }
+  form = @common_form(operands[1..])
   values = [
     @value_of(operands[0], :boolean),
     @value_of(operands[1], form),
     @value_of(operands[2], form),
   ]
-  Known { form, range: yes.range.union(no.range), value: @add(form, :apply(:choose), values) }
+  Known {
+    form,
+    range: yes.range.union(no.range),
+    value: @add(form, :choose(form), values),
+    may_hide_fault: yes.may_hide_fault or no.may_hide_fault,
+  }
 }
 
-fn Builder.add_operation(edit self, kind: Kind, operation: Operation, operands: [Size]) -> Known {
-  // An operation with one operand is given it twice.
-  (left, right) = (operands[0], operands[operands.size - 1])
-  (a, b) = (@known[left], @known[right])
-  var operand_form: Form = if a.form == b.form { a.form } else { :wide }
-  var known = Known { form: form_of(kind, false), range: ranges.any_integer }
-  var work = Work.apply(operation)
-  if kind is :integer and operation is not :to_integer {
-    outcome = ranges.outcome(operation, a.range, b.range)
-    if not outcome.range.is_narrow() { operand_form = :wide }
-    if not outcome.may_fail { work = :bounded(operation) }
-    known = Known { form: operand_form, range: outcome.range }
+fn Builder.add_comparison(edit self, operation: Operation, operands: [Size]) -> Known {
+  form = @common_form(operands)
+  for operand in operands { @check(operand) }
+  Known { form: :boolean, value: @add_on(:boolean, :compare(form, operation), operands, form) }
+}
+
+// `to_integer` notices a NaN or an infinity by itself.
+fn Builder.add_conversion(edit self, operation: Operation, operand: Size) -> Known {
+  (from, to) = (@known[operand].form, if operation is :to_float { Form.float } else { :wide })
+  Known { form: to, value: @add_on(to, :unary(from, operation), [operand], from) }
+}
+
+fn Builder.add_float_arithmetic(edit self, operation: Operation, operands: [Size]) -> Known {
+  // An infinity is lost if it's a divisor, or isn't the least or greatest.
+  if operation is :minimum | :maximum { @check(operands[0]) }
+  if operation is :minimum | :maximum | :divide | :remainder { @check(operands[1]) }
+
+  value = if operands.size == 1 {
+    @add_on(:float, :unary(:float, operation), operands, :float)
+  } else if operation is :multiply and operands[0] == operands[1] {
+    @add_on(:float, :square, operands[..1], :float)
+  } else {
+    @add_on(:float, :on_floats(operation), operands, :float)
   }
 
-  values = [@value_of(left, operand_form), @value_of(right, operand_form)]
-  Known { ..known, value: @add(known.form, work, values) }
+  Known { form: :float, value, may_hide_fault: operation is not :minimum | :maximum }
+}
+
+fn Builder.add_integer_arithmetic(edit self, operation: Operation, operands: [Size]) -> Known {
+  (a, b) = (@known[operands[0]].range, @known[operands[operands.size - 1]].range)
+  outcome = ranges.outcome(operation, a, b)
+  form: Form = if outcome.range.is_narrow() { @common_form(operands) } else { :wide }
+  value = if operands.size == 1 {
+    @add_on(form, :unary(form, operation), operands, form)
+  } else if operation is :divide | :remainder
+      and @constant(operands[1]) is some(divisor)
+      and divisor > 0 {
+    @add_on(form, :divide_by(form, operation, divisor, 1.0 / F64(divisor)), operands[..1], form)
+  } else if form is :narrow {
+    @add_on(form, :on_narrows(operation), operands, form)
+  } else if operation is :multiply and not outcome.may_fail {
+    @add_on(form, :bounded_multiply, operands, form)
+  } else {
+    @add_on(form, :on_wides(operation), operands, form)
+  }
+
+  Known { form, range: outcome.range, value }
+}
+
+fn Builder.constant(self, term: Size) -> Int? {
+  :read(grid) = @terms[term].action else return none
+  if grid.cells is :one(:integer(n)) { n } else { none }
+}
+
+// Of one or two terms.
+fn Builder.common_form(self, operands: [Size]) -> Form {
+  form = @known[operands[0]].form
+  if @known[operands[operands.size - 1]].form == form { form } else { :wide }
+}
+
+// Has a term tested for a float's fault, if it may hide one.
+fn Builder.check(edit self, term: Size) {
+  if @known[term].may_hide_fault and @known[term].value is some(value) {
+    @values[value].needs_check = true
+  }
 }
 
 // Returns the value that has a term in this form, which is its own or else wide.
@@ -139,57 +186,42 @@ fn Builder.value_of(edit self, term: Size, form: Form) -> Size {
   known = @known[term]
   if (if form == known.form { known.value } else { known.widened }) is some(value) { return value }
 
-  value = match @terms[term].action {
-    :read(grid) => @add_grid(grid, form)
-    :apply(_) | :look_up(_, _) =>
-      @add(form, :widen, [known.value else panic("an operation has a value")])
+  value = if @terms[term].action is :read(grid)
+      and (grid.cells is :one(_) or grid.cells.size() < @cell_count) {
+    @add_small_grid(grid, form)
+  } else {
+    @add(form, :widen, [known.value else panic("it's computed")])
   }
 
   if form == known.form { @known[term].value = value } else { @known[term].widened = value }
   value
 }
 
-fn Builder.add_grid(edit self, grid: Grid, form: Form) -> Size {
+fn Builder.add_small_grid(edit self, grid: Grid, form: Form) -> Size {
   from grid
 
-  if grid.cells is :one(scalar) {
-    @add_ready(form, :scalar(scalar))
-  } else if grid.cells.size() < @cell_count {
-    @add_stretched(grid, form)
-  } else if grid.cells is :integers(_) | :floats(_) | :booleans(_) {
-    @add_ready(form, :whole(grid.cells))
-  } else {
-    @add(form, :load(grid.cells), [])
-  }
-}
-
-fn Builder.add_stretched(edit self, grid: Grid, form: Form) -> Size {
-  from grid
-
-  stretch = Stretch(grid.shape, @shape)
-  size = stretch.period + block_size
-  if size > min(@cycle_room, @cell_count / 2) {
-    return @add(form, :gather(grid.cells, stretch), [])
+  if grid.cells is :one(_) { @constant_count += 1 }
+  source: Source = match grid.cells {
+    :one(scalar) if @constant_count <= most_constants => :constant(scalar)
+    :one(scalar) => :computed(:fill(form, scalar))
+    else => :stretched(grid)
   }
 
-  var cycle = Cycle { period: stretch.period, cells: Buffer {} }
-  load_kernels.load(grid.cells, stretch, form, 0, size, edit cycle.cells)
-  @cycles.push(cycle)
-  @cycle_room -= size
-  @add_ready(form, :cycle(@cycles.size - 1))
-}
-
-fn Builder.add_ready(edit self, form: Form, place: Place) -> Size {
-  from place
-
-  @values.push(Value { form, place, work: none, operands: Operands([]) })
+  @values.push(Value { form, source, operands: Operands([]) })
   @values.size - 1
 }
 
-// The value's buffer is chosen once all of the values are known.
-fn Builder.add(edit self, form: Form, take work: Work, operands: [Size]) -> Size {
-  from work
+// Adds a value whose operands are these terms, in the form `given`.
+fn Builder.add_on(edit self, form: Form, op: Op, terms: [Size], given: Form) -> Size {
+  from op
 
-  @values.push(Value { form, place: :buffer(0), work, operands: Operands(operands) })
+  operands = Operands(terms).map(term => @value_of(term, given))
+  @add(form, op, operands.all())
+}
+
+fn Builder.add(edit self, form: Form, op: Op, operands: [Size]) -> Size {
+  from op
+
+  @values.push(Value { form, source: :computed(op), operands: Operands(operands) })
   @values.size - 1
 }

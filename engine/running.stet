@@ -1,13 +1,17 @@
-// Runs a program, one block of cells at a time.
+// Runs a program, one block of cells at a time. Blocks are run quickly until one may have a fault.
+// That one is run again carefully, with each lane's fault tracked.
 
-import ./buffers { Block, Buffer, Lane, block_size }
+import cpu/simd512
 import ./faults { Fault, no_fault }
-import ./inputs
-import ./load_kernels
-import ./program { Program, Value }
-import ./steps
+import ./instructions { Form }
+import ./lanes { block_size }
+import ./machine { Accumulator }
+import ./program { Program }
+import ./slots { Slots, span_size }
+import ./streams
+import ./tracking { Tracker }
 
-// A core takes at least this many cells at a time, with buffers of its own. It's enough work that
+// A core takes at least this many cells at a time, with slots of its own. It's enough work that
 // making them, or waking a thread, doesn't show.
 pub const chunk_size = 1 << 16
 
@@ -15,72 +19,161 @@ pub const chunk_size = 1 << 16
 // it, so a large output is shared out in whole pages.
 const page_size = 1 << 18
 
-// How many cells ahead of the current block the inputs and the output are fetched.
-const lead = 512
+// Where most blocks need care, up to this many cells are run carefully before another quick try.
+const longest_careful_run = 32 * block_size
 
 // The first cell whose result is a fault.
 pub data Failure { cell: Size, fault: Fault }
 
-// A type that a program's result can have.
-pub trait Output: Lane {
-  const bytes: Size
-  store(result: Value, block: Block, edit out: [Self]) uses nothing {
-    load_kernels.copy_lanes(block.lanes<Self>(result.place), edit out)
+// A type that a program's result can have. The loop over the blocks is long, so that it's compiled
+// once for all of them. It takes an output of each type, of which only one has any cells.
+pub trait Output: Plain {
+  const blank: Self
+  run_chunk(program: Program, start: Size, edit out: [Self]) fails Failure uses nothing
+}
+
+Int is Output {
+  blank = 0
+  fn run_chunk(program: Program, start: Size, edit out: [Int]) fails Failure {
+    var floats = List<F64>(), booleans = List<Bool>()
+    run_into(program, start, edit out, edit floats, edit booleans)
   }
 }
 
-i32 is Output { bytes = 4 }
-F64 is Output { bytes = 8 }
-Bool is Output { bytes = 1 }
+F64 is Output {
+  blank = 0.0
+  fn run_chunk(program: Program, start: Size, edit out: [F64]) fails Failure {
+    var integers = List<Int>(), booleans = List<Bool>()
+    run_into(program, start, edit integers, edit out, edit booleans)
+  }
+}
 
-Int is Output {
-  bytes = 8
-  fn store(result: Value, block: Block, edit out: [Int]) {
-    if result.form is :narrow {
-      load_kernels.widen(block.lanes(result.place), edit out)
-    } else {
-      load_kernels.copy_lanes(block.lanes(result.place), edit out)
-    }
+Bool is Output {
+  blank = false
+  fn run_chunk(program: Program, start: Size, edit out: [Bool]) fails Failure {
+    var integers = List<Int>(), floats = List<F64>()
+    run_into(program, start, edit integers, edit floats, edit out)
   }
 }
 
 pub fn run<T: Output>(program: Program, edit out: [T]) fails Failure {
   size = if out.size >= 16 * page_size { page_size } else { chunk_size }
-  out.parallel_chunks(size, (start, edit chunk) => run_chunk(program, start, edit chunk))
+  out.parallel_chunks(size, (start, edit chunk) => T.run_chunk(program, start, edit chunk))
 }
 
-// `out` is the part of the output from the cell `start` on.
-fn run_chunk<T: Output>(program: Program, start: Size, edit out: [T]) fails Failure {
-  var buffers = List.filled_by(program.plan.buffer_count, _ => Buffer {})
-  share = block_size.ceil_div(program.plan.steps.size + 1)
-  for at in 0..out.size by block_size {
-    size = min(block_size, out.size - at)
+// The cells `from..to` of a chunk that begins at the output's cell `start`.
+data Cursor { start: Size, from: Size, to: Size }
 
-    // A later block is fetched a share at a time, so that memory is busy while the steps run.
-    var fetched = at + lead
-    for step in program.plan.steps {
-      next = min(fetched + share, at + lead + block_size)
-      prefetch(program, start, out, fetched, next)
-      fetched = next
-      buffers.edit_item(step.buffer, (edit before, edit target, edit after) => {
-        block = Block { start: start + at, size, cycles: program.cycles, before, after }
-        steps.compute(program.values[step.node], program.values, block, edit target)
-      })
+fn run_into(
+  program: Program,
+  start: Size,
+  edit integers: [Int],
+  edit floats: [F64],
+  edit booleans: [Bool],
+) fails Failure {
+  size = integers.size + floats.size + booleans.size
+  var slots = Slots(program, start, size), tracker: Tracker? = none
+  var at = 0, careful_size = block_size
+  while at < size {
+    end = if slots.has_spans() { min(at + span_size, size) } else { size }
+    slots.start_span(program, start + at, end - at)
+    while at < end {
+      stop = run_quickly(
+        program,
+        Cursor { start, from: at, to: end },
+        edit slots,
+        edit integers,
+        edit floats,
+        edit booleans,
+      )
+      careful_size = if stop == at {
+        min(2 * careful_size, longest_careful_run)
+      } else {
+        block_size
+      }
+
+      at = min(stop + careful_size, end)
+      if stop < end {
+        if tracker is none { tracker = Tracker(program.code.slots.size) }
+        edit tracking = tracker else panic("it was just made")
+        run_carefully(
+          program,
+          Cursor { start, from: stop, to: at },
+          edit tracking,
+          edit slots,
+          edit integers,
+          edit floats,
+          edit booleans,
+        )
+      }
     }
-
-    prefetch(program, start, out, fetched, at + lead + block_size)
-    block = Block { start: start + at, size, cycles: program.cycles, before: buffers, after: [] }
-    result = program.result()
-    if block.faults(result.place) is some(found) {
-      lane = found.find_where(fault => fault != no_fault) else panic("has_faults was set")
-      fail Failure { cell: block.start + lane, fault: found[lane] }
-    }
-
-    T.store(result, block, edit out[at..at + size])
   }
 }
 
-inline fn prefetch<T: Output>(program: Program, start: Size, out: [T], from: Size, to: Size) {
-  for cells in program.streams { cells.prefetch(start + from, start + to) }
-  inputs.prefetch(out, T.bytes, from, to)
+// Returns the start of the first block that may have a fault, or else the end of the cells.
+simd fn run_quickly(
+  program: Program,
+  cells: Cursor,
+  edit slots: Slots,
+  edit integers: [Int],
+  edit floats: [F64],
+  edit booleans: [Bool],
+) -> Size {
+  simd512.enable()
+
+  var machine = Accumulator {}
+  for at in cells.from..cells.to by block_size {
+    for instruction in program.code.instructions {
+      if machine.execute(instruction, cells.start + at, edit slots) { return at }
+    }
+
+    store(machine, program.form, at, edit integers, edit floats, edit booleans)
+    slots.next_block()
+  }
+
+  cells.to
+}
+
+simd fn run_carefully(
+  program: Program,
+  cells: Cursor,
+  edit tracker: Tracker,
+  edit slots: Slots,
+  edit integers: [Int],
+  edit floats: [F64],
+  edit booleans: [Bool],
+) fails Failure {
+  simd512.enable()
+
+  var machine = Accumulator {}
+  for at in cells.from..cells.to by block_size {
+    for instruction in program.code.instructions {
+      tracker.execute(instruction, cells.start + at, edit machine, edit slots)
+    }
+
+    // The last block's spare lanes don't count.
+    found = tracker.held[..min(block_size, cells.to - at)]
+    if faults.has_any(tracker.held) and found.find_where(fault => fault != no_fault) is some(lane) {
+      fail Failure { cell: cells.start + at + lane, fault: found[lane] }
+    }
+
+    store(machine, program.form, at, edit integers, edit floats, edit booleans)
+    slots.next_block()
+  }
+}
+
+inline fn store(
+  machine: Accumulator,
+  form: Form,
+  at: Size,
+  edit integers: [Int],
+  edit floats: [F64],
+  edit booleans: [Bool],
+) {
+  match form {
+    :boolean => streams.store(machine.booleans, 1, at, edit booleans, cell => cell)
+    :narrow => streams.store(machine.narrows, 8, at, edit integers, Int)
+    :wide => streams.store(machine.wides, 8, at, edit integers, Int)
+    :float => streams.store(machine.floats, 8, at, edit floats, F64)
+  }
 }

@@ -53,15 +53,14 @@ pub fn run<T: Output>(terms: [Term], shape: [Int], edit out: [T]) fails Failure 
   var shortened = copy terms
   for shortcut in shortcuts {
     answers = shortcut.answers.cells()
-    action: bound.Action = match shortcut.layout {
-      :shaped(own_shape) => :read(Grid { cells: answers, shape: own_shape })
-      :keyed_by(source) => :look_up(keys: cells_of(terms[source]), answers: answers)
-    }
-
-    shortened[shortcut.term] = Term {
-      kind: terms[shortcut.term].kind,
-      action,
-      operands: Operands([]),
+    kind = terms[shortcut.term].kind
+    shortened[shortcut.term] = match shortcut.layout {
+      :shaped(own_shape) => Term {
+        kind,
+        action: :read(Grid { cells: answers, shape: own_shape }),
+        operands: Operands([]),
+      }
+      :keyed_by(source) => Term { kind, action: :look_up(answers), operands: Operands([source]) }
     }
   }
 
@@ -177,9 +176,9 @@ fn compute_in(layout: Layout, terms: [Term], size: Size) -> Answers? {
 
 fn compute(terms: [Term], shape: [Int], size: Size) -> Answers? {
   program = Program(terms, shape)
-  match program.result().form {
+  match program.form {
     :boolean => Answers.booleans(try all_cells<Bool>(program, size))
-    :narrow => Answers.narrows(try all_cells<i32>(program, size))
+    :narrow => Answers.narrows((try all_cells<Int>(program, size)).map(i32.wrap))
     :wide => Answers.wides(try all_cells<Int>(program, size))
     :float => Answers.floats(try all_cells<F64>(program, size))
   }

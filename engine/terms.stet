@@ -7,8 +7,8 @@ import ./plan { Operands, Plan }
 // A constant is an array of one cell.
 pub data Grid { cells: Cells, shape: [Int] }
 
-// `look_up` has a full-size grid of keys, and a table with an answer for each possible one.
-pub type Action = read(Grid) | apply(Operation) | look_up(keys: Cells, answers: Cells)
+// `look_up` has a table with an answer for each value that its operand can have.
+pub type Action = read(Grid) | apply(Operation) | look_up(answers: Cells)
 
 // As with nodes, the last term is the whole formula.
 pub data Term { kind: Kind, action: Action, operands: Operands }

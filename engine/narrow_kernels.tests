@@ -1,13 +1,18 @@
 type Narrow = i32 where it > i32.min_value()
 
 fn check_division(numbers: [i32], divisor: i32) {
-  var out = List.filled(numbers.size, i32(0))
-  repeated = List.filled(numbers.size, divisor)
-  for divisors in [Lanes.one(divisor), :many(repeated)] {
-    divide(:divide, :many(numbers), divisors, edit out)
-    expect out == numbers.map(n => n / divisor)
-    divide(:remainder, :many(numbers), divisors, edit out)
-    expect out == numbers.map(n => n % divisor)
+  var given = [i32(0); lanes.block_size]
+  given[..numbers.size].copy_from(numbers)
+  for operation in [Operation.divide, :remainder] {
+    expected = numbers.map(n => if operation is :divide { n / divisor } else { n % divisor })
+    var row = copy given
+    expect not apply(operation, edit row, [divisor; lanes.block_size], false)
+    expect row[..numbers.size] == expected
+    if divisor < 0 { continue }
+
+    row = copy given
+    divide_by(operation, edit row, divisor, 1.0 / F64(divisor))
+    expect row[..numbers.size] == expected
   }
 }
 

@@ -1,0 +1,132 @@
+// Carries out one instruction on a block. It's all inlined into the loop that runs the blocks, so
+// going on to the next instruction takes only a jump.
+
+import cpu/simd
+import ./condition_kernels { choose, compare, mirrored }
+import ./float_kernels
+import ./graph { Operation }
+import ./inputs { Cells }
+import ./instructions { Form, Instruction }
+import ./integer_kernels
+import ./lanes { Row, block_size, fill, update }
+import ./narrow_kernels
+import ./slots { Slots }
+import ./streams
+import ./tables
+
+// Only the row for the form of the last value matters.
+pub data Accumulator {
+  booleans: Row<Bool> = [false; block_size],
+  narrows: Row<i32> = [0; block_size],
+  wides: Row<Int> = [0; block_size],
+  floats: Row<F64> = [0.0; block_size],
+}
+
+// `start` is the block's first cell. Returns true if a lane may have a fault. A float's fault is
+// only noticed by a later `check_finite`.
+pub inline fn Accumulator.execute(
+  edit self,
+  instruction: Instruction,
+  start: Size,
+  edit slots: Slots,
+) -> Bool {
+  (slot, is_reversed) = (instruction.slot, instruction.is_reversed)
+  match instruction.op {
+    :load(cells) => @load(cells, start)
+    :fill(:boolean, value) => fill(edit @booleans, _ => value.as_integer() != 0)
+    :fill(:narrow, value) => fill(edit @narrows, _ => i32(value.as_integer()))
+    :fill(:wide, value) => fill(edit @wides, _ => value.as_integer())
+    :fill(:float, value) => fill(edit @floats, _ => value.as_float())
+    :get(:boolean) => copy_row(slots.boolean_row(slot), edit @booleans)
+    :get(:narrow) => copy_row(slots.narrow_row(slot), edit @narrows)
+    :get(:wide) => copy_row(slots.wide_row(slot), edit @wides)
+    :get(:float) => copy_row(slots.float_row(slot), edit @floats)
+    :save(:boolean) => copy_row(@booleans, edit slots.boolean_row(slot))
+    :save(:narrow) => copy_row(@narrows, edit slots.narrow_row(slot))
+    :save(:wide) => copy_row(@wides, edit slots.wide_row(slot))
+    :save(:float) => copy_row(@floats, edit slots.float_row(slot))
+    :unary(:narrow, :to_float) => fill(edit @floats, lane => F64(@narrows[lane]))
+    :unary(:wide, :to_float) => fill(edit @floats, lane => F64(@wides[lane]))
+    :unary(_, :to_integer) => return float_kernels.to_integer(@floats, edit @wides)
+    :unary(:narrow, operation) => narrow_kernels.apply_unary(operation, edit @narrows)
+    :unary(:wide, operation) => return integer_kernels.apply_unary(operation, edit @wides)
+    :unary(_, operation) => float_kernels.apply_unary(operation, edit @floats)
+    :widen => fill(edit @wides, lane => Int(@narrows[lane]))
+    :square => update(edit @floats, x => x * x)
+    :look_up(answers) => @look_up(answers)
+    :divide_by(:narrow, operation, divisor, reciprocal) =>
+      narrow_kernels.divide_by(operation, edit @narrows, i32(divisor), reciprocal)
+    :divide_by(_, operation, divisor, reciprocal) =>
+      integer_kernels.divide_by(operation, edit @wides, divisor, reciprocal)
+    :check_finite => return not float_kernels.is_all_finite(@floats)
+    :on_narrows(operation) =>
+      return narrow_kernels.apply(operation, edit @narrows, slots.narrow_row(slot), is_reversed)
+    :on_wides(operation) =>
+      return integer_kernels.apply(operation, edit @wides, slots.wide_row(slot), is_reversed)
+    :on_floats(operation) =>
+      float_kernels.apply(operation, edit @floats, slots.float_row(slot), is_reversed)
+    :bounded_multiply => integer_kernels.bounded_multiply(edit @wides, slots.wide_row(slot))
+    :compare(form, operation) =>
+      @compare(form, if is_reversed { mirrored(operation) } else { operation }, slot, slots)
+    :choose(form) => @choose(form, slot, instruction.second_slot, slots)
+  }
+
+  false
+}
+
+inline fn copy_row<T: Plain>(from: [T], edit to: [T]) {
+  for lane in 0..block_size { to[lane] = from[lane] }
+}
+
+inline fn Accumulator.load(edit self, cells: Cells, start: Size) {
+  match cells {
+    :booleans(all) => streams.load(all, 1, start, edit @booleans, cell => cell)
+    :u8s(all) => streams.load(all, 1, start, edit @narrows, i32)
+    :i8s(all) => streams.load(all, 1, start, edit @narrows, i32)
+    :u16s(all) => streams.load(all, 2, start, edit @narrows, i32)
+    :i16s(all) => streams.load(all, 2, start, edit @narrows, i32)
+    :u32s(all) => streams.load(all, 4, start, edit @wides, Int)
+    :i32s(all) => streams.load(all, 4, start, edit @wides, Int)
+    :integers(all) => streams.load(all, 8, start, edit @wides, Int)
+    :f32s(all) => streams.load(all, 4, start, edit @floats, F64)
+    :floats(all) => streams.load(all, 8, start, edit @floats, F64)
+    :one(_) => panic("a single cell is a constant")
+  }
+}
+
+inline fn Accumulator.look_up(edit self, answers: Cells) {
+  simd.enable_gathers()
+
+  match answers {
+    :booleans(all) => tables.look_up(all, @narrows, edit @booleans)
+    :i32s(all) => tables.look_up(all, copy @narrows, edit @narrows)
+    :integers(all) => tables.look_up(all, @narrows, edit @wides)
+    :floats(all) => tables.look_up(all, @narrows, edit @floats)
+    else => panic("a table has one of the forms")
+  }
+}
+
+inline fn Accumulator.compare(
+  edit self,
+  form: Form,
+  operation: Operation,
+  slot: Size,
+  slots: Slots,
+) {
+  match form {
+    :boolean => compare(operation, copy @booleans, slots.boolean_row(slot), edit @booleans)
+    :narrow => compare(operation, @narrows, slots.narrow_row(slot), edit @booleans)
+    :wide => compare(operation, @wides, slots.wide_row(slot), edit @booleans)
+    :float => compare(operation, @floats, slots.float_row(slot), edit @booleans)
+  }
+}
+
+inline fn Accumulator.choose(edit self, form: Form, yes: Size, no: Size, slots: Slots) {
+  match form {
+    :boolean =>
+      choose(copy @booleans, slots.boolean_row(yes), slots.boolean_row(no), edit @booleans)
+    :narrow => choose(@booleans, slots.narrow_row(yes), slots.narrow_row(no), edit @narrows)
+    :wide => choose(@booleans, slots.wide_row(yes), slots.wide_row(no), edit @wides)
+    :float => choose(@booleans, slots.float_row(yes), slots.float_row(no), edit @floats)
+  }
+}

@@ -157,7 +157,8 @@ fn run_tiles(frame: Frame, formula: Formula<Int>) -> Tally {
   var tally = Tally {}, own = List.filled(size, 0)
   for tile in 0..tile_count {
     start = Clock.monotonic()
-    at = tile % (cell_count / size)
+    // A tile doesn't follow the last one in memory, where it would already have been prefetched.
+    at = tile * 7 % (cell_count / size)
     var inputs = Inputs()
     inputs.set("before", [tile_side, tile_side], frame.before.chunk(at, size))
     inputs.set("after", [tile_side, tile_side], frame.after.chunk(at, size))

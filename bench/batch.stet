@@ -157,6 +157,7 @@ fn run_tiles(frame: Frame, formula: Formula<Int>) -> Tally {
   var tally = Tally {}, own = List.filled(size, 0)
   for tile in 0..tile_count {
     start = Clock.monotonic()
+
     // A tile doesn't follow the last one in memory, where it would already have been prefetched.
     at = tile * 7 % (cell_count / size)
     var inputs = Inputs()

@@ -27,6 +27,7 @@ pub type Op =
   | on_wides(Operation)
   | on_floats(Operation)
   | bounded_multiply
+  | divide(Form, Operation, is_guarded: Bool)
   | compare(Form, Operation)
   // The accumulator is the condition, and the sides are in two slots.
   | choose(Form)
@@ -100,9 +101,8 @@ fn place_in_accumulator(value: Value, held: Size) -> Size? {
 
 fn can_reverse(op: Op) -> Bool {
   match op {
-    :on_narrows(operation) | :on_wides(operation) | :on_floats(operation) =>
-      operation is not :divide | :remainder
-    :bounded_multiply | :compare(_, _) => true
+    :on_floats(operation) => operation is not :divide | :remainder
+    :on_narrows(_) | :on_wides(_) | :bounded_multiply | :compare(_, _) => true
     else => false
   }
 }

@@ -17,6 +17,7 @@ fn names(code: Code) -> List<Text> {
     } else {
       operation.name
     }
+    :divide(_, _, _) => "divide"
     else => "other"
   })
 }
@@ -36,7 +37,7 @@ test "a divisor goes through a slot" {
   values: List<Value> = [
     number(1),
     computed(:on_wides(:add), [0, 0]),
-    computed(:on_wides(:divide), [0, 1]),
+    computed(:divide(:wide, :divide, false), [0, 1]),
   ]
   expect names(assemble(values)) == ["get", "add", "save", "get", "divide"]
 }
@@ -51,7 +52,8 @@ test "each value is computed once, from the right operands" (picks: Picks) {
   var values: List<Value> = [number(0), number(1)]
   for (kind, a, b, c) in picks {
     operands = [a, b, c].map(pick => Size(values.size - 1 - Int(pick) % values.size))
-    op: Op = [Op.widen, :on_wides(:subtract), :on_wides(:divide), :choose(:wide)][kind % 4]
+    op: Op =
+      [Op.widen, :on_wides(:subtract), :divide(:wide, :divide, false), :choose(:wide)][kind % 4]
     count = [1, 2, 2, 3][kind % 4]
     values.push(Value { ..computed(op, operands[..count]), form: Form.all[kind / 4 % 4] })
   }

@@ -22,10 +22,35 @@ pub inline fn apply(
     :minimum => checked(edit row, other, (x, y) => (min(x, y), 0))
     :maximum => checked(edit row, other, (x, y) => (max(x, y), 0))
     :multiply => multiply(edit row, other)
-    :divide => divide(edit row, other, integers.narrow_quotient, integers.quotient)
-    :remainder => divide(edit row, other, integers.narrow_remainder, integers.remainder)
-    else => panic("{operation} doesn't combine two integers")
+    else => panic("{operation} has its own kernel")
   }
+}
+
+// As `apply`. If the division is guarded, a divisor of 0 doesn't count.
+pub inline fn divide(
+  operation: Operation,
+  edit row: Row<Int>,
+  divisors: [Int],
+  is_guarded: Bool,
+) -> Bool {
+  // A block is done a lane at a time if an operand is too large for vectors.
+  limit = 1 << 50
+  is_small = 0 <= flags(lane => (row[lane] +% limit) | (divisors[lane] +% limit)) < 2 * limit
+  var overflows = false
+  match (operation, is_small) {
+    (:divide, true) => combine(edit row, divisors, integers.narrow_quotient)
+    (_, true) => combine(edit row, divisors, integers.narrow_remainder)
+    (:divide, false) => {
+      overflows = checked(
+        edit row,
+        divisors,
+        (x, y) => (integers.quotient(x, y), -Int(integers.quotient_overflows(x, y))),
+      )
+    }
+    (_, false) => combine(edit row, divisors, integers.remainder)
+  }
+
+  overflows or (not is_guarded and flags(lane => if divisors[lane] == 0 { -1 } else { 0 }) < 0)
 }
 
 // As `apply`, to negate a block or take its absolute value.
@@ -120,23 +145,4 @@ inline fn multiply(edit row: Row<Int>, other: [Int]) -> Bool {
 // The least n for which every lane is in -2^n..2^n.
 inline fn most_bits(value: fn(lanes.Lane) -> Int) -> Int {
   u64.wrap(flags(lane => value(lane) ^ (value(lane) >> 63))).bit_width()
-}
-
-// A block is done a lane at a time if an operand is too large for vectors.
-inline fn divide(
-  edit row: Row<Int>,
-  other: [Int],
-  narrow: fn(Int, Int) -> Int,
-  wide: fn(Int, Int) -> Int,
-) -> Bool {
-  limit = 1 << 50
-  if 0 <= flags(lane => (row[lane] +% limit) | (other[lane] +% limit)) < 2 * limit {
-    checked(edit row, other, (x, y) => (narrow(x, y), if y == 0 { -1 } else { 0 }))
-  } else {
-    checked(
-      edit row,
-      other,
-      (x, y) => (wide(x, y), -Int((y == 0) | integers.quotient_overflows(x, y))),
-    )
-  }
 }

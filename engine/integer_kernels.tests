@@ -40,12 +40,11 @@ fn answers(operation: Operation, a: [Int], b: [Int]) -> List<Answer> {
   var lefts = [a[0]; block_size], rights = [b[0]; block_size], found = [no_fault; block_size]
   lefts[..a.size].copy_from(a)
   rights[..b.size].copy_from(b)
-  is_unary = operation is :negate | :absolute
   var values = copy lefts
-  is_flagged = if is_unary {
-    apply_unary(operation, edit values)
-  } else {
-    apply(operation, edit values, rights, false)
+  is_flagged = match operation {
+    :negate | :absolute => apply_unary(operation, edit values)
+    :divide | :remainder => divide(operation, edit values, rights, false)
+    else => apply(operation, edit values, rights, false)
   }
 
   if is_flagged { find_faults(operation, lefts, rights, edit found) }
@@ -56,7 +55,7 @@ fn answers(operation: Operation, a: [Int], b: [Int]) -> List<Answer> {
       divide_by(operation, edit by_one, b[0], 1.0 / F64(b[0]))
       expect by_one == values
     }
-  } else if not is_unary {
+  } else if operation is not :negate | :absolute {
     var reversed = copy rights
     expect apply(operation, edit reversed, lefts, true) == is_flagged and reversed == values
   }

@@ -60,12 +60,16 @@ pub inline fn Accumulator.execute(
       integer_kernels.divide_by(operation, edit @wides, divisor, reciprocal)
     :check_finite => return not float_kernels.is_all_finite(@floats)
     :on_narrows(operation) =>
-      return narrow_kernels.apply(operation, edit @narrows, slots.narrow_row(slot), is_reversed)
+      narrow_kernels.apply(operation, edit @narrows, slots.narrow_row(slot), is_reversed)
     :on_wides(operation) =>
       return integer_kernels.apply(operation, edit @wides, slots.wide_row(slot), is_reversed)
     :on_floats(operation) =>
       float_kernels.apply(operation, edit @floats, slots.float_row(slot), is_reversed)
     :bounded_multiply => integer_kernels.bounded_multiply(edit @wides, slots.wide_row(slot))
+    :divide(:narrow, operation, is_guarded) =>
+      return narrow_kernels.divide(operation, edit @narrows, slots.narrow_row(slot), is_guarded)
+    :divide(_, operation, is_guarded) =>
+      return integer_kernels.divide(operation, edit @wides, slots.wide_row(slot), is_guarded)
     :compare(form, operation) =>
       @compare(form, if is_reversed { mirrored(operation) } else { operation }, slot, slots)
     :choose(form) => @choose(form, slot, instruction.second_slot, slots)

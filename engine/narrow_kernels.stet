@@ -4,13 +4,7 @@
 import ./graph { Operation }
 import ./lanes { Row, combine, update }
 
-// Returns whether any lane has a fault, which only a divisor of 0 can cause.
-pub inline fn apply(
-  operation: Operation,
-  edit row: Row<i32>,
-  other: [i32],
-  is_reversed: Bool,
-) -> Bool {
+pub inline fn apply(operation: Operation, edit row: Row<i32>, other: [i32], is_reversed: Bool) {
   match operation {
     :add => combine(edit row, other, (x, y) => x +% y)
     :subtract if is_reversed => combine(edit row, other, (x, y) => y -% x)
@@ -18,18 +12,24 @@ pub inline fn apply(
     :multiply => combine(edit row, other, (x, y) => x *% y)
     :minimum => combine(edit row, other, (x, y) => min(x, y))
     :maximum => combine(edit row, other, (x, y) => max(x, y))
-    :divide => {
-      combine(edit row, other, quotient)
-      return has_zero(other)
-    }
-    :remainder => {
-      combine(edit row, other, (x, y) => x -% quotient(x, y) *% y)
-      return has_zero(other)
-    }
-    else => panic("{operation} doesn't combine two integers")
+    else => panic("{operation} has its own kernel")
+  }
+}
+
+// A lane whose divisor is 0 gets a placeholder. Returns whether there's one that may count.
+pub inline fn divide(
+  operation: Operation,
+  edit row: Row<i32>,
+  divisors: [i32],
+  is_guarded: Bool,
+) -> Bool {
+  if operation is :divide {
+    combine(edit row, divisors, quotient)
+  } else {
+    combine(edit row, divisors, (x, y) => x -% quotient(x, y) *% y)
   }
 
-  false
+  not is_guarded and has_zero(divisors)
 }
 
 pub inline fn apply_unary(operation: Operation, edit row: Row<i32>) {

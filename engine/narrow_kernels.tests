@@ -6,7 +6,7 @@ fn check_division(numbers: [i32], divisor: i32) {
   for operation in [Operation.divide, :remainder] {
     expected = numbers.map(n => if operation is :divide { n / divisor } else { n % divisor })
     var row = copy given
-    expect not apply(operation, edit row, [divisor; lanes.block_size], false)
+    expect not divide(operation, edit row, [divisor; lanes.block_size], false)
     expect row[..numbers.size] == expected
     if divisor < 0 { continue }
 

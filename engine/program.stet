@@ -2,6 +2,7 @@
 // bits, and isn't checked for overflow, wherever its range allows.
 
 import ./graph { Kind, Operation }
+import ./guards
 import ./inputs { Cells }
 import ./instructions { Code, Form, Op, Source, Value }
 import ./plan { Operands }
@@ -36,6 +37,8 @@ type Builder {
   known: List<Known> = [],
   values: List<Value> = [],
   constant_count: Int = 0,
+  // This is only worked out once there's a division.
+  is_guarded: List<Bool> = [],
 }
 
 // The shape has to have a cell, and each term's grid has to stretch to it.
@@ -44,7 +47,7 @@ pub fn Program.new(terms: [Term], shape: [Int]) -> Program {
   var builder = Builder { terms, cell_count }
   builder.known.reserve(terms.size)
   builder.values.reserve(terms.size)
-  for term in terms {
+  for at, term in terms {
     operands = term.operands.all()
     known = match term.action {
       :read(grid) => builder.add_grid(term.kind, grid)
@@ -54,7 +57,7 @@ pub fn Program.new(terms: [Term], shape: [Int]) -> Program {
       :apply(operation) if operation is :to_float | :to_integer =>
         builder.add_conversion(operation, operands[0])
       :apply(operation) if term.kind is :float => builder.add_float_arithmetic(operation, operands)
-      :apply(operation) => builder.add_integer_arithmetic(operation, operands)
+      :apply(operation) => builder.add_integer_arithmetic(at, operation)
     }
 
     builder.known.push(known)
@@ -142,16 +145,15 @@ fn Builder.add_float_arithmetic(edit self, operation: Operation, operands: [Size
   Known { form: :float, value, may_hide_fault: operation is not :minimum | :maximum }
 }
 
-fn Builder.add_integer_arithmetic(edit self, operation: Operation, operands: [Size]) -> Known {
+fn Builder.add_integer_arithmetic(edit self, term: Size, operation: Operation) -> Known {
+  operands = @terms[term].operands.all()
   (a, b) = (@known[operands[0]].range, @known[operands[operands.size - 1]].range)
   outcome = ranges.outcome(operation, a, b)
   form: Form = if outcome.range.is_narrow() { @common_form(operands) } else { :wide }
   value = if operands.size == 1 {
     @add_on(form, :unary(form, operation), operands, form)
-  } else if operation is :divide | :remainder
-      and @constant(operands[1]) is some(divisor)
-      and divisor > 0 {
-    @add_on(form, :divide_by(form, operation, divisor, 1.0 / F64(divisor)), operands[..1], form)
+  } else if operation is :divide | :remainder {
+    @add_division(term, operation, form)
   } else if form is :narrow {
     @add_on(form, :on_narrows(operation), operands, form)
   } else if operation is :multiply and not outcome.may_fail {
@@ -163,9 +165,19 @@ fn Builder.add_integer_arithmetic(edit self, operation: Operation, operands: [Si
   Known { form, range: outcome.range, value }
 }
 
-fn Builder.constant(self, term: Size) -> Int? {
-  :read(grid) = @terms[term].action else return none
-  if grid.cells is :one(:integer(n)) { n } else { none }
+fn Builder.add_division(edit self, term: Size, operation: Operation, form: Form) -> Size {
+  operands = @terms[term].operands.all()
+  if @terms[operands[1]].integer() is some(divisor) and divisor > 0 {
+    return @add_on(
+      form,
+      :divide_by(form, operation, divisor, 1.0 / F64(divisor)),
+      operands[..1],
+      form,
+    )
+  }
+
+  if @is_guarded.is_empty() { @is_guarded = guards.guarded_divisions(@terms) }
+  @add_on(form, :divide(form, operation, is_guarded: @is_guarded[term]), operands, form)
 }
 
 // Of one or two terms.

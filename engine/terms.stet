@@ -13,6 +13,12 @@ pub type Action = read(Grid) | apply(Operation) | look_up(answers: Cells)
 // As with nodes, the last term is the whole formula.
 pub data Term { kind: Kind, action: Action, operands: Operands }
 
+// The term's value, if it's a single integer.
+pub fn Term.integer(self) -> Int? {
+  :read(grid) = @action else return none
+  if grid.cells is :one(:integer(n)) { n } else { none }
+}
+
 const no_axes: List<Int> = []
 
 // The inputs have to have been checked against the nodes.

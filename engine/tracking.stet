@@ -31,7 +31,7 @@ pub inline fn Tracker.execute(
   // An instruction overwrites its operand, which is needed to say what went wrong.
   var operand = Accumulator {}
   match op {
-    :on_wides(_) | :unary(:wide, _) => operand.wides = machine.wides
+    :on_wides(_) | :divide(:wide, _, _) | :unary(:wide, _) => operand.wides = machine.wides
     :on_floats(_) | :unary(:float, _) | :square => operand.floats = machine.floats
     :choose(_) => @choose(machine.booleans, slot, second_slot)
     else => {}
@@ -42,7 +42,12 @@ pub inline fn Tracker.execute(
     :load(_) | :fill(_, _) => fill(edit @held, _ => no_fault)
     :get(_) => @held = @saved[slot]
     :save(_) => @saved[slot] = @held
-    :on_narrows(_) | :on_wides(_) | :on_floats(_) | :bounded_multiply | :compare(_, _) => {
+    :on_narrows(_)
+        | :on_wides(_)
+        | :on_floats(_)
+        | :bounded_multiply
+        | :divide(_, _, _)
+        | :compare(_, _) => {
       combine(edit @held, @saved[slot], (held, other) => if is_reversed {
         first(other, held)
       } else {
@@ -81,11 +86,11 @@ inline fn own_faults(
   (slot, is_reversed) = (instruction.slot, instruction.is_reversed)
   var own = [no_fault; block_size]
   match instruction.op {
-    :on_narrows(operation) => {
+    :divide(:narrow, operation, _) => {
       (divisors, by_zero) = (slots.narrow_row(slot), faults.encode(operation, :division_by_zero))
       fill(edit own, lane => mark(divisors[lane] == 0, by_zero))
     }
-    :on_wides(operation) => {
+    :on_wides(operation) | :divide(_, operation, _) => {
       (a, b) = in_order(operand.wides, slots.wide_row(slot), is_reversed)
       integer_kernels.find_faults(operation, a, b, edit own)
     }

@@ -60,6 +60,10 @@ fn any_term(kind: Kind, depth: Int, edit made: List<(Kind, Term)>, edit rng: ran
     }
   }
 
+  if kind is :integer and rng.below(8) == 0 {
+    return any_tested_division(depth, edit made, edit rng)
+  }
+
   other = Kind.all[rng.below(3)]
   (operation, kinds): (Operation, List<Kind>) = match (kind, rng.below(10)) {
     (_, 0 | 1) => (:choose, [:boolean, kind, kind])
@@ -75,6 +79,20 @@ fn any_term(kind: Kind, depth: Int, edit made: List<(Kind, Term)>, edit rng: ran
   term = Term.apply(operation, kinds[kinds.size - 1], operands)
   made.push((kind, term))
   term
+}
+
+// A division on one side of a test of its divisor, which may or may not rule out 0.
+fn any_tested_division(depth: Int, edit made: List<(Kind, Term)>, edit rng: random.Rng) -> Term {
+  parts = List.filled_by(3, _ => any_term(:integer, depth - 1, edit made, edit rng))
+  division = Term.apply(if rng.below(2) == 0 { :divide } else { :remainder }, :integer, parts[..2])
+  made.push((:integer, division))
+
+  var tested: List<Term> = [parts[1], :constant(:integer(rng.below(3) - 1))]
+  var sides: List<Term> = [division, parts[2]]
+  rng.shuffle(edit tested)
+  rng.shuffle(edit sides)
+  condition = Term.apply(comparisons[rng.below(comparisons.size)], :integer, tested)
+  :apply(:choose, :integer, [condition] + sides)
 }
 
 // Turns the model's terms and values into the package's, and back.

@@ -1,0 +1,49 @@
+import ./graph { Graph }
+import ./inputs { Inputs }
+
+fn input(name: Str) -> Graph { Graph.leaf(:integer, :input(name)) }
+fn number(n: Int) -> Graph { Graph.leaf(:integer, :constant(:integer(n))) }
+fn ratio() -> Graph { Graph.apply(:integer, :divide, [number(9), input("d")]) }
+
+fn choose(take condition: Graph, take yes: Graph, take no: Graph) -> Graph {
+  Graph.apply(:integer, :choose, [condition, yes, no])
+}
+
+fn compare(operation: Operation, take a: Graph, take b: Graph) -> Graph {
+  Graph.apply(:boolean, operation, [a, b])
+}
+
+fn is_guarded(formula: Graph) -> Bool {
+  var inputs = Inputs()
+  inputs.set("d", [2], [0, 1])
+  inputs.set("other", [2], [0, 1])
+  guarded_divisions(terms.bind(formula.nodes, inputs)).has(true)
+}
+
+test "a division is guarded on just the side where its divisor can't be 0" {
+  (operation, n, is_zero_on_yes) = each(
+    (Operation.equal, 0, true),
+    (Operation.equal, 3, false),
+    (Operation.not_equal, 0, false),
+    (Operation.greater, 0, false),
+    (Operation.greater, -1, true),
+    (Operation.at_least, 0, true),
+    (Operation.less, 0, false),
+    (Operation.at_most, 0, true),
+  )
+  condition = compare(operation, input("d"), number(n))
+  expect is_guarded(choose(condition, ratio(), number(1))) == not is_zero_on_yes
+  expect is_guarded(choose(condition, number(1), ratio())) == is_zero_on_yes
+}
+
+test "the number can be on the left" {
+  expect is_guarded(choose(compare(:less, number(0), input("d")), ratio(), number(1)))
+  expect not is_guarded(choose(compare(:less, number(-1), input("d")), ratio(), number(1)))
+}
+
+test "a division isn't guarded by a test of something else, or if it's also used without a test" {
+  expect not is_guarded(choose(compare(:equal, input("other"), number(0)), number(1), ratio()))
+  guarded = choose(compare(:equal, input("d"), number(0)), number(1), ratio())
+  expect not is_guarded(Graph.apply(:integer, :add, [guarded, ratio()]))
+  expect not is_guarded(Graph.apply(:integer, :add, [ratio(), guarded]))
+}

@@ -1,6 +1,7 @@
 // Runs a program, one block of cells at a time. Blocks are run quickly until one may have a fault.
 // That one is run again carefully, with each lane's fault tracked.
 
+import parallel
 import cpu/simd512
 import ./faults { Fault, no_fault }
 import ./instructions { Form }
@@ -18,6 +19,10 @@ pub const chunk_size = 1 << 16
 // This many Ints fill a huge page. When several cores touch a new page at once, each of them clears
 // it, so a large output is shared out in whole pages.
 const page_size = 1 << 18
+
+// A large list's first huge page begins this many Ints into it, as Stet allocates them on Linux.
+// Nothing but speed depends on that.
+const page_offset = 1 << 13
 
 // Where most blocks need care, up to this many cells are run carefully before another quick try.
 const longest_careful_run = 32 * block_size
@@ -57,8 +62,23 @@ Bool is Output {
 }
 
 pub fn run<T: Output>(program: Program, edit out: [T]) fails Failure {
-  size = if out.size >= 16 * page_size { page_size } else { chunk_size }
-  out.parallel_chunks(size, (start, edit chunk) => T.run_chunk(program, start, edit chunk))
+  if out.size <= chunk_size { return T.run_chunk(program, 0, edit out) }
+
+  bounds = chunk_bounds(out.size)
+  parallel.parts(edit out, bounds, (at, edit chunk) => T.run_chunk(program, bounds[at], edit chunk))
+}
+
+// Where each chunk starts, and then where the last one ends.
+fn chunk_bounds(cell_count: Size) -> List<Int> {
+  var bounds: List<Int> = [0]
+  if cell_count < 8 * page_size {
+    for start in chunk_size..cell_count by chunk_size { bounds.push(start) }
+  } else {
+    for start in page_offset..cell_count by page_size { bounds.push(start) }
+  }
+
+  bounds.push(cell_count)
+  bounds
 }
 
 // The cells `from..to` of a chunk that begins at the output's cell `start`.

@@ -8,6 +8,7 @@ import ./plan { Operands }
 import ./program { Program }
 import ./running { Failure, Output }
 import ./shapes
+import ./streams
 import ./tables
 import ./terms as bound { Grid, Term }
 
@@ -47,7 +48,13 @@ type Survey {
 
 // `out` has the given shape, and at least one cell.
 pub fn run<T: Output>(terms: [Term], shape: [Int], edit out: [T]) fails Failure {
-  if out.size < least_cells { return running.run(Program(terms, shape), edit out) }
+  if out.size < least_cells {
+    for term in terms {
+      if term.action is :read(grid) and grid.cells.size() == out.size { streams.prefetch_start(grid.cells) }
+    }
+
+    return running.run(Program(terms, shape), edit out)
+  }
 
   shortcuts = find(terms, shape, out.size)
   var shortened = copy terms

@@ -2,6 +2,7 @@
 // formulas, so each also asks for a later block to be brought into the cache.
 
 import hint
+import ./inputs { Cells }
 import ./lanes { Row, block_size, fill }
 
 const line_bytes = 64
@@ -40,6 +41,26 @@ pub inline fn store<From: Plain, To: Plain>(
     for lane in 0..block_size { block[lane] = convert(row[lane]) }
   } else {
     for lane in 0..cells.size - start { cells[start + lane] = convert(row[lane]) }
+  }
+}
+
+// Asks for the blocks that no earlier block will ask for. On a small grid, they then arrive while
+// the formula is being planned.
+pub fn prefetch_start(cells: Cells) {
+  for start in 0..min(lead, cells.size()) by block_size {
+    match cells {
+      :one(_) => {}
+      :booleans(all) => prefetch(all, 1, start)
+      :u8s(all) => prefetch(all, 1, start)
+      :i8s(all) => prefetch(all, 1, start)
+      :u16s(all) => prefetch(all, 2, start)
+      :i16s(all) => prefetch(all, 2, start)
+      :u32s(all) => prefetch(all, 4, start)
+      :i32s(all) => prefetch(all, 4, start)
+      :f32s(all) => prefetch(all, 4, start)
+      :integers(all) => prefetch(all, 8, start)
+      :floats(all) => prefetch(all, 8, start)
+    }
   }
 }
 

@@ -19,6 +19,7 @@ pub type Op =
   | unary(Form, Operation)
   | widen
   | square
+  | clamp(Form, low: Int, high: Int)
   | look_up(answers: Cells)
   | divide_by(Form, Operation, divisor: Int, reciprocal: F64)
   | check_finite

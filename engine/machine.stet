@@ -53,6 +53,8 @@ pub inline fn Accumulator.execute(
     :unary(_, operation) => float_kernels.apply_unary(operation, edit @floats)
     :widen => fill(edit @wides, lane => Int(@narrows[lane]))
     :square => update(edit @floats, x => x * x)
+    :clamp(:narrow, low, high) => clamp(edit @narrows, i32(low), i32(high))
+    :clamp(_, low, high) => clamp(edit @wides, low, high)
     :look_up(answers) => @look_up(answers)
     :divide_by(:narrow, operation, divisor, reciprocal) =>
       narrow_kernels.divide_by(operation, edit @narrows, i32(divisor), reciprocal)
@@ -76,6 +78,10 @@ pub inline fn Accumulator.execute(
   }
 
   false
+}
+
+inline fn clamp<T: Plain + Ordered>(edit row: Row<T>, low: T, high: T) {
+  update(edit row, n => min(max(n, low), high))
 }
 
 inline fn copy_row<T: Plain>(from: [T], edit to: [T]) {

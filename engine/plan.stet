@@ -5,9 +5,14 @@
 pub type Operands { indexes: [Size; 3], count: Size } where count <= 3
 
 pub inline fn Operands.new(indexes: [Size]) -> Operands {
-  var operands = Operands { indexes: [0; 3], count: indexes.size }
-  for at, index in indexes { operands.indexes[at] = index }
-  operands
+  // Filling them in one at a time would stall the copy that usually follows.
+  match indexes {
+    [] => Operands { indexes: [0, 0, 0], count: 0 }
+    [a] => Operands { indexes: [a, 0, 0], count: 1 }
+    [a, b] => Operands { indexes: [a, b, 0], count: 2 }
+    [a, b, c] => Operands { indexes: [a, b, c], count: 3 }
+    else => panic("no operation has more than three operands")
+  }
 }
 
 pub inline fn Operands.all(self) -> [Size] { @indexes[..@count] }

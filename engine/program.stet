@@ -154,6 +154,8 @@ fn Builder.add_integer_arithmetic(edit self, term: Size, operation: Operation) -
     @add_on(form, :unary(form, operation), operands, form)
   } else if operation is :divide | :remainder {
     @add_division(term, operation, form)
+  } else if operation is :minimum | :maximum and @terms[operands[1]].integer() is some(limit) {
+    @add_limit(operation, operands[0], limit, form)
   } else if form is :narrow {
     @add_on(form, :on_narrows(operation), operands, form)
   } else if operation is :multiply and not outcome.may_fail {
@@ -163,6 +165,25 @@ fn Builder.add_integer_arithmetic(edit self, term: Size, operation: Operation) -
   }
 
   Known { form, range: outcome.range, value }
+}
+
+// A lower limit and then an upper one make a single instruction.
+fn Builder.add_limit(edit self, operation: Operation, term: Size, limit: Int, form: Form) -> Size {
+  operand = @value_of(term, form)
+  (lowest, highest) = if form is :narrow {
+    (Int(i32.min_value()), Int(i32.max_value()))
+  } else {
+    (Int.min_value(), Int.max_value())
+  }
+
+  if operation is :maximum { return @add(form, :clamp(form, limit, highest), [operand]) }
+
+  if @values[operand].source is :computed(:clamp(_, low, high)) {
+    unlimited = @values[operand].operands.all()[0]
+    @add(form, :clamp(form, low, min(high, limit)), [unlimited])
+  } else {
+    @add(form, :clamp(form, lowest, limit), [operand])
+  }
 }
 
 fn Builder.add_division(edit self, term: Size, operation: Operation, form: Form) -> Size {
@@ -223,12 +244,16 @@ fn Builder.add_small_grid(edit self, grid: Grid, form: Form) -> Size {
   @values.size - 1
 }
 
-// Adds a value whose operands are these terms, in the form `given`.
+// Adds a value whose operands are these one or two terms, in the form `given`.
 fn Builder.add_on(edit self, form: Form, op: Op, terms: [Size], given: Form) -> Size {
   from op
 
-  operands = Operands(terms).map(term => @value_of(term, given))
-  @add(form, op, operands.all())
+  first = @value_of(terms[0], given)
+  if terms.size == 1 {
+    @add(form, op, [first])
+  } else {
+    @add(form, op, [first, @value_of(terms[1], given)])
+  }
 }
 
 fn Builder.add(edit self, form: Form, op: Op, operands: [Size]) -> Size {

@@ -143,8 +143,9 @@ simd fn run_quickly(
 
   var machine = Accumulator {}
   for at in cells.from..cells.to by block_size {
+    start: Size = cells.start + at
     for instruction in program.code.instructions {
-      if machine.execute(instruction, cells.start + at, edit slots) { return at }
+      if machine.execute(instruction, start, edit slots) { return at }
     }
 
     store(machine, program.form, at, edit integers, edit floats, edit booleans)
@@ -167,14 +168,15 @@ simd fn run_carefully(
 
   var machine = Accumulator {}
   for at in cells.from..cells.to by block_size {
+    start: Size = cells.start + at
     for instruction in program.code.instructions {
-      tracker.execute(instruction, cells.start + at, edit machine, edit slots)
+      tracker.execute(instruction, start, edit machine, edit slots)
     }
 
     // The last block's spare lanes don't count.
     found = tracker.held[..min(block_size, cells.to - at)]
     if faults.has_any(tracker.held) and found.find_where(fault => fault != no_fault) is some(lane) {
-      fail Failure { cell: cells.start + at + lane, fault: found[lane] }
+      fail Failure { cell: start + lane, fault: found[lane] }
     }
 
     store(machine, program.form, at, edit integers, edit floats, edit booleans)

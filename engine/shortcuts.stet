@@ -50,7 +50,9 @@ type Survey {
 pub fn run<T: Output>(terms: [Term], shape: [Int], edit out: [T]) fails Failure {
   if out.size < least_cells {
     for term in terms {
-      if term.action is :read(grid) and grid.cells.size() == out.size { streams.prefetch_start(grid.cells) }
+      if term.action is :read(grid) and grid.cells.size() == out.size {
+        streams.prefetch_start(grid.cells)
+      }
     }
 
     return running.run(Program(terms, shape), edit out)

@@ -217,7 +217,7 @@ pub fn Formula.plan(self, inputs: Inputs) -> Plan fails InputError {
 pub fn Formula.evaluate(self, inputs: Inputs) -> Array<T> fails InputError | CellError {
   shape = named.common_shape(inputs, @graph.nodes)
   var cells = List.filled(named.count_cells(shape), T.blank)
-  @evaluate_into(inputs, shape, edit cells)
+  @compute(inputs, shape, edit cells)
   Array { shape, cells }
 }
 
@@ -231,6 +231,11 @@ pub fn Formula.evaluate_into(self, inputs: Inputs, shape: [Int], edit cells: [T]
   named.check_size(shape, cells.size)
   own_shape = named.common_shape(inputs, @graph.nodes)
   if not shapes.stretches_to(own_shape, shape) { fail InputError.wrong_output(own_shape, shape) }
+  @compute(inputs, shape, edit cells)
+}
+
+// The inputs have to stretch to the shape, which is that of `cells`.
+fn Formula.compute(self, inputs: Inputs, shape: [Int], edit cells: [T]) fails CellError {
   if cells.is_empty() { return }
 
   bound = terms.bind(@graph.nodes, inputs)

@@ -161,6 +161,7 @@ pub fn common_shape(inputs: Inputs, nodes: [Node]) -> List<Int> fails InputError
     :input(name) = node.action else continue
     input = inputs.get(name) else fail :missing(name)
     if input.kind != node.kind { fail :wrong_type(name, node.kind, input.kind) }
+    if shapes.stretches_to(input.shape, shape) { continue }
     shape = shapes.combine(shape, input.shape) else fail :clash(name, input.shape, shape)
   }
 

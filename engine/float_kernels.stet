@@ -34,6 +34,13 @@ pub inline fn is_all_finite(row: Row<F64>) -> Bool {
   flags(lane => if row[lane].is_finite() { 0 } else { -1 }) == 0
 }
 
+// A quicker test than `find_faults`, which passes over the NaNs that an operation was given.
+pub inline fn may_have_fault(a: Row<F64>, b: [F64], answers: Row<F64>) -> Bool {
+  require b.size == block_size
+
+  flags(i => if answers[i].is_finite() | a[i].is_nan() | b[i].is_nan() { 0 } else { -1 }) != 0
+}
+
 // Writes each lane's fault, given an operation's answers. One with one operand has to be given it
 // as both `a` and `b`.
 pub simd fn find_faults(

@@ -92,7 +92,7 @@ fn run_into(
   edit booleans: [Bool],
 ) fails Failure {
   size = integers.size + floats.size + booleans.size
-  var slots = Slots(program, start, size), tracker: Tracker? = none
+  var slots = Slots(program, start, size)
   var at = 0, careful_size = block_size
   while at < size {
     end = if slots.has_spans() { min(at + span_size, size) } else { size }
@@ -114,12 +114,9 @@ fn run_into(
 
       at = min(stop + careful_size, end)
       if stop < end {
-        if tracker is none { tracker = Tracker(program.code.slots.size) }
-        edit tracking = tracker else panic("it was just made")
         run_carefully(
           program,
           Cursor { start, from: stop, to: at },
-          edit tracking,
           edit slots,
           edit integers,
           edit floats,
@@ -158,7 +155,6 @@ simd fn run_quickly(
 simd fn run_carefully(
   program: Program,
   cells: Cursor,
-  edit tracker: Tracker,
   edit slots: Slots,
   edit integers: [Int],
   edit floats: [F64],
@@ -166,7 +162,7 @@ simd fn run_carefully(
 ) fails Failure {
   simd512.enable()
 
-  var machine = Accumulator {}
+  var machine = Accumulator {}, tracker = Tracker(program.code.slots.size)
   for at in cells.from..cells.to by block_size {
     start: Size = cells.start + at
     for instruction in program.code.instructions {

@@ -11,9 +11,15 @@ import ./machine { Accumulator }
 import ./slots { Slots }
 
 // The faults of the value in the accumulator, and of those in the slots.
-pub type Tracker { pub readonly held: Row<Fault> = [no_fault; block_size], saved: List<Row<Fault>> }
+pub type Tracker {
+  pub readonly held: Row<Fault> = [no_fault; block_size],
+  saved: List<Row<Fault>>,
+  // An instruction overwrites its operand, which is needed to say what went wrong.
+  wide_operand: Row<Int> = [0; block_size],
+  float_operand: Row<F64> = [0.0; block_size],
+}
 
-pub fn Tracker.new(slot_count: Size) -> Tracker {
+pub inline fn Tracker.new(slot_count: Size) -> Tracker {
   Tracker { saved: List.filled(slot_count, [no_fault; block_size]) }
 }
 
@@ -26,41 +32,46 @@ pub inline fn Tracker.execute(
   edit slots: Slots,
 ) {
   Instruction { op, slot, second_slot, is_reversed } = instruction
-  if op is :check_finite { return }
-
-  // An instruction overwrites its operand, which is needed to say what went wrong.
-  var operand = Accumulator {}
   match op {
-    :on_wides(_) | :divide(:wide, _, _) | :unary(:wide, _) => operand.wides = machine.wides
-    :on_floats(_) | :unary(:float, _) | :square => operand.floats = machine.floats
-    :choose(_) => @choose(machine.booleans, slot, second_slot)
-    else => {}
-  }
-
-  is_flagged = machine.execute(instruction, start, edit slots)
-  match op {
+    :check_finite => return
     :load(_) | :fill(_, _) => fill(edit @held, _ => no_fault)
     :get(_) => @held = @saved[slot]
     :save(_) => @saved[slot] = @held
-    :on_narrows(_)
-        | :on_wides(_)
-        | :on_floats(_)
-        | :bounded_multiply
-        | :divide(_, _, _)
-        | :compare(_, _) => {
-      combine(edit @held, @saved[slot], (held, other) => if is_reversed {
-        first(other, held)
-      } else {
-        first(held, other)
-      })
+    :unary(:wide, _) => fill(edit @wide_operand, lane => machine.wides[lane])
+    :unary(:float, _) | :square => fill(edit @float_operand, lane => machine.floats[lane])
+    :on_wides(_) | :divide(:wide, _, _) => {
+      fill(edit @wide_operand, lane => machine.wides[lane])
+      @inherit(slot, is_reversed)
     }
-    else => {}
+    :on_floats(_) => {
+      fill(edit @float_operand, lane => machine.floats[lane])
+      @inherit(slot, is_reversed)
+    }
+    :on_narrows(_) | :bounded_multiply | :divide(_, _, _) | :compare(_, _) =>
+      @inherit(slot, is_reversed)
+    :choose(_) => @choose(machine.booleans, slot, second_slot)
+    :unary(_, _) | :widen | :clamp(_, _, _) | :look_up(_) | :divide_by(_, _, _, _) => {}
   }
 
-  makes_float = op is :on_floats(_) | :unary(:float, :square_root) | :square
-  if is_flagged or (makes_float and not float_kernels.is_all_finite(machine.floats)) {
-    own = own_faults(instruction, operand, machine, slots)
+  is_flagged = machine.execute(instruction, start, edit slots) or match op {
+    :on_floats(_) =>
+      float_kernels.may_have_fault(@float_operand, slots.float_row(slot), machine.floats)
+    :unary(:float, :square_root) | :square =>
+      float_kernels.may_have_fault(@float_operand, @float_operand, machine.floats)
+    else => false
+  }
+
+  if is_flagged {
+    own = @own_faults(instruction, machine.floats, slots)
     combine(edit @held, own, first)
+  }
+}
+
+inline fn Tracker.inherit(edit self, slot: Size, is_reversed: Bool) {
+  if is_reversed {
+    combine(edit @held, @saved[slot], (right, left) => first(left, right))
+  } else {
+    combine(edit @held, @saved[slot], first)
   }
 }
 
@@ -77,10 +88,10 @@ inline fn Tracker.choose(edit self, condition: Row<Bool>, yes: Size, no: Size) {
 }
 
 // The faults that the instruction made itself.
-inline fn own_faults(
+inline fn Tracker.own_faults(
+  self,
   instruction: Instruction,
-  operand: Accumulator,
-  answer: Accumulator,
+  answers: Row<F64>,
   slots: Slots,
 ) -> Row<Fault> {
   (slot, is_reversed) = (instruction.slot, instruction.is_reversed)
@@ -91,20 +102,20 @@ inline fn own_faults(
       fill(edit own, lane => mark(divisors[lane] == 0, by_zero))
     }
     :on_wides(operation) | :divide(_, operation, _) => {
-      (a, b) = in_order(operand.wides, slots.wide_row(slot), is_reversed)
+      (a, b) = in_order(@wide_operand, slots.wide_row(slot), is_reversed)
       integer_kernels.find_faults(operation, a, b, edit own)
     }
     :on_floats(operation) => {
-      (a, b) = in_order(operand.floats, slots.float_row(slot), is_reversed)
-      float_kernels.find_faults(operation, a, b, answer.floats, edit own)
+      (a, b) = in_order(@float_operand, slots.float_row(slot), is_reversed)
+      float_kernels.find_faults(operation, a, b, answers, edit own)
     }
     :unary(:wide, operation) =>
-      integer_kernels.find_faults(operation, operand.wides, operand.wides, edit own)
-    :unary(_, :to_integer) => float_kernels.find_conversion_faults(operand.floats, edit own)
+      integer_kernels.find_faults(operation, @wide_operand, @wide_operand, edit own)
+    :unary(_, :to_integer) => float_kernels.find_conversion_faults(@float_operand, edit own)
     :unary(_, operation) =>
-      float_kernels.find_faults(operation, operand.floats, operand.floats, answer.floats, edit own)
+      float_kernels.find_faults(operation, @float_operand, @float_operand, answers, edit own)
     :square =>
-      float_kernels.find_faults(:multiply, operand.floats, operand.floats, answer.floats, edit own)
+      float_kernels.find_faults(:multiply, @float_operand, @float_operand, answers, edit own)
     else => panic("this instruction has no faults")
   }
 

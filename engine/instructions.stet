@@ -60,16 +60,21 @@ type Use { reads: Int = 0, slot: Size? = none }
 
 // The last value is the result.
 pub fn assemble(take values: List<Value>) -> Code {
-  plan = Plan(values.size, at => if values[at].source is :computed(_) {
-    values[at].operands
-  } else {
-    none
-  })
-
+  plan = plan_for(values)
   uses = List.filled(values.size, Use {})
   var assembler = Assembler { values, uses, buffers: List.filled(plan.buffer_count, [none; 4]) }
   assembler.follow(plan)
   take assembler.code
+}
+
+// Of operands that need as many buffers, the first is computed last. It's then in the accumulator,
+// where a condition or a dividend has to be.
+fn plan_for(values: [Value]) -> Plan {
+  Plan(values.size, at => if values[at].source is :computed(_) {
+    values[at].operands.reversed()
+  } else {
+    none
+  })
 }
 
 fn Assembler.follow(edit self, plan: Plan) {

@@ -59,7 +59,7 @@ test "each value is computed once, from the right operands" (picks: Picks) {
   }
 
   code = assemble(values)
-  order = Plan(values.size, at => if at < 2 { none } else { values[at].operands }).steps
+  order = plan_for(values).steps
   var holds: List<Size?> =
     code.slots.map(slot => if slot.holds is some(:constant(:integer(n))) { Size(n) } else { none })
   var held: Size? = none, done = 0

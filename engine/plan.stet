@@ -17,6 +17,14 @@ pub inline fn Operands.new(indexes: [Size]) -> Operands {
 
 pub inline fn Operands.all(self) -> [Size] { @indexes[..@count] }
 
+pub inline fn Operands.reversed(self) -> Operands {
+  match @all() {
+    [a, b] => Operands([b, a])
+    [a, b, c] => Operands([c, b, a])
+    else => self
+  }
+}
+
 pub inline fn Operands.map(self, f: fn(Size) -> Size) -> Operands {
   var mapped = self
   for at in 0..@count { mapped.indexes[at] = f(@indexes[at]) }

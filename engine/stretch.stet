@@ -2,6 +2,8 @@
 
 import ./shapes
 
+const short_run = 8
+
 // A step along an axis moves by `stride` cells of the array, which is 0 if the axis is stretched.
 data Axis { extent: Size, stride: Size }
 
@@ -58,11 +60,17 @@ pub inline fn Stretch.gather<From: Plain, To: Plain>(
     var (from, column, rows_left) = @locate(start + done)
     while rows_left > 0 and done < wanted {
       count = min(inner.extent - column, wanted - done)
-      edit run = out[done..done + count]
-      if inner.stride == 0 {
+      if inner.stride == 0 and count <= short_run and done + short_run <= wanted {
+        // It's quicker to write too many, which the next rows then overwrite.
+        edit run = out[done..done + short_run]
+        cell = convert(cells[from])
+        for i in 0..short_run { run[i] = cell }
+      } else if inner.stride == 0 {
+        edit run = out[done..done + count]
         cell = convert(cells[from])
         for i in 0..count { run[i] = cell }
       } else {
+        edit run = out[done..done + count]
         row = cells[from + column..from + column + count]
         for i in 0..count { run[i] = convert(row[i]) }
       }

@@ -74,7 +74,10 @@ fn chunk_bounds(cell_count: Size) -> List<Int> {
   if cell_count < 8 * page_size {
     for start in chunk_size..cell_count by chunk_size { bounds.push(start) }
   } else {
-    for start in page_offset..cell_count by page_size { bounds.push(start) }
+    // What's left after the last huge page is cut finer, so that the cores finish together.
+    pages_end = cell_count - (cell_count - page_offset) % page_size
+    for start in page_offset..pages_end by page_size { bounds.push(start) }
+    for start in pages_end..cell_count by chunk_size / 2 { bounds.push(start) }
   }
 
   bounds.push(cell_count)

@@ -24,15 +24,6 @@ pub type Operation =
   | not_equal
   | choose
 
-// Roughly how long an operation with this kind of result takes, next to adding small integers.
-internal fn cost(operation: Operation, kind: Kind) -> Int {
-  match operation {
-    :square_root => 24
-    :divide | :remainder => 12
-    else => if kind is :integer { 1 } else { 2 }
-  }
-}
-
 // A boolean is the integer 0 or 1. A float is kept as its bits, so that 0.0 and -0.0 stay apart and
 // a NaN equals itself.
 pub type Scalar = integer(Int) | float_bits(u64)

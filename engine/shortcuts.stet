@@ -2,7 +2,7 @@
 // numbers has far fewer cells than the grid. And a long one that only reads one grid of 8 or 16
 // bits has few possible answers, so they can be looked up in a table.
 
-import ./graph
+import ./graph { Operation }
 import ./inputs { Cells }
 import ./plan { Operands }
 import ./program { Program }
@@ -108,7 +108,7 @@ fn survey(terms: [Term], shape: [Int]) -> List<Survey> {
     if term.action is :read(grid) and grid.cells is not :one(_) {
       own = Survey { axes: varying_axes(grid.shape, shape), sources: :one(at), cost: 0 }
     } else if term.action is :apply(operation) {
-      own.cost = graph.cost(operation, term.kind)
+      own.cost = cost_of(operation, term, terms)
     }
 
     for operand in term.operands.all() {
@@ -124,6 +124,15 @@ fn survey(terms: [Term], shape: [Int]) -> List<Survey> {
   }
 
   surveys
+}
+
+// Roughly how long an operation takes, next to adding narrow integers.
+fn cost_of(operation: Operation, term: Term, terms: [Term]) -> Int {
+  match operation {
+    :square_root => 24
+    :divide | :remainder => if terms[term.operands.all()[1]].integer() is none { 12 } else { 3 }
+    else => if term.kind is :integer { 1 } else { 2 }
+  }
 }
 
 fn varying_axes(own_shape: [Int], shape: [Int]) -> Int {
@@ -187,7 +196,7 @@ fn compute(terms: [Term], shape: [Int], size: Size) -> Answers? {
   program = Program(terms, shape)
   match program.form {
     :boolean => Answers.booleans(try all_cells<Bool>(program, size))
-    :narrow => Answers.narrows((try all_cells<Int>(program, size)).map(i32.wrap))
+    :narrow => Answers.narrows(try all_narrows(program, size))
     :wide => Answers.wides(try all_cells<Int>(program, size))
     :float => Answers.floats(try all_cells<F64>(program, size))
   }
@@ -197,6 +206,18 @@ fn all_cells<T: Output>(program: Program, size: Size) -> List<T>? {
   var cells = List.filled(size, T.blank)
   running.run(program, edit cells) catch Failure(_) { return none }
   cells
+}
+
+// A program writes Ints, so they're narrowed a part at a time.
+fn all_narrows(program: Program, size: Size) -> List<i32>? {
+  var narrows = List.filled(size, i32(0)), wides = List.filled(min(size, 4096), 0)
+  for start in 0..size by wides.size {
+    count = min(wides.size, size - start)
+    Int.run_chunk(program, start, edit wides[..count]) catch Failure(_) { return none }
+    for at, n in wides[..count] { narrows[start + at] = i32(n) }
+  }
+
+  narrows
 }
 
 fn Answers.cells(self) -> Cells {

@@ -41,15 +41,19 @@ test "a formula can have more small subformulas than get shortcuts" {
   expect found(sum).size == most_attempts
 }
 
-fn digit_of(name: Str) -> Graph {
-  apply(:remainder, apply(:divide, input(name), number(10)), number(10))
+fn share_of(name: Str) -> Graph {
+  apply(
+    :divide,
+    apply(:multiply, apply(:add, input(name), number(1)), number(100)),
+    apply(:add, input(name), number(9)),
+  )
 }
 
 test "a long subformula of one narrow grid gets a table, if that's much smaller than the grid" {
-  expect found(apply(:add, digit_of("bytes"), input("grid"))) == [:keyed_by(0)]
-  expect found(digit_of("words")).is_empty()
-  expect found(digit_of("grid")).is_empty()
-  expect found(apply(:add, input("bytes"), number(1))).is_empty()
+  expect found(apply(:add, share_of("bytes"), input("grid"))) == [:keyed_by(0)]
+  expect found(share_of("words")).is_empty()
+  expect found(share_of("grid")).is_empty()
+  expect found(apply(:add, apply(:divide, input("bytes"), number(7)), number(1))).is_empty()
 }
 
 test "a subformula that fails for any possible key gets no table" {

@@ -164,7 +164,7 @@ inline fn Part.gather_integers<T: Plain>(
   to_int: fn(T) -> Int,
 ) {
   if @form is :narrow {
-    @gather(cells, edit narrows, n => i32.wrap(to_int(n)))
+    @gather(cells, edit narrows, n => i32(to_int(n)))
   } else {
     @gather(cells, edit wides, to_int)
   }

@@ -78,15 +78,25 @@ fn check_tables() {
   for name in ["words", "signed"] {
     x = input<Int>(name)
     key = if name == "words" { words.map(Int) } else { signed.map(Int) }
-    small = x.times(7).divided_by(3).remainder(1000)
-    check_cells("a table of small numbers", small, inputs, at => key[at] * 7 / 3 % 1000)
-    large = x.times(x).times(x).divided_by(7).plus(1)
-    check_cells("a table of large numbers", large, inputs, at => key[at].pow(3) / 7 + 1)
+    small = x.times(7000).divided_by(x.abs().plus(3))
+    check_cells(
+      "a table of small numbers",
+      small,
+      inputs,
+      at => key[at] * 7000 / (key[at].abs() + 3),
+    )
+    large = x.times(x).times(x).divided_by(x.abs().plus(7))
+    check_cells(
+      "a table of large numbers",
+      large,
+      inputs,
+      at => key[at].pow(3) / (key[at].abs() + 7),
+    )
 
     roots = x.abs().to_float().sqrt().evaluate(inputs).cells
     check(roots == key.map(n => F64(n.abs()).sqrt()), "a table of floats")
     check(
-      small.less_than(9).evaluate(inputs).cells == key.map(n => n * 7 / 3 % 1000 < 9),
+      small.less_than(6990).evaluate(inputs).cells == key.map(n => n * 7000 / (n.abs() + 3) < 6990),
       "a table of tests",
     )
   }

@@ -29,15 +29,11 @@ fn main() {
   (a, b, x) = (input<Int>("a"), input<Int>("b"), input<F64>("x"))
 
   var inputs = Inputs()
+  product = a.minus(b).clamp(0, 255).times(b)
   for size in [1, 6, 100, 10_000] {
     inputs.set("a", [size], small[..size])
     inputs.set("b", [size], small[size..2 * size])
-    time(
-      "a clamped product of {size.with_noun("cell")}",
-      a.minus(b).clamp(0, 255).times(b),
-      inputs,
-      0,
-    )
+    time("a clamped product of {size.with_noun("cell")}", product, inputs, 0)
   }
 
   inputs.set("a", [side, side], small)

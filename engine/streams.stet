@@ -1,7 +1,6 @@
 // Reads a block of a full-size input, or writes one of the output. Memory is the limit for most
 // formulas, so each also asks for a later block to be brought into the cache.
 
-import hint
 import ./inputs { Cells }
 import ./lanes { Row, block_size, fill }
 
@@ -71,8 +70,6 @@ inline fn prefetch<T: Plain>(cells: [T], bytes: Size, start: Int) {
 }
 
 fn padded<T: Plain>(cells: [T]) -> Row<T> {
-  hint.no_inline()
-
   var row = [cells[0]; block_size]
   row[..cells.size].copy_from(cells)
   row

@@ -30,8 +30,8 @@ const longest_careful_run = 32 * block_size
 // The first cell whose result is a fault.
 pub data Failure { cell: Size, fault: Fault }
 
-// A type that a program's result can have. The loop over the blocks is long, so that it's compiled
-// once for all of them. It takes an output of each type, of which only one has any cells.
+// A type that a program's result can have. The loop over the blocks is a lot of code, so it isn't
+// generic. It takes an output of each type, of which only one has any cells.
 pub trait Output: Plain {
   const blank: Self
   run_chunk(program: Program, start: Size, edit out: [Self]) fails Failure uses nothing

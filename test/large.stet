@@ -1,6 +1,6 @@
 // Runs the package at full size, on real vectors and threads, which the other tests don't use.
 
-import formulas { CellError, Formula, Inputs, choose, constant, input }
+import formulas { CellError, Formula, Inputs, both, choose, constant, input, opposite }
 import random
 
 const rows = 2001
@@ -49,6 +49,14 @@ fn check_grids() {
     xs[at] / ys[at] - (xs[at] % ys[at]).abs()
   })
 
+  micros = x.remainder(1 << 41).times(1000).plus(y.divided_by(1 << 20)).remainder(86_400_000_000)
+  check_cells(
+    "constant divisors",
+    micros,
+    inputs,
+    at => (xs[at] % (1 << 41) * 1000 + ys[at] / (1 << 20)) % 86_400_000_000,
+  )
+
   is_safe = x.to_float().times(y.to_float()).abs().less_than(9e18)
   check_cells("products", choose(is_safe, x.times(y), 0), inputs, at => {
     if (F64(xs[at]) * F64(ys[at])).abs() < 9e18 { xs[at] * ys[at] } else { 0 }
@@ -66,6 +74,39 @@ fn check_grids() {
   }
 
   check(false, "an overflow was missed")
+}
+
+// The row's and the column's subformulas are computed in advance, and the NaNs and the unchosen
+// roots send some blocks down the careful path.
+fn check_floats() {
+  var rng = random.new(3)
+  field = List.filled_by(rows * columns, _ => if rng.below(500) == 0 {
+    F32.nan()
+  } else {
+    F32(rng.float() - 0.2)
+  })
+
+  mask = List.filled_by(rows * columns, _ => rng.below(4) > 0)
+  line = List.filled_by(columns, _ => rng.float())
+  var inputs = Inputs()
+  inputs.set("field", [rows, columns], field)
+  inputs.set("mask", [rows, columns], mask)
+  inputs.set("across", [columns], line)
+  inputs.set("down", [rows, 1], line[..rows])
+
+  x = input<F64>("field")
+  factor = constant(1.0).divided_by(input<F64>("across").plus(1.0))
+  corrected = x.sqrt().times(factor).minus(input<F64>("down").times(9.81).sqrt())
+  is_usable = both(input<Bool>("mask"), opposite(x.less_than(0.0)))
+  cells = choose(is_usable, corrected, -1.0).evaluate(inputs).cells
+  for at, cell in cells {
+    plain = F64(field[at]).sqrt() * (1.0 / (line[at % columns] + 1.0))
+      - (line[at / columns] * 9.81).sqrt()
+    check(
+      cell.bits() == (if mask[at] and not field[at] < 0.0 { plain } else { -1.0 }).bits(),
+      "floats",
+    )
+  }
 }
 
 // These are long enough to be looked up in tables, for all 65,536 keys of each type.
@@ -116,6 +157,7 @@ fn check_deep_formula() {
 
 fn main() {
   check_grids()
+  check_floats()
   check_tables()
   check_deep_formula()
 }

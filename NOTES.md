@@ -3,14 +3,15 @@
 ## Open questions about the spec
 - **Which float results are errors?** SPEC.md speaks of "an overflow or invalid value" without saying. We follow IEEE 754's exceptions: making an infinity from finite numbers, or a NaN from numbers that aren't NaN, is an error. A NaN or an infinity that's already in an input passes through, since grids use them for missing readings.
 - **What does the output hold after a cell fails?** SPEC.md only protects it from shapes that don't fit. To protect it from an overflow too would take a full-size temporary or a second pass, so it's left partly written.
+- **Should `plan` count the steps that really run?** It counts the steps and buffers of the formula as it's written, which depend only on the formula, the inputs' types and which of them stretch. An evaluation merges some steps, does some in advance, and keeps a small buffer for each constant and stretched input. Counting those would make `plan`'s answer vary with the grids' sizes and contents.
 
 ## Rules that must always hold
 1. Every integer that I get is exactly what a plain cell-by-cell evaluation gives. Nothing wraps silently.
 2. If my shapes don't fit, I'm told so, and my output is untouched.
 3. An overflow or invalid value on the side of a condition that wasn't chosen is never reported. One on the chosen side always is.
 4. A row, a column or a number that stretches lines up with the right cells.
-5. The memory that's used beside my inputs and output doesn't grow with the grid.
-6. A subformula that I repeat is computed once, and reusing a buffer never changes an answer.
+5. The memory that's used beside my inputs and output doesn't grow with the grid, past a fixed allowance for rows and tables, and a few bytes for each 2 MB of output.
+6. A subformula that I repeat is computed once in each pass over a block, and reusing a buffer never changes an answer.
 
 ## Other rules
 - Setting a name again replaces its array, and arrays that a formula doesn't use needn't fit.

@@ -1,5 +1,9 @@
 // Evaluates arithmetic and conditional formulas over arrays of different shapes. It works in small
 // blocks, so it never builds a full-size temporary array.
+//
+// A call goes through engine/ in this order. `terms` binds the formula to its arrays, `shortcuts`
+// computes some subformulas in advance, `program` chooses each operation's form, `instructions`
+// puts them in order, and `running` takes each block through them.
 
 pub module
 

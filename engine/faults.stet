@@ -16,6 +16,8 @@ pub inline fn encode(operation: Operation, problem: Problem) -> Fault {
 }
 
 pub fn decode(fault: Fault) -> (Operation, Problem) {
+  require 1 <= fault <= Operation.all.size * Problem.all.size
+
   code = Int(fault) - 1
   (Operation.all[code / Problem.all.size], Problem.all[code % Problem.all.size])
 }

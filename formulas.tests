@@ -85,6 +85,23 @@ test "an error on the unchosen side isn't reported, and one on the chosen side i
   }
 }
 
+test "a guarded division still reports an overflow on its chosen side" {
+  (n, d) = (input<Int>("n"), input<Int>("d"))
+  ratio =
+    each(choose(d.equal_to(0), 0, n.divided_by(d)), choose(d.less_than(0), n.divided_by(d), 0))
+  bad = each(0, 63, 64, 199)
+  var dividends = List.filled(200, 6), divisors = List.filled_by(200, at => -(at % 3))
+  (dividends[bad], divisors[bad]) = (Int.min_value(), -1)
+  var inputs = Inputs()
+  inputs.set("n", [200], dividends)
+  inputs.set("d", [200], divisors)
+  expect ratio.evaluate(inputs) fails CellError {
+    position: [at],
+    operation: :divide,
+    problem: :overflow,
+  } and at == bad
+}
+
 test "a shared subformula's error counts wherever it's chosen" {
   var inputs = Inputs()
   inputs.set("a", [2], [1, 0])

@@ -50,6 +50,11 @@ fn answers(operation: Operation, a: [Int], b: [Int]) -> List<Answer> {
   if is_flagged { find_faults(operation, lefts, rights, edit found) }
 
   if operation is :divide | :remainder {
+    // A guard excuses a divisor of 0, and nothing else.
+    var guarded = copy lefts
+    overflows = found.has(faults.encode(operation, :overflow))
+    expect divide(operation, edit guarded, rights, true) == overflows and guarded == values
+
     if b.size == 1 and b[0] > 0 {
       var by_one = copy lefts
       divide_by(operation, edit by_one, b[0], 1.0 / F64(b[0]))

@@ -24,6 +24,10 @@ const page_size = 1 << 18
 // Nothing but speed depends on that.
 const page_offset = 1 << 13
 
+// An output is shared out a round at a time, so that the list of its chunks doesn't grow with it.
+// The cores wait for each other after a round, which is too long for that to show.
+const round_size = 256 * page_size
+
 // Where most blocks need care, up to this many cells are run carefully before another quick try.
 const longest_careful_run = 32 * block_size
 
@@ -64,12 +68,32 @@ Bool is Output {
 pub fn run<T: Output>(program: Program, edit out: [T]) fails Failure {
   if out.size <= chunk_size { return T.run_chunk(program, 0, edit out) }
 
-  bounds = chunk_bounds(out.size)
-  parallel.parts(edit out, bounds, (at, edit chunk) => T.run_chunk(program, bounds[at], edit chunk))
+  in_chunks(edit out, round_size, (start, edit chunk) => T.run_chunk(program, start, edit chunk))
 }
 
-// Where each chunk starts, and then where the last one ends.
+// Calls `work` on all cores, with each chunk and where it starts. The first chunk's failure wins.
+fn in_chunks<T: Plain>(
+  edit out: [T],
+  most_at_once: Size,
+  work: pure fn(Size, edit [T]) fails Failure,
+) fails Failure {
+  require 0 < most_at_once <= round_size
+
+  for start in 0..out.size by most_at_once {
+    edit round = out[start..min(start + most_at_once, out.size)]
+    bounds = chunk_bounds(round.size)
+    parallel.parts(edit round, bounds, (at, edit chunk) => work(start + bounds[at], edit chunk))
+  }
+}
+
+// Where each chunk of a round starts, and then where the last one ends.
 fn chunk_bounds(cell_count: Size) -> List<Int> {
+  proved require 0 < cell_count <= round_size
+
+  // The list takes a few KB, however large the output is.
+  claim 2 <= result.size <= 300
+  claim result[0] == 0 and result[result.size - 1] == cell_count
+
   var bounds: List<Int> = [0]
   if cell_count < 8 * page_size {
     for start in chunk_size..cell_count by chunk_size { bounds.push(start) }

@@ -77,12 +77,17 @@ pub fn run<T: Output>(terms: [Term], shape: [Int], edit out: [T]) fails Failure 
 }
 
 fn find(terms: [Term], shape: [Int], cell_count: Size) -> List<Shortcut> {
+  // Together they keep at most 1 MB, since an answer takes at most 8 bytes.
+  claim result.sum(shortcut => shortcut.answers.size()) * 8 <= 1 << 20
+
   surveys = survey(terms, shape)
   var shortcuts = List<Shortcut>(), room = cell_budget, attempts = 0
 
   // Going backward finds the largest subformulas first, and skips the terms that only they need.
   var is_needed = List.filled_by(terms.size, at => at == terms.size - 1)
   for at, term in reverse terms {
+    invariant room >= 0 and shortcuts.sum(shortcut => shortcut.answers.size()) + room == cell_budget
+
     if not is_needed[at] or term.action is not :apply(_) { continue }
 
     (layout, size) = smallest_layout(surveys[at], terms, shape, cell_count)
@@ -181,6 +186,8 @@ fn shape_of(axes: Int, shape: [Int]) -> List<Int> {
 
 // Returns none if any cell has a fault, since only the whole formula can say whether it counts.
 fn compute_in(layout: Layout, terms: [Term], size: Size) -> Answers? {
+  claim if result is some(answers) { answers.size() == size }
+
   if layout is :shaped(shape) { return compute(terms, shape, size) }
 
   // The one grid is replaced by every key that it could hold.
@@ -193,6 +200,8 @@ fn compute_in(layout: Layout, terms: [Term], size: Size) -> Answers? {
 }
 
 fn compute(terms: [Term], shape: [Int], size: Size) -> Answers? {
+  claim if result is some(answers) { answers.size() == size }
+
   program = Program(terms, shape)
   match program.form {
     :boolean => Answers.booleans(try all_cells<Bool>(program, size))
@@ -203,6 +212,8 @@ fn compute(terms: [Term], shape: [Int], size: Size) -> Answers? {
 }
 
 fn all_cells<T: Output>(program: Program, size: Size) -> List<T>? {
+  claim if result is some(answers) { answers.size == size }
+
   var cells = List.filled(size, T.blank)
   running.run(program, edit cells) catch Failure(_) { return none }
   cells
@@ -210,6 +221,8 @@ fn all_cells<T: Output>(program: Program, size: Size) -> List<T>? {
 
 // A program writes Ints, so they're narrowed a part at a time.
 fn all_narrows(program: Program, size: Size) -> List<i32>? {
+  claim if result is some(answers) { answers.size == size }
+
   var narrows = List.filled(size, i32(0)), wides = List.filled(min(size, 4096), 0)
   for start in 0..size by wides.size {
     count = min(wides.size, size - start)
@@ -226,5 +239,14 @@ fn Answers.cells(self) -> Cells {
     :narrows(all) => inputs.as_cells(all)
     :wides(all) => inputs.as_cells(all)
     :floats(all) => inputs.as_cells(all)
+  }
+}
+
+spec fn Answers.size(self) -> Int {
+  match self {
+    :booleans(all) => all.size
+    :narrows(all) => all.size
+    :wides(all) => all.size
+    :floats(all) => all.size
   }
 }

@@ -29,9 +29,17 @@ data Window { slot: Size, base: Size, size: Size, is_cycle: Bool, stretch: Stret
 
 // For the `size` cells of the output from `start` on.
 pub fn Slots.new(program: Program, start: Size, size: Size) -> Slots {
+  // They take at most 8 KB each, and 256 KB for rows, whatever the grid's size.
+  claim result.booleans.size + result.narrows.size + result.wides.size + result.floats.size
+    <= 1024 * program.code.slots.size + 32_768
+
   var slots = Slots {}, totals = [0; 4], cycle_room: Int = cycle_budget
   slots.offsets.reserve(program.code.slots.size)
   for at, slot in program.code.slots {
+    invariant cycle_room >= 0
+    invariant totals[0] + totals[1] + totals[2] + totals[3] + cycle_room
+      <= span_size * at + cycle_budget
+
     edit total = totals[Int(slot.form)]
     slots.offsets.push(total)
     var length = block_size

@@ -4,10 +4,9 @@
 
 must not panic
 
-const lowest = Int.min_value()
-const highest = Int.max_value()
+import ./exact { fits }
 
-spec fn fits(n: Int) -> Bool { lowest <= n <= highest }
+const lowest = Int.min_value()
 
 // The sign bit of this says whether the sum overflowed, so a loop can collect many with `|`.
 pub inline fn sum_overflow(a: Int, b: Int) -> Int {

@@ -2,6 +2,7 @@
 // operation that can't overflow needs no check, and one on small numbers can use narrow lanes.
 
 import cpu/simd512
+import ./exact
 import ./graph { Operation }
 import ./inputs { Cells }
 
@@ -10,10 +11,22 @@ pub data Range { low: Int, high: Int }
 
 pub const any_integer = Range { low: Int.min_value(), high: Int.max_value() }
 
+pub spec fn Range.has(self, n: Int) -> Bool { @low <= n <= @high }
+
 // The lowest i32 is left out, so that no quotient of two narrow numbers overflows.
-pub fn Range.is_narrow(self) -> Bool { -(1 << 31) < @low and @high < 1 << 31 }
+pub fn Range.is_narrow(self) -> Bool {
+  claim every n: Int {
+    if result and @has(n) { exact.fits_narrow(n) and exact.fits_narrow(-n) }
+  }
+
+  -(1 << 31) < @low and @high < 1 << 31
+}
 
 pub fn Range.union(self, other: Range) -> Range {
+  claim every n: Int {
+    if @has(n) or other.has(n) { result.has(n) }
+  }
+
   Range { low: min(@low, other.low), high: max(@high, other.high) }
 }
 
@@ -21,6 +34,17 @@ pub data Outcome { range: Range, may_fail: Bool }
 
 // An operation with one operand ignores `b`.
 pub fn outcome(operation: Operation, a: Range, b: Range) -> Outcome {
+  // For any operands in their ranges, an answer is in the range, and a failure is foreseen.
+  claim every x in a.low..=a.high {
+    every y in b.low..=b.high {
+      if exact.has_answer(operation, x, y) {
+        result.range.has(exact.answer(operation, x, y))
+      } else {
+        result.may_fail
+      }
+    }
+  }
+
   (a_low, a_high, b_low, b_high) = (i128(a.low), i128(a.high), i128(b.low), i128(b.high))
   (low, high): (i128, i128) = match operation {
     :add => (a_low + b_low, a_high + b_high)
@@ -58,6 +82,8 @@ pub fn outcome(operation: Operation, a: Range, b: Range) -> Outcome {
 
 // What the cells' type allows.
 pub fn of_type(cells: Cells) -> Range {
+  claim result.has_all(cells)
+
   match cells {
     :one(:integer(n)) => Range { low: n, high: n }
     :u8s(_) => Range { low: 0, high: u8.max_value() }
@@ -72,6 +98,8 @@ pub fn of_type(cells: Cells) -> Range {
 
 // What the cells hold, which takes a pass over them. There has to be at least one.
 pub simd fn of_contents(cells: Cells) -> Range {
+  claim result.has_all(cells)
+
   simd512.enable()
 
   match cells {
@@ -88,6 +116,25 @@ pub simd fn of_contents(cells: Cells) -> Range {
 
 inline fn scan<T: Plain + Ordered>(cells: [T], widen: fn(T) -> Int) -> Range {
   var low = cells[0], high = cells[0]
-  for cell in cells { (low, high) = (min(low, cell), max(high, cell)) }
+  for at, cell in cells {
+    invariant every seen in cells[..at] { low <= seen <= high }
+
+    (low, high) = (min(low, cell), max(high, cell))
+  }
+
   Range { low: widen(low), high: widen(high) }
+}
+
+spec fn Range.has_all(self, cells: Cells) -> Bool {
+  match cells {
+    :one(:integer(n)) => @has(n)
+    :integers(all) => every n in all { @has(n) }
+    :u8s(all) => every n in all { @has(n) }
+    :i8s(all) => every n in all { @has(n) }
+    :u16s(all) => every n in all { @has(n) }
+    :i16s(all) => every n in all { @has(n) }
+    :u32s(all) => every n in all { @has(n) }
+    :i32s(all) => every n in all { @has(n) }
+    :one(_) | :booleans(_) | :floats(_) | :f32s(_) => true
+  }
 }

@@ -16,17 +16,16 @@ fn check(
   formula: Formula<Bool>,
   inputs: Inputs,
   allowance: Int,
-  expected: pure fn(Int) -> Bool,
+  expected: fn(Int) -> Bool,
 ) {
   limits = tasks.Limits { memory: formula.plan(inputs).cell_count + allowance }
-  is_right = tasks.isolated(limits, f: () => {
-    cells = formula.evaluate(inputs).cells
-    cells.size.all_below(at => cells[at] == expected(at))
-  }) catch tasks.StopReport(report) {
+  tasks.isolated(limits, f: () => { _ = formula.evaluate(inputs) }) catch tasks.StopReport(report) {
     panic("{what}: {report}")
   }
 
-  if not is_right { panic("wrong: {what}") }
+  // Without the limit, it runs on all cores.
+  cells = formula.evaluate(inputs).cells
+  if not cells.size.all_below(at => cells[at] == expected(at)) { panic("wrong: {what}") }
 }
 
 // The largest output takes three rounds.

@@ -1,8 +1,8 @@
 // What an operation means for one cell, in arithmetic that has no limits. Only claims use it.
 
 import ./graph { Operation }
+import ./integers { fits }
 
-pub spec fn fits(n: Int) -> Bool { -(1 << 63) <= n < 1 << 63 }
 pub spec fn fits_narrow(n: Int) -> Bool { -(1 << 31) <= n < 1 << 31 }
 
 // An operation with one operand ignores `b`. It's 0 for a division by zero, and for an operation
@@ -28,4 +28,9 @@ pub spec fn is_by_zero(operation: Operation, b: Int) -> Bool {
 
 pub spec fn has_answer(operation: Operation, a: Int, b: Int) -> Bool {
   not is_by_zero(operation, b) and fits(answer(operation, a, b))
+}
+
+// As `answer`, for a kernel that may have been given its operands in reverse.
+pub spec fn answer_for(operation: Operation, held: Int, other: Int, is_reversed: Bool) -> Int {
+  if is_reversed { answer(operation, other, held) } else { answer(operation, held, other) }
 }

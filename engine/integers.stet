@@ -4,9 +4,10 @@
 
 must not panic
 
-import ./exact { fits }
-
 const lowest = Int.min_value()
+const highest = Int.max_value()
+
+pub spec fn fits(n: Int) -> Bool { lowest <= n <= highest }
 
 // The sign bit of this says whether the sum overflowed, so a loop can collect many with `|`.
 pub inline fn sum_overflow(a: Int, b: Int) -> Int {
@@ -60,12 +61,28 @@ pub inline fn remainder(a: Int, b: Int) -> Int {
 // Vectors can't divide integers, but they can divide floats. If both operands are within 2^50 of
 // zero, rounding can't carry their quotient to the next whole number, so this is exact.
 pub inline fn narrow_quotient(a: Int, b: Int) -> Int {
+  tested claim if suit_floats(a, b) { result == a / b }
+
   narrow_integer((narrow_float(a) / narrow_float(b)).trunc())
 }
 
 pub inline fn narrow_remainder(a: Int, b: Int) -> Int {
+  tested claim if suit_floats(a, b) { result == a % b }
+
   (x, y) = (narrow_float(a), narrow_float(b))
   narrow_integer(x - (x / y).trunc() * y)
+}
+
+spec fn suit_floats(a: Int, b: Int) -> Bool {
+  b != 0 and -(1 << 50) <= a <= 1 << 50 and -(1 << 50) <= b <= 1 << 50
+}
+
+// What those two claims say. The prover can't follow a float that's built from its bits, so a
+// kernel's claim has this as a condition.
+pub spec fn floats_divide_exactly(a: Int, b: Int) -> Bool {
+  if suit_floats(a, b) {
+    narrow_quotient(a, b) == a / b and narrow_remainder(a, b) == a % b
+  }
 }
 
 pub const reciprocal_limit = 1 << 48
@@ -74,7 +91,14 @@ pub const reciprocal_limit = 1 << 48
 // is within `reciprocal_limit` of zero. There the estimate is off by far less than a half, so the
 // nearest whole number is the quotient, or is one further from zero.
 pub inline fn divide_by_reciprocal(a: Int, b: Int, reciprocal: F64) -> (Int, Int) {
-  nearest = narrow_integer(F64(a) * reciprocal)
+  tested claim if b > 0 { estimates_well(a, b, 1.0 / F64(b)) }
+  claim if b > 0
+      and estimates_well(a, b, reciprocal)
+      and -reciprocal_limit <= result.0 <= reciprocal_limit {
+    result.0 == a / b and result.1 == a % b
+  }
+
+  nearest = estimate(a, reciprocal)
   rest = a -% nearest *% b
   if (a >= 0) & (rest < 0) {
     (nearest -% 1, rest +% b)
@@ -83,6 +107,18 @@ pub inline fn divide_by_reciprocal(a: Int, b: Int, reciprocal: F64) -> (Int, Int
   } else {
     (nearest, rest)
   }
+}
+
+inline fn estimate(a: Int, reciprocal: F64) -> Int { narrow_integer(F64(a) * reciprocal) }
+
+// The estimate is the quotient, is one further from zero, or is too large to be trusted.
+pub spec fn estimates_well(a: Int, b: Int, reciprocal: F64) -> Bool {
+  require fits(a), b > 0
+
+  nearest = estimate(a, reciprocal)
+  nearest == a / b
+    or nearest == a / b + (if a < 0 { -1 } else { 1 })
+    or not (-reciprocal_limit - 1 <= nearest <= reciprocal_limit + 1)
 }
 
 // Near 1.5 * 2^52, a float's low bits count whole numbers. AVX2 has no instruction that converts.

@@ -33,6 +33,9 @@ pub inline fn compare<T: Plain + Ordered>(
 
 pub inline fn choose<T: Plain>(condition: Row<Bool>, yes: [T], no: [T], edit out: Row<T>) {
   require yes.size == block_size, no.size == block_size
+  claim every i in 0..block_size {
+    identical(out[i], if condition[i] { yes[i] } else { no[i] })
+  }
 
   fill(edit out, i => {
     (a, b) = (yes[i], no[i])

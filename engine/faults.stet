@@ -27,6 +27,8 @@ pub inline fn mark(is_faulty: Bool, fault: Fault) -> Fault {
 }
 
 pub inline fn has_any(found: Row<Fault>) -> Bool {
+  claim result == any fault in found { fault != no_fault }
+
   var all = no_fault
   for fault in found { all |= fault }
   all != no_fault

@@ -31,6 +31,8 @@ pub inline fn apply_unary(operation: Operation, edit row: Row<F64>) {
 }
 
 pub inline fn is_all_finite(row: Row<F64>) -> Bool {
+  claim result == every i in 0..block_size { row[i].is_finite() }
+
   flags(lane => if row[lane].is_finite() { 0 } else { -1 }) == 0
 }
 
@@ -70,11 +72,15 @@ pub simd fn find_faults(
 
 // Rounds toward 0, and returns whether any lane has a fault. Such a lane gets a placeholder.
 pub inline fn to_integer(row: Row<F64>, edit out: Row<Int>) -> Bool {
+  claim result == any i in 0..block_size { not fits_integer(row[i]) }
+
   fill(edit out, lane => row[lane].trunc().to_int_clamped())
   flags(lane => if fits_integer(row[lane]) { 0 } else { -1 }) != 0
 }
 
 pub simd fn find_conversion_faults(row: Row<F64>, edit out: Row<Fault>) {
+  claim every i in 0..block_size { (out[i] == faults.no_fault) == fits_integer(row[i]) }
+
   simd512.enable()
 
   invalid = faults.encode(:to_integer, :invalid_value)

@@ -74,6 +74,7 @@ test "each value is computed once, from the right operands" (picks: Picks) {
       wanted = values[order[done].node].operands.all()
       var given = [held, holds[slot], holds[second_slot]]
       if is_reversed { given.swap(0, 1) }
+      expect not (is_reversed and op is :divide(_, _, _) | :choose(_))
       expect wanted.size.all_below(at => given[at] == wanted[at])
       (held, done) = (order[done].node, done + 1)
     }

@@ -3,12 +3,14 @@
 
 import cpu/simd
 import ./condition_kernels { choose, compare, mirrored }
+import ./exact
 import ./float_kernels
 import ./graph { Operation }
 import ./inputs { Cells }
 import ./instructions { Form, Instruction }
 import ./integer_kernels
-import ./lanes { Row, block_size, fill, update }
+import ./integers { fits }
+import ./lanes { Lane, Row, block_size, fill, update }
 import ./narrow_kernels
 import ./slots { Slots }
 import ./streams
@@ -30,6 +32,13 @@ pub inline fn Accumulator.execute(
   start: Size,
   edit slots: Slots,
 ) -> Bool {
+  // No lane fails unnoticed, unless it's by the zero divisor of a guarded division.
+  claim every lane in 0..block_size {
+    if (old self).must_report(instruction, old slots, lane) { result }
+  }
+
+  claim instruction.op is :save(_) or identical(slots, old slots)
+
   (slot, is_reversed) = (instruction.slot, instruction.is_reversed)
   match instruction.op {
     :load(cells) => @load(cells, start)
@@ -78,6 +87,31 @@ pub inline fn Accumulator.execute(
   }
 
   false
+}
+
+// Whether an instruction that gives an Int, or divides, has no answer in this lane, or one that
+// checks a float finds a NaN or an infinity. It leaves out the overflows that ranges rule out.
+pub spec fn Accumulator.must_report(
+  self,
+  instruction: Instruction,
+  slots: Slots,
+  lane: Lane,
+) -> Bool {
+  at = (slots.offsets.get(instruction.slot) else 0) + lane
+  (held, other) = (@wides[lane], slots.wides.get(at) else 0)
+  match instruction.op {
+    :on_wides(operation) =>
+      not fits(exact.answer_for(operation, held, other, instruction.is_reversed))
+    :unary(:wide, :negate | :absolute) => not fits(-held)
+    :divide(:wide, operation, is_guarded) => operation is :divide | :remainder
+      and not exact.has_answer(operation, held, other)
+      and not (is_guarded and other == 0)
+    :divide(:narrow, _, is_guarded) => slots.narrows.get(at) == 0 and not is_guarded
+    :unary(:float, :to_integer) =>
+      not (-9_223_372_036_854_775_808.0 <= @floats[lane] < 9_223_372_036_854_775_808.0)
+    :check_finite => not @floats[lane].is_finite()
+    else => false
+  }
 }
 
 inline fn clamp<T: Plain + Ordered>(edit row: Row<T>, low: T, high: T) {

@@ -163,6 +163,10 @@ simd fn run_quickly(
   edit floats: [F64],
   edit booleans: [Bool],
 ) -> Size {
+  // It writes no block that was flagged, and doesn't say that it finished if there was one.
+  claim before store(_, _, _, _, _, _) { not Accumulator.execute returned true }
+  claim if Accumulator.execute returned true { cells.from <= result < cells.to }
+
   simd512.enable()
 
   var machine = Accumulator {}

@@ -2,9 +2,10 @@
 // have one, to learn whether it reaches the result.
 
 import ./condition_kernels
+import ./exact
 import ./faults { Fault, mark, no_fault }
 import ./float_kernels
-import ./instructions { Instruction }
+import ./instructions { Instruction, Op }
 import ./integer_kernels
 import ./lanes { Row, block_size, combine, fill }
 import ./machine { Accumulator }
@@ -31,6 +32,51 @@ pub inline fn Tracker.execute(
   edit machine: Accumulator,
   edit slots: Slots,
 ) {
+  // A choice has its condition's fault, or else the chosen side's, and never the other side's.
+  claim every lane in 0..block_size {
+    chosen = if (old machine).booleans[lane] { instruction.slot } else { instruction.second_slot }
+    earlier = (old @held)[lane]
+    if instruction.op is :choose(_) {
+      @held[lane] == if earlier != no_fault { earlier } else { (old @saved)[chosen][lane] }
+    }
+  }
+
+  // No other instruction drops the fault of an operand.
+  claim every lane in 0..block_size {
+    if instruction.op is not :load(_) | :fill(_, _) | :get(_) and (old @held)[lane] != no_fault {
+      @held[lane] != no_fault
+    }
+  }
+
+  claim every lane in 0..block_size {
+    if has_two_operands(instruction.op) and (old @saved)[instruction.slot][lane] != no_fault {
+      @held[lane] != no_fault
+    }
+  }
+
+  // An integer's lane gets a fault if it fails. A float's is only tested, and so is that the
+  // assembler never reverses a division.
+  claim every lane in 0..block_size {
+    if instruction.op is not :check_finite
+        and not (instruction.op is :divide(_, _, _) and instruction.is_reversed)
+        and (old machine).must_report(instruction, old slots, lane) {
+      @held[lane] != no_fault
+    }
+  }
+
+  // Faults go to and from a slot with their value, and an input has none.
+  claim @saved
+    == if instruction.op is :save(_) {
+      (old @saved).with_item_at(instruction.slot, old @held)
+    } else {
+      old @saved
+    }
+
+  claim if instruction.op is :get(_) { @held == @saved[instruction.slot] }
+  claim if instruction.op is :load(_) | :fill(_, _) {
+    every fault in @held { fault == no_fault }
+  }
+
   Instruction { op, slot, second_slot, is_reversed } = instruction
   match op {
     :check_finite => return
@@ -67,7 +113,17 @@ pub inline fn Tracker.execute(
   }
 }
 
+spec fn has_two_operands(op: Op) -> Bool {
+  op is :on_narrows(_) | :on_wides(_) | :on_floats(_) | :bounded_multiply
+    or op is :divide(_, _, _) | :compare(_, _)
+}
+
 inline fn Tracker.inherit(edit self, slot: Size, is_reversed: Bool) {
+  claim every lane in 0..block_size {
+    (held, other) = ((old @held)[lane], @saved[slot][lane])
+    @held[lane] == if is_reversed { first(other, held) } else { first(held, other) }
+  }
+
   if is_reversed {
     combine(edit @held, @saved[slot], (right, left) => first(left, right))
   } else {
@@ -82,6 +138,10 @@ inline fn first(earlier: Fault, later: Fault) -> Fault {
 
 // Only the chosen side's faults are kept.
 inline fn Tracker.choose(edit self, condition: Row<Bool>, yes: Size, no: Size) {
+  claim every lane in 0..block_size {
+    @held[lane] == first((old @held)[lane], @saved[if condition[lane] { yes } else { no }][lane])
+  }
+
   var chosen = [no_fault; block_size]
   condition_kernels.choose(condition, @saved[yes], @saved[no], edit chosen)
   combine(edit @held, chosen, first)
@@ -94,6 +154,22 @@ inline fn Tracker.own_faults(
   answers: Row<F64>,
   slots: Slots,
 ) -> Row<Fault> {
+  claim every lane in 0..block_size {
+    at = (slots.offsets.get(instruction.slot) else 0) + lane
+    (held, other, has_fault) =
+      (@wide_operand[lane], slots.wides.get(at) else 0, result[lane] != no_fault)
+    match instruction.op {
+      :divide(:narrow, _, _) => has_fault == (slots.narrows.get(at) == 0)
+      :on_wides(operation) | :divide(:wide, operation, _) => has_fault
+        != if instruction.is_reversed {
+          exact.has_answer(operation, other, held)
+        } else {
+          exact.has_answer(operation, held, other)
+        }
+      else => true
+    }
+  }
+
   (slot, is_reversed) = (instruction.slot, instruction.is_reversed)
   var own = [no_fault; block_size]
   match instruction.op {

@@ -19,6 +19,13 @@ pub fn Term.integer(self) -> Int? {
   if grid.cells is :one(:integer(n)) { n } else { none }
 }
 
+// Whether each term comes after its operands.
+pub spec fn is_ordered(terms: [Term]) -> Bool {
+  every at, term in terms {
+    every operand in term.operands.all() { operand < at }
+  }
+}
+
 const no_axes: List<Int> = []
 
 // The inputs have to have been checked against the nodes.

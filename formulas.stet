@@ -208,6 +208,18 @@ fn build<T: Cell>(operation: Operation, take operands: List<Graph>) -> Formula<T
 
 // Checks the inputs and says how much work they make, without computing any cells.
 pub fn Formula.plan(self, inputs: Inputs) -> Plan fails InputError {
+  claim if succeeds {
+    named.is_smallest_fit(inputs, @graph.nodes, result.shape)
+      and shapes.has_cells(result.shape, result.cell_count)
+  }
+
+  // Inputs that fit are accepted, unless the result has too many cells to count.
+  claim every shape: List<Int> {
+    if named.is_smallest_fit(inputs, @graph.nodes, shape) and shapes.is_countable(shape) {
+      succeeds
+    }
+  }
+
   shape = named.common_shape(inputs, @graph.nodes)
   cell_count = named.count_cells(shape)
   if cell_count == 0 {
@@ -219,6 +231,19 @@ pub fn Formula.plan(self, inputs: Inputs) -> Plan fails InputError {
 }
 
 pub fn Formula.evaluate(self, inputs: Inputs) -> Array<T> fails InputError | CellError {
+  claim fails InputError(_) or any shape: List<Int> { named.all_fit(inputs, @graph.nodes, shape) }
+  claim if succeeds {
+    named.is_smallest_fit(inputs, @graph.nodes, result.shape)
+      and shapes.has_cells(result.shape, result.cells.size)
+  }
+
+  // Inputs that fit are accepted, unless the result has too many cells to count.
+  claim every shape: List<Int> {
+    if named.is_smallest_fit(inputs, @graph.nodes, shape) and shapes.is_countable(shape) {
+      never fails InputError(_)
+    }
+  }
+
   shape = named.common_shape(inputs, @graph.nodes)
   var cells = List.filled(named.count_cells(shape), T.blank)
   @compute(inputs, shape, edit cells)
@@ -230,7 +255,11 @@ pub fn Formula.evaluate(self, inputs: Inputs) -> Array<T> fails InputError | Cel
 pub fn Formula.evaluate_into(self, inputs: Inputs, shape: [Int], edit cells: [T])
     fails InputError | CellError {
   claim if fails InputError(_) { identical(cells, old cells) }
-  claim if not named.all_fit(inputs, @graph.nodes, shape) { fails InputError(_) }
+  claim if named.all_fit(inputs, @graph.nodes, shape) and shapes.has_cells(shape, cells.size) {
+    never fails InputError(_)
+  } else {
+    fails InputError(_)
+  }
 
   named.check_size(shape, cells.size)
   own_shape = named.common_shape(inputs, @graph.nodes)

@@ -139,6 +139,12 @@ pub fn Inputs.new() -> Inputs { Inputs { arrays: Map() } }
 // Gives a name to an array whose cells are in row-major order, replacing any that had that name.
 pub fn Inputs.set<T: Element>(edit self, name: Str, shape: [Int], cells: [T]) fails InputError {
   from cells
+  claim succeeds == shapes.has_cells(shape, cells.size)
+  claim if succeeds {
+    @get(name) is some(input) and input.kind == T.kind and input.shape == shape
+  }
+
+  claim if fails { identical(self, old self) }
 
   check_size(shape, cells.size)
   @arrays[name] = Input { kind: T.kind, shape, cells: as_cells(cells) }
@@ -155,6 +161,9 @@ internal fn Inputs.get(self, name: Str) -> read Input? { @arrays.get(name) }
 // ignored.
 pub fn common_shape(inputs: Inputs, nodes: [Node]) -> List<Int> fails InputError {
   claim if succeeds { all_fit(inputs, nodes, result) }
+  claim every target: List<Int> {
+    if all_fit(inputs, nodes, target) { succeeds and shapes.can_stretch(result, target) }
+  }
 
   var shape = List<Int>()
   for node in nodes {
@@ -184,5 +193,12 @@ pub spec fn all_fit(inputs: Inputs, nodes: [Node], shape: [Int]) -> Bool {
         and input.kind == node.kind
         and shapes.can_stretch(input.shape, shape)
     }
+  }
+}
+
+// Whether the inputs fit this shape, and it stretches to any other that they fit.
+pub spec fn is_smallest_fit(inputs: Inputs, nodes: [Node], shape: [Int]) -> Bool {
+  all_fit(inputs, nodes, shape) and every other: List<Int> {
+    if all_fit(inputs, nodes, other) { shapes.can_stretch(shape, other) }
   }
 }

@@ -8,11 +8,19 @@ pub fn extent(shape: [Int], back: Size) -> Int {
 
 // Returns none if an extent is negative, or if the count is too large to be a size.
 pub fn cell_count(shape: [Int]) -> Size? {
+  claim if result is some(count) { has_cells(shape, count) } else { not is_countable(shape) }
+
   if shape.any(n => n < 0) { return none }
   if shape.has(0) { return 0 }
 
   var count = 1
-  for n in shape { count = try count.checked_mul(n) }
+  for axis, n in shape {
+    invariant count == product(shape[..axis])
+
+    proof product_grows(shape, axis + 1)
+    count = try count.checked_mul(n)
+  }
+
   Size.of(count)
 }
 
@@ -29,6 +37,11 @@ pub fn stretches_to(shape: [Int], target: [Int]) -> Bool {
 pub fn combine(a: [Int], b: [Int]) -> List<Int>? {
   claim (result is none) == clash(a, b)
   claim if result is some(shape) { can_stretch(a, shape) and can_stretch(b, shape) }
+  claim every target: List<Int> {
+    if can_stretch(a, target) and can_stretch(b, target) {
+      result is some(shape) and can_stretch(shape, target)
+    }
+  }
 
   rank = max(a.size, b.size)
   shape = List.filled_by(rank, axis => {
@@ -60,4 +73,27 @@ spec fn clash(a: [Int], b: [Int]) -> Bool {
   any back in 1..=min(a.size, b.size) {
     a[a.size - back] != 1 and b[b.size - back] != 1 and a[a.size - back] != b[b.size - back]
   }
+}
+
+pub spec fn is_countable(shape: [Int]) -> Bool {
+  (every n in shape { n >= 0 }) and product(shape) <= 1 << 56
+}
+
+pub spec fn has_cells(shape: [Int], count: Int) -> Bool {
+  is_countable(shape) and product(shape) == count
+}
+
+pub spec fn product(shape: [Int]) -> Int {
+  claim if shape.has(0) { result == 0 }
+  claim if every n in shape { n >= 1 } { result >= 1 }
+
+  last = shape.last() else return 1
+  product(shape[..shape.size - 1]) * last
+}
+
+proof fn product_grows(shape: [Int], count: Int) {
+  require 0 <= count <= shape.size, every n in shape { n >= 1 }
+  claim product(shape[..count]) <= product(shape)
+
+  if count < shape.size { product_grows(shape[..shape.size - 1], count) }
 }

@@ -7,6 +7,8 @@
 
 pub module
 
+part proofs/formulas
+
 import ./engine/faults
 import ./engine/graph { Graph }
 import ./engine/inputs as named { Element }
@@ -42,6 +44,7 @@ pub data Plan { shape: List<Int>, cell_count: Size, step_count: Size, buffer_cou
 // A formula whose cells are of type T. It's an ordinary value, which can be kept, used in other
 // formulas and evaluated on any inputs.
 pub type Formula<T: Cell> { graph: Graph }
+  claim not @graph.nodes.is_empty()
 
 // A type that formulas compute with.
 pub trait Cell: Element + Output {}
@@ -84,6 +87,8 @@ Bool is Operand {
 
 // Stands for the array that's given this name in `Inputs`.
 pub fn input<T: Cell>(name: Str) -> Formula<T> {
+  claim result.graph.nodes == [graph.Node { kind: T.kind, action: :input(name) }]
+
   Formula { graph: Graph.leaf(T.kind, :input(name)) }
 }
 
@@ -203,6 +208,12 @@ fn Formula.binary<T: Cell, R: Cell>(
 }
 
 fn build<T: Cell>(operation: Operation, take operands: List<Graph>) -> Formula<T> {
+  claim every name: Text {
+    every kind: Kind {
+      result.graph.reads(name, kind) == any operand in operands { operand.reads(name, kind) }
+    }
+  }
+
   Formula { graph: Graph.apply(T.kind, operation, operands) }
 }
 

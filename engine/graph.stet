@@ -47,20 +47,55 @@ pub data Node { kind: Kind, action: Action, operands: List<Size> = [] }
 
 // The last node is the whole formula, and it depends on all of the others.
 pub type Graph { pub readonly nodes: List<Node>, indexes: Map<Node, Size> }
+  // Since each node has one index, no node is there twice.
+  claim every at, node in @nodes { @indexes.get(node) == at }
+  claim every node, at in @indexes { @nodes.get(at) == node }
+  claim every at, node in @nodes {
+    every operand in node.operands { operand < at }
+  }
+
+// Whether a node reads the input of this name, as cells of this kind.
+pub spec fn Graph.reads(self, name: Text, kind: Kind) -> Bool {
+  any node in @nodes { node.reads(name, kind) }
+}
+
+spec fn Node.reads(self, name: Text, kind: Kind) -> Bool {
+  @action is :input(own) and own == name and @kind == kind
+}
 
 pub fn Graph.leaf(kind: Kind, take action: Action) -> Graph {
+  claim result.nodes == [Node { kind, action }]
+
   var graph = Graph.empty()
   _ = graph.share(Node { kind, action })
   graph
 }
 
 pub fn Graph.apply(kind: Kind, operation: Operation, take operands: List<Graph>) -> Graph {
+  claim not result.nodes.is_empty()
+
+  // It reads just the inputs that its operands do.
+  claim every name: Text {
+    every used_as: Kind {
+      result.reads(name, used_as) == any operand in old operands { operand.reads(name, used_as) }
+    }
+  }
+
   // The others are merged into the largest, so that a long chain is built in linear time whichever
   // way it leans.
   largest = operands.find_max_by(operand => operand.nodes.size) else panic("no operands")
   var graph = replace(edit operands[largest], Graph.empty()), roots = List<Size>()
   largest_root = graph.root()
   for at, operand in operands {
+    invariant largest_root < graph.nodes.size and every root in roots { root < graph.nodes.size }
+    invariant every name: Text {
+      every used_as: Kind {
+        graph.reads(name, used_as) == any i, given in old operands {
+          (i < at or i == largest) and given.reads(name, used_as)
+        }
+      }
+    }
+
     roots.push(if at == largest { largest_root } else { graph.merge(operand) })
   }
 
@@ -74,8 +109,24 @@ fn Graph.empty() -> Graph { Graph { nodes: [], indexes: Map() } }
 
 // Adds the nodes of `other` that are missing, and returns the index that its root has here.
 fn Graph.merge(edit self, other: Graph) -> Size {
+  claim result < @nodes.size and old @nodes.size <= @nodes.size
+  claim every name: Text {
+    every used_as: Kind {
+      @reads(name, used_as) == ((old self).reads(name, used_as) or other.reads(name, used_as))
+    }
+  }
+
   var moved = List<Size>()
-  for node in other.nodes {
+  for at, node in other.nodes {
+    invariant old @nodes.size <= @nodes.size and every index in moved { index < @nodes.size }
+    invariant every name: Text {
+      every used_as: Kind {
+        @reads(name, used_as)
+          == ((old self).reads(name, used_as)
+            or any seen in other.nodes[..at] { seen.reads(name, used_as) })
+      }
+    }
+
     moved.push(@share(Node { ..node, operands: node.operands.map(operand => moved[operand]) }))
   }
 
@@ -83,6 +134,15 @@ fn Graph.merge(edit self, other: Graph) -> Size {
 }
 
 fn Graph.share(edit self, take node: Node) -> Size {
+  proved require every operand in node.operands { operand < @nodes.size }
+  claim @nodes.get(result) == node
+  claim @nodes == if (old @nodes).has(node) { old @nodes } else { old @nodes + [node] }
+  claim every name: Text {
+    every used_as: Kind {
+      @reads(name, used_as) == ((old self).reads(name, used_as) or node.reads(name, used_as))
+    }
+  }
+
   if @indexes.get(node) is some(index) { return index }
   @indexes[node] = @nodes.size
   @nodes.push(node)

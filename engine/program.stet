@@ -1,10 +1,12 @@
 // Chooses the form and the instruction for each of a formula's terms. An integer is kept in 32
 // bits, and isn't checked for overflow, wherever its range allows.
 
+import ./exact
 import ./graph { Kind, Operation }
 import ./guards
 import ./inputs { Cells }
 import ./instructions { Code, Form, Op, Source, Value }
+import ./integers
 import ./plan { Operands }
 import ./ranges { Range }
 import ./shapes
@@ -146,6 +148,28 @@ fn Builder.add_float_arithmetic(edit self, operation: Operation, operands: [Size
 }
 
 fn Builder.add_integer_arithmetic(edit self, term: Size, operation: Operation) -> Known {
+  spec given = (old @terms)[term].operands.all()
+  spec left = (old @known)[given[0]].range
+  spec right = (old @known)[given[given.size - 1]].range
+
+  // Narrow lanes are only used where every answer fits them.
+  claim every x in left.low..=left.high {
+    every y in right.low..=right.high {
+      answer = exact.answer(operation, x, y)
+      (result.form is not :narrow or exact.fits_narrow(answer))
+        and (result.range.has(answer) or not exact.has_answer(operation, x, y))
+    }
+  }
+
+  // A product's check is only dropped where none can overflow.
+  claim before Builder.add_on(_, _, op, _, _) {
+    if op is :bounded_multiply {
+      every x in left.low..=left.high {
+        every y in right.low..=right.high { integers.fits(x * y) }
+      }
+    }
+  }
+
   operands = @terms[term].operands.all()
   (a, b) = (@known[operands[0]].range, @known[operands[operands.size - 1]].range)
   outcome = ranges.outcome(operation, a, b)

@@ -34,13 +34,14 @@ pub data Outcome { range: Range, may_fail: Bool }
 
 // An operation with one operand ignores `b`.
 pub fn outcome(operation: Operation, a: Range, b: Range) -> Outcome {
-  // For any operands in their ranges, an answer is in the range, and a failure is foreseen.
+  // For any operands in their ranges, an answer is in the range, and a failure is foreseen. A
+  // narrow range rules out an overflow.
   claim every x in a.low..=a.high {
     every y in b.low..=b.high {
       if exact.has_answer(operation, x, y) {
         result.range.has(exact.answer(operation, x, y))
       } else {
-        result.may_fail
+        result.may_fail and (exact.is_by_zero(operation, y) or not result.range.is_narrow())
       }
     }
   }

@@ -228,6 +228,31 @@ test "rows line up in every block, whether or not there's room to write them out
   expect out == cells.map(n => 3 * n).repeat(rows)
 }
 
+test "arithmetic on a table's answers is exact, and reports its overflow" {
+  bytes = List.filled_by(9000, i8.wrap)
+  var inputs = Inputs()
+  inputs.set("key", [9000], bytes)
+  inputs.set("gain", [9000], bytes)
+  (key, gain) = (input<Int>("key"), input<Int>("gain"))
+  scale = each(1 << 23, 1 << 40)
+  curve = key.times(scale).divided_by(key.abs().remainder(2).plus(1))
+  expect curve.times(gain.times(9)).evaluate(inputs).cells
+    == bytes.map(Int).map(n => n * scale / (n.abs() % 2 + 1) * n * 9)
+  expect curve.times(gain.times(1 << 41)).evaluate(inputs) fails CellError {
+    position: [1],
+    operation: :multiply,
+    problem: :overflow,
+  }
+}
+
+test "a long row that's computed in advance lines up from end to end" {
+  row = List.filled_by(9000, u16)
+  var inputs = Inputs(), out = List.filled(8 * row.size, -1)
+  inputs.set("row", [row.size], row)
+  input<Int>("row").times(3).evaluate_into(inputs, [8, row.size], edit out)
+  expect out == row.map(n => Int(n) * 3).repeat(8)
+}
+
 test "a formula can have any number of constants, of each type" {
   var inputs = Inputs(), sum = input<Int>("a")
   inputs.set("a", [2], [u8(0), 1])

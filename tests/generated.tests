@@ -378,3 +378,30 @@ test "formulas on one grid of bytes match the model" {
   var rng = random.new(each(0..60))
   check_any_formula([8200], edit rng, :one_grid_of_bytes)
 }
+
+// In a grid, one lane's error can send the whole block down the careful path, and so hide that
+// another's would have been missed. Here each is alone.
+test "a float's error is noticed by itself, whichever operation it's passed to" {
+  inner = each(arithmetic)
+  numbers = [F64.nan(), F64.infinity(), -F64.infinity(), 0.0, 0.5, 1e308, -1e308]
+  other = Term.constant(:float(each(numbers)))
+  for x in numbers {
+    for y in numbers {
+      first = Term.apply(inner, :float, [:constant(:float(x)), :constant(:float(y))])
+      for operands in [[first, other], [other, first]] {
+        for outer in arithmetic { check_one_cell<F64>(:apply(outer, :float, operands[..])) }
+        check_one_cell<Bool>(:apply(:less, :float, operands[..]))
+      }
+    }
+  }
+}
+
+fn check_one_cell<T: Tried>(term: Term) {
+  value = model.value_at(term, Map(), []) catch fault {
+    expect built<T>(term).evaluate(Inputs()) fails CellError { operation, problem, .. }
+      and Fault { operation, problem } == fault
+    return
+  }
+
+  expect is_same(built<T>(term).evaluate(Inputs()).cells[0].value(), value)
+}

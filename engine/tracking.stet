@@ -64,6 +64,15 @@ pub inline fn Tracker.execute(
     }
   }
 
+  // Arithmetic on two Ints makes no fault up, whatever has gone wrong in the other lanes.
+  claim every lane in 0..block_size {
+    if has_wide_answer(instruction, (old machine).wides[lane], old slots, lane)
+        and (old @held)[lane] == no_fault
+        and @saved[instruction.slot][lane] == no_fault {
+      @held[lane] == no_fault
+    }
+  }
+
   // Faults go to and from a slot with their value, and an input has none.
   claim @saved
     == if instruction.op is :save(_) {
@@ -113,6 +122,13 @@ pub inline fn Tracker.execute(
   }
 }
 
+spec fn has_wide_answer(instruction: Instruction, held: Int, slots: Slots, lane: Int) -> Bool {
+  other = slots.wides.get((slots.offsets.get(instruction.slot) else 0) + lane) else 0
+  (a, b) = if instruction.is_reversed { (other, held) } else { (held, other) }
+  instruction.op is :on_wides(operation) | :divide(:wide, operation, _)
+    and exact.has_answer(operation, a, b)
+}
+
 spec fn has_two_operands(op: Op) -> Bool {
   op is :on_narrows(_) | :on_wides(_) | :on_floats(_) | :bounded_multiply
     or op is :divide(_, _, _) | :compare(_, _)
@@ -156,16 +172,11 @@ inline fn Tracker.own_faults(
 ) -> Row<Fault> {
   claim every lane in 0..block_size {
     at = (slots.offsets.get(instruction.slot) else 0) + lane
-    (held, other, has_fault) =
-      (@wide_operand[lane], slots.wides.get(at) else 0, result[lane] != no_fault)
+    has_fault = result[lane] != no_fault
     match instruction.op {
       :divide(:narrow, _, _) => has_fault == (slots.narrows.get(at) == 0)
-      :on_wides(operation) | :divide(:wide, operation, _) => has_fault
-        != if instruction.is_reversed {
-          exact.has_answer(operation, other, held)
-        } else {
-          exact.has_answer(operation, held, other)
-        }
+      :on_wides(_) | :divide(:wide, _, _) =>
+        has_fault != has_wide_answer(instruction, @wide_operand[lane], slots, lane)
       else => true
     }
   }

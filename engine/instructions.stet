@@ -55,6 +55,16 @@ type Assembler {
   // The slots that a planned buffer has needed, by form.
   buffers: List<[Size?; 4]>,
 }
+  // A slot that's saved to never has a constant or an input, and serves just one planned buffer.
+  claim every buffer, by_form in @buffers {
+    every given in by_form {
+      if given is some(slot) {
+        slot < @code.slots.size
+          and @code.slots[slot].holds is none
+          and every earlier in 0..buffer { not @buffers[earlier].has(given) }
+      }
+    }
+  }
 
 type Use { reads: Int = 0, slot: Size? = none }
 
@@ -136,6 +146,11 @@ fn Assembler.get(edit self, index: Size) {
 }
 
 fn Assembler.save(edit self, index: Size, buffer: Size) {
+  claim @code.instructions.last() is some(last)
+    and last.op is :save(form)
+    and @buffers[buffer][Int(form)] == last.slot
+    and @uses[index].slot == last.slot
+
   form = @values[index].form
   slot = @buffers[buffer][Int(form)] else @add_slot(Slot { form, holds: none })
   @buffers[buffer][Int(form)] = slot

@@ -87,7 +87,6 @@ pub fn Graph.apply(kind: Kind, operation: Operation, take operands: List<Graph>)
   var graph = replace(edit operands[largest], Graph.empty()), roots = List<Size>()
   largest_root = graph.root()
   for at, operand in operands {
-    invariant largest_root < graph.nodes.size and every root in roots { root < graph.nodes.size }
     invariant every name: Text {
       every used_as: Kind {
         graph.reads(name, used_as) == any i, given in old operands {
@@ -118,7 +117,6 @@ fn Graph.merge(edit self, other: Graph) -> Size {
 
   var moved = List<Size>()
   for at, node in other.nodes {
-    invariant old @nodes.size <= @nodes.size and every index in moved { index < @nodes.size }
     invariant every name: Text {
       every used_as: Kind {
         @reads(name, used_as)

@@ -46,13 +46,12 @@ fn guards_of(terms: [Term]) -> List<Guard> {
   var guards = List.filled(terms.size, Guard.unused)
   guards[terms.size - 1] = :unguarded
   for at, term in reverse terms {
-    invariant guards.size == terms.size and guards.last() == :unguarded
+    // Only later terms use a term, so its guard is final by the time that it's passed down.
     invariant if is_ordered(terms) {
       every user in at..terms.size { is_passed_down(terms, guards, user, 3) }
     }
 
     for place, operand in term.operands.all() {
-      invariant guards.size == terms.size and guards.last() == :unguarded
       invariant if is_ordered(terms) {
         every user in at + 1..terms.size { is_passed_down(terms, guards, user, 3) }
       }

@@ -98,9 +98,7 @@ inline fn divide_with(
 // A shift rounds down, so a negative number is raised first.
 inline fn quotient_by_shift(x: i32, divisor: i32) -> i32 {
   require divisor > 0
-  claim if Int(divisor).is_power_of_two() { result == x / divisor } by {
-    cases divisor.trailing_zeros() & 31
-  }
+  claim if Int(divisor).is_power_of_two() { result == x / divisor }
 
   (x +% ((x >> 31) & (divisor - 1))) >> (divisor.trailing_zeros() & 31)
 }

@@ -135,9 +135,9 @@ fn choose_buffers(edit steps: [Step], edit entries: [Entry]) -> Size {
 
   var buffer_count: Size = 0, free = List<Size>()
   for at in 0..steps.size {
-    invariant every i, step in steps { step.node == (old steps)[i].node }
-    invariant every i, entry in entries { entry.last_read == (old entries)[i].last_read }
     invariant are_apart(entries, free, buffer_count) and are_held(steps, entries, at)
+
+    // So a buffer that's free or new is never one that's still to be read.
     invariant spares_unread(steps, old entries, at)
 
     // The buffer that was freed last is the likeliest to be in the cache.
@@ -147,7 +147,6 @@ fn choose_buffers(edit steps: [Step], edit entries: [Entry]) -> Size {
     entries[steps[at].node].buffer = buffer
     operands = entries[steps[at].node].operands
     for operand in operands.all() {
-      invariant every i, entry in entries { entry.last_read == (old entries)[i].last_read }
       invariant are_apart(entries, free, buffer_count) and are_held(steps, entries, at + 1)
 
       edit entry = entries[operand]
@@ -184,7 +183,7 @@ spec fn follows_operands(steps: [Step], given: [Entry], entries: [Entry]) -> Boo
 
 // Puts each node after its operands, starting with the operand that needs the most buffers, so that
 // few results are kept waiting. It keeps its own stack, since a formula can be of any depth. It
-// also counts each node's reads, and leaves the steps' buffers to be chosen.
+// also notes each node's last read, and leaves the steps' buffers to be chosen.
 fn order(edit entries: [Entry]) -> List<Step> {
   proved require are_ready(entries)
   claim has_no_repeats(result) and follows_operands(result, old entries, entries)
@@ -195,7 +194,6 @@ fn order(edit entries: [Entry]) -> List<Step> {
   steps.reserve(entries.size)
   if not entries[entries.size - 1].is_done { stack.push(entries.size - 1) }
   while stack.last() is some(node) {
-    invariant has_no_repeats(steps) and follows_operands(steps, old entries, entries)
     invariant every at, entry in entries {
       given = (old entries)[at]
       entry == Entry { ..given, is_done: entry.is_done, last_read: entry.last_read }
@@ -213,13 +211,7 @@ fn order(edit entries: [Entry]) -> List<Step> {
 
     operands = entries[node].operands
     var next: Size? = none, most = 0
-    for at, operand in operands.all() {
-      invariant if next is some(chosen) {
-        chosen < node and not entries[chosen].is_done
-      } else {
-        most == 0 and every seen in operands.all()[..at] { entries[seen].is_done }
-      }
-
+    for operand in operands.all() {
       if not entries[operand].is_done and entries[operand].need > most {
         (next, most) = (operand, entries[operand].need)
       }

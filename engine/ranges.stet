@@ -117,12 +117,7 @@ pub simd fn of_contents(cells: Cells) -> Range {
 
 inline fn scan<T: Plain + Ordered>(cells: [T], widen: fn(T) -> Int) -> Range {
   var low = cells[0], high = cells[0]
-  for at, cell in cells {
-    invariant every seen in cells[..at] { low <= seen <= high }
-
-    (low, high) = (min(low, cell), max(high, cell))
-  }
-
+  for cell in cells { (low, high) = (min(low, cell), max(high, cell)) }
   Range { low: widen(low), high: widen(high) }
 }
 

@@ -91,8 +91,6 @@ fn add_axis(edit axes: List<Axis>, outer: Axis) {
     } by {
       joining_axes(before, outer, axes, cell)
     }
-
-    proof joining_axes(before, outer, axes, 0)
   } else {
     axes.push(outer)
     prove every cell: Size {
@@ -100,8 +98,6 @@ fn add_axis(edit axes: List<Axis>, outer: Axis) {
     } by {
       outermost_axis(before, outer, cell)
     }
-
-    proof outermost_axis(before, outer, 0)
   }
 }
 
@@ -120,10 +116,7 @@ fn Stretch.along(take axes: List<Axis>) -> Stretch {
   // `gather` walks the first two axes itself.
   spec unpadded = axes
   axes.grow_to(2, Axis { extent: 1, stride: 0 })
-  prove every cell: Size { place(axes, cell) == place(unpadded, cell) } by {
-    unfold place(axes, cell) 3
-    unfold place(unpadded, cell) 3
-  }
+  prove every cell: Size { place(axes, cell) == place(unpadded, cell) }
 
   var period = 1
   for at, axis in axes {
@@ -153,9 +146,6 @@ pub inline fn Stretch.gather<From: Plain, To: Plain>(
   var done = 0
   while done < wanted {
     invariant done <= wanted
-    invariant every i in 0..done {
-      cells.get(place(@axes, start + i)) is some(own) and identical(out[i], convert(own))
-    }
 
     // Finding a place takes divisions, so it's done once for as many rows as possible.
     var (from, column, rows_left) = @locate(start + done)
@@ -173,8 +163,6 @@ pub inline fn Stretch.gather<From: Plain, To: Plain>(
       proof next_row(@axes, start + done, from, column, rows_left)
       prove every i in done..done + count {
         place(@axes, start + i) == if inner.stride == 0 { from } else { from + column + i - done }
-      } by {
-        along_row(@axes, start + done, from, column, rows_left, i - done)
       }
 
       if inner.stride == 0 and count <= short_run and done + short_run <= wanted {
@@ -199,10 +187,6 @@ pub inline fn Stretch.gather<From: Plain, To: Plain>(
   spec var turns = 1
   while done < out.size {
     invariant done == out.size or (turns >= 1 and done == turns * @period)
-    invariant done <= out.size
-    invariant every i in 0..done {
-      cells.get(place(@axes, start + i)) is some(own) and identical(out[i], convert(own))
-    }
 
     count = min(done, out.size - done)
     prove every i in done..done + count {
@@ -224,9 +208,7 @@ fn Stretch.locate(self, cell: Size) -> (Int, Int, Int) {
 
   row = cell / @axes[0].extent
   var from = 0, rest = row
-  for at, axis in @axes[1..] {
-    invariant from + place(@axes[1 + at..], rest) == place(@axes[1..], row)
-
+  for axis in @axes[1..] {
     from += rest % axis.extent * axis.stride
     rest /= axis.extent
   }

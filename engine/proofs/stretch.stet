@@ -26,25 +26,11 @@ spec fn is_at(axes: [Axis], cell: Int, from: Int, column: Int, rows_left: Int) -
     and rows_left == axes[1].extent - cell / axes[0].extent % axes[1].extent
 }
 
-proof fn along_row(axes: [Axis], cell: Int, from: Int, column: Int, rows_left: Int, steps: Int) {
-  require cell >= 0, axes.size >= 2, axes[0].stride <= 1, is_at(axes, cell, from, column, rows_left)
-  require 0 <= steps < axes[0].extent - column
-  claim place(axes, cell + steps) == if axes[0].stride == 0 { from } else { from + column + steps }
-
-  division_is_unique(cell + steps, axes[0].extent, cell / axes[0].extent, column + steps)
-}
-
 proof fn next_row(axes: [Axis], cell: Int, from: Int, column: Int, rows_left: Int) {
   require cell >= 0, axes.size >= 2, is_at(axes, cell, from, column, rows_left)
   claim 0 <= column < axes[0].extent
   claim if rows_left > 1 {
     is_at(axes, cell + axes[0].extent - column, from + axes[1].stride, 0, rows_left - 1)
-  }
-
-  row = cell / axes[0].extent
-  division_is_unique(cell + axes[0].extent - column, axes[0].extent, row + 1, 0)
-  if rows_left > 1 {
-    division_is_unique(row + 1, axes[1].extent, row / axes[1].extent, row % axes[1].extent + 1)
   }
 }
 
@@ -71,7 +57,6 @@ proof fn outermost_axis(axes: [Axis], outer: Axis, cell: Int) {
     == place(axes, cell) + cell / span(axes) % outer.extent * outer.stride
 
   if axes.first() is some(inner) {
-    prove (axes + [outer])[1..] == axes[1..] + [outer]
     outermost_axis(axes[1..], outer, cell / inner.extent)
     dividing_twice(cell, inner.extent, span(axes[1..]))
   }
@@ -100,6 +85,4 @@ proof fn joining_axes(axes: [Axis], outer: Axis, joined: [Axis], cell: Int) {
 proof fn dividing_twice(n: Int, a: Int, b: Int) {
   require n >= 0, a > 0, b > 0
   claim n / (a * b) == n / a / b and n % (a * b) == n % a + n / a % b * a
-
-  division_is_unique(n, a * b, n / a / b, n % a + n / a % b * a)
 }

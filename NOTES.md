@@ -10,7 +10,7 @@
 2. If my shapes don't fit, I'm told so, and my output is untouched.
 3. An overflow or invalid value on the side of a condition that wasn't chosen is never reported. One on the chosen side always is.
 4. A row, a column or a number that stretches lines up with the right cells.
-5. The memory that's used beside my inputs and output doesn't grow with the grid, past a fixed allowance.
+5. The memory that's used beside my inputs and output doesn't grow with the grid, past the fixed allowance that README.md gives.
 6. A subformula that I repeat is computed once in each pass over a block, and reusing a buffer never changes an answer.
 
 ## Other rules

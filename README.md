@@ -78,18 +78,42 @@ bench/main.stet compares other formulas with loops written by hand, and bench/un
 - The overflow test for a block of products whose operands have over 62 bits between them.
 - A block of integer divisions with an operand beyond 2^50. If the divisor is a single positive number, the limit is a quotient beyond 2^48.
 
-## What's proved, and what's tested
-Proved:
-- `evaluate_into` fails with an `InputError` if an input that the formula uses is missing, has the wrong type or doesn't stretch to the output's shape. After any `InputError`, the output is unchanged. Recording which inputs a formula uses is only tested.
-- Two shapes are refused exactly when they have lined-up axes that differ, neither of which is 1. Otherwise both stretch to their combined shape.
-- For one cell, the tests for overflow in `+`, `-`, `*` and `/` are exact. So are the sum, the difference, the 32-bit product, and the quotient and remainder that are used for large numbers and a varying divisor, wherever there's an answer. Deciding which cells need those tests is only tested.
+## Memory
+Beside your inputs and output, a call keeps its plan, which depends on the formula and the number of axes, and a fixed allowance. That's at most 1 MB of subformulas and tables, and a few KB to share the output among the cores. Each core then has at most 256 KB for rows and 8 KB for each buffer.
 
-Only tested:
-- That whole results and errors match a plain cell-by-cell evaluation, including that the unchosen side's errors are dropped. Generated formulas, shapes, types of cell and extreme values are compared with a separate model, and test/large.stet checks four million cells on real vectors and threads.
-- That an integer stays in the range that's worked out for it, and all arithmetic in 32-bit lanes.
-- That every block with an error is noticed, and that a division is only taken as guarded if it is.
-- The vector loops, the quick integer divisions that use floats or shifts, and all float operations.
-- That subformulas which are computed in advance or looked up give the same answers.
-- That valid inputs are accepted, that stretched cells line up, that subformulas are shared, that buffers are reused safely, and that the number that `plan` gives doesn't depend on the grid's size.
+## What's proved, and what's tested
+The parts below are proved one at a time, for calls that return. No proof joins them, so **that a whole result or error matches a plain cell-by-cell evaluation is only tested**. Generated formulas, shapes, types of cell and extreme values are compared with a separate model, and test/large.stet checks four million cells on real vectors and threads.
+
+**Accepting and refusing inputs**
+- Proved: `evaluate_into` fails with an `InputError` exactly when an input that the formula reads is missing, has the wrong type or doesn't stretch to the output's shape, or that shape isn't the output's size. The output is then unchanged.
+- Proved: `evaluate` and `plan` refuse inputs that don't fit. They accept those that do, unless the result has over 2^56 cells, and give the smallest shape that they fit. `set` accepts an array exactly when its shape has that many cells.
+- Proved: two shapes are refused exactly when they have lined-up axes that differ, neither of which is 1. Otherwise both stretch to their combined shape.
+- Proved: each way of building a formula reads just the inputs that its operands do. That's stated for floats' methods and for conditions, whose code the other types share.
+
+**Exact integers**
+- Proved: an input's range holds all of its cells, and an operation's holds every answer for operands in theirs. Arithmetic is only put in 32-bit lanes, and a product's check is only dropped, where all such answers fit.
+- Proved: in a block of 32-bit or 64-bit lanes, `plus`, `minus`, `times`, `negated`, `abs`, and `min` and `max` of two blocks, are exact wherever the answer fits. In 64-bit lanes, the checked forms flag every overflow, which covers the 62-bit test for products.
+- Proved: dividing 32-bit lanes by a positive number is exact, by a shift or by its reciprocal. So is dividing by a varying divisor where an operand is beyond 2^50.
+- The other quick divisions are only proved exact given these facts, which are `tested claim`s. Dividing a 32-bit number by one of its factors as floats doesn't round. Floats that are built from their bits give the quotient and remainder of numbers within 2^50. An Int times a reciprocal rounds to the quotient, to one past it, or to a number beyond 2^48.
+- Only tested: that ranges are carried from term to term, through choices and tables too, and that each term gets the right instruction. So are loading and storing cells, comparisons, conversions and limits that are single numbers.
+
+**Errors and conditions**
+- Proved: an instruction is flagged if any lane has a checked overflow, an unguarded integer division by zero or a float that doesn't fit `to_int`, or if it checks floats and finds a NaN or an infinity. The quick pass then writes no more blocks, and doesn't say that it finished.
+- Proved: in the careful pass, such a lane of integers gets a fault. A choice has its condition's fault, or else its chosen side's, and never the other side's. No other instruction drops an operand's fault, and checked arithmetic on two Ints makes none up.
+- Proved: a division is only taken as guarded if a plain evaluation never reaches it with a divisor of 0. A guard never excuses an overflow.
+- Only tested: all float arithmetic and its errors, including where its checks go. So are that the other instructions make no fault up, that a flagged block is run again, and that the first error is the one reported.
+
+**Stretching and shortcuts**
+- Proved: a copy of any run of stretched cells takes each from the place that it lines up with, for any number of axes.
+- Proved: a table has a key for every cell of 8 or 16 bits, and a cell looks up the answer in its own key's place.
+- Only tested: that each block reads the right part of such a copy, that chunks cover the output, and that the answers in tables and in subformulas computed in advance are right.
+
+**Sharing and buffers**
+- Proved: a formula never holds the same node twice, and a plan computes no node twice. Each operand is computed before it's read, and no step takes its buffer until after that. A slot that values are saved to serves just one of those buffers, and never has a constant or an input.
+- Only tested: that the instructions follow the plan, saving each value that's needed and reading the right slots in the right order. So is that few buffers are used, and that the number that `plan` gives doesn't depend on the grid's size.
+
+**Memory**
+- Proved: the limits above on the cells in subformulas and tables, on those in a core's rows and buffers, and on the list of chunks.
+- Only tested: that nothing else grows with the grid. test/memory.stet evaluates up to 144 million cells under a limit on the heap, on one core, and formulas with more rows and tables than there's room for.
 
 Indexes inside the engine are checked at run time.

@@ -79,7 +79,7 @@ bench/main.stet compares other formulas with loops written by hand, and bench/un
 - A block of integer divisions with an operand beyond 2^50. If the divisor is a single positive number, the limit is a quotient beyond 2^48.
 
 ## Memory
-Beside your inputs and output, a call keeps its plan, which depends on the formula and the number of axes, and a fixed allowance. That's at most 1 MB of subformulas and tables, and a few KB to share the output among the cores. Each core then has at most 256 KB for rows and 8 KB for each buffer.
+Beside your inputs and output, a call keeps its plan, which depends on the formula and the number of axes, and a fixed allowance. That's at most 1 MB of subformulas and tables, 160 KB more while a table is built, and a few KB to share the output among the cores. Each core then has at most 256 KB for rows and 8 KB for each buffer.
 
 ## What's proved, and what's tested
 The parts below are proved one at a time, for calls that return. No proof joins them, so **that a whole result or error matches a plain cell-by-cell evaluation is only tested**. Generated formulas, shapes, types of cell and extreme values are compared with a separate model, and test/large.stet checks four million cells on real vectors and threads.
@@ -100,7 +100,7 @@ The parts below are proved one at a time, for calls that return. No proof joins 
 **Errors and conditions**
 - Proved: an instruction is flagged if any lane has a checked overflow, an unguarded integer division by zero or a float that doesn't fit `to_int`, or if it checks floats and finds a NaN or an infinity. The quick pass then writes no more blocks, and doesn't say that it finished.
 - Proved: in the careful pass, such a lane of integers gets a fault. A choice has its condition's fault, or else its chosen side's, and never the other side's. No other instruction drops an operand's fault, and checked arithmetic on two Ints makes none up.
-- Proved: a division is only taken as guarded if a plain evaluation never reaches it with a divisor of 0. A guard never excuses an overflow.
+- Proved: a division is only taken as guarded if a plain evaluation never reaches it with a divisor of 0. That supposes that each term comes after its operands, which is proved as a formula is built, and only tested from there. A guard never excuses an overflow.
 - Only tested: all float arithmetic and its errors, including where its checks go. So are that the other instructions make no fault up, that a flagged block is run again, and that the first error is the one reported.
 
 **Stretching and shortcuts**
@@ -114,6 +114,6 @@ The parts below are proved one at a time, for calls that return. No proof joins 
 
 **Memory**
 - Proved: the limits above on the cells in subformulas and tables, on those in a core's rows and buffers, and on the list of chunks.
-- Only tested: that nothing else grows with the grid. test/memory.stet evaluates up to 144 million cells under a limit on the heap, on one core, and formulas with more rows and tables than there's room for.
+- Only tested: the memory for building a table, and that nothing else grows with the grid. test/memory.stet evaluates up to 144 million cells under a limit on the heap, on one core, and formulas with more rows and tables than there's room for.
 
 Indexes inside the engine are checked at run time.

@@ -1,0 +1,453 @@
+// Compares long random formulas with a plain evaluation, on real vectors and threads. The generated
+// tests run a lane at a time, and are too slow for grids that have several chunks or a large table.
+//
+// It takes a first seed and a count, for a longer search.
+
+import formulas { Cell, CellError, Formula, Inputs, Kind, Numeric, Operation, Problem }
+import random { Rng }
+
+// What a plain evaluation gives for one cell.
+type Value = integer(Int) | float(F64) | boolean(Bool) | fault(Operation, Problem)
+
+// An input has the index of a grid, and an operand is the index of an earlier node.
+type Action = input(Size) | constant(Value) | apply(Operation, List<Size>)
+data Node { kind: Kind, action: Action }
+
+type Stored =
+  | wides(List<Int>)
+  | u8s(List<u8>)
+  | i8s(List<i8>)
+  | u16s(List<u16>)
+  | i16s(List<i16>)
+  | u32s(List<u32>)
+  | i32s(List<i32>)
+  | floats(List<F64>)
+  | f32s(List<F32>)
+  | booleans(List<Bool>)
+
+data Grid { kind: Kind, shape: List<Int>, cells: Stored }
+
+// Numbers of any width up to `bits`, which are often next to a power of two.
+fn any_integer(bits: Int, edit rng: Rng) -> Int {
+  width = if rng.below(2) == 0 { bits } else { rng.below(bits + 1) }
+  if rng.below(4) > 0 { return Int.wrap(rng.next()) >> (63 - width) }
+
+  near = (1 <<% width) +% (rng.below(3) - 1)
+  if rng.below(2) == 0 { near } else { 0 -% near }
+}
+
+const widths = [1, 3, 3, 7, 10, 15, 16, 30, 31, 32, 48, 50, 51, 62, 63]
+const odd_floats = [F64.nan(), F64.infinity(), -F64.infinity(), -0.0, 1e308, -1e200, 5e-324]
+
+fn any_float(bits: Int, rarity: Int, edit rng: Rng) -> F64 {
+  if rng.below(rarity) == 0 { return pick(odd_floats, edit rng) }
+  F64(any_integer(bits, edit rng)) / pick([1.0, 1.0, 2.0, 7.0], edit rng)
+}
+
+fn pick<T: Copy>(choices: [T], edit rng: Rng) -> T { choices[rng.below(choices.size)] }
+
+fn count_of(shape: [Int]) -> Int {
+  var count = 1
+  for extent in shape { count *= extent }
+  count
+}
+
+fn any_grid(kind: Kind, target: [Int], edit rng: Rng) -> Grid {
+  shape = if rng.below(2) == 0 {
+    copy target
+  } else {
+    target[rng.below(target.size + 1) / 2..].map(n => if rng.below(2) == 0 { n } else { 1 })
+  }
+
+  (count, bits) = (count_of(shape), pick(widths, edit rng))
+  cells: Stored = match kind {
+    :integer => narrowed(List.filled_by(count, _ => any_integer(bits, edit rng)), rng.below(9))
+    :float => {
+      rarity = pick([5, 300, 1 << 30], edit rng)
+      all = List.filled_by(count, _ => any_float(bits, rarity, edit rng))
+      if rng.below(2) == 0 { :floats(all) } else { :f32s(all.map(F32)) }
+    }
+    :boolean => :booleans(List.filled_by(count, _ => rng.below(bits + 1) > 0))
+  }
+
+  Grid { kind, shape, cells }
+}
+
+fn narrowed(take all: List<Int>, choice: Int) -> Stored {
+  match choice {
+    0 => :u8s(all.map(u8.wrap))
+    1 => :i8s(all.map(i8.wrap))
+    2 => :u16s(all.map(u16.wrap))
+    3 => :i16s(all.map(i16.wrap))
+    4 => :u32s(all.map(u32.wrap))
+    5 => :i32s(all.map(i32.wrap))
+    else => :wides(all)
+  }
+}
+
+fn Grid.value_at(self, position: [Int]) -> Value {
+  var at = 0
+  for axis, extent in @shape {
+    at = at * extent + position[position.size - @shape.size + axis] % extent
+  }
+
+  match @cells {
+    :wides(all) => :integer(all[at])
+    :u8s(all) => :integer(all[at])
+    :i8s(all) => :integer(all[at])
+    :u16s(all) => :integer(all[at])
+    :i16s(all) => :integer(all[at])
+    :u32s(all) => :integer(all[at])
+    :i32s(all) => :integer(all[at])
+    :floats(all) => :float(all[at])
+    :f32s(all) => :float(all[at])
+    :booleans(all) => :boolean(all[at])
+  }
+}
+
+fn inputs_of(grids: [Grid]) -> Inputs {
+  var inputs = Inputs()
+  for at, grid in grids {
+    match grid.cells {
+      :wides(all) => inputs.set("{at}", grid.shape, all)
+      :u8s(all) => inputs.set("{at}", grid.shape, all)
+      :i8s(all) => inputs.set("{at}", grid.shape, all)
+      :u16s(all) => inputs.set("{at}", grid.shape, all)
+      :i16s(all) => inputs.set("{at}", grid.shape, all)
+      :u32s(all) => inputs.set("{at}", grid.shape, all)
+      :i32s(all) => inputs.set("{at}", grid.shape, all)
+      :floats(all) => inputs.set("{at}", grid.shape, all)
+      :f32s(all) => inputs.set("{at}", grid.shape, all)
+      :booleans(all) => inputs.set("{at}", grid.shape, all)
+    }
+  }
+
+  inputs
+}
+
+const comparisons: List<Operation> = [:equal, :not_equal, :less, :at_most, :greater, :at_least]
+
+const arithmetic: List<Operation> = [
+  :add,
+  :subtract,
+  :multiply,
+  :divide,
+  :remainder,
+  :minimum,
+  :maximum,
+]
+
+type Draft { nodes: List<Node>, rng: Rng }
+
+fn Draft.add(edit self, kind: Kind, take action: Action) -> Size {
+  @nodes.push(Node { kind, action })
+  @nodes.size - 1
+}
+
+// It's usually a recent node, so that formulas are deep and share a lot.
+fn Draft.operand(edit self, kind: Kind) -> Size {
+  if @rng.below(4) > 0 {
+    for at, node in reverse @nodes {
+      if node.kind == kind and @rng.below(2) == 0 { return at }
+    }
+  }
+
+  bits = pick(widths, edit @rng)
+  @add(kind, :constant(match kind {
+    :integer => :integer(any_integer(bits, edit @rng))
+    :float => :float(any_float(bits, 12, edit @rng))
+    :boolean => :boolean(@rng.below(2) == 0)
+  }))
+}
+
+fn Draft.grow(edit self, kind: Kind) {
+  other = pick(Kind.all, edit @rng)
+  (operation, kinds): (Operation, List<Kind>) = match (kind, @rng.below(12)) {
+    (_, 0 | 1) => (:choose, [:boolean, kind, kind])
+    (:boolean, _) =>
+      (comparisons[@rng.below(if other is :boolean { 2 } else { 6 })], [other, other])
+    (_, 2) => (pick([Operation.negate, :absolute], edit @rng), [kind])
+    (:integer, 3) => (:to_integer, [:float])
+    (:integer, 4) => return @add_tested_division()
+    (:float, 3 | 4) => (:to_float, [:integer])
+    (:float, 5) => (:square_root, [:float])
+    else => (pick(arithmetic, edit @rng), [kind, kind])
+  }
+
+  operands = kinds.map(wanted => @operand(wanted))
+  _ = @add(kind, :apply(operation, operands))
+}
+
+// The test of the divisor may or may not rule out 0.
+fn Draft.add_tested_division(edit self) {
+  (dividend, divisor, other) = (@operand(:integer), @operand(:integer), @operand(:integer))
+  operation = pick([Operation.divide, :remainder], edit @rng)
+  var sides: List<Size> = [@add(:integer, :apply(operation, [dividend, divisor])), other]
+  number = @rng.below(3) - 1
+  var tested: List<Size> = [divisor, @add(:integer, :constant(:integer(number)))]
+  @rng.shuffle(edit sides)
+  @rng.shuffle(edit tested)
+  comparison = pick(comparisons, edit @rng)
+  condition = @add(:boolean, :apply(comparison, tested))
+  _ = @add(:integer, :apply(:choose, [condition] + sides))
+}
+
+// A fault is a value here, so each node of a cell is worked out once.
+fn plain_value(nodes: [Node], grids: [Grid], position: [Int], edit values: [Value]) -> Value {
+  for at, node in nodes {
+    values[at] = match node.action {
+      :input(grid) => grids[grid].value_at(position)
+      :constant(value) => value
+      :apply(:choose, operands) => match values[operands[0]] {
+        :boolean(holds) => values[operands[if holds { 1 } else { 2 }]]
+        else => values[operands[0]]
+      }
+      :apply(operation, operands) =>
+        applied(operation, values[operands[0]], values[operands[operands.size - 1]])
+    }
+  }
+
+  values[nodes.size - 1]
+}
+
+fn applied(operation: Operation, a: Value, b: Value) -> Value {
+  match (a, b) {
+    (:fault(_, _), _) => a
+    (_, :fault(_, _)) => b
+    (:integer(x), :integer(y)) => on_integers(operation, x, y)
+    (:float(x), :float(y)) => on_floats(operation, x, y)
+    (:boolean(x), :boolean(y)) => compared(operation, x, y)
+    else => panic("the operands have different kinds")
+  }
+}
+
+fn on_integers(operation: Operation, x: Int, y: Int) -> Value {
+  if y == 0 and operation is :divide | :remainder { return :fault(operation, :division_by_zero) }
+  answer: Int? = match operation {
+    :add => x.checked_add(y)
+    :subtract => x.checked_sub(y)
+    :multiply => x.checked_mul(y)
+    :divide => x.checked_div(y)
+    :remainder => x % y
+    :minimum => min(x, y)
+    :maximum => max(x, y)
+    :negate => x.checked_mul(-1)
+    :absolute => x.checked_mul(x.sign())
+    :to_float => return :float(F64(x))
+    else => return compared(operation, x, y)
+  }
+
+  if answer is some(n) { :integer(n) } else { :fault(operation, :overflow) }
+}
+
+fn on_floats(operation: Operation, x: F64, y: F64) -> Value {
+  answer = match operation {
+    :add => x + y
+    :subtract => x - y
+    :multiply => x * y
+    :divide => x / y
+    :remainder => x % y
+    :minimum => min(x, y)
+    :maximum => max(x, y)
+    :negate => -x
+    :absolute => x.abs()
+    :square_root => x.sqrt()
+    :to_integer if x.is_nan() => return :fault(operation, :invalid_value)
+    :to_integer => return :integer(x.trunc().to_int() else return :fault(operation, :overflow))
+    else => return compared(operation, x, y)
+  }
+
+  if answer.is_nan() and not x.is_nan() and not y.is_nan() {
+    :fault(operation, :invalid_value)
+  } else if not answer.is_finite() and x.is_finite() and y.is_finite() {
+    :fault(operation, if operation is :divide and y == 0.0 { :division_by_zero } else { :overflow })
+  } else {
+    :float(answer)
+  }
+}
+
+fn compared<T: Ordered>(operation: Operation, x: T, y: T) -> Value {
+  :boolean(match operation {
+    :less => x < y
+    :at_most => x <= y
+    :greater => x > y
+    :at_least => x >= y
+    :equal => x == y
+    :not_equal => x != y
+    else => panic("{operation} isn't a comparison")
+  })
+}
+
+type Built = integer(Formula<Int>) | float(Formula<F64>) | boolean(Formula<Bool>)
+
+fn built(nodes: [Node]) -> Built {
+  var made = List<Built>()
+  for node in nodes {
+    made.push(match (node.action, node.kind) {
+      (:input(at), :integer) => :integer(formulas.input<Int>("{at}"))
+      (:input(at), :float) => :float(formulas.input<F64>("{at}"))
+      (:input(at), :boolean) => :boolean(formulas.input<Bool>("{at}"))
+      (:constant(:integer(n)), _) => :integer(formulas.constant(n))
+      (:constant(:float(x)), _) => :float(formulas.constant(x))
+      (:constant(value), _) => :boolean(formulas.constant(value == :boolean(true)))
+      (:apply(operation, operands), _) => combined(operation, operands.map(at => made[at]))
+    })
+  }
+
+  made[made.size - 1]
+}
+
+fn combined(operation: Operation, operands: [Built]) -> Built {
+  match (operation, operands) {
+    (_, [:boolean(test), :integer(a), :integer(b)]) => :integer(formulas.choose(test, a, b))
+    (_, [:boolean(test), :float(a), :float(b)]) => :float(formulas.choose(test, a, b))
+    (_, [:boolean(test), :boolean(a), :boolean(b)]) => :boolean(formulas.choose(test, a, b))
+    (:equal, [:boolean(a), :boolean(b)]) => :boolean(a.equal_to(b))
+    (:not_equal, [:boolean(a), :boolean(b)]) => :boolean(a.not_equal_to(b))
+    (:to_float, [:integer(a)]) => :float(a.to_float())
+    (:to_integer, [:float(a)]) => :integer(a.to_int())
+    (:square_root, [:float(a)]) => :float(a.sqrt())
+    (:negate, [:integer(a)]) => :integer(a.negated())
+    (:negate, [:float(a)]) => :float(a.negated())
+    (:absolute, [:integer(a)]) => :integer(a.abs())
+    (:absolute, [:float(a)]) => :float(a.abs())
+    (_, [:integer(a), :integer(b)]) if comparisons.has(operation) => :boolean(test(operation, a, b))
+    (_, [:float(a), :float(b)]) if comparisons.has(operation) => :boolean(test(operation, a, b))
+    (_, [:integer(a), :integer(b)]) => :integer(calculation(operation, a, b))
+    (_, [:float(a), :float(b)]) => :float(calculation(operation, a, b))
+    else => panic("{operation} doesn't take these operands")
+  }
+}
+
+fn calculation<T: Numeric>(operation: Operation, a: Formula<T>, b: Formula<T>) -> Formula<T> {
+  match operation {
+    :add => a.plus(b)
+    :subtract => a.minus(b)
+    :multiply => a.times(b)
+    :divide => a.divided_by(b)
+    :remainder => a.remainder(b)
+    :minimum => a.min(b)
+    else => a.max(b)
+  }
+}
+
+fn test<T: Numeric>(operation: Operation, a: Formula<T>, b: Formula<T>) -> Formula<Bool> {
+  match operation {
+    :less => a.less_than(b)
+    :at_most => a.at_most(b)
+    :greater => a.greater_than(b)
+    :at_least => a.at_least(b)
+    :equal => a.equal_to(b)
+    else => a.not_equal_to(b)
+  }
+}
+
+fn position_of(shape: [Int], cell: Int) -> List<Int> {
+  List.filled_by(shape.size, axis => cell / count_of(shape[axis + 1..]) % shape[axis])
+}
+
+fn is_same(a: Value, b: Value) -> Bool {
+  if a is :float(x) and b is :float(y) { x.bits() == y.bits() } else { a == b }
+}
+
+// Whether the package gives these cells, or else the error of the first that's a fault.
+fn gives<T: Cell>(
+  formula: Formula<T>,
+  inputs: Inputs,
+  shape: [Int],
+  expected: [Value],
+  blank: T,
+  value_of: fn(T) -> Value,
+) -> Bool {
+  var out = List.filled(expected.size, blank)
+  formula.evaluate_into(inputs, shape, edit out) catch CellError(error) {
+    first = expected.find_where(value => value is :fault(_, _)) else return false
+    return expected[first] == :fault(error.operation, error.problem)
+      and error.position == position_of(shape, first)
+  }
+
+  out.size.all_below(at => is_same(value_of(out[at]), expected[at]))
+}
+
+// One bad cell would hide the others. So the bad ones are then left unchosen, and one is put back.
+fn agrees<T: Cell>(
+  formula: Formula<T>,
+  grids: [Grid],
+  shape: [Int],
+  plain: [Value],
+  blank: T,
+  value_of: fn(T) -> Value,
+) -> Bool {
+  if not gives(formula, inputs_of(grids), shape, plain, blank, value_of) { return false }
+  last_bad = plain.find_last_where(value => value is :fault(_, _)) else return true
+
+  masked = formulas.choose(formulas.input<Bool>("chosen"), formula, formulas.constant(blank))
+  [-1, last_bad].all(kept => {
+    chosen = List.filled_by(plain.size, at => at == kept or plain[at] is not :fault(_, _))
+    expected =
+      List.filled_by(plain.size, at => if chosen[at] { plain[at] } else { value_of(blank) })
+    var inputs = inputs_of(grids)
+    inputs.set("chosen", shape, chosen)
+    gives(masked, inputs, shape, expected, blank, value_of)
+  })
+}
+
+// Most are small. The others have shortcuts, several chunks, or room for a table of 16-bit keys.
+fn any_shape(edit rng: Rng) -> List<Int> {
+  most = match rng.below(100) {
+    0 => 1_200_000
+    1..=5 => 200_000
+    6..=35 => 20_000
+    else => 1500
+  }
+
+  var shape = List<Int>(), room = most
+  for _ in 0..rng.below(5) {
+    extent = min(room, pick([1, 2, 3, 7, 63, 64, 65, 100, 1023, 1025, 40_000], edit rng))
+    shape.push(extent)
+    room /= extent
+  }
+
+  shape.push(room - rng.below(room / 2 + 1) / 2)
+  rng.shuffle(edit shape)
+  shape
+}
+
+fn check(seed: Int) {
+  var rng = random.new(seed)
+  shape = any_shape(edit rng)
+  grids = List.filled_by(pick([1, 1, 2, 4, 7], edit rng), at => {
+    any_grid(if at == 0 { :integer } else { pick(Kind.all, edit rng) }, shape, edit rng)
+  })
+
+  steps = 1 + rng.below(pick([3, 10, 30, if count_of(shape) > 1500 { 30 } else { 400 }], edit rng))
+  kinds = Kind.all[..1 + rng.below(3)]
+  var draft = Draft { nodes: [], rng }
+  for at, grid in grids { _ = draft.add(grid.kind, :input(at)) }
+  for _ in 0..steps { draft.grow(pick(kinds, edit draft.rng)) }
+
+  var values = List.filled(draft.nodes.size, Value.integer(0)), position = shape.map(_ => 0)
+  plain = List.filled_by(count_of(shape), _ => {
+    value = plain_value(draft.nodes, grids, position, edit values)
+    for axis, extent in reverse shape {
+      position[axis] = (position[axis] + 1) % extent
+      if position[axis] > 0 { break }
+    }
+
+    value
+  })
+
+  is_right = match built(draft.nodes) {
+    :integer(formula) => agrees(formula, grids, shape, plain, -7, n => :integer(n))
+    :float(formula) => agrees(formula, grids, shape, plain, -7.5, x => :float(x))
+    :boolean(formula) => agrees(formula, grids, shape, plain, true, holds => :boolean(holds))
+  }
+
+  if not is_right { panic("seed {seed} is wrong, on {shape}: {draft.nodes}") }
+}
+
+fn main() {
+  numbers = Env.args().map(arg => arg.to_int() else panic("expected a first seed and a count"))
+  (first, count) = if numbers is [first_seed, seeds] { (first_seed, seeds) } else { (0, 2000) }
+  for seed in first..first + count { check(seed) }
+}

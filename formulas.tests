@@ -32,6 +32,15 @@ test "a formula with no inputs is one cell" {
   expect constant(-7).remainder(4).abs().negated().evaluate(Inputs()).cells == [-3]
 }
 
+test "a single value replaces what had its name, and has no axes" {
+  var inputs = Inputs()
+  inputs.set("gain", [2], [1, 2])
+  for gain in [3, 4] {
+    inputs.set_scalar("gain", gain)
+    expect input<Int>("gain").evaluate(inputs) == Array { shape: [], cells: [gain] }
+  }
+}
+
 test "an error names the first cell that has no answer" {
   var cells = List.filled(3000, 1), inputs = Inputs()
   cells[1700] = 0

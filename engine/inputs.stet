@@ -65,6 +65,7 @@ pub trait Element: Plain {
   const kind: Kind
   scalar(self) -> Scalar
   many(cells: [Self]) -> Cells
+    claim result.size() == cells.size
 }
 
 Int is Element {
@@ -141,7 +142,14 @@ pub fn Inputs.set<T: Element>(edit self, name: Str, shape: [Int], cells: [T]) fa
   from cells
   claim succeeds == shapes.has_cells(shape, cells.size)
   claim if succeeds {
-    @get(name) is some(input) and input.kind == T.kind and input.shape == shape
+    @get(name) is some(input)
+      and input.kind == T.kind
+      and input.shape == shape
+      and input.cells.size() == cells.size
+  }
+
+  claim every other: Text {
+    other == name or identical(@get(other), (old self).get(other))
   }
 
   claim if fails { identical(self, old self) }
@@ -152,6 +160,16 @@ pub fn Inputs.set<T: Element>(edit self, name: Str, shape: [Int], cells: [T]) fa
 
 // Gives a name to a single value, which fits any shape.
 pub fn Inputs.set_scalar<T: Element>(edit self, name: Str, value: T) {
+  claim @get(name) is some(input)
+    and input.kind == T.kind
+    and input.shape.is_empty()
+    and input.cells is :one(scalar)
+    and scalar == value.scalar()
+
+  claim every other: Text {
+    other == name or identical(@get(other), (old self).get(other))
+  }
+
   @arrays[name] = Input { kind: T.kind, shape: [], cells: :one(value.scalar()) }
 }
 

@@ -262,6 +262,20 @@ test "a long row that's computed in advance lines up from end to end" {
   expect out == row.map(n => Int(n) * 3).repeat(8)
 }
 
+test "an error in a long row is reported wherever it is, and only if it's chosen" {
+  (bad, dividend) = (each(0, 4095, 4096, 8999), each(6, 1 << 40))
+  row = List.filled_by(9000, at => u8(at != bad))
+  var inputs = Inputs(), out = List.filled(8 * row.size, -1)
+  inputs.set("row", [row.size], row)
+  inputs.set("is_chosen", [8, 1], [false, false, true, true, true, true, true, true])
+  ratio = choose(input<Bool>("is_chosen"), constant(dividend).divided_by(input<Int>("row")), 0)
+  expect ratio.evaluate_into(inputs, [8, row.size], edit out) fails CellError {
+    position: [2, at],
+    operation: :divide,
+    problem: :division_by_zero,
+  } and at == bad
+}
+
 test "a formula can have any number of constants, of each type" {
   var inputs = Inputs(), sum = input<Int>("a")
   inputs.set("a", [2], [u8(0), 1])

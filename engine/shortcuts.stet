@@ -213,6 +213,7 @@ fn compute(terms: [Term], shape: [Int], size: Size) -> Answers? {
 
 fn all_cells<T: Output>(program: Program, size: Size) -> List<T>? {
   claim if result is some(answers) { answers.size == size }
+  claim (result is none) == running.run failed Failure
 
   var cells = List.filled(size, T.blank)
   running.run(program, edit cells) catch Failure(_) { return none }
@@ -222,6 +223,7 @@ fn all_cells<T: Output>(program: Program, size: Size) -> List<T>? {
 // A program writes Ints, so they're narrowed a part at a time.
 fn all_narrows(program: Program, size: Size) -> List<i32>? {
   claim if result is some(answers) { answers.size == size }
+  claim (result is none) == running.run_into failed Failure
 
   var narrows = List.filled(size, i32(0)), wides = List.filled(min(size, 4096), 0)
   for start in 0..size by wides.size {

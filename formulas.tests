@@ -27,6 +27,19 @@ test "limits apply in order, even where they cross" {
   expect a.clamp(-(1 << 40), 1 << 40).evaluate(inputs).cells == [0, 7, 200]
 }
 
+// A column is read in advance, so that it gets 32-bit lanes if its cells allow.
+test "a single limit changes no number on its other side, even at the end of a lane's range" {
+  top = each((1 << 31) - 1, 1 << 31, Int.max_value())
+  ends = [-top, 0, top, -top - each(0, 1)]
+  var inputs = Inputs(), out = [0; 16]
+  inputs.set("column", [4, 1], ends)
+  a = input<Int>("column")
+  a.max(5).evaluate_into(inputs, [4, 4], edit out)
+  expect out == ends.flat_map(n => List.filled(4, max(n, 5)))
+  a.min(5).evaluate_into(inputs, [4, 4], edit out)
+  expect out == ends.flat_map(n => List.filled(4, min(n, 5)))
+}
+
 test "a formula with no inputs is one cell" {
   expect constant(7).evaluate(Inputs()) == Array { shape: [], cells: [7] }
   expect constant(-7).remainder(4).abs().negated().evaluate(Inputs()).cells == [-3]
@@ -187,6 +200,14 @@ test "a float becomes an integer only if it fits" {
     == [3.5]
 }
 
+test "arithmetic on an integer that was a float is exact, and reports its overflow" {
+  bits = each(31..63)
+  n = constant(F64(1 << bits)).to_int()
+  expect n.minus(1).evaluate(Inputs()).cells == [(1 << bits) - 1]
+  expect problem_of(n.times(1 << (63 - bits))) == :overflow
+  expect problem_of(n.negated().to_float().to_int().times(-(1 << (63 - bits)))) == :overflow
+}
+
 // Reads the cells as an array, and the last of them as a scalar.
 fn widened<T: Element, Wide: Cell>(cells: [T]) -> List<Wide> {
   var inputs = Inputs()
@@ -283,6 +304,7 @@ test "a formula can have any number of constants, of each type" {
   large = sum.plus(1 << 40).to_float().plus(0.5)
   expect choose(both(sum.less_than(5051), large.at_least(2.0)), large, -1.0).evaluate(inputs).cells
     == [F64((1 << 40) + 5050) + 0.5, -1.0]
+  expect either(sum.less_than(5051), large.less_than(2.0)).evaluate(inputs).cells == [true, false]
 }
 
 test "the spare lanes of a short last block never cause an error" {

@@ -325,6 +325,14 @@ test "a repeated subformula takes one step" {
   expect square.evaluate(inputs).cells == [16, 25]
 }
 
+test "a plan has a step for copying an input, unless that's a full-size grid of Ints or F64s" {
+  var inputs = Inputs()
+  inputs.set("wide", [2], [1.0, 2.0])
+  inputs.set("narrow", [2], [F32(1.0), 2.0])
+  expect input<F64>("wide").negated().plan(inputs).step_count == 1
+  expect input<F64>("narrow").negated().plan(inputs).step_count == 2
+}
+
 test "a plan for a trillion cells takes as few buffers as one for four" {
   side = each(2, 1 << 20)
   cells = List.filled(side, u8(1))

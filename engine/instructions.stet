@@ -151,6 +151,11 @@ fn Assembler.save(edit self, index: Size, buffer: Size) {
     and @buffers[buffer][Int(form)] == last.slot
     and @uses[index].slot == last.slot
 
+  // A planned buffer takes one slot for each form, however many values are saved in it.
+  claim if (old @buffers)[buffer][Int(@values[index].form)] is some(slot) {
+    @uses[index].slot == slot and @code.slots.size == old @code.slots.size
+  }
+
   form = @values[index].form
   slot = @buffers[buffer][Int(form)] else @add_slot(Slot { form, holds: none })
   @buffers[buffer][Int(form)] = slot

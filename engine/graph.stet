@@ -72,7 +72,11 @@ pub fn Graph.leaf(kind: Kind, take action: Action) -> Graph {
 }
 
 pub fn Graph.apply(kind: Kind, operation: Operation, take operands: List<Graph>) -> Graph {
-  claim not result.nodes.is_empty()
+  // The last node is the operation, which is what's evaluated.
+  claim result.nodes.last() is some(root)
+    and root.kind == kind
+    and root.action == :apply(operation)
+    and root.operands.size == (old operands).size
 
   // It reads just the inputs that its operands do.
   claim every name: Text {
@@ -98,7 +102,11 @@ pub fn Graph.apply(kind: Kind, operation: Operation, take operands: List<Graph>)
     roots.push(if at == largest { largest_root } else { graph.merge(operand) })
   }
 
-  _ = graph.share(Node { kind, action: :apply(operation), operands: roots })
+  root = graph.share(Node { kind, action: :apply(operation), operands: roots })
+  if root != graph.root() {
+    panic("no operand is large enough to hold the whole formula")
+  }
+
   graph
 }
 

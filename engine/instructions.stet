@@ -111,7 +111,7 @@ fn Assembler.follow(edit self, plan: Plan) {
 fn place_in_accumulator(value: Value, held: Size) -> Size? {
   operands = value.operands.all()
   if operands.first() == held { return 0 }
-  :computed(op) = value.source else return none
+  :computed(op) = value.source else panic("only a computed value has a step")
   if operands.get(1) == held and can_reverse(op) { 1 } else { none }
 }
 

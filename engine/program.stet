@@ -233,9 +233,9 @@ fn Builder.common_form(self, operands: [Size]) -> Form {
 
 // Has a term tested for a float's fault, if it may hide one.
 fn Builder.check(edit self, term: Size) {
-  if @known[term].may_hide_fault and @known[term].value is some(value) {
-    @values[value].needs_check = true
-  }
+  if not @known[term].may_hide_fault { return }
+  value = @known[term].value else panic("only a computed term can have a fault")
+  @values[value].needs_check = true
 }
 
 // Returns the value that has a term in this form, which is its own or else wide.

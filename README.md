@@ -49,13 +49,13 @@ Shapes have any number of axes, and stretch as in NumPy. They're lined up at the
 - An `InputError` is a missing input, one of the wrong type, or shapes that don't fit. Nothing has been written.
 - A `CellError` is an overflow, a division by zero or an invalid value. It names the operation and the first cell that has no answer, as a plain evaluation from left to right would. `evaluate_into` may have written part of its output.
 - An error on the unchosen side of `choose` is never reported, and nor is one in the second half of `both` or `either` where the first half decides.
-- With floats, it's an error to make an infinity from finite numbers, or a NaN from numbers that aren't NaN. One that's already in an input passes through, except in `to_int`.
+- With floats, it's an error to make an infinity from finite numbers, or a NaN from numbers that aren't NaN. A NaN that's already in an input passes through, except in `to_int`. So does an infinity, unless it makes a NaN, as it does times 0 or minus another infinity.
 
 ## Speed
 Each call plans its formula for the arrays that it's given, which takes about half a microsecond for a short one.
 - It works out each integer's range from the inputs' types, the constants and any small rows or columns. Where that allows, it uses 32-bit lanes and leaves out overflow checks. So supply narrow cells as they are.
 - On a large grid, a subformula of just rows, columns or numbers is computed once. A long one that reads just one grid of 8 or 16 bits is looked up in a table. Together these keep at most 1 MB.
-- A block that may have an error is run again, to learn whether the error counts. A division that's guarded by comparing its divisor with a number doesn't cause that.
+- A block that may have an error is run again, to learn whether the error counts. An integer division doesn't cause that if the nearest `choose` around it compares its divisor with a number, to rule out 0.
 
 bench/batch.stet applies nine formulas to 40 frames of 12 million cells, and one of them to 100,000 tiles of 64 by 64. That takes 2.4 s on four cores of a Xeon with AVX-512, or 3.0 s if it's built with `--no-avx512`. Most of the time is spent waiting for memory. These are milliseconds for each frame.
 
@@ -78,42 +78,51 @@ bench/main.stet compares other formulas with loops written by hand, and bench/un
 - The overflow test for a block of products whose operands have over 62 bits between them.
 - A block of integer divisions with an operand beyond 2^50. If the divisor is a single positive number, the limit is a quotient beyond 2^48.
 
+Two more things are slow:
+- A table is given up if any possible key has an error, and up to 32 are tried. A polynomial in `1 / (x + 1)` takes 7 ms on 530,000 i16 cells, and 0.7 ms on 500,000, where none is tried.
+- Using a formula twice copies it, so a loop that does that at each step takes quadratic time to build. Newton's method takes 0.1 s for 1000 steps, and 2 s for 4000.
+
 ## Memory
-Beside your inputs and output, a call keeps its plan, which depends on the formula and the number of axes, and a fixed allowance. That's at most 1 MB of subformulas and tables, 160 KB more while a table is built, and a few KB to share the output among the cores. Each core then has at most 256 KB for rows and 8 KB for each buffer.
+Beside your inputs and output, a call keeps its plan, which depends on the formula and the number of axes, and a fixed allowance. That's at most 1 MB of subformulas and tables, 160 KB more while a table is built, and a few KB to share the output among the cores. Each core then has at most 256 KB for rows and 8 KB for each slot.
+
+There are more slots than the buffers that `plan` counts. Each stretched input takes one or two, and constants take up to 64. A buffer takes one for each type that's saved in it, and a repeated subformula keeps its buffer until its last use. So a sum of 500 long rows takes 4 MB a core, though `plan` says 3 buffers. And a variance of n grids, written as a sum and a sum of squares, takes n + 3 buffers.
 
 ## What's proved, and what's tested
-The parts below are proved one at a time, for calls that return. No proof joins them, so **that a whole result or error matches a plain cell-by-cell evaluation is only tested**. Generated formulas, shapes, types of cell and extreme values are compared with a separate model, and test/large.stet checks four million cells on real vectors and threads.
+The parts below are proved one at a time, for calls that return. No proof joins them, so **that a whole result or error matches a plain cell-by-cell evaluation is only tested**. Generated formulas, shapes, types of cell and extreme values are compared with a separate model, and test/random_formulas.stet does the same for long formulas on real vectors and threads. test/large.stet checks four million cells there.
 
 **Accepting and refusing inputs**
 - Proved: `evaluate_into` fails with an `InputError` exactly when an input that the formula reads is missing, has the wrong type or doesn't stretch to the output's shape, or that shape isn't the output's size. The output is then unchanged.
-- Proved: `evaluate` and `plan` refuse inputs that don't fit. They accept those that do, unless the result has over 2^56 cells, and give the smallest shape that they fit. `set` accepts an array exactly when its shape has that many cells.
+- Proved: `evaluate` and `plan` refuse inputs that don't fit. They accept those that do, unless the result has over 2^56 cells, and give the smallest shape that they fit.
+- Proved: `set` accepts an array exactly when its shape has that many cells. It and `set_scalar` replace that name's type and shape, and leave the other names alone. That the cells are read as they were given is only tested.
 - Proved: two shapes are refused exactly when they have lined-up axes that differ, neither of which is 1. Otherwise both stretch to their combined shape.
 - Proved: each way of building a formula reads just the inputs that its operands do. That's stated for floats' methods and for conditions, whose code the other types share.
+- Checked on every call: a formula that's built ends in its new operation. That this is the one which the method names, with its operands in order, is only tested.
 
 **Exact integers**
 - Proved: an input's range holds all of its cells, and an operation's holds every answer for operands in theirs. Arithmetic is only put in 32-bit lanes, and a product's check is only dropped, where all such answers fit.
 - Proved: in a block of 32-bit or 64-bit lanes, `plus`, `minus`, `times`, `negated`, `abs`, and `min` and `max` of two blocks, are exact wherever the answer fits. In 64-bit lanes, the checked forms flag every overflow, which covers the 62-bit test for products.
 - Proved: dividing 32-bit lanes by a positive number is exact, by a shift or by its reciprocal. So is dividing by a varying divisor where an operand is beyond 2^50.
 - The other quick divisions are only proved exact given these facts, which are `tested claim`s. Dividing a 32-bit number by one of its factors as floats doesn't round. Floats that are built from their bits give the quotient and remainder of numbers within 2^50. An Int times a reciprocal rounds to the quotient, to one past it, or to a number beyond 2^48.
-- Only tested: that ranges are carried from term to term, through choices and tables too, and that each term gets the right instruction. So are loading and storing cells, comparisons, conversions and limits that are single numbers.
+- Only tested: that ranges are carried from term to term, through choices and tables too, that each term gets the right instruction, and that an instruction hands its operands to the right one of those loops. So are loading and storing cells, comparisons, conversions and limits that are single numbers.
 
 **Errors and conditions**
 - Proved: an instruction is flagged if any lane has a checked overflow, an unguarded integer division by zero or a float that doesn't fit `to_int`, or if it checks floats and finds a NaN or an infinity. The quick pass then writes no more blocks, and doesn't say that it finished.
-- Proved: in the careful pass, such a lane of integers gets a fault. A choice has its condition's fault, or else its chosen side's, and never the other side's. No other instruction drops an operand's fault, and checked arithmetic on two Ints makes none up.
+- Proved: in the careful pass, such a lane of integers gets a fault, supposing that a division's operands weren't swapped, which is only tested. A choice has its condition's fault, or else its chosen side's, and never the other side's. No other instruction drops an operand's fault, and checked arithmetic on two Ints makes none up.
 - Proved: a division is only taken as guarded if a plain evaluation never reaches it with a divisor of 0. That supposes that each term comes after its operands, which is proved as a formula is built, and only tested from there. A guard never excuses an overflow.
 - Only tested: all float arithmetic and its errors, including where its checks go. So are that the other instructions make no fault up, that a flagged block is run again, and that the first error is the one reported.
 
 **Stretching and shortcuts**
 - Proved: a copy of any run of stretched cells takes each from the place that it lines up with, for any number of axes.
 - Proved: a table has a key for every cell of 8 or 16 bits, and a cell looks up the answer in its own key's place.
+- Proved: the run that computes a table, or a subformula in advance, gives no answers if any part of it reports an error.
 - Only tested: that each block reads the right part of such a copy, that chunks cover the output, and that the answers in tables and in subformulas computed in advance are right.
 
 **Sharing and buffers**
-- Proved: a formula never holds the same node twice, and a plan computes no node twice. Each operand is computed before it's read, and no step takes its buffer until after that. A slot that values are saved to serves just one of those buffers, and never has a constant or an input.
-- Only tested: that the instructions follow the plan, saving each value that's needed and reading the right slots in the right order. So is that few buffers are used, and that the number that `plan` gives doesn't depend on the grid's size.
+- Proved: a formula never holds the same node twice, and a plan computes no node twice. Each operand is computed before it's read, and no step takes its buffer until after that. A slot that values are saved to serves just one of those buffers, and never has a constant or an input. A buffer uses its slot again for each value of the same type.
+- Only tested: that the instructions follow the plan, saving each value that's needed and reading the right slots in the right order. So is that a chain or a tree takes few buffers, and that the number that `plan` gives doesn't depend on the grid's size.
 
 **Memory**
-- Proved: the limits above on the cells in subformulas and tables, on those in a core's rows and buffers, and on the list of chunks.
-- Only tested: the memory for building a table, and that nothing else grows with the grid. test/memory.stet evaluates up to 144 million cells under a limit on the heap, on one core, and formulas with more rows and tables than there's room for.
+- Proved: the limits above on the cells in subformulas and tables, on the total in a core's rows and slots, and on the list of chunks.
+- Only tested: how many slots there are, the memory for building a table, and that nothing else grows with the grid. test/memory.stet evaluates up to 144 million cells under a limit on the heap, on one core, and formulas with more rows and tables than there's room for.
 
 Indexes inside the engine are checked at run time.

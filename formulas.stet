@@ -38,7 +38,8 @@ pub data Array<T: Plain> { shape: List<Int>, cells: List<T> }
 
 // The result's shape, and the steps and buffers that a block of cells takes in the formula as it's
 // written. A step is an operation, or the copying of an input that isn't a full-size grid of Ints
-// or F64s. An evaluation may skip or merge some of them.
+// or F64s. An evaluation may skip or merge some of them, and keeps more buffers for constants and
+// stretched inputs.
 pub data Plan { shape: List<Int>, cell_count: Size, step_count: Size, buffer_count: Size }
 
 // A formula whose cells are of type T. It's an ordinary value, which can be kept, used in other

@@ -118,8 +118,20 @@ fn run_into(
   edit floats: [F64],
   edit booleans: [Bool],
 ) fails Failure {
+  var slots = Slots(program, start, integers.size + floats.size + booleans.size)
+  run_with(program, start, edit slots, edit integers, edit floats, edit booleans)
+}
+
+// The slots have to be at the cell `start`.
+pub fn run_with(
+  program: Program,
+  start: Size,
+  edit slots: Slots,
+  edit integers: [Int],
+  edit floats: [F64],
+  edit booleans: [Bool],
+) fails Failure {
   size = integers.size + floats.size + booleans.size
-  var slots = Slots(program, start, size)
   var at = 0, careful_size = block_size
   while at < size {
     end = if slots.has_spans() { min(at + span_size, size) } else { size }

@@ -75,6 +75,13 @@ pub fn Slots.new(program: Program, start: Size, size: Size) -> Slots {
 
 pub fn Slots.has_spans(self) -> Bool { @windows.any(window => not window.is_cycle) }
 
+// Moves on, or back, to any cell of the output. The slots have to have been made from its cell 0.
+pub fn Slots.seek(edit self, cell: Size) {
+  for window in @windows {
+    @offsets[window.slot] = window.base + if window.is_cycle { cell % window.size } else { 0 }
+  }
+}
+
 // Readies the slots for a span of the output.
 pub fn Slots.start_span(edit self, program: Program, start: Size, size: Size) {
   for at in 0..@windows.size {

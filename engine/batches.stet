@@ -1,0 +1,85 @@
+// Cuts a summary's grid into batches. A batch is a few thousand cells that lie together, and has as
+// many of them from each of its groups. It takes the whole of the innermost axes, some indexes of
+// the next, and one index of each of the rest.
+//
+// A strip is a run of the result's groups. Its layers are the batches that have its cells, in the
+// grid's order. So a strip can be summarized from start to finish in a fixed amount of memory.
+
+pub const batch_size = 4096
+
+// A batch takes `step` indexes of the axis, or else those that are left. Each is `stride` cells on.
+data Axis { extent: Size where it > 0, step: Size where it > 0, stride: Size }
+
+// Either the axes that the result keeps, whose parts are the strips, or those that are summarized,
+// whose parts are the layers. An item is a position along just those axes.
+pub type Side {
+  // These go from the innermost outward.
+  axes: List<Axis> = [],
+  // How far into a batch each of a part's items is. A short part has just the first of them.
+  pub readonly offsets: List<u16> = [0],
+  pub readonly part_count: Size = 1,
+  pub readonly item_count: Size = 1,
+}
+
+// The `size` items from `first` on, in row-major order. The first is `start` cells into the grid.
+pub data Part { first: Size, size: Size, start: Size }
+
+pub data Layout { strips: Side, layers: Side }
+
+// The `size` cells from `start` on. Each is at one of the `groups` offsets plus one of the
+// `members` offsets.
+pub data Batch { start: Size, size: Size, groups: [u16], members: [u16] }
+
+// The grid has to have a cell. The result's extent is 1 along each axis that's summarized.
+pub fn Layout.new(grid: [Int], result_shape: [Int], most_cells: Size = batch_size) -> Layout {
+  require 0 < most_cells <= batch_size
+
+  var strips = Side {}, layers = Side {}, stride: Size = 1
+  for at, extent in reverse grid {
+    if extent == 1 { continue }
+
+    // The steps are evened out, so that the last batch along an axis is seldom a tiny one.
+    step = extent.ceil_div(extent.ceil_div(max(most_cells / stride, 1)))
+    edit side = if result_shape[at] == 1 { layers } else { strips }
+    side.add(Axis { extent, step, stride })
+    stride *= extent
+  }
+
+  Layout { strips, layers }
+}
+
+fn Side.add(edit self, outer: Axis) {
+  inner_count = @offsets.size
+  @offsets.grow_to(inner_count * outer.step, 0)
+  for at in inner_count..@offsets.size {
+    @offsets[at] = @offsets[at - inner_count] + u16(outer.stride)
+  }
+
+  @axes.push(outer)
+  @part_count *= outer.extent.ceil_div(outer.step)
+  @item_count *= outer.extent
+}
+
+pub fn Side.part(self, number: Size) -> Part {
+  var part = Part { first: 0, size: 1, start: 0 }, rest = number, within = 1
+  for axis in @axes {
+    steps = axis.extent.ceil_div(axis.step)
+    index = rest % steps * axis.step
+    part.first += index * within
+    part.size *= min(axis.step, axis.extent - index)
+    part.start += index * axis.stride
+    (rest, within) = (rest / steps, within * axis.extent)
+  }
+
+  part
+}
+
+pub fn Layout.batch(self, strip: Part, layer_number: Size) -> Batch {
+  layer = @layers.part(layer_number)
+  Batch {
+    start: strip.start + layer.start,
+    size: strip.size * layer.size,
+    groups: @strips.offsets[..strip.size],
+    members: @layers.offsets[..layer.size],
+  }
+}

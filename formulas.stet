@@ -7,12 +7,12 @@
 
 pub module
 
-part proofs/formulas
+part summaries, proofs/formulas
 
 import ./engine/faults
 import ./engine/graph { Graph }
 import ./engine/inputs as named { Element }
-import ./engine/running { Output }
+import ./engine/running { Failure, Output }
 import ./engine/shapes
 import ./engine/shortcuts
 import ./engine/terms
@@ -284,8 +284,10 @@ fn Formula.compute(self, inputs: Inputs, shape: [Int], edit cells: [T]) fails Ce
   if cells.is_empty() { return }
 
   bound = terms.bind(@graph.nodes, inputs)
-  shortcuts.run(bound, shape, edit cells) catch failure {
-    (operation, problem) = faults.decode(failure.fault)
-    fail CellError { position: shapes.position(shape, failure.cell), operation, problem }
-  }
+  shortcuts.run(bound, shape, edit cells) catch failure { fail cell_error(shape, failure) }
+}
+
+fn cell_error(shape: [Int], failure: Failure) -> CellError {
+  (operation, problem) = faults.decode(failure.fault)
+  CellError { position: shapes.position(shape, failure.cell), operation, problem }
 }

@@ -11,6 +11,8 @@ pub type InputError =
   | wrong_type(name: Text, expected: Kind, found: Kind)
   | clash(name: Text, shape: List<Int>, others: List<Int>)
   | wrong_output(shape: List<Int>, output: List<Int>)
+  | bad_axis(axis: Int, shape: List<Int>)
+  | repeated_axis(axis: Int)
 
 InputError is Shown {
   fn text(self) -> Text {
@@ -23,6 +25,8 @@ InputError is Shown {
         "{name} has {found.name} cells, but is used as {expected.name}"
       :clash(name, shape, others) => "{name} has the shape {shape}, which doesn't fit {others}"
       :wrong_output(shape, output) => "a result of shape {shape} doesn't fit an output of {output}"
+      :bad_axis(axis, shape) => "a grid of shape {shape} has no axis {axis}"
+      :repeated_axis(axis) => "the axis {axis} is named twice"
     }
   }
 }

@@ -54,11 +54,21 @@ pub fn run<T: Output>(terms: [Term], shape: [Int], edit out: [T]) fails Failure 
         streams.prefetch_start(grid.cells)
       }
     }
-
-    return running.run(Program(terms, shape), edit out)
   }
 
-  shortcuts = find(terms, shape, out.size)
+  with_program(terms, shape, out.size, program => running.run(program, edit out))
+}
+
+// Calls `use` with the formula's program, which borrows its shortcuts.
+pub inline fn with_program<R: Owned, E>(
+  terms: [Term],
+  shape: [Int],
+  cell_count: Size,
+  use: fn(Program) -> R fails E,
+) -> R fails E {
+  if cell_count < least_cells { return use(Program(terms, shape)) }
+
+  shortcuts = find(terms, shape, cell_count)
   var shortened = copy terms
   for shortcut in shortcuts {
     answers = shortcut.answers.cells()
@@ -73,7 +83,7 @@ pub fn run<T: Output>(terms: [Term], shape: [Int], edit out: [T]) fails Failure 
     }
   }
 
-  running.run(Program(bound.subformula(shortened, terms.size - 1), shape), edit out)
+  use(Program(bound.subformula(shortened, terms.size - 1), shape))
 }
 
 fn find(terms: [Term], shape: [Int], cell_count: Size) -> List<Shortcut> {

@@ -1,0 +1,72 @@
+// What's kept of a strip while its batches are added, and the answers that it gives at the end.
+
+import cpu/simd512
+import ./batches { Batch }
+import ./faults { Problem }
+import ./totals { IntegerSums, Totals }
+
+pub type Statistic = sum
+
+// A group that has no answer.
+pub data BadGroup { group: Size, problem: Problem }
+
+// Room for a batch's cells.
+pub data Buffers { integers: List<Int> }
+
+pub fn Buffers.new(size: Size) -> Buffers { Buffers { integers: List.filled(size, 0) } }
+
+pub type Tally { sums: IntegerSums }
+
+pub fn Tally.new() -> Tally { Tally { sums: IntegerSums() } }
+
+pub fn Tally.reset(edit self, group_count: Size) { @sums.reset(group_count) }
+
+pub simd fn Tally.add(edit self, batch: Batch, cells: Buffers, edit spare: Buffers) {
+  simd512.enable()
+
+  add_batch(edit @sums, batch, cells.integers, edit spare.integers)
+}
+
+// A batch is a table of groups by members. Going along its longer side keeps the vectors full,
+// however short the grid's own rows are.
+inline fn add_batch<T: Totals>(
+  edit totals: T,
+  batch: Batch,
+  cells: [T.Cell],
+  edit spare: [T.Cell],
+) {
+  if batch.groups.size >= batch.members.size {
+    for member in batch.members {
+      with_line(cells[member..], batch.groups, edit spare, line => totals.add_each(line))
+    }
+  } else {
+    for at, group in batch.groups {
+      with_line(cells[group..], batch.members, edit spare, line => totals.add_all(at, line))
+    }
+  }
+}
+
+// Calls `use` with the cells at these rising offsets. They're copied if they don't lie together.
+inline fn with_line<T: Plain>(cells: [T], offsets: [u16], edit spare: [T], use: fn([T])) {
+  if offsets[offsets.size - 1] == offsets.size - 1 { return use(cells[..offsets.size]) }
+
+  edit picked = spare[..offsets.size]
+  for at, offset in offsets { picked[at] = cells[offset] }
+  use(picked)
+}
+
+// A type that a summary's cells can have.
+pub trait Answer: Plain {
+  // Writes an answer for each group, and returns the first that has none.
+  write(tally: Tally, edit out: [Self]) -> BadGroup? uses nothing
+}
+
+pub Int is Answer {
+  fn write(tally: Tally, edit out: [Int]) -> BadGroup? { tally.write_integers(edit out) }
+}
+
+simd fn Tally.write_integers(self, edit out: [Int]) -> BadGroup? {
+  simd512.enable()
+
+  BadGroup { group: try @sums.write(edit out), problem: :overflow }
+}

@@ -1,0 +1,80 @@
+// Summarizes a formula, whole or along axes, without making its full-size result.
+//
+// Its program is made as for any other call. Then `batches` cuts up the grid, `summarizing` runs
+// each batch, and `tallies` adds its cells to their groups' `totals`.
+
+part of formulas
+
+import ./engine/axes
+import ./engine/batches { Layout }
+import ./engine/summarizing
+import ./engine/tallies { Answer }
+
+pub type Axes = axes.Axes
+pub type Statistic = tallies.Statistic
+
+// The first group that has no answer, when every cell has one. `position` is in the result.
+pub data GroupError { position: List<Int>, statistic: Statistic, problem: Problem }
+
+GroupError is Shown {
+  fn text(self) -> Text {
+    "{@problem.name.replace("_", " ")} in {@statistic.name}, at the result's cell {@position}"
+  }
+}
+
+// A summary whose cells are of type T. Like a formula, it can be kept and evaluated on any inputs.
+pub type Summary<T: Numeric + Answer> { graph: Graph, statistic: Statistic, axes: Axes }
+
+// It only overflows if the true total doesn't fit.
+pub fn Formula.sum<T: Numeric + Answer>(take self, take along: Axes) -> Summary<T> {
+  Summary { graph: @graph, statistic: :sum, axes: along }
+}
+
+pub fn Summary.evaluate(self, inputs: Inputs) -> Array<T>
+    fails InputError | CellError | GroupError {
+  grid = named.common_shape(inputs, @graph.nodes)
+  (cell_count, shape) = (named.count_cells(grid), @axes.result_shape(grid))
+  var cells = List.filled(named.count_cells(shape), T.blank)
+  @compute(inputs, grid, cell_count, shape, edit cells)
+  Array { shape, cells }
+}
+
+// `shape` has to be exactly the result's. An InputError leaves `cells` untouched, while another
+// error may leave them partly written.
+pub fn Summary.evaluate_into(self, inputs: Inputs, shape: [Int], edit cells: [T])
+    fails InputError | CellError | GroupError {
+  claim if fails InputError(_) { identical(cells, old cells) }
+
+  named.check_size(shape, cells.size)
+  grid = named.common_shape(inputs, @graph.nodes)
+  (cell_count, own_shape) = (named.count_cells(grid), @axes.result_shape(grid))
+  if own_shape != shape { fail InputError.wrong_output(own_shape, shape) }
+  @compute(inputs, grid, cell_count, shape, edit cells)
+}
+
+// The grid has `cell_count` cells, and `shape` is that of `cells`.
+fn Summary.compute(
+  self,
+  inputs: Inputs,
+  grid: [Int],
+  cell_count: Size,
+  shape: [Int],
+  edit cells: [T],
+) fails CellError | GroupError {
+  if cell_count == 0 { return cells.fill(T.blank) }
+
+  bound = terms.bind(@graph.nodes, inputs)
+  trouble = shortcuts.with_program(bound, grid, cell_count, program => {
+    summarizing.run(program, Layout(grid, shape), edit cells)
+  })
+
+  match trouble {
+    none => {}
+    some(:in_cell(failure)) => fail cell_error(grid, failure)
+    some(:in_group(bad)) => fail GroupError {
+      position: shapes.position(shape, bad.group),
+      statistic: @statistic,
+      problem: bad.problem,
+    }
+  }
+}

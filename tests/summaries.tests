@@ -1,0 +1,152 @@
+import formulas { Array, CellError, Formula, GroupError, InputError, Inputs, constant, input }
+
+const most = Int.max_value()
+const least = Int.min_value()
+
+const frame: List<Int> = [10, 50, 900, 0, 20, 30]
+const gains: List<Int> = [1, 0, 2]
+
+fn frame_and_gains() -> Inputs {
+  var inputs = Inputs()
+  inputs.set("x", [2, 3], frame)
+  inputs.set("gain", [3], gains)
+  inputs
+}
+
+fn only_x<T: formulas.Cell>(shape: [Int], cells: [T]) -> Inputs {
+  from cells
+
+  var inputs = Inputs()
+  inputs.set("x", shape, cells)
+  inputs
+}
+
+fn x() -> Formula<Int> { input<Int>("x") }
+fn gain() -> Formula<Int> { input<Int>("gain") }
+fn signal() -> Formula<Int> { x().minus(5).clamp(0, 100).times(gain()) }
+
+test "a sum keeps its axes, with an extent of 1" {
+  inputs = frame_and_gains()
+  expect signal().sum(:all).evaluate(inputs) == Array { shape: [1, 1], cells: [255] }
+  expect signal().sum(:along([1, 0])).evaluate(inputs) == Array { shape: [1, 1], cells: [255] }
+  expect signal().sum(:along([0])).evaluate(inputs) == Array { shape: [1, 3], cells: [5, 0, 250] }
+  expect signal().sum(:along([1])).evaluate(inputs) == Array { shape: [2, 1], cells: [205, 50] }
+  expect signal().sum(:along([])).evaluate(inputs) == signal().evaluate(inputs)
+  expect constant(4).sum(:all).evaluate(inputs) == Array { shape: [], cells: [4] }
+}
+
+test "a summary stretches back as an input" {
+  totals = x().sum(:along([1])).evaluate(frame_and_gains())
+  var inputs = frame_and_gains()
+  inputs.set("total", totals.shape, totals.cells)
+  expect input<Int>("total").minus(x()).evaluate(inputs).cells == [950, 910, 60, 50, 30, 20]
+}
+
+test "a sum replaces what was in an array of her own" {
+  var out = [9, 9, 9]
+  signal().sum(:along([0])).evaluate_into(frame_and_gains(), [1, 3], edit out)
+  expect out == [5, 0, 250]
+}
+
+test "an integer sum only overflows if its true total does" {
+  expect x().sum(:all).evaluate(only_x([3], [most, most, -most])).cells == [most]
+  expect x().sum(:all).evaluate(only_x([4], [least, least, most, 1])).cells == [least]
+  expect x().sum(:all).evaluate(only_x([2], [least, -1])) fails GroupError {
+    problem: :overflow,
+    ..,
+  }
+
+  // This total wraps all the way around, to 0.
+  expect x().sum(:all).evaluate(only_x([2], [least, least])) fails GroupError { .. }
+
+  cells = [most, most, -most, most, 1, 0]
+  expect x().sum(:along([1])).evaluate(only_x([2, 3], cells)) fails GroupError {
+    position: [1, 0],
+    statistic: :sum,
+    problem: :overflow,
+  }
+}
+
+test "a cell's error comes before a group's" {
+  var inputs = Inputs()
+  inputs.set("a", [3, 2], [most, 1, 1, 1, 1, 1])
+  inputs.set("b", [3, 2], [1, 1, 1, 0, 0, 1])
+  expect input<Int>("a")
+    .divided_by(input<Int>("b"))
+    .sum(:along([0]))
+    .evaluate(inputs) fails CellError {
+      position: [1, 1],
+      operation: :divide,
+      problem: :division_by_zero,
+    }
+}
+
+// These rows are too long to be summarized in one go.
+test "the first bad cell is the grid's first, whichever group it's in" {
+  var cells = List.filled(2 * 9000, 1)
+  (cells[0], cells[8999], cells[9000 + 4000]) = (most, least, least)
+  expect x().abs().sum(:along([0])).evaluate(only_x([2, 9000], cells)) fails CellError {
+    position: [0, 8999],
+    operation: :absolute,
+    problem: :overflow,
+  }
+}
+
+test "the first bad group is the result's first" {
+  var cells = List.filled(2 * 9000, 1)
+  (cells[8999], cells[9000 + 4000], cells[9000 + 4001]) = (most, most, most)
+  expect x().sum(:along([0])).evaluate(only_x([2, 9000], cells)) fails GroupError {
+    position: [0, 4000],
+    ..,
+  }
+}
+
+test "an empty grid has empty groups, or none" {
+  nothing = List<Int>()
+  inputs = only_x([0, 3], nothing)
+  expect x().sum(:along([0])).evaluate(inputs) == Array { shape: [1, 3], cells: [0, 0, 0] }
+  expect x().sum(:along([1])).evaluate(inputs) == Array { shape: [0, 1], cells: [] }
+
+  var out = [9, 9, 9]
+  x().divided_by(0).sum(:along([0])).evaluate_into(inputs, [1, 3], edit out)
+  expect out == [0, 0, 0]
+}
+
+test "bad axes and a wrong output are refused before anything is written" {
+  nothing = List<Int>()
+  inputs = if each(false, true) { only_x([0, 3], nothing) } else { frame_and_gains() }
+  var out = [9, 9, 9]
+  expect x().sum(:along([2])).evaluate(inputs) fails InputError.bad_axis(2, _)
+  expect x().sum(:along([-1])).evaluate(inputs) fails InputError.bad_axis(-1, _)
+  expect x()
+    .sum(:along([0, 0]))
+    .evaluate_into(inputs, [1, 3], edit out) fails InputError.repeated_axis(0)
+
+  sum = x().sum(:along([0]))
+  expect sum.evaluate_into(inputs, [3], edit out) fails InputError.wrong_output([1, 3], [3])
+  expect sum.evaluate_into(inputs, [1, 3], edit out[..2]) fails InputError.wrong_size(_, 2)
+  expect x().sum(:all).evaluate_into(inputs, [1, 3], edit out) fails InputError.wrong_output(_, _)
+  expect out == [9, 9, 9]
+}
+
+test "a grid or a result with too many cells to count is refused" {
+  nothing = List<Int>()
+  expect x()
+    .sum(:along([0]))
+    .evaluate(only_x([0, 1 << 40, 1 << 40], nothing)) fails InputError.bad_shape(_)
+
+  var inputs = Inputs(), total = constant(0)
+  for axis in 0..57 {
+    inputs.set("{axis}", [2] + List.filled(axis, 1), gains[..2])
+    total = total.plus(input<Int>("{axis}"))
+  }
+
+  expect total.sum(:all).evaluate(inputs) fails InputError.bad_shape(_)
+}
+
+test "errors say what went wrong" {
+  error = GroupError { position: [1, 0], statistic: :sum, problem: :overflow }
+  expect "{error}" == "overflow in sum, at the result's cell [1, 0]"
+  expect "{InputError.bad_axis(2, [0, 3])}" == "a grid of shape [0, 3] has no axis 2"
+  expect "{InputError.repeated_axis(0)}" == "the axis 0 is named twice"
+}

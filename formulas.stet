@@ -51,7 +51,7 @@ pub type Formula<T: Cell> { graph: Graph }
 pub trait Cell: Element + Output {}
 
 // A type of cell that has arithmetic.
-pub trait Numeric: Cell {}
+pub trait Numeric: Cell + Answer {}
 
 // A type of cell that has fractions.
 pub trait Real: Numeric {}

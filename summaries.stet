@@ -23,10 +23,11 @@ GroupError is Shown {
 }
 
 // A summary whose cells are of type T. Like a formula, it can be kept and evaluated on any inputs.
-pub type Summary<T: Numeric + Answer> { graph: Graph, statistic: Statistic, axes: Axes }
+pub type Summary<T: Numeric> { graph: Graph, statistic: Statistic, axes: Axes }
 
-// It only overflows if the true total doesn't fit.
-pub fn Formula.sum<T: Numeric + Answer>(take self, take along: Axes) -> Summary<T> {
+// A sum of integers only overflows if its true total doesn't fit. One of floats is within 10^-12
+// times the sum of their magnitudes.
+pub fn Formula.sum<T: Numeric>(take self, take along: Axes) -> Summary<T> {
   Summary { graph: @graph, statistic: :sum, axes: along }
 }
 

@@ -4,7 +4,8 @@ import ./batches { Layout, Part }
 import ./program { Program }
 import ./running { Failure }
 import ./slots { Slots }
-import ./tallies { Answer, BadGroup, Buffers, Tally }
+import ./tallies { Answer, Buffers, Tally }
+import ./totals { BadGroup }
 
 pub type Trouble = in_cell(Failure) | in_group(BadGroup)
 
@@ -21,7 +22,7 @@ fn earlier(a: Trouble?, b: Trouble?) -> Trouble? {
 // Returns the error to report, if there is one. `out` has a cell for each of the layout's groups.
 pub fn run<T: Answer>(program: Program, layout: Layout, edit out: [T]) -> Trouble? {
   var reader = Reader(program, layout, layout.strips.item_count * layout.layers.item_count)
-  var tally = Tally(), found: Trouble? = none
+  var tally = Tally(program.form), found: Trouble? = none
   for number in 0..layout.strips.part_count {
     strip = layout.strips.part(number)
 
@@ -54,7 +55,13 @@ type Reader {
 fn Reader.new(program: Program, layout: Layout, cell_count: Size) -> Reader {
   size = layout.strips.offsets.size * layout.layers.offsets.size
   slots = Slots(program, 0, max(cell_count, size))
-  Reader { program, layout, slots, cells: Buffers(size), spare: Buffers(size) }
+  Reader {
+    program,
+    layout,
+    slots,
+    cells: Buffers(program.form, size),
+    spare: Buffers(program.form, size),
+  }
 }
 
 // Replaces the tally with one of a strip's layers `from..to`.
@@ -63,14 +70,14 @@ fn Reader.add_layers(edit self, strip: Part, from: Size, to: Size, edit tally: T
   tally.reset(strip.size)
   for layer in from..to {
     batch = @layout.batch(strip, layer)
-    var floats = List<F64>(), booleans = List<Bool>()
+    var booleans = List<Bool>()
     @slots.seek(batch.start)
     running.run_with(
       @program,
       batch.start,
       edit @slots,
-      edit @cells.integers[..batch.size],
-      edit floats,
+      edit @cells.integers.first_items(batch.size),
+      edit @cells.floats.first_items(batch.size),
       edit booleans,
     )
     tally.add(batch, @cells, edit @spare)

@@ -2,29 +2,45 @@
 
 import cpu/simd512
 import ./batches { Batch }
-import ./faults { Problem }
-import ./totals { IntegerSums, Totals }
+import ./instructions { Form }
+import ./totals { BadGroup, FloatSums, IntegerSums, Totals }
 
 pub type Statistic = sum
 
-// A group that has no answer.
-pub data BadGroup { group: Size, problem: Problem }
+// Room for a batch's cells. Only the list for their form has any.
+pub data Buffers { integers: List<Int>, floats: List<F64> }
 
-// Room for a batch's cells.
-pub data Buffers { integers: List<Int> }
+pub fn Buffers.new(form: Form, size: Size) -> Buffers {
+  Buffers {
+    integers: List.filled(if form is :narrow | :wide { size } else { 0 }, 0),
+    floats: List.filled(if form is :float { size } else { 0 }, 0.0),
+  }
+}
 
-pub fn Buffers.new(size: Size) -> Buffers { Buffers { integers: List.filled(size, 0) } }
+type Running = integer_sums(IntegerSums) | float_sums(FloatSums)
 
-pub type Tally { sums: IntegerSums }
+pub type Tally { running: Running }
 
-pub fn Tally.new() -> Tally { Tally { sums: IntegerSums() } }
+pub fn Tally.new(form: Form) -> Tally {
+  Tally {
+    running: if form is :float { :float_sums(FloatSums()) } else { :integer_sums(IntegerSums()) },
+  }
+}
 
-pub fn Tally.reset(edit self, group_count: Size) { @sums.reset(group_count) }
+pub fn Tally.reset(edit self, group_count: Size) {
+  match edit @running {
+    :integer_sums(sums) => sums.reset(group_count)
+    :float_sums(sums) => sums.reset(group_count)
+  }
+}
 
 pub simd fn Tally.add(edit self, batch: Batch, cells: Buffers, edit spare: Buffers) {
   simd512.enable()
 
-  add_batch(edit @sums, batch, cells.integers, edit spare.integers)
+  match edit @running {
+    :integer_sums(sums) => add_batch(edit sums, batch, cells.integers, edit spare.integers)
+    :float_sums(sums) => add_batch(edit sums, batch, cells.floats, edit spare.floats)
+  }
 }
 
 // A batch is a table of groups by members. Going along its longer side keeps the vectors full,
@@ -65,8 +81,24 @@ pub Int is Answer {
   fn write(tally: Tally, edit out: [Int]) -> BadGroup? { tally.write_integers(edit out) }
 }
 
+pub F64 is Answer {
+  fn write(tally: Tally, edit out: [F64]) -> BadGroup? { tally.write_floats(edit out) }
+}
+
 simd fn Tally.write_integers(self, edit out: [Int]) -> BadGroup? {
   simd512.enable()
 
-  BadGroup { group: try @sums.write(edit out), problem: :overflow }
+  match @running {
+    :integer_sums(sums) => sums.write(edit out)
+    else => panic("these totals don't give integers")
+  }
+}
+
+simd fn Tally.write_floats(self, edit out: [F64]) -> BadGroup? {
+  simd512.enable()
+
+  match @running {
+    :float_sums(sums) => sums.write(edit out)
+    else => panic("these totals don't give floats")
+  }
 }

@@ -2,6 +2,7 @@
 // item for each group, so that neighboring groups can share a vector.
 
 import ./batches { batch_size }
+import ./faults { Problem }
 import ./integers
 
 pub trait Totals {
@@ -16,6 +17,9 @@ pub trait Totals {
   // Adds up to a batch of cells to one group.
   add_all(edit self, group: Size, cells: [Self.Cell])
 }
+
+// A group that has no answer.
+pub data BadGroup { group: Size, problem: Problem }
 
 fn refill<T: Plain>(edit list: List<T>, size: Size, value: T) {
   list.clear()
@@ -70,7 +74,104 @@ inline fn sum_halves(cells: [Int]) -> (Int, Int) {
 }
 
 // Returns the first group whose total doesn't fit, if there is one.
-pub inline fn IntegerSums.write(self, edit out: [Int]) -> Size? {
+pub inline fn IntegerSums.write(self, edit out: [Int]) -> BadGroup? {
   out.copy_from(@wrapped)
-  @turns.find_where(count => count != 0)
+  BadGroup { group: try @turns.find_where(count => count != 0), problem: :overflow }
+}
+
+// This has a bit for each infinity that a group has met, and one for a NaN.
+type Specials = u8
+
+const has_infinity: Specials = 1
+const has_minus_infinity: Specials = 2
+const has_nan: Specials = 4
+
+// These are Kahan sums. Each addition's rounding error is kept, and taken off the next cell, so
+// the error of a sum doesn't grow with its count. A sum only matters if it has no `specials`.
+pub type FloatSums { sums: List<F64> = [], errors: List<F64> = [], specials: List<Specials> = [] }
+
+pub fn FloatSums.new() -> FloatSums { FloatSums {} }
+
+pub FloatSums is Totals {
+  Cell = F64
+
+  fn reset(edit self, group_count: Size) {
+    refill(edit @sums, group_count, 0.0)
+    refill(edit @errors, group_count, 0.0)
+    refill(edit @specials, group_count, 0)
+  }
+
+  inline fn add_each(edit self, cells: [F64]) {
+    edit sums = @sums[..cells.size]
+    edit errors = @errors[..cells.size]
+    edit specials = @specials[..cells.size]
+    for at, cell in cells {
+      (sums[at], errors[at]) = kahan_step(sums[at], errors[at], cell)
+      specials[at] |= special(cell)
+    }
+  }
+
+  inline fn add_all(edit self, group: Size, cells: [F64]) {
+    subtotal = plain_sum(cells)
+    (@sums[group], @errors[group]) = kahan_step(@sums[group], @errors[group], subtotal)
+    if subtotal.is_finite() { return }
+
+    var found: Specials = 0
+    for cell in cells { found |= special(cell) }
+    @specials[group] |= found
+  }
+}
+
+// Returns the new sum and its error. A sum that has overflowed never becomes finite again.
+inline fn kahan_step(sum: F64, error: F64, cell: F64) -> (F64, F64) {
+  corrected = cell - error
+  next = sum + corrected
+  (next, (next - sum) - corrected)
+}
+
+inline fn special(cell: F64) -> Specials {
+  (if cell == F64.infinity() { has_infinity } else { 0 })
+    | (if cell == -F64.infinity() { has_minus_infinity } else { 0 })
+    | (if cell.is_nan() { has_nan } else { 0 })
+}
+
+const float_lanes = 16
+
+// A cell goes through fewer than 300 additions here, which loses under 4 * 10^-14 of it. The lanes
+// are the same on any processor, and so is the answer.
+inline fn plain_sum(cells: [F64]) -> F64 {
+  require cells.size <= batch_size
+
+  var lanes = [0.0; float_lanes], at: Size = 0
+  while at + float_lanes <= cells.size {
+    for lane in 0..float_lanes { lanes[lane] += cells[at + lane] }
+    at += float_lanes
+  }
+
+  var sum = 0.0
+  for cell in cells[at..] { sum += cell }
+  for subtotal in lanes { sum += subtotal }
+  sum
+}
+
+// Returns the first group that overflowed, or has both infinities and no NaN.
+pub inline fn FloatSums.write(self, edit out: [F64]) -> BadGroup? {
+  out.copy_from(@sums)
+
+  // Any special cell leaves its sum as a NaN or an infinity.
+  if out.all(sum => sum.is_finite()) { return none }
+
+  for group, specials in @specials {
+    if (specials & has_nan) != 0 {
+      out[group] = F64.nan()
+    } else if specials == (has_infinity | has_minus_infinity) {
+      return BadGroup { group, problem: :invalid_value }
+    } else if specials != 0 {
+      out[group] = if specials == has_infinity { F64.infinity() } else { -F64.infinity() }
+    } else if not out[group].is_finite() {
+      return BadGroup { group, problem: :overflow }
+    }
+  }
+
+  none
 }

@@ -150,3 +150,51 @@ test "errors say what went wrong" {
   expect "{InputError.bad_axis(2, [0, 3])}" == "a grid of shape [0, 3] has no axis 2"
   expect "{InputError.repeated_axis(0)}" == "the axis 0 is named twice"
 }
+
+const infinity = F64.infinity()
+const nan = F64.nan()
+
+fn y() -> Formula<F64> { input<F64>("x") }
+
+// A few cells of one group, either in a row of their own or in a column of a wide grid. Those take
+// different loops. Any other group is all zeros.
+fn spread(cells: [F64], columns: Int) -> List<F64> {
+  cells.flat_map(cell => [cell] + List.filled(columns - 1, 0.0))
+}
+
+fn float_sum(cells: [F64], columns: Int) -> F64 {
+  grid = spread(cells, columns)
+  y().sum(:along([0])).evaluate(only_x([cells.size, columns], grid)).cells[0]
+}
+
+test "a NaN outranks infinities in a sum, and they outrank an overflow" {
+  columns = each(1, 9, 3000)
+  expect float_sum([1.0, nan, 3.0], columns).is_nan()
+  expect float_sum([infinity, -infinity, nan], columns).is_nan()
+  expect float_sum([1e308, 1e308, nan], columns).is_nan()
+  expect float_sum([infinity, 1.0, infinity, 2.0], columns) == infinity
+  expect float_sum([1e308, 1e308, -infinity], columns) == -infinity
+  expect float_sum([infinity, -1e308, -1e308], columns) == infinity
+  expect float_sum([infinity, -infinity], columns) fails GroupError {
+    position: [0, 0],
+    statistic: :sum,
+    problem: :invalid_value,
+  }
+
+  expect float_sum([1e308, 1e308], columns) fails GroupError { problem: :overflow, .. }
+  expect float_sum([-1e308, -1e308, 1.0, 1.0], columns) fails GroupError { problem: :overflow, .. }
+  expect float_sum([5e307, -2.5e307, 2.5e307], columns) == 5e307
+  expect float_sum([F64.max_value()], columns) == F64.max_value()
+  expect float_sum([-0.0, -0.0], columns).bits() == 0
+}
+
+test "a special cell changes no other group" {
+  cells = [1.0, nan, infinity, 2.0, 3.0, 4.0]
+  sums = y().sum(:along([0])).evaluate(only_x([2, 3], cells)).cells
+  expect sums[0] == 3.0 and sums[1].is_nan() and sums[2] == infinity
+}
+
+test "a float sum doesn't lose small cells after a large one" {
+  cells = [1.0] + List.filled(30_000, 1e-16)
+  expect (float_sum(cells, each(1, 2)) - (1.0 + 3e-12)).abs() < 1e-13
+}

@@ -23,12 +23,26 @@ GroupError is Shown {
 }
 
 // A summary whose cells are of type T. Like a formula, it can be kept and evaluated on any inputs.
-pub type Summary<T: Numeric> { graph: Graph, statistic: Statistic, axes: Axes }
+pub type Summary<T: Numeric> { graph: Graph, statistic: Statistic, axes: Axes, if_empty: T }
 
 // A sum of integers only overflows if its true total doesn't fit. One of floats is within 10^-12
 // times the sum of their magnitudes.
 pub fn Formula.sum<T: Numeric>(take self, take along: Axes) -> Summary<T> {
-  Summary { graph: @graph, statistic: :sum, axes: along }
+  Summary { graph: @graph, statistic: :sum, axes: along, if_empty: T.blank }
+}
+
+// A group with no cells gets `if_empty`. Among floats, -0 is below 0, and a NaN gives a NaN.
+pub fn Formula.minimum<T: Numeric>(take self, take along: Axes, if_empty: T) -> Summary<T> {
+  Summary { graph: @graph, statistic: :minimum, axes: along, if_empty }
+}
+
+pub fn Formula.maximum<T: Numeric>(take self, take along: Axes, if_empty: T) -> Summary<T> {
+  Summary { graph: @graph, statistic: :maximum, axes: along, if_empty }
+}
+
+// It's the sum divided by the count, except that a mean of integers never overflows.
+pub fn Formula.mean<T: Numeric>(take self, take along: Axes, if_empty: F64) -> Summary<F64> {
+  Summary { graph: @graph, statistic: :mean, axes: along, if_empty }
 }
 
 pub fn Summary.evaluate(self, inputs: Inputs) -> Array<T>
@@ -62,11 +76,11 @@ fn Summary.compute(
   shape: [Int],
   edit cells: [T],
 ) fails CellError | GroupError {
-  if cell_count == 0 { return cells.fill(T.blank) }
+  if cell_count == 0 { return cells.fill(@if_empty) }
 
   bound = terms.bind(@graph.nodes, inputs)
   trouble = shortcuts.with_program(bound, grid, cell_count, program => {
-    summarizing.run(program, Layout(grid, shape), edit cells)
+    summarizing.run(program, Layout(grid, shape), @statistic, edit cells)
   })
 
   match trouble {

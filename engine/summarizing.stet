@@ -4,7 +4,7 @@ import ./batches { Layout, Part }
 import ./program { Program }
 import ./running { Failure }
 import ./slots { Slots }
-import ./tallies { Answer, Buffers, Tally }
+import ./tallies { Answer, Buffers, Statistic, Tally }
 import ./totals { BadGroup }
 
 pub type Trouble = in_cell(Failure) | in_group(BadGroup)
@@ -20,9 +20,14 @@ fn earlier(a: Trouble?, b: Trouble?) -> Trouble? {
 }
 
 // Returns the error to report, if there is one. `out` has a cell for each of the layout's groups.
-pub fn run<T: Answer>(program: Program, layout: Layout, edit out: [T]) -> Trouble? {
+pub fn run<T: Answer>(
+  program: Program,
+  layout: Layout,
+  statistic: Statistic,
+  edit out: [T],
+) -> Trouble? {
   var reader = Reader(program, layout, layout.strips.item_count * layout.layers.item_count)
-  var tally = Tally(program.form), found: Trouble? = none
+  var tally = Tally(statistic, program.form, layout.layers.item_count), found: Trouble? = none
   for number in 0..layout.strips.part_count {
     strip = layout.strips.part(number)
 

@@ -3,9 +3,9 @@
 import cpu/simd512
 import ./batches { Batch }
 import ./instructions { Form }
-import ./totals { BadGroup, FloatSums, IntegerSums, Totals }
+import ./totals { BadGroup, Extremes, FloatSums, IntegerSums, Totals }
 
-pub type Statistic = sum
+pub type Statistic = sum | minimum | maximum | mean
 
 // Room for a batch's cells. Only the list for their form has any.
 pub data Buffers { integers: List<Int>, floats: List<F64> }
@@ -17,20 +17,33 @@ pub fn Buffers.new(form: Form, size: Size) -> Buffers {
   }
 }
 
-type Running = integer_sums(IntegerSums) | float_sums(FloatSums)
+type Running =
+  | integer_sums(IntegerSums)
+  | float_sums(FloatSums)
+  | integer_extremes(Extremes<Int>)
+  | float_extremes(Extremes<F64>)
 
-pub type Tally { running: Running }
+pub type Tally { statistic: Statistic, running: Running, group_size: Size }
 
-pub fn Tally.new(form: Form) -> Tally {
-  Tally {
-    running: if form is :float { :float_sums(FloatSums()) } else { :integer_sums(IntegerSums()) },
+// `form` is that of the cells.
+pub fn Tally.new(statistic: Statistic, form: Form, group_size: Size) -> Tally {
+  is_maximum = statistic is :maximum
+  running: Running = match (statistic, form) {
+    (:sum | :mean, :float) => :float_sums(FloatSums())
+    (:sum | :mean, _) => :integer_sums(IntegerSums())
+    (:minimum | :maximum, :float) => :float_extremes(Extremes(is_maximum))
+    (:minimum | :maximum, _) => :integer_extremes(Extremes(is_maximum))
   }
+
+  Tally { statistic, running, group_size }
 }
 
 pub fn Tally.reset(edit self, group_count: Size) {
   match edit @running {
     :integer_sums(sums) => sums.reset(group_count)
     :float_sums(sums) => sums.reset(group_count)
+    :integer_extremes(extremes) => extremes.reset(group_count)
+    :float_extremes(extremes) => extremes.reset(group_count)
   }
 }
 
@@ -40,6 +53,9 @@ pub simd fn Tally.add(edit self, batch: Batch, cells: Buffers, edit spare: Buffe
   match edit @running {
     :integer_sums(sums) => add_batch(edit sums, batch, cells.integers, edit spare.integers)
     :float_sums(sums) => add_batch(edit sums, batch, cells.floats, edit spare.floats)
+    :integer_extremes(extremes) =>
+      add_batch(edit extremes, batch, cells.integers, edit spare.integers)
+    :float_extremes(extremes) => add_batch(edit extremes, batch, cells.floats, edit spare.floats)
   }
 }
 
@@ -89,16 +105,27 @@ simd fn Tally.write_integers(self, edit out: [Int]) -> BadGroup? {
   simd512.enable()
 
   match @running {
-    :integer_sums(sums) => sums.write(edit out)
+    :integer_sums(sums) => return sums.write(edit out)
+    :integer_extremes(extremes) => extremes.write(edit out)
     else => panic("these totals don't give integers")
   }
+
+  none
 }
 
 simd fn Tally.write_floats(self, edit out: [F64]) -> BadGroup? {
   simd512.enable()
 
   match @running {
-    :float_sums(sums) => sums.write(edit out)
+    :integer_sums(sums) => sums.write_floats(edit out)
+    :float_sums(sums) => if sums.write(edit out) is some(bad) { return bad }
+    :float_extremes(extremes) => extremes.write(edit out)
     else => panic("these totals don't give floats")
   }
+
+  if @statistic is :mean {
+    for edit cell in out { cell /= F64(@group_size) }
+  }
+
+  none
 }

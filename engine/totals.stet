@@ -79,6 +79,14 @@ pub inline fn IntegerSums.write(self, edit out: [Int]) -> BadGroup? {
   BadGroup { group: try @turns.find_where(count => count != 0), problem: :overflow }
 }
 
+// Writes each total as a float, whether or not it fits an Int.
+pub inline fn IntegerSums.write_floats(self, edit out: [F64]) {
+  (wrapped, turns) = (@wrapped[..out.size], @turns[..out.size])
+  for at in 0..out.size {
+    out[at] = F64(turns[at]) * F64(i128(1) << 64) + F64(wrapped[at])
+  }
+}
+
 // This has a bit for each infinity that a group has met, and one for a NaN.
 type Specials = u8
 
@@ -175,3 +183,64 @@ pub inline fn FloatSums.write(self, edit out: [F64]) -> BadGroup? {
 
   none
 }
+
+// For a type that's only known to be Ordered, `min` and `max` would take -0 and 0 as equal.
+pub trait Ranked: Plain {
+  const lowest: Self
+  const highest: Self
+  lesser(a: Self, b: Self) -> Self
+  greater(a: Self, b: Self) -> Self
+}
+
+pub Int is Ranked {
+  lowest = Int.min_value()
+  highest = Int.max_value()
+  inline fn lesser(a: Int, b: Int) -> Int { min(a, b) }
+  inline fn greater(a: Int, b: Int) -> Int { max(a, b) }
+}
+
+// These pass a NaN on, and take -0 to be below 0.
+pub F64 is Ranked {
+  lowest = -F64.infinity()
+  highest = F64.infinity()
+  inline fn lesser(a: F64, b: F64) -> F64 { min(a, b) }
+  inline fn greater(a: F64, b: F64) -> F64 { max(a, b) }
+}
+
+// The least or the greatest cell of each group.
+pub type Extremes<T: Ranked> { is_maximum: Bool, best: List<T> = [] }
+
+pub fn Extremes.new(is_maximum: Bool) -> Extremes<T> { Extremes { is_maximum } }
+
+// A value that any cell ties with or beats.
+inline fn Extremes.loser(self) -> T {
+  if @is_maximum { T.lowest } else { T.highest }
+}
+
+pub Extremes<T: Ranked> is Totals {
+  Cell = T
+
+  fn reset(edit self, group_count: Size) { refill(edit @best, group_count, @loser()) }
+
+  inline fn add_each(edit self, cells: [T]) {
+    edit best = @best[..cells.size]
+    if @is_maximum {
+      for at, cell in cells { best[at] = T.greater(best[at], cell) }
+    } else {
+      for at, cell in cells { best[at] = T.lesser(best[at], cell) }
+    }
+  }
+
+  inline fn add_all(edit self, group: Size, cells: [T]) {
+    var best = @best[group]
+    if @is_maximum {
+      for cell in cells { best = T.greater(best, cell) }
+    } else {
+      for cell in cells { best = T.lesser(best, cell) }
+    }
+
+    @best[group] = best
+  }
+}
+
+pub inline fn Extremes.write(self, edit out: [T]) { out.copy_from(@best) }

@@ -105,6 +105,8 @@ test "an empty grid has empty groups, or none" {
   nothing = List<Int>()
   inputs = only_x([0, 3], nothing)
   expect x().sum(:along([0])).evaluate(inputs) == Array { shape: [1, 3], cells: [0, 0, 0] }
+  expect x().maximum(:along([0]), 7).evaluate(inputs).cells == [7, 7, 7]
+  expect x().mean(:all, 0.5).evaluate(inputs).cells == [0.5]
   expect x().sum(:along([1])).evaluate(inputs) == Array { shape: [0, 1], cells: [] }
 
   var out = [9, 9, 9]
@@ -197,4 +199,46 @@ test "a special cell changes no other group" {
 test "a float sum doesn't lose small cells after a large one" {
   cells = [1.0] + List.filled(30_000, 1e-16)
   expect (float_sum(cells, each(1, 2)) - (1.0 + 3e-12)).abs() < 1e-13
+}
+
+test "a mean, a minimum and a maximum along an axis" {
+  inputs = frame_and_gains()
+  expect signal().mean(:along([0]), -1.0).evaluate(inputs).cells == [2.5, 0.0, 125.0]
+  expect signal().maximum(:along([1]), -1).evaluate(inputs)
+    == Array { shape: [2, 1], cells: [200, 50] }
+  expect x().minimum(:along([0]), -1).evaluate(inputs).cells == [0, 20, 30]
+  expect x().negated().to_float().maximum(:along([1]), 1.0).evaluate(inputs).cells == [-10.0, 0.0]
+  expect x().to_float().mean(:along([1]), -1.0).evaluate(inputs).cells == [320.0, 50.0 / 3.0]
+}
+
+test "a mean of integers never overflows, and doesn't round its cells" {
+  mean = x().mean(:all, 0.0)
+  expect mean.evaluate(only_x([2], [most, most])).cells == [9_223_372_036_854_775_808.0]
+  expect mean.evaluate(only_x([3], [least, least, least])).cells == [-9_223_372_036_854_775_808.0]
+  expect mean.evaluate(only_x([2], [most, least])).cells == [-0.5]
+}
+
+test "a mean's error names it" {
+  expect y().mean(:all, 0.0).evaluate(only_x([2], [infinity, -infinity])) fails GroupError {
+    position: [0],
+    statistic: :mean,
+    problem: :invalid_value,
+  }
+}
+
+test "a minimum or maximum passes a NaN on, and takes -0 to be below 0" {
+  columns = each(1, 9)
+  for (cells, low, high) in [
+    ([1.0, nan, 3.0], nan, nan),
+    ([0.0, -0.0, 0.0], -0.0, 0.0),
+    ([-0.0, 0.0, -0.0], -0.0, 0.0),
+    ([infinity, -infinity, 1.0], -infinity, infinity),
+    ([infinity, infinity, infinity], infinity, infinity),
+    ([-infinity, -infinity, -infinity], -infinity, -infinity),
+  ] {
+    grid = spread(cells, columns)
+    inputs = only_x([3, columns], grid)
+    expect y().minimum(:along([0]), 7.0).evaluate(inputs).cells[0].bits() == low.bits()
+    expect y().maximum(:along([0]), 7.0).evaluate(inputs).cells[0].bits() == high.bits()
+  }
 }

@@ -45,6 +45,11 @@ pub fn Formula.mean<T: Numeric>(take self, take along: Axes, if_empty: F64) -> S
   Summary { graph: @graph, statistic: :mean, axes: along, if_empty }
 }
 
+// Counts the cells where a condition is true.
+pub fn count(take condition: Formula<Bool>, take along: Axes) -> Summary<Int> {
+  Summary { graph: condition.graph, statistic: :count, axes: along, if_empty: 0 }
+}
+
 pub fn Summary.evaluate(self, inputs: Inputs) -> Array<T>
     fails InputError | CellError | GroupError {
   grid = named.common_shape(inputs, @graph.nodes)

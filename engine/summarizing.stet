@@ -75,7 +75,6 @@ fn Reader.add_layers(edit self, strip: Part, from: Size, to: Size, edit tally: T
   tally.reset(strip.size)
   for layer in from..to {
     batch = @layout.batch(strip, layer)
-    var booleans = List<Bool>()
     @slots.seek(batch.start)
     running.run_with(
       @program,
@@ -83,7 +82,7 @@ fn Reader.add_layers(edit self, strip: Part, from: Size, to: Size, edit tally: T
       edit @slots,
       edit @cells.integers.first_items(batch.size),
       edit @cells.floats.first_items(batch.size),
-      edit booleans,
+      edit @cells.booleans.first_items(batch.size),
     )
     tally.add(batch, @cells, edit @spare)
   }

@@ -3,21 +3,23 @@
 import cpu/simd512
 import ./batches { Batch }
 import ./instructions { Form }
-import ./totals { BadGroup, Extremes, FloatSums, IntegerSums, Totals }
+import ./totals { BadGroup, Counts, Extremes, FloatSums, IntegerSums, Totals }
 
-pub type Statistic = sum | minimum | maximum | mean
+pub type Statistic = sum | minimum | maximum | mean | count
 
 // Room for a batch's cells. Only the list for their form has any.
-pub data Buffers { integers: List<Int>, floats: List<F64> }
+pub data Buffers { integers: List<Int>, floats: List<F64>, booleans: List<Bool> }
 
 pub fn Buffers.new(form: Form, size: Size) -> Buffers {
   Buffers {
     integers: List.filled(if form is :narrow | :wide { size } else { 0 }, 0),
     floats: List.filled(if form is :float { size } else { 0 }, 0.0),
+    booleans: List.filled(if form is :boolean { size } else { 0 }, false),
   }
 }
 
 type Running =
+  | counts(Counts)
   | integer_sums(IntegerSums)
   | float_sums(FloatSums)
   | integer_extremes(Extremes<Int>)
@@ -29,6 +31,7 @@ pub type Tally { statistic: Statistic, running: Running, group_size: Size }
 pub fn Tally.new(statistic: Statistic, form: Form, group_size: Size) -> Tally {
   is_maximum = statistic is :maximum
   running: Running = match (statistic, form) {
+    (:count, _) => :counts(Counts())
     (:sum | :mean, :float) => :float_sums(FloatSums())
     (:sum | :mean, _) => :integer_sums(IntegerSums())
     (:minimum | :maximum, :float) => :float_extremes(Extremes(is_maximum))
@@ -40,6 +43,7 @@ pub fn Tally.new(statistic: Statistic, form: Form, group_size: Size) -> Tally {
 
 pub fn Tally.reset(edit self, group_count: Size) {
   match edit @running {
+    :counts(counts) => counts.reset(group_count)
     :integer_sums(sums) => sums.reset(group_count)
     :float_sums(sums) => sums.reset(group_count)
     :integer_extremes(extremes) => extremes.reset(group_count)
@@ -51,6 +55,7 @@ pub simd fn Tally.add(edit self, batch: Batch, cells: Buffers, edit spare: Buffe
   simd512.enable()
 
   match edit @running {
+    :counts(counts) => add_batch(edit counts, batch, cells.booleans, edit spare.booleans)
     :integer_sums(sums) => add_batch(edit sums, batch, cells.integers, edit spare.integers)
     :float_sums(sums) => add_batch(edit sums, batch, cells.floats, edit spare.floats)
     :integer_extremes(extremes) =>
@@ -105,6 +110,7 @@ simd fn Tally.write_integers(self, edit out: [Int]) -> BadGroup? {
   simd512.enable()
 
   match @running {
+    :counts(counts) => out.copy_from(counts.counts)
     :integer_sums(sums) => return sums.write(edit out)
     :integer_extremes(extremes) => extremes.write(edit out)
     else => panic("these totals don't give integers")

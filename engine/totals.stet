@@ -26,6 +26,26 @@ fn refill<T: Plain>(edit list: List<T>, size: Size, value: T) {
   list.grow_to(size, value)
 }
 
+// How many of each group's cells are true.
+pub type Counts { pub readonly counts: List<Int> = [] }
+
+pub fn Counts.new() -> Counts { Counts {} }
+
+pub Counts is Totals {
+  Cell = Bool
+
+  fn reset(edit self, group_count: Size) { refill(edit @counts, group_count, 0) }
+
+  inline fn add_each(edit self, cells: [Bool]) {
+    edit counts = @counts[..cells.size]
+    for at, cell in cells { counts[at] += Int(cell) }
+  }
+
+  inline fn add_all(edit self, group: Size, cells: [Bool]) {
+    @counts[group] += cells.count(cell => cell)
+  }
+}
+
 // A group's exact total is `wrapped + turns * 2^64`, so it fits an Int just when `turns` is 0.
 pub type IntegerSums { wrapped: List<Int> = [], turns: List<Int> = [] }
 

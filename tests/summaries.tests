@@ -1,4 +1,6 @@
-import formulas { Array, CellError, Formula, GroupError, InputError, Inputs, constant, input }
+import formulas {
+  Array, CellError, Formula, GroupError, InputError, Inputs, constant, count, input,
+}
 
 const most = Int.max_value()
 const least = Int.min_value()
@@ -241,4 +243,14 @@ test "a minimum or maximum passes a NaN on, and takes -0 to be below 0" {
     expect y().minimum(:along([0]), 7.0).evaluate(inputs).cells[0].bits() == low.bits()
     expect y().maximum(:along([0]), 7.0).evaluate(inputs).cells[0].bits() == high.bits()
   }
+}
+
+test "a count is of a condition's true cells" {
+  (inputs, is_lit) = (frame_and_gains(), signal().greater_than(0))
+  expect count(is_lit, :along([1])).evaluate(inputs) == Array { shape: [2, 1], cells: [2, 1] }
+  expect count(is_lit, :along([0])).evaluate(inputs).cells == [1, 0, 2]
+  expect count(is_lit, :all).evaluate(inputs).cells == [3]
+
+  nothing = List<Int>()
+  expect count(x().less_than(0), :all).evaluate(only_x([0], nothing)).cells == [0]
 }

@@ -21,6 +21,5 @@ None.
 - A shape with a negative extent, or more than 2^56 cells, is an `InputError`. That goes for a summary's grid and for its result.
 - The output can't be one of the inputs.
 - Subformulas are shared only if they're built the same way, so `a.plus(b)` and `b.plus(a)` are computed separately.
-- Naming a summary's axes again replaces them. A second filter is joined to the first as by `both`.
 - A float sum or mean of nothing but zeros is 0, even if they're all -0.
 - The value for an empty group is given back as it is, even if it's a NaN or an infinity.

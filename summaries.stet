@@ -8,7 +8,7 @@ part of formulas
 import ./engine/axes
 import ./engine/batches { Layout }
 import ./engine/summarizing
-import ./engine/tallies { Answer }
+import ./engine/tallies { Answer, Request }
 
 pub type Axes = axes.Axes
 pub type Statistic = tallies.Statistic
@@ -23,31 +23,76 @@ GroupError is Shown {
 }
 
 // A summary whose cells are of type T. Like a formula, it can be kept and evaluated on any inputs.
-pub type Summary<T: Numeric> { graph: Graph, statistic: Statistic, axes: Axes, if_empty: T }
+pub type Summary<T: Numeric> { graph: Graph, request: Request<T>, axes: Axes }
 
 // A sum of integers only overflows if its true total doesn't fit. One of floats is within 10^-12
 // times the sum of their magnitudes.
-pub fn Formula.sum<T: Numeric>(take self, take along: Axes) -> Summary<T> {
-  Summary { graph: @graph, statistic: :sum, axes: along, if_empty: T.blank }
+//
+// Each summary leaves out the cells where its filter is false, along with the formula's errors
+// there.
+pub fn Formula.sum<T: Numeric>(
+  take self,
+  take along: Axes,
+  take filter: Formula<Bool>? = none,
+) -> Summary<T> {
+  @summary(:sum, along, T.blank, filter)
 }
 
 // A group with no cells gets `if_empty`. Among floats, -0 is below 0, and a NaN gives a NaN.
-pub fn Formula.minimum<T: Numeric>(take self, take along: Axes, if_empty: T) -> Summary<T> {
-  Summary { graph: @graph, statistic: :minimum, axes: along, if_empty }
+pub fn Formula.minimum<T: Numeric>(
+  take self,
+  take along: Axes,
+  if_empty: T,
+  take filter: Formula<Bool>? = none,
+) -> Summary<T> {
+  @summary(:minimum, along, if_empty, filter)
 }
 
-pub fn Formula.maximum<T: Numeric>(take self, take along: Axes, if_empty: T) -> Summary<T> {
-  Summary { graph: @graph, statistic: :maximum, axes: along, if_empty }
+pub fn Formula.maximum<T: Numeric>(
+  take self,
+  take along: Axes,
+  if_empty: T,
+  take filter: Formula<Bool>? = none,
+) -> Summary<T> {
+  @summary(:maximum, along, if_empty, filter)
 }
 
 // It's the sum divided by the count, except that a mean of integers never overflows.
-pub fn Formula.mean<T: Numeric>(take self, take along: Axes, if_empty: F64) -> Summary<F64> {
-  Summary { graph: @graph, statistic: :mean, axes: along, if_empty }
+pub fn Formula.mean<T: Numeric>(
+  take self,
+  take along: Axes,
+  if_empty: F64,
+  take filter: Formula<Bool>? = none,
+) -> Summary<F64> {
+  @summary(:mean, along, if_empty, filter)
 }
 
 // Counts the cells where a condition is true.
-pub fn count(take condition: Formula<Bool>, take along: Axes) -> Summary<Int> {
-  Summary { graph: condition.graph, statistic: :count, axes: along, if_empty: 0 }
+pub fn count(
+  take condition: Formula<Bool>,
+  take along: Axes,
+  take filter: Formula<Bool>? = none,
+) -> Summary<Int> {
+  condition.summary(:count, along, 0, filter)
+}
+
+// A filter becomes a choice of the formula or 0. That gives it the right errors, and lets the two
+// share their subformulas.
+fn Formula.summary<T: Cell, R: Numeric>(
+  take self,
+  statistic: Statistic,
+  take along: Axes,
+  if_empty: R,
+  take filter: Formula<Bool>?,
+) -> Summary<R> {
+  request = Request { statistic, is_filtered: filter is not none, if_empty }
+  cells = if take filter is some(condition) {
+    choose(condition, self, constant(T.blank))
+  } else {
+    self
+  }
+
+  Summary { graph: cells.graph, request, axes: along }
 }
 
 pub fn Summary.evaluate(self, inputs: Inputs) -> Array<T>
@@ -81,11 +126,11 @@ fn Summary.compute(
   shape: [Int],
   edit cells: [T],
 ) fails CellError | GroupError {
-  if cell_count == 0 { return cells.fill(@if_empty) }
+  if cell_count == 0 { return cells.fill(@request.if_empty) }
 
   bound = terms.bind(@graph.nodes, inputs)
-  trouble = shortcuts.with_program(bound, grid, cell_count, program => {
-    summarizing.run(program, Layout(grid, shape), @statistic, edit cells)
+  trouble = shortcuts.with_program(bound, grid, cell_count, @request.needs_filter(), program => {
+    summarizing.run(program, Layout(grid, shape), @request, edit cells)
   })
 
   match trouble {
@@ -93,7 +138,7 @@ fn Summary.compute(
     some(:in_cell(failure)) => fail cell_error(grid, failure)
     some(:in_group(bad)) => fail GroupError {
       position: shapes.position(shape, bad.group),
-      statistic: @statistic,
+      statistic: @request.statistic,
       problem: bad.problem,
     }
   }

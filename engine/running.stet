@@ -122,7 +122,8 @@ fn run_into(
   run_with(program, start, edit slots, edit integers, edit floats, edit booleans)
 }
 
-// The slots have to be at the cell `start`.
+// The slots have to be at the cell `start`. If the formula is a choice between numbers, `booleans`
+// may have cells too, and is given its condition.
 pub fn run_with(
   program: Program,
   start: Size,
@@ -131,7 +132,7 @@ pub fn run_with(
   edit floats: [F64],
   edit booleans: [Bool],
 ) fails Failure {
-  size = integers.size + floats.size + booleans.size
+  size = max(integers.size + floats.size, booleans.size)
   var at = 0, careful_size = block_size
   while at < size {
     end = if slots.has_spans() { min(at + span_size, size) } else { size }
@@ -231,8 +232,13 @@ inline fn store(
   edit floats: [F64],
   edit booleans: [Bool],
 ) {
+  // A choice between numbers leaves its condition in the accumulator.
+  if not booleans.is_empty() {
+    streams.store(machine.booleans, 1, at, edit booleans, cell => cell)
+  }
+
   match form {
-    :boolean => streams.store(machine.booleans, 1, at, edit booleans, cell => cell)
+    :boolean => {}
     :narrow => streams.store(machine.narrows, 8, at, edit integers, Int)
     :wide => streams.store(machine.wides, 8, at, edit integers, Int)
     :float => streams.store(machine.floats, 8, at, edit floats, F64)

@@ -56,19 +56,21 @@ pub fn run<T: Output>(terms: [Term], shape: [Int], edit out: [T]) fails Failure 
     }
   }
 
-  with_program(terms, shape, out.size, program => running.run(program, edit out))
+  with_program(terms, shape, out.size, false, program => running.run(program, edit out))
 }
 
-// Calls `use` with the formula's program, which borrows its shortcuts.
+// Calls `use` with the formula's program, which borrows its shortcuts. If `spares_root`, the
+// last operation is still done for each cell.
 pub inline fn with_program<R: Owned, E>(
   terms: [Term],
   shape: [Int],
   cell_count: Size,
+  spares_root: Bool,
   use: fn(Program) -> R fails E,
 ) -> R fails E {
   if cell_count < least_cells { return use(Program(terms, shape)) }
 
-  shortcuts = find(terms, shape, cell_count)
+  shortcuts = find(terms, shape, cell_count, spares_root)
   var shortened = copy terms
   for shortcut in shortcuts {
     answers = shortcut.answers.cells()
@@ -86,7 +88,12 @@ pub inline fn with_program<R: Owned, E>(
   use(Program(bound.subformula(shortened, terms.size - 1), shape))
 }
 
-fn find(terms: [Term], shape: [Int], cell_count: Size) -> List<Shortcut> {
+fn find(
+  terms: [Term],
+  shape: [Int],
+  cell_count: Size,
+  spares_root: Bool = false,
+) -> List<Shortcut> {
   // Together they keep at most 1 MB, since an answer takes at most 8 bytes.
   claim result.sum(shortcut => shortcut.answers.size()) * 8 <= 1 << 20
 
@@ -101,7 +108,8 @@ fn find(terms: [Term], shape: [Int], cell_count: Size) -> List<Shortcut> {
     if not is_needed[at] or term.action is not :apply(_) { continue }
 
     (layout, size) = smallest_layout(surveys[at], terms, shape, cell_count)
-    if attempts < most_attempts and size <= min(room, cell_count / least_saving) {
+    is_spared = spares_root and at == terms.size - 1
+    if not is_spared and attempts < most_attempts and size <= min(room, cell_count / least_saving) {
       attempts += 1
       if compute_in(layout, bound.subformula(terms, at), size) is some(answers) {
         shortcuts.push(Shortcut { term: at, layout, answers })

@@ -4,7 +4,7 @@ import ./batches { Layout, Part }
 import ./program { Program }
 import ./running { Failure }
 import ./slots { Slots }
-import ./tallies { Answer, Buffers, Statistic, Tally }
+import ./tallies { Answer, Buffers, Request, Tally }
 import ./totals { BadGroup }
 
 pub type Trouble = in_cell(Failure) | in_group(BadGroup)
@@ -23,11 +23,16 @@ fn earlier(a: Trouble?, b: Trouble?) -> Trouble? {
 pub fn run<T: Answer>(
   program: Program,
   layout: Layout,
-  statistic: Statistic,
+  request: Request<T>,
   edit out: [T],
 ) -> Trouble? {
-  var reader = Reader(program, layout, layout.strips.item_count * layout.layers.item_count)
-  var tally = Tally(statistic, program.form, layout.layers.item_count), found: Trouble? = none
+  var reader = Reader(
+    program,
+    layout,
+    request.needs_filter(),
+    layout.strips.item_count * layout.layers.item_count,
+  )
+  var tally = Tally(request, program.form, layout.layers.item_count), found: Trouble? = none
   for number in 0..layout.strips.part_count {
     strip = layout.strips.part(number)
 
@@ -39,7 +44,7 @@ pub fn run<T: Answer>(
       continue
     }
 
-    if T.write(tally, edit out[strip.first..strip.first + strip.size]) is some(bad) {
+    if T.write(tally, request, edit out[strip.first..strip.first + strip.size]) is some(bad) {
       found = earlier(found, :in_group(BadGroup { ..bad, group: strip.first + bad.group }))
     }
   }
@@ -57,16 +62,11 @@ type Reader {
 }
 
 // It's going to be given about `cell_count` cells.
-fn Reader.new(program: Program, layout: Layout, cell_count: Size) -> Reader {
+fn Reader.new(program: Program, layout: Layout, needs_filter: Bool, cell_count: Size) -> Reader {
   size = layout.strips.offsets.size * layout.layers.offsets.size
   slots = Slots(program, 0, max(cell_count, size))
-  Reader {
-    program,
-    layout,
-    slots,
-    cells: Buffers(program.form, size),
-    spare: Buffers(program.form, size),
-  }
+  cells = Buffers(program.form, needs_filter, size)
+  Reader { program, layout, slots, cells, spare: cells }
 }
 
 // Replaces the tally with one of a strip's layers `from..to`.
@@ -84,6 +84,6 @@ fn Reader.add_layers(edit self, strip: Part, from: Size, to: Size, edit tally: T
       edit @cells.floats.first_items(batch.size),
       edit @cells.booleans.first_items(batch.size),
     )
-    tally.add(batch, @cells, edit @spare)
+    tally.add(batch, edit @cells, edit @spare)
   }
 }

@@ -7,14 +7,22 @@ import ./totals { BadGroup, Counts, Extremes, FloatSums, IntegerSums, Totals }
 
 pub type Statistic = sum | minimum | maximum | mean | count
 
-// Room for a batch's cells. Only the list for their form has any.
+// If it's filtered, the program is a choice that gives 0, or false, for a cell that's left out.
+pub data Request<T: Answer> { statistic: Statistic, is_filtered: Bool, if_empty: T }
+
+// Whether a cell that's left out has to be told apart from a 0.
+pub fn Request.needs_filter(self) -> Bool {
+  @is_filtered and @statistic is :minimum | :maximum | :mean
+}
+
+// Room for a batch's cells, in the list for their form. `booleans` has the filter, if it's needed.
 pub data Buffers { integers: List<Int>, floats: List<F64>, booleans: List<Bool> }
 
-pub fn Buffers.new(form: Form, size: Size) -> Buffers {
+pub fn Buffers.new(form: Form, needs_filter: Bool, size: Size) -> Buffers {
   Buffers {
     integers: List.filled(if form is :narrow | :wide { size } else { 0 }, 0),
     floats: List.filled(if form is :float { size } else { 0 }, 0.0),
-    booleans: List.filled(if form is :boolean { size } else { 0 }, false),
+    booleans: List.filled(if form is :boolean or needs_filter { size } else { 0 }, false),
   }
 }
 
@@ -25,10 +33,14 @@ type Running =
   | integer_extremes(Extremes<Int>)
   | float_extremes(Extremes<F64>)
 
-pub type Tally { statistic: Statistic, running: Running, group_size: Size }
+// How many cells each group has. It's only counted if a filter is needed.
+type Sizes = all(Size) | kept(Counts)
 
-// `form` is that of the cells.
-pub fn Tally.new(statistic: Statistic, form: Form, group_size: Size) -> Tally {
+pub type Tally { running: Running, sizes: Sizes }
+
+// `form` is that of the cells, and `group_size` includes any that are left out.
+pub fn Tally.new<T: Answer>(request: Request<T>, form: Form, group_size: Size) -> Tally {
+  statistic = request.statistic
   is_maximum = statistic is :maximum
   running: Running = match (statistic, form) {
     (:count, _) => :counts(Counts())
@@ -38,10 +50,11 @@ pub fn Tally.new(statistic: Statistic, form: Form, group_size: Size) -> Tally {
     (:minimum | :maximum, _) => :integer_extremes(Extremes(is_maximum))
   }
 
-  Tally { statistic, running, group_size }
+  Tally { running, sizes: if request.needs_filter() { :kept(Counts()) } else { :all(group_size) } }
 }
 
 pub fn Tally.reset(edit self, group_count: Size) {
+  if edit @sizes is :kept(counts) { counts.reset(group_count) }
   match edit @running {
     :counts(counts) => counts.reset(group_count)
     :integer_sums(sums) => sums.reset(group_count)
@@ -51,8 +64,18 @@ pub fn Tally.reset(edit self, group_count: Size) {
   }
 }
 
-pub simd fn Tally.add(edit self, batch: Batch, cells: Buffers, edit spare: Buffers) {
+pub simd fn Tally.add(edit self, batch: Batch, edit cells: Buffers, edit spare: Buffers) {
   simd512.enable()
+
+  if edit @sizes is :kept(counts) {
+    kept = cells.booleans[..batch.size]
+    add_batch(edit counts, batch, kept, edit spare.booleans)
+    match @running {
+      :integer_extremes(extremes) => extremes.leave_out(kept, edit cells.integers[..batch.size])
+      :float_extremes(extremes) => extremes.leave_out(kept, edit cells.floats[..batch.size])
+      :counts(_) | :integer_sums(_) | :float_sums(_) => {}
+    }
+  }
 
   match edit @running {
     :counts(counts) => add_batch(edit counts, batch, cells.booleans, edit spare.booleans)
@@ -95,31 +118,36 @@ inline fn with_line<T: Plain>(cells: [T], offsets: [u16], edit spare: [T], use: 
 // A type that a summary's cells can have.
 pub trait Answer: Plain {
   // Writes an answer for each group, and returns the first that has none.
-  write(tally: Tally, edit out: [Self]) -> BadGroup? uses nothing
+  write(tally: Tally, request: Request<Self>, edit out: [Self]) -> BadGroup? uses nothing
 }
 
 pub Int is Answer {
-  fn write(tally: Tally, edit out: [Int]) -> BadGroup? { tally.write_integers(edit out) }
+  fn write(tally: Tally, request: Request<Int>, edit out: [Int]) -> BadGroup? {
+    tally.write_integers(request, edit out)
+  }
 }
 
 pub F64 is Answer {
-  fn write(tally: Tally, edit out: [F64]) -> BadGroup? { tally.write_floats(edit out) }
+  fn write(tally: Tally, request: Request<F64>, edit out: [F64]) -> BadGroup? {
+    tally.write_floats(request, edit out)
+  }
 }
 
-simd fn Tally.write_integers(self, edit out: [Int]) -> BadGroup? {
+simd fn Tally.write_integers(self, request: Request<Int>, edit out: [Int]) -> BadGroup? {
   simd512.enable()
 
   match @running {
     :counts(counts) => out.copy_from(counts.counts)
-    :integer_sums(sums) => return sums.write(edit out)
+    :integer_sums(sums) => if sums.write(edit out) is some(bad) { return bad }
     :integer_extremes(extremes) => extremes.write(edit out)
     else => panic("these totals don't give integers")
   }
 
+  @sizes.fill_empty(request.if_empty, edit out)
   none
 }
 
-simd fn Tally.write_floats(self, edit out: [F64]) -> BadGroup? {
+simd fn Tally.write_floats(self, request: Request<F64>, edit out: [F64]) -> BadGroup? {
   simd512.enable()
 
   match @running {
@@ -129,9 +157,26 @@ simd fn Tally.write_floats(self, edit out: [F64]) -> BadGroup? {
     else => panic("these totals don't give floats")
   }
 
-  if @statistic is :mean {
-    for edit cell in out { cell /= F64(@group_size) }
-  }
-
+  if request.statistic is :mean { @sizes.divide(edit out) }
+  @sizes.fill_empty(request.if_empty, edit out)
   none
+}
+
+inline fn Sizes.divide(self, edit sums: [F64]) {
+  match self {
+    :all(size) => {
+      for edit sum in sums { sum /= F64(size) }
+    }
+    :kept(kept) => {
+      for at, size in kept.counts[..sums.size] { sums[at] /= F64(size) }
+    }
+  }
+}
+
+inline fn Sizes.fill_empty<T: Plain>(self, value: T, edit out: [T]) {
+  :kept(kept) = self else return
+  for at, size in kept.counts[..out.size] {
+    answer = out[at]
+    out[at] = if size == 0 { value } else { answer }
+  }
 }

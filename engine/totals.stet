@@ -263,4 +263,15 @@ pub Extremes<T: Ranked> is Totals {
   }
 }
 
+// Replaces the cells that aren't kept with a value that changes no group.
+pub inline fn Extremes.leave_out(self, kept: [Bool], edit cells: [T]) {
+  require kept.size == cells.size
+
+  loser = @loser()
+  for at, is_kept in kept {
+    cell = cells[at]
+    cells[at] = if is_kept { cell } else { loser }
+  }
+}
+
 pub inline fn Extremes.write(self, edit out: [T]) { out.copy_from(@best) }

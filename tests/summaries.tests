@@ -254,3 +254,80 @@ test "a count is of a condition's true cells" {
   nothing = List<Int>()
   expect count(x().less_than(0), :all).evaluate(only_x([0], nothing)).cells == [0]
 }
+
+test "a filter leaves cells out, with their errors, and an empty group gets her value" {
+  (inputs, ratio, is_live) = (frame_and_gains(), x().divided_by(gain()), gain().not_equal_to(0))
+  expect ratio.minimum(:along([0]), -1, is_live).evaluate(inputs).cells == [0, -1, 15]
+  expect ratio.negated().maximum(:along([0]), 7, is_live).evaluate(inputs).cells == [0, 7, -15]
+  expect ratio.mean(:along([1]), -1.0, is_live).evaluate(inputs).cells == [230.0, 7.5]
+  expect ratio.mean(:along([0]), nan, is_live).evaluate(inputs).cells[1].is_nan()
+  expect ratio.sum(:along([0]), filter: is_live).evaluate(inputs).cells == [10, 0, 465]
+  expect count(ratio.less_than(20), :along([0]), is_live).evaluate(inputs).cells == [2, 0, 1]
+
+  error = CellError { position: [0, 1], operation: :divide, problem: :division_by_zero }
+  expect ratio.minimum(:along([0]), -1).evaluate(inputs) fails CellError(found) and found == error
+  expect ratio.mean(:along([1]), -1.0).evaluate(inputs) fails CellError(found) and found == error
+}
+
+test "the grid is what the formula and the filter stretch to together" {
+  (inputs, is_bright) = (frame_and_gains(), x().greater_than(15))
+  expect gain().sum(:along([1, 0]), is_bright).evaluate(inputs)
+    == Array { shape: [1, 1], cells: [4] }
+  expect gain().sum(:along([]), is_bright).evaluate(inputs)
+    == Array { shape: [2, 3], cells: [0, 0, 2, 0, 0, 2] }
+  expect gain().sum(:all, input<Bool>("mask")).evaluate(inputs) fails InputError.missing("mask")
+}
+
+test "leaving out a bad cell lets a group's error show" {
+  var inputs = Inputs()
+  inputs.set("a", [3, 2], [most, 1, 1, 1, 1, 1])
+  inputs.set("b", [3, 2], [1, 1, 1, 0, 0, 1])
+  (a, b) = (input<Int>("a"), input<Int>("b"))
+  expect a.divided_by(b).sum(:along([0]), b.not_equal_to(0)).evaluate(inputs) fails GroupError {
+    position: [0, 0],
+    statistic: :sum,
+    problem: :overflow,
+  }
+}
+
+test "a filter's errors always count, and come first within a cell" {
+  (inputs, ratio) = (frame_and_gains(), x().divided_by(gain()))
+  expect ratio.sum(:all, x().remainder(gain()).less_than(-1)).evaluate(inputs) fails CellError {
+    position: [0, 1],
+    operation: :remainder,
+    ..,
+  }
+
+  expect ratio.sum(:all, gain().divided_by(x()).at_least(0)).evaluate(inputs) fails CellError {
+    position: [0, 1],
+    operation: :divide,
+    ..,
+  }
+}
+
+test "a NaN that's filtered out changes nothing" {
+  (inputs, is_read) = (only_x([3], [1.0, nan, 3.0]), formulas.opposite(y().is_nan()))
+  expect y().mean(:all, -1.0, is_read).evaluate(inputs).cells == [2.0]
+  expect y().minimum(:all, -1.0, is_read).evaluate(inputs).cells == [1.0]
+}
+
+test "a group of just the least or greatest number isn't taken to be empty" {
+  integers = only_x([2], [most, least])
+  expect x().minimum(:all, 7, x().greater_than(0)).evaluate(integers).cells == [most]
+  expect x().maximum(:all, 7, x().less_than(0)).evaluate(integers).cells == [least]
+
+  floats = only_x([2], [infinity, -infinity])
+  expect y().minimum(:all, 7.0, y().greater_than(0.0)).evaluate(floats).cells == [infinity]
+  expect y().maximum(:all, 7.0, y().less_than(0.0)).evaluate(floats).cells == [-infinity]
+}
+
+// The formula and its filter could be looked up together, in a table that has lost the filter.
+test "a filter still counts where there are shortcuts" {
+  bytes = List.filled_by(8192, u8.wrap)
+  var inputs = Inputs()
+  inputs.set("x", [32, 256], bytes)
+  root = x().to_float().sqrt()
+  expect root.minimum(:all, -1.0, x().at_least(49)).evaluate(inputs).cells == [7.0]
+  expect root.mean(:all, -1.0, x().equal_to(49)).evaluate(inputs).cells == [7.0]
+  expect root.sum(:all, x().equal_to(49)).evaluate(inputs).cells == [7.0 * 32.0]
+}

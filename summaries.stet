@@ -7,7 +7,7 @@ part of formulas
 
 import ./engine/axes
 import ./engine/batches { Layout }
-import ./engine/summarizing
+import ./engine/summarizing { Work }
 import ./engine/tallies { Answer, Request }
 
 pub type Axes = axes.Axes
@@ -130,7 +130,7 @@ fn Summary.compute(
 
   bound = terms.bind(@graph.nodes, inputs)
   trouble = shortcuts.with_program(bound, grid, cell_count, @request.needs_filter(), program => {
-    summarizing.run(program, Layout(grid, shape), @request, edit cells)
+    Work { program, layout: Layout(grid, shape), request: @request }.run(edit cells)
   })
 
   match trouble {

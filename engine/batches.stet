@@ -74,6 +74,8 @@ pub fn Side.part(self, number: Size) -> Part {
   part
 }
 
+pub fn Layout.cell_count(self) -> Size { @strips.item_count * @layers.item_count }
+
 pub fn Layout.batch(self, strip: Part, layer_number: Size) -> Batch {
   layer = @layers.part(layer_number)
   Batch {

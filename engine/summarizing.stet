@@ -1,11 +1,18 @@
-// Runs a program over a grid, a batch at a time, and keeps only the summary of its cells.
+// Runs a program over a grid, a batch at a time, and keeps only the summary of its cells. The work
+// is cut into jobs by the shapes alone, so a float's bits don't depend on the number of cores.
 
+import parallel
 import ./batches { Layout, Part }
 import ./program { Program }
-import ./running { Failure }
+import ./running { Failure, chunk_size }
 import ./slots { Slots }
 import ./tallies { Answer, Buffers, Request, Tally }
 import ./totals { BadGroup }
+
+const most_jobs = 256
+
+// Where strips are cut into pieces, all of their tallies together have at most this many groups.
+const piece_budget = 1 << 16
 
 pub type Trouble = in_cell(Failure) | in_group(BadGroup)
 
@@ -19,71 +26,132 @@ fn earlier(a: Trouble?, b: Trouble?) -> Trouble? {
   }
 }
 
+fn earliest(found: [Trouble?]) -> Trouble? {
+  var first: Trouble? = none
+  for trouble in found { first = earlier(first, trouble) }
+  first
+}
+
+pub data Work<T: Answer> { program: read Program, layout: Layout, request: Request<T> }
+
 // Returns the error to report, if there is one. `out` has a cell for each of the layout's groups.
-pub fn run<T: Answer>(
-  program: Program,
-  layout: Layout,
-  request: Request<T>,
-  edit out: [T],
-) -> Trouble? {
-  var reader = Reader(
-    program,
-    layout,
-    request.needs_filter(),
-    layout.strips.item_count * layout.layers.item_count,
-  )
-  var tally = Tally(request, program.form, layout.layers.item_count), found: Trouble? = none
-  for number in 0..layout.strips.part_count {
-    strip = layout.strips.part(number)
+pub fn Work.run(self, edit out: [T], least_job_size: Size = chunk_size) -> Trouble? {
+  (strips, layers) = (@layout.strips, @layout.layers)
+  job_count = (@layout.cell_count() / least_job_size).clamp(1, most_jobs)
+  if job_count == 1 { return @run_strips(0, strips.part_count, edit out) }
+
+  piece_count = pieces_per_strip(job_count, strips.part_count, layers.part_count, out.size)
+  if piece_count > 1 { return @run_pieces(piece_count, edit out) }
+
+  cuts = even_cuts(strips.part_count, min(job_count, strips.part_count))
+  bounds = cuts.map(cut => if cut < strips.part_count { strips.part(cut).first } else { out.size })
+  earliest(parallel.map_parts(edit out, bounds, (at, edit part) => {
+    @run_strips(cuts[at], cuts[at + 1], edit part)
+  }))
+}
+
+// If there are too few strips to keep the cores busy, each one's layers are shared out.
+fn pieces_per_strip(
+  job_count: Size,
+  strip_count: Size,
+  layer_count: Size,
+  group_count: Size,
+) -> Size {
+  min(min(job_count / strip_count, layer_count), piece_budget / group_count)
+}
+
+// Where each of `count` nearly equal parts of `0..total` starts, and then where the last one ends.
+fn even_cuts(total: Size, count: Size) -> List<Size> {
+  List.filled_by(count + 1, at => total / count * at + min(at, total % count))
+}
+
+// Summarizes the strips `from..to`, whose groups are `out`.
+fn Work.run_strips(self, from: Size, to: Size, edit out: [T]) -> Trouble? {
+  var reader = @reader(out.size * @layout.layers.item_count), tally = @tally()
+  var found: Trouble? = none
+  first_group = @layout.strips.part(from).first
+  for number in from..to {
+    strip = @layout.strips.part(number)
 
     // Strips can be interleaved in the grid, so a later one may have an earlier bad cell.
     if found is some(:in_cell(failure)) and failure.cell < strip.start { break }
 
-    reader.add_layers(strip, 0, layout.layers.part_count, edit tally) catch failure {
+    @add_layers(strip, 0, @layout.layers.part_count, edit reader, edit tally) catch failure {
       found = earlier(found, :in_cell(failure))
       continue
     }
 
-    if T.write(tally, request, edit out[strip.first..strip.first + strip.size]) is some(bad) {
-      found = earlier(found, :in_group(BadGroup { ..bad, group: strip.first + bad.group }))
+    found = earlier(found, @write(strip, tally, edit out[strip.first - first_group..]))
+  }
+
+  found
+}
+
+type Piece = tallied(Tally) | failed(Failure)
+
+fn Work.run_pieces(self, per_strip: Size, edit out: [T]) -> Trouble? {
+  cuts = even_cuts(@layout.layers.part_count, per_strip)
+  job_count = @layout.strips.part_count * per_strip
+  pieces = parallel.filled_by(job_count, job => {
+    (strip, at) = (@layout.strips.part(job / per_strip), job % per_strip)
+    var reader = @reader(@layout.cell_count() / job_count), tally = @tally()
+    @add_layers(strip, cuts[at], cuts[at + 1], edit reader, edit tally) catch failure {
+      return Piece.failed(failure)
     }
+
+    Piece.tallied(tally)
+  })
+
+  var whole = @tally(), found: Trouble? = none
+  for number in 0..@layout.strips.part_count {
+    strip = @layout.strips.part(number)
+    whole.reset(strip.size)
+    for piece in pieces.chunk(number, per_strip) {
+      match piece {
+        :tallied(tally) => whole.join(tally)
+        :failed(failure) => found = earlier(found, :in_cell(failure))
+      }
+    }
+
+    found = earlier(found, @write(strip, whole, edit out[strip.first..]))
   }
 
   found
 }
 
 // What a core needs to compute batches, in any order.
-type Reader {
-  program: read Program,
-  layout: read Layout,
-  slots: Slots,
-  cells: Buffers,
-  spare: Buffers,
-}
+type Reader { slots: Slots, cells: Buffers, spare: Buffers }
 
 // It's going to be given about `cell_count` cells.
-fn Reader.new(program: Program, layout: Layout, needs_filter: Bool, cell_count: Size) -> Reader {
-  size = layout.strips.offsets.size * layout.layers.offsets.size
-  slots = Slots(program, 0, max(cell_count, size))
-  cells = Buffers(program.form, needs_filter, size)
-  Reader { program, layout, slots, cells, spare: cells }
+fn Work.reader(self, cell_count: Size) -> Reader {
+  size = @layout.strips.offsets.size * @layout.layers.offsets.size
+  cells = Buffers(@program.form, @request.needs_filter(), size)
+  Reader { slots: Slots(@program, 0, max(cell_count, size)), cells, spare: cells }
 }
 
+fn Work.tally(self) -> Tally { Tally(@request, @program.form, @layout.layers.item_count) }
+
 // Replaces the tally with one of a strip's layers `from..to`.
-fn Reader.add_layers(edit self, strip: Part, from: Size, to: Size, edit tally: Tally)
+fn Work.add_layers(self, strip: Part, from: Size, to: Size, edit reader: Reader, edit tally: Tally)
     fails Failure {
   tally.reset(strip.size)
   for layer in from..to {
     batch = @layout.batch(strip, layer)
-    @slots.seek(batch.start)
+    reader.slots.seek(batch.start)
     running.run_with(
       @program,
       batch.start,
-      edit @slots,
-      edit @cells.integers.first_items(batch.size),
-      edit @cells.floats.first_items(batch.size),
-      edit @cells.booleans.first_items(batch.size),
+      edit reader.slots,
+      edit reader.cells.integers.first_items(batch.size),
+      edit reader.cells.floats.first_items(batch.size),
+      edit reader.cells.booleans.first_items(batch.size),
     )
-    tally.add(batch, edit @cells, edit @spare)
+    tally.add(batch, edit reader.cells, edit reader.spare)
   }
+}
+
+// Writes a strip's answers at the start of `out`.
+fn Work.write(self, strip: Part, tally: Tally, edit out: [T]) -> Trouble? {
+  bad = try T.write(tally, @request, edit out[..strip.size])
+  :in_group(BadGroup { ..bad, group: strip.first + bad.group })
 }

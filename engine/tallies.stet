@@ -115,6 +115,21 @@ inline fn with_line<T: Plain>(cells: [T], offsets: [u16], edit spare: [T], use: 
   use(picked)
 }
 
+// Adds a tally of other layers of the same strip.
+pub simd fn Tally.join(edit self, other: Tally) {
+  simd512.enable()
+
+  if edit @sizes is :kept(counts) and other.sizes is :kept(more) { counts.join(more) }
+  match edit @running {
+    :counts(counts) if other.running is :counts(more) => counts.join(more)
+    :integer_sums(sums) if other.running is :integer_sums(more) => sums.join(more)
+    :float_sums(sums) if other.running is :float_sums(more) => sums.join(more)
+    :integer_extremes(best) if other.running is :integer_extremes(more) => best.join(more)
+    :float_extremes(best) if other.running is :float_extremes(more) => best.join(more)
+    else => panic("the tallies are of different summaries")
+  }
+}
+
 // A type that a summary's cells can have.
 pub trait Answer: Plain {
   // Writes an answer for each group, and returns the first that has none.

@@ -16,6 +16,9 @@ pub trait Totals {
 
   // Adds up to a batch of cells to one group.
   add_all(edit self, group: Size, cells: [Self.Cell])
+
+  // Adds the totals of other cells of the same groups.
+  join(edit self, other: Self)
 }
 
 // A group that has no answer.
@@ -43,6 +46,10 @@ pub Counts is Totals {
 
   inline fn add_all(edit self, group: Size, cells: [Bool]) {
     @counts[group] += cells.count(cell => cell)
+  }
+
+  inline fn join(edit self, other: Counts) {
+    for at, count in other.counts { @counts[at] += count }
   }
 }
 
@@ -73,6 +80,11 @@ pub IntegerSums is Totals {
     total = i128(@wrapped[group]) + i128(high) * (1 << 32) + low
     @wrapped[group] = Int.wrap(total)
     @turns[group] += Int((total - Int.wrap(total)) >> 64)
+  }
+
+  inline fn join(edit self, other: IntegerSums) {
+    @add_each(other.wrapped)
+    for at, count in other.turns { @turns[at] += count }
   }
 }
 
@@ -147,6 +159,14 @@ pub FloatSums is Totals {
     var found: Specials = 0
     for cell in cells { found |= special(cell) }
     @specials[group] |= found
+  }
+
+  // A sum that overflowed isn't a special cell, so this can't use `add_each`.
+  inline fn join(edit self, other: FloatSums) {
+    for at, sum in other.sums {
+      (@sums[at], @errors[at]) = kahan_step(@sums[at], @errors[at], sum)
+      @specials[at] |= other.specials[at]
+    }
   }
 }
 
@@ -261,6 +281,8 @@ pub Extremes<T: Ranked> is Totals {
 
     @best[group] = best
   }
+
+  inline fn join(edit self, other: Extremes<T>) { @add_each(other.best) }
 }
 
 // Replaces the cells that aren't kept with a value that changes no group.

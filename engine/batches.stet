@@ -17,6 +17,8 @@ pub type Side {
   axes: List<Axis> = [],
   // How far into a batch each of a part's items is. A short part has just the first of them.
   pub readonly offsets: List<u16> = [0],
+  // This many neighboring items are neighbors in the grid too. It's 1 for one side or the other.
+  run: Size = 1,
   pub readonly part_count: Size = 1,
   pub readonly item_count: Size = 1,
 }
@@ -26,9 +28,11 @@ pub data Part { first: Size, size: Size, start: Size }
 
 pub data Layout { strips: Side, layers: Side }
 
-// The `size` cells from `start` on. Each is at one of the `groups` offsets plus one of the
-// `members` offsets.
-pub data Batch { start: Size, size: Size, groups: [u16], members: [u16] }
+// A batch's offsets along one side. They come in runs of this many neighboring cells.
+pub data Line { offsets: [u16], run: Size }
+
+// The `size` cells from `start` on. Each is at a group's offset plus a member's.
+pub data Batch { start: Size, size: Size, groups: Line, members: Line }
 
 // The grid has to have a cell. The result's extent is 1 along each axis that's summarized.
 pub fn Layout.new(grid: [Int], result_shape: [Int], most_cells: Size = batch_size) -> Layout {
@@ -55,6 +59,7 @@ fn Side.add(edit self, outer: Axis) {
     @offsets[at] = @offsets[at - inner_count] + u16(outer.stride)
   }
 
+  if outer.stride == @run { @run *= outer.step }
   @axes.push(outer)
   @part_count *= outer.extent.ceil_div(outer.step)
   @item_count *= outer.extent
@@ -81,7 +86,11 @@ pub fn Layout.batch(self, strip: Part, layer_number: Size) -> Batch {
   Batch {
     start: strip.start + layer.start,
     size: strip.size * layer.size,
-    groups: @strips.offsets[..strip.size],
-    members: @layers.offsets[..layer.size],
+    groups: @strips.line(strip),
+    members: @layers.line(layer),
   }
+}
+
+fn Side.line(self, part: Part) -> Line {
+  Line { offsets: @offsets[..part.size], run: min(@run, part.size) }
 }

@@ -10,6 +10,12 @@ fn group_of(grid: [Int], result_shape: [Int], cell: Int) -> Int {
   group
 }
 
+fn has_whole_runs(line: Line) -> Bool {
+  Line { offsets, run } = line
+  offsets.size % run == 0
+    and offsets.size.all_below(at => offsets[at] == offsets[at - at % run] + at % run)
+}
+
 fn check_cover(grid: [Int], result_shape: [Int], most_cells: Int) {
   layout = Layout(grid, result_shape, most_cells)
   var is_seen = List.filled(shapes.cell_count(grid) else panic("it's small"), false)
@@ -23,9 +29,10 @@ fn check_cover(grid: [Int], result_shape: [Int], most_cells: Int) {
     for layer in 0..layout.layers.part_count {
       batch = layout.batch(strip, layer)
       expect batch.start >= next_cell and batch.size <= most_cells
+      expect has_whole_runs(batch.groups) and has_whole_runs(batch.members)
       next_cell = batch.start + batch.size
-      for at, group in batch.groups {
-        for member in batch.members {
+      for at, group in batch.groups.offsets {
+        for member in batch.members.offsets {
           cell = batch.start + group + member
           expect cell < next_cell and not is_seen[cell]
           expect group_of(grid, result_shape, cell) == strip.first + at

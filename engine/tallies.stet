@@ -1,9 +1,12 @@
 // What's kept of a strip while its batches are added, and the answers that it gives at the end.
 
 import cpu/simd512
-import ./batches { Batch }
+import ./batches { Batch, Line }
 import ./instructions { Form }
 import ./totals { BadGroup, Counts, Extremes, FloatSums, IntegerSums, Totals }
+
+// Neighboring cells are added where they lie if there are at least this many.
+const long_run = 16
 
 pub type Statistic = sum | minimum | maximum | mean | count
 
@@ -87,32 +90,39 @@ pub simd fn Tally.add(edit self, batch: Batch, edit cells: Buffers, edit spare: 
   }
 }
 
-// A batch is a table of groups by members. Going along its longer side keeps the vectors full,
-// however short the grid's own rows are.
+// A batch is a table of groups by members. If the grid's rows are too short to fill vectors, each
+// line along the table's longer side is copied together first.
 inline fn add_batch<T: Totals>(
   edit totals: T,
   batch: Batch,
   cells: [T.Cell],
   edit spare: [T.Cell],
 ) {
-  if batch.groups.size >= batch.members.size {
-    for member in batch.members {
-      with_line(cells[member..], batch.groups, edit spare, line => totals.add_each(line))
+  Batch { groups, members, .. } = batch
+  is_across = groups.run >= long_run
+    or (members.run < long_run and groups.offsets.size >= members.offsets.size)
+  if is_across {
+    for member in members.offsets {
+      each_run(cells[member..], groups, edit spare, (first, run) => totals.add_each(first, run))
     }
   } else {
-    for at, group in batch.groups {
-      with_line(cells[group..], batch.members, edit spare, line => totals.add_all(at, line))
+    for group, offset in groups.offsets {
+      each_run(cells[offset..], members, edit spare, (_, run) => totals.add_all(group, run))
     }
   }
 }
 
-// Calls `use` with the cells at these rising offsets. They're copied if they don't lie together.
-inline fn with_line<T: Plain>(cells: [T], offsets: [u16], edit spare: [T], use: fn([T])) {
-  if offsets[offsets.size - 1] == offsets.size - 1 { return use(cells[..offsets.size]) }
+// Calls `use` with each run of a line's cells, and how many came before it.
+inline fn each_run<T: Plain>(cells: [T], line: Line, edit spare: [T], use: fn(Size, [T])) {
+  Line { offsets, run } = line
+  if run >= long_run {
+    for first in 0..offsets.size by run { use(first, cells[offsets[first]..][..run]) }
+    return
+  }
 
   edit picked = spare[..offsets.size]
   for at, offset in offsets { picked[at] = cells[offset] }
-  use(picked)
+  use(0, picked)
 }
 
 // Adds a tally of other layers of the same strip.

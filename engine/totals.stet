@@ -11,8 +11,8 @@ pub trait Totals {
   // Starts again, with this many empty groups.
   reset(edit self, group_count: Size)
 
-  // Adds one cell to each group.
-  add_each(edit self, cells: [Self.Cell])
+  // Adds one cell to each group from `first` on.
+  add_each(edit self, first: Size, cells: [Self.Cell])
 
   // Adds up to a batch of cells to one group.
   add_all(edit self, group: Size, cells: [Self.Cell])
@@ -39,8 +39,8 @@ pub Counts is Totals {
 
   fn reset(edit self, group_count: Size) { refill(edit @counts, group_count, 0) }
 
-  inline fn add_each(edit self, cells: [Bool]) {
-    edit counts = @counts[..cells.size]
+  inline fn add_each(edit self, first: Size, cells: [Bool]) {
+    edit counts = @counts[first..first + cells.size]
     for at, cell in cells { counts[at] += Int(cell) }
   }
 
@@ -66,9 +66,9 @@ pub IntegerSums is Totals {
     refill(edit @turns, group_count, 0)
   }
 
-  inline fn add_each(edit self, cells: [Int]) {
-    edit wrapped = @wrapped[..cells.size]
-    edit turns = @turns[..cells.size]
+  inline fn add_each(edit self, first: Size, cells: [Int]) {
+    edit wrapped = @wrapped[first..first + cells.size]
+    edit turns = @turns[first..first + cells.size]
     for at, cell in cells {
       turns[at] += turn(wrapped[at], cell)
       wrapped[at] = wrapped[at] +% cell
@@ -83,7 +83,7 @@ pub IntegerSums is Totals {
   }
 
   inline fn join(edit self, other: IntegerSums) {
-    @add_each(other.wrapped)
+    @add_each(0, other.wrapped)
     for at, count in other.turns { @turns[at] += count }
   }
 }
@@ -141,10 +141,10 @@ pub FloatSums is Totals {
     refill(edit @specials, group_count, 0)
   }
 
-  inline fn add_each(edit self, cells: [F64]) {
-    edit sums = @sums[..cells.size]
-    edit errors = @errors[..cells.size]
-    edit specials = @specials[..cells.size]
+  inline fn add_each(edit self, first: Size, cells: [F64]) {
+    edit sums = @sums[first..first + cells.size]
+    edit errors = @errors[first..first + cells.size]
+    edit specials = @specials[first..first + cells.size]
     for at, cell in cells {
       (sums[at], errors[at]) = kahan_step(sums[at], errors[at], cell)
       specials[at] |= special(cell)
@@ -196,9 +196,10 @@ inline fn plain_sum(cells: [F64]) -> F64 {
     at += float_lanes
   }
 
-  var sum = 0.0
+  for lane in 0..8 { lanes[lane] += lanes[lane + 8] }
+  for lane in 0..4 { lanes[lane] += lanes[lane + 4] }
+  var sum = (lanes[0] + lanes[2]) + (lanes[1] + lanes[3])
   for cell in cells[at..] { sum += cell }
-  for subtotal in lanes { sum += subtotal }
   sum
 }
 
@@ -262,8 +263,8 @@ pub Extremes<T: Ranked> is Totals {
 
   fn reset(edit self, group_count: Size) { refill(edit @best, group_count, @loser()) }
 
-  inline fn add_each(edit self, cells: [T]) {
-    edit best = @best[..cells.size]
+  inline fn add_each(edit self, first: Size, cells: [T]) {
+    edit best = @best[first..first + cells.size]
     if @is_maximum {
       for at, cell in cells { best[at] = T.greater(best[at], cell) }
     } else {
@@ -282,7 +283,7 @@ pub Extremes<T: Ranked> is Totals {
     @best[group] = best
   }
 
-  inline fn join(edit self, other: Extremes<T>) { @add_each(other.best) }
+  inline fn join(edit self, other: Extremes<T>) { @add_each(0, other.best) }
 }
 
 // Replaces the cells that aren't kept with a value that changes no group.

@@ -1,10 +1,12 @@
-// Compares long random formulas with a plain evaluation, on real vectors and threads. The generated
-// tests run a lane at a time, and are too slow for grids that have several chunks or a large table.
+// Compares long random formulas, and their summaries, with a plain evaluation on real vectors and
+// threads. The generated tests run a lane at a time, and are too slow for grids that have several
+// chunks or a large table.
 //
 // It takes a first seed and a count, for a longer search.
 
 import formulas { Cell, CellError, Formula, Inputs, Kind, Numeric, Operation, Problem }
 import random { Rng }
+import ../tests/summary_model { Checked, Evaluated }
 
 // What a plain evaluation gives for one cell.
 type Value = integer(Int) | float(F64) | boolean(Bool) | fault(Operation, Problem)
@@ -392,6 +394,53 @@ fn agrees<T: Cell>(
   })
 }
 
+// It's summarized with a filter that may keep some bad cells, with one that keeps none of them, and
+// with no filter if its inputs fill the grid. `cell_of` gives none for a fault.
+fn summaries_agree<T: Checked>(
+  formula: Formula<T>,
+  grids: [Grid],
+  shape: [Int],
+  plain: [Value],
+  cell_of: fn(Value) -> T?,
+  edit rng: Rng,
+) -> Bool {
+  (all, rarity) = (List.filled(plain.size, true), pick([2, 2, 50], edit rng))
+  some_kept = plain.map(_ => rng.below(rarity) == 0)
+  good_kept = plain.map(value => value is not :fault(_, _) and rng.below(rarity) > 0)
+  for at, kept in [all, some_kept, good_kept] {
+    var inputs = inputs_of(grids), first_error: CellError? = none
+    inputs.set("kept", shape, kept)
+    if at == 0 and formula.plan(inputs).shape != shape { continue }
+
+    cells = List.filled_by(plain.size, cell => if kept[cell] { cell_of(plain[cell]) } else { none })
+    for cell, value in plain {
+      if kept[cell] and value is :fault(operation, problem) {
+        first_error = CellError { position: position_of(shape, cell), operation, problem }
+        break
+      }
+    }
+
+    filter = if at == 0 { none } else { formulas.input<Bool>("kept") }
+    if not T.agrees(formula, filter, inputs, Evaluated { shape, cells, first_error }, edit rng) {
+      return false
+    }
+  }
+
+  true
+}
+
+fn Value.as_integer(self) -> Int? {
+  if self is :integer(n) { n } else { none }
+}
+
+fn Value.as_float(self) -> F64? {
+  if self is :float(x) { x } else { none }
+}
+
+fn Value.as_boolean(self) -> Bool? {
+  if self is :boolean(holds) { holds } else { none }
+}
+
 // Most are small. The others have shortcuts, several chunks, or room for a table of 16-bit keys.
 fn any_shape(edit rng: Rng) -> List<Int> {
   most = match rng.below(100) {
@@ -439,8 +488,11 @@ fn check(seed: Int) {
 
   is_right = match built(draft.nodes) {
     :integer(formula) => agrees(formula, grids, shape, plain, -7, n => :integer(n))
+      and summaries_agree(formula, grids, shape, plain, Value.as_integer, edit draft.rng)
     :float(formula) => agrees(formula, grids, shape, plain, -7.5, x => :float(x))
+      and summaries_agree(formula, grids, shape, plain, Value.as_float, edit draft.rng)
     :boolean(formula) => agrees(formula, grids, shape, plain, true, holds => :boolean(holds))
+      and summaries_agree(formula, grids, shape, plain, Value.as_boolean, edit draft.rng)
   }
 
   if not is_right { panic("seed {seed} is wrong, on {shape}: {draft.nodes}") }

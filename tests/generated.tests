@@ -5,6 +5,7 @@ import formulas {
 }
 import random
 import ./model { Fault, Grid, Term, Value }
+import ./summary_model { Checked, Evaluated }
 
 const integer_edges = [
   Int.min_value(),
@@ -96,7 +97,7 @@ fn any_tested_division(depth: Int, edit made: List<(Kind, Term)>, edit rng: rand
 }
 
 // Turns the model's terms and values into the package's, and back.
-trait Tried: Cell {
+trait Tried: Checked {
   from_value(value: Value) -> Self
   value(self) -> Value
   applied(operation: Operation, kind: Kind, operands: [Term]) -> Formula<Self>
@@ -241,7 +242,9 @@ fn on_one_grid(term: Term) -> Term {
 // A formula that reads nothing but one grid of bytes can be looked up in a table.
 type Reads = any_grids | one_grid_of_bytes
 
-fn check<T: Tried>(kind: Kind, shape: [Int], reads: Reads, edit rng: random.Rng) {
+type Call = whole | summary
+
+fn check<T: Tried>(kind: Kind, shape: [Int], reads: Reads, call: Call, edit rng: random.Rng) {
   var grids = Map<Text, Grid>(), made = List<(Kind, Term)>(), inputs = Inputs()
   for each_kind in Kind.all {
     for n in 0..2 {
@@ -291,6 +294,10 @@ fn check<T: Tried>(kind: Kind, shape: [Int], reads: Reads, edit rng: random.Rng)
   var term = any_term(kind, 1 + rng.below(4), edit made, edit rng)
   if reads is :one_grid_of_bytes { term = on_one_grid(term) }
   trace(term)
+  if call is :summary {
+    return check_summary<T>(term, grids, inputs, edit made, edit rng)
+  }
+
   var values = List<Value?>(), errors = List<(Int, CellError)>()
   for cell, position in model.positions(shape) {
     value = model.value_at(term, grids, position) catch fault {
@@ -326,6 +333,47 @@ fn check<T: Tried>(kind: Kind, shape: [Int], reads: Reads, edit rng: random.Rng)
   expect error_of(guarded, inputs, shape, edit out) == error
 }
 
+// The filter is another formula, which may share some of this one.
+fn check_summary<T: Tried>(
+  term: Term,
+  grids: Map<Text, Grid>,
+  inputs: Inputs,
+  edit made: List<(Kind, Term)>,
+  edit rng: random.Rng,
+) {
+  filter = if rng.below(3) == 0 {
+    none
+  } else {
+    any_term(:boolean, rng.below(3), edit made, edit rng)
+  }
+
+  trace(filter)
+  condition = filter else :constant(:boolean(true))
+  shape = model.stretched(model.shape_of(term, grids), model.shape_of(condition, grids))
+  var cells = List<T?>(), first_error: CellError? = none, is_good = List<Bool>()
+  for position in model.positions(shape) {
+    cell = model.kept_value_at(term, condition, grids, position) catch fault {
+      Fault { operation, problem } = fault
+      first_error = first_error else CellError { position, operation, problem }
+      cells.push(none)
+      is_good.push(false)
+      continue
+    }
+
+    cells.push(cell.map(T.from_value))
+    is_good.push(true)
+  }
+
+  (formula, grid) = (built<T>(term), Evaluated { shape, cells, first_error })
+  expect T.agrees(formula, filter.map(own => built<Bool>(own)), inputs, grid, edit rng)
+
+  // One bad cell would hide all of the answers, so the bad ones are then left out too.
+  var masked = inputs
+  masked.set("good", shape, is_good)
+  stricter = formulas.both(input<Bool>("good"), built<Bool>(condition))
+  expect T.agrees(formula, stricter, masked, Evaluated { ..grid, first_error: none }, edit rng)
+}
+
 fn error_of<T: Cell>(
   formula: Formula<T>,
   inputs: Inputs,
@@ -336,11 +384,16 @@ fn error_of<T: Cell>(
   none
 }
 
-fn check_any_formula(shape: [Int], edit rng: random.Rng, reads: Reads = :any_grids) {
+fn check_any_formula(
+  shape: [Int],
+  edit rng: random.Rng,
+  reads: Reads = :any_grids,
+  call: Call = :whole,
+) {
   match rng.below(5) {
-    0 | 1 => check<Int>(:integer, shape, reads, edit rng)
-    2 | 3 => check<F64>(:float, shape, reads, edit rng)
-    else => check<Bool>(:boolean, shape, reads, edit rng)
+    0 | 1 => check<Int>(:integer, shape, reads, call, edit rng)
+    2 | 3 => check<F64>(:float, shape, reads, call, edit rng)
+    else => check<Bool>(:boolean, shape, reads, call, edit rng)
   }
 }
 
@@ -377,6 +430,25 @@ test "formulas on grids with shortcuts match the model" {
 test "formulas on one grid of bytes match the model" {
   var rng = random.new(each(0..60))
   check_any_formula([8200], edit rng, :one_grid_of_bytes)
+}
+
+test "summaries of small arrays match the model" (seed: Int) {
+  var rng = random.new(seed)
+  for _ in 0..5 {
+    shape = List.filled_by(rng.below(5), _ => 1 + rng.below(3))
+    check_any_formula(shape, edit rng, call: :summary)
+  }
+}
+
+test "summaries of several blocks match the model" (seed: Int) {
+  var rng = random.new(seed)
+  check_any_formula(large_shapes[rng.below(large_shapes.size)], edit rng, call: :summary)
+}
+
+test "summaries of several batches, with shortcuts, match the model" {
+  var rng = random.new(each(0..20))
+  shape = shortcut_shapes[rng.below(shortcut_shapes.size)]
+  check_any_formula(shape, edit rng, each(Reads.all), :summary)
 }
 
 // In a grid, one lane's error can send the whole block down the careful path, and so hide that

@@ -41,6 +41,35 @@ pub fn value_at(term: Term, grids: Map<Text, Grid>, position: [Int]) -> Value fa
   }
 }
 
+// Returns none where the filter is false, without looking at the formula.
+pub fn kept_value_at(term: Term, filter: Term, grids: Map<Text, Grid>, position: [Int]) -> Value?
+    fails Fault {
+  if value_at(filter, grids, position) == :boolean(false) { return none }
+  value_at(term, grids, position)
+}
+
+// The shape that all of a term's inputs stretch to.
+pub fn shape_of(term: Term, grids: Map<Text, Grid>) -> List<Int> {
+  match term {
+    :constant(_) => []
+    :input(name) => (grids.get(name) else panic("no grid is named {name}")).shape
+    :apply(_, _, operands) => {
+      var shape = List<Int>()
+      for operand in operands { shape = stretched(shape, shape_of(operand, grids)) }
+      shape
+    }
+  }
+}
+
+// For shapes that fit each other, and have a cell.
+pub fn stretched(a: [Int], b: [Int]) -> List<Int> {
+  List
+    .filled_by(max(a.size, b.size), back => {
+      max(a.get(a.size - 1 - back) else 1, b.get(b.size - 1 - back) else 1)
+    })
+    .reversed()
+}
+
 fn on_integers(operation: Operation, x: Int, y: Int) -> Value fails Fault {
   if y == 0 and operation is :divide | :remainder {
     fail Fault { operation, problem: :division_by_zero }

@@ -420,10 +420,9 @@ fn summaries_agree<T: Checked>(
       }
     }
 
+    grid = Evaluated { shape: copy shape, cells, first_error }
     filter = if at == 0 { none } else { formulas.input<Bool>("kept") }
-    if not T.agrees(formula, filter, inputs, Evaluated { shape, cells, first_error }, edit rng) {
-      return false
-    }
+    if not T.agrees(formula, filter, inputs, grid, edit rng) { return false }
   }
 
   true

@@ -85,6 +85,22 @@ fn Formula.summary<T: Cell, R: Numeric>(
   if_empty: R,
   take filter: Formula<Bool>?,
 ) -> Summary<R> {
+  claim identical(result.request, Request {
+    statistic,
+    is_filtered: old filter is not none,
+    if_empty,
+  })
+
+  claim result.axes == old along
+
+  // The grid depends on the inputs of both.
+  claim every name: Text {
+    every kind: Kind {
+      result.graph.reads(name, kind)
+        == ((old self).reads(name, kind) or (old filter is some(own) and own.reads(name, kind)))
+    }
+  }
+
   request = Request { statistic, is_filtered: filter is not none, if_empty }
   cells = if take filter is some(condition) {
     choose(condition, self, constant(T.blank))
@@ -97,6 +113,21 @@ fn Formula.summary<T: Cell, R: Numeric>(
 
 pub fn Summary.evaluate(self, inputs: Inputs) -> Array<T>
     fails InputError | CellError | GroupError {
+  claim fails InputError(_) or any grid: List<Int> { @suits(inputs, grid) }
+  claim if succeeds {
+    shapes.has_cells(result.shape, result.cells.size)
+      and any grid: List<Int> { @suits(inputs, grid) and @axes.give(grid, result.shape) }
+  }
+
+  // Anything else is accepted, unless the result has too many cells to count.
+  claim every grid: List<Int> {
+    every shape: List<Int> {
+      if @suits(inputs, grid) and @axes.give(grid, shape) and shapes.is_countable(shape) {
+        never fails InputError(_)
+      }
+    }
+  }
+
   grid = named.common_shape(inputs, @graph.nodes)
   (cell_count, shape) = (named.count_cells(grid), @axes.result_shape(grid))
   var cells = List.filled(named.count_cells(shape), T.blank)
@@ -109,12 +140,25 @@ pub fn Summary.evaluate(self, inputs: Inputs) -> Array<T>
 pub fn Summary.evaluate_into(self, inputs: Inputs, shape: [Int], edit cells: [T])
     fails InputError | CellError | GroupError {
   claim if fails InputError(_) { identical(cells, old cells) }
+  claim if shapes.has_cells(shape, cells.size)
+      and any grid: List<Int> { @suits(inputs, grid) and @axes.give(grid, shape) } {
+    never fails InputError(_)
+  } else {
+    fails InputError(_)
+  }
 
   named.check_size(shape, cells.size)
   grid = named.common_shape(inputs, @graph.nodes)
   (cell_count, own_shape) = (named.count_cells(grid), @axes.result_shape(grid))
   if own_shape != shape { fail InputError.wrong_output(own_shape, shape) }
   @compute(inputs, grid, cell_count, shape, edit cells)
+}
+
+// Whether this is the shape that the inputs stretch to, and it has the axes, each named once.
+spec fn Summary.suits(self, inputs: Inputs, grid: [Int]) -> Bool {
+  named.is_smallest_fit(inputs, @graph.nodes, grid)
+    and shapes.is_countable(grid)
+    and @axes.are_valid(grid.size)
 }
 
 // The grid has `cell_count` cells, and `shape` is that of `cells`.

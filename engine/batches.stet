@@ -38,12 +38,19 @@ pub data Batch { start: Size, size: Size, groups: Line, members: Line }
 pub fn Layout.new(grid: [Int], result_shape: [Int], most_cells: Size = batch_size) -> Layout {
   require 0 < most_cells <= batch_size
 
+  // No batch has more than this, whatever the shapes are.
+  claim result.strips.offsets.size * result.layers.offsets.size <= 4096
+
   var strips = Side {}, layers = Side {}, stride: Size = 1
   for at, extent in reverse grid {
+    invariant strips.offsets.size * layers.offsets.size <= min(stride, most_cells)
+
     if extent == 1 { continue }
 
-    // The steps are evened out, so that the last batch along an axis is seldom a tiny one.
-    step = extent.ceil_div(extent.ceil_div(max(most_cells / stride, 1)))
+    step = step_along(extent, stride, most_cells)
+    spec cells = strips.offsets.size * layers.offsets.size
+    prove cells * step <= stride * step and cells * step <= min(stride * extent, most_cells)
+
     edit side = if result_shape[at] == 1 { layers } else { strips }
     side.add(Axis { extent, step, stride })
     stride *= extent
@@ -52,7 +59,20 @@ pub fn Layout.new(grid: [Int], result_shape: [Int], most_cells: Size = batch_siz
   Layout { strips, layers }
 }
 
+// How many of an axis's indexes a batch takes. The steps are evened out, so that the last batch
+// along it is seldom a tiny one.
+fn step_along(extent: Size, stride: Size, most_cells: Size) -> Size {
+  claim 1 <= result <= extent and (result == 1 or result * stride <= most_cells)
+
+  most = max(most_cells / stride, 1)
+  step = extent.ceil_div(extent.ceil_div(most))
+  prove step <= most
+  step
+}
+
 fn Side.add(edit self, outer: Axis) {
+  claim @offsets.size == old @offsets.size * outer.step
+
   inner_count = @offsets.size
   @offsets.grow_to(inner_count * outer.step, 0)
   for at in inner_count..@offsets.size {

@@ -18,6 +18,8 @@ pub type Trouble = in_cell(Failure) | in_group(BadGroup)
 
 // Any cell's error comes before every group's.
 fn earlier(a: Trouble?, b: Trouble?) -> Trouble? {
+  claim (result == a or result == b) and is_no_later(result, a) and is_no_later(result, b)
+
   match (a, b) {
     (some(:in_cell(x)), some(:in_cell(y))) => if y.cell < x.cell { b } else { a }
     (some(:in_group(x)), some(:in_group(y))) => if y.group < x.group { b } else { a }
@@ -26,7 +28,18 @@ fn earlier(a: Trouble?, b: Trouble?) -> Trouble? {
   }
 }
 
+spec fn is_no_later(a: Trouble?, b: Trouble?) -> Bool {
+  match b {
+    none => true
+    some(:in_cell(y)) => a is some(:in_cell(x)) and x.cell <= y.cell
+    some(:in_group(y)) => a is some(:in_cell(_)) or (a is some(:in_group(x)) and x.group <= y.group)
+  }
+}
+
 fn earliest(found: [Trouble?]) -> Trouble? {
+  claim found.has(result) or result is none
+  claim every trouble in found { is_no_later(result, trouble) }
+
   var first: Trouble? = none
   for trouble in found { first = earlier(first, trouble) }
   first
@@ -57,11 +70,18 @@ fn pieces_per_strip(
   layer_count: Size,
   group_count: Size,
 ) -> Size {
+  // That limits the memory for their tallies, and gives each of them a layer.
+  claim result * strip_count <= job_count and result * group_count <= 65_536
+  claim result <= layer_count
+
   min(min(job_count / strip_count, layer_count), piece_budget / group_count)
 }
 
 // Where each of `count` nearly equal parts of `0..total` starts, and then where the last one ends.
 fn even_cuts(total: Size, count: Size) -> List<Size> {
+  claim result.size == count + 1 and result[0] == 0 and result[count] == total
+  claim every at in 0..count { result[at] <= result[at + 1] }
+
   List.filled_by(count + 1, at => total / count * at + min(at, total % count))
 }
 

@@ -1,6 +1,8 @@
 // The running totals of a strip's groups, and the loops that add cells to them. Each field has an
 // item for each group, so that neighboring groups can share a vector.
 
+part proofs/totals
+
 import ./batches { batch_size }
 import ./faults { Problem }
 import ./integers
@@ -25,6 +27,8 @@ pub trait Totals {
 pub data BadGroup { group: Size, problem: Problem }
 
 fn refill<T: Plain>(edit list: List<T>, size: Size, value: T) {
+  claim list.size == size and every item in list { identical(item, value) }
+
   list.clear()
   list.grow_to(size, value)
 }
@@ -37,24 +41,45 @@ pub fn Counts.new() -> Counts { Counts {} }
 pub Counts is Totals {
   Cell = Bool
 
-  fn reset(edit self, group_count: Size) { refill(edit @counts, group_count, 0) }
+  fn reset(edit self, group_count: Size) {
+    claim @counts.size == group_count and every count in @counts { count == 0 }
+
+    refill(edit @counts, group_count, 0)
+  }
 
   inline fn add_each(edit self, first: Size, cells: [Bool]) {
+    claim @counts.size == old @counts.size and every at, count in @counts {
+      count == (old @counts)[at] + Int(cells.get(at - first) else false)
+    }
+
     edit counts = @counts[first..first + cells.size]
     for at, cell in cells { counts[at] += Int(cell) }
   }
 
   inline fn add_all(edit self, group: Size, cells: [Bool]) {
+    claim @counts.size == old @counts.size and every at, count in @counts {
+      count == (old @counts)[at] + if at == group { cells.count(cell => cell) } else { 0 }
+    }
+
     @counts[group] += cells.count(cell => cell)
   }
 
   inline fn join(edit self, other: Counts) {
+    claim @counts.size == old @counts.size
+      and every at, count in @counts { count == (old @counts)[at] + (other.counts.get(at) else 0) }
+
     for at, count in other.counts { @counts[at] += count }
   }
 }
 
 // A group's exact total is `wrapped + turns * 2^64`, so it fits an Int just when `turns` is 0.
 pub type IntegerSums { wrapped: List<Int> = [], turns: List<Int> = [] }
+  claim @wrapped.size == @turns.size
+
+// It's 0 for a group that isn't there.
+spec fn IntegerSums.total(self, group: Int) -> Int {
+  (@wrapped.get(group) else 0) + (@turns.get(group) else 0) * (1 << 64)
+}
 
 pub fn IntegerSums.new() -> IntegerSums { IntegerSums {} }
 
@@ -62,11 +87,17 @@ pub IntegerSums is Totals {
   Cell = Int
 
   fn reset(edit self, group_count: Size) {
+    claim @wrapped.size == group_count and every at: Size { @total(at) == 0 }
+
     refill(edit @wrapped, group_count, 0)
     refill(edit @turns, group_count, 0)
   }
 
   inline fn add_each(edit self, first: Size, cells: [Int]) {
+    claim every at: Size {
+      @total(at) == (old self).total(at) + (cells.get(at - first) else 0)
+    }
+
     edit wrapped = @wrapped[first..first + cells.size]
     edit turns = @turns[first..first + cells.size]
     for at, cell in cells {
@@ -76,6 +107,10 @@ pub IntegerSums is Totals {
   }
 
   inline fn add_all(edit self, group: Size, cells: [Int]) {
+    claim every at: Size {
+      @total(at) == (old self).total(at) + if at == group { cells.sum() } else { 0 }
+    }
+
     (high, low) = sum_halves(cells)
     total = i128(@wrapped[group]) + i128(high) * (1 << 32) + low
     @wrapped[group] = Int.wrap(total)
@@ -83,6 +118,8 @@ pub IntegerSums is Totals {
   }
 
   inline fn join(edit self, other: IntegerSums) {
+    claim every at: Size { @total(at) == (old self).total(at) + other.total(at) }
+
     @add_each(0, other.wrapped)
     for at, count in other.turns { @turns[at] += count }
   }
@@ -90,6 +127,8 @@ pub IntegerSums is Totals {
 
 // How many times 2^64 is lost when a sum wraps.
 inline fn turn(a: Int, b: Int) -> Int {
+  claim a + b == (a +% b) + result * (1 << 64)
+
   if integers.sum_overflow(a, b) >= 0 { 0 } else if b < 0 { -1 } else { 1 }
 }
 
@@ -97,8 +136,12 @@ inline fn turn(a: Int, b: Int) -> Int {
 inline fn sum_halves(cells: [Int]) -> (Int, Int) {
   require cells.size <= batch_size
 
+  claim result.0 * (1 << 32) + result.1 == cells.sum()
+
   var high = 0, low = 0
-  for cell in cells {
+  for at, cell in cells {
+    invariant high * (1 << 32) + low == cells[..at].sum()
+
     (high, low) = (high + (cell >> 32), low + (cell & 0xffff_ffff))
   }
 
@@ -107,6 +150,13 @@ inline fn sum_halves(cells: [Int]) -> (Int, Int) {
 
 // Returns the first group whose total doesn't fit, if there is one.
 pub inline fn IntegerSums.write(self, edit out: [Int]) -> BadGroup? {
+  // A total that fits is given exactly, and only one that doesn't is an error.
+  claim out.size == @wrapped.size
+  claim every at in 0..(result?.group else out.size) { out[at] == @total(at) }
+  claim if result is some(bad) {
+    bad.problem is :overflow and not integers.fits(@total(bad.group))
+  }
+
   out.copy_from(@wrapped)
   BadGroup { group: try @turns.find_where(count => count != 0), problem: :overflow }
 }

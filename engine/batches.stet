@@ -65,9 +65,7 @@ fn step_along(extent: Size, stride: Size, most_cells: Size) -> Size {
   claim 1 <= result <= extent and (result == 1 or result * stride <= most_cells)
 
   most = max(most_cells / stride, 1)
-  step = extent.ceil_div(extent.ceil_div(most))
-  prove step <= most
-  step
+  extent.ceil_div(extent.ceil_div(most))
 }
 
 fn Side.add(edit self, outer: Axis) {

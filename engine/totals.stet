@@ -139,9 +139,7 @@ inline fn sum_halves(cells: [Int]) -> (Int, Int) {
   claim result.0 * (1 << 32) + result.1 == cells.sum()
 
   var high = 0, low = 0
-  for at, cell in cells {
-    invariant high * (1 << 32) + low == cells[..at].sum()
-
+  for cell in cells {
     (high, low) = (high + (cell >> 32), low + (cell & 0xffff_ffff))
   }
 

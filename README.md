@@ -1,5 +1,5 @@
 # formulas
-Evaluates one arithmetic or conditional formula over arrays of different shapes. It checks the shapes, computes a repeated subformula once, and runs each operation with SIMD on blocks of 64 cells, in a few reused buffers. It never builds a full-size temporary array, and a large grid is shared among the cores.
+Evaluates one arithmetic or conditional formula over arrays of different shapes. It checks the shapes, computes a repeated subformula once, and runs each operation with SIMD on blocks of 64 cells, in a few reused buffers. It never builds a full-size temporary array, and a large grid is shared among the cores. It can also give just a formula's sum, minimum, maximum, mean or count, whole or along axes.
 
 Add it to a project with `stet add PATH_TO_THIS_FOLDER local/formulas`.
 
@@ -45,11 +45,62 @@ Each operation means what it does in Stet, so integer division and `to_int` roun
 
 Shapes have any number of axes, and stretch as in NumPy. They're lined up at their last axes, and an axis that's missing or has an extent of 1 stretches. So against `[rows, columns]`, a row is `[columns]` and a column is `[rows, 1]`.
 
+## Summaries
+A summary gives a cell for each group of a grid's cells, without making the formula's full-size result.
+
+```stet
+import local/formulas { Inputs, count, input }
+
+fn main() {
+  (x, gain) = (input<Int>("x"), input<Int>("gain"))
+  var inputs = Inputs()
+  inputs.set("x", [2, 3], [10, 50, 900, 0, 20, 30])
+  inputs.set("gain", [3], [1, 0, 2])
+
+  signal = x.minus(5).clamp(0, 100).times(gain)
+  Console.print("{signal.sum(:all).evaluate(inputs).cells}")  // [255]
+  Console.print("{count(signal.greater_than(0), :along([1])).evaluate(inputs).cells}")  // [2, 1]
+
+  // The middle column is left out, along with its divisions by zero.
+  lowest = x.divided_by(gain).minimum(:along([0]), if_empty: -1, filter: gain.not_equal_to(0))
+  Console.print("{lowest.evaluate(inputs).cells}")  // [0, -1, 15]
+}
+```
+
+| Write | Its cells | An empty group gets |
+|-|-|-|
+| `formula.sum(axes)` | The formula's type | 0 |
+| `formula.minimum(axes, if_empty)`, `formula.maximum(axes, if_empty)` | The formula's type | `if_empty` |
+| `formula.mean(axes, if_empty)` | F64 | `if_empty` |
+| `count(condition, axes)` | Int | 0 |
+
+Each is a `Summary`, which you can keep and use on any inputs. It has `evaluate(inputs)` and `evaluate_into(inputs, shape, edit cells)`, where `shape` has to be exactly the result's.
+
+The axes are `:all`, or a list such as `:along([2, 0])`, numbered from 0. The result keeps them with an extent of 1, so it stretches back as an input. With `:along([])`, each cell is its own group.
+
+Each also takes a condition as its `filter`. The grid is the shape that the formula and the filter stretch to together. Where the filter is false, the cell is left out, along with any error in the formula there. The filter's own errors always count, and come first within a cell.
+
+- An integer sum only overflows if its true total doesn't fit in 64 bits. A mean of integers never does.
+- A float sum is within 10^-12 times the sum of its cells' magnitudes, however many there are. A mean has that bound divided by its count, underflow aside. The bits are the same on any number of cores.
+- A NaN in a group makes its summary NaN. Otherwise, in a sum or mean, infinities of both signs are an invalid value, and those of one sign give that infinity.
+- Finite cells give a finite sum or mean. If their magnitudes add up to over 10^308, they may give an overflow instead.
+- In a minimum or maximum, -0 is below 0.
+
 ## Errors
-- An `InputError` is a missing input, one of the wrong type, or shapes that don't fit. Nothing has been written.
-- A `CellError` is an overflow, a division by zero or an invalid value. It names the operation and the first cell that has no answer, as a plain evaluation from left to right would. `evaluate_into` may have written part of its output.
+- An `InputError` is a missing input, one of the wrong type, shapes that don't fit, or an axis that's out of range or repeated. Nothing has been written.
+- A `CellError` is an overflow, a division by zero or an invalid value. It names the operation and the first cell that has no answer, as a plain evaluation from left to right would. For a summary, its position is in the grid.
+- A `GroupError` is an overflow or an invalid value in a sum or a mean. It names the first such group, by its position in the result, and is only reported if no cell has an error.
 - An error on the unchosen side of `choose` is never reported, and nor is one in the second half of `both` or `either` where the first half decides.
 - With floats, it's an error to make an infinity from finite numbers, or a NaN from numbers that aren't NaN. A NaN that's already in an input passes through, except in `to_int`. So does an infinity, unless it makes a NaN, as it does times 0 or minus another infinity.
+
+## Limits
+- After a `CellError` or a `GroupError`, `evaluate_into` may have written part of its output.
+- An infinity can't safely mark a missing reading, since it's an error once it makes a NaN. Use a NaN, or a filter.
+- A shape has at most 2^56 cells. `evaluate` ends the program if its result is too large for memory, as any allocation of that size does. A formula's `plan` gives the shape first.
+- `plan` counts the steps and buffers of the formula as it's written, not those that really run, so it can't be used to budget memory. See Memory.
+- A formula that shares a lot takes many buffers. A variance of n grids, written as a sum and a sum of squares, takes n + 3.
+- If each step of a formula uses the last one twice, keep it to a few thousand operations. Using a formula twice copies it, so building that takes quadratic time. Newton's method takes 0.1 s for 1000 steps, and 2 s for 4000.
+- A table (see Speed) is given up if any possible key has an error, and up to 32 are tried. That only costs time. A polynomial in `1 / (x + 1)` takes 7 ms on 530,000 i16 cells, and 0.7 ms on 500,000, where none is tried.
 
 ## Speed
 Each call plans its formula for the arrays that it's given, which takes about half a microsecond for a short one.
@@ -78,17 +129,28 @@ bench/main.stet compares other formulas with loops written by hand, and bench/un
 - The overflow test for a block of products whose operands have over 62 bits between them.
 - A block of integer divisions with an operand beyond 2^50. If the divisor is a single positive number, the limit is a quotient beyond 2^48.
 
-Two more things are slow:
-- A table is given up if any possible key has an error, and up to 32 are tried. A polynomial in `1 / (x + 1)` takes 7 ms on 530,000 i16 cells, and 0.7 ms on 500,000, where none is tried.
-- Using a formula twice copies it, so a loop that does that at each step takes quadratic time to build. Newton's method takes 0.1 s for 1000 steps, and 2 s for 4000.
+bench/summaries.stet summarizes 48 million 16-bit cells in twenty ways, on four cores. These are milliseconds for the summary, and then for making the full result and looping over it on one core.
+
+| Shape | Axes | Integer sum | Float sum | Filtered maximum | Count |
+|-|-|-:|-:|-:|-:|
+| `[16, 1000, 3000]` | All | 12, 94 | 11, 105 | 20, 88 | 5, 17 |
+| `[16, 1000, 3000]` | 0 | 18, 125 | 23, 116 | 35, 120 | 11, 62 |
+| `[16, 1000, 3000]` | 2 | 13, 86 | 11, 115 | 25, 94 | 6, 16 |
+| `[16, 1000, 3000]` | None | 64, 198 | 74, 188 | 90, 256 | 45, 113 |
+| `[24000000, 2]` | 0 | 25, 221 | 22, 214 | 38, 272 | 16, 159 |
+| `[24000000, 2]` | 1 | 56, 225 | 60, 253 | 86, 305 | 41, 175 |
+
+The summary is quicker in all of them. With only one core, a count or a filtered maximum of short rows, or along no axes, can take about as long as the loop. A summary with a bad cell may take as long as one without.
 
 ## Memory
 Beside your inputs and output, a call keeps its plan, which depends on the formula and the number of axes, and a fixed allowance. That's at most 1 MB of subformulas and tables, 160 KB more while a table is built, and a few KB to share the output among the cores. Each core then has at most 256 KB for rows and 8 KB for each slot.
 
-There are more slots than the buffers that `plan` counts. Each stretched input takes one or two, and constants take up to 64. A buffer takes one for each type that's saved in it, and a repeated subformula keeps its buffer until its last use. So a sum of 500 long rows takes 4 MB a core, though `plan` says 3 buffers. And a variance of n grids, written as a sum and a sum of squares, takes n + 3 buffers.
+There are more slots than the buffers that `plan` counts. Each stretched input takes one or two, and constants take up to 64. A buffer takes one for each type that's saved in it, and a repeated subformula keeps its buffer until its last use. So a sum of 500 long rows takes 4 MB a core, though `plan` says 3 buffers.
+
+A summary takes up to 200 KB more on each core, for a batch of at most 4096 cells and their groups' totals. If its result has too few cells to share among the cores, they keep separate totals instead, which take at most 2 MB in all.
 
 ## What's proved, and what's tested
-The parts below are proved one at a time, for calls that return. No proof joins them, so **that a whole result or error matches a plain cell-by-cell evaluation is only tested**. Generated formulas, shapes, types of cell and extreme values are compared with a separate model, and test/random_formulas.stet does the same for long formulas on real vectors and threads. test/large.stet checks four million cells there.
+The parts below are proved one at a time, for calls that return. No proof joins them, so **that a whole result or error matches a plain cell-by-cell evaluation is only tested**. Generated formulas, shapes, types of cell and extreme values are compared with a separate model, and test/random_formulas.stet does the same for long formulas on real vectors and threads. test/large.stet checks four million cells there. Summaries are compared with a model in the same ways.
 
 **Accepting and refusing inputs**
 - Proved: `evaluate_into` fails with an `InputError` exactly when an input that the formula reads is missing, has the wrong type or doesn't stretch to the output's shape, or that shape isn't the output's size. The output is then unchanged.
@@ -121,8 +183,17 @@ The parts below are proved one at a time, for calls that return. No proof joins 
 - Proved: a formula never holds the same node twice, and a plan computes no node twice. Each operand is computed before it's read, and no step takes its buffer until after that. A slot that values are saved to serves just one of those buffers, and never has a constant or an input. A buffer uses its slot again for each value of the same type.
 - Only tested: that the instructions follow the plan, saving each value that's needed and reading the right slots in the right order. So is that a chain or a tree takes few buffers, and that the number that `plan` gives doesn't depend on the grid's size.
 
+**Summaries**
+- Proved: a summary's `evaluate_into` fails with an `InputError` exactly when its inputs don't fit, its grid has over 2^56 cells, an axis is out of range or repeated, or the output doesn't have the result's shape and size. The output is then unchanged. `evaluate` refuses the same inputs and axes, and accepts the rest unless the result has over 2^56 cells. Its shape is the grid's, with 1 along just those axes.
+- Proved: a summary reads just the inputs that its formula and its filter do.
+- Proved: the loops that add cells to a count or an integer sum, or join two of them, are exact and change no other group. An integer sum's total is written exactly, and is only an overflow if it doesn't fit.
+- Proved: the loops for an integer minimum or maximum keep the best of the cells that they're given, and a cell that's marked as left out never beats another.
+- Proved: of the errors that are found, a cell's is chosen before a group's, and the first of its kind.
+- Only tested: **that each kept cell reaches those loops once, in its own group**, and that a cell which the filter leaves out changes nothing and raises no error. So is that the first error is among those found.
+- Only tested: all float summaries and all means, with their error bound, and empty groups. test/large_summaries.stet checks that one core gives the same bits as all of them, and sums billions of cells.
+
 **Memory**
-- Proved: the limits above on the cells in subformulas and tables, on the total in a core's rows and slots, and on the list of chunks.
-- Only tested: how many slots there are, the memory for building a table, and that nothing else grows with the grid. test/memory.stet evaluates up to 144 million cells under a limit on the heap, on one core, and formulas with more rows and tables than there's room for.
+- Proved: the limits above on the cells in subformulas and tables, on the total in a core's rows and slots, and on the list of chunks. A summary's batch has at most 4096 cells, and the number of separate totals is chosen so that they have at most 65,536 groups in all.
+- Only tested: how many slots there are, the memory for building a table, and that nothing else grows with the grid. test/memory.stet evaluates up to 144 million cells under a limit on the heap, on one core, and formulas with more rows and tables than there's room for. test/large_summaries.stet does the same for summaries of up to 1.28 billion cells, and for results of up to 8 million.
 
 Indexes inside the engine are checked at run time.

@@ -1,7 +1,7 @@
 # Notes
 
 ## Open questions about the spec
-None.
+- What should happen to a result that doesn't fit her 8, 16 or 32-bit array, such as 900 or -1 in an unsigned 8-bit one? The ticket doesn't say. Wrapping or capping it would break rule 1, so it's an overflow error, and she can `clamp` the formula if she wants it capped.
 
 ## Rules that must always hold
 1. Every integer that I get is exactly what a plain cell-by-cell evaluation gives. Nothing wraps silently.
@@ -12,6 +12,7 @@ None.
 6. A subformula that I repeat is computed once in each pass over a block, and reusing a buffer never changes an answer.
 7. An integer sum, minimum, maximum or count is exactly that of my group's kept cells, each taken once.
 8. A cell that my filter leaves out never changes a summary or raises the formula's error.
+9. Each cell lands in the same place in my array, whichever kind it is.
 
 ## Other rules
 - Setting a name again replaces its array, and arrays that a formula doesn't use needn't fit.
@@ -19,6 +20,9 @@ None.
 - A formula's `evaluate_into` stretches a smaller result to the output's shape, and a `CellError`'s position is then in the output. A summary's never stretches.
 - A shape with an extent of 0 gives no `CellError`. A formula's result is then empty, and so is each of a summary's groups.
 - A shape with a negative extent, or more than 2^56 cells, is an `InputError`. That goes for a summary's grid and for its result.
+- Her own array for an integer formula or summary can have any of the integer kinds that an input can. Only the final cells have to fit it, and not the values or totals on the way.
+- A cell that doesn't fit her array takes its turn among the other errors, so the first bad cell or group is still the one that's reported.
+- The value for an empty group only has to fit her array if a group is empty.
 - The output can't be one of the inputs.
 - Subformulas are shared only if they're built the same way, so `a.plus(b)` and `b.plus(a)` are computed separately.
 - A float sum or mean of nothing but zeros is 0, even if they're all -0.

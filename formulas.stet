@@ -47,8 +47,11 @@ pub data Plan { shape: List<Int>, cell_count: Size, step_count: Size, buffer_cou
 pub type Formula<T: Cell> { graph: Graph }
   claim not @graph.nodes.is_empty()
 
+// A type of cell that a caller's own array can have. It takes the results of a `Formula<Value>`.
+pub trait Destination: Output { type Value }
+
 // A type that formulas compute with.
-pub trait Cell: Element + Output {}
+pub trait Cell: Element + Destination {}
 
 // A type of cell that has arithmetic.
 pub trait Numeric: Cell + Answer {}
@@ -59,6 +62,16 @@ pub trait Real: Numeric {}
 Int is Cell, Numeric
 F64 is Cell, Numeric, Real
 Bool is Cell
+
+Int is Destination { Value = Int }
+F64 is Destination { Value = F64 }
+Bool is Destination { Value = Bool }
+u8 is Destination { Value = Int }
+i8 is Destination { Value = Int }
+u16 is Destination { Value = Int }
+i16 is Destination { Value = Int }
+u32 is Destination { Value = Int }
+i32 is Destination { Value = Int }
 
 // A formula, or a plain value that stands for a constant.
 pub trait Operand {
@@ -264,8 +277,15 @@ pub fn Formula.evaluate(self, inputs: Inputs) -> Array<T> fails InputError | Cel
 
 // Writes the result into `cells`, stretching it to `shape` if it's smaller. An InputError leaves
 // `cells` untouched, while a CellError may leave them partly written.
-pub fn Formula.evaluate_into(self, inputs: Inputs, shape: [Int], edit cells: [T])
-    fails InputError | CellError {
+//
+// An integer formula's `cells` can also have 8, 16 or 32 bits. A result that doesn't fit them is an
+// overflow in the operation `store`.
+pub fn Formula.evaluate_into<T: Cell, Out: Destination of T.Value>(
+  self,
+  inputs: Inputs,
+  shape: [Int],
+  edit cells: [Out],
+) fails InputError | CellError {
   claim if fails InputError(_) { identical(cells, old cells) }
   claim if named.all_fit(inputs, @graph.nodes, shape) and shapes.has_cells(shape, cells.size) {
     never fails InputError(_)
@@ -280,7 +300,8 @@ pub fn Formula.evaluate_into(self, inputs: Inputs, shape: [Int], edit cells: [T]
 }
 
 // The inputs have to stretch to the shape, which is that of `cells`.
-fn Formula.compute(self, inputs: Inputs, shape: [Int], edit cells: [T]) fails CellError {
+fn Formula.compute<T: Cell, Out: Output>(self, inputs: Inputs, shape: [Int], edit cells: [Out])
+    fails CellError {
   if cells.is_empty() { return }
 
   bound = terms.bind(@graph.nodes, inputs)

@@ -23,6 +23,8 @@ pub type Operation =
   | equal
   | not_equal
   | choose
+  // No node has this one. It names the error of a cell that doesn't fit a narrow output.
+  | store
 
 // A boolean is the integer 0 or 1. A float is kept as its bits, so that 0.0 and -0.0 stay apart and
 // a NaN equals itself.

@@ -7,6 +7,7 @@ import ./faults { Fault, no_fault }
 import ./instructions { Form }
 import ./lanes { block_size }
 import ./machine { Accumulator }
+import ./narrowing { Narrow, narrow }
 import ./program { Program }
 import ./slots { Slots, span_size }
 import ./streams
@@ -30,6 +31,10 @@ const round_size = 256 * page_size
 
 // Where most blocks need care, up to this many cells are run carefully before another quick try.
 const longest_careful_run = 32 * block_size
+
+// A narrow output is computed as Ints, this many at a time, which stay in the first-level cache.
+// The slots carry on from one part to the next, so it has to be a whole number of spans.
+const part_size = span_size
 
 // The first cell whose result is a fault.
 pub data Failure { cell: Size, fault: Fault }
@@ -62,6 +67,48 @@ Bool is Output {
   fn run_chunk(program: Program, start: Size, edit out: [Bool]) fails Failure {
     var integers = List<Int>(), floats = List<F64>()
     run_into(program, start, edit integers, edit floats, edit out)
+  }
+}
+
+u8 is Output {
+  blank = 0
+  fn run_chunk(program: Program, start: Size, edit out: [u8]) fails Failure {
+    run_narrowed(program, start, edit out)
+  }
+}
+
+i8 is Output {
+  blank = 0
+  fn run_chunk(program: Program, start: Size, edit out: [i8]) fails Failure {
+    run_narrowed(program, start, edit out)
+  }
+}
+
+u16 is Output {
+  blank = 0
+  fn run_chunk(program: Program, start: Size, edit out: [u16]) fails Failure {
+    run_narrowed(program, start, edit out)
+  }
+}
+
+i16 is Output {
+  blank = 0
+  fn run_chunk(program: Program, start: Size, edit out: [i16]) fails Failure {
+    run_narrowed(program, start, edit out)
+  }
+}
+
+u32 is Output {
+  blank = 0
+  fn run_chunk(program: Program, start: Size, edit out: [u32]) fails Failure {
+    run_narrowed(program, start, edit out)
+  }
+}
+
+i32 is Output {
+  blank = 0
+  fn run_chunk(program: Program, start: Size, edit out: [i32]) fails Failure {
+    run_narrowed(program, start, edit out)
   }
 }
 
@@ -120,6 +167,24 @@ fn run_into(
 ) fails Failure {
   var slots = Slots(program, start, integers.size + floats.size + booleans.size)
   run_with(program, start, edit slots, edit integers, edit floats, edit booleans)
+}
+
+fn run_narrowed<T: Narrow>(program: Program, start: Size, edit out: [T]) fails Failure {
+  var slots = Slots(program, start, out.size), wides = List.filled(min(part_size, out.size), 0)
+  var floats = List<F64>(), booleans = List<Bool>()
+  for at in 0..out.size by part_size {
+    first: Size = start + at
+    edit part = wides.first_items(out.size - at)
+    run_with(program, first, edit slots, edit part, edit floats, edit booleans) catch failure {
+      // An earlier cell may not fit. Those in the bad cell's block weren't kept, so they're redone.
+      run_narrowed(program, first, edit out[at..failure.cell - start])
+      fail failure
+    }
+
+    if narrow(part, edit out[at..]) is some(bad) {
+      fail Failure { cell: first + bad, fault: faults.encode(:store, :overflow) }
+    }
+  }
 }
 
 // The slots have to be at the cell `start`. If the formula is a choice between numbers, `booleans`

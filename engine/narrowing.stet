@@ -1,0 +1,63 @@
+// Copies a few Ints into an output of 8, 16 or 32-bit cells. One that doesn't fit is never written.
+
+import cpu/simd512
+import ./inputs { Element }
+
+pub trait Narrow: Element {
+  const lowest: Int
+  const highest: Int
+  low_bits(n: Int) -> Self uses nothing
+}
+
+pub u8 is Narrow {
+  lowest = u8.min_value()
+  highest = u8.max_value()
+  inline fn low_bits(n: Int) -> u8 { u8.wrap(n) }
+}
+
+pub i8 is Narrow {
+  lowest = i8.min_value()
+  highest = i8.max_value()
+  inline fn low_bits(n: Int) -> i8 { i8.wrap(n) }
+}
+
+pub u16 is Narrow {
+  lowest = u16.min_value()
+  highest = u16.max_value()
+  inline fn low_bits(n: Int) -> u16 { u16.wrap(n) }
+}
+
+pub i16 is Narrow {
+  lowest = i16.min_value()
+  highest = i16.max_value()
+  inline fn low_bits(n: Int) -> i16 { i16.wrap(n) }
+}
+
+pub u32 is Narrow {
+  lowest = u32.min_value()
+  highest = u32.max_value()
+  inline fn low_bits(n: Int) -> u32 { u32.wrap(n) }
+}
+
+pub i32 is Narrow {
+  lowest = i32.min_value()
+  highest = i32.max_value()
+  inline fn low_bits(n: Int) -> i32 { i32.wrap(n) }
+}
+
+// Writes `wides` at the start of `out`, or else returns the place of the first that doesn't fit.
+pub simd fn narrow<T: Narrow>(wides: [Int], edit out: [T]) -> Size? {
+  require wides.size <= out.size
+
+  simd512.enable()
+
+  // A kind has 2^k numbers, so any other sets a higher bit. That's quicker than searching for one.
+  var all = 0
+  for n in wides { all |= n -% T.lowest }
+  if not 0 <= all <= T.highest - T.lowest {
+    return wides.find_where(n => not T.lowest <= n <= T.highest)
+  }
+
+  for at, n in wides { out[at] = T.low_bits(n) }
+  none
+}

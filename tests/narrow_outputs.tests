@@ -1,0 +1,150 @@
+// Results that are written into arrays of 8, 16 or 32 bits.
+
+import formulas { CellError, Destination, Formula, InputError, Inputs, choose, constant, input }
+
+const frame: List<Int> = [10, 50, 900, 0, 20, 30]
+const gains: List<Int> = [1, 0, 2]
+
+fn frame_and_gains() -> Inputs {
+  var inputs = Inputs()
+  inputs.set("x", [2, 3], frame)
+  inputs.set("gain", [3], gains)
+  inputs
+}
+
+fn only_x(shape: [Int], cells: [Int]) -> Inputs {
+  from cells
+
+  var inputs = Inputs()
+  inputs.set("x", shape, cells)
+  inputs
+}
+
+fn x() -> Formula<Int> { input<Int>("x") }
+fn gain() -> Formula<Int> { input<Int>("gain") }
+fn signal() -> Formula<Int> { x().minus(5).clamp(0, 100).times(gain()) }
+
+fn two_by_three<T: Destination of Int>(formula: Formula<Int>, blank: T) -> [T; 6] {
+  var out = [blank; 6]
+  formula.evaluate_into(frame_and_gains(), [2, 3], edit out)
+  out
+}
+
+test "one formula fills arrays of several kinds" {
+  formula = signal()
+  expect two_by_three(formula, u8(9)) == [5, 0, 200, 0, 0, 50]
+  expect two_by_three(formula, u16(9)) == [5, 0, 200, 0, 0, 50]
+  expect two_by_three(formula, i16(9)) == [5, 0, 200, 0, 0, 50]
+  expect two_by_three(formula, u32(9)) == [5, 0, 200, 0, 0, 50]
+  expect two_by_three(formula, i32(9)) == [5, 0, 200, 0, 0, 50]
+}
+
+test "a signed array takes negative cells, and a result stretches to it" {
+  expect two_by_three(x().minus(100), i16(9)) == [-90, -50, 800, -100, -80, -70]
+  expect two_by_three(gain().minus(1), i8(9)) == [0, -1, 1, 0, -1, 1]
+}
+
+test "a formula's own error is reported, unless it isn't chosen" {
+  ratio = x().divided_by(gain())
+  expect two_by_three(ratio, u16(9)) fails CellError {
+    position: [0, 1],
+    operation: :divide,
+    problem: :division_by_zero,
+  }
+
+  expect two_by_three(choose(gain().equal_to(0), 0, ratio), u16(9)) == [10, 0, 450, 0, 0, 15]
+}
+
+test "an array of the wrong shape is refused, and left untouched" {
+  var out = [u8(9); 6]
+  expect signal().evaluate_into(frame_and_gains(), [3, 2], edit out) fails InputError.wrong_output(
+    [2, 3],
+    [3, 2],
+  )
+  expect out == [9; 6]
+}
+
+test "a picture is balanced into another" {
+  var inputs = Inputs(), out = [u8(9); 6]
+  inputs.set("picture", [2, 3], [u8(100), 100, 100, 250, 10, 200])
+  inputs.set("balance", [3], [300, 256, 410])
+  balanced = input<Int>("picture").times(input<Int>("balance")).divided_by(256).min(255)
+  balanced.evaluate_into(inputs, [2, 3], edit out)
+  expect out == [117, 100, 160, 255, 10, 255]
+}
+
+// `ends` has the least and the greatest number of a kind, and `low` and `high` are the same as
+// Ints.
+fn check_ends<T: Equal + Destination of Int>(ends: [T; 2], low: Int, high: Int) {
+  var out = [ends[1], ends[0]]
+  x().evaluate_into(only_x([2], [low, high]), [2], edit out)
+  expect out == ends
+
+  for beyond in [low - 1, high + 1, low + (1 << 32), Int.min_value(), Int.max_value()] {
+    expect x().evaluate_into(only_x([2], [low, beyond]), [2], edit out) fails CellError {
+      position: [1],
+      operation: :store,
+      problem: :overflow,
+    }
+
+    // No wrapped number is left behind.
+    expect out == ends
+  }
+}
+
+test "each kind takes its whole range, and anything beyond it is an overflow" {
+  check_ends<u8>([0, 255], 0, 255)
+  check_ends<i8>([-128, 127], -128, 127)
+  check_ends<u16>([0, 65_535], 0, 65_535)
+  check_ends<i16>([-32_768, 32_767], -32_768, 32_767)
+  check_ends<u32>([0, 4_294_967_295], 0, 4_294_967_295)
+  check_ends<i32>([-2_147_483_648, 2_147_483_647], -2_147_483_648, 2_147_483_647)
+}
+
+test "only the final cells have to fit" {
+  expect two_by_three(x().times(1 << 40).divided_by(10 << 40), i8(9)) == [1, 5, 90, 0, 2, 3]
+  expect two_by_three(choose(x().at_most(255), x(), 255), u8(9)) == [10, 50, 255, 0, 20, 30]
+
+  var nothing = List<u8>()
+  constant(900).evaluate_into(Inputs(), [0, 3], edit nothing)
+}
+
+test "a cell that doesn't fit is named by its place in the output" {
+  _ = two_by_three(gain().minus(1), u8(9)) catch CellError(error) {
+    expect "{error}" == "overflow in store, at the cell [0, 1]"
+    return
+  }
+
+  expect false
+}
+
+// These are in the same block, in the same part and in different parts.
+const places: List<Int> = [0, 1, 63, 64, 1023, 1024, 1030, 2099]
+
+test "the first bad cell is reported, whether it has no answer or doesn't fit" {
+  (too_large, by_zero) = (each(places), each(places))
+  var divisors = List.filled(2100, 2), out = List.filled(2100, u8(9))
+  divisors[too_large] = 1
+  divisors[by_zero] = 0
+  expected = if too_large < by_zero {
+    CellError { position: [too_large], operation: :store, problem: :overflow }
+  } else {
+    CellError { position: [by_zero], operation: :divide, problem: :division_by_zero }
+  }
+
+  expect constant(300)
+      .divided_by(x())
+      .evaluate_into(only_x([2100], divisors), [2100], edit out) fails CellError(error)
+    and error == expected
+}
+
+test "a row and a column line up in every part and chunk" {
+  (rows, columns) = each((900, 3), (40, 64), (5, 777), (2, 33_001))
+  line = List.filled_by(max(rows, columns), at => at)
+  var inputs = Inputs(), out = List.filled(rows * columns, i32(-1))
+  inputs.set("column", [rows, 1], line[..rows])
+  inputs.set("row", [columns], line[..columns])
+  place = input<Int>("column").times(columns).plus(input<Int>("row"))
+  place.evaluate_into(inputs, [rows, columns], edit out)
+  expect out.size.all_below(at => out[at] == at)
+}

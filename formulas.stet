@@ -50,11 +50,14 @@ pub type Formula<T: Cell> { graph: Graph }
 // A type of cell that a caller's own array can have. It takes the results of a `Formula<Value>`.
 pub trait Destination: Output { type Value }
 
+// One that can take a summary's results too.
+pub trait NumericDestination: Destination + Answer {}
+
 // A type that formulas compute with.
 pub trait Cell: Element + Destination {}
 
 // A type of cell that has arithmetic.
-pub trait Numeric: Cell + Answer {}
+pub trait Numeric: Cell + NumericDestination {}
 
 // A type of cell that has fractions.
 pub trait Real: Numeric {}
@@ -63,15 +66,15 @@ Int is Cell, Numeric
 F64 is Cell, Numeric, Real
 Bool is Cell
 
-Int is Destination { Value = Int }
-F64 is Destination { Value = F64 }
+Int is Destination, NumericDestination { Value = Int }
+F64 is Destination, NumericDestination { Value = F64 }
 Bool is Destination { Value = Bool }
-u8 is Destination { Value = Int }
-i8 is Destination { Value = Int }
-u16 is Destination { Value = Int }
-i16 is Destination { Value = Int }
-u32 is Destination { Value = Int }
-i32 is Destination { Value = Int }
+u8 is Destination, NumericDestination { Value = Int }
+i8 is Destination, NumericDestination { Value = Int }
+u16 is Destination, NumericDestination { Value = Int }
+i16 is Destination, NumericDestination { Value = Int }
+u32 is Destination, NumericDestination { Value = Int }
+i32 is Destination, NumericDestination { Value = Int }
 
 // A formula, or a plain value that stands for a constant.
 pub trait Operand {

@@ -23,7 +23,7 @@ GroupError is Shown {
 }
 
 // A summary whose cells are of type T. Like a formula, it can be kept and evaluated on any inputs.
-pub type Summary<T: Numeric> { graph: Graph, request: Request<T>, axes: Axes }
+pub type Summary<T: Numeric> { graph: Graph, request: Request, axes: Axes }
 
 // A sum of integers only overflows if its true total doesn't fit. One of floats is within 10^-12
 // times the sum of their magnitudes.
@@ -88,7 +88,7 @@ fn Formula.summary<T: Cell, R: Numeric>(
   claim identical(result.request, Request {
     statistic,
     is_filtered: old filter is not none,
-    if_empty,
+    if_empty: if_empty.scalar(),
   })
 
   claim result.axes == old along
@@ -101,7 +101,7 @@ fn Formula.summary<T: Cell, R: Numeric>(
     }
   }
 
-  request = Request { statistic, is_filtered: filter is not none, if_empty }
+  request = Request { statistic, is_filtered: filter is not none, if_empty: if_empty.scalar() }
   cells = if take filter is some(condition) {
     choose(condition, self, constant(T.blank))
   } else {
@@ -137,8 +137,15 @@ pub fn Summary.evaluate(self, inputs: Inputs) -> Array<T>
 
 // `shape` has to be exactly the result's. An InputError leaves `cells` untouched, while another
 // error may leave them partly written.
-pub fn Summary.evaluate_into(self, inputs: Inputs, shape: [Int], edit cells: [T])
-    fails InputError | CellError | GroupError {
+//
+// If its cells are integers, `cells` can also have 8, 16 or 32 bits. A group whose answer doesn't
+// fit them is an overflow.
+pub fn Summary.evaluate_into<T: Numeric, Out: NumericDestination of T.Value>(
+  self,
+  inputs: Inputs,
+  shape: [Int],
+  edit cells: [Out],
+) fails InputError | CellError | GroupError {
   claim if fails InputError(_) { identical(cells, old cells) }
   claim if shapes.has_cells(shape, cells.size)
       and any grid: List<Int> { @suits(inputs, grid) and @axes.give(grid, shape) } {
@@ -162,15 +169,19 @@ spec fn Summary.suits(self, inputs: Inputs, grid: [Int]) -> Bool {
 }
 
 // The grid has `cell_count` cells, and `shape` is that of `cells`.
-fn Summary.compute(
+fn Summary.compute<T: Numeric, Out: Answer>(
   self,
   inputs: Inputs,
   grid: [Int],
   cell_count: Size,
   shape: [Int],
-  edit cells: [T],
+  edit cells: [Out],
 ) fails CellError | GroupError {
-  if cell_count == 0 { return cells.fill(@request.if_empty) }
+  if cells.is_empty() { return }
+  if cell_count == 0 {
+    value = Out.from_scalar(@request.if_empty) else fail @group_error(shape, 0, :overflow)
+    return cells.fill(value)
+  }
 
   bound = terms.bind(@graph.nodes, inputs)
   trouble = shortcuts.with_program(bound, grid, cell_count, @request.needs_filter(), program => {
@@ -180,10 +191,10 @@ fn Summary.compute(
   match trouble {
     none => {}
     some(:in_cell(failure)) => fail cell_error(grid, failure)
-    some(:in_group(bad)) => fail GroupError {
-      position: shapes.position(shape, bad.group),
-      statistic: @request.statistic,
-      problem: bad.problem,
-    }
+    some(:in_group(bad)) => fail @group_error(shape, bad.group, bad.problem)
   }
+}
+
+fn Summary.group_error(self, shape: [Int], group: Size, problem: Problem) -> GroupError {
+  GroupError { position: shapes.position(shape, group), statistic: @request.statistic, problem }
 }

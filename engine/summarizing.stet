@@ -45,10 +45,10 @@ fn earliest(found: [Trouble?]) -> Trouble? {
   first
 }
 
-pub data Work<T: Answer> { program: read Program, layout: Layout, request: Request<T> }
+pub data Work { program: read Program, layout: Layout, request: Request }
 
 // Returns the error to report, if there is one. `out` has a cell for each of the layout's groups.
-pub fn Work.run(self, edit out: [T], least_job_size: Size = chunk_size) -> Trouble? {
+pub fn Work.run<T: Answer>(self, edit out: [T], least_job_size: Size = chunk_size) -> Trouble? {
   (strips, layers) = (@layout.strips, @layout.layers)
   job_count = (@layout.cell_count() / least_job_size).clamp(1, most_jobs)
   if job_count == 1 { return @run_strips(0, strips.part_count, edit out) }
@@ -86,7 +86,7 @@ fn even_cuts(total: Size, count: Size) -> List<Size> {
 }
 
 // Summarizes the strips `from..to`, whose groups are `out`.
-fn Work.run_strips(self, from: Size, to: Size, edit out: [T]) -> Trouble? {
+fn Work.run_strips<T: Answer>(self, from: Size, to: Size, edit out: [T]) -> Trouble? {
   var reader = @reader(out.size * @layout.layers.item_count), tally = @tally()
   var found: Trouble? = none
   first_group = @layout.strips.part(from).first
@@ -109,7 +109,7 @@ fn Work.run_strips(self, from: Size, to: Size, edit out: [T]) -> Trouble? {
 
 type Piece = tallied(Tally) | failed(Failure)
 
-fn Work.run_pieces(self, per_strip: Size, edit out: [T]) -> Trouble? {
+fn Work.run_pieces<T: Answer>(self, per_strip: Size, edit out: [T]) -> Trouble? {
   cuts = even_cuts(@layout.layers.part_count, per_strip)
   job_count = @layout.strips.part_count * per_strip
   pieces = parallel.filled_by(job_count, job => {
@@ -171,7 +171,7 @@ fn Work.add_layers(self, strip: Part, from: Size, to: Size, edit reader: Reader,
 }
 
 // Writes a strip's answers at the start of `out`.
-fn Work.write(self, strip: Part, tally: Tally, edit out: [T]) -> Trouble? {
+fn Work.write<T: Answer>(self, strip: Part, tally: Tally, edit out: [T]) -> Trouble? {
   bad = try T.write(tally, @request, edit out[..strip.size])
   :in_group(BadGroup { ..bad, group: strip.first + bad.group })
 }

@@ -2,7 +2,9 @@
 
 import cpu/simd512
 import ./batches { Batch, Line }
+import ./graph { Scalar }
 import ./instructions { Form }
+import ./narrowing { Narrow, narrow }
 import ./totals { BadGroup, Counts, Extremes, FloatSums, IntegerSums, Totals }
 
 // Neighboring cells are added where they lie if there are at least this many.
@@ -11,7 +13,7 @@ const long_run = 16
 pub type Statistic = sum | minimum | maximum | mean | count
 
 // If it's filtered, the program is a choice that gives 0, or false, for a cell that's left out.
-pub data Request<T: Answer> { statistic: Statistic, is_filtered: Bool, if_empty: T }
+pub data Request { statistic: Statistic, is_filtered: Bool, if_empty: Scalar }
 
 // Whether a cell that's left out has to be told apart from a 0.
 pub fn Request.needs_filter(self) -> Bool {
@@ -42,7 +44,7 @@ type Sizes = all(Size) | kept(Counts)
 pub type Tally { running: Running, sizes: Sizes }
 
 // `form` is that of the cells, and `group_size` includes any that are left out.
-pub fn Tally.new<T: Answer>(request: Request<T>, form: Form, group_size: Size) -> Tally {
+pub fn Tally.new(request: Request, form: Form, group_size: Size) -> Tally {
   statistic = request.statistic
   is_maximum = statistic is :maximum
   running: Running = match (statistic, form) {
@@ -142,23 +144,79 @@ pub simd fn Tally.join(edit self, other: Tally) {
 
 // A type that a summary's cells can have.
 pub trait Answer: Plain {
+  // Returns none if it doesn't fit.
+  from_scalar(value: Scalar) -> Self? uses nothing
+
   // Writes an answer for each group, and returns the first that has none.
-  write(tally: Tally, request: Request<Self>, edit out: [Self]) -> BadGroup? uses nothing
+  write(tally: Tally, request: Request, edit out: [Self]) -> BadGroup? uses nothing
 }
 
 pub Int is Answer {
-  fn write(tally: Tally, request: Request<Int>, edit out: [Int]) -> BadGroup? {
+  fn from_scalar(value: Scalar) -> Int? { value.as_integer() }
+  fn write(tally: Tally, request: Request, edit out: [Int]) -> BadGroup? {
     tally.write_integers(request, edit out)
   }
 }
 
 pub F64 is Answer {
-  fn write(tally: Tally, request: Request<F64>, edit out: [F64]) -> BadGroup? {
+  fn from_scalar(value: Scalar) -> F64? { value.as_float() }
+  fn write(tally: Tally, request: Request, edit out: [F64]) -> BadGroup? {
     tally.write_floats(request, edit out)
   }
 }
 
-simd fn Tally.write_integers(self, request: Request<Int>, edit out: [Int]) -> BadGroup? {
+pub u8 is Answer {
+  fn from_scalar(value: Scalar) -> u8? { u8.of(value.as_integer()) }
+  fn write(tally: Tally, request: Request, edit out: [u8]) -> BadGroup? {
+    tally.write_narrowed(request, edit out)
+  }
+}
+
+pub i8 is Answer {
+  fn from_scalar(value: Scalar) -> i8? { i8.of(value.as_integer()) }
+  fn write(tally: Tally, request: Request, edit out: [i8]) -> BadGroup? {
+    tally.write_narrowed(request, edit out)
+  }
+}
+
+pub u16 is Answer {
+  fn from_scalar(value: Scalar) -> u16? { u16.of(value.as_integer()) }
+  fn write(tally: Tally, request: Request, edit out: [u16]) -> BadGroup? {
+    tally.write_narrowed(request, edit out)
+  }
+}
+
+pub i16 is Answer {
+  fn from_scalar(value: Scalar) -> i16? { i16.of(value.as_integer()) }
+  fn write(tally: Tally, request: Request, edit out: [i16]) -> BadGroup? {
+    tally.write_narrowed(request, edit out)
+  }
+}
+
+pub u32 is Answer {
+  fn from_scalar(value: Scalar) -> u32? { u32.of(value.as_integer()) }
+  fn write(tally: Tally, request: Request, edit out: [u32]) -> BadGroup? {
+    tally.write_narrowed(request, edit out)
+  }
+}
+
+pub i32 is Answer {
+  fn from_scalar(value: Scalar) -> i32? { i32.of(value.as_integer()) }
+  fn write(tally: Tally, request: Request, edit out: [i32]) -> BadGroup? {
+    tally.write_narrowed(request, edit out)
+  }
+}
+
+fn Tally.write_narrowed<T: Narrow>(self, request: Request, edit out: [T]) -> BadGroup? {
+  var wides = List.filled(out.size, 0)
+  bad = @write_integers(request, edit wides)
+
+  // A group before the bad one may not fit.
+  group = narrow(wides[..(bad?.group else wides.size)], edit out) else return bad
+  BadGroup { group, problem: :overflow }
+}
+
+simd fn Tally.write_integers(self, request: Request, edit out: [Int]) -> BadGroup? {
   simd512.enable()
 
   match @running {
@@ -168,11 +226,11 @@ simd fn Tally.write_integers(self, request: Request<Int>, edit out: [Int]) -> Ba
     else => panic("these totals don't give integers")
   }
 
-  @sizes.fill_empty(request.if_empty, edit out)
+  @sizes.fill_empty(request.if_empty.as_integer(), edit out)
   none
 }
 
-simd fn Tally.write_floats(self, request: Request<F64>, edit out: [F64]) -> BadGroup? {
+simd fn Tally.write_floats(self, request: Request, edit out: [F64]) -> BadGroup? {
   simd512.enable()
 
   match @running {
@@ -183,7 +241,7 @@ simd fn Tally.write_floats(self, request: Request<F64>, edit out: [F64]) -> BadG
   }
 
   if request.statistic is :mean { @sizes.divide(edit out) }
-  @sizes.fill_empty(request.if_empty, edit out)
+  @sizes.fill_empty(request.if_empty.as_float(), edit out)
   none
 }
 

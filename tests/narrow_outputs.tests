@@ -1,6 +1,9 @@
 // Results that are written into arrays of 8, 16 or 32 bits.
 
-import formulas { CellError, Destination, Formula, InputError, Inputs, choose, constant, input }
+import formulas {
+  CellError, Destination, Formula, GroupError, InputError, Inputs, NumericDestination, choose,
+  constant, count, input,
+}
 
 const frame: List<Int> = [10, 50, 900, 0, 20, 30]
 const gains: List<Int> = [1, 0, 2]
@@ -75,10 +78,13 @@ test "a picture is balanced into another" {
 
 // `ends` has the least and the greatest number of a kind, and `low` and `high` are the same as
 // Ints.
-fn check_ends<T: Equal + Destination of Int>(ends: [T; 2], low: Int, high: Int) {
+fn check_ends<T: Equal + NumericDestination of Int>(ends: [T; 2], low: Int, high: Int) {
   var out = [ends[1], ends[0]]
   x().evaluate_into(only_x([2], [low, high]), [2], edit out)
   expect out == ends
+  x().sum(:along([])).evaluate_into(only_x([2], [high, low]), [2], edit out)
+  expect out == [ends[1], ends[0]]
+  out = ends
 
   for beyond in [low - 1, high + 1, low + (1 << 32), Int.min_value(), Int.max_value()] {
     expect x().evaluate_into(only_x([2], [low, beyond]), [2], edit out) fails CellError {
@@ -86,6 +92,14 @@ fn check_ends<T: Equal + Destination of Int>(ends: [T; 2], low: Int, high: Int) 
       operation: :store,
       problem: :overflow,
     }
+
+    expect x()
+      .sum(:along([]))
+      .evaluate_into(only_x([2], [low, beyond]), [2], edit out) fails GroupError {
+        position: [1],
+        statistic: :sum,
+        problem: :overflow,
+      }
 
     // No wrapped number is left behind.
     expect out == ends
@@ -147,4 +161,100 @@ test "a row and a column line up in every part and chunk" {
   place = input<Int>("column").times(columns).plus(input<Int>("row"))
   place.evaluate_into(inputs, [rows, columns], edit out)
   expect out.size.all_below(at => out[at] == at)
+}
+
+test "a maximum, a count and a sum fill narrow arrays" {
+  inputs = frame_and_gains()
+  var peaks = [u16(9); 3], counts = [u8(9); 2], total = [i32(9)]
+  x().maximum(:along([0]), 0).evaluate_into(inputs, [1, 3], edit peaks)
+  count(x().greater_than(25), :along([1])).evaluate_into(inputs, [2, 1], edit counts)
+  x().sum(:all).evaluate_into(inputs, [1, 1], edit total)
+  expect peaks == [10, 50, 900] and counts == [2, 1] and total == [1010]
+}
+
+test "a summary's array has to have exactly its shape" {
+  var out = [u16(9); 3]
+  expect x()
+    .maximum(:along([0]), 0)
+    .evaluate_into(frame_and_gains(), [3], edit out) fails InputError.wrong_output([1, 3], [3])
+  expect out == [9; 3]
+}
+
+test "only a group's answer has to fit, and not its cells or its total so far" {
+  var out = [u8(9)]
+  x().sum(:all).evaluate_into(only_x([3], [900, 1 << 40, -700 - (1 << 40)]), [1], edit out)
+  expect out == [200]
+  x().minimum(:all, 0).evaluate_into(only_x([2], [900, 7]), [1], edit out)
+  expect out == [7]
+  x().maximum(:all, 0, x().less_than(256)).evaluate_into(frame_and_gains(), [1, 1], edit out)
+  expect out == [50]
+}
+
+test "a count that doesn't fit is an overflow" {
+  var out = [u8(9)]
+  (ones, lit) = (List.filled(256, 1), count(x().greater_than(0), :all))
+  lit.evaluate_into(only_x([255], ones[..255]), [1], edit out)
+  expect out == [255]
+  expect lit.evaluate_into(only_x([256], ones), [1], edit out) fails GroupError {
+    position: [0],
+    statistic: :count,
+    problem: :overflow,
+  }
+}
+
+test "the value for an empty group only has to fit if there is one" {
+  var out = [u8(9); 3], signed = [i8(9); 3]
+  x().minimum(:along([0]), -1, x().less_than(40)).evaluate_into(frame_and_gains(), [1, 3], edit out)
+  expect out == [0, 20, 30]
+
+  lowest = x().minimum(:along([0]), -1, gain().not_equal_to(0))
+  lowest.evaluate_into(frame_and_gains(), [1, 3], edit signed)
+  expect signed == [0, -1, 30]
+  expect lowest.evaluate_into(frame_and_gains(), [1, 3], edit out) fails GroupError {
+    position: [0, 1],
+    statistic: :minimum,
+    problem: :overflow,
+  }
+}
+
+test "that goes for an empty grid too" {
+  nothing = List<Int>()
+  inputs = only_x([0, 3], nothing)
+  var out = [u8(9); 3]
+  x().maximum(:along([0]), 255).evaluate_into(inputs, [1, 3], edit out)
+  expect out == [255; 3]
+  x().maximum(:along([1]), 256).evaluate_into(inputs, [0, 1], edit out[..0])
+  expect x().maximum(:along([0]), 256).evaluate_into(inputs, [1, 3], edit out) fails GroupError {
+    position: [0, 0],
+    statistic: :maximum,
+    problem: :overflow,
+  }
+}
+
+// The last two groups are in another strip. The huge total wraps all the way around, to 0.
+test "the first bad group is reported, whether it's too large for the array or for 64 bits" {
+  (large, huge) = (each(0, 1, 4998, 4999), each(0, 1, 4998, 4999))
+  var cells = List.filled(2 * 5000, 1), out = List.filled(5000, u8(9))
+  cells[large] = 255
+  (cells[huge], cells[5000 + huge]) = (Int.min_value(), Int.min_value())
+  expect x()
+      .sum(:along([0]))
+      .evaluate_into(only_x([2, 5000], cells), [1, 5000], edit out) fails GroupError {
+        position: [0, at],
+        problem: :overflow,
+        ..,
+      }
+    and at == min(large, huge)
+}
+
+test "a cell's error comes before a group that doesn't fit" {
+  var cells = List.filled(9000, 1), out = List.filled(9000, u8(9))
+  cells[8999] = 0
+  ratio = constant(900).divided_by(x())
+  expect ratio.sum(:along([]))
+    .evaluate_into(only_x([9000], cells), [9000], edit out) fails CellError {
+      position: [8999],
+      problem: :division_by_zero,
+      ..,
+    }
 }

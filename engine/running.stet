@@ -177,13 +177,20 @@ fn run_narrowed<T: Narrow>(program: Program, start: Size, edit out: [T]) fails F
     edit part = wides.first_items(out.size - at)
     run_with(program, first, edit slots, edit part, edit floats, edit booleans) catch failure {
       // An earlier cell may not fit. Those in the bad cell's block weren't kept, so they're redone.
-      run_narrowed(program, first, edit out[at..failure.cell - start])
+      edit earlier = part[..failure.cell - first]
+      run_into(program, first, edit earlier, edit floats, edit booleans)
+      store_narrowed(earlier, first, edit out[at..])
       fail failure
     }
 
-    if narrow(part, edit out[at..]) is some(bad) {
-      fail Failure { cell: first + bad, fault: faults.encode(:store, :overflow) }
-    }
+    store_narrowed(part, first, edit out[at..])
+  }
+}
+
+// Both `wides` and `out` begin at the output's cell `start`.
+fn store_narrowed<T: Narrow>(wides: [Int], start: Size, edit out: [T]) fails Failure {
+  if narrow(wides, edit out) is some(bad) {
+    fail Failure { cell: start + bad, fault: faults.encode(:store, :overflow) }
   }
 }
 

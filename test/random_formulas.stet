@@ -4,7 +4,7 @@
 //
 // It takes a first seed and a count, for a longer search.
 
-import formulas { Cell, CellError, Formula, Inputs, Kind, Numeric, Operation, Problem }
+import formulas { Cell, CellError, Destination, Formula, Inputs, Kind, Numeric, Operation, Problem }
 import random { Rng }
 import ../tests/summary_model { Checked, Evaluated }
 
@@ -353,13 +353,13 @@ fn is_same(a: Value, b: Value) -> Bool {
 }
 
 // Whether the package gives these cells, or else the error of the first that's a fault.
-fn gives<T: Cell>(
+fn gives<T: Cell, Out: Destination of T.Value>(
   formula: Formula<T>,
   inputs: Inputs,
   shape: [Int],
   expected: [Value],
-  blank: T,
-  value_of: fn(T) -> Value,
+  blank: Out,
+  value_of: fn(Out) -> Value,
 ) -> Bool {
   var out = List.filled(expected.size, blank)
   formula.evaluate_into(inputs, shape, edit out) catch CellError(error) {
@@ -372,18 +372,20 @@ fn gives<T: Cell>(
 }
 
 // One bad cell would hide the others. So the bad ones are then left unchosen, and one is put back.
-fn agrees<T: Cell>(
+// `blank` is the same number as `unchosen`, in the output's type.
+fn agrees<T: Cell, Out: Destination of T.Value>(
   formula: Formula<T>,
   grids: [Grid],
   shape: [Int],
   plain: [Value],
-  blank: T,
-  value_of: fn(T) -> Value,
+  unchosen: T,
+  blank: Out,
+  value_of: fn(Out) -> Value,
 ) -> Bool {
   if not gives(formula, inputs_of(grids), shape, plain, blank, value_of) { return false }
   last_bad = plain.find_last_where(value => value is :fault(_, _)) else return true
 
-  masked = formulas.choose(formulas.input<Bool>("chosen"), formula, formulas.constant(blank))
+  masked = formulas.choose(formulas.input<Bool>("chosen"), formula, formulas.constant(unchosen))
   [-1, last_bad].all(kept => {
     chosen = List.filled_by(plain.size, at => at == kept or plain[at] is not :fault(_, _))
     expected =
@@ -391,6 +393,30 @@ fn agrees<T: Cell>(
     var inputs = inputs_of(grids)
     inputs.set("chosen", shape, chosen)
     gives(masked, inputs, shape, expected, blank, value_of)
+  })
+}
+
+fn agrees_in_narrow_output(
+  formula: Formula<Int>,
+  grids: [Grid],
+  shape: [Int],
+  plain: [Value],
+  edit rng: Rng,
+) -> Bool {
+  match rng.below(6) {
+    0 => agrees(formula, grids, shape, stored(plain, u8.of), 7, u8(7), n => :integer(n))
+    1 => agrees(formula, grids, shape, stored(plain, i8.of), 7, i8(7), n => :integer(n))
+    2 => agrees(formula, grids, shape, stored(plain, u16.of), 7, u16(7), n => :integer(n))
+    3 => agrees(formula, grids, shape, stored(plain, i16.of), 7, i16(7), n => :integer(n))
+    4 => agrees(formula, grids, shape, stored(plain, u32.of), 7, u32(7), n => :integer(n))
+    else => agrees(formula, grids, shape, stored(plain, i32.of), 7, i32(7), n => :integer(n))
+  }
+}
+
+// An answer that doesn't fit the output is a fault too.
+fn stored<Out: Plain>(plain: [Value], fitted: fn(Int) -> Out?) -> List<Value> {
+  plain.map(value => {
+    if value is :integer(n) and fitted(n) is none { Value.fault(:store, :overflow) } else { value }
   })
 }
 
@@ -486,11 +512,12 @@ fn check(seed: Int) {
   })
 
   is_right = match built(draft.nodes) {
-    :integer(formula) => agrees(formula, grids, shape, plain, -7, n => :integer(n))
+    :integer(formula) => agrees(formula, grids, shape, plain, -7, -7, n => :integer(n))
+      and agrees_in_narrow_output(formula, grids, shape, plain, edit draft.rng)
       and summaries_agree(formula, grids, shape, plain, Value.as_integer, edit draft.rng)
-    :float(formula) => agrees(formula, grids, shape, plain, -7.5, x => :float(x))
+    :float(formula) => agrees(formula, grids, shape, plain, -7.5, -7.5, x => :float(x))
       and summaries_agree(formula, grids, shape, plain, Value.as_float, edit draft.rng)
-    :boolean(formula) => agrees(formula, grids, shape, plain, true, holds => :boolean(holds))
+    :boolean(formula) => agrees(formula, grids, shape, plain, true, true, holds => :boolean(holds))
       and summaries_agree(formula, grids, shape, plain, Value.as_boolean, edit draft.rng)
   }
 

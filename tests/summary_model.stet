@@ -1,7 +1,10 @@
 // Checks summaries against plain ones, which list each group's cells and then go through them. It's
 // written from the README, and only calls the package for the answers that it checks.
 
-import formulas { CellError, Formula, GroupError, Inputs, Numeric, Problem, Statistic, Summary }
+import formulas {
+  Array, CellError, Formula, GroupError, InputError, Inputs, Numeric, NumericDestination, Problem,
+  Statistic, Summary,
+}
 import random { Rng }
 
 // A plain evaluation of a grid, in which a cell that's left out is none.
@@ -111,7 +114,46 @@ data Trial {
 }
 
 fn Trial.passes<R: Numeric>(self, summary: Summary<R>, is_right: fn(R, Expected) -> Bool) -> Bool {
-  result = summary.evaluate(@inputs) catch failure {
+  @accepts(() => summary.evaluate(@inputs), is_right)
+}
+
+// It's tried as a new array, and then in a narrow one of any kind.
+fn Trial.passes_as_integers(self, summary: Summary<Int>, edit rng: Rng) -> Bool {
+  @passes(summary, is_integer) and match rng.below(6) {
+    0 => @passes_into(summary, u8(9), 0, 255, Int)
+    1 => @passes_into(summary, i8(9), -128, 127, Int)
+    2 => @passes_into(summary, u16(9), 0, 65_535, Int)
+    3 => @passes_into(summary, i16(9), -32_768, 32_767, Int)
+    4 => @passes_into(summary, u32(9), 0, (1 << 32) - 1, Int)
+    else => @passes_into(summary, i32(9), -(1 << 31), (1 << 31) - 1, Int)
+  }
+}
+
+fn Trial.passes_into<Out: NumericDestination of Int>(
+  self,
+  summary: Summary<Int>,
+  blank: Out,
+  low: Int,
+  high: Int,
+  widened: fn(Out) -> Int,
+) -> Bool {
+  expected = @expected.map(answer => {
+    if answer is :integer(n) and not low <= n <= high { Expected.error(:overflow) } else { answer }
+  })
+
+  Trial { ..self, expected }.accepts(() => {
+    var out = List.filled(@expected.size, blank)
+    summary.evaluate_into(@inputs, @shape, edit out)
+    Array { shape: @shape, cells: out.map(widened) }
+  }, is_integer)
+}
+
+fn Trial.accepts<R: Plain>(
+  self,
+  evaluate: fn() -> Array<R> fails InputError | CellError | GroupError,
+  is_right: fn(R, Expected) -> Bool,
+) -> Bool {
+  result = evaluate() catch failure {
     return match failure {
       CellError(error) => error == @first_error
       GroupError(error) => @first_error is none and @allows(error)
@@ -158,7 +200,16 @@ pub Int is Checked {
     grid: Evaluated<Int>,
     edit rng: Rng,
   ) -> Bool {
-    numbers_agree(formula, filter, inputs, grid, spare, of_integers, is_integer, edit rng)
+    numbers_agree(
+      formula,
+      filter,
+      inputs,
+      grid,
+      spare,
+      of_integers,
+      Trial.passes_as_integers,
+      edit rng,
+    )
   }
 }
 
@@ -170,7 +221,16 @@ pub F64 is Checked {
     grid: Evaluated<F64>,
     edit rng: Rng,
   ) -> Bool {
-    numbers_agree(formula, filter, inputs, grid, F64(spare), of_floats, is_float, edit rng)
+    numbers_agree(
+      formula,
+      filter,
+      inputs,
+      grid,
+      F64(spare),
+      of_floats,
+      (trial, summary, edit _) => trial.passes(summary, is_float),
+      edit rng,
+    )
   }
 }
 
@@ -185,7 +245,7 @@ pub Bool is Checked {
     Grouped { axes, shape, groups } = group_at_random(grid, edit rng)
     expected = groups.map(cells => Expected.integer(cells.count(cell => cell)))
     trial = Trial { inputs, first_error: grid.first_error, statistic: :count, shape, expected }
-    trial.passes(formulas.count(formula, axes, filter), is_integer)
+    trial.passes_as_integers(formulas.count(formula, axes, filter), edit rng)
   }
 }
 
@@ -196,7 +256,7 @@ fn numbers_agree<T: Numeric>(
   grid: Evaluated<T>,
   if_empty: T,
   plain: fn(Statistic, [T]) -> Expected,
-  is_right: fn(T, Expected) -> Bool,
+  passes: fn(Trial, Summary<T>, edit Rng) -> Bool,
   edit rng: Rng,
 ) -> Bool {
   Grouped { axes, shape, groups } = group_at_random(grid, edit rng)
@@ -204,9 +264,9 @@ fn numbers_agree<T: Numeric>(
   expected = groups.map(cells => plain(statistic, cells))
   trial = Trial { inputs, first_error: grid.first_error, statistic, shape, expected }
   match statistic {
-    :sum => trial.passes(formula.sum(axes, filter), is_right)
-    :minimum => trial.passes(formula.minimum(axes, if_empty, filter), is_right)
-    :maximum => trial.passes(formula.maximum(axes, if_empty, filter), is_right)
+    :sum => passes(trial, formula.sum(axes, filter), edit rng)
+    :minimum => passes(trial, formula.minimum(axes, if_empty, filter), edit rng)
+    :maximum => passes(trial, formula.maximum(axes, if_empty, filter), edit rng)
     else => trial.passes(formula.mean(axes, F64(spare), filter), is_float)
   }
 }

@@ -1,7 +1,10 @@
 // Times filling 8, 16 and 32-bit arrays of 12 million cells, beside filling a 64-bit one and
 // copying it, and checks that they agree. It has to be built to be worth timing.
 
-import formulas { Destination, Formula, Inputs, choose, input }
+import formulas {
+  CellError, Destination, Formula, GroupError, InputError, Inputs, NumericDestination, Summary,
+  choose, count, input,
+}
 import random
 
 const shape: List<Int> = [3000, 4000]
@@ -21,23 +24,55 @@ fn time<E>(work: fn() fails E) -> Text fails E {
 
 data Disagreement { name: Text }
 
-fn compare<T: Equal + Destination of Int>(
+fn compare<T: Plain + Equal>(
   name: Str,
-  formula: Formula<Int>,
-  inputs: Inputs,
+  size: Size,
   narrowed: fn(Int) -> T,
+  fill: fn(edit [T]) fails InputError | CellError | GroupError,
+  fill_wide: fn(edit [Int]) fails InputError | CellError | GroupError,
 ) {
-  var wides = List.filled(cell_count, 1)
-  var out = List.filled(cell_count, narrowed(1)), copied = List.filled(cell_count, narrowed(2))
-  direct = time(() => formula.evaluate_into(inputs, shape, edit out))
-  wide = time(() => formula.evaluate_into(inputs, shape, edit wides))
+  var wides = List.filled(size, 1)
+  var out = List.filled(size, narrowed(1)), copied = List.filled(size, narrowed(2))
+  direct = time(() => fill(edit out))
+  wide = time(() => fill_wide(edit wides))
   looped = time(() => {
-    formula.evaluate_into(inputs, shape, edit wides)
+    fill_wide(edit wides)
     for at, n in wides { copied[at] = narrowed(n) }
   })
 
   if out != copied { fail Disagreement { name } }
   Console.print("{name.pad_end(24)}{direct}{wide}{looped}")
+}
+
+fn compare_formula<T: Equal + Destination of Int>(
+  name: Str,
+  formula: Formula<Int>,
+  inputs: Inputs,
+  narrowed: fn(Int) -> T,
+) {
+  compare(
+    name,
+    cell_count,
+    narrowed,
+    (edit out) => formula.evaluate_into(inputs, shape, edit out),
+    (edit out) => formula.evaluate_into(inputs, shape, edit out),
+  )
+}
+
+fn compare_summary<T: Equal + NumericDestination of Int>(
+  name: Str,
+  summary: Summary<Int>,
+  inputs: Inputs,
+  narrowed: fn(Int) -> T,
+) {
+  own = [1] + shape
+  compare(
+    name,
+    cell_count,
+    narrowed,
+    (edit out) => summary.evaluate_into(inputs, own, edit out),
+    (edit out) => summary.evaluate_into(inputs, own, edit out),
+  )
 }
 
 fn main() {
@@ -48,6 +83,7 @@ fn main() {
   var inputs = Inputs()
   inputs.set("before", shape, readings[..cell_count])
   inputs.set("after", shape, readings[cell_count..])
+  inputs.set("frames", [2] + shape, readings)
   inputs.set("picture", shape, bytes)
   inputs.set("gain", [shape[1]], gains)
 
@@ -57,8 +93,13 @@ fn main() {
   ratio = choose(before.equal_to(0), 0, after.times(3000).divided_by(before))
 
   Console.print("milliseconds              directly   64 bits  and copy")
-  compare("picture into u8", balanced, inputs, u8.wrap)
-  compare("signal into u16", signal, inputs, u16.wrap)
-  compare("difference into i16", after.minus(before), inputs, i16.wrap)
-  compare("ratio into i32", ratio, inputs, i32.wrap)
+  compare_formula("picture into u8", balanced, inputs, u8.wrap)
+  compare_formula("signal into u16", signal, inputs, u16.wrap)
+  compare_formula("difference into i16", after.minus(before), inputs, i16.wrap)
+  compare_formula("ratio into i32", ratio, inputs, i32.wrap)
+
+  frames = input<Int>("frames")
+  compare_summary("maximum into u16", frames.maximum(:along([0]), 0), inputs, u16.wrap)
+  compare_summary("sum into i32", frames.sum(:along([0])), inputs, i32.wrap)
+  compare_summary("count into u8", count(frames.at_least(99), :along([0])), inputs, u8.wrap)
 }

@@ -49,13 +49,35 @@ pub i32 is Narrow {
 pub simd fn narrow<T: Narrow>(wides: [Int], edit out: [T]) -> Size? {
   require wides.size <= out.size
 
+  // Each number is written exactly, in its own place, and nothing else is written.
+  claim every at, cell in out {
+    if result is none and at < wides.size {
+      cell.scalar() == :integer(wides[at])
+    } else {
+      identical(cell, (old out)[at])
+    }
+  }
+
+  // It only refuses a number that no cell can hold, and that's the first such number.
+  claim if result is some(bad) {
+    bad < wides.size
+      and every cell: T { cell.scalar() != :integer(wides[bad]) }
+      and every n in wides[..bad] { T.low_bits(n).scalar() == :integer(n) }
+  }
+
   simd512.enable()
 
   // A kind has 2^k numbers, so any other sets a higher bit. That's quicker than searching for one.
   var all = 0
-  for n in wides { all |= n -% T.lowest }
-  if not 0 <= all <= T.highest - T.lowest {
-    return wides.find_where(n => not T.lowest <= n <= T.highest)
+  for at, n in wides {
+    invariant all < 0 or every seen in wides[..at] { 0 <= seen - T.lowest <= all }
+
+    all |= n -% T.lowest
+  }
+
+  all_fit = 0 <= all <= T.highest - T.lowest
+  if not all_fit and wides.find_where(n => not T.lowest <= n <= T.highest) is some(bad) {
+    return bad
   }
 
   for at, n in wides { out[at] = T.low_bits(n) }

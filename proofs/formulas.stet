@@ -1,4 +1,5 @@
-// Each way of building a formula reads just the inputs that its operands do.
+// Each way of building a formula reads just the inputs that its operands do, and `evaluate_into`
+// keeps its claims for each type of output.
 
 part of formulas
 
@@ -57,4 +58,28 @@ pub proof fn conditions_keep_inputs(
   claim if both(a, b) returns made { made.reads(name, kind) == in_either }
   claim if either(a, b) returns made { made.reads(name, kind) == in_either }
   claim if opposite(a) returns made { made.reads(name, kind) == a.reads(name, kind) }
+}
+
+// A generic function's claims are only proved for the types that it's called with. So this calls
+// both forms of `evaluate_into` with each type of output.
+// allow(unread): only the prover needs it
+fn claims_cover_every_output(inputs: Inputs) fails InputError | CellError | GroupError {
+  fill_both<Int, Int>(0, inputs)
+  fill_both<Int, u8>(0, inputs)
+  fill_both<Int, i8>(0, inputs)
+  fill_both<Int, u16>(0, inputs)
+  fill_both<Int, i16>(0, inputs)
+  fill_both<Int, u32>(0, inputs)
+  fill_both<Int, i32>(0, inputs)
+  fill_both<F64, F64>(0.0, inputs)
+
+  var out = [false]
+  constant(true).evaluate_into(inputs, [], edit out)
+}
+
+fn fill_both<T: Numeric, Out: NumericDestination of T.Value>(value: T, inputs: Inputs)
+    fails InputError | CellError | GroupError {
+  var out = [Out.blank]
+  constant(value).evaluate_into(inputs, [], edit out)
+  constant(value).sum(:all).evaluate_into(inputs, [], edit out)
 }

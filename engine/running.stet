@@ -170,27 +170,24 @@ fn run_into(
 }
 
 fn run_narrowed<T: Narrow>(program: Program, start: Size, edit out: [T]) fails Failure {
-  var slots = Slots(program, start, out.size), wides = List.filled(min(part_size, out.size), 0)
-  var floats = List<F64>(), booleans = List<Bool>()
-  for at in 0..out.size by part_size {
-    first: Size = start + at
-    edit part = wides.first_items(out.size - at)
-    run_with(program, first, edit slots, edit part, edit floats, edit booleans) catch failure {
-      // An earlier cell may not fit. Those in the bad cell's block weren't kept, so they're redone.
-      edit earlier = part[..failure.cell - first]
-      run_into(program, first, edit earlier, edit floats, edit booleans)
-      store_narrowed(earlier, first, edit out[at..])
-      fail failure
-    }
-
-    store_narrowed(part, first, edit out[at..])
+  run_parts(program, start, edit out) catch failure {
+    // A fault stops its part before that's narrowed, and an earlier cell there may not fit.
+    bad = failure.cell - start
+    from = bad - bad % part_size
+    run_parts(program, start + from, edit out[from..bad])
+    fail failure
   }
 }
 
-// Both `wides` and `out` begin at the output's cell `start`.
-fn store_narrowed<T: Narrow>(wides: [Int], start: Size, edit out: [T]) fails Failure {
-  if narrow(wides, edit out) is some(bad) {
-    fail Failure { cell: start + bad, fault: faults.encode(:store, :overflow) }
+fn run_parts<T: Narrow>(program: Program, start: Size, edit out: [T]) fails Failure {
+  var slots = Slots(program, start, out.size), wides = List.filled(min(part_size, out.size), 0)
+  var floats = List<F64>(), booleans = List<Bool>()
+  for at in 0..out.size by part_size {
+    edit part = wides.first_items(out.size - at)
+    run_with(program, start + at, edit slots, edit part, edit floats, edit booleans)
+    if narrow(part, edit out[at..]) is some(bad) {
+      fail Failure { cell: start + at + bad, fault: faults.encode(:store, :overflow) }
+    }
   }
 }
 

@@ -86,10 +86,39 @@ Each also takes a condition as its `filter`. The grid is the shape that the form
 - Finite cells give a finite sum or mean. If their magnitudes add up to over 10^308, they may give an overflow instead.
 - In a minimum or maximum, -0 is below 0.
 
+## 8, 16 and 32-bit outputs
+The array that you give `evaluate_into` can have u8, i8, u16, i16, u32 or i32 cells, for an integer formula or for a summary whose cells are integers. No 64-bit copy is made. Shapes work as they do for an array of Ints, and `evaluate` still gives Ints.
+
+```stet
+import local/formulas { CellError, Inputs, input }
+
+fn main() {
+  var inputs = Inputs()
+  inputs.set("picture", [2, 3], [u8(100), 100, 100, 250, 10, 200])
+  inputs.set("balance", [3], [300, 256, 410])
+  balanced = input<Int>("picture").times(input<Int>("balance")).divided_by(256)
+
+  var pixels = List.filled(6, u8(0)), peaks = List.filled(3, u16(0))
+  balanced.min(255).evaluate_into(inputs, [2, 3], edit pixels)
+  Console.print("{pixels}")  // [117, 100, 160, 255, 10, 255]
+  balanced.maximum(:along([0]), if_empty: 0).evaluate_into(inputs, [1, 3], edit peaks)
+  Console.print("{peaks}")  // [292, 100, 320]
+
+  // Without the cap, 292 doesn't fit.
+  balanced.evaluate_into(inputs, [2, 3], edit pixels) catch CellError(error) {
+    Console.print("{error}")  // overflow in store, at the cell [1, 0]
+  }
+}
+```
+
+A result that doesn't fit your array is never wrapped or capped, so use `clamp` if you want it capped. For a formula it's a `CellError`, an overflow in the operation `store`. For a summary it's a `GroupError`, an overflow too.
+
+To write a function for any of these kinds, ask for `T: Destination of Int`, or for a summary `T: NumericDestination of Int`.
+
 ## Errors
 - An `InputError` is a missing input, one of the wrong type, shapes that don't fit, or an axis that's out of range or repeated. Nothing has been written.
 - A `CellError` is an overflow, a division by zero or an invalid value. It names the operation and the first cell that has no answer, as a plain evaluation from left to right would. For a summary, its position is in the grid.
-- A `GroupError` is an overflow or an invalid value in a sum or a mean. It names the first such group, by its position in the result, and is only reported if no cell has an error.
+- A `GroupError` is an overflow or an invalid value in a sum or a mean, or any summary's answer that doesn't fit your array. It names the first such group, by its position in the result, and is only reported if no cell has an error.
 - An error on the unchosen side of `choose` is never reported, and nor is one in the second half of `both` or `either` where the first half decides.
 - With floats, it's an error to make an infinity from finite numbers, or a NaN from numbers that aren't NaN. A NaN that's already in an input passes through, except in `to_int`. So does an infinity, unless it makes a NaN, as it does times 0 or minus another infinity.
 
@@ -142,8 +171,18 @@ bench/summaries.stet summarizes 48 million 16-bit cells in twenty ways, on four 
 
 The summary is quicker in all of them. With only one core, a count or a filtered maximum of short rows, or along no axes, can take about as long as the loop. A summary with a bad cell may take as long as one without.
 
+bench/narrow.stet fills narrow arrays of 12 million cells, on four cores. It was run at a time when the figures above were about twice as large. These are milliseconds.
+
+| Result | Straight into the array | Into Ints, and then copied on one core |
+|-|-:|-:|
+| A picture times gains, scaled and capped, as u8 | 3.4 | 18 |
+| A clamped difference times gains, as u16 | 4.2 | 17 |
+| A guarded division, as i32 | 8.8 | 23 |
+| The maximum of two frames, as u16 | 8.9 | 26 |
+| The sum of two frames, as i32 | 15 | 31 |
+
 ## Memory
-Beside your inputs and output, a call keeps its plan, which depends on the formula and the number of axes, and a fixed allowance. That's at most 1 MB of subformulas and tables, 160 KB more while a table is built, and a few KB to share the output among the cores. Each core then has at most 256 KB for rows and 8 KB for each slot.
+Beside your inputs and output, a call keeps its plan, which depends on the formula and the number of axes, and a fixed allowance. That's at most 1 MB of subformulas and tables, 160 KB more while a table is built, and a few KB to share the output among the cores. Each core then has at most 256 KB for rows and 8 KB for each slot, and 8 KB more for a formula's narrow output.
 
 There are more slots than the buffers that `plan` counts. Each stretched input takes one or two, and constants take up to 64. A buffer takes one for each type that's saved in it, and a repeated subformula keeps its buffer until its last use. So a sum of 500 long rows takes 4 MB a core, though `plan` says 3 buffers.
 
@@ -191,6 +230,11 @@ The parts below are proved one at a time, for calls that return. No proof joins 
 - Proved: of the errors that are found, a cell's is chosen before a group's, and the first of its kind.
 - Only tested: **that each kept cell reaches those loops once, in its own group**, and that a cell which the filter leaves out changes nothing and raises no error. So is that the first error is among those found.
 - Only tested: all float summaries and all means, with their error bound, and empty groups. test/large_summaries.stet checks that one core gives the same bits as all of them, and sums billions of cells.
+
+**Narrow outputs**
+- Proved: for each of the six kinds, the loop that copies Ints into your array writes each one exactly and in its own place. If the kind can't hold one of them, it writes none, and names the first.
+- Proved: what's said above of the inputs, axes and shapes that `evaluate_into` refuses holds for each kind of output.
+- Only tested: **that each cell reaches that loop with its own place in your array**, and that the first bad cell or group is the one reported. So is the value for an empty grid's groups. Random formulas and summaries are compared with the models, and test/large_narrow.stet fills up to 144 million cells under a limit on the heap.
 
 **Memory**
 - Proved: the limits above on the cells in subformulas and tables, on the total in a core's rows and slots, and on the list of chunks. A summary's batch has at most 4096 cells, and the number of separate totals is chosen so that they have at most 65,536 groups in all.

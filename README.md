@@ -100,7 +100,7 @@ fn main() {
 
   var pixels = List.filled(6, u8(0)), peaks = List.filled(3, u16(0))
   balanced.min(255).evaluate_into(inputs, [2, 3], edit pixels)
-  Console.print("{pixels}")  // [117, 100, 160, 255, 10, 255]
+  Console.print("{pixels.map(Int)}")  // [117, 100, 160, 255, 10, 255]
   balanced.maximum(:along([0]), if_empty: 0).evaluate_into(inputs, [1, 3], edit peaks)
   Console.print("{peaks}")  // [292, 100, 320]
 
@@ -171,7 +171,7 @@ bench/summaries.stet summarizes 48 million 16-bit cells in twenty ways, on four 
 
 The summary is quicker in all of them. With only one core, a count or a filtered maximum of short rows, or along no axes, can take about as long as the loop. A summary with a bad cell may take as long as one without.
 
-bench/narrow.stet fills narrow arrays of 12 million cells, on four cores. It was run at a time when the figures above were about twice as large. These are milliseconds.
+bench/narrow.stet fills narrow arrays of 12 million cells, on four cores. These are milliseconds on a busy machine, where bench/batch.stet took twice as long as it does above.
 
 | Result | Straight into the array | Into Ints, and then copied on one core |
 |-|-:|-:|

@@ -189,55 +189,66 @@ There are more slots than the buffers that `plan` counts. Each stretched input t
 A summary takes up to 200 KB more on each core, for a batch of at most 4096 cells and their groups' totals. If its result has too few cells to share among the cores, they keep separate totals instead, which take at most 2 MB in all.
 
 ## What's proved, and what's tested
-The parts below are proved one at a time, for calls that return. No proof joins them, so **that a whole result or error matches a plain cell-by-cell evaluation is only tested**. Generated formulas, shapes, types of cell and extreme values are compared with a separate model, and test/random_formulas.stet does the same for long formulas on real vectors and threads. test/large.stet checks four million cells there. Summaries are compared with a model in the same ways.
+Which inputs and shapes are refused is proved for a whole call. The computing is proved one piece at a time, and no proof joins the pieces. So **that a whole result or error matches a plain cell-by-cell evaluation is only tested**. For every piece below, it's only tested that it's used when it should be, that it's given the right cells, and that its answer or error reaches you.
+
+The tests compare generated formulas and summaries with separate models, over many shapes, types of cell and extreme values. test/random_formulas.stet does that for long formulas on real vectors and threads, and test/large.stet checks four million cells.
+
+The proofs are about calls that return, so they don't rule out a panic. Indexes inside the engine are checked at run time.
 
 **Accepting and refusing inputs**
 - Proved: `evaluate_into` fails with an `InputError` exactly when an input that the formula reads is missing, has the wrong type or doesn't stretch to the output's shape, or that shape isn't the output's size. The output is then unchanged.
 - Proved: `evaluate` and `plan` refuse inputs that don't fit. They accept those that do, unless the result has over 2^56 cells, and give the smallest shape that they fit.
-- Proved: `set` accepts an array exactly when its shape has that many cells. It and `set_scalar` replace that name's type and shape, and leave the other names alone. That the cells are read as they were given is only tested.
+- Proved: `set` accepts an array exactly when its shape has that many cells. It and `set_scalar` replace that name's type and shape, and leave the other names alone.
 - Proved: two shapes are refused exactly when they have lined-up axes that differ, neither of which is 1. Otherwise both stretch to their combined shape.
-- Proved: each way of building a formula reads just the inputs that its operands do. That's stated for floats' methods and for conditions, whose code the other types share.
-- Checked on every call: a formula that's built ends in its new operation. That this is the one which the method names, with its operands in order, is only tested.
+- Proved: a formula reads just the inputs of the formulas that it's built from. That's proved for floats and conditions, and integers use the same code.
+- Checked on every call: the operation that you add to a formula becomes its last one. That it's the one which the method names, with its operands in order, is only tested.
 
 **Exact integers**
-- Proved: an input's range holds all of its cells, and an operation's holds every answer for operands in theirs. Arithmetic is only put in 32-bit lanes, and a product's check is only dropped, where all such answers fit.
-- Proved: in a block of 32-bit or 64-bit lanes, `plus`, `minus`, `times`, `negated`, `abs`, and `min` and `max` of two blocks, are exact wherever the answer fits. In 64-bit lanes, the checked forms flag every overflow, which covers the 62-bit test for products.
-- Proved: dividing 32-bit lanes by a positive number is exact, by a shift or by its reciprocal. So is dividing by a varying divisor where an operand is beyond 2^50.
-- The other quick divisions are only proved exact given these facts, which are `tested claim`s. Dividing a 32-bit number by one of its factors as floats doesn't round. Floats that are built from their bits give the quotient and remainder of numbers within 2^50. An Int times a reciprocal rounds to the quotient, to one past it, or to a number beyond 2^48.
-- Only tested: that ranges are carried from term to term, through choices and tables too, that each term gets the right instruction, and that an instruction hands its operands to the right one of those loops. So are loading and storing cells, comparisons, conversions and limits that are single numbers.
+- Proved: the range that's worked out for an input holds all of its cells, and an operation's range holds every answer for operands in theirs. Going by those ranges, arithmetic is only done in 32 bits, and a product's overflow check is only dropped, where every answer fits.
+- Proved: on a block of cells, `plus`, `minus`, `times`, `negated`, `abs`, `min` and `max` are exact wherever the answer fits. In 64 bits, their checks notice every overflow.
+- Proved: division and remainder are exact for 32-bit values and a single positive divisor. They're also exact for a divisor that varies, where an operand is beyond 2^50.
+- Other divisions go through floats. That they're exact rests on facts about rounding that are only tested, which are the `tested claim`s in engine/.
+- Only tested: carrying ranges through a whole formula, reading and writing cells, comparisons, conversions, and `min`, `max` or `clamp` with a single number.
 
 **Errors and conditions**
-- Proved: an instruction is flagged if any lane has a checked overflow, an unguarded integer division by zero or a float that doesn't fit `to_int`, or if it checks floats and finds a NaN or an infinity. The quick pass then writes no more blocks, and doesn't say that it finished.
-- Proved: in the careful pass, such a lane of integers gets a fault, supposing that a division's operands weren't swapped, which is only tested. A choice has its condition's fault, or else its chosen side's, and never the other side's. No other instruction drops an operand's fault, and checked arithmetic on two Ints makes none up.
-- Proved: a division is only taken as guarded if a plain evaluation never reaches it with a divisor of 0. That supposes that each term comes after its operands, which is proved as a formula is built, and only tested from there. A guard never excuses an overflow.
-- Only tested: all float arithmetic and its errors, including where its checks go. So are that the other instructions make no fault up, that a flagged block is run again, and that the first error is the one reported.
+
+Blocks are run quickly until one may have an error. That one is run again carefully, keeping track of each cell's error.
+- Proved: the quick run stops, without writing the block, if a check finds an overflow, an integer division by zero, a float that doesn't fit `to_int`, a NaN or an infinity.
+- Proved: in the careful run, a cell with one of those integer errors is marked, and later operations keep the mark. Checked arithmetic on two Ints never marks a good cell.
+- Proved: `choose` takes its condition's error, or else the chosen side's, and never the other side's.
+- Proved: a division only skips its check for 0 where a plain evaluation never divides by 0, and it's still checked for overflow. That supposes that operands come before their operations, which is proved as a formula is built, and only tested from there.
+- Only tested: all float arithmetic and its errors, including where its checks go. So are that no other operation marks a good cell, and that the error you get is the first one, with the right operation and problem.
 
 **Stretching and shortcuts**
-- Proved: a copy of any run of stretched cells takes each from the place that it lines up with, for any number of axes.
-- Proved: a table has a key for every cell of 8 or 16 bits, and a cell looks up the answer in its own key's place.
-- Proved: the run that computes a table, or a subformula in advance, gives no answers if any part of it reports an error.
-- Only tested: that each block reads the right part of such a copy, that chunks cover the output, and that the answers in tables and in subformulas computed in advance are right.
+- Proved: when a stretched array's cells are copied for a block, each comes from the place that it lines up with, for any number of axes.
+- Proved: a table has a place for every value of 8 or 16 bits, and a cell looks up its own value's place.
+- Proved: if computing a table, or a subformula in advance, reports an error, that run gives no answers.
+- Only tested: that each block reads the right part of such a copy, that the cores cover the whole output between them, and that the answers in tables and in subformulas computed in advance are right.
 
 **Sharing and buffers**
-- Proved: a formula never holds the same node twice, and a plan computes no node twice. Each operand is computed before it's read, and no step takes its buffer until after that. A slot that values are saved to serves just one of those buffers, and never has a constant or an input. A buffer uses its slot again for each value of the same type.
-- Only tested: that the instructions follow the plan, saving each value that's needed and reading the right slots in the right order. So is that a chain or a tree takes few buffers, and that the number that `plan` gives doesn't depend on the grid's size.
+- Proved: a formula holds a repeated subformula once, and its plan computes each one once.
+- Proved: in a plan, each value is computed before it's read, and its buffer isn't reused until after that. Two buffers never share a slot, and no value is saved over a constant or an input. A buffer takes one slot for each type that's saved in it.
+- Only tested: that a run follows its plan, that a chain or a tree takes few buffers, and that the number that `plan` gives doesn't depend on the grid's size.
 
 **Summaries**
-- Proved: a summary's `evaluate_into` fails with an `InputError` exactly when its inputs don't fit, its grid has over 2^56 cells, an axis is out of range or repeated, or the output doesn't have the result's shape and size. The output is then unchanged. `evaluate` refuses the same inputs and axes, and accepts the rest unless the result has over 2^56 cells. Its shape is the grid's, with 1 along just those axes.
+- Proved: a summary's `evaluate_into` fails with an `InputError` exactly when its inputs don't fit, its grid has over 2^56 cells, an axis is out of range or repeated, or the output doesn't have the result's shape and size. The output is then unchanged.
+- Proved: `evaluate` refuses the same inputs and axes, and accepts the rest unless the result has over 2^56 cells. Its shape is the grid's, with 1 along just those axes.
 - Proved: a summary reads just the inputs that its formula and its filter do.
-- Proved: the loops that add cells to a count or an integer sum, or join two of them, are exact and change no other group. An integer sum's total is written exactly, and is only an overflow if it doesn't fit.
+- Proved: the loops that add cells to a count or an integer sum, or join two of them, are exact and change no other group. An integer sum's total is given exactly if it fits in 64 bits, and is an overflow if it doesn't.
 - Proved: the loops for an integer minimum or maximum keep the best of the cells that they're given, and a cell that's marked as left out never beats another.
-- Proved: of the errors that are found, a cell's is chosen before a group's, and the first of its kind.
-- Only tested: **that each kept cell reaches those loops once, in its own group**, and that a cell which the filter leaves out changes nothing and raises no error. So is that the first error is among those found.
+- Proved: when two errors are compared, a cell's is chosen before a group's, and otherwise the earlier one.
+- Only tested: that `sum`, `minimum`, `maximum`, `mean` and `count` pass on your axes and filter, and use the right loop.
+- Only tested: **that each kept cell reaches those loops once, in its own group**, that a cell which the filter leaves out changes nothing and raises no error, and that the first error is the one reported.
 - Only tested: all float summaries and all means, with their error bound, and empty groups. test/large_summaries.stet checks that one core gives the same bits as all of them, and sums billions of cells.
 
-**Narrow outputs**
-- Proved: for each of the six kinds, the loop that copies Ints into your array writes each one exactly and in its own place. If the kind can't hold one of them, it writes none, and names the first.
+**8, 16 and 32-bit outputs**
+
+Results are copied into your array in parts of at most 4096 cells.
+- Proved: for each of the six kinds, a part is copied exactly and in order. If a number doesn't fit, that part isn't written, and its first such number is named. **Other parts of your array may still be written**, both before and after it.
 - Proved: what's said above of the inputs, axes and shapes that `evaluate_into` refuses holds for each kind of output.
-- Only tested: **that each cell reaches that loop with its own place in your array**, and that the first bad cell or group is the one reported. So is the value for an empty grid's groups. Random formulas and summaries are compared with the models, and test/large_narrow.stet fills up to 144 million cells under a limit on the heap.
+- Only tested: **that each part lands in the right place in your array**, that the first bad cell or group is the one reported, and the value for an empty group. test/large_narrow.stet fills up to 144 million cells under a limit on the heap.
 
 **Memory**
-- Proved: the limits above on the cells in subformulas and tables, on the total in a core's rows and slots, and on the list of chunks. A summary's batch has at most 4096 cells, and the number of separate totals is chosen so that they have at most 65,536 groups in all.
+- Proved: subformulas and tables keep at most 1 MB, and the list that shares the output among the cores takes a few KB. A core's rows and slots together take at most 256 KB, plus 8 KB for each slot.
+- Proved: a summary's batch has at most 4096 cells, and the cores' separate totals are planned to have at most 65,536 groups in all.
 - Only tested: how many slots there are, the memory for building a table, and that nothing else grows with the grid. test/memory.stet evaluates up to 144 million cells under a limit on the heap, on one core, and formulas with more rows and tables than there's room for. test/large_summaries.stet does the same for summaries of up to 1.28 billion cells, and for results of up to 8 million.
-
-Indexes inside the engine are checked at run time.

@@ -1,5 +1,5 @@
 import formulas {
-  Array, CellError, Formula, GroupError, InputError, Inputs, constant, count, input,
+  Array, Axes, CellError, Formula, GroupError, InputError, Inputs, constant, count, input,
 }
 
 const most = Int.max_value()
@@ -269,13 +269,64 @@ test "a filter leaves cells out, with their errors, and an empty group gets her 
   expect ratio.mean(:along([1]), -1.0).evaluate(inputs) fails CellError(found) and found == error
 }
 
-test "the grid is what the formula and the filter stretch to together" {
+test "the formula can stretch to its filter's shape" {
   (inputs, is_bright) = (frame_and_gains(), x().greater_than(15))
   expect gain().sum(:along([1, 0]), is_bright).evaluate(inputs)
     == Array { shape: [1, 1], cells: [4] }
   expect gain().sum(:along([]), is_bright).evaluate(inputs)
     == Array { shape: [2, 3], cells: [0, 0, 2, 0, 0, 2] }
   expect gain().sum(:all, input<Bool>("mask")).evaluate(inputs) fails InputError.missing("mask")
+}
+
+const tens: List<Int> = [10, 20, 30]
+const first_two: List<Bool> = [true, true, false]
+
+fn v() -> Formula<Int> { input<Int>("v") }
+fn mask() -> Formula<Bool> { input<Bool>("mask") }
+
+fn with_mask(shape: [Int], cells: [Bool]) -> Inputs {
+  from cells
+
+  var inputs = frame_and_gains()
+  inputs.set("v", [3], tens)
+  inputs.set("mask", shape, cells)
+  inputs
+}
+
+test "a filter that crosses its formula is refused, even if the grid is empty" {
+  rows = each(3, 0)
+  (inputs, axes) = (with_mask([rows, 1], first_two[..rows]), each(Axes.all, :along([1])))
+  message = "a filter of shape [{rows}, 1] doesn't fit a formula of shape [3]"
+  var out = [9]
+  for summary in [
+    v().sum(axes, mask()),
+    v().minimum(axes, -1, mask()),
+    v().maximum(axes, -1, mask()),
+    count(v().greater_than(15), axes, mask()),
+  ] {
+    expect summary.evaluate(inputs) fails InputError(error) and "{error}" == message
+    expect summary.evaluate_into(inputs, [1, 1], edit out) fails InputError(error)
+      and "{error}" == message
+  }
+
+  expect v().mean(axes, -1.0, mask()).evaluate(inputs) fails InputError(error)
+    and "{error}" == message
+  expect out == [9]
+}
+
+test "a filter can stretch to its formula's shape, and so can the inputs within either" {
+  sum = v().sum(:all, mask())
+  expect sum.evaluate(with_mask([3], first_two)).cells == [30]
+  expect sum.evaluate(with_mask([1, 3], first_two)).cells == [30]
+  expect x().sum(:all, mask()).evaluate(with_mask([2, 1], [true, false])).cells == [960]
+  expect x().sum(:all, mask()).evaluate(with_mask([1, 1, 3], [true, false, true])).cells == [940]
+
+  var inputs = with_mask([], [true])
+  inputs.set("column", [3, 1], [1, 1, 0])
+  column = input<Int>("column")
+  expect v().times(column).sum(:all).evaluate(inputs).cells == [120]
+  expect v().times(column).sum(:all, mask()).evaluate(inputs).cells == [120]
+  expect v().sum(:all, v().times(column).greater_than(0)).evaluate(inputs).cells == [120]
 }
 
 test "leaving out a bad cell lets a group's error show" {

@@ -10,7 +10,7 @@ pub module
 part summaries, proofs/formulas
 
 import ./engine/faults
-import ./engine/graph { Graph }
+import ./engine/graph { Graph, Node }
 import ./engine/inputs as named { Element }
 import ./engine/running { Failure, Output }
 import ./engine/shapes
@@ -104,7 +104,7 @@ Bool is Operand {
 
 // Stands for the array that's given this name in `Inputs`.
 pub fn input<T: Cell>(name: Str) -> Formula<T> {
-  claim result.graph.nodes == [graph.Node { kind: T.kind, action: :input(name) }]
+  claim result.graph.nodes == [Node { kind: T.kind, action: :input(name) }]
 
   Formula { graph: Graph.leaf(T.kind, :input(name)) }
 }

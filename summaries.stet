@@ -23,7 +23,14 @@ GroupError is Shown {
 }
 
 // A summary whose cells are of type T. Like a formula, it can be kept and evaluated on any inputs.
-pub type Summary<T: Numeric> { graph: Graph, request: Request, axes: Axes }
+pub type Summary<T: Numeric> {
+  graph: Graph,
+  // The graph has both of these mixed together, but each has a shape of its own.
+  formula_inputs: List<Node>,
+  filter_inputs: List<Node>,
+  request: Request,
+  axes: Axes,
+}
 
 // A sum of integers only overflows if its true total doesn't fit. One of floats is within 10^-12
 // times the sum of their magnitudes.
@@ -101,14 +108,18 @@ fn Formula.summary<T: Cell, R: Numeric>(
     }
   }
 
+  claim result.formula_inputs == (old self).graph.inputs()
+  claim result.filter_inputs == if old filter is some(own) { own.graph.inputs() } else { [] }
+
   request = Request { statistic, is_filtered: filter is not none, if_empty: if_empty.scalar() }
+  (formula_inputs, filter_inputs) = (@graph.inputs(), filter?.graph.inputs() else [])
   cells = if take filter is some(condition) {
     choose(condition, self, constant(T.blank))
   } else {
     self
   }
 
-  Summary { graph: cells.graph, request, axes: along }
+  Summary { graph: cells.graph, formula_inputs, filter_inputs, request, axes: along }
 }
 
 pub fn Summary.evaluate(self, inputs: Inputs) -> Array<T>
@@ -161,11 +172,24 @@ pub fn Summary.evaluate_into<T: Numeric, Out: NumericDestination of T.Value>(
   @compute(inputs, grid, cell_count, shape, edit cells)
 }
 
-// Whether this is the shape that the inputs stretch to, and it has the axes, each named once.
+// Whether this is the shape that the inputs stretch to, the filter fits the formula, and the shape
+// has the axes, each named once.
 spec fn Summary.suits(self, inputs: Inputs, grid: [Int]) -> Bool {
   named.is_smallest_fit(inputs, @graph.nodes, grid)
+    and @filter_fits(inputs)
     and shapes.is_countable(grid)
     and @axes.are_valid(grid.size)
+}
+
+// One of the two may be repeated to line up with the other, but not both.
+spec fn Summary.filter_fits(self, inputs: Inputs) -> Bool {
+  any formula: List<Int> {
+    any filter: List<Int> {
+      named.is_smallest_fit(inputs, @formula_inputs, formula)
+        and named.is_smallest_fit(inputs, @filter_inputs, filter)
+        and not (shapes.is_repeated(formula, filter) and shapes.is_repeated(filter, formula))
+    }
+  }
 }
 
 // The grid has `cell_count` cells, and `shape` is that of `cells`.

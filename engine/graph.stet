@@ -112,6 +112,14 @@ pub fn Graph.apply(kind: Kind, operation: Operation, take operands: List<Graph>)
   graph
 }
 
+// The nodes that read an input.
+pub fn Graph.inputs(self) -> List<Node> {
+  claim every node in result { @nodes.has(node) }
+  claim every node in @nodes { result.has(node) == (node.action is :input(_)) }
+
+  @nodes.filter(node => node.action is :input(_))
+}
+
 pub fn Graph.root(self) -> Size { @nodes.size - 1 }
 
 fn Graph.empty() -> Graph { Graph { nodes: [], indexes: Map() } }

@@ -68,6 +68,13 @@ pub spec fn can_stretch(shape: [Int], target: [Int]) -> Bool {
     and every axis, n in shape { n == 1 or n == target[target.size - shape.size + axis] }
 }
 
+// Whether `a` has to be repeated along some axis to line up with `b`. A missing axis counts as 1.
+pub spec fn is_repeated(a: [Int], b: [Int]) -> Bool {
+  any back in 1..=b.size {
+    b[b.size - back] != 1 and (back > a.size or a[a.size - back] == 1)
+  }
+}
+
 // Whether two axes that line up have different extents, neither of which is 1.
 spec fn clash(a: [Int], b: [Int]) -> Bool {
   any back in 1..=min(a.size, b.size) {

@@ -1,7 +1,7 @@
 // Compares the package with the plain model, on generated formulas, shapes and cells.
 
 import formulas {
-  Cell, CellError, Formula, Inputs, Kind, Numeric, Operation, choose, constant, input,
+  Cell, CellError, Formula, InputError, Inputs, Kind, Numeric, Operation, choose, constant, input,
 }
 import random
 import ./model { Fault, Grid, Term, Value }
@@ -349,7 +349,8 @@ fn check_summary<T: Tried>(
 
   trace(filter)
   condition = filter else :constant(:boolean(true))
-  shape = model.stretched(model.shape_of(term, grids), model.shape_of(condition, grids))
+  (own_shape, filter_shape) = (model.shape_of(term, grids), model.shape_of(condition, grids))
+  shape = model.stretched(own_shape, filter_shape)
   var cells = List<T?>(), first_error: CellError? = none, is_good = List<Bool>()
   for position in model.positions(shape) {
     cell = model.kept_value_at(term, condition, grids, position) catch fault {
@@ -365,7 +366,12 @@ fn check_summary<T: Tried>(
   }
 
   (formula, grid) = (built<T>(term), Evaluated { shape, cells, first_error })
-  expect T.agrees(formula, filter.map(own => built<Bool>(own)), inputs, grid, edit rng)
+  if model.are_crossed(own_shape, filter_shape) {
+    summary = formulas.count((copy formula).equal_to(formula), :all, built<Bool>(condition))
+    expect summary.evaluate(inputs) fails InputError(_)
+  } else {
+    expect T.agrees(formula, filter.map(own => built<Bool>(own)), inputs, grid, edit rng)
+  }
 
   // One bad cell would hide all of the answers, so the bad ones are then left out too.
   var masked = inputs

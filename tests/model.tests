@@ -70,6 +70,18 @@ pub fn stretched(a: [Int], b: [Int]) -> List<Int> {
     .reversed()
 }
 
+// Whether the grid of a formula and its filter is larger than either, so both would be repeated.
+// The shapes have to fit each other, and have a cell.
+pub fn are_crossed(formula: [Int], filter: [Int]) -> Bool {
+  cell_count(stretched(formula, filter)) > max(cell_count(formula), cell_count(filter))
+}
+
+fn cell_count(shape: [Int]) -> Int {
+  var count = 1
+  for extent in shape { count *= extent }
+  count
+}
+
 fn on_integers(operation: Operation, x: Int, y: Int) -> Value fails Fault {
   if y == 0 and operation is :divide | :remainder {
     fail Fault { operation, problem: :division_by_zero }

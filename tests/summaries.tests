@@ -314,6 +314,27 @@ test "a filter that crosses its formula is refused, even if the grid is empty" {
   expect out == [9]
 }
 
+// Each shape of up to three axes, whose extents are 1 or 2.
+fn small_shapes() -> List<List<Int>> {
+  [0, 1, 2, 3].flat_map(rank => {
+    List.filled_by(1 << rank, bits => List.filled_by(rank, axis => 1 + ((bits >> axis) & 1)))
+  })
+}
+
+test "a summary is refused just if it would have more cells than its formula and than its filter" {
+  (own_shape, filter_shape) = (each(small_shapes()), each(small_shapes()))
+  ones = List.filled(1 << own_shape.count(n => n == 2), 1)
+  kept = List.filled(1 << filter_shape.count(n => n == 2), true)
+  var inputs = only_x(own_shape, ones)
+  inputs.set("mask", filter_shape, kept)
+  grid = formulas.choose(mask(), x(), 0).evaluate(inputs)
+  if grid.cells.size > max(ones.size, kept.size) {
+    expect x().sum(:all, mask()).evaluate(inputs) fails InputError(_)
+  } else {
+    expect x().sum(:all, mask()).evaluate(inputs).cells == [grid.cells.size]
+  }
+}
+
 test "a filter can stretch to its formula's shape, and so can the inputs within either" {
   sum = v().sum(:all, mask())
   expect sum.evaluate(with_mask([3], first_two)).cells == [30]

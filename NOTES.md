@@ -5,7 +5,7 @@
 
 ## Rules that must always hold
 1. Every integer that I get is exactly what a plain cell-by-cell evaluation gives. Nothing wraps silently.
-2. If my shapes don't fit, I'm told so, and my output is untouched.
+2. If my shapes don't fit, or my formula and filter don't fit each other, I'm told so, and my output is untouched.
 3. An overflow or invalid value on the side of a condition that wasn't chosen is never reported. One on the chosen side always is.
 4. A row, a column or a number that stretches lines up with the right cells.
 5. The memory that's used beside my inputs and output grows with neither the grid nor the result, past the fixed allowance that README.md gives.
@@ -17,6 +17,7 @@
 ## Other rules
 - Setting a name again replaces its array, and arrays that a formula doesn't use needn't fit.
 - Every input that a formula or a filter names has to fit, even on a side that's never chosen.
+- A crossed filter is reported after a missing or clashing input, and before a bad axis or a result that doesn't fit the output's shape. Its error has both shapes as they are, before they're lined up.
 - A formula's `evaluate_into` stretches a smaller result to the output's shape, and a `CellError`'s position is then in the output. A summary's never stretches.
 - A shape with an extent of 0 gives no `CellError`. A formula's result is then empty, and so is each of a summary's groups.
 - A shape with a negative extent, or more than 2^56 cells, is an `InputError`. That goes for a summary's grid and for its result.

@@ -78,7 +78,9 @@ Each is a `Summary`, which you can keep and use on any inputs. It has `evaluate(
 
 The axes are `:all`, or a list such as `:along([2, 0])`, numbered from 0. The result keeps them with an extent of 1, so it stretches back as an input. With `:along([])`, each cell is its own group.
 
-Each also takes a condition as its `filter`. The grid is the shape that the formula and the filter stretch to together. Where the filter is false, the cell is left out, along with any error in the formula there. The filter's own errors always count, and come first within a cell.
+Each also takes a condition as its `filter`. Either the formula or the filter may stretch to the other, and that's the grid. If each would stretch along some axis of the other, as with shapes of `[3]` and `[3, 1]`, it's an `InputError`, even if the grid is empty. The inputs within each still stretch together.
+
+Where the filter is false, the cell is left out, along with any error in the formula there. The filter's own errors always count, and come first within a cell.
 
 - An integer sum only overflows if its true total doesn't fit in 64 bits. A mean of integers never does.
 - A float sum is within 10^-12 times the sum of its cells' magnitudes, however many there are. A mean has that bound divided by its count, underflow aside. The bits are the same on any number of cores.
@@ -116,7 +118,7 @@ A result that doesn't fit your array is never wrapped or capped, so use `clamp` 
 To write a function for any of these kinds, ask for `T: Destination of Int`, or for a summary `T: NumericDestination of Int`.
 
 ## Errors
-- An `InputError` is a missing input, one of the wrong type, shapes that don't fit, or an axis that's out of range or repeated. Nothing has been written.
+- An `InputError` is a missing input, one of the wrong type, shapes that don't fit, a filter that crosses its formula, or an axis that's out of range or repeated. Nothing has been written.
 - A `CellError` is an overflow, a division by zero or an invalid value. It names the operation and the first cell that has no answer, as a plain evaluation from left to right would. For a summary, its position is in the grid.
 - A `GroupError` is an overflow or an invalid value in a sum or a mean, or any summary's answer that doesn't fit your array. It names the first such group, by its position in the result, and is only reported if no cell has an error.
 - An error on the unchosen side of `choose` is never reported, and nor is one in the second half of `both` or `either` where the first half decides.
@@ -231,9 +233,9 @@ Blocks are run quickly until one may have an error. That one is run again carefu
 - Only tested: that a run follows its plan, that a chain or a tree takes few buffers, and that the number that `plan` gives doesn't depend on the grid's size.
 
 **Summaries**
-- Proved: a summary's `evaluate_into` fails with an `InputError` exactly when its inputs don't fit, its grid has over 2^56 cells, an axis is out of range or repeated, or the output doesn't have the result's shape and size. The output is then unchanged.
+- Proved: a summary's `evaluate_into` fails with an `InputError` exactly when its inputs don't fit, its formula and its filter would each stretch along an axis of the other, its grid has over 2^56 cells, an axis is out of range or repeated, or the output doesn't have the result's shape and size. The output is then unchanged.
 - Proved: `evaluate` refuses the same inputs and axes, and accepts the rest unless the result has over 2^56 cells. Its shape is the grid's, with 1 along just those axes.
-- Proved: a summary reads just the inputs that its formula and its filter do.
+- Proved: a summary reads just the inputs that its formula and its filter do, and each one's shape comes from its own inputs.
 - Proved: the loops that add cells to a count or an integer sum, or join two of them, are exact and change no other group. An integer sum's total is given exactly if it fits in 64 bits, and is an overflow if it doesn't.
 - Proved: the loops for an integer minimum or maximum keep the best of the cells that they're given, and a cell that's marked as left out never beats another.
 - Proved: when two errors are compared, a cell's is chosen before a group's, and otherwise the earlier one.

@@ -36,7 +36,7 @@ pub type Summary<T: Numeric> {
 // times the sum of their magnitudes.
 //
 // Each summary leaves out the cells where its filter is false, along with the formula's errors
-// there.
+// there. Either the formula or the filter may stretch to the other, but not both.
 pub fn Formula.sum<T: Numeric>(
   take self,
   take along: Axes,
@@ -139,7 +139,7 @@ pub fn Summary.evaluate(self, inputs: Inputs) -> Array<T>
     }
   }
 
-  grid = named.common_shape(inputs, @graph.nodes)
+  grid = @grid(inputs)
   (cell_count, shape) = (named.count_cells(grid), @axes.result_shape(grid))
   var cells = List.filled(named.count_cells(shape), T.blank)
   @compute(inputs, grid, cell_count, shape, edit cells)
@@ -166,10 +166,27 @@ pub fn Summary.evaluate_into<T: Numeric, Out: NumericDestination of T.Value>(
   }
 
   named.check_size(shape, cells.size)
-  grid = named.common_shape(inputs, @graph.nodes)
+  grid = @grid(inputs)
   (cell_count, own_shape) = (named.count_cells(grid), @axes.result_shape(grid))
   if own_shape != shape { fail InputError.wrong_output(own_shape, shape) }
   @compute(inputs, grid, cell_count, shape, edit cells)
+}
+
+// The shape of the cells that are summarized.
+fn Summary.grid(self, inputs: Inputs) -> List<Int> fails InputError {
+  claim if succeeds {
+    named.is_smallest_fit(inputs, @graph.nodes, result) and @filter_fits(inputs)
+  }
+
+  claim every grid: List<Int> {
+    if named.all_fit(inputs, @graph.nodes, grid) and @filter_fits(inputs) { succeeds }
+  }
+
+  grid = named.common_shape(inputs, @graph.nodes)
+  formula = named.common_shape(inputs, @formula_inputs)
+  filter = named.common_shape(inputs, @filter_inputs)
+  if shapes.are_crossed(formula, filter) { fail InputError.crossed_filter(formula, filter) }
+  grid
 }
 
 // Whether this is the shape that the inputs stretch to, the filter fits the formula, and the shape

@@ -13,6 +13,7 @@ pub type InputError =
   | wrong_output(shape: List<Int>, output: List<Int>)
   | bad_axis(axis: Int, shape: List<Int>)
   | repeated_axis(axis: Int)
+  | crossed_filter(formula: List<Int>, filter: List<Int>)
 
 InputError is Shown {
   fn text(self) -> Text {
@@ -27,6 +28,8 @@ InputError is Shown {
       :wrong_output(shape, output) => "a result of shape {shape} doesn't fit an output of {output}"
       :bad_axis(axis, shape) => "a grid of shape {shape} has no axis {axis}"
       :repeated_axis(axis) => "the axis {axis} is named twice"
+      :crossed_filter(formula, filter) =>
+        "a filter of shape {filter} doesn't fit a formula of shape {formula}"
     }
   }
 }

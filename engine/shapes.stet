@@ -52,6 +52,19 @@ pub fn combine(a: [Int], b: [Int]) -> List<Int>? {
   if stretches_to(b, shape) { shape } else { none }
 }
 
+// Whether each would stretch along some axis of the other, as a row and a column do.
+pub fn are_crossed(a: [Int], b: [Int]) -> Bool {
+  claim result == (is_repeated(a, b) and is_repeated(b, a))
+
+  stretches_along(a, b) and stretches_along(b, a)
+}
+
+fn stretches_along(a: [Int], b: [Int]) -> Bool {
+  claim result == is_repeated(a, b)
+
+  not b.size.all_below(back => extent(a, back) != 1 or extent(b, back) == 1)
+}
+
 // Turns a cell's place in row-major order into an index for each axis.
 pub fn position(shape: [Int], cell: Size) -> List<Int> {
   var indexes = List.filled(shape.size, 0), rest: Int = cell

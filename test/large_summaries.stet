@@ -99,8 +99,8 @@ fn check_billions() {
   var inputs = Inputs()
   inputs.set("column", [side, 1], signs)
   inputs.set("row", [side], signs)
-  (column, is_any) = (input<Int>("column"), input<Int>("row").not_equal_to(0))
-  is_signed = column.not_equal_to(0)
+  column = input<Int>("column")
+  (is_signed, is_any) = (column.not_equal_to(0), column.times(input<Int>("row")).not_equal_to(0))
   check(count(is_signed, :all, is_any).evaluate(inputs).cells == [side * side], "a count")
   huge = column.times(Int.max_value())
   check(huge.sum(:all, is_any).evaluate(inputs).cells == [0], "a sum that cancels")

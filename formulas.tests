@@ -15,12 +15,12 @@ test "a clamped difference times a gain" {
   expect signal.evaluate(inputs).cells == [0, 2, 9, 30]
 }
 
-test "limits apply in order, even where they cross" {
+test "a maximum and a minimum apply in order, even where they cross" {
   var inputs = Inputs()
   inputs.set("narrow", [3], [u8(0), 7, 200])
   inputs.set("wide", [3], [0, 7, 200])
   a = input<Int>(each("narrow", "wide"))
-  expect a.clamp(9, 5).evaluate(inputs).cells == [5, 5, 5]
+  expect a.max(9).min(5).evaluate(inputs).cells == [5, 5, 5]
   expect a.min(5).max(9).evaluate(inputs).cells == [9, 9, 9]
   expect a.clamp(3, 50).min(90).evaluate(inputs).cells == [3, 7, 50]
   expect a.clamp(3, 50).plus(a.max(3)).evaluate(inputs).cells == [6, 14, 250]

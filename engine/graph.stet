@@ -23,6 +23,7 @@ pub type Operation =
   | equal
   | not_equal
   | choose
+  | clamp
   // No node has this one. It names the error of a cell that doesn't fit a narrow output.
   | store
 

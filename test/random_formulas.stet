@@ -164,7 +164,7 @@ fn Draft.operand(edit self, kind: Kind) -> Size {
 
 fn Draft.grow(edit self, kind: Kind) {
   other = pick(Kind.all, edit @rng)
-  (operation, kinds): (Operation, List<Kind>) = match (kind, @rng.below(12)) {
+  (operation, kinds): (Operation, List<Kind>) = match (kind, @rng.below(13)) {
     (_, 0 | 1) => (:choose, [:boolean, kind, kind])
     (:boolean, _) =>
       (comparisons[@rng.below(if other is :boolean { 2 } else { 6 })], [other, other])
@@ -173,6 +173,7 @@ fn Draft.grow(edit self, kind: Kind) {
     (:integer, 4) => return @add_tested_division()
     (:float, 3 | 4) => (:to_float, [:integer])
     (:float, 5) => (:square_root, [:float])
+    (_, 6) => (:clamp, [kind, kind, kind])
     else => (pick(arithmetic, edit @rng), [kind, kind])
   }
 
@@ -204,12 +205,20 @@ fn plain_value(nodes: [Node], grids: [Grid], position: [Int], edit values: [Valu
         :boolean(holds) => values[operands[if holds { 1 } else { 2 }]]
         else => values[operands[0]]
       }
+      :apply(:clamp, operands) =>
+        clamped(values[operands[0]], values[operands[1]], values[operands[2]])
       :apply(operation, operands) =>
         applied(operation, values[operands[0]], values[operands[operands.size - 1]])
     }
   }
 
   values[nodes.size - 1]
+}
+
+fn clamped(value: Value, low: Value, high: Value) -> Value {
+  limited = applied(:minimum, applied(:maximum, value, low), high)
+  is_crossed = applied(:greater, low, high) == :boolean(true)
+  if is_crossed and limited is not :fault(_, _) { :fault(:clamp, :invalid_value) } else { limited }
 }
 
 fn applied(operation: Operation, a: Value, b: Value) -> Value {
@@ -304,6 +313,8 @@ fn combined(operation: Operation, operands: [Built]) -> Built {
     (_, [:boolean(test), :integer(a), :integer(b)]) => :integer(formulas.choose(test, a, b))
     (_, [:boolean(test), :float(a), :float(b)]) => :float(formulas.choose(test, a, b))
     (_, [:boolean(test), :boolean(a), :boolean(b)]) => :boolean(formulas.choose(test, a, b))
+    (:clamp, [:integer(a), :integer(low), :integer(high)]) => :integer(a.clamp(low, high))
+    (:clamp, [:float(a), :float(low), :float(high)]) => :float(a.clamp(low, high))
     (:equal, [:boolean(a), :boolean(b)]) => :boolean(a.equal_to(b))
     (:not_equal, [:boolean(a), :boolean(b)]) => :boolean(a.not_equal_to(b))
     (:to_float, [:integer(a)]) => :float(a.to_float())

@@ -66,13 +66,14 @@ fn any_term(kind: Kind, depth: Int, edit made: List<(Kind, Term)>, edit rng: ran
   }
 
   other = Kind.all[rng.below(3)]
-  (operation, kinds): (Operation, List<Kind>) = match (kind, rng.below(10)) {
+  (operation, kinds): (Operation, List<Kind>) = match (kind, rng.below(11)) {
     (_, 0 | 1) => (:choose, [:boolean, kind, kind])
     (:boolean, _) => (comparisons[rng.below(if other is :boolean { 2 } else { 6 })], [other, other])
     (_, 2) => (if rng.below(2) == 0 { :negate } else { :absolute }, [kind])
     (:integer, 3) => (:to_integer, [:float])
     (:float, 3) => (:to_float, [:integer])
     (:float, 4) => (:square_root, [:float])
+    (_, 5) => (:clamp, [kind, kind, kind])
     else => (arithmetic[rng.below(arithmetic.size)], [kind, kind])
   }
 
@@ -169,6 +170,7 @@ fn calculated<T: Tried + Numeric>(operation: Operation, operands: [Term]) -> For
     :multiply => a.times(b)
     :divide => a.divided_by(b)
     :remainder => a.remainder(b)
+    :clamp => a.clamp(b, built<T>(operands[2]))
     :minimum => a.min(b)
     else => a.max(b)
   }
@@ -470,6 +472,38 @@ test "a float's error is noticed by itself, whichever operation it's passed to" 
         for outer in arithmetic { check_one_cell<F64>(:apply(outer, :float, operands[..])) }
         check_one_cell<Bool>(:apply(:less, :float, operands[..]))
       }
+    }
+  }
+}
+
+test "so are a float clamp's crossed limits, and an error in any of its operands" {
+  numbers = [F64.nan(), F64.infinity(), -F64.infinity(), 0.0, -0.0, 0.5, 1e308, -1e308].map(
+    x => Term.constant(:float(x))
+  )
+
+  // These include both overflows and an invalid value.
+  operands = numbers
+    + [(Operation.multiply, 6, 6), (:subtract, 7, 6), (:divide, 3, 3)].map(
+      ((operation, a, b)) => Term.apply(operation, :float, [numbers[a], numbers[b]])
+    )
+
+  value = each(operands)
+  for low in operands {
+    for high in operands {
+      check_one_cell<F64>(:apply(:clamp, :float, [value, low, high]))
+    }
+  }
+}
+
+test "and an integer clamp's, in 32 bits or 64, whether its limits are numbers or computed" {
+  numbers = [Int.min_value(), -(1 << 31), -1, 0, 7, (1 << 31) - 1, 1 << 31].map(
+    n => Term.constant(:integer(n))
+  )
+  operands = numbers + numbers.map(n => Term.apply(:negate, :integer, [n]))
+  value = each(operands)
+  for low in operands {
+    for high in operands {
+      check_one_cell<Int>(:apply(:clamp, :integer, [value, low, high]))
     }
   }
 }

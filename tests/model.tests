@@ -28,6 +28,15 @@ pub fn value_at(term: Term, grids: Map<Text, Grid>, position: [Int]) -> Value fa
       holds = value_at(operands[0], grids, position) == :boolean(true)
       value_at(operands[if holds { 1 } else { 2 }], grids, position)
     }
+    :apply(:clamp, _, operands) => {
+      values = operands.map(operand => value_at(operand, grids, position))
+      match values {
+        [:integer(n), :integer(low), :integer(high)] if not low > high =>
+          :integer(min(max(n, low), high))
+        [:float(x), :float(low), :float(high)] if not low > high => :float(min(max(x, low), high))
+        else => fail Fault { operation: :clamp, problem: :invalid_value }
+      }
+    }
     :apply(operation, _, operands) => {
       a = value_at(operands[0], grids, position)
       b = if operands.size > 1 { value_at(operands[1], grids, position) } else { a }

@@ -13,6 +13,7 @@
 7. An integer sum, minimum, maximum or count is exactly that of my group's kept cells, each taken once.
 8. A cell that my filter leaves out never changes a summary or raises the formula's error.
 9. Each cell lands in the same place in my array, whichever kind it is.
+10. A clamp whose low limit is above its high one is always reported where it's chosen, and never where it isn't.
 
 ## Other rules
 - Setting a name again replaces its array, and arrays that a formula doesn't use needn't fit.
@@ -26,5 +27,6 @@
 - The value for an empty group only has to fit her array if a group is empty.
 - The output can't be one of the inputs.
 - Subformulas are shared only if they're built the same way, so `a.plus(b)` and `b.plus(a)` are computed separately.
+- A clamp is one step in a plan.
 - A float sum or mean of nothing but zeros is 0, even if they're all -0.
 - The value for an empty group is given back as it is, even if it's a NaN or an infinity.

@@ -38,7 +38,7 @@ A `Formula<Int>`, `Formula<F64>` or `Formula<Bool>` is an ordinary value, which 
 | Fill your own array | `evaluate_into(inputs, shape, edit cells)` |
 | See the shape first, and the steps and buffers of the formula as it's written | `plan(inputs)` |
 
-Each operation means what it does in Stet, so integer division and `to_int` round toward 0. `clamp(low, high)` is `max(low).min(high)`, which gives `high` if that's the lower one.
+Each operation means what it does in Stet, so integer division and `to_int` round toward 0. `clamp(low, high)` is `max(low).min(high)`, except that it's an invalid value wherever `low` is above `high`, whatever the value is. Equal limits, including 0 and -0, are fine, and a limit that's NaN gives a NaN.
 
 ## Arrays and shapes
 `inputs.set(name, shape, cells)` borrows cells that are in row-major order. `input<Int>` reads Int, u8, i8, u16, i16, u32 or i32 cells, and `input<F64>` reads F64 or F32. The answers are always those of 64-bit arithmetic.
@@ -121,6 +121,7 @@ To write a function for any of these kinds, ask for `T: Destination of Int`, or 
 - An `InputError` is a missing input, one of the wrong type, shapes that don't fit, a filter that crosses its formula, or an axis that's out of range or repeated. Nothing has been written.
 - A `CellError` is an overflow, a division by zero or an invalid value. It names the operation and the first cell that has no answer, as a plain evaluation from left to right would. For a summary, its position is in the grid.
 - A `GroupError` is an overflow or an invalid value in a sum or a mean, or any summary's answer that doesn't fit your array. It names the first such group, by its position in the result, and is only reported if no cell has an error.
+- A clamp's crossed limits come after any error in its value, its low limit and its high limit, in that order.
 - An error on the unchosen side of `choose` is never reported, and nor is one in the second half of `both` or `either` where the first half decides.
 - With floats, it's an error to make an infinity from finite numbers, or a NaN from numbers that aren't NaN. A NaN that's already in an input passes through, except in `to_int`. So does an infinity, unless it makes a NaN, as it does times 0 or minus another infinity.
 
@@ -137,6 +138,7 @@ To write a function for any of these kinds, ask for `T: Destination of Int`, or 
 Each call plans its formula for the arrays that it's given, which takes about half a microsecond for a short one.
 - It works out each integer's range from the inputs' types, the constants and any small rows or columns. Where that allows, it uses 32-bit lanes and leaves out overflow checks. So supply narrow cells as they are.
 - On a large grid, a subformula of just rows, columns or numbers is computed once. A long one that reads just one grid of 8 or 16 bits is looked up in a table. Together these keep at most 1 MB.
+- A clamp's limits are compared for each cell, unless they're both numbers.
 - A block that may have an error is run again, to learn whether the error counts. An integer division doesn't cause that if the nearest `choose` around it compares its divisor with a number, to rule out 0.
 
 bench/batch.stet applies nine formulas to 40 frames of 12 million cells, and one of them to 100,000 tiles of 64 by 64. That takes 2.4 s on four cores of a Xeon with AVX-512, or 3.0 s if it's built with `--no-avx512`. Most of the time is spent waiting for memory. These are milliseconds for each frame.
@@ -210,13 +212,14 @@ The proofs are about calls that return, so they don't rule out a panic. Indexes 
 - Proved: on a block of cells, `plus`, `minus`, `times`, `negated`, `abs`, `min` and `max` are exact wherever the answer fits. In 64 bits, their checks notice every overflow.
 - Proved: division and remainder are exact for 32-bit values and a single positive divisor. They're also exact for a divisor that varies, where an operand is beyond 2^50.
 - Other divisions go through floats. That they're exact rests on facts about rounding that are only tested, which are the `tested claim`s in engine/.
-- Only tested: carrying ranges through a whole formula, reading and writing cells, comparisons, conversions, and `min`, `max` or `clamp` with a single number.
+- Only tested: carrying ranges through a whole formula, reading and writing cells, comparisons, conversions, the answers of `clamp`, and `min` or `max` with a single number.
 
 **Errors and conditions**
 
 Blocks are run quickly until one may have an error. That one is run again carefully, keeping track of each cell's error.
-- Proved: the quick run stops, without writing the block, if a check finds an overflow, an integer division by zero, a float that doesn't fit `to_int`, a NaN or an infinity.
+- Proved: the quick run stops, without writing the block, if a check finds an overflow, an integer division by zero, a float that doesn't fit `to_int`, a clamp's crossed limits, a NaN or an infinity.
 - Proved: in the careful run, a cell with one of those integer errors is marked, and later operations keep the mark. Checked arithmetic on two Ints never marks a good cell.
+- Proved: where a clamp compares its limits, it takes the first error of its value, its low limit and its high limit. With none, it's an invalid value exactly where the low one is above the high one. It's only tested that it compares all limits but numbers that are in order.
 - Proved: `choose` takes its condition's error, or else the chosen side's, and never the other side's.
 - Proved: a division only skips its check for 0 where a plain evaluation never divides by 0, and it's still checked for overflow. That supposes that operands come before their operations, which is proved as a formula is built, and only tested from there.
 - Only tested: all float arithmetic and its errors, including where its checks go. So are that no other operation marks a good cell, and that the error you get is the first one, with the right operation and problem.

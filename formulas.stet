@@ -143,13 +143,14 @@ pub fn Formula.max<T: Numeric>(take self, take other: any Operand of T) -> Formu
   @binary(:maximum, other)
 }
 
-// The same as `max(low).min(high)`, so the result is `high` wherever that's below `low`.
+// The same as `max(low).min(high)`, except that it's an invalid value wherever `low` is above
+// `high`.
 pub fn Formula.clamp<T: Numeric>(
   take self,
   take low: any Operand of T,
   take high: any Operand of T,
 ) -> Formula<T> {
-  @max(low).min(high)
+  build(:clamp, [@graph, low.formula().graph, high.formula().graph])
 }
 
 pub fn Formula.negated<T: Numeric>(take self) -> Formula<T> { build(:negate, [@graph]) }

@@ -341,7 +341,7 @@ test "a plan for a trillion cells takes as few buffers as one for four" {
   inputs.set("column", [side, 1], cells)
   plan = input<Int>("row").minus(input<Int>("column")).clamp(0, 9).times(3).plan(inputs)
   expect plan
-    == Plan { shape: [side, side], cell_count: side * side, step_count: 6, buffer_count: 3 }
+    == Plan { shape: [side, side], cell_count: side * side, step_count: 5, buffer_count: 3 }
 }
 
 test "a result with too many cells to count is refused" {

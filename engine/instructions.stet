@@ -32,6 +32,8 @@ pub type Op =
   | compare(Form, Operation)
   // The accumulator is the condition, and the sides are in two slots.
   | choose(Form)
+  // The accumulator is the value, and the low and high limits are in two slots.
+  | clamp_between(Form)
 
 // If `is_reversed`, the slot has the left operand and the accumulator has the right one.
 pub data Instruction { op: Op, slot: Size = 0, second_slot: Size = 0, is_reversed: Bool = false }

@@ -2,7 +2,7 @@
 // going on to the next instruction takes only a jump.
 
 import cpu/simd
-import ./condition_kernels { choose, compare, mirrored }
+import ./condition_kernels { choose, clamp_between, compare, mirrored }
 import ./exact
 import ./float_kernels
 import ./graph { Operation }
@@ -84,13 +84,14 @@ pub inline fn Accumulator.execute(
     :compare(form, operation) =>
       @compare(form, if is_reversed { mirrored(operation) } else { operation }, slot, slots)
     :choose(form) => @choose(form, slot, instruction.second_slot, slots)
+    :clamp_between(form) => return @clamp_between(form, slot, instruction.second_slot, slots)
   }
 
   false
 }
 
-// Whether an instruction that gives an Int, or divides, has no answer in this lane, or one that
-// checks a float finds a NaN or an infinity. It leaves out the overflows that ranges rule out.
+// Whether an instruction that gives an Int, divides or clamps has no answer in this lane, or one
+// that checks a float finds a NaN or an infinity. It leaves out the overflows that ranges rule out.
 pub spec fn Accumulator.must_report(
   self,
   instruction: Instruction,
@@ -110,6 +111,18 @@ pub spec fn Accumulator.must_report(
     :unary(:float, :to_integer) =>
       not (-9_223_372_036_854_775_808.0 <= @floats[lane] < 9_223_372_036_854_775_808.0)
     :check_finite => not @floats[lane].is_finite()
+    else => has_crossed_limits(instruction, slots, lane)
+  }
+}
+
+// Whether it's a clamp whose low limit is above its high one in this lane.
+pub spec fn has_crossed_limits(instruction: Instruction, slots: Slots, lane: Lane) -> Bool {
+  low = (slots.offsets.get(instruction.slot) else 0) + lane
+  high = (slots.offsets.get(instruction.second_slot) else 0) + lane
+  match instruction.op {
+    :clamp_between(:narrow) => (slots.narrows.get(low) else 0) > (slots.narrows.get(high) else 0)
+    :clamp_between(:wide) => (slots.wides.get(low) else 0) > (slots.wides.get(high) else 0)
+    :clamp_between(:float) => (slots.floats.get(low) else 0.0) > (slots.floats.get(high) else 0.0)
     else => false
   }
 }
@@ -172,5 +185,36 @@ inline fn Accumulator.choose(edit self, form: Form, yes: Size, no: Size, slots: 
     :narrow => choose(@booleans, slots.narrow_row(yes), slots.narrow_row(no), edit @narrows)
     :wide => choose(@booleans, slots.wide_row(yes), slots.wide_row(no), edit @wides)
     :float => choose(@booleans, slots.float_row(yes), slots.float_row(no), edit @floats)
+  }
+}
+
+// Each form has its own `min` and `max`, since generic ones would take -0 and 0 as equal.
+inline fn Accumulator.clamp_between(
+  edit self,
+  form: Form,
+  low: Size,
+  high: Size,
+  slots: Slots,
+) -> Bool {
+  match form {
+    :narrow => clamp_between(
+      edit @narrows,
+      slots.narrow_row(low),
+      slots.narrow_row(high),
+      (x, a, b) => min(max(x, a), b),
+    )
+    :wide => clamp_between(
+      edit @wides,
+      slots.wide_row(low),
+      slots.wide_row(high),
+      (x, a, b) => min(max(x, a), b),
+    )
+    :float => clamp_between(
+      edit @floats,
+      slots.float_row(low),
+      slots.float_row(high),
+      (x, a, b) => min(max(x, a), b),
+    )
+    :boolean => panic("a condition can't be clamped")
   }
 }

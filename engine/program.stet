@@ -55,6 +55,7 @@ pub fn Program.new(terms: [Term], shape: [Int]) -> Program {
       :read(grid) => builder.add_grid(term.kind, grid)
       :look_up(answers) => builder.add_look_up(term.kind, operands[0], answers)
       :apply(:choose) => builder.add_choice(operands)
+      :apply(:clamp) => builder.add_clamp(operands[0], operands[1], operands[2])
       :apply(operation) if term.kind is :boolean => builder.add_comparison(operation, operands)
       :apply(operation) if operation is :to_float | :to_integer =>
         builder.add_conversion(operation, operands[0])
@@ -117,6 +118,36 @@ fn Builder.add_choice(edit self, operands: [Size]) -> Known {
     value: @add(form, :choose(form), values),
     may_hide_fault: yes.may_hide_fault or no.may_hide_fault,
   }
+}
+
+fn Builder.add_clamp(edit self, term: Size, low: Size, high: Size) -> Known {
+  spec given = old @known
+
+  claim every x in given[term].range.low..=given[term].range.high {
+    every a in given[low].range.low..=given[low].range.high {
+      every b in given[high].range.low..=given[high].range.high {
+        result.range.has(min(max(x, a), b))
+      }
+    }
+  }
+
+  form = @common_form([term, low, high])
+  raised = ranges.outcome(:maximum, @known[term].range, @known[low].range).range
+  range = ranges.outcome(:minimum, raised, @known[high].range).range
+  for operand in [term, low, high] { @check(operand) }
+
+  // Numbers that are in order needn't be compared for each cell.
+  value = if @terms[low].integer() is some(a) and @terms[high].integer() is some(b) and a <= b {
+    @add_on(form, :clamp(form, a, b), [term], form)
+  } else if @terms[low].float() is some(a) and @terms[high].float() is some(b) and a <= b {
+    maximum = @add_on(form, :on_floats(:maximum), [term, low], form)
+    @add(form, :on_floats(:minimum), [maximum, @value_of(high, form)])
+  } else {
+    values = [@value_of(term, form), @value_of(low, form), @value_of(high, form)]
+    @add(form, :clamp_between(form), values)
+  }
+
+  Known { form, range, value }
 }
 
 fn Builder.add_comparison(edit self, operation: Operation, operands: [Size]) -> Known {
@@ -225,10 +256,9 @@ fn Builder.add_division(edit self, term: Size, operation: Operation, form: Form)
   @add_on(form, :divide(form, operation, is_guarded: @is_guarded[term]), operands, form)
 }
 
-// Of one or two terms.
 fn Builder.common_form(self, operands: [Size]) -> Form {
   form = @known[operands[0]].form
-  if @known[operands[operands.size - 1]].form == form { form } else { :wide }
+  if operands[1..].all(operand => @known[operand].form == form) { form } else { :wide }
 }
 
 // Has a term tested for a float's fault, if it may hide one.

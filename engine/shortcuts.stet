@@ -154,6 +154,7 @@ fn cost_of(operation: Operation, term: Term, terms: [Term]) -> Int {
   match operation {
     :square_root => 24
     :divide | :remainder => if terms[term.operands.all()[1]].integer() is none { 12 } else { 3 }
+    :clamp => if term.kind is :integer { 2 } else { 4 }
     else => if term.kind is :integer { 1 } else { 2 }
   }
 }

@@ -19,6 +19,11 @@ pub fn Term.integer(self) -> Int? {
   if grid.cells is :one(:integer(n)) { n } else { none }
 }
 
+pub fn Term.float(self) -> F64? {
+  :read(grid) = @action else return none
+  if grid.cells is :one(:float_bits(bits)) { F64.from_bits(bits) } else { none }
+}
+
 // Whether each term comes after its operands.
 pub spec fn is_ordered(terms: [Term]) -> Bool {
   every at, term in terms {

@@ -8,7 +8,7 @@ import ./float_kernels
 import ./instructions { Instruction, Op }
 import ./integer_kernels
 import ./lanes { Row, block_size, combine, fill }
-import ./machine { Accumulator }
+import ./machine { Accumulator, has_crossed_limits }
 import ./slots { Slots }
 
 // The faults of the value in the accumulator, and of those in the slots.
@@ -38,6 +38,19 @@ pub inline fn Tracker.execute(
     earlier = (old @held)[lane]
     if instruction.op is :choose(_) {
       @held[lane] == if earlier != no_fault { earlier } else { (old @saved)[chosen][lane] }
+    }
+  }
+
+  // A clamp has the first fault of its value, its low limit and its high limit. If they have none,
+  // it's an invalid value just where the limits are crossed.
+  claim every lane in 0..block_size {
+    if instruction.op is :clamp_between(_) {
+      (low, high) = (@saved[instruction.slot][lane], @saved[instruction.second_slot][lane])
+      own = mark(
+        has_crossed_limits(instruction, old slots, lane),
+        faults.encode(:clamp, :invalid_value),
+      )
+      @held[lane] == first(first(first((old @held)[lane], low), high), own)
     }
   }
 
@@ -105,6 +118,10 @@ pub inline fn Tracker.execute(
     :on_narrows(_) | :bounded_multiply | :divide(_, _, _) | :compare(_, _) =>
       @inherit(slot, is_reversed)
     :choose(_) => @choose(machine.booleans, slot, second_slot)
+    :clamp_between(_) => {
+      @inherit(slot, false)
+      @inherit(second_slot, false)
+    }
     :unary(_, _) | :widen | :clamp(_, _, _) | :look_up(_) | :divide_by(_, _, _, _) => {}
   }
 
@@ -177,11 +194,13 @@ inline fn Tracker.own_faults(
       :divide(:narrow, _, _) => has_fault == (slots.narrows.get(at) == 0)
       :on_wides(_) | :divide(:wide, _, _) =>
         has_fault != has_wide_answer(instruction, @wide_operand[lane], slots, lane)
+      :clamp_between(_) => result[lane]
+        == mark(has_crossed_limits(instruction, slots, lane), faults.encode(:clamp, :invalid_value))
       else => true
     }
   }
 
-  (slot, is_reversed) = (instruction.slot, instruction.is_reversed)
+  Instruction { slot, second_slot, is_reversed, .. } = instruction
   var own = [no_fault; block_size]
   match instruction.op {
     :divide(:narrow, operation, _) => {
@@ -203,10 +222,21 @@ inline fn Tracker.own_faults(
       float_kernels.find_faults(operation, @float_operand, @float_operand, answers, edit own)
     :square =>
       float_kernels.find_faults(:multiply, @float_operand, @float_operand, answers, edit own)
+    :clamp_between(:narrow) =>
+      mark_crossed(slots.narrow_row(slot), slots.narrow_row(second_slot), edit own)
+    :clamp_between(:wide) =>
+      mark_crossed(slots.wide_row(slot), slots.wide_row(second_slot), edit own)
+    :clamp_between(:float) =>
+      mark_crossed(slots.float_row(slot), slots.float_row(second_slot), edit own)
     else => panic("this instruction has no faults")
   }
 
   own
+}
+
+inline fn mark_crossed<T: Plain + Ordered>(lows: [T], highs: [T], edit out: Row<Fault>) {
+  invalid = faults.encode(:clamp, :invalid_value)
+  fill(edit out, lane => mark(lows[lane] > highs[lane], invalid))
 }
 
 inline fn in_order<T: Plain>(held: [T], other: [T], is_reversed: Bool) -> ([T], [T]) {

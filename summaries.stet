@@ -183,6 +183,8 @@ fn Summary.grid(self, inputs: Inputs) -> List<Int> fails InputError {
   }
 
   grid = named.common_shape(inputs, @graph.nodes)
+  if @filter_inputs.is_empty() { return grid }
+
   formula = named.common_shape(inputs, @formula_inputs)
   filter = named.common_shape(inputs, @filter_inputs)
   if shapes.are_crossed(formula, filter) { fail InputError.crossed_filter(formula, filter) }
@@ -198,9 +200,10 @@ spec fn Summary.suits(self, inputs: Inputs, grid: [Int]) -> Bool {
     and @axes.are_valid(grid.size)
 }
 
-// One of the two may be repeated to line up with the other, but not both.
+// One of the two may be repeated to line up with the other, but not both. With no filter, or one
+// that reads no input, there's nothing to line up with.
 spec fn Summary.filter_fits(self, inputs: Inputs) -> Bool {
-  any formula: List<Int> {
+  @filter_inputs.is_empty() or any formula: List<Int> {
     any filter: List<Int> {
       named.is_smallest_fit(inputs, @formula_inputs, formula)
         and named.is_smallest_fit(inputs, @filter_inputs, filter)

@@ -1,8 +1,8 @@
 // Results that are written into arrays of 8, 16 or 32 bits.
 
 import formulas {
-  CellError, Destination, Formula, GroupError, InputError, Inputs, NumericDestination, choose,
-  constant, count, input,
+  CellError, Destination, Formula, GroupError, InputError, Inputs, NumericDestination, Summary,
+  choose, constant, count, input,
 }
 
 const frame: List<Int> = [10, 50, 900, 0, 20, 30]
@@ -229,6 +229,54 @@ test "that goes for an empty grid too" {
     statistic: :maximum,
     problem: :overflow,
   }
+}
+
+fn peaks_error<T: NumericDestination of Int>(
+  summary: Summary<Int>,
+  inputs: Inputs,
+  blank: T,
+) -> Text? {
+  var out = [blank; 3]
+  summary.evaluate_into(inputs, [1, 3], edit out) catch GroupError(error) { return "{error}" }
+  none
+}
+
+const empty_group_message = "overflow in maximum, at the result's cell [0, 0]: "
+  + "the group is empty, and its if_empty value doesn't fit the output"
+
+test "an overflow says so if it's the value for an empty group that doesn't fit" {
+  (inputs, bright) = (frame_and_gains(), x().maximum(:along([0]), -1, x().greater_than(15)))
+  expect peaks_error(bright, inputs, u16(9)) == empty_group_message
+  expect peaks_error(bright, inputs, u8(9)) == empty_group_message
+
+  lit = x().maximum(:along([0]), -1, x().greater_than(5))
+  var out = [u16(9); 3]
+  lit.evaluate_into(inputs, [1, 3], edit out)
+  expect out == [10, 50, 900]
+  expect peaks_error(lit, inputs, u8(9)) == "overflow in maximum, at the result's cell [0, 2]"
+}
+
+// The arguments are as for `check_ends`.
+fn check_empty_grid<T: Equal + NumericDestination of Int>(ends: [T; 2], low: Int, high: Int) {
+  inputs = only_x([0, 3], frame[..0])
+  for at, if_empty in [low, high] {
+    var out = [ends[1 - at]; 3]
+    x().maximum(:along([0]), if_empty).evaluate_into(inputs, [1, 3], edit out)
+    expect out == [ends[at]; 3]
+  }
+
+  for beyond in [low - 1, high + 1] {
+    expect peaks_error(x().maximum(:along([0]), beyond), inputs, ends[0]) == empty_group_message
+  }
+}
+
+test "it says so for an empty grid, where each kind takes just its own range" {
+  check_empty_grid<u8>([0, 255], 0, 255)
+  check_empty_grid<i8>([-128, 127], -128, 127)
+  check_empty_grid<u16>([0, 65_535], 0, 65_535)
+  check_empty_grid<i16>([-32_768, 32_767], -32_768, 32_767)
+  check_empty_grid<u32>([0, 4_294_967_295], 0, 4_294_967_295)
+  check_empty_grid<i32>([-2_147_483_648, 2_147_483_647], -2_147_483_648, 2_147_483_647)
 }
 
 // The last two groups are in another strip. The huge total wraps all the way around, to 0.

@@ -14,7 +14,13 @@ pub type Axes = axes.Axes
 pub type Statistic = tallies.Statistic
 
 // The first group that has no answer, when every cell has one. `position` is in the result.
-pub data GroupError { position: List<Int>, statistic: Statistic, problem: Problem }
+pub data GroupError {
+  position: List<Int>,
+  statistic: Statistic,
+  problem: Problem,
+  // If so, it's an overflow of the summary's `if_empty`, which doesn't fit the output.
+  is_empty_group: Bool = false,
+}
 
 GroupError is Shown {
   fn text(self) -> Text {

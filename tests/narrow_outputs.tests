@@ -99,6 +99,7 @@ fn check_ends<T: Equal + NumericDestination of Int>(ends: [T; 2], low: Int, high
         position: [1],
         statistic: :sum,
         problem: :overflow,
+        is_empty_group: false,
       }
 
     // No wrapped number is left behind.
@@ -199,6 +200,7 @@ test "a count that doesn't fit is an overflow" {
     position: [0],
     statistic: :count,
     problem: :overflow,
+    is_empty_group: false,
   }
 }
 
@@ -214,6 +216,7 @@ test "the value for an empty group only has to fit if there is one" {
     position: [0, 1],
     statistic: :minimum,
     problem: :overflow,
+    is_empty_group: true,
   }
 }
 
@@ -228,6 +231,7 @@ test "that goes for an empty grid too" {
     position: [0, 0],
     statistic: :maximum,
     problem: :overflow,
+    is_empty_group: true,
   }
 }
 
@@ -254,6 +258,16 @@ test "an overflow says so if it's the value for an empty group that doesn't fit"
   lit.evaluate_into(inputs, [1, 3], edit out)
   expect out == [10, 50, 900]
   expect peaks_error(lit, inputs, u8(9)) == "overflow in maximum, at the result's cell [0, 2]"
+}
+
+test "a cell that happens to equal the value for an empty group is still blamed" {
+  var out = [u8(9); 3]
+  peaks = x().maximum(:along([0]), 900, x().greater_than(5))
+  expect peaks.evaluate_into(frame_and_gains(), [1, 3], edit out) fails GroupError {
+    position: [0, 2],
+    is_empty_group: false,
+    ..,
+  }
 }
 
 // The arguments are as for `check_ends`.

@@ -66,6 +66,7 @@ test "an integer sum only overflows if its true total does" {
     position: [1, 0],
     statistic: :sum,
     problem: :overflow,
+    is_empty_group: false,
   }
 }
 
@@ -183,6 +184,7 @@ test "a NaN outranks infinities in a sum, and they outrank an overflow" {
     position: [0, 0],
     statistic: :sum,
     problem: :invalid_value,
+    is_empty_group: false,
   }
 
   expect float_sum([1e308, 1e308], columns) fails GroupError { problem: :overflow, .. }
@@ -225,6 +227,7 @@ test "a mean's error names it" {
     position: [0],
     statistic: :mean,
     problem: :invalid_value,
+    is_empty_group: false,
   }
 }
 
@@ -359,6 +362,7 @@ test "leaving out a bad cell lets a group's error show" {
     position: [0, 0],
     statistic: :sum,
     problem: :overflow,
+    is_empty_group: false,
   }
 }
 

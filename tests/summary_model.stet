@@ -111,6 +111,7 @@ data Trial {
   statistic: Statistic,
   shape: List<Int>,
   expected: List<Expected>,
+  sizes: List<Int>,
 }
 
 fn Trial.passes<R: Numeric>(self, summary: Summary<R>, is_right: fn(R, Expected) -> Bool) -> Bool {
@@ -172,6 +173,7 @@ fn Trial.allows(self, error: GroupError) -> Bool {
   error.statistic == @statistic
     and error.position.size == @shape.size
     and @shape.size.all_below(axis => error.position[axis] < @shape[axis])
+    and error.is_empty_group == (@sizes[at] == 0)
     and not @expected[..at].any(earlier => earlier is :error(_))
     and match @expected[at] {
       :error(problem) => problem == error.problem
@@ -244,7 +246,16 @@ pub Bool is Checked {
   ) -> Bool {
     Grouped { axes, shape, groups } = group_at_random(grid, edit rng)
     expected = groups.map(cells => Expected.integer(cells.count(cell => cell)))
-    trial = Trial { inputs, first_error: grid.first_error, statistic: :count, shape, expected }
+    sizes = groups.map(cells => cells.size)
+    trial = Trial {
+      inputs,
+      first_error: grid.first_error,
+      statistic: :count,
+      shape,
+      expected,
+      sizes,
+    }
+
     trial.passes_as_integers(formulas.count(formula, axes, filter), edit rng)
   }
 }
@@ -262,7 +273,8 @@ fn numbers_agree<T: Numeric>(
   Grouped { axes, shape, groups } = group_at_random(grid, edit rng)
   statistic = [Statistic.sum, :minimum, :maximum, :mean][rng.below(4)]
   expected = groups.map(cells => plain(statistic, cells))
-  trial = Trial { inputs, first_error: grid.first_error, statistic, shape, expected }
+  sizes = groups.map(cells => cells.size)
+  trial = Trial { inputs, first_error: grid.first_error, statistic, shape, expected, sizes }
   match statistic {
     :sum => passes(trial, formula.sum(axes, filter), edit rng)
     :minimum => passes(trial, formula.minimum(axes, if_empty, filter), edit rng)

@@ -1,7 +1,7 @@
 # Notes
 
 ## Open questions about the spec
-- What should happen to a result that doesn't fit her 8, 16 or 32-bit array, such as 900 or -1 in an unsigned 8-bit one? The ticket doesn't say. Wrapping or capping it would break rule 1, so it's an overflow error, and she can `clamp` the formula if she wants it capped.
+None.
 
 ## Rules that must always hold
 1. Every integer that I get is exactly what a plain cell-by-cell evaluation gives. Nothing wraps silently.
@@ -24,7 +24,6 @@
 - A shape with a negative extent, or more than 2^56 cells, is an `InputError`. That goes for a summary's grid and for its result.
 - Her own array for an integer formula or summary can have any of the integer kinds that an input can. Only the final cells have to fit it, and not the values or totals on the way.
 - A cell that doesn't fit her array takes its turn among the other errors, so the first bad cell or group is still the one that's reported.
-- The value for an empty group only has to fit her array if a group is empty.
 - The output can't be one of the inputs.
 - Subformulas are shared only if they're built the same way, so `a.plus(b)` and `b.plus(a)` are computed separately.
 - A clamp is one step in a plan.

@@ -115,6 +115,8 @@ fn main() {
 
 A result that doesn't fit your array is never wrapped or capped, so use `clamp` if you want it capped. For a formula it's a `CellError`, an overflow in the operation `store`. For a summary it's a `GroupError`, an overflow too.
 
+An `if_empty` only has to fit once a group is empty. If it doesn't, that `GroupError` has `is_empty_group` set, and its message says that the group is empty and that this value doesn't fit. Every other `GroupError` has it false.
+
 To write a function for any of these kinds, ask for `T: Destination of Int`, or for a summary `T: NumericDestination of Int`.
 
 ## Errors
@@ -251,7 +253,7 @@ Blocks are run quickly until one may have an error. That one is run again carefu
 Results are copied into your array in parts of at most 4096 cells.
 - Proved: for each of the six kinds, a part is copied exactly and in order. If a number doesn't fit, that part isn't written, and its first such number is named. **Other parts of your array may still be written**, both before and after it.
 - Proved: what's said above of the inputs, axes and shapes that `evaluate_into` refuses holds for each kind of output.
-- Only tested: **that each part lands in the right place in your array**, that the first bad cell or group is the one reported, and the value for an empty group. test/large_narrow.stet fills up to 144 million cells under a limit on the heap.
+- Only tested: **that each part lands in the right place in your array**, that the first bad cell or group is the one reported, and the value for an empty group, with its error. test/large_narrow.stet fills up to 144 million cells under a limit on the heap.
 
 **Memory**
 - Proved: subformulas and tables keep at most 1 MB, and the list that shares the output among the cores takes a few KB. A core's rows and slots together take at most 256 KB, plus 8 KB for each slot.

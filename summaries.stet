@@ -9,6 +9,7 @@ import ./engine/axes
 import ./engine/batches { Layout }
 import ./engine/summarizing { Work }
 import ./engine/tallies { Answer, Request }
+import ./engine/totals { BadGroup }
 
 pub type Axes = axes.Axes
 pub type Statistic = tallies.Statistic
@@ -24,7 +25,10 @@ pub data GroupError {
 
 GroupError is Shown {
   fn text(self) -> Text {
-    "{@problem.name.replace("_", " ")} in {@statistic.name}, at the result's cell {@position}"
+    what =
+      "{@problem.name.replace("_", " ")} in {@statistic.name}, at the result's cell {@position}"
+    if not @is_empty_group { return what }
+    "{what}: the group is empty, and its if_empty value doesn't fit the output"
   }
 }
 
@@ -229,7 +233,8 @@ fn Summary.compute<T: Numeric, Out: Answer>(
 ) fails CellError | GroupError {
   if cells.is_empty() { return }
   if cell_count == 0 {
-    value = Out.from_scalar(@request.if_empty) else fail @group_error(shape, 0, :overflow)
+    value = Out.from_scalar(@request.if_empty)
+      else fail @group_error(shape, BadGroup { group: 0, problem: :overflow, is_empty: true })
     return cells.fill(value)
   }
 
@@ -241,10 +246,15 @@ fn Summary.compute<T: Numeric, Out: Answer>(
   match trouble {
     none => {}
     some(:in_cell(failure)) => fail cell_error(grid, failure)
-    some(:in_group(bad)) => fail @group_error(shape, bad.group, bad.problem)
+    some(:in_group(bad)) => fail @group_error(shape, bad)
   }
 }
 
-fn Summary.group_error(self, shape: [Int], group: Size, problem: Problem) -> GroupError {
-  GroupError { position: shapes.position(shape, group), statistic: @request.statistic, problem }
+fn Summary.group_error(self, shape: [Int], bad: BadGroup) -> GroupError {
+  GroupError {
+    position: shapes.position(shape, bad.group),
+    statistic: @request.statistic,
+    problem: bad.problem,
+    is_empty_group: bad.is_empty,
+  }
 }

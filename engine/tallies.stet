@@ -213,7 +213,8 @@ fn Tally.write_narrowed<T: Narrow>(self, request: Request, edit out: [T]) -> Bad
 
   // A group before the bad one may not fit.
   group = narrow(wides[..(bad?.group else wides.size)], edit out) else return bad
-  BadGroup { group, problem: :overflow }
+  is_empty = @sizes is :kept(kept) and kept.counts[group] == 0
+  BadGroup { group, problem: :overflow, is_empty }
 }
 
 simd fn Tally.write_integers(self, request: Request, edit out: [Int]) -> BadGroup? {

@@ -23,8 +23,8 @@ pub trait Totals {
   join(edit self, other: Self)
 }
 
-// A group that has no answer.
-pub data BadGroup { group: Size, problem: Problem }
+// A group that has no answer. If it's empty, the caller's value for it doesn't fit the output.
+pub data BadGroup { group: Size, problem: Problem, is_empty: Bool = false }
 
 fn refill<T: Plain>(edit list: List<T>, size: Size, value: T) {
   claim list.size == size and every item in list { identical(item, value) }

@@ -1,6 +1,7 @@
 // A bad cell among a grid's first million has to be reported within a second, however many follow.
 
-import formulas { Axes, CellError, Inputs, Numeric, Summary, constant, input }
+import formulas { Axes, CellError, Inputs, Numeric, Summary, constant, count, input }
+import random { Rng }
 import tasks
 
 fn error_of<T: Numeric>(summary: Summary<T>, inputs: Inputs) -> CellError? {
@@ -36,4 +37,67 @@ fn check_hundred_billion() {
   }
 }
 
-fn main() { check_hundred_billion() }
+// It has from 2 million cells to trillions, in axes of at most a million.
+fn any_shape(edit rng: Rng) -> List<Int> {
+  var shape = List<Int>(), cell_count = 1
+  least = 2_000_000 << rng.below(20)
+  while cell_count < least {
+    most = min(1_000_000 >> rng.below(19), least / cell_count + 1)
+    extent = 1 + rng.below(most)
+    shape.push(extent)
+    cell_count *= extent
+  }
+
+  rng.shuffle(edit shape)
+  shape
+}
+
+// The result has to fit in memory, so it keeps axes of at most 2^26 cells in all.
+fn any_axes(shape: [Int], edit rng: Rng) -> Axes {
+  var along = List<Int>(), group_count = 1
+  for axis, extent in shape {
+    if rng.below(3) > 0 and group_count * extent <= 1 << 26 {
+      group_count *= extent
+    } else {
+      along.push(axis)
+    }
+  }
+
+  :along(along)
+}
+
+// Three cells have errors. The filter leaves out the earliest, and the next has to be reported.
+fn check_any_summary(seed: Int) {
+  var rng = random.new(seed)
+  shape = any_shape(edit rng)
+  bad = [0, 999_999, rng.below(1_000_000), rng.below(1_000_000)][rng.below(4)]
+  (left_out, later) = (bad - 1 - rng.below(bad + 1), bad + 1 + rng.below(1 << rng.below(21)))
+
+  line = List.filled_by(1_000_000, at => at)
+  var inputs = Inputs(), place = constant(0), position = List<Int>(), stride = 1
+  for axis, extent in reverse shape {
+    inputs.set("{axis}", [extent] + List.filled(position.size, 1), line[..extent])
+    place = place.plus(input<Int>("{axis}").times(stride))
+    position.insert(0, bad / stride % extent)
+    stride *= extent
+  }
+
+  cells = constant(1)
+    .remainder(place.minus(later))
+    .plus(constant(1).remainder(place.minus(left_out)))
+    .plus(constant(1).divided_by(place.minus(bad)))
+  (axes, kept) = (any_axes(shape, edit rng), place.not_equal_to(left_out))
+  what = "seed {seed}, {shape} along {axes}"
+  match rng.below(5) {
+    0 => check(what, cells.sum(axes, kept), inputs, position)
+    1 => check(what, cells.maximum(axes, 0, kept), inputs, position)
+    2 => check(what, cells.to_float().minimum(axes, 0.0, kept), inputs, position)
+    3 => check(what, cells.to_float().mean(axes, 0.0, kept), inputs, position)
+    else => check(what, count(cells.greater_than(0), axes, kept), inputs, position)
+  }
+}
+
+fn main() {
+  check_hundred_billion()
+  for seed in 0..100 { check_any_summary(seed) }
+}

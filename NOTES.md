@@ -14,6 +14,7 @@ None.
 8. A cell that my filter leaves out never changes a summary or raises the formula's error.
 9. Each cell lands in the same place in my array, whichever kind it is.
 10. A clamp whose low limit is above its high one is always reported where it's chosen, and never where it isn't.
+11. The error that I get is the first one, on any number of cores.
 
 ## Other rules
 - Setting a name again replaces its array, and arrays that a formula doesn't use needn't fit.
@@ -24,6 +25,7 @@ None.
 - A shape with a negative extent, or more than 2^56 cells, is an `InputError`. That goes for a summary's grid and for its result.
 - Her own array for an integer formula or summary can have any of the integer kinds that an input can. Only the final cells have to fit it, and not the values or totals on the way.
 - A cell that doesn't fit her array takes its turn among the other errors, so the first bad cell or group is still the one that's reported.
+- A summary's `evaluate` makes room for its result before it computes any cell. So a result that's too large for memory ends the program, even if the first cell is bad.
 - The output can't be one of the inputs.
 - Subformulas are shared only if they're built the same way, so `a.plus(b)` and `b.plus(a)` are computed separately.
 - A clamp is one step in a plan.

@@ -175,7 +175,9 @@ bench/summaries.stet summarizes 48 million 16-bit cells in twenty ways, on four 
 | `[24000000, 2]` | 0 | 25, 221 | 22, 214 | 38, 272 | 16, 159 |
 | `[24000000, 2]` | 1 | 56, 225 | 60, 253 | 86, 305 | 41, 175 |
 
-The summary is quicker in all of them. With only one core, a count or a filtered maximum of short rows, or along no axes, can take about as long as the loop. A summary with a bad cell may take as long as one without.
+The summary is quicker in all of them. With only one core, a count or a filtered maximum of short rows, or along no axes, can take about as long as the loop.
+
+For a short formula, a summary reports a bad cell among the grid's first million, in row-major order, within a second, along any axes and however many cells follow. On a grid of 2^24 cells or more, the first 2^20 are computed in advance to look for one, which takes a few milliseconds. **A later bad cell can take as long as the whole summary would without it.** For a sum of quotients on four cores, that's about 7 s for 10 billion cells.
 
 bench/narrow.stet fills narrow arrays of 12 million cells, on four cores. These are milliseconds on a busy machine, where bench/batch.stet took twice as long as it does above.
 
@@ -246,6 +248,7 @@ Blocks are run quickly until one may have an error. That one is run again carefu
 - Proved: when two errors are compared, a cell's is chosen before a group's, and otherwise the earlier one.
 - Only tested: that `sum`, `minimum`, `maximum`, `mean` and `count` pass on your axes and filter, and use the right loop.
 - Only tested: **that each kept cell reaches those loops once, in its own group**, that a cell which the filter leaves out changes nothing and raises no error, and that the first error is the one reported.
+- Only tested: how soon an early bad cell is reported. test/early_errors.stet times that on grids of up to a trillion cells, on one core and on all of them.
 - Only tested: all float summaries and all means, with their error bound, and empty groups. test/large_summaries.stet checks that one core gives the same bits as all of them, and sums billions of cells.
 
 **8, 16 and 32-bit outputs**

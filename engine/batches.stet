@@ -99,6 +99,8 @@ pub fn Side.part(self, number: Size) -> Part {
 
 pub fn Layout.cell_count(self) -> Size { @strips.item_count * @layers.item_count }
 
+pub fn Layout.largest_batch(self) -> Size { @strips.offsets.size * @layers.offsets.size }
+
 pub fn Layout.batch(self, strip: Part, layer_number: Size) -> Batch {
   layer = @layers.part(layer_number)
   Batch {

@@ -14,6 +14,13 @@ const most_jobs = 256
 // Where strips are cut into pieces, all of their tallies together have at most this many groups.
 const piece_budget = 1 << 16
 
+// A job can't stop at another's bad cell, and the grid's first cells may be spread over all of
+// them. So a large grid has this many computed in advance, just to look for an error.
+const early_cells = 16 * chunk_size
+
+// That would slow a smaller grid too much, and it's soon finished anyway.
+const large_grid = 16 * early_cells
+
 pub type Trouble = in_cell(Failure) | in_group(BadGroup)
 
 // Any cell's error comes before every group's.
@@ -49,6 +56,10 @@ pub data Work { program: read Program, layout: Layout, request: Request }
 
 // Returns the error to report, if there is one. `out` has a cell for each of the layout's groups.
 pub fn Work.run<T: Answer>(self, edit out: [T], least_job_size: Size = chunk_size) -> Trouble? {
+  if @layout.cell_count() >= large_grid {
+    @check_early_cells() catch failure { return :in_cell(failure) }
+  }
+
   (strips, layers) = (@layout.strips, @layout.layers)
   job_count = (@layout.cell_count() / least_job_size).clamp(1, most_jobs)
   if job_count == 1 { return @run_strips(0, strips.part_count, edit out) }
@@ -61,6 +72,17 @@ pub fn Work.run<T: Answer>(self, edit out: [T], least_job_size: Size = chunk_siz
   earliest(parallel.map_parts(edit out, bounds, (at, edit part) => {
     @run_strips(cuts[at], cuts[at + 1], edit part)
   }))
+}
+
+// Fails with the first of them that's bad, which is the first error of the whole summary.
+fn Work.check_early_cells(self) fails Failure {
+  parallel.each_index(early_cells / chunk_size, chunk => {
+    var reader = @reader(chunk_size)
+    (end, step) = ((chunk + 1) * chunk_size, @layout.largest_batch())
+    for start in chunk * chunk_size..end by step {
+      reader.compute(@program, start, min(step, end - start))
+    }
+  })
 }
 
 // If there are too few strips to keep the cores busy, each one's layers are shared out.
@@ -144,9 +166,22 @@ type Reader { slots: Slots, cells: Buffers, spare: Buffers }
 
 // It's going to be given about `cell_count` cells.
 fn Work.reader(self, cell_count: Size) -> Reader {
-  size = @layout.strips.offsets.size * @layout.layers.offsets.size
+  size = @layout.largest_batch()
   cells = Buffers(@program.form, @request.needs_filter(), size)
   Reader { slots: Slots(@program, 0, max(cell_count, size)), cells, spare: cells }
+}
+
+// Computes the `size` cells from `start` on, into the start of `cells`.
+fn Reader.compute(edit self, program: Program, start: Size, size: Size) fails Failure {
+  @slots.seek(start)
+  running.run_with(
+    program,
+    start,
+    edit @slots,
+    edit @cells.integers.first_items(size),
+    edit @cells.floats.first_items(size),
+    edit @cells.booleans.first_items(size),
+  )
 }
 
 fn Work.tally(self) -> Tally { Tally(@request, @program.form, @layout.layers.item_count) }
@@ -157,15 +192,7 @@ fn Work.add_layers(self, strip: Part, from: Size, to: Size, edit reader: Reader,
   tally.reset(strip.size)
   for layer in from..to {
     batch = @layout.batch(strip, layer)
-    reader.slots.seek(batch.start)
-    running.run_with(
-      @program,
-      batch.start,
-      edit reader.slots,
-      edit reader.cells.integers.first_items(batch.size),
-      edit reader.cells.floats.first_items(batch.size),
-      edit reader.cells.booleans.first_items(batch.size),
-    )
+    reader.compute(@program, batch.start, batch.size)
     tally.add(batch, edit reader.cells, edit reader.spare)
   }
 }

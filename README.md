@@ -177,7 +177,7 @@ bench/summaries.stet summarizes 48 million 16-bit cells in twenty ways, on four 
 
 The summary is quicker in all of them. With only one core, a count or a filtered maximum of short rows, or along no axes, can take about as long as the loop.
 
-For a short formula, a summary reports a bad cell among the grid's first million, in row-major order, within a second, along any axes and however many cells follow. On a grid of 2^24 cells or more, the first 2^20 are computed in advance to look for one, which takes a few milliseconds. **A later bad cell can take as long as the whole summary would without it.** For a sum of quotients on four cores, that's about 7 s for 10 billion cells.
+For a short formula, a summary reports a bad cell among the grid's first million, in row-major order, within a second, along any axes and however many cells follow. On a grid of 2^24 cells or more, the first 2^20 are computed in advance to look for one, which takes a few milliseconds. That's skipped if the formula has nothing to check, as with most sums and products of narrow cells. **A later bad cell can take as long as the whole summary would without it.** For a sum of quotients on four cores, that's about 7 s for 10 billion cells.
 
 bench/narrow.stet fills narrow arrays of 12 million cells, on four cores. These are milliseconds on a busy machine, where bench/batch.stet took twice as long as it does above.
 

@@ -35,6 +35,12 @@ pub type Op =
   // The accumulator is the value, and the low and high limits are in two slots.
   | clamp_between(Form)
 
+// Whether it can report an error. A float's is reported by a later `check_finite`.
+pub fn Op.may_fail(self) -> Bool {
+  self is :unary(:wide, _) | :unary(_, :to_integer) | :check_finite | :on_wides(_)
+    or self is :divide(_, _, _) | :clamp_between(_)
+}
+
 // If `is_reversed`, the slot has the left operand and the accumulator has the right one.
 pub data Instruction { op: Op, slot: Size = 0, second_slot: Size = 0, is_reversed: Bool = false }
 

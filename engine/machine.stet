@@ -37,6 +37,7 @@ pub inline fn Accumulator.execute(
     if (old self).must_report(instruction, old slots, lane) { result }
   }
 
+  claim if result { instruction.op.may_fail() }
   claim instruction.op is :save(_) or identical(slots, old slots)
 
   (slot, is_reversed) = (instruction.slot, instruction.is_reversed)

@@ -73,6 +73,10 @@ pub fn Program.new(terms: [Term], shape: [Int]) -> Program {
   Program { code: instructions.assemble(take builder.values), shape, form }
 }
 
+pub fn Program.may_fail(self) -> Bool {
+  @code.instructions.any(instruction => instruction.op.may_fail())
+}
+
 fn form_of(kind: Kind, is_narrow: Bool) -> Form {
   match kind {
     :integer => if is_narrow { :narrow } else { :wide }

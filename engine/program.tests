@@ -34,6 +34,12 @@ test "a repeated subformula has one instruction, and its inputs are loaded once"
   expect counts(formula, op => op is :load(_)).0 == 2
 }
 
+test "a program that has nothing to check can't fail" {
+  expect counts(apply(:maximum, input("a"), number(3)), Op.may_fail).0 == 0
+  expect counts(apply(:divide, input("a"), number(3)), Op.may_fail).0 == 0
+  expect counts(apply(:divide, input("a"), input("b")), Op.may_fail).0 == 1
+}
+
 test "only the division that a condition protects runs as a guarded one" {
   is_zero = Graph.apply(:boolean, :equal, [input("b"), number(0)])
   ratios =

@@ -56,7 +56,7 @@ pub data Work { program: read Program, layout: Layout, request: Request }
 
 // Returns the error to report, if there is one. `out` has a cell for each of the layout's groups.
 pub fn Work.run<T: Answer>(self, edit out: [T], least_job_size: Size = chunk_size) -> Trouble? {
-  if @layout.cell_count() >= large_grid {
+  if @layout.cell_count() >= large_grid and @program.may_fail() {
     @check_early_cells() catch failure { return :in_cell(failure) }
   }
 

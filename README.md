@@ -248,7 +248,7 @@ Blocks are run quickly until one may have an error. That one is run again carefu
 - Proved: when two errors are compared, a cell's is chosen before a group's, and otherwise the earlier one.
 - Only tested: that `sum`, `minimum`, `maximum`, `mean` and `count` pass on your axes and filter, and use the right loop.
 - Only tested: **that each kept cell reaches those loops once, in its own group**, that a cell which the filter leaves out changes nothing and raises no error, and that the first error is the one reported.
-- Only tested: how soon an early bad cell is reported. test/early_errors.stet times that on grids of up to a trillion cells, on one core and on all of them.
+- Only tested: how soon an early bad cell is reported. test/early_errors.sh times that on grids of up to hundreds of billions of cells, on one core and on all of them.
 - Only tested: all float summaries and all means, with their error bound, and empty groups. test/large_summaries.stet checks that one core gives the same bits as all of them, and sums billions of cells.
 
 **8, 16 and 32-bit outputs**

@@ -1,4 +1,5 @@
 // A bad cell among a grid's first million has to be reported within a second, however many follow.
+// test/early_errors.sh builds and runs this.
 
 import formulas { Axes, CellError, Inputs, Numeric, Summary, constant, count, input }
 import random { Rng }
@@ -37,7 +38,7 @@ fn check_hundred_billion() {
   }
 }
 
-// It has from 2 million cells to trillions, in axes of at most a million.
+// It has from 2 million cells to about a trillion, in axes of at most a million.
 fn any_shape(edit rng: Rng) -> List<Int> {
   var shape = List<Int>(), cell_count = 1
   least = 2_000_000 << rng.below(20)

@@ -1,7 +1,9 @@
 // Summarizes large grids on real vectors and threads, and again under a limit on the heap. Work
 // that's under a limit runs on one core, and has to give the same bits.
 
-import formulas { Axes, CellError, GroupError, Inputs, Numeric, Summary, constant, count, input }
+import formulas {
+  Axes, CellError, GroupError, Inputs, Numeric, Summary, both, choose, constant, count, input,
+}
 import random
 import tasks
 
@@ -99,11 +101,11 @@ fn check_billions() {
   var inputs = Inputs()
   inputs.set("column", [side, 1], signs)
   inputs.set("row", [side], signs)
-  column = input<Int>("column")
-  (is_signed, is_any) = (column.not_equal_to(0), column.times(input<Int>("row")).not_equal_to(0))
-  check(count(is_signed, :all, is_any).evaluate(inputs).cells == [side * side], "a count")
-  huge = column.times(Int.max_value())
-  check(huge.sum(:all, is_any).evaluate(inputs).cells == [0], "a sum that cancels")
+  (column, is_any) = (input<Int>("column"), input<Int>("row").not_equal_to(0))
+  is_signed = both(is_any, column.not_equal_to(0))
+  check(count(is_signed, :all).evaluate(inputs).cells == [side * side], "a count")
+  huge = choose(is_any, column.times(Int.max_value()), 0)
+  check(huge.sum(:all).evaluate(inputs).cells == [0], "a sum that cancels")
 }
 
 // Every group overflows, and the cores find bad cells in many strips.

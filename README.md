@@ -130,7 +130,7 @@ To write a function for any of these kinds, ask for `T: Destination of Int`, or 
 ## Limits
 - After a `CellError` or a `GroupError`, `evaluate_into` may have written part of its output.
 - An infinity can't safely mark a missing reading, since it's an error once it makes a NaN. Use a NaN, or a filter.
-- A shape has at most 2^56 cells. `evaluate` ends the program if its result is too large for memory, as any allocation of that size does. A formula's `plan` gives the shape first.
+- A shape has at most 2^56 cells. `evaluate` ends the program if its result is too large for memory, as any allocation of that size does. It makes room first, so that happens even if the first cell is bad. A formula's `plan` gives the shape first.
 - `plan` counts the steps and buffers of the formula as it's written, not those that really run, so it can't be used to budget memory. See Memory.
 - A formula that shares a lot takes many buffers. A variance of n grids, written as a sum and a sum of squares, takes n + 3.
 - If each step of a formula uses the last one twice, keep it to a few thousand operations. Using a formula twice copies it, so building that takes quadratic time. Newton's method takes 0.1 s for 1000 steps, and 2 s for 4000.

@@ -1,22 +1,17 @@
 // Clamps whose limits may be the wrong way around.
 
 import formulas { CellError, Formula, Inputs, choose, constant, input }
+import ./samples { frame, frame_and_gains, gain, only_x, x }
 
-const frame: List<Int> = [10, 50, 900, 0, 20, 30]
-const gains: List<Int> = [1, 0, 2]
 const lows: List<Int> = [0, 60, 0]
 const highs: List<Int> = [100, 50]
 
 fn arrays() -> Inputs {
-  var inputs = Inputs()
-  inputs.set("x", [2, 3], frame)
-  inputs.set("gain", [3], gains)
+  var inputs = frame_and_gains()
   inputs.set("low", [3], lows)
   inputs.set("high", [2, 1], highs)
   inputs
 }
-
-fn x() -> Formula<Int> { input<Int>("x") }
 
 fn error_of<T: formulas.Cell>(formula: Formula<T>) -> Text? {
   _ = formula.evaluate(arrays()) catch CellError(error) { return "{error}" }
@@ -35,10 +30,7 @@ test "swapped limits are an invalid value, in any output and in a sum" {
 test "equal limits, a maximum and then a minimum, and an empty grid are no error" {
   expect x().clamp(20, 20).evaluate(arrays()).cells == [20; 6]
   expect x().max(100).min(0).evaluate(arrays()).cells == [0; 6]
-
-  var inputs = Inputs()
-  inputs.set("x", [0, 3], frame[..0])
-  expect x().clamp(100, 0).evaluate(inputs).cells.is_empty()
+  expect x().clamp(100, 0).evaluate(only_x([0, 3], frame[..0])).cells.is_empty()
 }
 
 test "limits that are formulas are an error just where they cross, and are chosen" {
@@ -48,7 +40,7 @@ test "limits that are formulas are an error just where they cross, and are chose
   expect choose(low.greater_than(high), -1, clamped).evaluate(arrays()).cells
     == [10, 60, 100, 0, -1, 30]
   expect clamped.sum(:all, low.at_most(high)).evaluate(arrays()).cells == [200]
-  expect error_of(x().divided_by(input<Int>("gain")).clamp(low, high))
+  expect error_of(x().divided_by(gain()).clamp(low, high))
     == "division by zero in divide, at the cell [0, 1]"
 }
 

@@ -4,28 +4,7 @@ import formulas {
   CellError, Destination, Formula, GroupError, InputError, Inputs, NumericDestination, Summary,
   choose, constant, count, input,
 }
-
-const frame: List<Int> = [10, 50, 900, 0, 20, 30]
-const gains: List<Int> = [1, 0, 2]
-
-fn frame_and_gains() -> Inputs {
-  var inputs = Inputs()
-  inputs.set("x", [2, 3], frame)
-  inputs.set("gain", [3], gains)
-  inputs
-}
-
-fn only_x(shape: [Int], cells: [Int]) -> Inputs {
-  from cells
-
-  var inputs = Inputs()
-  inputs.set("x", shape, cells)
-  inputs
-}
-
-fn x() -> Formula<Int> { input<Int>("x") }
-fn gain() -> Formula<Int> { input<Int>("gain") }
-fn signal() -> Formula<Int> { x().minus(5).clamp(0, 100).times(gain()) }
+import ./samples { frame, frame_and_gains, gain, only_x, signal, x }
 
 fn two_by_three<T: Destination of Int>(formula: Formula<Int>, blank: T) -> [T; 6] {
   var out = [blank; 6]

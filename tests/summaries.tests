@@ -1,31 +1,10 @@
 import formulas {
   Array, Axes, CellError, Formula, GroupError, InputError, Inputs, constant, count, input,
 }
+import ./samples { frame_and_gains, gain, gains, only_x, signal, x }
 
 const most = Int.max_value()
 const least = Int.min_value()
-
-const frame: List<Int> = [10, 50, 900, 0, 20, 30]
-const gains: List<Int> = [1, 0, 2]
-
-fn frame_and_gains() -> Inputs {
-  var inputs = Inputs()
-  inputs.set("x", [2, 3], frame)
-  inputs.set("gain", [3], gains)
-  inputs
-}
-
-fn only_x<T: formulas.Cell>(shape: [Int], cells: [T]) -> Inputs {
-  from cells
-
-  var inputs = Inputs()
-  inputs.set("x", shape, cells)
-  inputs
-}
-
-fn x() -> Formula<Int> { input<Int>("x") }
-fn gain() -> Formula<Int> { input<Int>("gain") }
-fn signal() -> Formula<Int> { x().minus(5).clamp(0, 100).times(gain()) }
 
 test "a sum keeps its axes, with an extent of 1" {
   inputs = frame_and_gains()

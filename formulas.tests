@@ -107,6 +107,13 @@ test "an error on the unchosen side isn't reported, and one on the chosen side i
   }
 }
 
+test "an input has to be there even on a side that's never chosen" {
+  var inputs = Inputs()
+  inputs.set("x", [2, 3], [10, 50, 900, 0, 20, 30])
+  just_x = choose(constant(true), input<Int>("x"), input<Int>("offset"))
+  expect just_x.evaluate(inputs) fails InputError.missing("offset")
+}
+
 test "a guarded division still reports an overflow on its chosen side" {
   (n, d) = (input<Int>("n"), input<Int>("d"))
   ratio =
@@ -323,6 +330,18 @@ test "a repeated subformula takes one step" {
   square = input<Int>("a").minus(input<Int>("b")).times(input<Int>("a").minus(input<Int>("b")))
   expect square.plan(inputs) == Plan { shape: [2], cell_count: 2, step_count: 2, buffer_count: 2 }
   expect square.evaluate(inputs).cells == [16, 25]
+}
+
+test "subformulas are only shared if their operands are in the same order" {
+  var inputs = Inputs()
+  inputs.set("x", [2, 3], [10, 50, 900, 0, 20, 30])
+  inputs.set("y", [2, 3], [1, 2, 3, 4, 5, 6])
+  (x, y) = (input<Int>("x"), input<Int>("y"))
+  for (other, step_count) in [(x.plus(y), 2), (y.plus(x), 3)] {
+    square = x.plus(y).times(other)
+    expect square.plan(inputs).step_count == step_count
+    expect square.evaluate(inputs).cells == [121, 2704, 815_409, 16, 625, 1296]
+  }
 }
 
 test "a plan has a step for copying an input, unless that's a full-size grid of Ints or F64s" {

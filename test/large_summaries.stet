@@ -128,6 +128,32 @@ fn check_errors() {
   }
 }
 
+// The grid is just large enough to have its first 2^20 cells searched for an error in advance. The
+// bad cell is the last of those, the next one, or the grid's last.
+fn check_edge_of_early_search() {
+  line = List.filled_by(4096, at => at)
+  var inputs = Inputs()
+  inputs.set("i", [4096, 1], line)
+  inputs.set("j", [4096], line)
+  place = input<Int>("i").times(4096).plus(input<Int>("j"))
+  for (bad, position, rest) in [
+    (1_048_575, [255, 4095], 0),
+    (1_048_576, [256, 0], 0),
+    (16_777_215, [4095, 4095], -1),
+  ] {
+    ratio = constant(1).divided_by(place.minus(bad))
+    expected = CellError { position, operation: :divide, problem: :division_by_zero }
+    for axes in [Axes.all, :along([0]), :along([1])] {
+      var found: CellError? = none
+      _ = (copy ratio).sum(axes).evaluate(inputs) catch CellError(error) { found = error }
+      check(found == expected, "the bad cell {bad}, along {axes}")
+    }
+
+    others = ratio.sum(:all, (copy place).not_equal_to(bad)).evaluate(inputs).cells
+    check(others == [rest], "the sum without the cell {bad}")
+  }
+}
+
 fn main() {
   check_tenths()
   check_row_by_column()
@@ -135,4 +161,5 @@ fn main() {
   check_noise()
   check_billions()
   check_errors()
+  check_edge_of_early_search()
 }

@@ -44,6 +44,33 @@ test "limits that are formulas are an error just where they cross, and are chose
     == "division by zero in divide, at the cell [0, 1]"
 }
 
+fn with_limits(low: Int, high: Int) -> Inputs {
+  var inputs = frame_and_gains()
+  inputs.set_scalar("low", low)
+  inputs.set_scalar("high", high)
+  inputs
+}
+
+test "a clamp's limits that are set as single numbers are checked on each call" {
+  clamped = x().clamp(input<Int>("low"), input<Int>("high"))
+  expect clamped.evaluate(with_limits(15, 40)).cells == [15, 40, 40, 15, 20, 30]
+  expect clamped.evaluate(with_limits(40, 15)) fails CellError(error)
+    and "{error}" == "invalid value in clamp, at the cell [0, 0]"
+  expect clamped.evaluate(with_limits(15, 15)).cells == [15; 6]
+}
+
+test "of crossed limits and a cell that doesn't fit the output, the earlier is reported" {
+  clamped = x().clamp(input<Int>("low"), input<Int>("high"))
+  var inputs = arrays(), out = [u8(9); 6]
+  inputs.set("high", [2, 1], [1000, 50])
+  expect clamped.evaluate_into(inputs, [2, 3], edit out) fails CellError(error)
+    and "{error}" == "overflow in store, at the cell [0, 2]"
+
+  inputs.set("high", [2, 1], [255, 50])
+  expect clamped.evaluate_into(inputs, [2, 3], edit out) fails CellError(error)
+    and "{error}" == "invalid value in clamp, at the cell [1, 1]"
+}
+
 test "an error in the value, the low limit or the high limit comes first, in that order" {
   value = constant(1).divided_by(x().minus(10))
   (low, high) = (constant(1).remainder(0).plus(100), constant(Int.min_value()).abs())

@@ -4,7 +4,7 @@ import formulas {
   CellError, Destination, Formula, GroupError, InputError, Inputs, NumericDestination, Summary,
   choose, constant, count, input,
 }
-import ./samples { frame, frame_and_gains, gain, only_x, signal, x }
+import ./samples { frame, frame_and_gains, gain, gains, only_x, signal, x }
 
 fn two_by_three<T: Destination of Int>(formula: Formula<Int>, blank: T) -> [T; 6] {
   var out = [blank; 6]
@@ -19,6 +19,21 @@ test "one formula fills arrays of several kinds" {
   expect two_by_three(formula, i16(9)) == [5, 0, 200, 0, 0, 50]
   expect two_by_three(formula, u32(9)) == [5, 0, 200, 0, 0, 50]
   expect two_by_three(formula, i32(9)) == [5, 0, 200, 0, 0, 50]
+}
+
+test "one formula fills the same array from a frame that a loop refills" {
+  formula = signal()
+  var readings = [u16(0); 6], out = [u8(9); 6], seen = List<[u8; 6]>()
+  for drift in [0, 10, 20] {
+    for at, cell in frame { readings[at] = u16(cell + drift) }
+    var inputs = Inputs()
+    inputs.set("x", [2, 3], readings)
+    inputs.set("gain", [3], gains)
+    formula.evaluate_into(inputs, [2, 3], edit out)
+    seen.push(out)
+  }
+
+  expect seen == [[5, 0, 200, 0, 0, 50], [15, 0, 200, 5, 0, 70], [25, 0, 200, 15, 0, 90]]
 }
 
 test "a signed array takes negative cells, and a result stretches to it" {

@@ -251,6 +251,26 @@ test "a filter leaves cells out, with their errors, and an empty group gets her 
   expect ratio.mean(:along([1]), -1.0).evaluate(inputs) fails CellError(found) and found == error
 }
 
+test "a filter or the formula that it filters can be a constant" {
+  (inputs, ratio, rows) = (frame_and_gains(), x().divided_by(gain()), Axes.along([1]))
+  expect ratio.sum(rows, constant(false)).evaluate(inputs) == Array { shape: [2, 1], cells: [0, 0] }
+  expect ratio.maximum(rows, -1, constant(false)).evaluate(inputs).cells == [-1, -1]
+  expect constant(7).sum(rows, x().greater_than(15)).evaluate(inputs)
+    == Array { shape: [2, 1], cells: [14, 14] }
+}
+
+test "the value for an empty group comes back with the same bits" {
+  (inputs, is_bright) = (frame_and_gains(), x().greater_than(15))
+  value = each(-0.0, infinity, nan)
+  lowest = x().to_float().minimum(:along([0]), value, is_bright).evaluate(inputs).cells
+  means = x().mean(:along([0]), value, is_bright).evaluate(inputs).cells
+  expect lowest.map(F64.bits) == [value, 20.0, 30.0].map(F64.bits)
+  expect means.map(F64.bits) == [value, 35.0, 465.0].map(F64.bits)
+
+  nothing = List<Int>()
+  expect x().mean(:all, value).evaluate(only_x([0], nothing)).cells[0].bits() == value.bits()
+}
+
 test "the formula can stretch to its filter's shape" {
   (inputs, is_bright) = (frame_and_gains(), x().greater_than(15))
   expect gain().sum(:along([1, 0]), is_bright).evaluate(inputs)
@@ -294,6 +314,20 @@ test "a filter that crosses its formula is refused, even if the grid is empty" {
   expect v().mean(axes, -1.0, mask()).evaluate(inputs) fails InputError(error)
     and "{error}" == message
   expect out == [9]
+}
+
+test "a crossed filter is reported after a missing input, and before a bad axis or output" {
+  (inputs, offset) = (with_mask([3, 1], first_two), input<Int>("offset"))
+  expect gain().plus(offset).sum(:along([5]), mask()).evaluate(inputs) fails InputError(error)
+    and error == :missing("offset")
+
+  crossed = InputError.crossed_filter([3], [3, 1])
+  var out = [9; 4]
+  expect gain().sum(:along([5]), mask()).evaluate(inputs) fails InputError(error)
+    and error == crossed
+  expect gain().sum(:all, mask()).evaluate_into(inputs, [2, 2], edit out) fails InputError(error)
+    and error == crossed
+  expect out == [9; 4]
 }
 
 // Each shape of up to three axes, whose extents are 1 or 2.

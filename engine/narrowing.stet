@@ -3,6 +3,7 @@
 import cpu/simd512
 import ./inputs { Element }
 
+// These six lines are all that the engine knows of each kind. The rest is written once for all.
 pub trait Narrow: Element {
   const lowest: Int
   const highest: Int
@@ -46,6 +47,7 @@ pub i32 is Narrow {
 }
 
 // Writes `wides` at the start of `out`, or else returns the place of the first that doesn't fit.
+// Nothing else decides whether a number fits.
 pub simd fn narrow<T: Narrow>(wides: [Int], edit out: [T]) -> Size? {
   require wides.size <= out.size
 

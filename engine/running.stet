@@ -70,44 +70,9 @@ Bool is Output {
   }
 }
 
-u8 is Output {
-  blank = 0
-  fn run_chunk(program: Program, start: Size, edit out: [u8]) fails Failure {
-    run_narrowed(program, start, edit out)
-  }
-}
-
-i8 is Output {
-  blank = 0
-  fn run_chunk(program: Program, start: Size, edit out: [i8]) fails Failure {
-    run_narrowed(program, start, edit out)
-  }
-}
-
-u16 is Output {
-  blank = 0
-  fn run_chunk(program: Program, start: Size, edit out: [u16]) fails Failure {
-    run_narrowed(program, start, edit out)
-  }
-}
-
-i16 is Output {
-  blank = 0
-  fn run_chunk(program: Program, start: Size, edit out: [i16]) fails Failure {
-    run_narrowed(program, start, edit out)
-  }
-}
-
-u32 is Output {
-  blank = 0
-  fn run_chunk(program: Program, start: Size, edit out: [u32]) fails Failure {
-    run_narrowed(program, start, edit out)
-  }
-}
-
-i32 is Output {
-  blank = 0
-  fn run_chunk(program: Program, start: Size, edit out: [i32]) fails Failure {
+every Narrow is Output {
+  blank = Self.low_bits(0)
+  fn run_chunk(program: Program, start: Size, edit out: [Self]) fails Failure {
     run_narrowed(program, start, edit out)
   }
 }

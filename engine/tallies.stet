@@ -165,56 +165,21 @@ pub F64 is Answer {
   }
 }
 
-pub u8 is Answer {
-  fn from_scalar(value: Scalar) -> u8? { u8.of(value.as_integer()) }
-  fn write(tally: Tally, request: Request, edit out: [u8]) -> BadGroup? {
-    tally.write_narrowed(request, edit out)
+every Narrow is Answer {
+  fn from_scalar(value: Scalar) -> Self? {
+    var cell = [Self.low_bits(0)]
+    if narrow([value.as_integer()], edit cell) is none { cell[0] } else { none }
   }
-}
 
-pub i8 is Answer {
-  fn from_scalar(value: Scalar) -> i8? { i8.of(value.as_integer()) }
-  fn write(tally: Tally, request: Request, edit out: [i8]) -> BadGroup? {
-    tally.write_narrowed(request, edit out)
+  fn write(tally: Tally, request: Request, edit out: [Self]) -> BadGroup? {
+    var wides = List.filled(out.size, 0)
+    bad = tally.write_integers(request, edit wides)
+
+    // A group before the bad one may not fit.
+    group = narrow(wides[..(bad?.group else wides.size)], edit out) else return bad
+    is_empty = tally.sizes is :kept(kept) and kept.counts[group] == 0
+    BadGroup { group, problem: :overflow, is_empty }
   }
-}
-
-pub u16 is Answer {
-  fn from_scalar(value: Scalar) -> u16? { u16.of(value.as_integer()) }
-  fn write(tally: Tally, request: Request, edit out: [u16]) -> BadGroup? {
-    tally.write_narrowed(request, edit out)
-  }
-}
-
-pub i16 is Answer {
-  fn from_scalar(value: Scalar) -> i16? { i16.of(value.as_integer()) }
-  fn write(tally: Tally, request: Request, edit out: [i16]) -> BadGroup? {
-    tally.write_narrowed(request, edit out)
-  }
-}
-
-pub u32 is Answer {
-  fn from_scalar(value: Scalar) -> u32? { u32.of(value.as_integer()) }
-  fn write(tally: Tally, request: Request, edit out: [u32]) -> BadGroup? {
-    tally.write_narrowed(request, edit out)
-  }
-}
-
-pub i32 is Answer {
-  fn from_scalar(value: Scalar) -> i32? { i32.of(value.as_integer()) }
-  fn write(tally: Tally, request: Request, edit out: [i32]) -> BadGroup? {
-    tally.write_narrowed(request, edit out)
-  }
-}
-
-fn Tally.write_narrowed<T: Narrow>(self, request: Request, edit out: [T]) -> BadGroup? {
-  var wides = List.filled(out.size, 0)
-  bad = @write_integers(request, edit wides)
-
-  // A group before the bad one may not fit.
-  group = narrow(wides[..(bad?.group else wides.size)], edit out) else return bad
-  is_empty = @sizes is :kept(kept) and kept.counts[group] == 0
-  BadGroup { group, problem: :overflow, is_empty }
 }
 
 simd fn Tally.write_integers(self, request: Request, edit out: [Int]) -> BadGroup? {

@@ -3,7 +3,8 @@
 //
 // A call goes through engine/ in this order. `terms` binds the formula to its arrays, `shortcuts`
 // computes some subformulas in advance, `program` chooses each operation's form, `instructions`
-// puts them in order, and `running` takes each block through them.
+// puts them in order, `outputs` and `chunks` share the output among the cores, and `running` takes
+// each block through the instructions.
 
 pub module
 
@@ -12,7 +13,8 @@ part summaries, proofs/formulas
 import ./engine/faults
 import ./engine/graph { Graph, Node }
 import ./engine/inputs as named { Element }
-import ./engine/running { Failure, Output }
+import ./engine/outputs { Output }
+import ./engine/running { Failure }
 import ./engine/shapes
 import ./engine/shortcuts
 import ./engine/terms

@@ -1,3 +1,5 @@
+import ./engine/chunks { chunk_size }
+
 test "a row stretches over a grid" {
   var inputs = Inputs()
   inputs.set("grid", [2, 3], [1, 2, 3, 4, 5, 6])
@@ -240,7 +242,7 @@ test "arithmetic on bytes isn't limited to a byte's range" {
 }
 
 test "the chunks that cores take line up, and the earliest one's error wins" {
-  columns = running.chunk_size - 3
+  columns = chunk_size - 3
   row = List.filled_by(columns, i => i)
   var inputs = Inputs()
   inputs.set("row", [columns], row)

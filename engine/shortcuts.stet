@@ -4,9 +4,10 @@
 
 import ./graph { Operation }
 import ./inputs { Cells }
+import ./outputs { Output }
 import ./plan { Operands }
 import ./program { Program }
-import ./running { Failure, Output }
+import ./running { Failure }
 import ./shapes
 import ./streams
 import ./tables
@@ -56,7 +57,7 @@ pub fn run<T: Output>(terms: [Term], shape: [Int], edit out: [T]) fails Failure 
     }
   }
 
-  with_program(terms, shape, out.size, false, program => running.run(program, edit out))
+  with_program(terms, shape, out.size, false, program => outputs.fill(program, edit out))
 }
 
 // Calls `use` with the formula's program, which borrows its shortcuts. If `spares_root`, the
@@ -232,17 +233,17 @@ fn compute(terms: [Term], shape: [Int], size: Size) -> Answers? {
 
 fn all_cells<T: Output>(program: Program, size: Size) -> List<T>? {
   claim if result is some(answers) { answers.size == size }
-  claim (result is none) == running.run failed Failure
+  claim (result is none) == outputs.fill failed Failure
 
   var cells = List.filled(size, T.blank)
-  running.run(program, edit cells) catch Failure(_) { return none }
+  outputs.fill(program, edit cells) catch Failure(_) { return none }
   cells
 }
 
 // A program writes Ints, so they're narrowed a part at a time.
 fn all_narrows(program: Program, size: Size) -> List<i32>? {
   claim if result is some(answers) { answers.size == size }
-  claim (result is none) == running.run_into failed Failure
+  claim (result is none) == outputs.run_into failed Failure
 
   var narrows = List.filled(size, i32(0)), wides = List.filled(min(size, 4096), 0)
   for start in 0..size by wides.size {

@@ -3,8 +3,9 @@
 
 import parallel
 import ./batches { Layout, Part }
+import ./chunks { chunk_size }
 import ./program { Program }
-import ./running { Failure, chunk_size }
+import ./running { Failure }
 import ./slots { Slots }
 import ./tallies { Answer, Buffers, Request, Tally }
 import ./totals { BadGroup }

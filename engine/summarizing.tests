@@ -1,6 +1,6 @@
 import ./graph { Graph }
 import ./inputs { Element, Inputs }
-import ./running { Output }
+import ./outputs { Output }
 import ./tallies { Statistic }
 import ./terms
 

@@ -1,3 +1,5 @@
+import ./lanes { block_size }
+
 test "chunks cover the output in order, and each starts at a block" {
   count = each(
     1,
@@ -20,9 +22,9 @@ const short_round = chunk_size + 5 * block_size
 
 test "each cell of each round is in one chunk, which knows where it starts" {
   var out = List.filled(each(short_round, short_round + 1, 3 * short_round - 1), 0)
-  in_chunks(edit out, short_round, (start, edit chunk) => {
+  in_chunks(edit out, (start, edit chunk) => {
     for at in 0..chunk.size { chunk[at] += start + at + 1 }
-  })
+  }, short_round)
 
   expect out.size.all_below(at => out[at] == at + 1)
 }
@@ -30,7 +32,7 @@ test "each cell of each round is in one chunk, which knows where it starts" {
 test "the earliest failure wins, whichever round it's in" {
   first = each(7, chunk_size, short_round, 2 * short_round + chunk_size)
   var out = List.filled(3 * short_round, false)
-  expect in_chunks(edit out, short_round, (start, edit chunk) => {
+  expect in_chunks(edit out, (start, edit chunk) => {
     if start + chunk.size > first { fail Failure { cell: max(start, first), fault: 1 } }
-  }) fails Failure { cell, .. } and cell == first
+  }, short_round) fails Failure { cell, .. } and cell == first
 }

@@ -1,0 +1,90 @@
+// The types of cell that an output can have, and how a program fills each.
+
+import ./chunks { chunk_size, in_chunks }
+import ./faults
+import ./narrowing { Narrow, narrow }
+import ./program { Program }
+import ./running { Failure, run_with }
+import ./slots { Slots, span_size }
+
+// A narrow output is computed as Ints, this many at a time, which stay in the first-level cache.
+// The slots carry on from one part to the next, so it has to be a whole number of spans.
+const part_size = span_size
+
+// A type that a program's result can have. The loop over the blocks is a lot of code, so it isn't
+// generic. It takes an output of each type, of which only one has any cells.
+pub trait Output: Plain {
+  const blank: Self
+  run_chunk(program: Program, start: Size, edit out: [Self]) fails Failure uses nothing
+}
+
+Int is Output {
+  blank = 0
+  fn run_chunk(program: Program, start: Size, edit out: [Int]) fails Failure {
+    var floats = List<F64>(), booleans = List<Bool>()
+    run_into(program, start, edit out, edit floats, edit booleans)
+  }
+}
+
+F64 is Output {
+  blank = 0.0
+  fn run_chunk(program: Program, start: Size, edit out: [F64]) fails Failure {
+    var integers = List<Int>(), booleans = List<Bool>()
+    run_into(program, start, edit integers, edit out, edit booleans)
+  }
+}
+
+Bool is Output {
+  blank = false
+  fn run_chunk(program: Program, start: Size, edit out: [Bool]) fails Failure {
+    var integers = List<Int>(), floats = List<F64>()
+    run_into(program, start, edit integers, edit floats, edit out)
+  }
+}
+
+every Narrow is Output {
+  blank = Self.low_bits(0)
+  fn run_chunk(program: Program, start: Size, edit out: [Self]) fails Failure {
+    run_narrowed(program, start, edit out)
+  }
+}
+
+// `out` has a cell for each of the program's. A large one is shared among the cores.
+pub fn fill<T: Output>(program: Program, edit out: [T]) fails Failure {
+  if out.size <= chunk_size { return T.run_chunk(program, 0, edit out) }
+
+  in_chunks(edit out, (start, edit chunk) => T.run_chunk(program, start, edit chunk))
+}
+
+fn run_into(
+  program: Program,
+  start: Size,
+  edit integers: [Int],
+  edit floats: [F64],
+  edit booleans: [Bool],
+) fails Failure {
+  var slots = Slots(program, start, integers.size + floats.size + booleans.size)
+  run_with(program, start, edit slots, edit integers, edit floats, edit booleans)
+}
+
+fn run_narrowed<T: Narrow>(program: Program, start: Size, edit out: [T]) fails Failure {
+  run_parts(program, start, edit out) catch failure {
+    // A fault stops its part before that's narrowed, and an earlier cell there may not fit.
+    bad = failure.cell - start
+    from = bad - bad % part_size
+    run_parts(program, start + from, edit out[from..bad])
+    fail failure
+  }
+}
+
+fn run_parts<T: Narrow>(program: Program, start: Size, edit out: [T]) fails Failure {
+  var slots = Slots(program, start, out.size), wides = List.filled(min(part_size, out.size), 0)
+  var floats = List<F64>(), booleans = List<Bool>()
+  for at in 0..out.size by part_size {
+    edit part = wides.first_items(out.size - at)
+    run_with(program, start + at, edit slots, edit part, edit floats, edit booleans)
+    if narrow(part, edit out[at..]) is some(bad) {
+      fail Failure { cell: start + at + bad, fault: faults.encode(:store, :overflow) }
+    }
+  }
+}

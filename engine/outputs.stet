@@ -4,41 +4,24 @@ import ./chunks { chunk_size, in_chunks }
 import ./faults
 import ./narrowing { Narrow, narrow }
 import ./program { Program }
-import ./running { Failure, run_with }
+import ./running { Failure }
 import ./slots { Slots, span_size }
+import ./storing { Computed }
 
 // A narrow output is computed as Ints, this many at a time, which stay in the first-level cache.
 // The slots carry on from one part to the next, so it has to be a whole number of spans.
 const part_size = span_size
 
-// A type that a program's result can have. The loop over the blocks is a lot of code, so it isn't
-// generic. It takes an output of each type, of which only one has any cells.
+// A type of cell that a program can fill an array of.
 pub trait Output: Plain {
   const blank: Self
   run_chunk(program: Program, start: Size, edit out: [Self]) fails Failure uses nothing
 }
 
-Int is Output {
-  blank = 0
-  fn run_chunk(program: Program, start: Size, edit out: [Int]) fails Failure {
-    var floats = List<F64>(), booleans = List<Bool>()
-    run_into(program, start, edit out, edit floats, edit booleans)
-  }
-}
-
-F64 is Output {
-  blank = 0.0
-  fn run_chunk(program: Program, start: Size, edit out: [F64]) fails Failure {
-    var integers = List<Int>(), booleans = List<Bool>()
-    run_into(program, start, edit integers, edit out, edit booleans)
-  }
-}
-
-Bool is Output {
-  blank = false
-  fn run_chunk(program: Program, start: Size, edit out: [Bool]) fails Failure {
-    var integers = List<Int>(), floats = List<F64>()
-    run_into(program, start, edit integers, edit floats, edit out)
+every Computed is Output {
+  blank = Self.zero
+  fn run_chunk(program: Program, start: Size, edit out: [Self]) fails Failure {
+    run_directly(program, start, edit out)
   }
 }
 
@@ -56,15 +39,9 @@ pub fn fill<T: Output>(program: Program, edit out: [T]) fails Failure {
   in_chunks(edit out, (start, edit chunk) => T.run_chunk(program, start, edit chunk))
 }
 
-fn run_into(
-  program: Program,
-  start: Size,
-  edit integers: [Int],
-  edit floats: [F64],
-  edit booleans: [Bool],
-) fails Failure {
-  var slots = Slots(program, start, integers.size + floats.size + booleans.size)
-  run_with(program, start, edit slots, edit integers, edit floats, edit booleans)
+pub fn run_directly<T: Computed>(program: Program, start: Size, edit out: [T]) fails Failure {
+  var slots = Slots(program, start, out.size)
+  storing.compute(program, start, edit slots, edit out)
 }
 
 fn run_narrowed<T: Narrow>(program: Program, start: Size, edit out: [T]) fails Failure {
@@ -79,10 +56,9 @@ fn run_narrowed<T: Narrow>(program: Program, start: Size, edit out: [T]) fails F
 
 fn run_parts<T: Narrow>(program: Program, start: Size, edit out: [T]) fails Failure {
   var slots = Slots(program, start, out.size), wides = List.filled(min(part_size, out.size), 0)
-  var floats = List<F64>(), booleans = List<Bool>()
   for at in 0..out.size by part_size {
     edit part = wides.first_items(out.size - at)
-    run_with(program, start + at, edit slots, edit part, edit floats, edit booleans)
+    storing.compute(program, start + at, edit slots, edit part)
     if narrow(part, edit out[at..]) is some(bad) {
       fail Failure { cell: start + at + bad, fault: faults.encode(:store, :overflow) }
     }

@@ -3,12 +3,10 @@
 
 import cpu/simd512
 import ./faults { Fault, no_fault }
-import ./instructions { Form }
 import ./lanes { block_size }
 import ./machine { Accumulator }
 import ./program { Program }
 import ./slots { Slots, span_size }
-import ./streams
 import ./tracking { Tracker }
 
 // Where most blocks need care, up to this many cells are run carefully before another quick try.
@@ -17,33 +15,26 @@ const longest_careful_run = 32 * block_size
 // The first cell whose result is a fault.
 pub data Failure { cell: Size, fault: Fault }
 
-// The cells `from..to` of a chunk that begins at the output's cell `start`.
+// The cells `from..to`, counted from the grid's cell `start`.
 data Cursor { start: Size, from: Size, to: Size }
 
-// The slots have to be at the cell `start`. If the formula is a choice between numbers, `booleans`
-// may have cells too, and is given its condition.
-pub fn run_with(
+// Computes the `size` cells from `start` on, which is where the slots have to be. `store` is given
+// each block that has no fault, and how many cells came before it.
+//
+// This is a lot of code, and each caller's closure gets a copy of it. So only `storing` calls it.
+pub fn run(
   program: Program,
   start: Size,
+  size: Size,
   edit slots: Slots,
-  edit integers: [Int],
-  edit floats: [F64],
-  edit booleans: [Bool],
+  store: fn(Accumulator, Size),
 ) fails Failure {
-  size = max(integers.size + floats.size, booleans.size)
   var at = 0, careful_size = block_size
   while at < size {
     end = if slots.has_spans() { min(at + span_size, size) } else { size }
     slots.start_span(program, start + at, end - at)
     while at < end {
-      stop = run_quickly(
-        program,
-        Cursor { start, from: at, to: end },
-        edit slots,
-        edit integers,
-        edit floats,
-        edit booleans,
-      )
+      stop = run_quickly(program, Cursor { start, from: at, to: end }, edit slots, store)
       careful_size = if stop == at {
         min(2 * careful_size, longest_careful_run)
       } else {
@@ -52,14 +43,7 @@ pub fn run_with(
 
       at = min(stop + careful_size, end)
       if stop < end {
-        run_carefully(
-          program,
-          Cursor { start, from: stop, to: at },
-          edit slots,
-          edit integers,
-          edit floats,
-          edit booleans,
-        )
+        run_carefully(program, Cursor { start, from: stop, to: at }, edit slots, store)
       }
     }
   }
@@ -70,12 +54,10 @@ simd fn run_quickly(
   program: Program,
   cells: Cursor,
   edit slots: Slots,
-  edit integers: [Int],
-  edit floats: [F64],
-  edit booleans: [Bool],
+  store: fn(Accumulator, Size),
 ) -> Size {
   // It writes no block that was flagged, and doesn't say that it finished if there was one.
-  claim before store(_, _, _, _, _, _) { not Accumulator.execute returned true }
+  claim before finish_block(_, _, _, _) { not Accumulator.execute returned true }
   claim if Accumulator.execute returned true { cells.from <= result < cells.to }
 
   simd512.enable()
@@ -87,8 +69,7 @@ simd fn run_quickly(
       if machine.execute(instruction, start, edit slots) { return at }
     }
 
-    store(machine, program.form, at, edit integers, edit floats, edit booleans)
-    slots.next_block()
+    finish_block(machine, at, edit slots, store)
   }
 
   cells.to
@@ -98,9 +79,7 @@ simd fn run_carefully(
   program: Program,
   cells: Cursor,
   edit slots: Slots,
-  edit integers: [Int],
-  edit floats: [F64],
-  edit booleans: [Bool],
+  store: fn(Accumulator, Size),
 ) fails Failure {
   simd512.enable()
 
@@ -117,28 +96,16 @@ simd fn run_carefully(
       fail Failure { cell: start + lane, fault: found[lane] }
     }
 
-    store(machine, program.form, at, edit integers, edit floats, edit booleans)
-    slots.next_block()
+    finish_block(machine, at, edit slots, store)
   }
 }
 
-inline fn store(
+inline fn finish_block(
   machine: Accumulator,
-  form: Form,
   at: Size,
-  edit integers: [Int],
-  edit floats: [F64],
-  edit booleans: [Bool],
+  edit slots: Slots,
+  store: fn(Accumulator, Size),
 ) {
-  // A choice between numbers leaves its condition in the accumulator.
-  if not booleans.is_empty() {
-    streams.store(machine.booleans, 1, at, edit booleans, cell => cell)
-  }
-
-  match form {
-    :boolean => {}
-    :narrow => streams.store(machine.narrows, 8, at, edit integers, Int)
-    :wide => streams.store(machine.wides, 8, at, edit integers, Int)
-    :float => streams.store(machine.floats, 8, at, edit floats, F64)
-  }
+  store(machine, at)
+  slots.next_block()
 }

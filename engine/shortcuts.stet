@@ -243,12 +243,12 @@ fn all_cells<T: Output>(program: Program, size: Size) -> List<T>? {
 // A program writes Ints, so they're narrowed a part at a time.
 fn all_narrows(program: Program, size: Size) -> List<i32>? {
   claim if result is some(answers) { answers.size == size }
-  claim (result is none) == outputs.run_into failed Failure
+  claim (result is none) == outputs.run_directly failed Failure
 
   var narrows = List.filled(size, i32(0)), wides = List.filled(min(size, 4096), 0)
   for start in 0..size by wides.size {
     count = min(wides.size, size - start)
-    Int.run_chunk(program, start, edit wides[..count]) catch Failure(_) { return none }
+    outputs.run_directly(program, start, edit wides[..count]) catch Failure(_) { return none }
     for at, n in wides[..count] { narrows[start + at] = i32(n) }
   }
 

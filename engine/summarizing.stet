@@ -7,6 +7,7 @@ import ./chunks { chunk_size }
 import ./program { Program }
 import ./running { Failure }
 import ./slots { Slots }
+import ./storing { Computed }
 import ./tallies { Answer, Buffers, Request, Tally }
 import ./totals { BadGroup }
 
@@ -163,26 +164,24 @@ fn Work.run_pieces<T: Answer>(self, per_strip: Size, edit out: [T]) -> Trouble? 
 }
 
 // What a core needs to compute batches, in any order.
-type Reader { slots: Slots, cells: Buffers, spare: Buffers }
+type Reader { slots: Slots, buffers: Buffers }
 
 // It's going to be given about `cell_count` cells.
 fn Work.reader(self, cell_count: Size) -> Reader {
   size = @layout.largest_batch()
-  cells = Buffers(@program.form, @request.needs_filter(), size)
-  Reader { slots: Slots(@program, 0, max(cell_count, size)), cells, spare: cells }
+  buffers = Buffers(@program.form, @request.needs_filter(), size)
+  Reader { slots: Slots(@program, 0, max(cell_count, size)), buffers }
 }
 
-// Computes the `size` cells from `start` on, into the start of `cells`.
+// Computes the `size` cells from `start` on, into the start of the buffers.
 fn Reader.compute(edit self, program: Program, start: Size, size: Size) fails Failure {
   @slots.seek(start)
-  running.run_with(
-    program,
-    start,
-    edit @slots,
-    edit @cells.integers.first_items(size),
-    edit @cells.floats.first_items(size),
-    edit @cells.booleans.first_items(size),
-  )
+  edit kept = @buffers.kept.cells.first_items(size)
+  match edit @buffers.values {
+    :booleans(room) => Bool.compute(program, start, edit @slots, edit room.cells[..size], edit kept)
+    :integers(room) => Int.compute(program, start, edit @slots, edit room.cells[..size], edit kept)
+    :floats(room) => F64.compute(program, start, edit @slots, edit room.cells[..size], edit kept)
+  }
 }
 
 fn Work.tally(self) -> Tally { Tally(@request, @program.form, @layout.layers.item_count) }
@@ -194,7 +193,7 @@ fn Work.add_layers(self, strip: Part, from: Size, to: Size, edit reader: Reader,
   for layer in from..to {
     batch = @layout.batch(strip, layer)
     reader.compute(@program, batch.start, batch.size)
-    tally.add(batch, edit reader.cells, edit reader.spare)
+    tally.add(batch, edit reader.buffers)
   }
 }
 

@@ -20,15 +20,26 @@ pub fn Request.needs_filter(self) -> Bool {
   @is_filtered and @statistic is :minimum | :maximum | :mean
 }
 
-// Room for a batch's cells, in the list for their form. `booleans` has the filter, if it's needed.
-pub data Buffers { integers: List<Int>, floats: List<F64>, booleans: List<Bool> }
+// Room for a batch's cells, and for a line of them that has to be copied together.
+pub data Room<T: Plain> { cells: List<T>, spare: List<T> }
+
+fn Room.new(size: Size, blank: T) -> Room<T> {
+  Room { cells: List.filled(size, blank), spare: List.filled(size, blank) }
+}
+
+pub type Values = booleans(Room<Bool>) | integers(Room<Int>) | floats(Room<F64>)
+
+// What a program gives for a batch. `kept` has its filter, and is empty if that isn't needed.
+pub data Buffers { values: Values, kept: Room<Bool> }
 
 pub fn Buffers.new(form: Form, needs_filter: Bool, size: Size) -> Buffers {
-  Buffers {
-    integers: List.filled(if form is :narrow | :wide { size } else { 0 }, 0),
-    floats: List.filled(if form is :float { size } else { 0 }, 0.0),
-    booleans: List.filled(if form is :boolean or needs_filter { size } else { 0 }, false),
+  values: Values = match form {
+    :boolean => :booleans(Room(size, false))
+    :narrow | :wide => :integers(Room(size, 0))
+    :float => :floats(Room(size, 0.0))
   }
+
+  Buffers { values, kept: Room(if needs_filter { size } else { 0 }, false) }
 }
 
 type Running =
@@ -69,47 +80,54 @@ pub fn Tally.reset(edit self, group_count: Size) {
   }
 }
 
-pub simd fn Tally.add(edit self, batch: Batch, edit cells: Buffers, edit spare: Buffers) {
+pub simd fn Tally.add(edit self, batch: Batch, edit buffers: Buffers) {
   simd512.enable()
 
   if edit @sizes is :kept(counts) {
-    kept = cells.booleans[..batch.size]
-    add_batch(edit counts, batch, kept, edit spare.booleans)
-    match @running {
-      :integer_extremes(extremes) => extremes.leave_out(kept, edit cells.integers[..batch.size])
-      :float_extremes(extremes) => extremes.leave_out(kept, edit cells.floats[..batch.size])
-      :counts(_) | :integer_sums(_) | :float_sums(_) => {}
-    }
+    add_batch(edit counts, batch, edit buffers.kept)
+    @running.leave_out(buffers.kept.cells[..batch.size], edit buffers.values)
   }
 
+  edit values = buffers.values
   match edit @running {
-    :counts(counts) => add_batch(edit counts, batch, cells.booleans, edit spare.booleans)
-    :integer_sums(sums) => add_batch(edit sums, batch, cells.integers, edit spare.integers)
-    :float_sums(sums) => add_batch(edit sums, batch, cells.floats, edit spare.floats)
-    :integer_extremes(extremes) =>
-      add_batch(edit extremes, batch, cells.integers, edit spare.integers)
-    :float_extremes(extremes) => add_batch(edit extremes, batch, cells.floats, edit spare.floats)
+    :counts(counts) if edit values is :booleans(room) => add_batch(edit counts, batch, edit room)
+    :integer_sums(sums) if edit values is :integers(room) => add_batch(edit sums, batch, edit room)
+    :float_sums(sums) if edit values is :floats(room) => add_batch(edit sums, batch, edit room)
+    :integer_extremes(best) if edit values is :integers(room) =>
+      add_batch(edit best, batch, edit room)
+    :float_extremes(best) if edit values is :floats(room) => add_batch(edit best, batch, edit room)
+    else => panic("the buffers are for another summary")
+  }
+}
+
+// The program gives 0 for a cell that's left out. That changes no sum, but could be an extreme.
+inline fn Running.leave_out(self, kept: [Bool], edit values: Values) {
+  if self is :integer_extremes(best) and edit values is :integers(room) {
+    best.leave_out(kept, edit room.cells[..kept.size])
+  } else if self is :float_extremes(best) and edit values is :floats(room) {
+    best.leave_out(kept, edit room.cells[..kept.size])
   }
 }
 
 // A batch is a table of groups by members. If the grid's rows are too short to fill vectors, each
 // line along the table's longer side is copied together first.
-inline fn add_batch<T: Totals>(
-  edit totals: T,
-  batch: Batch,
-  cells: [T.Cell],
-  edit spare: [T.Cell],
-) {
+inline fn add_batch<T: Totals>(edit totals: T, batch: Batch, edit room: Room<T.Cell>) {
+  cells = room.cells[..]
   Batch { groups, members, .. } = batch
   is_across = groups.run >= long_run
     or (members.run < long_run and groups.offsets.size >= members.offsets.size)
   if is_across {
     for member in members.offsets {
-      each_run(cells[member..], groups, edit spare, (first, run) => totals.add_each(first, run))
+      each_run(
+        cells[member..],
+        groups,
+        edit room.spare,
+        (first, run) => totals.add_each(first, run),
+      )
     }
   } else {
     for group, offset in groups.offsets {
-      each_run(cells[offset..], members, edit spare, (_, run) => totals.add_all(group, run))
+      each_run(cells[offset..], members, edit room.spare, (_, run) => totals.add_all(group, run))
     }
   }
 }

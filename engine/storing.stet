@@ -1,0 +1,78 @@
+// Runs a program into an array of the type that it computes.
+
+import ./program { Program }
+import ./running { Failure }
+import ./slots { Slots }
+import ./streams
+
+// A type that a program's result can have.
+pub trait Computed: Plain {
+  const zero: Self
+
+  // Computes the cells from `start` on, which is where the slots have to be. If the program is a
+  // summary's choice of a formula or 0, `kept` may be as long as `out`, and is given the condition.
+  compute(program: Program, start: Size, edit slots: Slots, edit out: [Self], edit kept: [Bool])
+    fails Failure uses nothing
+}
+
+pub Int is Computed {
+  zero = 0
+  fn compute(program: Program, start: Size, edit slots: Slots, edit out: [Int], edit kept: [Bool])
+      fails Failure {
+    var floats = List<F64>(), booleans = List<Bool>()
+    run_into(program, start, edit slots, edit out, edit floats, edit booleans, edit kept)
+  }
+}
+
+pub F64 is Computed {
+  zero = 0.0
+  fn compute(program: Program, start: Size, edit slots: Slots, edit out: [F64], edit kept: [Bool])
+      fails Failure {
+    var integers = List<Int>(), booleans = List<Bool>()
+    run_into(program, start, edit slots, edit integers, edit out, edit booleans, edit kept)
+  }
+}
+
+pub Bool is Computed {
+  zero = false
+  fn compute(program: Program, start: Size, edit slots: Slots, edit out: [Bool], edit kept: [Bool])
+      fails Failure {
+    var integers = List<Int>(), floats = List<F64>()
+    run_into(program, start, edit slots, edit integers, edit floats, edit out, edit kept)
+  }
+}
+
+// As `compute`, for a program that has no filter.
+pub fn compute<T: Computed>(program: Program, start: Size, edit slots: Slots, edit out: [T])
+    fails Failure {
+  var kept = List<Bool>()
+  T.compute(program, start, edit slots, edit out, edit kept)
+}
+
+// Only the array for the program's form has any cells. A generic function would be plainer, but it
+// would have three copies of the loop over the blocks, which nearly doubles a build's time and
+// size.
+fn run_into(
+  program: Program,
+  start: Size,
+  edit slots: Slots,
+  edit integers: [Int],
+  edit floats: [F64],
+  edit booleans: [Bool],
+  edit kept: [Bool],
+) fails Failure {
+  size = integers.size + floats.size + booleans.size
+  running.run(program, start, size, edit slots, (machine, at) => {
+    // A choice between numbers leaves its condition in the accumulator.
+    if not kept.is_empty() {
+      streams.store(machine.booleans, 1, at, edit kept, cell => cell)
+    }
+
+    match program.form {
+      :boolean => streams.store(machine.booleans, 1, at, edit booleans, cell => cell)
+      :narrow => streams.store(machine.narrows, 8, at, edit integers, Int)
+      :wide => streams.store(machine.wides, 8, at, edit integers, Int)
+      :float => streams.store(machine.floats, 8, at, edit floats, F64)
+    }
+  })
+}

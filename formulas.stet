@@ -3,8 +3,8 @@
 //
 // A call goes through engine/ in this order. `terms` binds the formula to its arrays, `shortcuts`
 // computes some subformulas in advance, `program` chooses each operation's form, `instructions`
-// puts them in order, `outputs` and `chunks` share the output among the cores, and `running` takes
-// each block through the instructions.
+// puts them in order, `outputs` and `chunks` share the output among the cores, `running` takes
+// each block through the instructions, and `storing` writes it.
 
 pub module
 

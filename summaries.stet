@@ -94,7 +94,7 @@ pub fn count(
 }
 
 // A filter becomes a choice of the formula or 0. That gives it the right errors, and lets the two
-// share their subformulas.
+// share their subformulas. `program.Gives` says how the filter itself is then read.
 fn Formula.summary<T: Cell, R: Numeric>(
   take self,
   statistic: Statistic,
@@ -239,7 +239,7 @@ fn Summary.compute<T: Numeric, Out: Answer>(
   }
 
   bound = terms.bind(@graph.nodes, inputs)
-  trouble = shortcuts.with_program(bound, grid, cell_count, @request.needs_filter(), program => {
+  trouble = shortcuts.with_program(bound, grid, cell_count, @request.needs(), program => {
     Work { program, layout: Layout(grid, shape), request: @request }.run(edit cells)
   })
 

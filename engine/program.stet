@@ -18,8 +18,16 @@ const most_scanned = 1 << 16
 // Only this many constants keep a slot. Any others are filled in for each block.
 const most_constants = 64
 
+// What a program gives for each cell.
+//
+// A filtered summary's formula is `choose(filter, formula, 0)`, so a cell that's left out is a 0.
+// Where that has to be told from a real 0, the program gives the filter as well. That takes no
+// instruction, since a choice between numbers leaves its condition in the accumulator. But the
+// choice has to be the last operation, and be made for each cell, so no shortcut may replace it.
+pub type Gives = values | values_and_filter
+
 // `shape` and `form` are the result's.
-pub data Program { code: Code, shape: [Int], form: Form }
+pub data Program { code: Code, shape: [Int], form: Form, gives: Gives }
 
 // What's known of a term. `value` has it in `form`, and `widened` has a narrow one as Ints. A
 // constant or a stretched input only gets a value once it's known which form it's wanted in.
@@ -44,7 +52,9 @@ type Builder {
 }
 
 // The shape has to have a cell, and each term's grid has to stretch to it.
-pub fn Program.new(terms: [Term], shape: [Int]) -> Program {
+pub fn Program.new(terms: [Term], shape: [Int], gives: Gives = :values) -> Program {
+  require gives is :values or ends_with_filter(terms)
+
   cell_count = shapes.cell_count(shape) else panic("the shape wasn't checked")
   var builder = Builder { terms, cell_count }
   builder.known.reserve(terms.size)
@@ -70,7 +80,11 @@ pub fn Program.new(terms: [Term], shape: [Int]) -> Program {
   form = builder.known[root].form
   _ = builder.value_of(root, form)
   builder.check(root)
-  Program { code: instructions.assemble(take builder.values), shape, form }
+  Program { code: instructions.assemble(take builder.values), shape, form, gives }
+}
+
+fn ends_with_filter(terms: [Term]) -> Bool {
+  terms.last() is some(root) and root.action is :apply(:choose) and root.kind is not :boolean
 }
 
 pub fn Program.may_fail(self) -> Bool {

@@ -6,7 +6,7 @@ import ./graph { Operation }
 import ./inputs { Cells }
 import ./outputs { Output }
 import ./plan { Operands }
-import ./program { Program }
+import ./program { Gives, Program }
 import ./running { Failure }
 import ./shapes
 import ./streams
@@ -57,21 +57,20 @@ pub fn run<T: Output>(terms: [Term], shape: [Int], edit out: [T]) fails Failure 
     }
   }
 
-  with_program(terms, shape, out.size, false, program => outputs.fill(program, edit out))
+  with_program(terms, shape, out.size, :values, program => outputs.fill(program, edit out))
 }
 
-// Calls `use` with the formula's program, which borrows its shortcuts. If `spares_root`, the
-// last operation is still done for each cell.
+// Calls `use` with the formula's program, which borrows its shortcuts.
 pub inline fn with_program<R: Owned, E>(
   terms: [Term],
   shape: [Int],
   cell_count: Size,
-  spares_root: Bool,
+  gives: Gives,
   use: fn(Program) -> R fails E,
 ) -> R fails E {
-  if cell_count < least_cells { return use(Program(terms, shape)) }
+  if cell_count < least_cells { return use(Program(terms, shape, gives)) }
 
-  shortcuts = find(terms, shape, cell_count, spares_root)
+  shortcuts = find(terms, shape, cell_count, gives)
   var shortened = copy terms
   for shortcut in shortcuts {
     answers = shortcut.answers.cells()
@@ -86,15 +85,10 @@ pub inline fn with_program<R: Owned, E>(
     }
   }
 
-  use(Program(bound.subformula(shortened, terms.size - 1), shape))
+  use(Program(bound.subformula(shortened, terms.size - 1), shape, gives))
 }
 
-fn find(
-  terms: [Term],
-  shape: [Int],
-  cell_count: Size,
-  spares_root: Bool = false,
-) -> List<Shortcut> {
+fn find(terms: [Term], shape: [Int], cell_count: Size, gives: Gives = :values) -> List<Shortcut> {
   // Together they keep at most 1 MB, since an answer takes at most 8 bytes.
   claim result.sum(shortcut => shortcut.answers.size()) * 8 <= 1 << 20
 
@@ -109,8 +103,8 @@ fn find(
     if not is_needed[at] or term.action is not :apply(_) { continue }
 
     (layout, size) = smallest_layout(surveys[at], terms, shape, cell_count)
-    is_spared = spares_root and at == terms.size - 1
-    if not is_spared and attempts < most_attempts and size <= min(room, cell_count / least_saving) {
+    is_filter = gives is :values_and_filter and at == terms.size - 1
+    if not is_filter and attempts < most_attempts and size <= min(room, cell_count / least_saving) {
       attempts += 1
       if compute_in(layout, bound.subformula(terms, at), size) is some(answers) {
         shortcuts.push(Shortcut { term: at, layout, answers })

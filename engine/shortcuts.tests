@@ -9,7 +9,7 @@ fn apply(operation: Operation, take a: Graph, take b: Graph) -> Graph {
 }
 
 // The layouts of the shortcuts that are found, on a grid of 100 by 200 cells.
-fn found(formula: Graph) -> List<Layout> {
+fn found(formula: Graph, gives: Gives = :values) -> List<Layout> {
   cells = List.filled_by(100 * 200, i => i)
   (bytes, words) = (cells.map(u8.wrap), cells.map(u16.wrap))
   var inputs = Inputs()
@@ -18,7 +18,8 @@ fn found(formula: Graph) -> List<Layout> {
   inputs.set("grid", [100, 200], cells)
   inputs.set("row", [200], cells[..200])
   inputs.set("column", [100, 1], cells[..100])
-  find(bound.bind(formula.nodes, inputs), [100, 200], cells.size).map(shortcut => shortcut.layout)
+  find(bound.bind(formula.nodes, inputs), [100, 200], cells.size, gives)
+    .map(shortcut => shortcut.layout)
 }
 
 test "the largest subformulas of a row, a column and numbers are each computed once" {
@@ -58,4 +59,12 @@ test "a long subformula of one narrow grid gets a table, if that's much smaller 
 
 test "a subformula that fails for any possible key gets no table" {
   expect found(apply(:divide, apply(:divide, number(900), input("bytes")), number(3))).is_empty()
+}
+
+test "a choice whose condition is wanted as a filter gets no shortcut, though its operands do" {
+  is_kept = Graph.apply(:boolean, :less, [input("row"), number(9)])
+  filtered =
+    Graph.apply(:integer, :choose, [is_kept, apply(:add, input("row"), number(1)), number(0)])
+  expect found(filtered) == [:shaped([1, 200])]
+  expect found(filtered, :values_and_filter) == [:shaped([1, 200]), :shaped([1, 200])]
 }

@@ -9,8 +9,8 @@ import ./streams
 pub trait Computed: Plain {
   const zero: Self
 
-  // Computes the cells from `start` on, which is where the slots have to be. If the program is a
-  // summary's choice of a formula or 0, `kept` may be as long as `out`, and is given the condition.
+  // Computes the cells from `start` on, which is where the slots have to be. `kept` is given the
+  // filter, if the program gives one, and has to be as long as `out` then.
   compute(program: Program, start: Size, edit slots: Slots, edit out: [Self], edit kept: [Bool])
     fails Failure uses nothing
 }
@@ -42,7 +42,7 @@ pub Bool is Computed {
   }
 }
 
-// As `compute`, for a program that has no filter.
+// As `compute`, for a program that only gives values.
 pub fn compute<T: Computed>(program: Program, start: Size, edit slots: Slots, edit out: [T])
     fails Failure {
   var kept = List<Bool>()
@@ -63,8 +63,7 @@ fn run_into(
 ) fails Failure {
   size = integers.size + floats.size + booleans.size
   running.run(program, start, size, edit slots, (machine, at) => {
-    // A choice between numbers leaves its condition in the accumulator.
-    if not kept.is_empty() {
+    if program.gives is :values_and_filter {
       streams.store(machine.booleans, 1, at, edit kept, cell => cell)
     }
 

@@ -169,7 +169,7 @@ type Reader { slots: Slots, buffers: Buffers }
 // It's going to be given about `cell_count` cells.
 fn Work.reader(self, cell_count: Size) -> Reader {
   size = @layout.largest_batch()
-  buffers = Buffers(@program.form, @request.needs_filter(), size)
+  buffers = Buffers(@program, size)
   Reader { slots: Slots(@program, 0, max(cell_count, size)), buffers }
 }
 

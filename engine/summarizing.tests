@@ -23,7 +23,7 @@ fn summarized<C: Element, T: Answer + Output>(
   if C.kind is :integer { own = Graph.apply(:integer, :negate, [own]) }
   graph = Graph.apply(C.kind, :choose, [Graph.leaf(:boolean, :input("kept")), own, zero])
   bound = terms.bind(graph.nodes, inputs)
-  program = Program(bound, shape)
+  program = Program(bound, shape, request.needs())
 
   var out = List.filled(result_shape[0] * result_shape[1] * result_shape[2], T.blank)
   trouble =

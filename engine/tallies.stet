@@ -5,6 +5,7 @@ import ./batches { Batch, Line }
 import ./graph { Scalar }
 import ./instructions { Form }
 import ./narrowing { Narrow, narrow }
+import ./program { Gives, Program }
 import ./totals { BadGroup, Counts, Extremes, FloatSums, IntegerSums, Totals }
 
 // Neighboring cells are added where they lie if there are at least this many.
@@ -12,12 +13,15 @@ const long_run = 16
 
 pub type Statistic = sum | minimum | maximum | mean | count
 
-// If it's filtered, the program is a choice that gives 0, or false, for a cell that's left out.
 pub data Request { statistic: Statistic, is_filtered: Bool, if_empty: Scalar }
 
-// Whether a cell that's left out has to be told apart from a 0.
-pub fn Request.needs_filter(self) -> Bool {
-  @is_filtered and @statistic is :minimum | :maximum | :mean
+// What the program has to give. A 0 changes no sum or count, so those don't need the filter itself.
+pub fn Request.needs(self) -> Gives {
+  if @is_filtered and @statistic is :minimum | :maximum | :mean {
+    :values_and_filter
+  } else {
+    :values
+  }
 }
 
 // Room for a batch's cells, and for a line of them that has to be copied together.
@@ -29,17 +33,17 @@ fn Room.new(size: Size, blank: T) -> Room<T> {
 
 pub type Values = booleans(Room<Bool>) | integers(Room<Int>) | floats(Room<F64>)
 
-// What a program gives for a batch. `kept` has its filter, and is empty if that isn't needed.
+// What a program gives for a batch. `kept` has its filter, or else is empty.
 pub data Buffers { values: Values, kept: Room<Bool> }
 
-pub fn Buffers.new(form: Form, needs_filter: Bool, size: Size) -> Buffers {
-  values: Values = match form {
+pub fn Buffers.new(program: Program, size: Size) -> Buffers {
+  values: Values = match program.form {
     :boolean => :booleans(Room(size, false))
     :narrow | :wide => :integers(Room(size, 0))
     :float => :floats(Room(size, 0.0))
   }
 
-  Buffers { values, kept: Room(if needs_filter { size } else { 0 }, false) }
+  Buffers { values, kept: Room(if program.gives is :values_and_filter { size } else { 0 }, false) }
 }
 
 type Running =
@@ -49,7 +53,7 @@ type Running =
   | integer_extremes(Extremes<Int>)
   | float_extremes(Extremes<F64>)
 
-// How many cells each group has. It's only counted if a filter is needed.
+// How many cells each group has. It's only counted if the program gives the filter.
 type Sizes = all(Size) | kept(Counts)
 
 pub type Tally { running: Running, sizes: Sizes }
@@ -66,7 +70,12 @@ pub fn Tally.new(request: Request, form: Form, group_size: Size) -> Tally {
     (:minimum | :maximum, _) => :integer_extremes(Extremes(is_maximum))
   }
 
-  Tally { running, sizes: if request.needs_filter() { :kept(Counts()) } else { :all(group_size) } }
+  sizes: Sizes = match request.needs() {
+    :values => :all(group_size)
+    :values_and_filter => :kept(Counts())
+  }
+
+  Tally { running, sizes }
 }
 
 pub fn Tally.reset(edit self, group_count: Size) {

@@ -179,7 +179,7 @@ The summary is quicker in all of them. With only one core, a count or a filtered
 
 For a short formula, a summary reports a bad cell among the grid's first million, in row-major order, within a second, along any axes and however many cells follow. On a grid of 2^24 cells or more, the first 2^20 are computed in advance to look for one, which takes a few milliseconds. That's skipped if the formula has nothing to check, as with most sums and products of narrow cells. **A later bad cell can take as long as the whole summary would without it.** For a sum of quotients on four cores, that's about 7 s for 10 billion cells.
 
-bench/narrow.stet fills narrow arrays of 12 million cells, on four cores. These are milliseconds on a busy machine, where bench/batch.stet took twice as long as it does above.
+bench/compact.stet fills narrow arrays of 12 million cells, on four cores. These are milliseconds on a busy machine, where bench/batch.stet took twice as long as it does above.
 
 | Result | Straight into the array | Into Ints, and then copied on one core |
 |-|-:|-:|
@@ -256,7 +256,7 @@ Blocks are run quickly until one may have an error. That one is run again carefu
 Results are copied into your array in parts of at most 4096 cells.
 - Proved: for each of the six kinds, a part is copied exactly and in order. If a number doesn't fit, that part isn't written, and its first such number is named. **Other parts of your array may still be written**, both before and after it.
 - Proved: what's said above of the inputs, axes and shapes that `evaluate_into` refuses holds for each kind of output.
-- Only tested: **that each part lands in the right place in your array**, that the first bad cell or group is the one reported, and the value for an empty group, with its error. test/large_narrow.stet fills up to 144 million cells under a limit on the heap.
+- Only tested: **that each part lands in the right place in your array**, that the first bad cell or group is the one reported, and the value for an empty group, with its error. test/large_compact.stet fills up to 144 million cells under a limit on the heap.
 
 **Memory**
 - Proved: subformulas and tables keep at most 1 MB, and the list that shares the output among the cores takes a few KB. A core's rows and slots together take at most 256 KB, plus 8 KB for each slot.

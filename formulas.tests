@@ -19,9 +19,9 @@ test "a clamped difference times a gain" {
 
 test "a maximum and a minimum apply in order, even where they cross" {
   var inputs = Inputs()
-  inputs.set("narrow", [3], [u8(0), 7, 200])
+  inputs.set("compact", [3], [u8(0), 7, 200])
   inputs.set("wide", [3], [0, 7, 200])
-  a = input<Int>(each("narrow", "wide"))
+  a = input<Int>(each("compact", "wide"))
   expect a.max(9).min(5).evaluate(inputs).cells == [5, 5, 5]
   expect a.min(5).max(9).evaluate(inputs).cells == [9, 9, 9]
   expect a.clamp(3, 50).min(90).evaluate(inputs).cells == [3, 7, 50]
@@ -225,7 +225,7 @@ fn widened<T: Element, Wide: Cell>(cells: [T]) -> List<Wide> {
   input<Wide>("all").evaluate(inputs).cells + input<Wide>("last").evaluate(inputs).cells
 }
 
-test "narrow numbers are widened" {
+test "compact inputs are widened" {
   expect widened<u8, Int>([0, 255]) == [0, 255, 255]
   expect widened<i8, Int>([127, -128]) == [127, -128, -128]
   expect widened<u16, Int>([0, 65_535]) == [0, 65_535, 65_535]
@@ -349,9 +349,9 @@ test "subformulas are only shared if their operands are in the same order" {
 test "a plan has a step for copying an input, unless that's a full-size grid of Ints or F64s" {
   var inputs = Inputs()
   inputs.set("wide", [2], [1.0, 2.0])
-  inputs.set("narrow", [2], [F32(1.0), 2.0])
+  inputs.set("compact", [2], [F32(1.0), 2.0])
   expect input<F64>("wide").negated().plan(inputs).step_count == 1
-  expect input<F64>("narrow").negated().plan(inputs).step_count == 2
+  expect input<F64>("compact").negated().plan(inputs).step_count == 2
 }
 
 test "a plan for a trillion cells takes as few buffers as one for four" {

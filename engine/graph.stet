@@ -24,7 +24,7 @@ pub type Operation =
   | not_equal
   | choose
   | clamp
-  // No node has this one. It names the error of a cell that doesn't fit a narrow output.
+  // No node has this one. It names the error of a cell that doesn't fit a compact output.
   | store
 
 // A boolean is the integer 0 or 1. A float is kept as its bits, so that 0.0 and -0.0 stay apart and

@@ -66,7 +66,7 @@ internal fn Cells.size(self) -> Size {
 
 internal data Input { kind: Kind, shape: List<Int>, cells: Cells }
 
-// A type that an input's cells can have. Narrow numbers are widened to Int or F64 a block at a
+// A type that an input's cells can have. Compact ones are widened to Int or F64 a block at a
 // time, so that the caller needn't make a wide copy.
 pub trait Element: Plain {
   const kind: Kind

@@ -6,7 +6,8 @@ import ./inputs { Cells }
 import ./plan { Operands, Plan }
 import ./terms { Grid }
 
-// The type that a value's lanes have: Bool, i32, Int or F64.
+// The type that a value's lanes have: Bool, i32, Int or F64. Throughout the engine, "narrow" means
+// a number that fits a 32-bit lane.
 pub type Form = boolean | narrow | wide | float
 
 pub type Op =

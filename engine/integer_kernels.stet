@@ -59,8 +59,8 @@ pub inline fn divide(
   // A block is done a lane at a time if an operand is too large for vectors.
   var overflows = false
   match (operation, are_small(row, divisors)) {
-    (:divide, true) => combine(edit row, divisors, integers.narrow_quotient)
-    (_, true) => combine(edit row, divisors, integers.narrow_remainder)
+    (:divide, true) => combine(edit row, divisors, integers.quotient_by_floats)
+    (_, true) => combine(edit row, divisors, integers.remainder_by_floats)
     (:divide, false) => overflows = divide_large(edit row, divisors)
     (_, false) => combine(edit row, divisors, integers.remainder)
   }

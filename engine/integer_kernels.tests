@@ -110,11 +110,11 @@ test "a lane's answer doesn't depend on its neighbors" {
   }
 }
 
-type Narrow = Int where -(1 << 50) <= it < 1 << 50
+type SuitsFloats = Int where -(1 << 50) <= it < 1 << 50
 
 test "dividing by floats is exact on each side of a multiple" (
-  near: Narrow,
-  divisor: Narrow,
+  near: SuitsFloats,
+  divisor: SuitsFloats,
   shift: u8,
 ) {
   b = Int(divisor) >> (shift % 50)

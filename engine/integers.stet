@@ -60,17 +60,17 @@ pub inline fn remainder(a: Int, b: Int) -> Int {
 
 // Vectors can't divide integers, but they can divide floats. If both operands are within 2^50 of
 // zero, rounding can't carry their quotient to the next whole number, so this is exact.
-pub inline fn narrow_quotient(a: Int, b: Int) -> Int {
+pub inline fn quotient_by_floats(a: Int, b: Int) -> Int {
   tested claim if suit_floats(a, b) { result == a / b }
 
-  narrow_integer((narrow_float(a) / narrow_float(b)).trunc())
+  integer_by_bits((float_by_bits(a) / float_by_bits(b)).trunc())
 }
 
-pub inline fn narrow_remainder(a: Int, b: Int) -> Int {
+pub inline fn remainder_by_floats(a: Int, b: Int) -> Int {
   tested claim if suit_floats(a, b) { result == a % b }
 
-  (x, y) = (narrow_float(a), narrow_float(b))
-  narrow_integer(x - (x / y).trunc() * y)
+  (x, y) = (float_by_bits(a), float_by_bits(b))
+  integer_by_bits(x - (x / y).trunc() * y)
 }
 
 spec fn suit_floats(a: Int, b: Int) -> Bool {
@@ -81,7 +81,7 @@ spec fn suit_floats(a: Int, b: Int) -> Bool {
 // kernel's claim has this as a condition.
 pub spec fn floats_divide_exactly(a: Int, b: Int) -> Bool {
   if suit_floats(a, b) {
-    narrow_quotient(a, b) == a / b and narrow_remainder(a, b) == a % b
+    quotient_by_floats(a, b) == a / b and remainder_by_floats(a, b) == a % b
   }
 }
 
@@ -109,7 +109,7 @@ pub inline fn divide_by_reciprocal(a: Int, b: Int, reciprocal: F64) -> (Int, Int
   }
 }
 
-inline fn estimate(a: Int, reciprocal: F64) -> Int { narrow_integer(F64(a) * reciprocal) }
+inline fn estimate(a: Int, reciprocal: F64) -> Int { integer_by_bits(F64(a) * reciprocal) }
 
 // The estimate is the quotient, is one further from zero, or is too large to be trusted.
 pub spec fn estimates_well(a: Int, b: Int, reciprocal: F64) -> Bool {
@@ -125,5 +125,5 @@ pub spec fn estimates_well(a: Int, b: Int, reciprocal: F64) -> Bool {
 const shift = 6_755_399_441_055_744.0
 const shift_bits: u64 = 0x4338_0000_0000_0000
 
-inline fn narrow_float(n: Int) -> F64 { F64.from_bits(u64.wrap(n) +% shift_bits) - shift }
-inline fn narrow_integer(x: F64) -> Int { Int.wrap((x + shift).bits() -% shift_bits) }
+inline fn float_by_bits(n: Int) -> F64 { F64.from_bits(u64.wrap(n) +% shift_bits) - shift }
+inline fn integer_by_bits(x: F64) -> Int { Int.wrap((x + shift).bits() -% shift_bits) }

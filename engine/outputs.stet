@@ -2,13 +2,13 @@
 
 import ./chunks { chunk_size, in_chunks }
 import ./faults
-import ./narrowing { Narrow, narrow }
+import ./compact { Compact, copy_exactly }
 import ./program { Program }
 import ./running { Failure }
 import ./slots { Slots, span_size }
 import ./storing { Computed }
 
-// A narrow output is computed as Ints, this many at a time, which stay in the first-level cache.
+// A compact output is computed as Ints, this many at a time, which stay in the first-level cache.
 // The slots carry on from one part to the next, so it has to be a whole number of spans.
 const part_size = span_size
 
@@ -25,10 +25,10 @@ every Computed is Output {
   }
 }
 
-every Narrow is Output {
+every Compact is Output {
   blank = Self.low_bits(0)
   fn run_chunk(program: Program, start: Size, edit out: [Self]) fails Failure {
-    run_narrowed(program, start, edit out)
+    run_compact(program, start, edit out)
   }
 }
 
@@ -44,9 +44,9 @@ pub fn run_directly<T: Computed>(program: Program, start: Size, edit out: [T]) f
   storing.compute(program, start, edit slots, edit out)
 }
 
-fn run_narrowed<T: Narrow>(program: Program, start: Size, edit out: [T]) fails Failure {
+fn run_compact<T: Compact>(program: Program, start: Size, edit out: [T]) fails Failure {
   run_parts(program, start, edit out) catch failure {
-    // A fault stops its part before that's narrowed, and an earlier cell there may not fit.
+    // A fault stops its part before that's copied, and an earlier cell there may not fit.
     bad = failure.cell - start
     from = bad - bad % part_size
     run_parts(program, start + from, edit out[from..bad])
@@ -54,12 +54,12 @@ fn run_narrowed<T: Narrow>(program: Program, start: Size, edit out: [T]) fails F
   }
 }
 
-fn run_parts<T: Narrow>(program: Program, start: Size, edit out: [T]) fails Failure {
+fn run_parts<T: Compact>(program: Program, start: Size, edit out: [T]) fails Failure {
   var slots = Slots(program, start, out.size), wides = List.filled(min(part_size, out.size), 0)
   for at in 0..out.size by part_size {
     edit part = wides.first_items(out.size - at)
     storing.compute(program, start + at, edit slots, edit part)
-    if narrow(part, edit out[at..]) is some(bad) {
+    if copy_exactly(part, edit out[at..]) is some(bad) {
       fail Failure { cell: start + at + bad, fault: faults.encode(:store, :overflow) }
     }
   }

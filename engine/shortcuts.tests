@@ -50,7 +50,7 @@ fn share_of(name: Str) -> Graph {
   )
 }
 
-test "a long subformula of one narrow grid gets a table, if that's much smaller than the grid" {
+test "a long subformula of one compact grid gets a table, if that's much smaller than the grid" {
   expect found(apply(:add, share_of("bytes"), input("grid"))) == [:keyed_by(0)]
   expect found(share_of("words")).is_empty()
   expect found(share_of("grid")).is_empty()

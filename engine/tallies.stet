@@ -4,7 +4,7 @@ import cpu/simd512
 import ./batches { Batch, Line }
 import ./graph { Scalar }
 import ./instructions { Form }
-import ./narrowing { Narrow, narrow }
+import ./compact { Compact, copy_exactly }
 import ./program { Gives, Program }
 import ./totals { BadGroup, Counts, Extremes, FloatSums, IntegerSums, Totals }
 
@@ -192,10 +192,10 @@ pub F64 is Answer {
   }
 }
 
-every Narrow is Answer {
+every Compact is Answer {
   fn from_scalar(value: Scalar) -> Self? {
     var cell = [Self.low_bits(0)]
-    if narrow([value.as_integer()], edit cell) is none { cell[0] } else { none }
+    if copy_exactly([value.as_integer()], edit cell) is none { cell[0] } else { none }
   }
 
   fn write(tally: Tally, request: Request, edit out: [Self]) -> BadGroup? {
@@ -203,7 +203,7 @@ every Narrow is Answer {
     bad = tally.write_integers(request, edit wides)
 
     // A group before the bad one may not fit.
-    group = narrow(wides[..(bad?.group else wides.size)], edit out) else return bad
+    group = copy_exactly(wides[..(bad?.group else wides.size)], edit out) else return bad
     is_empty = tally.sizes is :kept(kept) and kept.counts[group] == 0
     BadGroup { group, problem: :overflow, is_empty }
   }

@@ -10,7 +10,7 @@ fn check(holds: Bool, what: Str) {
   if not holds { panic("wrong: {what}") }
 }
 
-// Each row's numbers have their own width, so some blocks take the narrow paths and some don't.
+// Each row's numbers have their own width, so some blocks are small enough for the quick kernels.
 fn mixed_grid(seed: Int) -> List<Int> {
   var rng = random.new(seed)
   List.filled_by(rows * columns, at => {

@@ -63,7 +63,7 @@ fn any_grid(kind: Kind, target: [Int], edit rng: Rng) -> Grid {
 
   (count, bits) = (count_of(shape), pick(widths, edit rng))
   cells: Stored = match kind {
-    :integer => narrowed(List.filled_by(count, _ => any_integer(bits, edit rng)), rng.below(9))
+    :integer => stored_as(List.filled_by(count, _ => any_integer(bits, edit rng)), rng.below(9))
     :float => {
       rarity = pick([5, 300, 1 << 30], edit rng)
       all = List.filled_by(count, _ => any_float(bits, rarity, edit rng))
@@ -75,7 +75,7 @@ fn any_grid(kind: Kind, target: [Int], edit rng: Rng) -> Grid {
   Grid { kind, shape, cells }
 }
 
-fn narrowed(take all: List<Int>, choice: Int) -> Stored {
+fn stored_as(take all: List<Int>, choice: Int) -> Stored {
   match choice {
     0 => :u8s(all.map(u8.wrap))
     1 => :i8s(all.map(i8.wrap))
@@ -407,7 +407,7 @@ fn agrees<T: Cell, Out: Destination of T.Value>(
   })
 }
 
-fn agrees_in_narrow_output(
+fn agrees_in_compact_output(
   formula: Formula<Int>,
   grids: [Grid],
   shape: [Int],
@@ -524,7 +524,7 @@ fn check(seed: Int) {
 
   is_right = match built(draft.nodes) {
     :integer(formula) => agrees(formula, grids, shape, plain, -7, -7, n => :integer(n))
-      and agrees_in_narrow_output(formula, grids, shape, plain, edit draft.rng)
+      and agrees_in_compact_output(formula, grids, shape, plain, edit draft.rng)
       and summaries_agree(formula, grids, shape, plain, Value.as_integer, edit draft.rng)
     :float(formula) => agrees(formula, grids, shape, plain, -7.5, -7.5, x => :float(x))
       and summaries_agree(formula, grids, shape, plain, Value.as_float, edit draft.rng)

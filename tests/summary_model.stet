@@ -118,7 +118,7 @@ fn Trial.passes<R: Numeric>(self, summary: Summary<R>, is_right: fn(R, Expected)
   @accepts(() => summary.evaluate(@inputs), is_right)
 }
 
-// It's tried as a new array, and then in a narrow one of any kind.
+// It's tried as a new array, and then in a compact one of any kind.
 fn Trial.passes_as_integers(self, summary: Summary<Int>, edit rng: Rng) -> Bool {
   @passes(summary, is_integer) and match rng.below(6) {
     0 => @passes_into(summary, u8(9), 0, 255, Int)

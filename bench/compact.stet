@@ -27,17 +27,17 @@ data Disagreement { name: Text }
 fn compare<T: Plain + Equal>(
   name: Str,
   size: Size,
-  narrowed: fn(Int) -> T,
+  converted: fn(Int) -> T,
   fill: fn(edit [T]) fails InputError | CellError | GroupError,
   fill_wide: fn(edit [Int]) fails InputError | CellError | GroupError,
 ) {
   var wides = List.filled(size, 1)
-  var out = List.filled(size, narrowed(1)), copied = List.filled(size, narrowed(2))
+  var out = List.filled(size, converted(1)), copied = List.filled(size, converted(2))
   direct = time(() => fill(edit out))
   wide = time(() => fill_wide(edit wides))
   looped = time(() => {
     fill_wide(edit wides)
-    for at, n in wides { copied[at] = narrowed(n) }
+    for at, n in wides { copied[at] = converted(n) }
   })
 
   if out != copied { fail Disagreement { name } }
@@ -48,12 +48,12 @@ fn compare_formula<T: Equal + Destination of Int>(
   name: Str,
   formula: Formula<Int>,
   inputs: Inputs,
-  narrowed: fn(Int) -> T,
+  converted: fn(Int) -> T,
 ) {
   compare(
     name,
     cell_count,
-    narrowed,
+    converted,
     (edit out) => formula.evaluate_into(inputs, shape, edit out),
     (edit out) => formula.evaluate_into(inputs, shape, edit out),
   )
@@ -63,13 +63,13 @@ fn compare_summary<T: Equal + NumericDestination of Int>(
   name: Str,
   summary: Summary<Int>,
   inputs: Inputs,
-  narrowed: fn(Int) -> T,
+  converted: fn(Int) -> T,
 ) {
   own = [1] + shape
   compare(
     name,
     cell_count,
-    narrowed,
+    converted,
     (edit out) => summary.evaluate_into(inputs, own, edit out),
     (edit out) => summary.evaluate_into(inputs, own, edit out),
   )

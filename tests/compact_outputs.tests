@@ -158,7 +158,7 @@ test "a row and a column line up in every part and chunk" {
   expect out.size.all_below(at => out[at] == at)
 }
 
-test "a maximum, a count and a sum fill narrow arrays" {
+test "a maximum, a count and a sum fill compact arrays" {
   inputs = frame_and_gains()
   var peaks = [u16(9); 3], counts = [u8(9); 2], total = [i32(9)]
   x().maximum(:along([0]), 0).evaluate_into(inputs, [1, 3], edit peaks)

@@ -1,46 +1,47 @@
-// Copies a few Ints into an output of 8, 16 or 32-bit cells. One that doesn't fit is never written.
+// A caller's cells are compact if they have 8, 16 or 32 bits. This copies a few Ints into an output
+// of them, and never writes one that doesn't fit.
 
 import cpu/simd512
 import ./inputs { Element }
 
 // These six lines are all that the engine knows of each kind. The rest is written once for all.
-pub trait Narrow: Element {
+pub trait Compact: Element {
   const lowest: Int
   const highest: Int
   low_bits(n: Int) -> Self uses nothing
 }
 
-pub u8 is Narrow {
+pub u8 is Compact {
   lowest = u8.min_value()
   highest = u8.max_value()
   inline fn low_bits(n: Int) -> u8 { u8.wrap(n) }
 }
 
-pub i8 is Narrow {
+pub i8 is Compact {
   lowest = i8.min_value()
   highest = i8.max_value()
   inline fn low_bits(n: Int) -> i8 { i8.wrap(n) }
 }
 
-pub u16 is Narrow {
+pub u16 is Compact {
   lowest = u16.min_value()
   highest = u16.max_value()
   inline fn low_bits(n: Int) -> u16 { u16.wrap(n) }
 }
 
-pub i16 is Narrow {
+pub i16 is Compact {
   lowest = i16.min_value()
   highest = i16.max_value()
   inline fn low_bits(n: Int) -> i16 { i16.wrap(n) }
 }
 
-pub u32 is Narrow {
+pub u32 is Compact {
   lowest = u32.min_value()
   highest = u32.max_value()
   inline fn low_bits(n: Int) -> u32 { u32.wrap(n) }
 }
 
-pub i32 is Narrow {
+pub i32 is Compact {
   lowest = i32.min_value()
   highest = i32.max_value()
   inline fn low_bits(n: Int) -> i32 { i32.wrap(n) }
@@ -48,7 +49,7 @@ pub i32 is Narrow {
 
 // Writes `wides` at the start of `out`, or else returns the place of the first that doesn't fit.
 // Nothing else decides whether a number fits.
-pub simd fn narrow<T: Narrow>(wides: [Int], edit out: [T]) -> Size? {
+pub simd fn copy_exactly<T: Compact>(wides: [Int], edit out: [T]) -> Size? {
   require wides.size <= out.size
 
   // Each number is written exactly, in its own place, and nothing else is written.

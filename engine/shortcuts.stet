@@ -31,8 +31,8 @@ type Answers = booleans(List<Bool>) | narrows(List<i32>) | wides(List<Int>) | fl
 
 // A term's answers are either in the smallest shape that holds them, or in a table by a grid's
 // cells.
-type Layout = shaped(List<Int>) | keyed_by(Size)
-type Shortcut { term: Size, layout: Layout, answers: Answers }
+type Indexing = shaped(List<Int>) | keyed_by(Size)
+type Shortcut { term: Size, indexing: Indexing, answers: Answers }
 
 // The grids that a term reads, apart from single numbers. `one` has the index of a term.
 type Sources = no_grid | one(Size) | several
@@ -75,7 +75,7 @@ pub inline fn with_program<R: Owned, E>(
   for shortcut in shortcuts {
     answers = shortcut.answers.cells()
     kind = terms[shortcut.term].kind
-    shortened[shortcut.term] = match shortcut.layout {
+    shortened[shortcut.term] = match shortcut.indexing {
       :shaped(own_shape) => Term {
         kind,
         action: :read(Grid { cells: answers, shape: own_shape }),
@@ -102,12 +102,12 @@ fn find(terms: [Term], shape: [Int], cell_count: Size, gives: Gives = :values) -
 
     if not is_needed[at] or term.action is not :apply(_) { continue }
 
-    (layout, size) = smallest_layout(surveys[at], terms, shape, cell_count)
+    (indexing, size) = smallest_indexing(surveys[at], terms, shape, cell_count)
     is_filter = gives is :values_and_filter and at == terms.size - 1
     if not is_filter and attempts < most_attempts and size <= min(room, cell_count / least_saving) {
       attempts += 1
-      if compute_in(layout, bound.subformula(terms, at), size) is some(answers) {
-        shortcuts.push(Shortcut { term: at, layout, answers })
+      if compute_in(indexing, bound.subformula(terms, at), size) is some(answers) {
+        shortcuts.push(Shortcut { term: at, indexing, answers })
         room -= size
         continue
       }
@@ -164,13 +164,13 @@ fn varying_axes(own_shape: [Int], shape: [Int]) -> Int {
   axes
 }
 
-// Also returns how many answers that layout takes.
-fn smallest_layout(
+// Also returns how many answers that indexing takes.
+fn smallest_indexing(
   surveyed: Survey,
   terms: [Term],
   shape: [Int],
   cell_count: Size,
-) -> (Layout, Size) {
+) -> (Indexing, Size) {
   if surveyed.cost > look_up_cost and surveyed.sources is :one(source) {
     keys = cells_of(terms[source])
     if keys.size() == cell_count and tables.size_for(keys) is some(size) {
@@ -199,10 +199,10 @@ fn shape_of(axes: Int, shape: [Int]) -> List<Int> {
 }
 
 // Returns none if any cell has a fault, since only the whole formula can say whether it counts.
-fn compute_in(layout: Layout, terms: [Term], size: Size) -> Answers? {
+fn compute_in(indexing: Indexing, terms: [Term], size: Size) -> Answers? {
   claim if result is some(answers) { answers.size() == size }
 
-  if layout is :shaped(shape) { return compute(terms, shape, size) }
+  if indexing is :shaped(shape) { return compute(terms, shape, size) }
 
   // The one grid is replaced by every key that it could hold.
   source = terms.find_where(term => term.action is :read(grid) and grid.cells is not :one(_))

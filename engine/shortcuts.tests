@@ -8,8 +8,8 @@ fn apply(operation: Operation, take a: Graph, take b: Graph) -> Graph {
   Graph.apply(:integer, operation, [a, b])
 }
 
-// The layouts of the shortcuts that are found, on a grid of 100 by 200 cells.
-fn found(formula: Graph, gives: Gives = :values) -> List<Layout> {
+// The indexings of the shortcuts that are found, on a grid of 100 by 200 cells.
+fn found(formula: Graph, gives: Gives = :values) -> List<Indexing> {
   cells = List.filled_by(100 * 200, i => i)
   (bytes, words) = (cells.map(u8.wrap), cells.map(u16.wrap))
   var inputs = Inputs()
@@ -19,7 +19,7 @@ fn found(formula: Graph, gives: Gives = :values) -> List<Layout> {
   inputs.set("row", [200], cells[..200])
   inputs.set("column", [100, 1], cells[..100])
   find(bound.bind(formula.nodes, inputs), [100, 200], cells.size, gives)
-    .map(shortcut => shortcut.layout)
+    .map(shortcut => shortcut.indexing)
 }
 
 test "the largest subformulas of a row, a column and numbers are each computed once" {

@@ -135,7 +135,7 @@ simd fn Slots.write(edit self, program: Program, at: Size, start: Size, size: Si
   window = @windows[at]
   slot = program.code.slots[window.slot]
   some(:stretched(grid)) = slot.holds else panic("it has a window")
-  part = Part {
+  refill = Refill {
     stretch: window.stretch,
     form: slot.form,
     start,
@@ -144,24 +144,24 @@ simd fn Slots.write(edit self, program: Program, at: Size, start: Size, size: Si
   }
 
   match grid.cells {
-    :booleans(all) => part.gather(all, edit @booleans, cell => cell)
-    :integers(all) => part.gather_integers(all, edit @narrows, edit @wides, Int)
-    :u8s(all) => part.gather_integers(all, edit @narrows, edit @wides, Int)
-    :i8s(all) => part.gather_integers(all, edit @narrows, edit @wides, Int)
-    :u16s(all) => part.gather_integers(all, edit @narrows, edit @wides, Int)
-    :i16s(all) => part.gather_integers(all, edit @narrows, edit @wides, Int)
-    :u32s(all) => part.gather_integers(all, edit @narrows, edit @wides, Int)
-    :i32s(all) => part.gather_integers(all, edit @narrows, edit @wides, Int)
-    :floats(all) => part.gather(all, edit @floats, F64)
-    :f32s(all) => part.gather(all, edit @floats, F64)
+    :booleans(all) => refill.gather(all, edit @booleans, cell => cell)
+    :integers(all) => refill.gather_integers(all, edit @narrows, edit @wides, Int)
+    :u8s(all) => refill.gather_integers(all, edit @narrows, edit @wides, Int)
+    :i8s(all) => refill.gather_integers(all, edit @narrows, edit @wides, Int)
+    :u16s(all) => refill.gather_integers(all, edit @narrows, edit @wides, Int)
+    :i16s(all) => refill.gather_integers(all, edit @narrows, edit @wides, Int)
+    :u32s(all) => refill.gather_integers(all, edit @narrows, edit @wides, Int)
+    :i32s(all) => refill.gather_integers(all, edit @narrows, edit @wides, Int)
+    :floats(all) => refill.gather(all, edit @floats, F64)
+    :f32s(all) => refill.gather(all, edit @floats, F64)
     :one(_) => panic("a single cell is a constant")
   }
 }
 
 // The stretched cells from `start` on, which go in `from..to` of a form's list.
-type Part { stretch: read Stretch, form: Form, start: Size, from: Size, to: Size }
+type Refill { stretch: read Stretch, form: Form, start: Size, from: Size, to: Size }
 
-inline fn Part.gather<From: Plain, To: Plain>(
+inline fn Refill.gather<From: Plain, To: Plain>(
   self,
   cells: [From],
   edit list: [To],
@@ -171,7 +171,7 @@ inline fn Part.gather<From: Plain, To: Plain>(
 }
 
 // A narrow form is only asked for if every cell fits it.
-inline fn Part.gather_integers<T: Plain>(
+inline fn Refill.gather_integers<T: Plain>(
   self,
   cells: [T],
   edit narrows: [i32],

@@ -1,4 +1,4 @@
-// Comparisons, choices and clamps on a block.
+// Comparisons and choices on a block.
 
 import ./graph { Operation }
 import ./lanes { Row, block_size, fill }
@@ -29,25 +29,6 @@ pub inline fn compare<T: Plain + Ordered>(
     :not_equal => fill(edit out, i => a[i] != b[i])
     else => panic("{operation} isn't a comparison")
   }
-}
-
-// Returns whether any lane's limits are crossed. `limit` clamps one value.
-pub inline fn clamp_between<T: Plain + Ordered>(
-  edit row: Row<T>,
-  lows: [T],
-  highs: [T],
-  limit: fn(T, T, T) -> T,
-) -> Bool {
-  require lows.size == block_size, highs.size == block_size
-  claim result == any i in 0..block_size { lows[i] > highs[i] }
-
-  var is_crossed = false
-  for i in 0..block_size {
-    is_crossed |= lows[i] > highs[i]
-    row[i] = limit(row[i], lows[i], highs[i])
-  }
-
-  is_crossed
 }
 
 pub inline fn choose<T: Plain>(condition: Row<Bool>, yes: [T], no: [T], edit out: Row<T>) {

@@ -20,10 +20,12 @@ pub type Op =
   | unary(Form, Operation)
   | widen
   | square
-  | clamp(Form, low: Int, high: Int)
   | look_up(answers: Cells)
   | divide_by(Form, Operation, divisor: Int, reciprocal: F64)
   | check_finite
+  // It's an integer `max`, `min` or both with single numbers, and never an error, even if they're
+  // crossed. It also stands for a clamp whose limits are known to be in order.
+  | max_then_min(Form, low: Int, high: Int)
   // The other operand is in the slot. `bounded_multiply` is for Ints whose product is known to fit.
   | on_narrows(Operation)
   | on_wides(Operation)
@@ -33,13 +35,14 @@ pub type Op =
   | compare(Form, Operation)
   // The accumulator is the condition, and the sides are in two slots.
   | choose(Form)
-  // The accumulator is the value, and the low and high limits are in two slots.
-  | clamp_between(Form)
+  // The accumulator is the value, and the low and high limits are in two slots. It's an invalid
+  // value where they're crossed.
+  | checked_clamp(Form)
 
 // Whether it can report an error. A float's is reported by a later `check_finite`.
 pub fn Op.may_fail(self) -> Bool {
   self is :unary(:wide, _) | :unary(_, :to_integer) | :check_finite | :on_wides(_)
-    or self is :divide(_, _, _) | :clamp_between(_)
+    or self is :divide(_, _, _) | :checked_clamp(_)
 }
 
 // If `is_reversed`, the slot has the left operand and the accumulator has the right one.

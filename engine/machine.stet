@@ -2,7 +2,7 @@
 // going on to the next instruction takes only a jump.
 
 import cpu/simd
-import ./condition_kernels { choose, clamp_between, compare, mirrored }
+import ./condition_kernels { choose, compare, mirrored }
 import ./exact
 import ./float_kernels
 import ./graph { Operation }
@@ -11,6 +11,7 @@ import ./instructions { Form, Instruction }
 import ./integer_kernels
 import ./integers { fits }
 import ./lanes { Lane, Row, block_size, fill, update }
+import ./limit_kernels { checked_clamp, max_then_min }
 import ./narrow_kernels
 import ./slots { Slots }
 import ./streams
@@ -63,8 +64,8 @@ pub inline fn Accumulator.execute(
     :unary(_, operation) => float_kernels.apply_unary(operation, edit @floats)
     :widen => fill(edit @wides, lane => Int(@narrows[lane]))
     :square => update(edit @floats, x => x * x)
-    :clamp(:narrow, low, high) => clamp(edit @narrows, i32(low), i32(high))
-    :clamp(_, low, high) => clamp(edit @wides, low, high)
+    :max_then_min(:narrow, low, high) => max_then_min(edit @narrows, i32(low), i32(high))
+    :max_then_min(_, low, high) => max_then_min(edit @wides, low, high)
     :look_up(answers) => @look_up(answers)
     :divide_by(:narrow, operation, divisor, reciprocal) =>
       narrow_kernels.divide_by(operation, edit @narrows, i32(divisor), reciprocal)
@@ -85,7 +86,7 @@ pub inline fn Accumulator.execute(
     :compare(form, operation) =>
       @compare(form, if is_reversed { mirrored(operation) } else { operation }, slot, slots)
     :choose(form) => @choose(form, slot, instruction.second_slot, slots)
-    :clamp_between(form) => return @clamp_between(form, slot, instruction.second_slot, slots)
+    :checked_clamp(form) => return @checked_clamp(form, slot, instruction.second_slot, slots)
   }
 
   false
@@ -112,24 +113,21 @@ pub spec fn Accumulator.must_report(
     :unary(:float, :to_integer) =>
       not (-9_223_372_036_854_775_808.0 <= @floats[lane] < 9_223_372_036_854_775_808.0)
     :check_finite => not @floats[lane].is_finite()
-    else => has_crossed_limits(instruction, slots, lane)
-  }
-}
-
-// Whether it's a clamp whose low limit is above its high one in this lane.
-pub spec fn has_crossed_limits(instruction: Instruction, slots: Slots, lane: Lane) -> Bool {
-  low = (slots.offsets.get(instruction.slot) else 0) + lane
-  high = (slots.offsets.get(instruction.second_slot) else 0) + lane
-  match instruction.op {
-    :clamp_between(:narrow) => (slots.narrows.get(low) else 0) > (slots.narrows.get(high) else 0)
-    :clamp_between(:wide) => (slots.wides.get(low) else 0) > (slots.wides.get(high) else 0)
-    :clamp_between(:float) => (slots.floats.get(low) else 0.0) > (slots.floats.get(high) else 0.0)
+    :checked_clamp(_) => has_crossed_limits(instruction, slots, lane)
     else => false
   }
 }
 
-inline fn clamp<T: Plain + Ordered>(edit row: Row<T>, low: T, high: T) {
-  update(edit row, n => min(max(n, low), high))
+// Whether it's a checked clamp whose low limit is above its high one in this lane.
+pub spec fn has_crossed_limits(instruction: Instruction, slots: Slots, lane: Lane) -> Bool {
+  low = (slots.offsets.get(instruction.slot) else 0) + lane
+  high = (slots.offsets.get(instruction.second_slot) else 0) + lane
+  match instruction.op {
+    :checked_clamp(:narrow) => (slots.narrows.get(low) else 0) > (slots.narrows.get(high) else 0)
+    :checked_clamp(:wide) => (slots.wides.get(low) else 0) > (slots.wides.get(high) else 0)
+    :checked_clamp(:float) => (slots.floats.get(low) else 0.0) > (slots.floats.get(high) else 0.0)
+    else => false
+  }
 }
 
 inline fn copy_row<T: Plain>(from: [T], edit to: [T]) {
@@ -190,7 +188,7 @@ inline fn Accumulator.choose(edit self, form: Form, yes: Size, no: Size, slots: 
 }
 
 // Each form has its own `min` and `max`, since generic ones would take -0 and 0 as equal.
-inline fn Accumulator.clamp_between(
+inline fn Accumulator.checked_clamp(
   edit self,
   form: Form,
   low: Size,
@@ -198,19 +196,19 @@ inline fn Accumulator.clamp_between(
   slots: Slots,
 ) -> Bool {
   match form {
-    :narrow => clamp_between(
+    :narrow => checked_clamp(
       edit @narrows,
       slots.narrow_row(low),
       slots.narrow_row(high),
       (x, a, b) => min(max(x, a), b),
     )
-    :wide => clamp_between(
+    :wide => checked_clamp(
       edit @wides,
       slots.wide_row(low),
       slots.wide_row(high),
       (x, a, b) => min(max(x, a), b),
     )
-    :float => clamp_between(
+    :float => checked_clamp(
       edit @floats,
       slots.float_row(low),
       slots.float_row(high),

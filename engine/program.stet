@@ -156,13 +156,13 @@ fn Builder.add_clamp(edit self, term: Size, low: Size, high: Size) -> Known {
 
   // Numbers that are in order needn't be compared for each cell.
   value = if @terms[low].integer() is some(a) and @terms[high].integer() is some(b) and a <= b {
-    @add_on(form, :clamp(form, a, b), [term], form)
+    @add_on(form, :max_then_min(form, a, b), [term], form)
   } else if @terms[low].float() is some(a) and @terms[high].float() is some(b) and a <= b {
     maximum = @add_on(form, :on_floats(:maximum), [term, low], form)
     @add(form, :on_floats(:minimum), [maximum, @value_of(high, form)])
   } else {
     values = [@value_of(term, form), @value_of(low, form), @value_of(high, form)]
-    @add(form, :clamp_between(form), values)
+    @add(form, :checked_clamp(form), values)
   }
 
   Known { form, range, value }
@@ -240,7 +240,8 @@ fn Builder.add_integer_arithmetic(edit self, term: Size, operation: Operation) -
   Known { form, range: outcome.range, value }
 }
 
-// A lower limit and then an upper one make a single instruction.
+// Adds a `min` or a `max` with a single number. A lower limit and then an upper one make a single
+// instruction. They may be crossed, which is only an error in a clamp.
 fn Builder.add_limit(edit self, operation: Operation, term: Size, limit: Int, form: Form) -> Size {
   operand = @value_of(term, form)
   (lowest, highest) = if form is :narrow {
@@ -249,13 +250,15 @@ fn Builder.add_limit(edit self, operation: Operation, term: Size, limit: Int, fo
     (Int.min_value(), Int.max_value())
   }
 
-  if operation is :maximum { return @add(form, :clamp(form, limit, highest), [operand]) }
+  if operation is :maximum {
+    return @add(form, :max_then_min(form, limit, highest), [operand])
+  }
 
-  if @values[operand].source is :computed(:clamp(_, low, high)) {
+  if @values[operand].source is :computed(:max_then_min(_, low, high)) {
     unlimited = @values[operand].operands.all()[0]
-    @add(form, :clamp(form, low, min(high, limit)), [unlimited])
+    @add(form, :max_then_min(form, low, min(high, limit)), [unlimited])
   } else {
-    @add(form, :clamp(form, lowest, limit), [operand])
+    @add(form, :max_then_min(form, lowest, limit), [operand])
   }
 }
 

@@ -8,6 +8,7 @@ import ./float_kernels
 import ./instructions { Instruction, Op }
 import ./integer_kernels
 import ./lanes { Row, block_size, combine, fill }
+import ./limit_kernels { mark_crossed }
 import ./machine { Accumulator, has_crossed_limits }
 import ./slots { Slots }
 
@@ -44,7 +45,7 @@ pub inline fn Tracker.execute(
   // A clamp has the first fault of its value, its low limit and its high limit. If they have none,
   // it's an invalid value just where the limits are crossed.
   claim every lane in 0..block_size {
-    if instruction.op is :clamp_between(_) {
+    if instruction.op is :checked_clamp(_) {
       (low, high) = (@saved[instruction.slot][lane], @saved[instruction.second_slot][lane])
       own = mark(
         has_crossed_limits(instruction, old slots, lane),
@@ -118,11 +119,11 @@ pub inline fn Tracker.execute(
     :on_narrows(_) | :bounded_multiply | :divide(_, _, _) | :compare(_, _) =>
       @inherit(slot, is_reversed)
     :choose(_) => @choose(machine.booleans, slot, second_slot)
-    :clamp_between(_) => {
+    :checked_clamp(_) => {
       @inherit(slot, false)
       @inherit(second_slot, false)
     }
-    :unary(_, _) | :widen | :clamp(_, _, _) | :look_up(_) | :divide_by(_, _, _, _) => {}
+    :unary(_, _) | :widen | :max_then_min(_, _, _) | :look_up(_) | :divide_by(_, _, _, _) => {}
   }
 
   is_flagged = machine.execute(instruction, start, edit slots) or match op {
@@ -194,7 +195,7 @@ inline fn Tracker.own_faults(
       :divide(:narrow, _, _) => has_fault == (slots.narrows.get(at) == 0)
       :on_wides(_) | :divide(:wide, _, _) =>
         has_fault != has_wide_answer(instruction, @wide_operand[lane], slots, lane)
-      :clamp_between(_) => result[lane]
+      :checked_clamp(_) => result[lane]
         == mark(has_crossed_limits(instruction, slots, lane), faults.encode(:clamp, :invalid_value))
       else => true
     }
@@ -222,21 +223,16 @@ inline fn Tracker.own_faults(
       float_kernels.find_faults(operation, @float_operand, @float_operand, answers, edit own)
     :square =>
       float_kernels.find_faults(:multiply, @float_operand, @float_operand, answers, edit own)
-    :clamp_between(:narrow) =>
+    :checked_clamp(:narrow) =>
       mark_crossed(slots.narrow_row(slot), slots.narrow_row(second_slot), edit own)
-    :clamp_between(:wide) =>
+    :checked_clamp(:wide) =>
       mark_crossed(slots.wide_row(slot), slots.wide_row(second_slot), edit own)
-    :clamp_between(:float) =>
+    :checked_clamp(:float) =>
       mark_crossed(slots.float_row(slot), slots.float_row(second_slot), edit own)
     else => panic("this instruction has no faults")
   }
 
   own
-}
-
-inline fn mark_crossed<T: Plain + Ordered>(lows: [T], highs: [T], edit out: Row<Fault>) {
-  invalid = faults.encode(:clamp, :invalid_value)
-  fill(edit out, lane => mark(lows[lane] > highs[lane], invalid))
 }
 
 inline fn in_order<T: Plain>(held: [T], other: [T], is_reversed: Bool) -> ([T], [T]) {

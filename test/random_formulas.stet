@@ -6,7 +6,7 @@
 
 import formulas { Cell, CellError, Destination, Formula, Inputs, Kind, Numeric, Operation, Problem }
 import random { Rng }
-import ../tests/summary_model { Checked, Evaluated }
+import ./models/summary_model { Checked, Evaluated }
 
 // What a plain evaluation gives for one cell.
 type Value = integer(Int) | float(F64) | boolean(Bool) | fault(Operation, Problem)

@@ -4,8 +4,8 @@ import formulas {
   Cell, CellError, Formula, InputError, Inputs, Kind, Numeric, Operation, choose, constant, input,
 }
 import random
-import ./model { Fault, Grid, Term, Value }
-import ./summary_model { Checked, Evaluated }
+import ../models/formula_model as model { Fault, Grid, Term, Value }
+import ../models/summary_model { Checked, Evaluated }
 
 const integer_edges = [
   Int.min_value(),

@@ -1,5 +1,6 @@
-fn input(name: Str) -> Graph { Graph.leaf(:integer, :input(name)) }
-fn minus(take a: Graph, take b: Graph) -> Graph { Graph.apply(:integer, :subtract, [a, b]) }
+import ./samples { apply, input }
+
+fn minus(take a: Graph, take b: Graph) -> Graph { apply(:subtract, a, b) }
 
 test "a subformula that was built twice is one node" {
   graph = minus(minus(input("a"), input("b")), minus(input("a"), input("b")))

@@ -1,17 +1,8 @@
 import ./graph { Graph }
 import ./inputs { Inputs }
+import ./samples { apply, choose, compare, input, number }
 
-fn input(name: Str) -> Graph { Graph.leaf(:integer, :input(name)) }
-fn number(n: Int) -> Graph { Graph.leaf(:integer, :constant(:integer(n))) }
-fn ratio() -> Graph { Graph.apply(:integer, :divide, [number(9), input("d")]) }
-
-fn choose(take condition: Graph, take yes: Graph, take no: Graph) -> Graph {
-  Graph.apply(:integer, :choose, [condition, yes, no])
-}
-
-fn compare(operation: Operation, take a: Graph, take b: Graph) -> Graph {
-  Graph.apply(:boolean, operation, [a, b])
-}
+fn ratio() -> Graph { apply(:divide, number(9), input("d")) }
 
 fn is_guarded(formula: Graph) -> Bool {
   var inputs = Inputs()
@@ -44,6 +35,6 @@ test "the number can be on the left" {
 test "a division isn't guarded by a test of something else, or if it's also used without a test" {
   expect not is_guarded(choose(compare(:equal, input("other"), number(0)), number(1), ratio()))
   guarded = choose(compare(:equal, input("d"), number(0)), number(1), ratio())
-  expect not is_guarded(Graph.apply(:integer, :add, [guarded, ratio()]))
-  expect not is_guarded(Graph.apply(:integer, :add, [ratio(), guarded]))
+  expect not is_guarded(apply(:add, guarded, ratio()))
+  expect not is_guarded(apply(:add, ratio(), guarded))
 }

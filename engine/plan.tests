@@ -1,7 +1,7 @@
 import ./graph { Graph, Node }
+import ./samples { apply, number }
 
-fn leaf(n: Int) -> Graph { Graph.leaf(:integer, :constant(:integer(n))) }
-fn sum(take a: Graph, take b: Graph) -> Graph { Graph.apply(:integer, :add, [a, b]) }
+fn sum(take a: Graph, take b: Graph) -> Graph { apply(:add, a, b) }
 
 fn plan_with(nodes: [Node], is_ready: [Bool]) -> Plan {
   Plan(nodes.size, node => if is_ready[node] { none } else { Operands(nodes[node].operands) })
@@ -12,7 +12,7 @@ fn plan_for(graph: Graph) -> Plan {
 }
 
 test "a leaf that's ready needs nothing" {
-  expect plan_for(leaf(1)) == Plan { steps: [], buffer_count: 0 }
+  expect plan_for(number(1)) == Plan { steps: [], buffer_count: 0 }
 }
 
 test "a node that the result doesn't depend on gets no step, and holds no buffer" {
@@ -24,9 +24,9 @@ test "a node that the result doesn't depend on gets no step, and holds no buffer
 
 test "a long chain takes three buffers, whichever way it leans" {
   leans_left = each(true, false)
-  var chain = leaf(0)
+  var chain = number(0)
   for n in 1..=500 {
-    term = sum(leaf(n), leaf(-n))
+    term = sum(number(n), number(-n))
     chain = if leans_left { sum(chain, term) } else { sum(term, chain) }
   }
 
@@ -35,7 +35,7 @@ test "a long chain takes three buffers, whichever way it leans" {
 }
 
 test "a balanced tree takes a buffer for each level" {
-  var level = List.filled_by(256, leaf)
+  var level = List.filled_by(256, number)
   while level.size > 1 { level = level.chunks(2).map(pair => sum(pair[0], pair[1])) }
   expect plan_for(level[0]).buffer_count == 9
 }
@@ -46,7 +46,7 @@ test "each node is computed once, and is intact whenever it's read" (
   picks: Picks,
   ready: [Bool; 3],
 ) {
-  var made = List.filled_by(3, leaf)
+  var made = List.filled_by(3, number)
   for (a, b) in picks {
     made.push(sum(made[Int(a) % made.size], made[Int(b) % made.size]))
   }

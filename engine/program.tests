@@ -1,12 +1,6 @@
 import ./graph { Graph }
 import ./inputs { Inputs }
-
-fn input(name: Str) -> Graph { Graph.leaf(:integer, :input(name)) }
-fn number(n: Int) -> Graph { Graph.leaf(:integer, :constant(:integer(n))) }
-
-fn apply(operation: Operation, take a: Graph, take b: Graph) -> Graph {
-  Graph.apply(:integer, operation, [a, b])
-}
+import ./samples { apply, choose, compare, input, number }
 
 // Counts the instructions that pass a test, and the slots, on two full-size grids.
 fn counts(formula: Graph, is_counted: fn(Op) -> Bool) -> (Int, Int) {
@@ -41,10 +35,10 @@ test "a program that has nothing to check can't fail" {
 }
 
 test "only the division that a condition protects runs as a guarded one" {
-  is_zero = Graph.apply(:boolean, :equal, [input("b"), number(0)])
+  is_zero = compare(:equal, input("b"), number(0))
   ratios =
     apply(:add, apply(:divide, input("a"), input("b")), apply(:remainder, input("b"), input("a")))
-  formula = Graph.apply(:integer, :choose, [is_zero, number(0), ratios])
+  formula = choose(is_zero, number(0), ratios)
   expect counts(formula, op => op is :divide(_, :divide, true)).0 == 1
   expect counts(formula, op => op is :divide(_, :remainder, false)).0 == 1
 }

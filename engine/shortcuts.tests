@@ -1,12 +1,6 @@
-import ./graph { Graph, Operation }
+import ./graph { Graph }
 import ./inputs { Inputs }
-
-fn input(name: Str) -> Graph { Graph.leaf(:integer, :input(name)) }
-fn number(n: Int) -> Graph { Graph.leaf(:integer, :constant(:integer(n))) }
-
-fn apply(operation: Operation, take a: Graph, take b: Graph) -> Graph {
-  Graph.apply(:integer, operation, [a, b])
-}
+import ./samples { apply, choose, compare, input, number }
 
 // The indexings of the shortcuts that are found, on a grid of 100 by 200 cells.
 fn found(formula: Graph, gives: Gives = :values) -> List<Indexing> {
@@ -62,9 +56,8 @@ test "a subformula that fails for any possible key gets no table" {
 }
 
 test "a choice whose condition is wanted as a filter gets no shortcut, though its operands do" {
-  is_kept = Graph.apply(:boolean, :less, [input("row"), number(9)])
-  filtered =
-    Graph.apply(:integer, :choose, [is_kept, apply(:add, input("row"), number(1)), number(0)])
+  is_kept = compare(:less, input("row"), number(9))
+  filtered = choose(is_kept, apply(:add, input("row"), number(1)), number(0))
   expect found(filtered) == [:shaped([1, 200])]
   expect found(filtered, :values_and_filter) == [:shaped([1, 200]), :shaped([1, 200])]
 }

@@ -6,23 +6,13 @@ import formulas {
   choose, count, input,
 }
 import random
+import ./timing { Disagreement, best_time }
 
 const shape: List<Int> = [3000, 4000]
 const cell_count = 12_000_000
+const runs = 10
 
-// The best of a few runs, in milliseconds.
-fn time<E>(work: fn() fails E) -> Text fails E {
-  var best = 1h
-  for _ in 0..10 {
-    start = Clock.monotonic()
-    work()
-    best = min(best, Clock.monotonic() - start)
-  }
-
-  (best.float_seconds() * 1000.0).to_fixed(1).pad_start(10)
-}
-
-data Disagreement { name: Text }
+fn millis(time: Duration) -> Text { (time.float_seconds() * 1000.0).to_fixed(1).pad_start(10) }
 
 fn compare<T: Plain + Equal>(
   name: Str,
@@ -33,15 +23,15 @@ fn compare<T: Plain + Equal>(
 ) {
   var wides = List.filled(size, 1)
   var out = List.filled(size, converted(1)), copied = List.filled(size, converted(2))
-  direct = time(() => fill(edit out))
-  wide = time(() => fill_wide(edit wides))
-  looped = time(() => {
+  direct = best_time(runs, () => fill(edit out))
+  wide = best_time(runs, () => fill_wide(edit wides))
+  looped = best_time(runs, () => {
     fill_wide(edit wides)
     for at, n in wides { copied[at] = converted(n) }
   })
 
   if out != copied { fail Disagreement { name } }
-  Console.print("{name.pad_end(24)}{direct}{wide}{looped}")
+  Console.print("{name.pad_end(24)}{millis(direct)}{millis(wide)}{millis(looped)}")
 }
 
 fn compare_formula<T: Equal + Destination of Int>(

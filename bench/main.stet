@@ -3,22 +3,14 @@
 
 import formulas { Cell, Formula, Inputs, choose, input }
 import random
+import ./timing { Disagreement, best_time }
 
 const cell_count = 16_000_000
+const runs = 5
 
-// The best of a few runs, in nanoseconds for each cell.
-fn time(work: fn() fails formulas.InputError | formulas.CellError) -> Text {
-  var best = 1h
-  for _ in 0..5 {
-    start = Clock.monotonic()
-    work()
-    best = min(best, Clock.monotonic() - start)
-  }
-
-  (best.float_seconds() * 1e9 / F64(cell_count)).to_fixed(2).pad_start(8)
+fn nanos_per_cell(time: Duration) -> Text {
+  (time.float_seconds() * 1e9 / F64(cell_count)).to_fixed(2).pad_start(8)
 }
-
-data Disagreement { name: Text }
 
 // `by_hand` is given a cell's place, its row and its column.
 fn compare<T: Cell + Addable>(
@@ -29,8 +21,8 @@ fn compare<T: Cell + Addable>(
 ) {
   shape = formula.plan(inputs).shape
   var out = List<T>.filled(cell_count, 0), expected = List<T>.filled(cell_count, 0)
-  packaged = time(() => formula.evaluate_into(inputs, shape, edit out))
-  plain = time(() => {
+  packaged = best_time(runs, () => formula.evaluate_into(inputs, shape, edit out))
+  plain = best_time(runs, () => {
     (rows, columns) = (shape[0], shape[1])
     for row in 0..rows {
       for column in 0..columns {
@@ -41,7 +33,7 @@ fn compare<T: Cell + Addable>(
   })
 
   if out != expected { fail Disagreement { name } }
-  Console.print("{name.pad_end(32)}{packaged}{plain}")
+  Console.print("{name.pad_end(32)}{nanos_per_cell(packaged)}{nanos_per_cell(plain)}")
 }
 
 fn main() {

@@ -3,8 +3,10 @@
 
 import formulas { Axes, Cell, Formula, Inputs, Numeric, Summary, count, input }
 import random
+import ./timing { Disagreement, best_time }
 
 const cell_count = 48_000_000
+const runs = 3
 
 // Every grid has four axes here, so that one loop by hand suits them all.
 data Case { shape: List<Int>, axes: List<Int> }
@@ -32,17 +34,7 @@ const cases: List<Case> = [
   Case { shape: [6_000_000, 2, 2, 2], axes: [0, 2] },
 ]
 
-// The best of a few runs, in milliseconds.
-fn time<E>(work: fn() fails E) -> Text fails E {
-  var best = 1h
-  for _ in 0..3 {
-    start = Clock.monotonic()
-    work()
-    best = min(best, Clock.monotonic() - start)
-  }
-
-  "{best.ms()}"
-}
+fn Case.name(self) -> Text { "{@shape} along {@axes}" }
 
 fn by_hand<T: Cell, R: Numeric>(cells: [T], case: Case, first: R, add: fn(R, T) -> R) -> List<R> {
   shape = case.shape
@@ -70,8 +62,6 @@ fn by_hand<T: Cell, R: Numeric>(cells: [T], case: Case, first: R, add: fn(R, T) 
   out
 }
 
-data Disagreement { case: Case }
-
 fn compare<T: Cell, R: Numeric + Equal>(
   summary: Summary<R>,
   formula: Formula<T>,
@@ -80,14 +70,14 @@ fn compare<T: Cell, R: Numeric + Equal>(
   first: R,
   add: fn(R, T) -> R,
 ) -> Text {
-  direct = time(() => { _ = summary.evaluate(inputs) })
+  direct = best_time(runs, () => { _ = summary.evaluate(inputs) })
   var expected = List<R>()
-  looped = time(() => {
+  looped = best_time(runs, () => {
     expected = by_hand(formula.evaluate(inputs).cells, case, first, add)
   })
 
-  if summary.evaluate(inputs).cells != expected { fail Disagreement { case } }
-  "{direct.pad_start(8)}{looped.pad_start(5)}"
+  if summary.evaluate(inputs).cells != expected { fail Disagreement { name: case.name() } }
+  "{direct.ms()}".pad_start(8) + "{looped.ms()}".pad_start(5)
 }
 
 fn main() {
@@ -109,6 +99,6 @@ fn main() {
       compare(level.maximum(axes, -1.0, is_valid), peak, inputs, case, lowest, (a, b) => max(a, b)),
       compare(count(is_bright, axes), is_bright, inputs, case, 0, (sum, b) => sum + Int(b)),
     ]
-    Console.print("{"{case.shape} along {case.axes}".pad_end(40)}{times.join("")}")
+    Console.print("{case.name().pad_end(40)}{times.join("")}")
   }
 }

@@ -3,19 +3,18 @@
 
 import formulas { Cell, Formula, Inputs, choose, input }
 import random
+import ./timing { best_time }
 
 const side = 2000
 
 // Prints the best of a few rounds, for each call.
-fn time<T: Cell>(name: Str, formula: Formula<T>, inputs: Inputs, blank: T) {
+fn report<T: Cell>(name: Str, formula: Formula<T>, inputs: Inputs, blank: T) {
   plan = formula.plan(inputs)
   calls = max(1, 200_000 / plan.cell_count)
-  var out = List.filled(plan.cell_count, blank), best = 1h
-  for _ in 0..7 {
-    start = Clock.monotonic()
+  var out = List.filled(plan.cell_count, blank)
+  best = best_time(7, () => {
     for _ in 0..calls { formula.evaluate_into(inputs, plan.shape, edit out) }
-    best = min(best, Clock.monotonic() - start)
-  }
+  })
 
   micros = best.float_seconds() * 1e6 / F64(calls)
   Console.print("{name.pad_end(36)}{micros.to_fixed(2).pad_start(10)} us")
@@ -33,21 +32,21 @@ fn main() {
   for size in [1, 6, 100, 10_000] {
     inputs.set("a", [size], small[..size])
     inputs.set("b", [size], small[size..2 * size])
-    time("a clamped product of {size.with_noun("cell")}", product, inputs, 0)
+    report("a clamped product of {size.with_noun("cell")}", product, inputs, 0)
   }
 
   inputs.set("a", [side, side], small)
   inputs.set("b", [side, side], huge)
   inputs.set("x", [side, side], gaps)
-  time("a polynomial, with a tenth NaN", x.times(3.0).plus(5.0).times(x).minus(7.0), inputs, 0.0)
-  time("a guarded root, with a tenth NaN", choose(x.less_than(0.0), 0.0, x.sqrt()), inputs, 0.0)
-  time("unchosen overflows", choose(b.less_than(1 << 50), a.times(b), 0), inputs, 0)
-  time(
+  report("a polynomial, with a tenth NaN", x.times(3.0).plus(5.0).times(x).minus(7.0), inputs, 0.0)
+  report("a guarded root, with a tenth NaN", choose(x.less_than(0.0), 0.0, x.sqrt()), inputs, 0.0)
+  report("unchosen overflows", choose(b.less_than(1 << 50), a.times(b), 0), inputs, 0)
+  report(
     "a division guarded by a sum",
     choose(a.remainder(9).plus(9).equal_to(9), 0, a.divided_by(a.remainder(9))),
     inputs,
     0,
   )
-  time("huge quotients", b.divided_by(7), inputs, 0)
-  time("a float's remainder", a.to_float().remainder(7.5), inputs, 0.0)
+  report("huge quotients", b.divided_by(7), inputs, 0)
+  report("a float's remainder", a.to_float().remainder(7.5), inputs, 0.0)
 }

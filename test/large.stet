@@ -2,13 +2,10 @@
 
 import formulas { CellError, Formula, Inputs, both, choose, constant, input, opposite }
 import random
+import ./helpers/checks { check }
 
 const rows = 2001
 const columns = 2003
-
-fn check(holds: Bool, what: Str) {
-  if not holds { panic("wrong: {what}") }
-}
 
 // Each row's numbers have their own width, so some blocks are small enough for the quick kernels.
 fn mixed_grid(seed: Int) -> List<Int> {

@@ -2,13 +2,7 @@
 // the heap, which leaves no room for a 64-bit copy.
 
 import formulas { CellError, GroupError, InputError, Inputs, constant, input }
-import tasks
-
-const kb = 1 << 10
-
-fn check(holds: Bool, what: Str) {
-  if not holds { panic("wrong: {what}") }
-}
+import ./helpers/checks { check, kb, under_heap_limit }
 
 // Panics unless `fill` gives the expected cells, on all cores and on one. On one, it may take
 // `allowance` bytes beside its inputs and its output, whose cells have `bytes` bytes.
@@ -25,13 +19,11 @@ fn check_cells<T: Plain + Equal>(
   fill(edit out)
   check(size.all_below(at => out[at] == expected(at)), what)
 
-  is_same = tasks.isolated(tasks.Limits { memory: size * bytes + allowance }, f: () => {
+  is_same = under_heap_limit(what, size * bytes + allowance, () => {
     var again = List.filled(size, blank)
     fill(edit again)
     again == out
-  }) catch tasks.StopReport(report) {
-    panic("{what}: {report}")
-  }
+  })
 
   check(is_same, "{what}, on one core")
 }

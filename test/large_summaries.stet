@@ -5,19 +5,13 @@ import formulas {
   Axes, CellError, GroupError, Inputs, Numeric, Summary, both, choose, constant, count, input,
 }
 import random
-import tasks
-
-const kb = 1 << 10
+import ./helpers/checks { check, kb, under_heap_limit }
 
 // What one core takes for a short formula, with the heap's rounding.
 const one_core = 400 * kb
 
 // What a small result takes besides, for each job's totals.
 const with_pieces = one_core + 2000 * kb
-
-fn check(holds: Bool, what: Str) {
-  if not holds { panic("wrong: {what}") }
-}
 
 // Panics unless the summary takes at most `allowance` bytes beside its inputs and its output.
 fn summarized<T: Numeric + Equal>(
@@ -27,14 +21,8 @@ fn summarized<T: Numeric + Equal>(
   allowance: Int,
 ) -> List<T> {
   cells = summary.evaluate(inputs).cells
-  limits = tasks.Limits { memory: 8 * cells.size + allowance }
-  is_same = tasks.isolated(
-    limits,
-    f: () => summary.evaluate(inputs).cells == cells,
-  ) catch tasks.StopReport(report) {
-    panic("{what}: {report}")
-  }
-
+  limit = 8 * cells.size + allowance
+  is_same = under_heap_limit(what, limit, () => summary.evaluate(inputs).cells == cells)
   check(is_same, "{what}, on one core")
   cells
 }

@@ -2,30 +2,26 @@
 // each allowance is what a whole call keeps, plus one core's buffers.
 
 import formulas { Formula, Inputs, constant, input }
-import tasks
-
-const kb = 1 << 10
+import ./helpers/checks { check, kb, under_heap_limit }
 
 // What a short formula's lists take. It's mostly the heap's rounding, of some KB for each size.
 const planning = 64 * kb
 
 // Panics unless the formula is true in just the expected cells, and takes at most `allowance` bytes
 // beside its inputs and its output.
-fn check(
+fn check_memory(
   what: Str,
   formula: Formula<Bool>,
   inputs: Inputs,
   allowance: Int,
   expected: fn(Int) -> Bool,
 ) {
-  limits = tasks.Limits { memory: formula.plan(inputs).cell_count + allowance }
-  tasks.isolated(limits, f: () => { _ = formula.evaluate(inputs) }) catch tasks.StopReport(report) {
-    panic("{what}: {report}")
-  }
+  limit = formula.plan(inputs).cell_count + allowance
+  under_heap_limit(what, limit, () => { _ = formula.evaluate(inputs) })
 
   // Without the limit, it runs on all cores.
   cells = formula.evaluate(inputs).cells
-  if not cells.size.all_below(at => cells[at] == expected(at)) { panic("wrong: {what}") }
+  check(cells.size.all_below(at => cells[at] == expected(at)), what)
 }
 
 // The largest output takes three rounds.
@@ -37,7 +33,7 @@ fn check_growing_output() {
     inputs.set("column", [side, 1], line)
     is_below = input<Int>("row").less_than(input<Int>("column"))
     allowance = planning + 4 * side  // The row is short enough to be written out, in 32 bits.
-    check("a row against a column", is_below, inputs, allowance, at => at % side < at / side)
+    check_memory("a row against a column", is_below, inputs, allowance, at => at % side < at / side)
   }
 }
 
@@ -49,7 +45,7 @@ fn check_growing_input() {
     inputs.set("grid", [size], cells)
     x = input<Int>("grid")
     is_one = formulas.both(x.at_most(1), x.times(Int.max_value()).greater_than(0))
-    check("a full-size input", is_one, inputs, planning, at => at % 3 == 1)
+    check_memory("a full-size input", is_one, inputs, planning, at => at % 3 == 1)
   }
 }
 
@@ -62,7 +58,7 @@ fn check_many_tables() {
     sum = sum.plus(input<Int>("{n}").to_float().sqrt())
   }
 
-  check("many tables", sum.less_than(1200.0), inputs, 1200 * kb, at => words[at] < 10_000)
+  check_memory("many tables", sum.less_than(1200.0), inputs, 1200 * kb, at => words[at] < 10_000)
 }
 
 // Each of these rows takes 80 KB. It could be written out, and doubled in advance.
@@ -77,8 +73,8 @@ fn check_many_rows() {
     doubled = doubled.minus(input<F64>("{n}").times(2.0))
   }
 
-  check("many rows", sum.equal_to(0.0), inputs, 600 * kb, at => at / columns == at % columns)
-  check("many subformulas of rows", doubled.equal_to(0.0), inputs, 1650 * kb, at => {
+  check_memory("many rows", sum.equal_to(0.0), inputs, 600 * kb, at => at / columns == at % columns)
+  check_memory("many subformulas of rows", doubled.equal_to(0.0), inputs, 1650 * kb, at => {
     at / columns == at % columns * 2
   })
 }

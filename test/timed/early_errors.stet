@@ -4,6 +4,7 @@
 import formulas { Axes, CellError, Inputs, Numeric, Summary, constant, count, input }
 import random { Rng }
 import tasks
+import ../helpers/checks { check, under_limits }
 
 fn error_of<T: Numeric>(summary: Summary<T>, inputs: Inputs) -> CellError? {
   _ = summary.evaluate(inputs) catch CellError(error) { return error }
@@ -11,19 +12,15 @@ fn error_of<T: Numeric>(summary: Summary<T>, inputs: Inputs) -> CellError? {
 }
 
 // Work that's under a limit runs on one core. That's tried first, so that a slow call is stopped.
-fn check<T: Numeric>(what: Str, summary: Summary<T>, inputs: Inputs, position: [Int]) {
+fn check_early<T: Numeric>(what: Str, summary: Summary<T>, inputs: Inputs, position: [Int]) {
   expected = CellError { position, operation: :divide, problem: :division_by_zero }
-  on_one_core = tasks.isolated(
-    tasks.Limits { cpu: :total(1s) },
-    f: () => error_of(summary, inputs),
-  ) catch tasks.StopReport(report) {
-    panic("{what}: {report}")
-  }
+  on_one_core =
+    under_limits(what, tasks.Limits { cpu: :total(1s) }, () => error_of(summary, inputs))
 
   start = Clock.monotonic()
   on_all_cores = error_of(summary, inputs)
   if Clock.monotonic() - start > 1s { panic("too slow on all cores: {what}") }
-  if on_one_core != expected or on_all_cores != expected { panic("wrong: {what}") }
+  check(on_one_core == expected and on_all_cores == expected, what)
 }
 
 fn check_hundred_billion() {
@@ -34,7 +31,7 @@ fn check_hundred_billion() {
   gap = input<Int>("i").times(100_000).plus(input<Int>("j")).minus(799_999)
   ratio = constant(1).divided_by(gap)
   for axes in [Axes.all, :along([0]), :along([1])] {
-    check("a sum along {axes}", (copy ratio).sum(axes), inputs, [7, 99_999])
+    check_early("a sum along {axes}", (copy ratio).sum(axes), inputs, [7, 99_999])
   }
 }
 
@@ -90,11 +87,11 @@ fn check_any_summary(seed: Int) {
   (axes, kept) = (any_axes(shape, edit rng), place.not_equal_to(left_out))
   what = "seed {seed}, {shape} along {axes}"
   match rng.below(5) {
-    0 => check(what, cells.sum(axes, kept), inputs, position)
-    1 => check(what, cells.maximum(axes, 0, kept), inputs, position)
-    2 => check(what, cells.to_float().minimum(axes, 0.0, kept), inputs, position)
-    3 => check(what, cells.to_float().mean(axes, 0.0, kept), inputs, position)
-    else => check(what, count(cells.greater_than(0), axes, kept), inputs, position)
+    0 => check_early(what, cells.sum(axes, kept), inputs, position)
+    1 => check_early(what, cells.maximum(axes, 0, kept), inputs, position)
+    2 => check_early(what, cells.to_float().minimum(axes, 0.0, kept), inputs, position)
+    3 => check_early(what, cells.to_float().mean(axes, 0.0, kept), inputs, position)
+    else => check_early(what, count(cells.greater_than(0), axes, kept), inputs, position)
   }
 }
 

@@ -3,5 +3,5 @@
 set -e
 folder=$(mktemp -d)
 trap 'rm -rf "$folder"' EXIT
-stet build test/timed/early_errors.stet -o "$folder/early_errors"
+stet build timed_tests/early_errors.stet -o "$folder/early_errors"
 "$folder/early_errors"

@@ -1,10 +1,10 @@
 // A bad cell among a grid's first million has to be reported within a second, however many follow.
-// test/early_errors.sh builds and runs this.
+// test/early_errors.sh builds and runs this. It isn't in test/, whose scripts are run unoptimized.
 
 import formulas { Axes, CellError, Inputs, Numeric, Summary, constant, count, input }
 import random { Rng }
 import tasks
-import ../helpers/checks { check, under_limits }
+import ../test/helpers/checks { check, under_limits }
 
 fn error_of<T: Numeric>(summary: Summary<T>, inputs: Inputs) -> CellError? {
   _ = summary.evaluate(inputs) catch CellError(error) { return error }

@@ -4,28 +4,15 @@
 //
 // It takes a first seed and a count, for a longer search.
 
-import formulas { Cell, CellError, Destination, Formula, Inputs, Kind, Numeric, Operation, Problem }
+import formulas { Cell, CellError, Destination, Formula, Inputs, Kind, Operation }
 import random { Rng }
+import ./helpers/building { Built, Stored, arithmetic, comparisons }
 import ./models/summary_model { Checked, Evaluated }
-
-// What a plain evaluation gives for one cell.
-type Value = integer(Int) | float(F64) | boolean(Bool) | fault(Operation, Problem)
+import ./models/values { Value, is_same }
 
 // An input has the index of a grid, and an operand is the index of an earlier node.
 type Action = input(Size) | constant(Value) | apply(Operation, List<Size>)
 data Node { kind: Kind, action: Action }
-
-type Stored =
-  | wides(List<Int>)
-  | u8s(List<u8>)
-  | i8s(List<i8>)
-  | u16s(List<u16>)
-  | i16s(List<i16>)
-  | u32s(List<u32>)
-  | i32s(List<i32>)
-  | floats(List<F64>)
-  | f32s(List<F32>)
-  | booleans(List<Bool>)
 
 data Grid { kind: Kind, shape: List<Int>, cells: Stored }
 
@@ -109,35 +96,9 @@ fn Grid.value_at(self, position: [Int]) -> Value {
 
 fn inputs_of(grids: [Grid]) -> Inputs {
   var inputs = Inputs()
-  for at, grid in grids {
-    match grid.cells {
-      :wides(all) => inputs.set("{at}", grid.shape, all)
-      :u8s(all) => inputs.set("{at}", grid.shape, all)
-      :i8s(all) => inputs.set("{at}", grid.shape, all)
-      :u16s(all) => inputs.set("{at}", grid.shape, all)
-      :i16s(all) => inputs.set("{at}", grid.shape, all)
-      :u32s(all) => inputs.set("{at}", grid.shape, all)
-      :i32s(all) => inputs.set("{at}", grid.shape, all)
-      :floats(all) => inputs.set("{at}", grid.shape, all)
-      :f32s(all) => inputs.set("{at}", grid.shape, all)
-      :booleans(all) => inputs.set("{at}", grid.shape, all)
-    }
-  }
-
+  for at, grid in grids { grid.cells.set_in(edit inputs, "{at}", grid.shape) }
   inputs
 }
-
-const comparisons: List<Operation> = [:equal, :not_equal, :less, :at_most, :greater, :at_least]
-
-const arithmetic: List<Operation> = [
-  :add,
-  :subtract,
-  :multiply,
-  :divide,
-  :remainder,
-  :minimum,
-  :maximum,
-]
 
 type Draft { nodes: List<Node>, rng: Rng }
 
@@ -289,78 +250,21 @@ fn compared<T: Ordered>(operation: Operation, x: T, y: T) -> Value {
   })
 }
 
-type Built = integer(Formula<Int>) | float(Formula<F64>) | boolean(Formula<Bool>)
-
 fn built(nodes: [Node]) -> Built {
   var made = List<Built>()
   for node in nodes {
-    made.push(match (node.action, node.kind) {
-      (:input(at), :integer) => :integer(formulas.input<Int>("{at}"))
-      (:input(at), :float) => :float(formulas.input<F64>("{at}"))
-      (:input(at), :boolean) => :boolean(formulas.input<Bool>("{at}"))
-      (:constant(:integer(n)), _) => :integer(formulas.constant(n))
-      (:constant(:float(x)), _) => :float(formulas.constant(x))
-      (:constant(value), _) => :boolean(formulas.constant(value == :boolean(true)))
-      (:apply(operation, operands), _) => combined(operation, operands.map(at => made[at]))
+    made.push(match node.action {
+      :input(at) => building.input_of(node.kind, "{at}")
+      :constant(value) => building.constant_of(value)
+      :apply(operation, operands) => building.combined(operation, operands.map(at => made[at]))
     })
   }
 
   made[made.size - 1]
 }
 
-fn combined(operation: Operation, operands: [Built]) -> Built {
-  match (operation, operands) {
-    (_, [:boolean(test), :integer(a), :integer(b)]) => :integer(formulas.choose(test, a, b))
-    (_, [:boolean(test), :float(a), :float(b)]) => :float(formulas.choose(test, a, b))
-    (_, [:boolean(test), :boolean(a), :boolean(b)]) => :boolean(formulas.choose(test, a, b))
-    (:clamp, [:integer(a), :integer(low), :integer(high)]) => :integer(a.clamp(low, high))
-    (:clamp, [:float(a), :float(low), :float(high)]) => :float(a.clamp(low, high))
-    (:equal, [:boolean(a), :boolean(b)]) => :boolean(a.equal_to(b))
-    (:not_equal, [:boolean(a), :boolean(b)]) => :boolean(a.not_equal_to(b))
-    (:to_float, [:integer(a)]) => :float(a.to_float())
-    (:to_integer, [:float(a)]) => :integer(a.to_int())
-    (:square_root, [:float(a)]) => :float(a.sqrt())
-    (:negate, [:integer(a)]) => :integer(a.negated())
-    (:negate, [:float(a)]) => :float(a.negated())
-    (:absolute, [:integer(a)]) => :integer(a.abs())
-    (:absolute, [:float(a)]) => :float(a.abs())
-    (_, [:integer(a), :integer(b)]) if comparisons.has(operation) => :boolean(test(operation, a, b))
-    (_, [:float(a), :float(b)]) if comparisons.has(operation) => :boolean(test(operation, a, b))
-    (_, [:integer(a), :integer(b)]) => :integer(calculation(operation, a, b))
-    (_, [:float(a), :float(b)]) => :float(calculation(operation, a, b))
-    else => panic("{operation} doesn't take these operands")
-  }
-}
-
-fn calculation<T: Numeric>(operation: Operation, a: Formula<T>, b: Formula<T>) -> Formula<T> {
-  match operation {
-    :add => a.plus(b)
-    :subtract => a.minus(b)
-    :multiply => a.times(b)
-    :divide => a.divided_by(b)
-    :remainder => a.remainder(b)
-    :minimum => a.min(b)
-    else => a.max(b)
-  }
-}
-
-fn test<T: Numeric>(operation: Operation, a: Formula<T>, b: Formula<T>) -> Formula<Bool> {
-  match operation {
-    :less => a.less_than(b)
-    :at_most => a.at_most(b)
-    :greater => a.greater_than(b)
-    :at_least => a.at_least(b)
-    :equal => a.equal_to(b)
-    else => a.not_equal_to(b)
-  }
-}
-
 fn position_of(shape: [Int], cell: Int) -> List<Int> {
   List.filled_by(shape.size, axis => cell / count_of(shape[axis + 1..]) % shape[axis])
-}
-
-fn is_same(a: Value, b: Value) -> Bool {
-  if a is :float(x) and b is :float(y) { x.bits() == y.bits() } else { a == b }
 }
 
 // Whether the package gives these cells, or else the error of the first that's a fault.
@@ -463,18 +367,6 @@ fn summaries_agree<T: Checked>(
   }
 
   true
-}
-
-fn Value.as_integer(self) -> Int? {
-  if self is :integer(n) { n } else { none }
-}
-
-fn Value.as_float(self) -> F64? {
-  if self is :float(x) { x } else { none }
-}
-
-fn Value.as_boolean(self) -> Bool? {
-  if self is :boolean(holds) { holds } else { none }
 }
 
 // Most are small. The others have shortcuts, several chunks, or room for a table of 16-bit keys.

@@ -1,11 +1,13 @@
 // Compares the package with the plain model, on generated formulas, shapes and cells.
 
 import formulas {
-  Cell, CellError, Formula, InputError, Inputs, Kind, Numeric, Operation, choose, constant, input,
+  Cell, CellError, Formula, InputError, Inputs, Kind, Operation, choose, constant, input,
 }
 import random
-import ../models/formula_model as model { Fault, Grid, Term, Value }
+import ../helpers/building { Built, Stored, arithmetic, comparisons }
+import ../models/formula_model as model { Fault, Grid, Term }
 import ../models/summary_model { Checked, Evaluated }
+import ../models/values { Value, is_same }
 
 const integer_edges = [
   Int.min_value(),
@@ -21,17 +23,6 @@ const integer_edges = [
 ]
 
 const float_edges = [F64.nan(), F64.infinity(), -F64.infinity(), -0.0, 1e308, -1e19, 5e-324]
-const comparisons: List<Operation> = [:equal, :not_equal, :less, :at_most, :greater, :at_least]
-
-const arithmetic: List<Operation> = [
-  :add,
-  :subtract,
-  :multiply,
-  :divide,
-  :remainder,
-  :minimum,
-  :maximum,
-]
 
 // One value in `rarity` is an extreme one. When they're rare, some blocks have none.
 fn any_value(kind: Kind, rarity: Int, edit rng: random.Rng) -> Value {
@@ -57,7 +48,7 @@ fn any_term(kind: Kind, depth: Int, edit made: List<(Kind, Term)>, edit rng: ran
     return if rng.below(4) == 0 {
       :constant(any_value(kind, 6, edit rng))
     } else {
-      :input("{kind.name}{rng.below(2)}")
+      :input(kind, "{kind.name}{rng.below(2)}")
     }
   }
 
@@ -78,7 +69,7 @@ fn any_term(kind: Kind, depth: Int, edit made: List<(Kind, Term)>, edit rng: ran
   }
 
   operands = kinds.map(each_kind => any_term(each_kind, depth - 1, edit made, edit rng))
-  term = Term.apply(operation, kinds[kinds.size - 1], operands)
+  term = Term.apply(operation, operands)
   made.push((kind, term))
   term
 }
@@ -86,105 +77,57 @@ fn any_term(kind: Kind, depth: Int, edit made: List<(Kind, Term)>, edit rng: ran
 // A division on one side of a test of its divisor, which may or may not rule out 0.
 fn any_tested_division(depth: Int, edit made: List<(Kind, Term)>, edit rng: random.Rng) -> Term {
   parts = List.filled_by(3, _ => any_term(:integer, depth - 1, edit made, edit rng))
-  division = Term.apply(if rng.below(2) == 0 { :divide } else { :remainder }, :integer, parts[..2])
+  division = Term.apply(if rng.below(2) == 0 { :divide } else { :remainder }, parts[..2])
   made.push((:integer, division))
 
   var tested: List<Term> = [parts[1], :constant(:integer(rng.below(3) - 1))]
   var sides: List<Term> = [division, parts[2]]
   rng.shuffle(edit tested)
   rng.shuffle(edit sides)
-  condition = Term.apply(comparisons[rng.below(comparisons.size)], :integer, tested)
-  :apply(:choose, :integer, [condition] + sides)
+  condition = Term.apply(comparisons[rng.below(comparisons.size)], tested)
+  :apply(:choose, [condition] + sides)
 }
 
-// Turns the model's terms and values into the package's, and back.
+// Turns the model's values and terms into the package's, and back.
 trait Tried: Checked {
   from_value(value: Value) -> Self
   value(self) -> Value
-  applied(operation: Operation, kind: Kind, operands: [Term]) -> Formula<Self>
+  formula_in(take made: Built) -> Formula<Self>?
 }
 
 Int is Tried {
-  fn from_value(value: Value) -> Int {
-    if value is :integer(n) { n } else { panic("not an integer") }
-  }
-
+  fn from_value(value: Value) -> Int { value.as_integer() else panic("not an integer") }
   fn value(self) -> Value { :integer(self) }
-  fn applied(operation: Operation, _kind: Kind, operands: [Term]) -> Formula<Int> {
-    if operation is :to_integer {
-      built<F64>(operands[0]).to_int()
-    } else {
-      calculated<Int>(operation, operands)
-    }
+  fn formula_in(take made: Built) -> Formula<Int>? {
+    if made is :integer(own) { own } else { none }
   }
 }
 
 F64 is Tried {
-  fn from_value(value: Value) -> F64 {
-    if value is :float(x) { x } else { panic("not a float") }
-  }
-
+  fn from_value(value: Value) -> F64 { value.as_float() else panic("not a float") }
   fn value(self) -> Value { :float(self) }
-  fn applied(operation: Operation, _kind: Kind, operands: [Term]) -> Formula<F64> {
-    match operation {
-      :to_float => built<Int>(operands[0]).to_float()
-      :square_root => built<F64>(operands[0]).sqrt()
-      else => calculated<F64>(operation, operands)
-    }
+  fn formula_in(take made: Built) -> Formula<F64>? {
+    if made is :float(own) { own } else { none }
   }
 }
 
 Bool is Tried {
-  fn from_value(value: Value) -> Bool { value == :boolean(true) }
+  fn from_value(value: Value) -> Bool { value.as_boolean() else panic("not a boolean") }
   fn value(self) -> Value { :boolean(self) }
-  fn applied(operation: Operation, kind: Kind, operands: [Term]) -> Formula<Bool> {
-    match kind {
-      :integer => compared<Int>(operation, operands)
-      :float => compared<F64>(operation, operands)
-      :boolean if operation is :equal => built<Bool>(operands[0]).equal_to(built<Bool>(operands[1]))
-      :boolean => built<Bool>(operands[0]).not_equal_to(built<Bool>(operands[1]))
-    }
+  fn formula_in(take made: Built) -> Formula<Bool>? {
+    if made is :boolean(own) { own } else { none }
   }
 }
 
 fn built<T: Tried>(term: Term) -> Formula<T> {
+  T.formula_in(built_as_any(term)) else panic("the term has another kind")
+}
+
+fn built_as_any(term: Term) -> Built {
   match term {
-    :input(name) => input<T>(name)
-    :constant(value) => constant(T.from_value(value))
-    :apply(:choose, _, parts) =>
-      choose(built<Bool>(parts[0]), built<T>(parts[1]), built<T>(parts[2]))
-    :apply(operation, kind, operands) => T.applied(operation, kind, operands)
-  }
-}
-
-fn calculated<T: Tried + Numeric>(operation: Operation, operands: [Term]) -> Formula<T> {
-  a = built<T>(operands[0])
-  if operands.size == 1 {
-    return if operation is :negate { a.negated() } else { a.abs() }
-  }
-
-  b = built<T>(operands[1])
-  match operation {
-    :add => a.plus(b)
-    :subtract => a.minus(b)
-    :multiply => a.times(b)
-    :divide => a.divided_by(b)
-    :remainder => a.remainder(b)
-    :clamp => a.clamp(b, built<T>(operands[2]))
-    :minimum => a.min(b)
-    else => a.max(b)
-  }
-}
-
-fn compared<T: Tried + Numeric>(operation: Operation, operands: [Term]) -> Formula<Bool> {
-  (a, b) = (built<T>(operands[0]), built<T>(operands[1]))
-  match operation {
-    :less => a.less_than(b)
-    :at_most => a.at_most(b)
-    :greater => a.greater_than(b)
-    :at_least => a.at_least(b)
-    :equal => a.equal_to(b)
-    else => a.not_equal_to(b)
+    :input(kind, name) => building.input_of(kind, name)
+    :constant(value) => building.constant_of(value)
+    :apply(operation, operands) => building.combined(operation, operands.map(built_as_any))
   }
 }
 
@@ -196,16 +139,6 @@ fn any_grid(kind: Kind, target: [Int], edit rng: random.Rng) -> Grid {
   Grid { shape, cells: model.positions(shape).map(_ => any_value(kind, rarity, edit rng)) }
 }
 
-// An integer grid's cells, in one of the types that a caller can supply.
-type Stored =
-  | wide(List<Int>)
-  | u8s(List<u8>)
-  | i8s(List<i8>)
-  | u16s(List<u16>)
-  | i16s(List<i16>)
-  | u32s(List<u32>)
-  | i32s(List<i32>)
-
 // Picks one of the first few types for the grid, and limits its cells to that type's range.
 fn any_storage(edit grid: Grid, choices: Int, edit rng: random.Rng) -> Stored {
   match rng.below(choices) {
@@ -215,7 +148,7 @@ fn any_storage(edit grid: Grid, choices: Int, edit rng: random.Rng) -> Stored {
     3 => :i16s(limited(edit grid, -32_768, 32_767).map(i16))
     4 => :u32s(limited(edit grid, 0, (1 << 32) - 1).map(u32))
     5 => :i32s(limited(edit grid, -(1 << 31), (1 << 31) - 1).map(i32))
-    else => :wide(grid.cells.map(Int.from_value))
+    else => :wides(grid.cells.map(Int.from_value))
   }
 }
 
@@ -225,19 +158,15 @@ fn limited(edit grid: Grid, low: Int, high: Int) -> List<Int> {
   numbers
 }
 
-fn is_same(a: Value, b: Value) -> Bool {
-  if a is :float(x) and b is :float(y) { x.bits() == y.bits() } else { a == b }
-}
-
 // Makes every input in a term come from the first grid of integers.
 fn on_one_grid(term: Term) -> Term {
-  only = Term.input("integer0")
+  only = Term.input(:integer, "integer0")
   match term {
-    :input(name) if name.starts_with("f") => :apply(:to_float, :integer, [only])
-    :input(name) if name.starts_with("b") => :apply(:less, :integer, [only, :constant(:integer(2))])
-    :input(_) => only
+    :input(:float, _) => :apply(:to_float, [only])
+    :input(:boolean, _) => :apply(:less, [only, :constant(:integer(2))])
+    :input(:integer, _) => only
     :constant(_) => term
-    :apply(operation, kind, operands) => :apply(operation, kind, operands.map(on_one_grid))
+    :apply(operation, operands) => :apply(operation, operands.map(on_one_grid))
   }
 }
 
@@ -259,39 +188,19 @@ fn check<T: Tried>(kind: Kind, shape: [Int], reads: Reads, call: Call, edit rng:
     grids["integer0"] = Grid { shape, cells }
   }
 
-  var integers = List<(Text, List<Int>, Stored)>()
-  for name in ["integer0", "integer1"] {
-    edit grid = grids.get(name) else panic("it was just made")
-    stored = any_storage(edit grid, if reads is :any_grids { 9 } else { 2 }, edit rng)
-    integers.push((name, grid.shape, stored))
-  }
-
-  floats = grids.filter_map((name, grid) => if name.starts_with("f") {
-    (name, grid.shape, grid.cells.map(F64.from_value))
-  } else {
-    none
-  })
-
-  booleans = grids.filter_map((name, grid) => if name.starts_with("b") {
-    (name, grid.shape, grid.cells.map(Bool.from_value))
-  } else {
-    none
-  })
-
-  for (name, own, stored) in integers {
-    match stored {
-      :wide(cells) => inputs.set(name, own, cells)
-      :u8s(cells) => inputs.set(name, own, cells)
-      :i8s(cells) => inputs.set(name, own, cells)
-      :u16s(cells) => inputs.set(name, own, cells)
-      :i16s(cells) => inputs.set(name, own, cells)
-      :u32s(cells) => inputs.set(name, own, cells)
-      :i32s(cells) => inputs.set(name, own, cells)
+  var arrays = List<(Text, List<Int>, Stored)>()
+  for name in grids.keys() {
+    edit grid = grids.get(name) else panic("it was just listed")
+    cells: Stored = match grid.cells[0] {
+      :float(_) => :floats(grid.cells.map(F64.from_value))
+      :boolean(_) => :booleans(grid.cells.map(Bool.from_value))
+      else => any_storage(edit grid, if reads is :any_grids { 9 } else { 2 }, edit rng)
     }
+
+    arrays.push((name, grid.shape, cells))
   }
 
-  for (name, own, cells) in floats { inputs.set(name, own, cells) }
-  for (name, own, cells) in booleans { inputs.set(name, own, cells) }
+  for (name, own, cells) in arrays { cells.set_in(edit inputs, name, own) }
 
   var term = any_term(kind, 1 + rng.below(4), edit made, edit rng)
   if reads is :one_grid_of_bytes { term = on_one_grid(term) }
@@ -467,10 +376,10 @@ test "a float's error is noticed by itself, whichever operation it's passed to" 
   other = Term.constant(:float(each(numbers)))
   for x in numbers {
     for y in numbers {
-      first = Term.apply(inner, :float, [:constant(:float(x)), :constant(:float(y))])
+      first = Term.apply(inner, [:constant(:float(x)), :constant(:float(y))])
       for operands in [[first, other], [other, first]] {
-        for outer in arithmetic { check_one_cell<F64>(:apply(outer, :float, operands[..])) }
-        check_one_cell<Bool>(:apply(:less, :float, operands[..]))
+        for outer in arithmetic { check_one_cell<F64>(:apply(outer, operands[..])) }
+        check_one_cell<Bool>(:apply(:less, operands[..]))
       }
     }
   }
@@ -484,14 +393,12 @@ test "so are a float clamp's crossed limits, and an error in any of its operands
   // These include both overflows and an invalid value.
   operands = numbers
     + [(Operation.multiply, 6, 6), (:subtract, 7, 6), (:divide, 3, 3)].map(
-      ((operation, a, b)) => Term.apply(operation, :float, [numbers[a], numbers[b]])
+      ((operation, a, b)) => Term.apply(operation, [numbers[a], numbers[b]])
     )
 
   value = each(operands)
   for low in operands {
-    for high in operands {
-      check_one_cell<F64>(:apply(:clamp, :float, [value, low, high]))
-    }
+    for high in operands { check_one_cell<F64>(:apply(:clamp, [value, low, high])) }
   }
 }
 
@@ -499,12 +406,10 @@ test "and an integer clamp's, in 32 bits or 64, whether its limits are numbers o
   numbers = [Int.min_value(), -(1 << 31), -1, 0, 7, (1 << 31) - 1, 1 << 31].map(
     n => Term.constant(:integer(n))
   )
-  operands = numbers + numbers.map(n => Term.apply(:negate, :integer, [n]))
+  operands = numbers + numbers.map(n => Term.apply(:negate, [n]))
   value = each(operands)
   for low in operands {
-    for high in operands {
-      check_one_cell<Int>(:apply(:clamp, :integer, [value, low, high]))
-    }
+    for high in operands { check_one_cell<Int>(:apply(:clamp, [value, low, high])) }
   }
 }
 

@@ -2,11 +2,9 @@
 // written from the README, and calls nothing in the package.
 
 import formulas { Kind, Operation, Problem }
+import ./values { Value }
 
-pub type Value = integer(Int) | float(F64) | boolean(Bool)
-
-// An operation carries the kind of its last operand.
-pub type Term = input(Text) | constant(Value) | apply(Operation, Kind, List<Term>)
+pub type Term = input(Kind, Text) | constant(Value) | apply(Operation, List<Term>)
 
 pub data Grid { shape: List<Int>, cells: List<Value> }
 pub data Fault { operation: Operation, problem: Problem }
@@ -14,7 +12,7 @@ pub data Fault { operation: Operation, problem: Problem }
 pub fn value_at(term: Term, grids: Map<Text, Grid>, position: [Int]) -> Value fails Fault {
   match term {
     :constant(value) => value
-    :input(name) => {
+    :input(_, name) => {
       grid = grids.get(name) else panic("no grid is named {name}")
       var place = 0
       for axis, extent in grid.shape {
@@ -24,11 +22,11 @@ pub fn value_at(term: Term, grids: Map<Text, Grid>, position: [Int]) -> Value fa
 
       grid.cells[place]
     }
-    :apply(:choose, _, operands) => {
+    :apply(:choose, operands) => {
       holds = value_at(operands[0], grids, position) == :boolean(true)
       value_at(operands[if holds { 1 } else { 2 }], grids, position)
     }
-    :apply(:clamp, _, operands) => {
+    :apply(:clamp, operands) => {
       values = operands.map(operand => value_at(operand, grids, position))
       match values {
         [:integer(n), :integer(low), :integer(high)] if not low > high =>
@@ -37,7 +35,7 @@ pub fn value_at(term: Term, grids: Map<Text, Grid>, position: [Int]) -> Value fa
         else => fail Fault { operation: :clamp, problem: :invalid_value }
       }
     }
-    :apply(operation, _, operands) => {
+    :apply(operation, operands) => {
       a = value_at(operands[0], grids, position)
       b = if operands.size > 1 { value_at(operands[1], grids, position) } else { a }
       match (a, b) {
@@ -61,8 +59,8 @@ pub fn kept_value_at(term: Term, filter: Term, grids: Map<Text, Grid>, position:
 pub fn shape_of(term: Term, grids: Map<Text, Grid>) -> List<Int> {
   match term {
     :constant(_) => []
-    :input(name) => (grids.get(name) else panic("no grid is named {name}")).shape
-    :apply(_, _, operands) => {
+    :input(_, name) => (grids.get(name) else panic("no grid is named {name}")).shape
+    :apply(_, operands) => {
       var shape = List<Int>()
       for operand in operands { shape = stretched(shape, shape_of(operand, grids)) }
       shape

@@ -8,7 +8,7 @@ test "a row stretches over a grid" {
   expect sum.evaluate(inputs) == Array { shape: [2, 3], cells: [111, 122, 133, 114, 125, 136] }
 }
 
-test "a clamped difference times a gain" {
+test "a clamped difference is multiplied by its row's gain" {
   var inputs = Inputs()
   inputs.set("before", [2, 2], [5, 5, 5, 5])
   inputs.set("after", [2, 2], [1, 6, 8, 99])
@@ -142,7 +142,7 @@ test "a shared subformula's error counts wherever it's chosen" {
   expect guarded.plus(ratio).evaluate(inputs) fails CellError { position: [1], .. }
 }
 
-test "an error in the condition itself is reported" {
+test "an error in a choice's condition is reported" {
   broken = constant(1).divided_by(0).greater_than(0)
   expect choose(broken, 1, 1).evaluate(Inputs()) fails CellError { problem: :division_by_zero, .. }
 }

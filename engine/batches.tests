@@ -54,14 +54,18 @@ test "each cell is in one batch, with its own group, and strips and layers are i
   for most_cells in [1, 2, 3, 4, 6, 9, 16, 40, 200] { check_cover(grid, result_shape, most_cells) }
 }
 
-test "so it is for any number of axes" (axes: [(u8, Bool); 6], rank: u8, limit: u8) {
+test "batches cover a grid of any number of axes, each cell once and in its own group" (
+  axes: [(u8, Bool); 6],
+  rank: u8,
+  limit: u8,
+) {
   used = axes[..rank % 7]
   grid = used.map(axis => 1 + Int(axis.0) % 4)
   result_shape = List.filled_by(used.size, at => if used[at].1 { 1 } else { grid[at] })
   check_cover(grid, result_shape, 1 + Int(limit) % 64)
 }
 
-test "so it is for batches of the real size" {
+test "batches of the real size cover a grid, each cell once and in its own group" {
   grid: List<Int> = each([batch_size], [2, batch_size + 1], [batch_size + 1, 2], [3, 50, 41])
   check_cover(grid, grid.map(extent => each(1, extent)), batch_size)
 }

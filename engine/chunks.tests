@@ -29,7 +29,7 @@ test "each cell of each round is in one chunk, which knows where it starts" {
   expect out.size.all_below(at => out[at] == at + 1)
 }
 
-test "the earliest failure wins, whichever round it's in" {
+test "the earliest chunk's failure wins, whichever round it's in" {
   first = each(7, chunk_size, short_round, 2 * short_round + chunk_size)
   var out = List.filled(3 * short_round, false)
   expect in_chunks(edit out, (start, edit chunk) => {

@@ -8,7 +8,7 @@ test "a subformula that was built twice is one node" {
   expect graph.nodes[3].operands == [2, 2]
 }
 
-test "operands keep their order, whichever is larger" {
+test "an operation's operands keep their order, whichever is the larger formula" {
   graph = minus(input("b"), minus(input("a"), input("b")))
   expect graph.nodes.size == 4
   expect graph.nodes[1].action == :input("b")
@@ -21,7 +21,7 @@ test "a formula that doubles at each step doesn't grow exponentially" {
   expect graph.nodes.size == 101
 }
 
-test "the two zeros aren't shared" {
+test "the constants 0.0 and -0.0 are separate nodes" {
   zeros: List<Graph> =
     [0.0, -0.0].map(zero => Graph.leaf(:float, :constant(:float_bits(zero.bits()))))
   expect Graph.apply(:float, :add, zeros).nodes.size == 3

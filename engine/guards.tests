@@ -27,7 +27,7 @@ test "a division is guarded on just the side where its divisor can't be 0" {
   expect is_guarded(choose(condition, number(1), ratio())) == is_zero_on_yes
 }
 
-test "the number can be on the left" {
+test "a division is guarded by a comparison that has its number on the left" {
   expect is_guarded(choose(compare(:less, number(0), input("d")), ratio(), number(1)))
   expect not is_guarded(choose(compare(:less, number(-1), input("d")), ratio(), number(1)))
 }

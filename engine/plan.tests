@@ -11,7 +11,7 @@ fn plan_for(graph: Graph) -> Plan {
   plan_with(graph.nodes, graph.nodes.map(node => node.operands.is_empty()))
 }
 
-test "a leaf that's ready needs nothing" {
+test "a leaf that's read where it lies takes no step or buffer" {
   expect plan_for(number(1)) == Plan { steps: [], buffer_count: 0 }
 }
 

@@ -15,7 +15,7 @@ test "an empty axis only fits another, or one that stretches" {
   expect combine([0], [2]) is none
 }
 
-test "stretching goes one way" {
+test "a shape stretches to a larger one, but never to a smaller one" {
   expect stretches_to([1, 3], [2, 3])
   expect not stretches_to([2, 3], [1, 3])
   expect not stretches_to([1, 3], [3])

@@ -18,7 +18,11 @@ test stretched {
 type Extent = Int where 1 <= it <= 4
 type Axes = List<(Extent, Bool)> where it.size <= 5
 
-test "any block matches indexing each axis" (axes: Axes, first: u16, length: u16) {
+test "any block of a stretched array has the cells that indexing each axis gives" (
+  axes: Axes,
+  first: u16,
+  length: u16,
+) {
   target = axes.map(((extent, _)) => Int(extent))
   shape = axes.map(((extent, is_stretched)) => if is_stretched { 1 } else { Int(extent) })
 

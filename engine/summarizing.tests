@@ -47,7 +47,7 @@ fn check_cuts<C: Element, T: Answer + Element + Output + Equal>(
   }
 }
 
-test "answers don't depend on how the work is shared out" {
+test "a summary's answers don't depend on how the work is shared out" {
   result_shape = shape.map(extent => each(1, extent))
   integers = List.filled_by(60, at => (at * 37 % 61 - 30) * (1 << 58))
   floats = integers.map(F64)
@@ -68,7 +68,12 @@ test "answers don't depend on how the work is shared out" {
   }
 }
 
-test "nor does the error that's reported" (first: u8, second: u8, third: u8, axes: [Bool; 3]) {
+test "a summary's error doesn't depend on how the work is shared out" (
+  first: u8,
+  second: u8,
+  third: u8,
+  axes: [Bool; 3],
+) {
   result_shape = List.filled_by(3, axis => if axes[axis] { 1 } else { shape[axis] })
   var integers = List.filled(60, 2), floats = List.filled(60, 1.0)
   for at in [first, second] {
@@ -84,7 +89,7 @@ test "nor does the error that's reported" (first: u8, second: u8, third: u8, axe
   check_cuts(integers, result_shape, :sum, u8(0))
 }
 
-test "a piece that overflows isn't taken for an infinity" {
+test "a piece of a float sum that overflows isn't taken for an infinity" {
   request = Request { statistic: :sum, is_filtered: true, if_empty: :float_bits(0) }
   (_, trouble) =
     summarized<F64, F64>(List.filled(60, 1e308), List.filled(60, true), [1, 1, 1], request, (5, 5))

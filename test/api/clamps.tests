@@ -18,7 +18,7 @@ fn error_of<T: formulas.Cell>(formula: Formula<T>) -> Text? {
   none
 }
 
-test "swapped limits are an invalid value, in any output and in a sum" {
+test "a clamp's swapped limits are an invalid value, in any output and in a sum" {
   (swapped, message) = (x().clamp(100, 0), "invalid value in clamp, at the cell [0, 0]")
   var out = [u8(9); 6]
   expect error_of(swapped) == message
@@ -27,13 +27,13 @@ test "swapped limits are an invalid value, in any output and in a sum" {
   expect swapped.sum(:all).evaluate(arrays()) fails CellError(error) and "{error}" == message
 }
 
-test "equal limits, a maximum and then a minimum, and an empty grid are no error" {
+test "a clamp to equal limits or on an empty grid is no error, and nor is a crossed max and min" {
   expect x().clamp(20, 20).evaluate(arrays()).cells == [20; 6]
   expect x().max(100).min(0).evaluate(arrays()).cells == [0; 6]
   expect x().clamp(100, 0).evaluate(only_x([0, 3], frame[..0])).cells.is_empty()
 }
 
-test "limits that are formulas are an error just where they cross, and are chosen" {
+test "a clamp's limits that are formulas are an error just where they cross, and are chosen" {
   (low, high) = (input<Int>("low"), input<Int>("high"))
   clamped = x().clamp(low, high)
   expect error_of(clamped) == "invalid value in clamp, at the cell [1, 1]"
@@ -71,7 +71,7 @@ test "of crossed limits and a cell that doesn't fit the output, the earlier is r
     and "{error}" == "invalid value in clamp, at the cell [1, 1]"
 }
 
-test "an error in the value, the low limit or the high limit comes first, in that order" {
+test "a clamp reports an error in its value, its low limit or its high limit, in that order" {
   value = constant(1).divided_by(x().minus(10))
   (low, high) = (constant(1).remainder(0).plus(100), constant(Int.min_value()).abs())
   expect error_of(value.clamp(100, 0)) == "division by zero in divide, at the cell [0, 0]"

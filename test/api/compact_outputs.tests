@@ -41,7 +41,7 @@ test "a signed array takes negative cells, and a result stretches to it" {
   expect two_by_three(gain().minus(1), i8(9)) == [0, -1, 1, 0, -1, 1]
 }
 
-test "a formula's own error is reported, unless it isn't chosen" {
+test "a formula that fills a compact output reports its own error, unless that isn't chosen" {
   ratio = x().divided_by(gain())
   expect two_by_three(ratio, u16(9)) fails CellError {
     position: [0, 1],
@@ -61,7 +61,7 @@ test "an array of the wrong shape is refused, and left untouched" {
   expect out == [9; 6]
 }
 
-test "a picture is balanced into another" {
+test "an 8-bit picture times three gains fills another 8-bit picture" {
   var inputs = Inputs(), out = [u8(9); 6]
   inputs.set("picture", [2, 3], [u8(100), 100, 100, 250, 10, 200])
   inputs.set("balance", [3], [300, 256, 410])
@@ -101,7 +101,7 @@ fn check_ends<T: Equal + NumericDestination of Int>(ends: [T; 2], low: Int, high
   }
 }
 
-test "each kind takes its whole range, and anything beyond it is an overflow" {
+test "each compact output takes its whole range, and anything beyond it is an overflow" {
   check_ends<u8>([0, 255], 0, 255)
   check_ends<i8>([-128, 127], -128, 127)
   check_ends<u16>([0, 65_535], 0, 65_535)
@@ -110,7 +110,7 @@ test "each kind takes its whole range, and anything beyond it is an overflow" {
   check_ends<i32>([-2_147_483_648, 2_147_483_647], -2_147_483_648, 2_147_483_647)
 }
 
-test "only the final cells have to fit" {
+test "only a formula's final cells have to fit a compact output" {
   expect two_by_three(x().times(1 << 40).divided_by(10 << 40), i8(9)) == [1, 5, 90, 0, 2, 3]
   expect two_by_three(choose(x().at_most(255), x(), 255), u8(9)) == [10, 50, 255, 0, 20, 30]
 
@@ -214,21 +214,6 @@ test "the value for an empty group only has to fit if there is one" {
   }
 }
 
-test "that goes for an empty grid too" {
-  nothing = List<Int>()
-  inputs = only_x([0, 3], nothing)
-  var out = [u8(9); 3]
-  x().maximum(:along([0]), 255).evaluate_into(inputs, [1, 3], edit out)
-  expect out == [255; 3]
-  x().maximum(:along([1]), 256).evaluate_into(inputs, [0, 1], edit out[..0])
-  expect x().maximum(:along([0]), 256).evaluate_into(inputs, [1, 3], edit out) fails GroupError {
-    position: [0, 0],
-    statistic: :maximum,
-    problem: :overflow,
-    is_empty_group: true,
-  }
-}
-
 fn peaks_error<T: NumericDestination of Int>(
   summary: Summary<Int>,
   inputs: Inputs,
@@ -274,11 +259,22 @@ fn check_empty_grid<T: Equal + NumericDestination of Int>(ends: [T; 2], low: Int
   }
 
   for beyond in [low - 1, high + 1] {
-    expect peaks_error(x().maximum(:along([0]), beyond), inputs, ends[0]) == empty_group_message
+    var out = [ends[0]; 3]
+    peaks = x().maximum(:along([0]), beyond)
+    expect peaks_error(peaks, inputs, ends[0]) == empty_group_message
+    expect peaks.evaluate_into(inputs, [1, 3], edit out) fails GroupError {
+      position: [0, 0],
+      statistic: :maximum,
+      problem: :overflow,
+      is_empty_group: true,
+    }
+
+    // Along the other axis there are no groups, so nothing has to fit.
+    expect x().maximum(:along([1]), beyond).evaluate_into(inputs, [0, 1], edit out[..0]) succeeds
   }
 }
 
-test "it says so for an empty grid, where each kind takes just its own range" {
+test "an empty grid's value for its groups has to be in the range of each compact output" {
   check_empty_grid<u8>([0, 255], 0, 255)
   check_empty_grid<i8>([-128, 127], -128, 127)
   check_empty_grid<u16>([0, 65_535], 0, 65_535)

@@ -385,7 +385,7 @@ test "a float's error is noticed by itself, whichever operation it's passed to" 
   }
 }
 
-test "so are a float clamp's crossed limits, and an error in any of its operands" {
+test "a float clamp of one cell notices crossed limits, and an error in any of its operands" {
   numbers = [F64.nan(), F64.infinity(), -F64.infinity(), 0.0, -0.0, 0.5, 1e308, -1e308].map(
     x => Term.constant(:float(x))
   )
@@ -402,7 +402,7 @@ test "so are a float clamp's crossed limits, and an error in any of its operands
   }
 }
 
-test "and an integer clamp's, in 32 bits or 64, whether its limits are numbers or computed" {
+test "an integer clamp of one cell matches the model, in 32 bits or 64, with any kind of limits" {
   numbers = [Int.min_value(), -(1 << 31), -1, 0, 7, (1 << 31) - 1, 1 << 31].map(
     n => Term.constant(:integer(n))
   )

@@ -23,7 +23,7 @@ test "a summary stretches back as an input" {
   expect input<Int>("total").minus(x()).evaluate(inputs).cells == [950, 910, 60, 50, 30, 20]
 }
 
-test "a sum replaces what was in an array of her own" {
+test "a sum replaces what was in the caller's array" {
   var out = [9, 9, 9]
   signal().sum(:along([0])).evaluate_into(frame_and_gains(), [1, 3], edit out)
   expect out == [5, 0, 250]
@@ -128,7 +128,7 @@ test "a grid or a result with too many cells to count is refused" {
   expect total.sum(:all).evaluate(inputs) fails InputError.bad_shape(_)
 }
 
-test "errors say what went wrong" {
+test "the messages for a bad group, a bad axis and a repeated axis say what went wrong" {
   error = GroupError { position: [1, 0], statistic: :sum, problem: :overflow }
   expect "{error}" == "overflow in sum, at the result's cell [1, 0]"
   expect "{InputError.bad_axis(2, [0, 3])}" == "a grid of shape [0, 3] has no axis 2"
@@ -173,7 +173,7 @@ test "a NaN outranks infinities in a sum, and they outrank an overflow" {
   expect float_sum([-0.0, -0.0], columns).bits() == 0
 }
 
-test "a special cell changes no other group" {
+test "a NaN or an infinity changes no other group's sum" {
   cells = [1.0, nan, infinity, 2.0, 3.0, 4.0]
   sums = y().sum(:along([0])).evaluate(only_x([2, 3], cells)).cells
   expect sums[0] == 3.0 and sums[1].is_nan() and sums[2] == infinity
@@ -184,7 +184,7 @@ test "a float sum doesn't lose small cells after a large one" {
   expect (float_sum(cells, each(1, 2)) - (1.0 + 3e-12)).abs() < 1e-13
 }
 
-test "a mean, a minimum and a maximum along an axis" {
+test "a mean, a minimum and a maximum along an axis give an answer for each group" {
   inputs = frame_and_gains()
   expect signal().mean(:along([0]), -1.0).evaluate(inputs).cells == [2.5, 0.0, 125.0]
   expect signal().maximum(:along([1]), -1).evaluate(inputs)
@@ -201,7 +201,7 @@ test "a mean of integers never overflows, and doesn't round its cells" {
   expect mean.evaluate(only_x([2], [most, least])).cells == [-0.5]
 }
 
-test "a mean's error names it" {
+test "a mean's GroupError names the mean as its statistic" {
   expect y().mean(:all, 0.0).evaluate(only_x([2], [infinity, -infinity])) fails GroupError {
     position: [0],
     statistic: :mean,
@@ -237,7 +237,7 @@ test "a count is of a condition's true cells" {
   expect count(x().less_than(0), :all).evaluate(only_x([0], nothing)).cells == [0]
 }
 
-test "a filter leaves cells out, with their errors, and an empty group gets her value" {
+test "a filter leaves cells out, with their errors, and an empty group gets the caller's value" {
   (inputs, ratio, is_live) = (frame_and_gains(), x().divided_by(gain()), gain().not_equal_to(0))
   expect ratio.minimum(:along([0]), -1, is_live).evaluate(inputs).cells == [0, -1, 15]
   expect ratio.negated().maximum(:along([0]), 7, is_live).evaluate(inputs).cells == [0, 7, -15]

@@ -49,9 +49,9 @@ pub fn compute<T: Computed>(program: Program, start: Size, edit slots: Slots, ed
   T.compute(program, start, edit slots, edit out, edit kept)
 }
 
-// Only the array for the program's form has any cells. A generic function would be plainer, but it
-// would have three copies of the loop over the blocks, which nearly doubles a build's time and
-// size.
+// Of the first three arrays, only the one for the program's form has any cells. A generic function
+// would be plainer, but its three copies of the loop over the blocks nearly double the time that a
+// build takes, and add 1.8 MB to it.
 fn run_into(
   program: Program,
   start: Size,
@@ -63,15 +63,15 @@ fn run_into(
 ) fails Failure {
   size = integers.size + floats.size + booleans.size
   running.run(program, start, size, edit slots, (machine, at) => {
-    if program.gives is :values_and_filter {
-      streams.store(machine.booleans, 1, at, edit kept, cell => cell)
-    }
-
     match program.form {
       :boolean => streams.store(machine.booleans, 1, at, edit booleans, cell => cell)
       :narrow => streams.store(machine.narrows, 8, at, edit integers, Int)
       :wide => streams.store(machine.wides, 8, at, edit integers, Int)
       :float => streams.store(machine.floats, 8, at, edit floats, F64)
+    }
+
+    if program.gives is :values_and_filter {
+      streams.store(machine.booleans, 1, at, edit kept, cell => cell)
     }
   })
 }

@@ -9,7 +9,7 @@ None.
 3. An overflow or an invalid value, such as a clamp's crossed limits, is always reported where it's chosen. It's never reported on the side of a condition that wasn't chosen, or for the formula in a cell that my filter leaves out.
 4. The error that I get is the first one, on any number of cores. A cell or a group that doesn't fit my array takes its turn among the others.
 5. A row, a column or a number that stretches lines up with the right cells, and each answer lands in the same place in my array, whichever kind that is.
-6. The memory that's used beside my inputs and output grows with neither the grid nor the result, past the fixed allowance that README.md gives.
+6. The memory that's used beside my inputs and output grows with neither the grid nor the result, past the fixed allowance that DETAILS.md gives.
 7. A subformula that I repeat is computed once in each pass over a block, and reusing a buffer never changes an answer.
 
 ## Other rules

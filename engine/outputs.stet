@@ -1,8 +1,8 @@
 // The types of cell that an output can have, and how a program fills each.
 
 import ./chunks { chunk_size, in_chunks }
-import ./faults
 import ./compact { Compact, copy_exactly }
+import ./faults
 import ./program { Program }
 import ./running { Failure }
 import ./slots { Slots, span_size }

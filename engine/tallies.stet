@@ -2,9 +2,9 @@
 
 import cpu/simd512
 import ./batches { Batch, Line }
+import ./compact { Compact, copy_exactly }
 import ./graph { Scalar }
 import ./instructions { Form }
-import ./compact { Compact, copy_exactly }
 import ./program { Gives, Program }
 import ./totals { BadGroup, Counts, Extremes, FloatSums, IntegerSums, Totals }
 
